@@ -1,0 +1,27 @@
+// What can happen to an order, in words that both workflows understand.
+
+// An order's id, a product's SKU or a parcel's label. It has none of the notes' separators.
+pub type Name = Text where is_name(it), "must be one word, with no comma or colon"
+
+pub fn is_name(text: Str) -> Bool {
+  not text.is_empty()
+    and text.chars.all(
+      char => not (char is ',' | ':' or char.is_space() or char.is_unsafe_to_print())
+    )
+}
+
+pub type Count = Int where it >= 1
+
+// How many units of each SKU.
+pub type Items = Map<Name, Count> where it.size > 0, "can't be empty"
+
+pub data Parcel { parcel: Name, items: Items }
+pub data Label { parcel: Name }
+
+pub type Event =
+  | pay
+  | ship(Parcel)
+  | ship_rest(Label)  // Ships every unit that's still waiting.
+  | cancel            // Cancels every unit that's still waiting.
+  | take_back(Parcel)
+  | refund  // Pays back every canceled or returned unit that hasn't been.
