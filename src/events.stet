@@ -11,6 +11,7 @@ pub fn is_name(text: Str) -> Bool {
 }
 
 pub type Count = Int where it >= 1
+pub type Units = Int where it >= 0
 
 // How many units of each SKU.
 pub type Items = Map<Name, Count> where it.size > 0, "can't be empty"

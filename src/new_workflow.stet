@@ -1,0 +1,186 @@
+// The new workflow, which counts the units of each line in each state.
+import ./events { Count, Event, Items, Name, Parcel, Units }
+
+pub type Line {
+  pub readonly ordered: Count,
+  pub readonly waiting: Units,
+  pub readonly shipped: Units,
+  pub readonly canceled: Units,
+  pub readonly returned: Units,
+  pub readonly refunded: Units,  // Not a state: it counts canceled and returned units again.
+}
+  // Each ordered unit is in exactly one state.
+  claim @waiting + @shipped + @canceled + @returned == @ordered
+
+  // No unit is refunded twice, or while the customer has it or is waiting for it.
+  claim @refunded <= @canceled + @returned
+
+pub fn Line.new(ordered: Count) -> Line {
+  Line { ordered, waiting: ordered, shipped: 0, canceled: 0, returned: 0, refunded: 0 }
+}
+
+// The units that have ever left the warehouse.
+pub fn Line.sent(self) -> Units { @shipped + @returned }
+
+pub fn Line.unrefunded(self) -> Units { @canceled + @returned - @refunded }
+
+pub type Order {
+  pub readonly paid: Bool,
+  pub readonly lines: Map<Name, Line>,
+
+  // The labels of the parcels that have left and come back, by which a repeated event is known.
+  pub readonly shipments: Set<Name>,
+  pub readonly returns: Set<Name>,
+}
+  // Nothing is shipped or refunded that wasn't paid for.
+  claim @paid or every _, line in @lines { line.shipped + line.returned + line.refunded == 0 }
+
+pub table Refusal  | reason: Str {
+  already_paid     | "it's already paid"
+  not_paid         | "it isn't paid"
+  already_shipped  | "that parcel has already been shipped"
+  already_returned | "that parcel has already come back"
+  nothing_waiting  | "nothing is waiting"
+  not_ordered      | "the parcel has something that wasn't ordered"
+  not_waiting      | "the parcel has more than is waiting"
+  not_shipped      | "the parcel has more than the customer does"
+  nothing_owed     | "nothing is owed"
+}
+
+// What the shop has to do because of an event.
+pub type Instruction = ship(Parcel) | refund(Items)
+
+// Returns the positive counts that `count` gives the lines, or none if there are none.
+fn items_by(lines: Map<Name, Line>, count: fn(Line) -> Units) -> Items? {
+  claim (result is none) == every _, line in lines { count(line) == 0 }
+  claim if result is some(items) {
+    every sku: Name {
+      (items.get(sku) else 0) == if lines.get(sku) is some(line) { count(line) } else { 0 }
+    }
+  }
+
+  var items = Map<Name, Count>()
+  for sku, line in lines {
+    if Count.of(count(line)) is some(units) { items[sku] = units }
+  }
+
+  if items.is_empty() { none } else { items }
+}
+
+fn units_of(items: Items, sku: Str) -> Units { items.get(sku) else 0 }
+
+fn Order.has_waiting(self) -> Bool { @lines.any((_, line) => line.waiting > 0) }
+
+fn Order.has_ordered(self, items: Items) -> Bool { items.all((sku, _) => @lines.has(sku)) }
+
+fn Order.pay(edit self) {
+  if @paid { fail Refusal.already_paid }
+  if not @has_waiting() { fail Refusal.nothing_waiting }
+  @paid = true
+}
+
+fn Order.ship(edit self, sent: Parcel) {
+  if @shipments.has(sent.parcel) { fail Refusal.already_shipped }
+  if not @paid { fail Refusal.not_paid }
+  if not @has_ordered(sent.items) { fail Refusal.not_ordered }
+  if @lines.any((sku, line) => units_of(sent.items, sku) > line.waiting) {
+    fail Refusal.not_waiting
+  }
+
+  for sku, edit line in @lines {
+    count = units_of(sent.items, sku)
+    line = Line { ..line, waiting: line.waiting - count, shipped: line.shipped + count }
+  }
+
+  @shipments.add(sent.parcel)
+}
+
+fn Order.ship_rest(edit self, parcel: Name) -> Parcel {
+  items = items_by(@lines, line => line.waiting) else fail Refusal.nothing_waiting
+  sent = Parcel { parcel, items }
+  @ship(sent)
+  sent
+}
+
+fn Order.cancel(edit self) {
+  if not @has_waiting() { fail Refusal.nothing_waiting }
+  for _, edit line in @lines {
+    line = Line { ..line, waiting: 0, canceled: line.canceled + line.waiting }
+  }
+}
+
+fn Order.take_back(edit self, back: Parcel) {
+  if @returns.has(back.parcel) { fail Refusal.already_returned }
+  if not @has_ordered(back.items) { fail Refusal.not_ordered }
+  if @lines.any((sku, line) => units_of(back.items, sku) > line.shipped) {
+    fail Refusal.not_shipped
+  }
+
+  for sku, edit line in @lines {
+    count = units_of(back.items, sku)
+    line = Line { ..line, shipped: line.shipped - count, returned: line.returned + count }
+  }
+
+  @returns.add(back.parcel)
+}
+
+fn Order.refund(edit self) -> Items {
+  if not @paid { fail Refusal.not_paid }
+  owed = items_by(@lines, line => line.unrefunded()) else fail Refusal.nothing_owed
+  for _, edit line in @lines {
+    line = Line { ..line, refunded: line.canceled + line.returned }
+  }
+
+  owed
+}
+
+// The units of a SKU that an instruction ships, and those that it refunds.
+spec fn ships(instruction: Instruction?, sku: Name) -> Int {
+  if instruction is some(:ship(sent)) { sent.items.get(sku) else 0 } else { 0 }
+}
+
+spec fn refunds(instruction: Instruction?, sku: Name) -> Int {
+  if instruction is some(:refund(items)) { items.get(sku) else 0 } else { 0 }
+}
+
+pub fn Order.apply(edit self, event: Event) -> Instruction? {
+  claim if fails { identical(self, old self) }
+
+  // Every unit that the shop is told to ship or refund is counted, and no count is ever taken back.
+  // With Line's claims, that rules out shipping or refunding a unit twice.
+  claim if succeeds {
+    every sku: Name {
+      match ((old @lines).get(sku), @lines.get(sku)) {
+        (some(was), some(now)) => now.ordered == was.ordered
+          and now.sent() == was.sent() + ships(result, sku)
+          and now.refunded == was.refunded + refunds(result, sku)
+        (none, none) => ships(result, sku) == 0 and refunds(result, sku) == 0
+        else => false
+      }
+    }
+  }
+
+  // No parcel leaves twice or comes back twice.
+  claim @shipments.has_all(old @shipments) and @returns.has_all(old @returns)
+  claim if succeeds and result is some(:ship(sent)) {
+    not (old @shipments).has(sent.parcel) and @shipments.has(sent.parcel)
+  }
+
+  claim if succeeds and event is :take_back(back) {
+    not (old @returns).has(back.parcel) and @returns.has(back.parcel)
+  }
+
+  match event {
+    :pay => @pay()
+    :ship(sent) => {
+      @ship(sent)
+      return :ship(sent)
+    }
+    :ship_rest(label) => return :ship(@ship_rest(label.parcel))
+    :cancel => @cancel()
+    :take_back(back) => @take_back(back)
+    :refund => return :refund(@refund())
+  }
+
+  none
+}
