@@ -1,5 +1,6 @@
-// Short ways for tests to write items and events.
+// Short ways for tests to write items, events and old records.
 import ./events { Count, Event, Items, Name, Parcel }
+import ./old_workflow { Record }
 
 // Reads items such as "MUG=2 TEE=1".
 pub fn items(text: Str) -> Items {
@@ -20,4 +21,19 @@ pub fn ship_rest(parcel: Str) -> Event { :ship_rest(events.Label { parcel }) }
 
 pub fn take_back(parcel: Str, contents: Str) -> Event {
   :take_back(Parcel { parcel, items: items(contents) })
+}
+
+// `flags` has the names of those that are set, as in "paid partial".
+pub fn old_record(lines: Str, flags: Str, notes: [Str] = []) -> Record {
+  names = flags.words().list()
+  Record {
+    lines: items(lines),
+    paid: names.has("paid"),
+    partial: names.has("partial"),
+    shipped: names.has("shipped"),
+    canceled: names.has("canceled"),
+    returned: names.has("returned"),
+    refunded: names.has("refunded"),
+    notes: notes.map(note => "{note}"),
+  }
 }

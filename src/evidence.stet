@@ -1,0 +1,147 @@
+// Gathers what an old record's flags and notes say, without yet working out any quantity.
+import ./events { Count, Items, Name, Units, is_name }
+import ./old_workflow { Record }
+
+// What the notes say about one line's units in one direction.
+pub data Noted {
+  at_least: Units = 0,
+  is_uncounted: Bool = false,  // A note names the SKU with no count, which adds 1 to `at_least`.
+}
+
+pub data NotedLine { sku: Name, ordered: Count, sent: Noted, back: Noted }
+
+// The parcels that the notes record in one direction.
+pub data Parcels {
+  labels: Set<Name> = Set(),
+  unlisted: Size = 0,  // How many have no list of contents that can be understood.
+}
+
+pub data Evidence {
+  paid: Bool,
+  rest_shipped: Bool,
+  rest_canceled: Bool,
+  refunded: Bool,
+  lines: List<NotedLine>,
+  shipments: Parcels,
+  returns: Parcels,
+}
+
+// Why a record can't be the story of a real order.
+pub type Contradiction =
+  | flags(Text)
+  | unknown_note(Text)
+  | repeated_parcel(Name)
+  | impossible_item(parcel: Name, item: Text)
+  | too_many_shipped
+  | too_many_returned
+
+pub fn Contradiction.reason(self) -> Text {
+  match self {
+    :flags(problem) => "it's {problem}"
+    :unknown_note(note) => "the old module can't have written the note \"{note}\""
+    :repeated_parcel(parcel) => "parcel {parcel} is noted twice"
+    :impossible_item(parcel, item) => "parcel {parcel} can't have held \"{item}\""
+    :too_many_shipped => "its notes need more units shipped than were ordered"
+    :too_many_returned => "its notes need more units returned than were shipped"
+  }
+}
+
+// One item of a parcel's contents, such as "2 x MUG" or just "MUG".
+data Mention { sku: Name, count: Count? }
+
+// Returns none if any item can't be understood, since it may qualify the others.
+fn read_contents(ordered: Items, parcel: Name, contents: Str) -> List<Mention>? {
+  var mentions = List<Mention>(), is_understood = true
+  for item in contents.split(',') {
+    match item.words().list() {
+      [sku] if ordered.has(sku) => mentions.push(Mention { sku, count: none })
+      [digits, "x", sku] if digits.bytes.all(byte => byte.is_digit()) => {
+        if digits.to_int() is some(count) and 1 <= count <= (ordered.get(sku) else 0) {
+          mentions.push(Mention { sku, count })
+        } else {
+          fail Contradiction.impossible_item(parcel, item.trim())
+        }
+      }
+      else => is_understood = false
+    }
+  }
+
+  if is_understood { mentions } else { none }
+}
+
+// Adds up the notes of one direction.
+data Tally { parcels: Parcels = Parcels {}, by_sku: Map<Name, Noted> = Map() }
+
+fn Tally.add(edit self, ordered: Items, parcel: Name, contents: Str, too_many: Contradiction) {
+  if @parcels.labels.has(parcel) { fail Contradiction.repeated_parcel(parcel) }
+  @parcels.labels.add(parcel)
+
+  mentions = read_contents(ordered, parcel, contents) else {
+    @parcels.unlisted += 1
+    return
+  }
+
+  for mention in mentions {
+    edit noted = @by_sku.get_or_insert(mention.sku, Noted {})
+    noted.at_least = noted.at_least.checked_add(mention.count else 1) else fail too_many
+    if mention.count is none { noted.is_uncounted = true }
+  }
+}
+
+fn Tally.noted(self, sku: Name) -> Noted { @by_sku.get(sku) else Noted {} }
+
+// Names a mix of flags and notes that the old module never leaves behind.
+fn flag_problem(record: Record, has_shipments: Bool, has_returns: Bool) -> Text? {
+  has_sent = record.partial or record.shipped
+  if record.shipped and record.canceled { return "marked both shipped and canceled" }
+  if has_sent and not record.paid { return "marked as sent but not as paid" }
+  if record.refunded and not record.paid { return "marked refunded but not paid" }
+  if record.returned and not has_sent { return "marked returned, though nothing was sent" }
+  if record.refunded and not (record.canceled or record.returned) {
+    return "marked refunded, though nothing was canceled or returned"
+  }
+
+  if record.partial and not has_shipments { return "marked partial, with no note of a shipment" }
+  if has_shipments and not record.partial {
+    return "not marked partial, though a shipment is noted"
+  }
+
+  if record.returned and not has_returns { return "marked returned, with no note of a return" }
+  if has_returns and not record.returned { return "not marked returned, though a return is noted" }
+  none
+}
+
+pub fn Evidence.of(record: Record) -> Evidence {
+  var sent = Tally {}, back = Tally {}
+  for note in record.notes {
+    (heading, contents) = note.cut(':')
+    match heading.split(' ').list() {
+      ["comment"] => {}
+      ["shipped", parcel] if is_name(parcel) =>
+        sent.add(record.lines, parcel, contents else "", :too_many_shipped)
+      ["returned", parcel] if is_name(parcel) =>
+        back.add(record.lines, parcel, contents else "", :too_many_returned)
+      else => fail Contradiction.unknown_note(note)
+    }
+  }
+
+  if flag_problem(record, sent.parcels.labels.size > 0, back.parcels.labels.size > 0)
+      is some(problem) {
+    fail Contradiction.flags(problem)
+  }
+
+  Evidence {
+    paid: record.paid,
+    rest_shipped: record.shipped,
+    rest_canceled: record.canceled,
+    refunded: record.refunded,
+    lines: record.lines.map((sku, ordered) => NotedLine {
+      sku,
+      ordered,
+      sent: sent.noted(sku),
+      back: back.noted(sku),
+    }),
+    shipments: sent.parcels,
+    returns: back.parcels,
+  }
+}
