@@ -24,7 +24,7 @@ pub data Evidence {
   lines: List<NotedLine>,
   shipments: Parcels,
   returns: Parcels,
-}
+} where paid or not refunded
 
 // Why a record can't be the story of a real order.
 pub type Contradiction =

@@ -1,0 +1,148 @@
+// Works out whether the evidence about an old order allows one reading, two or none.
+//
+// It never searches. Any reading can be reached from the fullest one, in which as much as possible
+// was sent and returned, by taking away one unit at a time. So the fullest is the only reading
+// exactly when no single unit can be taken away from it.
+import ./events { Units }
+import ./evidence { Contradiction, Evidence, Noted, NotedLine, Parcels }
+
+// How many of a line's units have left the warehouse, and how many of those came back.
+pub data Moved { sent: Units, back: Units }
+
+// What the old module's one refund paid for. It's `partial` if it came before the last
+// cancellation or return.
+pub type Refund = not_made | complete | partial
+
+// One account of what happened to an order. Its lines are in the same order as the evidence's.
+pub data Reading { lines: List<Moved>, refund: Refund }
+
+pub type Verdict = one(Reading) | two(Reading, Reading)
+
+// Whether the reading is an account that the old module could have recorded as this evidence.
+pub spec fn allows(evidence: Evidence, reading: Reading) -> Bool {
+  reading.lines.size == evidence.lines.size
+    and (every i, line in evidence.lines { allows_line(evidence, line, reading.lines[i]) })
+    // A parcel is never empty, even if nobody listed what was in it.
+    and reading.lines.sum(moved => moved.sent)
+      >= evidence.lines.sum(line => line.sent.at_least) + evidence.shipments.unlisted
+    and reading.lines.sum(moved => moved.back)
+      >= evidence.lines.sum(line => line.back.at_least) + evidence.returns.unlisted
+    and allows_refund(evidence, reading.refund)
+}
+
+spec fn allows_line(evidence: Evidence, line: NotedLine, moved: Moved) -> Bool {
+  moved.back <= moved.sent <= line.ordered
+    and (evidence.paid or moved.sent == 0)
+    and fits_notes(moved.back, line.back, evidence.returns)
+    and if evidence.rest_shipped {
+      line.sent.at_least <= moved.sent == line.ordered
+    } else {
+      fits_notes(moved.sent, line.sent, evidence.shipments)
+    }
+}
+
+spec fn fits_notes(units: Int, noted: Noted, parcels: Parcels) -> Bool {
+  units == noted.at_least
+    or (units > noted.at_least and (noted.is_uncounted or parcels.unlisted > 0))
+}
+
+spec fn allows_refund(evidence: Evidence, refund: Refund) -> Bool {
+  reasons = evidence.returns.labels.size + if evidence.rest_canceled { 1 } else { 0 }
+  match refund {
+    :not_made => not evidence.refunded
+    :complete => evidence.refunded
+    :partial => evidence.refunded and reasons >= 2
+  }
+}
+
+fn most_moved(evidence: Evidence, line: NotedLine) -> Moved {
+  sent = if not evidence.paid {
+    0
+  } else if evidence.rest_shipped or line.sent.is_uncounted or evidence.shipments.unlisted > 0 {
+    line.ordered
+  } else {
+    line.sent.at_least
+  }
+
+  may_be_more = line.back.is_uncounted or evidence.returns.unlisted > 0
+  Moved { sent, back: if may_be_more { sent } else { line.back.at_least } }
+}
+
+// Adds in 128 bits, since each line may have as many units as an Int holds.
+fn total<T>(items: [T], units: fn(T) -> Units) -> i128 {
+  claim result == items.sum(item => units(item))
+
+  var sum: i128 = 0
+  for item in items { sum += units(item) }
+  sum
+}
+
+fn Reading.with_line(self, at: Size, moved: Moved) -> Reading {
+  var lines = copy @lines
+  lines[at] = moved
+  Reading { lines, refund: @refund }
+}
+
+// Fails if the evidence allows no reading.
+pub fn judge(evidence: Evidence) -> Verdict {
+  claim if fails {
+    every reading: Reading { not allows(evidence, reading) }
+  }
+
+  claim if succeeds and result is :one(only) {
+    allows(evidence, only) and every other: Reading {
+      if allows(evidence, other) { other == only }
+    }
+  }
+
+  claim if succeeds and result is :two(first, second) {
+    allows(evidence, first) and allows(evidence, second) and first != second
+  }
+
+  lines = evidence.lines.map(line => most_moved(evidence, line))
+  fullest = Reading { lines, refund: if evidence.refunded { :complete } else { :not_made } }
+
+  // The units beyond the fewest that the notes account for.
+  spare_sent = total(lines, moved => moved.sent)
+    - total(evidence.lines, line => line.sent.at_least)
+    - evidence.shipments.unlisted
+  spare_back = total(lines, moved => moved.back)
+    - total(evidence.lines, line => line.back.at_least)
+    - evidence.returns.unlisted
+
+  if spare_sent < 0 { fail Contradiction.too_many_shipped }
+  for i, line in evidence.lines {
+    least = if evidence.rest_shipped {
+      max(line.ordered, line.sent.at_least)
+    } else {
+      line.sent.at_least
+    }
+
+    if not (least <= lines[i].sent <= line.ordered) { fail Contradiction.too_many_shipped }
+  }
+
+  if spare_back < 0 { fail Contradiction.too_many_returned }
+  for i, line in evidence.lines {
+    if not (line.back.at_least <= lines[i].back <= lines[i].sent) {
+      fail Contradiction.too_many_returned
+    }
+  }
+
+  for i, line in evidence.lines {
+    Moved { sent, back } = lines[i]
+    if spare_back > 0 and back > line.back.at_least {
+      return :two(fullest, fullest.with_line(i, Moved { sent, back: back - 1 }))
+    }
+
+    if spare_sent > 0 and not evidence.rest_shipped and sent > max(line.sent.at_least, back) {
+      return :two(fullest, fullest.with_line(i, Moved { sent: sent - 1, back }))
+    }
+  }
+
+  returns = evidence.returns.labels.size
+  if evidence.refunded and (returns >= 2 or (returns == 1 and evidence.rest_canceled)) {
+    return :two(fullest, Reading { ..fullest, refund: :partial })
+  }
+
+  :one(fullest)
+}
