@@ -16,15 +16,19 @@ pub data Parcels {
   unlisted: Size = 0,  // How many have no list of contents that can be understood.
 }
 
-pub data Evidence {
-  paid: Bool,
-  rest_shipped: Bool,
-  rest_canceled: Bool,
-  refunded: Bool,
-  lines: List<NotedLine>,
-  shipments: Parcels,
-  returns: Parcels,
-} where paid or not refunded
+pub type Evidence {
+  pub readonly paid: Bool,
+  pub readonly rest_shipped: Bool,
+  pub readonly rest_canceled: Bool,
+  pub readonly refunded: Bool,
+  pub readonly lines: List<NotedLine>,
+  pub readonly shipments: Parcels,
+  pub readonly returns: Parcels,
+}
+  claim @paid or not @refunded
+  claim every i, line in @lines {
+    every j in 0..i { @lines[j].sku != line.sku }
+  }
 
 // Why a record can't be the story of a real order.
 pub type Contradiction =
@@ -112,6 +116,18 @@ fn flag_problem(record: Record, has_shipments: Bool, has_returns: Bool) -> Text?
 }
 
 pub fn Evidence.of(record: Record) -> Evidence {
+  claim if succeeds {
+    result.paid == record.paid
+      and result.rest_shipped == record.shipped
+      and result.rest_canceled == record.canceled
+      and result.refunded == record.refunded
+  }
+
+  claim if succeeds {
+    result.lines.size == record.lines.size
+      and every line in result.lines { record.lines.get(line.sku) == line.ordered }
+  }
+
   var sent = Tally {}, back = Tally {}
   for note in record.notes {
     (heading, contents) = note.cut(':')

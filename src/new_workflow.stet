@@ -15,8 +15,25 @@ pub type Line {
   // No unit is refunded twice, or while the customer has it or is waiting for it.
   claim @refunded <= @canceled + @returned
 
-pub fn Line.new(ordered: Count) -> Line {
-  Line { ordered, waiting: ordered, shipped: 0, canceled: 0, returned: 0, refunded: 0 }
+// A line that's taken over partway, when `sent` units have left and `back` of those have returned.
+pub fn Line.resume(
+  ordered: Count,
+  sent: Units,
+  back: Units,
+  is_canceled: Bool,
+  is_refunded: Bool,
+) -> Line {
+  proved require back <= sent <= ordered
+
+  canceled = if is_canceled { ordered - sent } else { 0 }
+  Line {
+    ordered,
+    waiting: ordered - sent - canceled,
+    shipped: sent - back,
+    canceled,
+    returned: back,
+    refunded: if is_refunded { canceled + back } else { 0 },
+  }
 }
 
 // The units that have ever left the warehouse.
@@ -34,6 +51,18 @@ pub type Order {
 }
   // Nothing is shipped or refunded that wasn't paid for.
   claim @paid or every _, line in @lines { line.shipped + line.returned + line.refunded == 0 }
+
+pub fn Order.resume(
+  paid: Bool,
+  take lines: Map<Name, Line>,
+  take shipments: Set<Name>,
+  take returns: Set<Name>,
+) -> Order {
+  proved require paid
+    or every _, line in lines { line.shipped + line.returned + line.refunded == 0 }
+
+  Order { paid, lines, shipments, returns }
+}
 
 pub table Refusal  | reason: Str {
   already_paid     | "it's already paid"

@@ -1,7 +1,11 @@
 import ./samples { items, ship, ship_rest, take_back }
 
+fn waiting_line(ordered: Count) -> Line {
+  Line.resume(ordered, sent: 0, back: 0, is_canceled: false, is_refunded: false)
+}
+
 fn after(history: [Event]) -> Order {
-  lines: Map<Name, Line> = Map.of_pairs([("MUG", Line.new(3)), ("TEE", Line.new(1))])
+  lines: Map<Name, Line> = Map.of_pairs([("MUG", waiting_line(3)), ("TEE", waiting_line(1))])
   var order = Order { paid: false, lines, shipments: Set(), returns: Set() }
   for event in history { _ = order.apply(event) }
   order

@@ -1,0 +1,92 @@
+// Turns an old order into a new one, if its records allow exactly one reading.
+import ./events { Name }
+import ./evidence { Evidence, NotedLine }
+import ./new_workflow { Line, Order }
+import ./readings { Moved, Reading, Refund, allows, judge }
+
+// Two accounts of an order that its records can't tell apart. Each has only what differs.
+pub data Ambiguous { first: Text, second: Text }
+
+// Whether the new line has just the units that an account of the old one gives it.
+spec fn carries_on(line: Line, evidence: Evidence, noted: NotedLine, moved: Moved) -> Bool {
+  line.ordered == noted.ordered
+    and line.shipped + line.returned == moved.sent
+    and line.returned == moved.back
+    and (if evidence.rest_canceled { line.waiting == 0 } else { line.canceled == 0 })
+    and line.refunded == if evidence.refunded { line.canceled + line.returned } else { 0 }
+}
+
+// Fails with Ambiguous if there are two readings, and with a Contradiction if there's none.
+pub fn cross(evidence: Evidence) -> Order {
+  // An order crosses exactly when its evidence has one reading.
+  claim succeeds == any only: Reading {
+    allows(evidence, only) and every other: Reading {
+      if allows(evidence, other) { other == only }
+    }
+  }
+
+  // Whatever really happened, no unit that was sent is waiting again, no unit that was refunded is
+  // owed again, and none that's owed is forgotten.
+  claim if succeeds {
+    every truth: Reading {
+      if allows(evidence, truth) {
+        truth.refund != :partial and every i, noted in evidence.lines {
+          result.lines.get(noted.sku) is some(line)
+            and carries_on(line, evidence, noted, truth.lines[i])
+        }
+      }
+    }
+  }
+
+  // It gains no line, and it still knows the parcels that the old module noted.
+  claim if succeeds {
+    result.lines.size == evidence.lines.size
+      and result.paid == evidence.paid
+      and result.shipments == evidence.shipments.labels
+      and result.returns == evidence.returns.labels
+  }
+
+  reading = match judge(evidence) {
+    :one(only) => only
+    :two(first, second) => fail Ambiguous {
+      first: describe(evidence, first, unlike: second),
+      second: describe(evidence, second, unlike: first),
+    }
+  }
+
+  var lines = Map<Name, Line>()
+  for i, noted in evidence.lines {
+    invariant lines.size == i
+    invariant every j in i..evidence.lines.size { not lines.has(evidence.lines[j].sku) }
+    invariant every j in 0..i {
+      lines.get(evidence.lines[j].sku) is some(line)
+        and carries_on(line, evidence, evidence.lines[j], reading.lines[j])
+    }
+
+    Moved { sent, back } = reading.lines[i]
+    lines[noted.sku] =
+      Line.resume(noted.ordered, sent, back, evidence.rest_canceled, evidence.refunded)
+  }
+
+  Order.resume(evidence.paid, lines, evidence.shipments.labels, evidence.returns.labels)
+}
+
+fn describe(evidence: Evidence, reading: Reading, unlike: Reading) -> Text {
+  for i, noted in evidence.lines {
+    moved = reading.lines[i]
+    other = unlike.lines[i]
+    if moved.sent != other.sent {
+      return "{moved.sent} of {noted.ordered} {noted.sku} went out"
+    }
+
+    if moved.back != other.back { return "{moved.back} of {moved.sent} {noted.sku} came back" }
+  }
+
+  describe_refund(reading.refund)
+}
+
+table describe_refund(refund: Refund) -> Str {
+  :not_made => "there was no refund"
+  :complete => "the refund covered everything"
+  :partial  => "the refund came before the last cancellation or return"
+}
