@@ -1,4 +1,5 @@
 // The new workflow, which counts the units of each line in each state.
+import json { Json }
 import ./events { Count, Event, Items, Name, Parcel, Units }
 
 pub type Line {
@@ -14,6 +15,8 @@ pub type Line {
 
   // No unit is refunded twice, or while the customer has it or is waiting for it.
   claim @refunded <= @canceled + @returned
+
+pub Line is Json
 
 // A line that's taken over partway, when `sent` units have left and `back` of those have returned.
 pub fn Line.resume(
@@ -51,6 +54,8 @@ pub type Order {
 }
   // Nothing is shipped or refunded that wasn't paid for.
   claim @paid or every _, line in @lines { line.shipped + line.returned + line.refunded == 0 }
+
+pub Order is Json
 
 pub fn Order.resume(
   paid: Bool,

@@ -1,5 +1,6 @@
 // The way to the older Python module. old_workflow.py answers the port, by calling
 // legacy/fulfillment.py, which says what the flags mean.
+import json { Json }
 import ./events { Event, Items }
 
 // All that the old module keeps about an order.
@@ -13,6 +14,8 @@ pub data Record {
   refunded: Bool = false,
   notes: List<Text> = [],
 }
+
+pub Record is Json
 
 pub data Refused { reason: Text }
 
