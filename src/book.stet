@@ -1,12 +1,13 @@
 // The shop's open orders, and which workflow each belongs to.
 import json { Json }
 import ./crossing { Ambiguous, cross }
-import ./events { Name }
+import ./events { Event, Instruction, Name }
 import ./evidence { Contradiction, Evidence }
-import ./new_workflow { Order }
-import ./old_workflow { Record }
+import ./new_workflow { Order, accounts_for }
+import ./old_workflow { OldWorkflow, Record }
 
-// Only a crossed order belongs to the new workflow. The others belong to the old module.
+// Only a crossed order belongs to the new workflow. The others belong to the old module, which also
+// keeps a crossed order's record up to date, so that the two can be compared.
 pub type Standing =
   | unexamined
   | ambiguous(Ambiguous)
@@ -46,6 +47,58 @@ fn examine(record: Record) -> Standing {
   }
 
   :crossed(order)
+}
+
+pub type Workflow = old | new
+pub type Decision = accepted(Instruction?) | refused(Text)
+
+pub data Outcome {
+  decided_by: Workflow,
+  decision: Decision,
+
+  // The old module's answer about a crossed order, if just one of the two workflows refused.
+  dissent: Decision? = none,
+  has_just_crossed: Bool = false,
+}
+
+// Lets the workflow that owns the order decide on the event.
+pub fn Entry.follow(edit self, event: Event) -> Outcome {
+  // Whatever the old module answers, it can't ship or refund any part of a crossed order.
+  claim if old @standing is :crossed(before) {
+    @standing is :crossed(after) and match result.decision {
+      :accepted(instruction) => accounts_for(before, after, instruction)
+      :refused(_) => identical(self, old self)
+    }
+  }
+
+  var record = copy @record
+  old_decision = ask_old_module(edit record, event)
+
+  if edit @standing is :crossed(order) {
+    decision = ask_new_workflow(edit order, event)
+    if decision is :accepted(_) { @record = record }
+    agree = (decision is :accepted(_)) == (old_decision is :accepted(_))
+    return Outcome { decided_by: :new, decision, dissent: if agree { none } else { old_decision } }
+  }
+
+  @record = record
+  @hand_over()
+  Outcome { decided_by: :old, decision: old_decision, has_just_crossed: @standing is :crossed(_) }
+}
+
+fn ask_new_workflow(edit order: Order, event: Event) -> Decision {
+  instruction = order.apply(event) catch refusal { return :refused(refusal.reason) }
+  :accepted(instruction)
+}
+
+fn ask_old_module(edit record: Record, event: Event) -> Decision {
+  record = OldWorkflow.apply(record, event) catch refusal { return :refused(refusal.reason) }
+  :accepted(match event {
+    :pay | :cancel | :take_back(_) => none
+    :ship(parcel) => :ship(parcel)
+    :ship_rest(label) => :ship_rest(label)
+    :refund => :refund_by_hand
+  })
 }
 
 pub data Book { orders: Map<Name, Entry> }

@@ -26,3 +26,7 @@ pub type Event =
   | cancel            // Cancels every unit that's still waiting.
   | take_back(Parcel)
   | refund  // Pays back every canceled or returned unit that hasn't been.
+
+// What the shop has to do because of an event. Only the old module, which doesn't count units,
+// gives the last two.
+pub type Instruction = ship(Parcel) | refund(Items) | ship_rest(Label) | refund_by_hand

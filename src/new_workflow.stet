@@ -1,6 +1,6 @@
 // The new workflow, which counts the units of each line in each state.
 import json { Json }
-import ./events { Count, Event, Items, Name, Parcel, Units }
+import ./events { Count, Event, Instruction, Items, Name, Parcel, Units }
 
 pub type Line {
   pub readonly ordered: Count,
@@ -80,9 +80,6 @@ pub table Refusal  | reason: Str {
   not_shipped      | "the parcel has more than the customer does"
   nothing_owed     | "nothing is owed"
 }
-
-// What the shop has to do because of an event.
-pub type Instruction = ship(Parcel) | refund(Items)
 
 // Returns the positive counts that `count` gives the lines, or none if there are none.
 fn items_by(lines: Map<Name, Line>, count: fn(Line) -> Units) -> Items? {
@@ -177,22 +174,23 @@ spec fn refunds(instruction: Instruction?, sku: Name) -> Int {
   if instruction is some(:refund(items)) { items.get(sku) else 0 } else { 0 }
 }
 
-pub fn Order.apply(edit self, event: Event) -> Instruction? {
-  claim if fails { identical(self, old self) }
-
-  // Every unit that the shop is told to ship or refund is counted, and no count is ever taken back.
-  // With Line's claims, that rules out shipping or refunding a unit twice.
-  claim if succeeds {
-    every sku: Name {
-      match ((old @lines).get(sku), @lines.get(sku)) {
-        (some(was), some(now)) => now.ordered == was.ordered
-          and now.sent() == was.sent() + ships(result, sku)
-          and now.refunded == was.refunded + refunds(result, sku)
-        (none, none) => ships(result, sku) == 0 and refunds(result, sku) == 0
-        else => false
-      }
+// Every unit that the shop is told to ship or refund is counted, and no count is ever taken back.
+// With Line's claims, that rules out shipping or refunding a unit twice.
+pub spec fn accounts_for(before: Order, after: Order, instruction: Instruction?) -> Bool {
+  instruction is not some(:ship_rest(_) | :refund_by_hand) and every sku: Name {
+    match (before.lines.get(sku), after.lines.get(sku)) {
+      (some(was), some(now)) => now.ordered == was.ordered
+        and now.sent() == was.sent() + ships(instruction, sku)
+        and now.refunded == was.refunded + refunds(instruction, sku)
+      (none, none) => ships(instruction, sku) == 0 and refunds(instruction, sku) == 0
+      else => false
     }
   }
+}
+
+pub fn Order.apply(edit self, event: Event) -> Instruction? {
+  claim if fails { identical(self, old self) }
+  claim if succeeds { accounts_for(old self, self, result) }
 
   // No parcel leaves twice or comes back twice.
   claim @shipments.has_all(old @shipments) and @returns.has_all(old @returns)

@@ -1,0 +1,51 @@
+import ./events { Parcel }
+import ./samples { items, old_record, ship, ship_rest, take_back }
+
+fn examined(lines: Str, flags: Str, notes: [Str] = []) -> Entry {
+  var entry = Entry.new(old_record(lines, flags, notes))
+  entry.hand_over()
+  entry
+}
+
+test "the old module keeps an ambiguous order until an event settles it" {
+  var entry = examined("MUG=4", "paid partial", ["shipped P1: MUG"])
+  expect entry.follow(ship("P2", "MUG=1")) == Outcome {
+    decided_by: :old,
+    decision: :accepted(:ship(Parcel { parcel: "P2", items: items("MUG=1") })),
+  }
+
+  expect entry.standing is :ambiguous(_)
+  expect entry.follow(ship_rest("P3")).has_just_crossed
+  expect entry.follow(ship_rest("P3"))
+    == Outcome { decided_by: :new, decision: :refused("nothing is waiting") }
+}
+
+test "the old module's flags follow a crossed order" {
+  var entry = examined("MUG=2", "")
+  for event in [:pay, ship("P1", "MUG=1"), :cancel] { expect entry.follow(event).dissent is none }
+  expect entry.record == old_record("MUG=2", "paid partial canceled", ["shipped P1: 1 x MUG"])
+}
+
+test "a second shipment that the old module would allow is refused" {
+  var entry = examined("MUG=2", "paid partial", ["shipped P1: 2 x MUG"])
+  outcome = entry.follow(ship("P2", "MUG=2"))
+  expect outcome.decision is :refused(_) and outcome.dissent is some(:accepted(_))
+  expect entry.record.notes.size == 1
+}
+
+test "a refund that's owed is paid, though the old module would refuse it" {
+  var entry = examined("MUG=2", "paid shipped returned refunded", ["returned R1: 1 x MUG"])
+  _ = entry.follow(take_back("R2", "MUG=1"))
+  expect entry.follow(:refund) == Outcome {
+    decided_by: :new,
+    decision: :accepted(:refund(items("MUG=1"))),
+    dissent: :refused("it's already marked refunded"),
+  }
+}
+
+test "a hold lasts even when a later event hides the contradiction" {
+  // Something was shipped with no note. Once P2 is noted, it would look like the only parcel.
+  var entry = examined("MUG=2", "paid partial")
+  expect entry.follow(ship("P2", "MUG=1")).decided_by == :old
+  expect examine(entry.record) is :crossed(_) and entry.standing is :held(_)
+}
