@@ -107,3 +107,9 @@ pub Book is Json
 pub fn Book.hand_over(edit self) {
   for _, edit entry in @orders { entry.hand_over() }
 }
+
+// Returns none if there's no such order.
+pub fn Book.follow(edit self, id: Name, event: Event) -> Outcome? {
+  edit entry = @orders.get(id) else return none
+  entry.follow(event)
+}

@@ -1,4 +1,6 @@
 // What can happen to an order, in words that both workflows understand.
+import format
+import json { Json }
 
 // An order's id, a product's SKU or a parcel's label. It has none of the notes' separators.
 pub type Name = Text where is_name(it), "must be one word, with no comma or colon"
@@ -26,6 +28,15 @@ pub type Event =
   | cancel            // Cancels every unit that's still waiting.
   | take_back(Parcel)
   | refund  // Pays back every canceled or returned unit that hasn't been.
+
+pub Event is Json {
+  tag = :member("type")
+  take_back as "return"
+}
+
+// One line of an events file.
+pub data Notice { order: Name, event: format.Flat<Event> }
+pub Notice is Json
 
 // What the shop has to do because of an event. Only the old module, which doesn't count units,
 // gives the last two.

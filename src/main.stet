@@ -1,39 +1,82 @@
-// handover BOOK
+// handover BOOK [EVENTS]
 //
-// Moves the orders in BOOK from the old Python workflow to the new one, where that's safe.
+// Moves the orders in BOOK from the old Python workflow to the new one, where that's safe, and
+// then follows all of them through EVENTS.
 import cli
 import io
 import json
 import system
 import ./book { Book }
+import ./events { Name, Notice }
 import ./report
 
 // Lists the orders that can safely cross to the new workflow, and explains those that can't.
 data Options {
-  book: cli.File,  // the open orders, as JSON
+  book: cli.File,     // the open orders, as JSON
+  events: cli.File?,  // what happens next, as one JSON object on each line
 }
 
-Options is cli.Cli { book as "BOOK" }
+Options is cli.Cli { book as "BOOK", events as "EVENTS" }
 
-type Failure { exit_code: u8, message: Text }
+type Failure = bad_input(Text) | file_error(Text) | lost_report(Text)
+
+fn read_file(file: cli.File) -> List<u8> {
+  io.read(file.path()) catch e { fail Failure.file_error("{e}") }
+}
+
+fn read_notices(file: cli.File) -> List<Notice> {
+  var notices = List<Notice>(), line_number = 0
+  for line in read_file(file).split('\n') {
+    line_number += 1
+    if line.trim().is_empty() { continue }
+    notices.push(json.decode_strict<Notice>(line) catch e {
+      fail Failure.bad_input("{file}: line {line_number}: {e}")
+    })
+  }
+
+  notices
+}
+
+// Returns the report.
+fn hand_over_and_follow(edit book: Book, notices: [Notice]) -> Text {
+  book.hand_over()
+  handover = report.standings(book, book.orders.keys())
+  if notices.is_empty() { return handover }
+
+  var rows = List<Text>(), named = Set<Name>()
+  for notice in notices {
+    outcome = book.follow(notice.order, notice.event.value)
+    if outcome is not none { named.add(notice.order) }
+    rows.push(report.event_row(notice, outcome))
+  }
+
+  afterward = report.standings(book, named.keys(), ", after their events")
+  [handover, report.section("Events", rows), afterward].join("\n")
+}
 
 fn run(options: Options) {
-  contents = io.read(options.book.path()) catch e { fail Failure { exit_code: 2, message: "{e}" } }
-  var orders = json.decode_strict<Book>(contents) catch e {
-    fail Failure { exit_code: 1, message: "{options.book}: {e}" }
+  notices = if options.events is some(file) { read_notices(file) } else { [] }
+  var book = json.decode_strict<Book>(read_file(options.book)) catch json.Error(e) {
+    fail Failure.bad_input("{options.book}: {e}")
   }
 
-  orders.hand_over()
-  io.write_stdout(report.standings(orders)) catch e {
-    fail Failure { exit_code: 3, message: "the report is incomplete: {e}" }
-  }
+  text = hand_over_and_follow(edit book, notices)
+  io.write_stdout(text) catch e { fail Failure.lost_report("the report is incomplete: {e}") }
 }
 
 fn main() -> u8 {
   options = cli.read<Options>("handover") catch e { return cli.report(e) }
   run(options) catch failure {
-    return io.report(failure.exit_code, "handover: {system.unquoted_line(failure.message)}")
+    return match failure {
+      :bad_input(message) => report_error(1, message)
+      :file_error(message) => report_error(2, message)
+      :lost_report(message) => report_error(3, message)
+    }
   }
 
   0
+}
+
+fn report_error(exit_code: u8, message: Str) -> u8 {
+  io.report(exit_code, "handover: {system.unquoted_line(message)}")
 }

@@ -2,6 +2,7 @@
 import server/scenarios { CommandResult, run_command, write_file }
 
 const example_book: [u8] = embed "../example/book.json"
+const example_events: [u8] = embed "../example/events.jsonl"
 
 const example_standings = """
   Crossed over (3)
@@ -19,6 +20,7 @@ const example_standings = """
 fn with_example(scene: fn()) {
   scenarios.run(main, autostart: false, () => {
     write_file("book", example_book)
+    write_file("events", example_events)
     scene()
   })
 }
@@ -62,5 +64,61 @@ test "a missing book" with scenarios {
   with_example(() => {
     expect run_command("x")
       == CommandResult { exit_code: 2, stderr: "handover: \"x\": no such file or folder\n" }
+  })
+}
+
+test "it follows the orders of both workflows through their events" with scenarios {
+  expected = """
+    {example_standings}
+    Events (8)
+      A-2 ship P1 [new]: refused, that parcel has already been shipped
+      A-2 ship P4 [new]: refused, the parcel has more than is waiting (the old module would have allowed it)
+      A-2 ship_rest P5 [new]: SHIP 2 x MUG
+      A-3 refund [new]: refused, nothing is owed
+      A-3 return R3 [new]: recorded
+      A-3 refund [new]: REFUND 1 x LAMP (the old module would have refused: it's already marked refunded)
+      A-4 ship_rest P6 [old]: SHIP whatever is left (the order now crosses over)
+      A-6 cancel [old]: recorded
+
+    Crossed over, after their events (3)
+      A-2: paid; MUG 3 shipped; TEE 1 shipped
+      A-3: paid; LAMP 2 returned (2 refunded)
+      A-4: paid; MUG 3 shipped
+
+    Left behind, after their events (1)
+      A-6: held for review: it's marked partial, with no note of a shipment
+
+    """
+  with_example(() => {
+    expect run_command("book events") == CommandResult { stdout: expected }
+  })
+}
+
+test "an event for an unknown order is refused, and the rest go on" with scenarios {
+  with_example(() => {
+    write_file(
+      "events",
+      [`{"order": "B", "type": "pay"}`, `{"order": "A-1", "type": "pay"}`].join("\r\n"),
+    )
+    expect run_command("book events").stdout
+      .contains("  B pay: refused, there's no such order\n  A-1 pay [new]: recorded\n")
+  })
+}
+
+test "one malformed event stops the run before any is followed" with scenarios {
+  line = each(
+    "pay",
+    `{"order": "A-2", "type": "fly"}`,
+    `{"order": "A-2", "type": "ship", "parcel": "P4"}`,
+    `{"order": "A-2", "type": "ship", "parcel": "P4: MUG", "items": {"MUG": 1}}`,
+    `{"order": "A-2", "type": "ship", "parcel": "P4", "items": {"MUG": -1}}`,
+    `{"order": "A-2", "type": "ship_rest", "parcel": "P4", "items": {"MUG": 1}}`,
+    `{"order": "A-2", "type": "cancel", "items": {"MUG": 1}}`,
+  )
+  with_example(() => {
+    write_file("events", `{"order": "A-1", "type": "pay"}` + "\n\n{line}\n")
+    outcome = run_command("book events")
+    expect outcome.exit_code == 1 and outcome.stdout == ""
+    expect outcome.stderr.starts_with("handover: events: line 3: ")
   })
 }
