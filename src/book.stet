@@ -14,7 +14,13 @@ pub type Standing =
   | held(Text)  // Its records contradict themselves, for this reason.
   | crossed(Order)
 
-pub type Entry { pub readonly record: Record, pub readonly standing: Standing = :unexamined }
+pub type Entry {
+  pub readonly record: Record,
+  pub readonly standing: Standing = :unexamined,
+
+  // The shipments and refunds that this command has ordered, in case a run's report is lost.
+  pub readonly issued: List<Instruction> = [],
+}
   // An order that has crossed never goes back.
   claim every method {
     if old @standing is :crossed(_) { @standing is :crossed(_) }
@@ -71,6 +77,17 @@ pub fn Entry.follow(edit self, event: Event) -> Outcome {
     }
   }
 
+  claim @issued == match result.decision {
+    :accepted(some(instruction)) => old @issued + [instruction]
+    else => old @issued
+  }
+
+  outcome = @decide(event)
+  if outcome.decision is :accepted(some(instruction)) { @issued.push(instruction) }
+  outcome
+}
+
+fn Entry.decide(edit self, event: Event) -> Outcome {
   var record = copy @record
   old_decision = ask_old_module(edit record, event)
 
@@ -102,7 +119,7 @@ fn ask_old_module(edit record: Record, event: Event) -> Decision {
 }
 
 pub data Book { orders: Map<Name, Entry> }
-pub Book is Json
+pub Book is Json { is_saved = true }
 
 pub fn Book.hand_over(edit self) {
   for _, edit entry in @orders { entry.hand_over() }

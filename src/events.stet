@@ -41,3 +41,4 @@ pub Notice is Json
 // What the shop has to do because of an event. Only the old module, which doesn't count units,
 // gives the last two.
 pub type Instruction = ship(Parcel) | refund(Items) | ship_rest(Label) | refund_by_hand
+pub Instruction is Json

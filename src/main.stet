@@ -1,4 +1,4 @@
-// handover BOOK [EVENTS]
+// handover BOOK [EVENTS] [--save]
 //
 // Moves the orders in BOOK from the old Python workflow to the new one, where that's safe, and
 // then follows all of them through EVENTS.
@@ -14,19 +14,20 @@ import ./report
 data Options {
   book: cli.File,     // the open orders, as JSON
   events: cli.File?,  // what happens next, as one JSON object on each line
+  save: Bool,         // write the result back to BOOK, instead of only rehearsing
 }
 
 Options is cli.Cli { book as "BOOK", events as "EVENTS" }
 
 type Failure = bad_input(Text) | file_error(Text) | lost_report(Text)
 
-fn read_file(file: cli.File) -> List<u8> {
+fn read_input(file: cli.File) -> List<u8> {
   io.read(file.path()) catch e { fail Failure.file_error("{e}") }
 }
 
 fn read_notices(file: cli.File) -> List<Notice> {
   var notices = List<Notice>(), line_number = 0
-  for line in read_file(file).split('\n') {
+  for line in read_input(file).split('\n') {
     line_number += 1
     if line.trim().is_empty() { continue }
     notices.push(json.decode_strict<Notice>(line) catch e {
@@ -54,13 +55,38 @@ fn hand_over_and_follow(edit book: Book, notices: [Notice]) -> Text {
   [handover, report.section("Events", rows), afterward].join("\n")
 }
 
-fn run(options: Options) {
-  notices = if options.events is some(file) { read_notices(file) } else { [] }
-  var book = json.decode_strict<Book>(read_file(options.book)) catch json.Error(e) {
-    fail Failure.bad_input("{options.book}: {e}")
+fn decode_book(file: cli.File, contents: [u8]) -> Book {
+  json.decode_strict<Book>(contents) catch e { fail Failure.bad_input("{file}: {e}") }
+}
+
+fn rehearse(file: cli.File, notices: [Notice]) -> Text {
+  var book = decode_book(file, read_input(file))
+  text = hand_over_and_follow(edit book, notices)
+  "{text}\nThis was a rehearsal, so ship and refund nothing. Add --save to make it count.\n"
+}
+
+// The report is only returned once the book is saved, so nobody is told to ship or refund anything
+// that a later run wouldn't know about. Runs on the same book take turns.
+fn save(file: cli.File, notices: [Notice]) -> Text {
+  var text = ""
+  io.update(file.path(), contents => {
+    var book = decode_book(file, contents else fail io.error(file.path(), :missing))
+    text = hand_over_and_follow(edit book, notices)
+    (json.pretty(json.encode(book)) + "\n").into_bytes()
+  }) catch io.Error(e) {
+    fail Failure.file_error("{e}")
   }
 
-  text = hand_over_and_follow(edit book, notices)
+  text
+}
+
+fn run(options: Options) {
+  claim never uses files except [files.read, io.update]
+  claim if not options.save { io.update never called }
+  claim before io.write_stdout(_) { not options.save or io.update returned _ }
+
+  notices = if options.events is some(file) { read_notices(file) } else { [] }
+  text = if options.save { save(options.book, notices) } else { rehearse(options.book, notices) }
   io.write_stdout(text) catch e { fail Failure.lost_report("the report is incomplete: {e}") }
 }
 

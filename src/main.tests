@@ -1,5 +1,7 @@
 // These tests run the real main, and the real Python module, on a simulated machine.
-import server/scenarios { CommandResult, run_command, write_file }
+import server/scenarios {
+  CommandResult, check_all_or_nothing, check_concurrent, read_file, run_command, write_file,
+}
 
 const example_book: [u8] = embed "../example/book.json"
 const example_events: [u8] = embed "../example/events.jsonl"
@@ -17,6 +19,9 @@ const example_standings = """
 
   """
 
+const rehearsal =
+  "\nThis was a rehearsal, so ship and refund nothing. Add --save to make it count.\n"
+
 fn with_example(scene: fn()) {
   scenarios.run(main, autostart: false, () => {
     write_file("book", example_book)
@@ -29,7 +34,7 @@ fn with_record(record: Str) -> Text { `{"orders": {"A": {"record": ` + record + 
 
 test "it lists the orders that cross, and explains the others" with scenarios {
   with_example(() => {
-    expect run_command("book") == CommandResult { stdout: example_standings }
+    expect run_command("book") == CommandResult { stdout: example_standings + rehearsal }
   })
 }
 
@@ -56,13 +61,13 @@ test "a book that can't be trusted is refused whole" with scenarios {
 test "a note can't forge a row of the report" with scenarios {
   with_example(() => {
     write_file("book", with_record(`{"lines": {"MUG": 1}, "notes": ["x\n  B: paid"]}`))
-    expect run_command("book").stdout.lines().size == 4
+    expect run_command("book --save").stdout.lines().size == 4
   })
 }
 
 test "a missing book" with scenarios {
   with_example(() => {
-    expect run_command("x")
+    expect run_command(each("x", "x --save", "book x"))
       == CommandResult { exit_code: 2, stderr: "handover: \"x\": no such file or folder\n" }
   })
 }
@@ -90,7 +95,7 @@ test "it follows the orders of both workflows through their events" with scenari
 
     """
   with_example(() => {
-    expect run_command("book events") == CommandResult { stdout: expected }
+    expect run_command("book events --save") == CommandResult { stdout: expected }
   })
 }
 
@@ -121,4 +126,44 @@ test "one malformed event stops the run before any is followed" with scenarios {
     expect outcome.exit_code == 1 and outcome.stdout == ""
     expect outcome.stderr.starts_with("handover: events: line 3: ")
   })
+}
+
+fn count_instructions(report: Str) -> Int { report.count("SHIP") + report.count("REFUND") }
+
+test "a rehearsal leaves the book alone" with scenarios {
+  with_example(() => {
+    expect run_command("book events").stdout.ends_with(rehearsal)
+    expect (read_file("book") else "").bytes == example_book
+  })
+}
+
+test "the same events a second time ship and refund nothing" with scenarios {
+  with_example(() => {
+    expect count_instructions(run_command("book events --save").stdout) == 3
+    saved = read_file("book") else panic("the book is gone")
+    again = run_command("book events --save")
+    expect again.exit_code == 0 and count_instructions(again.stdout) == 0
+    expect read_file("book") == saved
+
+    book = json.decode_strict<Book>(saved)
+    expect book.orders.values().sum(entry => entry.issued.size) == 3
+  })
+}
+
+test "a saved order whose units don't add up is refused" with scenarios {
+  with_example(() => {
+    _ = run_command("book --save")
+    saved = read_file("book") else panic("the book is gone")
+    write_file("book", saved.replace(`"waiting": 2`, `"waiting": 3`))
+    expect run_command("book events --save").exit_code == 1
+  })
+}
+
+test "two runs at once act as if one ran after the other" with scenarios {
+  second = each("book events --save", "book --save", "book events")
+  with_example(() => check_concurrent("book events --save", second))
+}
+
+test "whatever fails, the book is the old one or the new one" with scenarios {
+  with_example(() => check_all_or_nothing("book events --save"))
 }
