@@ -6,3 +6,12 @@ cp "$(dirname "$0")"/../example/* .
 "$PROGRAM" book.json > out
 grep -qxF 'Crossed over (3)' out
 grep -qxF 'Left behind (3)' out
+
+# Several runs at once give each of the example's three instructions just once between them.
+runs=
+for run in 1 2 3 4; do
+  "$PROGRAM" book.json events.jsonl --save > "out$run" &
+  runs="$runs $!"
+done
+for run in $runs; do wait "$run"; done
+test "$(cat out1 out2 out3 out4 | grep -cE 'SHIP|REFUND')" = 3

@@ -1,0 +1,36 @@
+#!/usr/bin/env python3
+"""Runs $PROGRAM on a large shop, and on one order with very many lines and notes."""
+
+import json
+import os
+import subprocess
+from pathlib import Path
+
+
+def run(records, events):
+    orders = {order_id: {"record": record} for order_id, record in records.items()}
+    Path("book.json").write_text(json.dumps({"orders": orders}))
+    Path("events.jsonl").write_text("\n".join(json.dumps(event) for event in events))
+    command = [os.environ["PROGRAM"], "book.json", "events.jsonl", "--save"]
+    return subprocess.run(command, check=True, capture_output=True, text=True).stdout
+
+
+def partly_shipped(lines, notes):
+    return {"lines": lines, "paid": True, "partial": True, "notes": notes}
+
+
+def ship_rest(order_id):
+    return {"order": order_id, "type": "ship_rest", "parcel": "LAST"}
+
+
+notes = ["shipped P1: 1 x MUG", "shipped P1: MUG"]
+records = {f"A-{n}": partly_shipped({"MUG": 3}, [notes[n % 2]]) for n in range(100_000)}
+report = run(records, [ship_rest(order_id) for order_id in records] * 2)
+assert "Crossed over (50000)" in report and "Crossed over, after their events (100000)" in report
+assert report.count("[new]: SHIP 2 x MUG") == report.count("[old]: SHIP") == 50_000
+assert report.count("refused") == 100_000
+
+skus = [f"S{n}" for n in range(100_000)]
+record = partly_shipped(dict.fromkeys(skus, 2), [f"shipped P{sku}: 1 x {sku}" for sku in skus])
+report = run({"A": record}, [ship_rest("A")])
+assert "SHIP " + ", ".join(f"1 x {sku}" for sku in skus) + "\n" in report
