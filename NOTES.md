@@ -13,3 +13,15 @@
 4. Handover never causes a second shipment, even if an event that the old module handled arrives again.
 5. Handover never causes a second refund, or a refund of what wasn't paid for.
 6. Each order belongs to one workflow. None is lost, and one that has crossed never goes back.
+
+## Other rules
+- The old records are taken to be true as far as they go: every parcel that's noted held at least one unit of the order, and none moved outside the old module.
+- The order of the notes isn't used as evidence, and nor are comments.
+- If any item in a note can't be understood, the whole parcel's contents count as unknown. SKUs are case-sensitive.
+- An order is held if it has flags or a note that the old module can't have written, the same parcel noted twice, or counts that don't fit the order.
+- The old module refunds once, and doesn't record what for. So a refunded order with two returns, or a return and a cancellation, has two readings. It stays behind, and a person has to pay anything more that it's owed.
+- An order that's left behind keeps the old module's weakness: nothing checks an event's quantities.
+- A parcel's label identifies it within its order. Shipments and returns have separate labels.
+- A refused event isn't remembered, so it's judged afresh if it's sent again.
+- A returned unit isn't shipped again. A replacement is a new order.
+- Ids, SKUs and labels are single words with no comma or colon. An unknown or repeated field makes the whole file malformed, and then nothing is done.
