@@ -39,10 +39,7 @@ pub fn Line.resume(
   }
 }
 
-// The units that have ever left the warehouse.
-pub fn Line.sent(self) -> Units { @shipped + @returned }
-
-pub fn Line.unrefunded(self) -> Units { @canceled + @returned - @refunded }
+fn Line.unrefunded(self) -> Units { @canceled + @returned - @refunded }
 
 pub type Order {
   pub readonly paid: Bool,
@@ -166,11 +163,11 @@ fn Order.refund(edit self) -> Items {
 }
 
 // The units of a SKU that an instruction ships, and those that it refunds.
-spec fn ships(instruction: Instruction?, sku: Name) -> Int {
+pub spec fn ships(instruction: Instruction?, sku: Name) -> Int {
   if instruction is some(:ship(sent)) { sent.items.get(sku) else 0 } else { 0 }
 }
 
-spec fn refunds(instruction: Instruction?, sku: Name) -> Int {
+pub spec fn refunds(instruction: Instruction?, sku: Name) -> Int {
   if instruction is some(:refund(items)) { items.get(sku) else 0 } else { 0 }
 }
 
@@ -180,16 +177,87 @@ pub spec fn accounts_for(before: Order, after: Order, instruction: Instruction?)
   instruction is not some(:ship_rest(_) | :refund_by_hand) and every sku: Name {
     match (before.lines.get(sku), after.lines.get(sku)) {
       (some(was), some(now)) => now.ordered == was.ordered
-        and now.sent() == was.sent() + ships(instruction, sku)
+        and now.shipped + now.returned == was.shipped + was.returned + ships(instruction, sku)
         and now.refunded == was.refunded + refunds(instruction, sku)
+        and now.canceled >= was.canceled
+        and now.returned >= was.returned
       (none, none) => ships(instruction, sku) == 0 and refunds(instruction, sku) == 0
       else => false
     }
   }
 }
 
+pub spec fn has_units_waiting(order: Order) -> Bool {
+  any _, line in order.lines { line.waiting > 0 }
+}
+
+pub spec fn owes_refund(order: Order) -> Bool {
+  any _, line in order.lines { line.refunded < line.canceled + line.returned }
+}
+
+// The events that the new workflow has to accept. It has to refuse all others.
+pub spec fn is_possible(order: Order, event: Event) -> Bool {
+  match event {
+    :pay => not order.paid and has_units_waiting(order)
+    :ship(sent) => order.paid
+      and not order.shipments.has(sent.parcel)
+      and every sku, count in sent.items {
+        order.lines.get(sku) is some(line) and count <= line.waiting
+      }
+    :ship_rest(label) =>
+      order.paid and not order.shipments.has(label.parcel) and has_units_waiting(order)
+    :cancel => has_units_waiting(order)
+    :take_back(back) => not order.returns.has(back.parcel) and every sku, count in back.items {
+      order.lines.get(sku) is some(line) and count <= line.shipped
+    }
+    :refund => order.paid and owes_refund(order)
+  }
+}
+
+// An accepted event moves just the units that it names, and adds just its own label.
+pub spec fn leads_to(before: Order, event: Event, after: Order) -> Bool {
+  after.paid == (before.paid or event is :pay)
+    and (every sku, was in before.lines {
+      after.lines.get(sku) is some(now) and moves_units(was, event, sku, now)
+    })
+    and every label: Name {
+      after.shipments.has(label) == (before.shipments.has(label) or sends(event, label))
+        and after.returns.has(label) == (before.returns.has(label) or brings_back(event, label))
+    }
+}
+
+spec fn moves_units(was: Line, event: Event, sku: Name, now: Line) -> Bool {
+  shipped = match event {
+    :ship(sent) => sent.items.get(sku) else 0
+    :ship_rest(_) => was.waiting
+    else => 0
+  }
+
+  canceled = if event is :cancel { was.waiting } else { 0 }
+  returned = if event is :take_back(back) { back.items.get(sku) else 0 } else { 0 }
+  now.waiting == was.waiting - shipped - canceled
+    and now.shipped == was.shipped + shipped - returned
+    and now.canceled == was.canceled + canceled
+    and now.returned == was.returned + returned
+    and now.refunded == if event is :refund { was.canceled + was.returned } else { was.refunded }
+}
+
+spec fn sends(event: Event, label: Name) -> Bool {
+  match event {
+    :ship(sent) => sent.parcel == label
+    :ship_rest(rest) => rest.parcel == label
+    else => false
+  }
+}
+
+spec fn brings_back(event: Event, label: Name) -> Bool {
+  event is :take_back(back) and back.parcel == label
+}
+
 pub fn Order.apply(edit self, event: Event) -> Instruction? {
+  claim succeeds == is_possible(old self, event)
   claim if fails { identical(self, old self) }
+  claim if succeeds { leads_to(old self, event, self) }
   claim if succeeds { accounts_for(old self, self, result) }
 
   // No parcel leaves twice or comes back twice.
