@@ -1,6 +1,6 @@
 // The shop's open orders, and which workflow each belongs to.
 import json { Json }
-import ./crossing { Ambiguous, cross }
+import ./crossing { Ambiguous, cross, has_no_reading, has_one_reading, takes_over }
 import ./events { Event, Instruction, Name }
 import ./evidence { Contradiction, Evidence }
 import ./new_workflow { Order, accounts_for }
@@ -35,16 +35,34 @@ pub Entry is Json
 
 pub fn Entry.new(take record: Record) -> Entry { Entry { record } }
 
+// An order crosses exactly when its record has one reading, and is held exactly when it has none.
+spec fn is_earned(standing: Standing, record: Record) -> Bool {
+  if Evidence.of(record) returns evidence {
+    match standing {
+      :crossed(order) => has_one_reading(evidence) and takes_over(order, evidence)
+      :ambiguous(_) => not has_one_reading(evidence) and not has_no_reading(evidence)
+      :held(_) => has_no_reading(evidence)
+      :unexamined => false
+    }
+  } else {
+    standing is :held(_)
+  }
+}
+
 // Moves the order to the new workflow if that's safe, and otherwise records why not.
 pub fn Entry.hand_over(edit self) {
   // An order is never read from its flags a second time, which could forget what happened since.
   claim if old @standing is :crossed(_) { identical(self, old self) }
   claim @standing is not :unexamined
+  claim if old @standing is :unexamined | :ambiguous(_) { is_earned(@standing, @record) }
+  claim identical(self, Entry { ..old self, standing: @standing })
 
   if @standing is :unexamined | :ambiguous(_) { @standing = examine(@record) }
 }
 
 fn examine(record: Record) -> Standing {
+  claim is_earned(result, record)
+
   order = cross(Evidence.of(record)) catch obstacle {
     return match obstacle {
       Ambiguous(readings) => :ambiguous(readings)
@@ -76,6 +94,9 @@ pub fn Entry.follow(edit self, event: Event) -> Outcome {
       :refused(_) => identical(self, old self)
     }
   }
+
+  // An order that was left behind is judged again, on the record that the event leaves.
+  claim if old @standing is :unexamined | :ambiguous(_) { is_earned(@standing, @record) }
 
   claim @issued == match result.decision {
     :accepted(some(instruction)) => old @issued + [instruction]

@@ -1,6 +1,6 @@
 // Turns an old order into a new one, if its records allow exactly one reading.
 import ./events { Name }
-import ./evidence { Evidence, NotedLine }
+import ./evidence { Contradiction, Evidence, NotedLine }
 import ./new_workflow { Line, Order }
 import ./readings { Moved, Reading, Refund, allows, judge }
 
@@ -16,35 +16,41 @@ spec fn carries_on(line: Line, evidence: Evidence, noted: NotedLine, moved: Move
     and line.refunded == if evidence.refunded { line.canceled + line.returned } else { 0 }
 }
 
-// Fails with Ambiguous if there are two readings, and with a Contradiction if there's none.
-pub fn cross(evidence: Evidence) -> Order {
-  // An order crosses exactly when its evidence has one reading.
-  claim succeeds == any only: Reading {
+pub spec fn has_one_reading(evidence: Evidence) -> Bool {
+  any only: Reading {
     allows(evidence, only) and every other: Reading {
       if allows(evidence, other) { other == only }
     }
   }
+}
 
-  // Whatever really happened, no unit that was sent is waiting again, no unit that was refunded is
-  // owed again, and none that's owed is forgotten.
-  claim if succeeds {
-    every truth: Reading {
+pub spec fn has_no_reading(evidence: Evidence) -> Bool {
+  every reading: Reading { not allows(evidence, reading) }
+}
+
+// Whatever really happened, no unit that was sent is waiting again, no unit that was refunded is
+// owed again, and none that's owed is forgotten. The order gains no line, and it still knows the
+// parcels that the old module noted.
+pub spec fn takes_over(order: Order, evidence: Evidence) -> Bool {
+  order.lines.size == evidence.lines.size
+    and order.paid == evidence.paid
+    and order.shipments == evidence.shipments.labels
+    and order.returns == evidence.returns.labels
+    and every truth: Reading {
       if allows(evidence, truth) {
         truth.refund != :partial and every i, noted in evidence.lines {
-          result.lines.get(noted.sku) is some(line)
+          order.lines.get(noted.sku) is some(line)
             and carries_on(line, evidence, noted, truth.lines[i])
         }
       }
     }
-  }
+}
 
-  // It gains no line, and it still knows the parcels that the old module noted.
-  claim if succeeds {
-    result.lines.size == evidence.lines.size
-      and result.paid == evidence.paid
-      and result.shipments == evidence.shipments.labels
-      and result.returns == evidence.returns.labels
-  }
+// Fails with Ambiguous if there are two readings, and with a Contradiction if there's none.
+pub fn cross(evidence: Evidence) -> Order {
+  claim succeeds == has_one_reading(evidence)
+  claim (fails Contradiction) == has_no_reading(evidence)
+  claim if succeeds { takes_over(result, evidence) }
 
   reading = match judge(evidence) {
     :one(only) => only
