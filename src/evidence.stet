@@ -1,5 +1,6 @@
 // Gathers what an old record's flags and notes say, without yet working out any quantity.
 import ./events { Count, Items, Name, Units, is_name }
+import ./notes { notes_parcel }
 import ./old_workflow { Record }
 
 // What the notes say about one line's units in one direction.
@@ -128,16 +129,28 @@ pub fn Evidence.of(record: Record) -> Evidence {
       and every line in result.lines { record.lines.get(line.sku) == line.ordered }
   }
 
+  // It keeps the label of every noted parcel, and makes up none.
+  claim if succeeds {
+    every label: Name {
+      result.shipments.labels.has(label) == notes_parcel(record.notes, :sent, label)
+        and result.returns.labels.has(label) == notes_parcel(record.notes, :back, label)
+    }
+  }
+
   var sent = Tally {}, back = Tally {}
-  for note in record.notes {
+  for at, note in record.notes {
+    invariant every label: Name {
+      sent.parcels.labels.has(label) == notes_parcel(record.notes[..at], :sent, label)
+        and back.parcels.labels.has(label) == notes_parcel(record.notes[..at], :back, label)
+    }
+
     (heading, contents) = note.cut(':')
-    match heading.split(' ').list() {
-      ["comment"] => {}
-      ["shipped", parcel] if is_name(parcel) =>
-        sent.add(record.lines, parcel, contents else "", :too_many_shipped)
-      ["returned", parcel] if is_name(parcel) =>
-        back.add(record.lines, parcel, contents else "", :too_many_returned)
-      else => fail Contradiction.unknown_note(note)
+    if heading.strip_prefix("shipped ") is some(parcel) and is_name(parcel) {
+      sent.add(record.lines, parcel, contents else "", :too_many_shipped)
+    } else if heading.strip_prefix("returned ") is some(parcel) and is_name(parcel) {
+      back.add(record.lines, parcel, contents else "", :too_many_returned)
+    } else if heading != "comment" {
+      fail Contradiction.unknown_note(note)
     }
   }
 
