@@ -1,6 +1,9 @@
 // Gathers what an old record's flags and notes say, without yet working out any quantity.
 import ./events { Count, Items, Name, Units, is_name }
-import ./notes { notes_parcel }
+import ./notes {
+  Direction, is_bare, is_understood, noted_units, notes_bare, notes_parcel, units_in,
+  unlisted_parcels,
+}
 import ./old_workflow { Record }
 
 // What the notes say about one line's units in one direction.
@@ -54,30 +57,92 @@ pub fn Contradiction.reason(self) -> Text {
 // One item of a parcel's contents, such as "2 x MUG" or just "MUG".
 data Mention { sku: Name, count: Count? }
 
-// Returns none if any item can't be understood, since it may qualify the others.
-fn read_contents(ordered: Items, parcel: Name, contents: Str) -> List<Mention>? {
-  var mentions = List<Mention>(), is_understood = true
-  for item in contents.split(',') {
-    match item.words().list() {
-      [sku] if ordered.has(sku) => mentions.push(Mention { sku, count: none })
-      [digits, "x", sku] if digits.bytes.all(byte => byte.is_digit()) => {
-        if digits.to_int() is some(count) and 1 <= count <= (ordered.get(sku) else 0) {
-          mentions.push(Mention { sku, count })
-        } else {
-          fail Contradiction.impossible_item(parcel, item.trim())
-        }
-      }
-      else => is_understood = false
+// Returns none if the item can't be understood.
+fn read_item(ordered: Items, parcel: Name, item: Str) -> Mention? {
+  claim if succeeds { (result is not none) == is_understood(item, ordered) }
+  claim if succeeds and result is some(mention) {
+    every sku: Name {
+      units_in(item, sku) == (if mention.sku == sku { mention.count else 1 } else { 0 })
+        and is_bare(item, sku) == (mention.sku == sku and mention.count is none)
     }
   }
 
-  if is_understood { mentions } else { none }
+  match item.words().list() {
+    [sku] if ordered.has(sku) => Mention { sku, count: none }
+    [digits, "x", sku] if digits.bytes.all(byte => byte.is_digit()) => {
+      if digits.to_int() is some(count) and 1 <= count <= (ordered.get(sku) else 0) {
+        Mention { sku, count }
+      } else {
+        fail Contradiction.impossible_item(parcel, item.trim())
+      }
+    }
+    else => none
+  }
+}
+
+spec fn mentioned_units(mentions: [Mention], sku: Name) -> Int {
+  mentions.sum(mention => if mention.sku == sku { mention.count else 1 } else { 0 })
+}
+
+spec fn mentions_bare(mentions: [Mention], sku: Name) -> Bool {
+  any mention in mentions { mention.sku == sku and mention.count is none }
+}
+
+spec fn says_the_same(mentions: [Mention], items: [List<u8>]) -> Bool {
+  every sku: Name {
+    mentioned_units(mentions, sku) == items.sum(item => units_in(item, sku))
+      and mentions_bare(mentions, sku) == any item in items { is_bare(item, sku) }
+  }
+}
+
+// Returns none if any item can't be understood, since it may qualify the others.
+fn read_contents(ordered: Items, parcel: Name, contents: Str) -> List<Mention>? {
+  claim if succeeds {
+    (result is not none) == every item in contents.parts(',') { is_understood(item, ordered) }
+  }
+
+  claim if succeeds and result is some(found) { says_the_same(found, contents.parts(',')) }
+
+  items = contents.split(',').list()
+  var mentions = List<Mention>(), is_clear = true
+  for at, item in items {
+    invariant is_clear == every done in contents.parts(',')[..at] { is_understood(done, ordered) }
+    invariant if is_clear { says_the_same(mentions, contents.parts(',')[..at]) }
+
+    if read_item(ordered, parcel, item) is some(mention) {
+      mentions.push(mention)
+    } else {
+      is_clear = false
+    }
+  }
+
+  if is_clear { mentions } else { none }
 }
 
 // Adds up the notes of one direction.
 data Tally { parcels: Parcels = Parcels {}, by_sku: Map<Name, Noted> = Map() }
 
 fn Tally.add(edit self, ordered: Items, parcel: Name, contents: Str, too_many: Contradiction) {
+  claim if succeeds {
+    every label: Name {
+      @parcels.labels.has(label) == ((old @parcels).labels.has(label) or label == parcel)
+    }
+  }
+
+  claim if succeeds {
+    if every item in contents.parts(',') { is_understood(item, ordered) } {
+      @parcels.unlisted == old @parcels.unlisted and every sku: Name {
+        @noted(sku).at_least
+            == (old self).noted(sku).at_least + contents.parts(',').sum(item => units_in(item, sku))
+          and @noted(sku).is_uncounted
+            == ((old self).noted(sku).is_uncounted
+              or any item in contents.parts(',') { is_bare(item, sku) })
+      }
+    } else {
+      @parcels.unlisted == old @parcels.unlisted + 1 and identical(@by_sku, old @by_sku)
+    }
+  }
+
   if @parcels.labels.has(parcel) { fail Contradiction.repeated_parcel(parcel) }
   @parcels.labels.add(parcel)
 
@@ -86,7 +151,13 @@ fn Tally.add(edit self, ordered: Items, parcel: Name, contents: Str, too_many: C
     return
   }
 
-  for mention in mentions {
+  for at, mention in mentions {
+    invariant every sku: Name {
+      @noted(sku).at_least == (old self).noted(sku).at_least + mentioned_units(mentions[..at], sku)
+        and @noted(sku).is_uncounted
+          == ((old self).noted(sku).is_uncounted or mentions_bare(mentions[..at], sku))
+    }
+
     edit noted = @by_sku.get_or_insert(mention.sku, Noted {})
     noted.at_least = noted.at_least.checked_add(mention.count else 1) else fail too_many
     if mention.count is none { noted.is_uncounted = true }
@@ -116,6 +187,22 @@ fn flag_problem(record: Record, has_shipments: Bool, has_returns: Bool) -> Text?
   none
 }
 
+spec fn adds_up(
+  noted: Noted,
+  notes: [Text],
+  direction: Direction,
+  ordered: Items,
+  sku: Name,
+) -> Bool {
+  noted.at_least == noted_units(notes, direction, ordered, sku)
+    and noted.is_uncounted == notes_bare(notes, direction, ordered, sku)
+}
+
+spec fn Tally.covers(self, notes: [Text], direction: Direction, ordered: Items) -> Bool {
+  @parcels.unlisted == unlisted_parcels(notes, direction, ordered)
+    and every sku: Name { adds_up(@noted(sku), notes, direction, ordered, sku) }
+}
+
 pub fn Evidence.of(record: Record) -> Evidence {
   claim if succeeds {
     result.paid == record.paid
@@ -137,12 +224,25 @@ pub fn Evidence.of(record: Record) -> Evidence {
     }
   }
 
+  // It counts every unit that a note lists, and every doubt that one leaves.
+  claim if succeeds {
+    result.shipments.unlisted == unlisted_parcels(record.notes, :sent, record.lines)
+      and result.returns.unlisted == unlisted_parcels(record.notes, :back, record.lines)
+      and every line in result.lines {
+        adds_up(line.sent, record.notes, :sent, record.lines, line.sku)
+          and adds_up(line.back, record.notes, :back, record.lines, line.sku)
+      }
+  }
+
   var sent = Tally {}, back = Tally {}
   for at, note in record.notes {
     invariant every label: Name {
       sent.parcels.labels.has(label) == notes_parcel(record.notes[..at], :sent, label)
         and back.parcels.labels.has(label) == notes_parcel(record.notes[..at], :back, label)
     }
+
+    invariant sent.covers(record.notes[..at], :sent, record.lines)
+    invariant back.covers(record.notes[..at], :back, record.lines)
 
     (heading, contents) = note.cut(':')
     if heading.strip_prefix("shipped ") is some(parcel) and is_name(parcel) {

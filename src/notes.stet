@@ -1,5 +1,5 @@
 // What the old module's notes say, as definitions for claims. evidence.stet does the real reading.
-import ./events { Name }
+import ./events { Items, Name }
 
 // Whether a parcel left the warehouse or came back to it.
 pub type Direction = sent | back
@@ -17,4 +17,59 @@ pub spec fn label_in(note: Str, direction: Direction) -> [u8]? {
 
 pub spec fn notes_parcel(notes: [Text], direction: Direction, label: Name) -> Bool {
   any note in notes { label_in(note, direction) is some(noted) and noted == label }
+}
+
+// The items that a note lists after its colon. A note with no colon has one empty item.
+pub spec fn items_in(note: Str) -> List<List<u8>> { (note.cut(':').1 else "").parts(',') }
+
+// An item such as "MUG", which stands for at least one unit.
+pub spec fn is_bare(item: [u8], sku: Name) -> Bool { item.word_list() is [word] and word == sku }
+
+// An item such as "2 x MUG".
+pub spec fn is_counted(item: [u8]) -> Bool {
+  item.word_list() is [digits, times, _]
+    and times == "x"
+    and every byte in digits { '0' <= byte <= '9' }
+}
+
+pub spec fn is_understood(item: [u8], ordered: Items) -> Bool {
+  is_counted(item) or any sku, _ in ordered { is_bare(item, sku) }
+}
+
+// The fewest units of a SKU that an item stands for.
+pub spec fn units_in(item: [u8], sku: Name) -> Int {
+  claim result >= 0
+
+  if is_bare(item, sku) { return 1 }
+  words = item.word_list()
+  if is_counted(item) and words[2] == sku { max(parsed_int(words[0]) else 0, 0) } else { 0 }
+}
+
+// Whether the note is of a parcel that went that way, and all its items can be understood.
+pub spec fn is_listed(note: Str, direction: Direction, ordered: Items) -> Bool {
+  label_in(note, direction) is not none
+    and every item in items_in(note) { is_understood(item, ordered) }
+}
+
+// The fewest units of a SKU that the listed parcels held.
+pub spec fn noted_units(notes: [Text], direction: Direction, ordered: Items, sku: Name) -> Int {
+  notes.sum(note => {
+    if is_listed(note, direction, ordered) {
+      items_in(note).sum(item => units_in(item, sku))
+    } else {
+      0
+    }
+  })
+}
+
+pub spec fn notes_bare(notes: [Text], direction: Direction, ordered: Items, sku: Name) -> Bool {
+  any note in notes {
+    is_listed(note, direction, ordered) and any item in items_in(note) { is_bare(item, sku) }
+  }
+}
+
+pub spec fn unlisted_parcels(notes: [Text], direction: Direction, ordered: Items) -> Int {
+  notes.count(
+    note => label_in(note, direction) is not none and not is_listed(note, direction, ordered)
+  )
 }
