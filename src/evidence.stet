@@ -1,8 +1,8 @@
 // Gathers what an old record's flags and notes say, without yet working out any quantity.
 import ./events { Count, Items, Name, Units, is_name }
 import ./notes {
-  Direction, is_bare, is_understood, noted_units, notes_bare, notes_parcel, units_in,
-  unlisted_parcels,
+  Direction, are_possible, earlier_notes_are_possible, label_in, fits_order, is_bare, is_understood,
+  noted_units, notes_bare, notes_parcel, units_in, unlisted_parcels,
 }
 import ./old_workflow { Record }
 
@@ -59,6 +59,7 @@ data Mention { sku: Name, count: Count? }
 
 // Returns none if the item can't be understood.
 fn read_item(ordered: Items, parcel: Name, item: Str) -> Mention? {
+  claim succeeds == fits_order(item, ordered)
   claim if succeeds { (result is not none) == is_understood(item, ordered) }
   claim if succeeds and result is some(mention) {
     every sku: Name {
@@ -97,6 +98,7 @@ spec fn says_the_same(mentions: [Mention], items: [List<u8>]) -> Bool {
 
 // Returns none if any item can't be understood, since it may qualify the others.
 fn read_contents(ordered: Items, parcel: Name, contents: Str) -> List<Mention>? {
+  claim succeeds == every item in contents.parts(',') { fits_order(item, ordered) }
   claim if succeeds {
     (result is not none) == every item in contents.parts(',') { is_understood(item, ordered) }
   }
@@ -106,6 +108,7 @@ fn read_contents(ordered: Items, parcel: Name, contents: Str) -> List<Mention>? 
   items = contents.split(',').list()
   var mentions = List<Mention>(), is_clear = true
   for at, item in items {
+    invariant every done in contents.parts(',')[..at] { fits_order(done, ordered) }
     invariant is_clear == every done in contents.parts(',')[..at] { is_understood(done, ordered) }
     invariant if is_clear { says_the_same(mentions, contents.parts(',')[..at]) }
 
@@ -123,6 +126,16 @@ fn read_contents(ordered: Items, parcel: Name, contents: Str) -> List<Mention>? 
 data Tally { parcels: Parcels = Parcels {}, by_sku: Map<Name, Noted> = Map() }
 
 fn Tally.add(edit self, ordered: Items, parcel: Name, contents: Str, too_many: Contradiction) {
+  claim succeeds
+    == (not (old @parcels).labels.has(parcel)
+      and (every item in contents.parts(',') { fits_order(item, ordered) })
+      and if every item in contents.parts(',') { is_understood(item, ordered) } {
+        every sku: Name {
+          (old self).noted(sku).at_least + contents.parts(',').sum(item => units_in(item, sku))
+            <= Int.max_value()
+        }
+      })
+
   claim if succeeds {
     every label: Name {
       @parcels.labels.has(label) == ((old @parcels).labels.has(label) or label == parcel)
@@ -200,10 +213,22 @@ spec fn adds_up(
 
 spec fn Tally.covers(self, notes: [Text], direction: Direction, ordered: Items) -> Bool {
   @parcels.unlisted == unlisted_parcels(notes, direction, ordered)
+    and (@parcels.labels.size > 0) == (any note in notes { label_in(note, direction) is not none })
     and every sku: Name { adds_up(@noted(sku), notes, direction, ordered, sku) }
 }
 
+// What each of the old module's flags needs to have come before it.
+spec fn flags_agree(record: Record) -> Bool {
+  record.partial == (any note in record.notes { label_in(note, :sent) is not none })
+    and record.returned == (any note in record.notes { label_in(note, :back) is not none })
+    and (if record.partial { record.paid })
+    and (if record.shipped { record.paid and not record.canceled })
+    and (if record.returned { record.partial or record.shipped })
+    and if record.refunded { record.paid and (record.canceled or record.returned) }
+}
+
 pub fn Evidence.of(record: Record) -> Evidence {
+  claim succeeds == (are_possible(record.notes, record.lines) and flags_agree(record))
   claim if succeeds {
     result.paid == record.paid
       and result.rest_shipped == record.shipped
@@ -241,9 +266,11 @@ pub fn Evidence.of(record: Record) -> Evidence {
         and back.parcels.labels.has(label) == notes_parcel(record.notes[..at], :back, label)
     }
 
+    invariant are_possible(record.notes[..at], record.lines)
     invariant sent.covers(record.notes[..at], :sent, record.lines)
     invariant back.covers(record.notes[..at], :back, record.lines)
 
+    proof earlier_notes_are_possible(record.notes, record.lines, at + 1)
     (heading, contents) = note.cut(':')
     if heading.strip_prefix("shipped ") is some(parcel) and is_name(parcel) {
       sent.add(record.lines, parcel, contents else "", :too_many_shipped)

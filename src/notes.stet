@@ -73,3 +73,41 @@ pub spec fn unlisted_parcels(notes: [Text], direction: Direction, ordered: Items
     note => label_in(note, direction) is not none and not is_listed(note, direction, ordered)
   )
 }
+
+// A counted item has to be of something that was ordered, and of no more than that.
+pub spec fn fits_order(item: [u8], ordered: Items) -> Bool {
+  not is_counted(item) or any sku, count in ordered { 1 <= units_in(item, sku) <= count }
+}
+
+// Whether the note is a comment, or is of a parcel that has a label and could have held its items.
+pub spec fn is_possible_note(note: Str, ordered: Items) -> Bool {
+  note.cut(':').0 == "comment"
+    or ((any label: Name {
+      label_in(note, :sent) == label or label_in(note, :back) == label
+    }) and every item in items_in(note) { fits_order(item, ordered) })
+}
+
+// Whether each note is possible, no parcel is noted twice, and the counts can be added up.
+pub spec fn are_possible(notes: [Text], ordered: Items) -> Bool {
+  (every note in notes { is_possible_note(note, ordered) }) and every direction: Direction {
+    (every i, note in notes {
+      label_in(note, direction) is none
+        or every j in 0..i { label_in(notes[j], direction) != label_in(note, direction) }
+    })
+      and every sku: Name {
+        noted_units(notes, direction, ordered, sku) <= Int.max_value()
+      }
+  }
+}
+
+pub proof fn earlier_notes_are_possible(notes: [Text], ordered: Items, size: Int) {
+  require 0 <= size <= notes.size
+  claim if are_possible(notes, ordered) { are_possible(notes[..size], ordered) }
+
+  prove every direction: Direction {
+    every sku: Name {
+      noted_units(notes[..size], direction, ordered, sku)
+        <= noted_units(notes, direction, ordered, sku)
+    }
+  }
+}
