@@ -3,7 +3,7 @@ import json { Json }
 import ./crossing { Ambiguous, cross, has_no_reading, has_one_reading, takes_over }
 import ./events { Event, Instruction, Name }
 import ./evidence { Contradiction, Evidence }
-import ./new_workflow { Order, accounts_for }
+import ./new_workflow { Order, accounts_for, is_possible, leads_to, repeats_no_parcel }
 import ./old_workflow { OldWorkflow, Record }
 
 // Only a crossed order belongs to the new workflow. The others belong to the old module, which also
@@ -90,10 +90,21 @@ pub fn Entry.follow(edit self, event: Event) -> Outcome {
   // Whatever the old module answers, it can't ship or refund any part of a crossed order.
   claim if old @standing is :crossed(before) {
     @standing is :crossed(after) and match result.decision {
-      :accepted(instruction) => accounts_for(before, after, instruction)
-      :refused(_) => identical(self, old self)
+      :accepted(instruction) => is_possible(before, event)
+        and leads_to(before, event, after)
+        and accounts_for(before, after, instruction)
+        and repeats_no_parcel(before, event, after, instruction)
+      :refused(_) => not is_possible(before, event)
     }
   }
+
+  claim if result.decision is :refused(_) and old @standing is :crossed(_) | :held(_) {
+    identical(self, old self)
+  }
+
+  claim if result.decision is :refused(_) { identical(@record, old @record) }
+  claim (result.decided_by is :new) == (old @standing is :crossed(_))
+  claim result.has_just_crossed == (@standing is :crossed(_) and old @standing is not :crossed(_))
 
   // An order that was left behind is judged again, on the record that the event leaves.
   claim if old @standing is :unexamined | :ambiguous(_) { is_earned(@standing, @record) }

@@ -187,6 +187,23 @@ pub spec fn accounts_for(before: Order, after: Order, instruction: Instruction?)
   }
 }
 
+// No parcel leaves twice or comes back twice.
+pub spec fn repeats_no_parcel(
+  before: Order,
+  event: Event,
+  after: Order,
+  instruction: Instruction?,
+) -> Bool {
+  after.shipments.has_all(before.shipments)
+    and after.returns.has_all(before.returns)
+    and (if instruction is some(:ship(sent)) {
+      not before.shipments.has(sent.parcel) and after.shipments.has(sent.parcel)
+    })
+    and if event is :take_back(back) {
+      not before.returns.has(back.parcel) and after.returns.has(back.parcel)
+    }
+}
+
 pub spec fn has_units_waiting(order: Order) -> Bool {
   any _, line in order.lines { line.waiting > 0 }
 }
@@ -259,16 +276,7 @@ pub fn Order.apply(edit self, event: Event) -> Instruction? {
   claim if fails { identical(self, old self) }
   claim if succeeds { leads_to(old self, event, self) }
   claim if succeeds { accounts_for(old self, self, result) }
-
-  // No parcel leaves twice or comes back twice.
-  claim @shipments.has_all(old @shipments) and @returns.has_all(old @returns)
-  claim if succeeds and result is some(:ship(sent)) {
-    not (old @shipments).has(sent.parcel) and @shipments.has(sent.parcel)
-  }
-
-  claim if succeeds and event is :take_back(back) {
-    not (old @returns).has(back.parcel) and @returns.has(back.parcel)
-  }
+  claim if succeeds { repeats_no_parcel(old self, event, self, result) }
 
   match event {
     :pay => @pay()
