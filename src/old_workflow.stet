@@ -1,7 +1,8 @@
 // The way to the older Python module. old_workflow.py answers the port, by calling
 // legacy/fulfillment.py, which says what the flags mean.
 import json { Json }
-import ./events { Event, Items }
+import ./events { Event, Items, Name, Parcel }
+import ./notes { Direction, is_counted, items_in, label_in, noted_units, notes_parcel, units_in }
 
 // All that the old module keeps about an order.
 pub data Record {
@@ -22,4 +23,129 @@ pub data Refused { reason: Text }
 pub port OldWorkflow {
   // Returns the record as the event leaves it.
   apply(record: Record, event: Event) readonly -> Record fails Refused
+    guarded claim if succeeds { is_sound_answer(record, event, result) }
+}
+
+// What the proofs need from the old module when it accepts an event. It forgets nothing, it records
+// just that event, and it repeats no shipment or refund that its record shows.
+pub spec fn records(before: Record, event: Event, after: Record) -> Bool {
+  after.lines == before.lines
+    and after.paid == (before.paid or event is :pay)
+    and after.shipped == (before.shipped or event is :ship_rest(_))
+    and after.canceled == (before.canceled or event is :cancel)
+    and after.refunded == (before.refunded or event is :refund)
+    and (if event is :ship(_) | :ship_rest(_) {
+      before.paid and not (before.shipped or before.canceled)
+    })
+    and (if event is :refund { before.paid and not before.refunded })
+    and every direction: Direction {
+      notes_gain(before.notes, parcel_in(event, direction), after.notes, direction, before.lines)
+    }
+}
+
+spec fn parcel_in(event: Event, direction: Direction) -> Parcel? {
+  match (event, direction) {
+    (:ship(sent), :sent) => sent
+    (:take_back(back), :back) => back
+    else => none
+  }
+}
+
+// Whether the later notes tell of just this parcel more, if there is one, and its label is new.
+spec fn notes_gain(
+  before: [Text],
+  parcel: Parcel?,
+  after: [Text],
+  direction: Direction,
+  ordered: Items,
+) -> Bool {
+  (every label: Name {
+    was_noted = notes_parcel(before, direction, label)
+    is_noted = notes_parcel(after, direction, label)
+    if parcel?.parcel == label { is_noted and not was_noted } else { is_noted == was_noted }
+  })
+    and every sku: Name {
+      added = if parcel is some(moved) { moved.items.get(sku) else 0 } else { 0 }
+      noted_units(after, direction, ordered, sku)
+        == noted_units(before, direction, ordered, sku) + added
+    }
+}
+
+// Nothing can be proved of the Python, so each of its answers has to pass this. One that doesn't is
+// a bug there, and stops the run before anything is saved or reported.
+fn is_sound_answer(before: Record, event: Event, after: Record) -> Bool {
+  claim if result { records(before, event, after) }
+
+  can_ship = before.paid and not before.shipped and not before.canceled
+  after.lines == before.lines and has_flags_for(before, event, after) and match event {
+    :ship(sent) => can_ship and adds_note(before.notes, :sent, sent, after.notes)
+    :take_back(back) => adds_note(before.notes, :back, back, after.notes)
+    :ship_rest(_) => can_ship and after.notes == before.notes
+    :refund => before.paid and not before.refunded and after.notes == before.notes
+    :pay | :cancel => after.notes == before.notes
+  }
+}
+
+fn has_flags_for(before: Record, event: Event, after: Record) -> Bool {
+  after.paid == (before.paid or event is :pay)
+    and after.partial == (before.partial or event is :ship(_))
+    and after.shipped == (before.shipped or event is :ship_rest(_))
+    and after.canceled == (before.canceled or event is :cancel)
+    and after.returned == (before.returned or event is :take_back(_))
+    and after.refunded == (before.refunded or event is :refund)
+}
+
+// Whether there's one more note, which has the parcel's label, as no other does, and its items.
+fn adds_note(before: [Text], direction: Direction, moved: Parcel, after: [Text]) -> Bool {
+  claim if result {
+    every way: Direction {
+      every ordered: Items {
+        notes_gain(before, if way == direction { moved } else { none }, after, way, ordered)
+      }
+    }
+  }
+
+  expected = match direction {
+    :sent => "shipped {moved.parcel}"
+    :back => "returned {moved.parcel}"
+  }
+
+  if after.size != before.size + 1 or after[..before.size] != before { return false }
+  if before.any(note => note.cut(':').0 == expected) { return false }
+  (heading, some(contents)) = after[before.size].cut(':') else return false
+  if heading != expected or not counts_just(contents, moved.items) { return false }
+  spec added = after[before.size]
+  prove after == before + [added]
+  prove every way: Direction {
+    label_in(added, way) == if way == direction { some(moved.parcel.bytes) } else { none }
+  }
+
+  prove not notes_parcel(before, direction, moved.parcel)
+  prove items_in(added) == contents.parts(',')
+  true
+}
+
+fn counts_just(contents: Str, items: Items) -> Bool {
+  claim if result {
+    (every item in contents.parts(',') { is_counted(item) }) and every sku: Name {
+      contents.parts(',').sum(item => units_in(item, sku)) == (items.get(sku) else 0)
+    }
+  }
+
+  listed = contents.split(',').list()
+  var seen = Set<Text>()
+  for at, item in listed {
+    invariant every done in contents.parts(',')[..at] { is_counted(done) }
+    invariant every name: Name {
+      contents.parts(',')[..at].sum(done => units_in(done, name))
+        == if seen.has(name) { items.get(name) else 0 } else { 0 }
+    }
+
+    [digits, "x", sku] = item.words().list() else return false
+    count = digits.bytes.parse_digits(10) else return false
+    if seen.has(sku) or items.get(sku) != count { return false }
+    seen.add(sku)
+  }
+
+  items.all((sku, _) => seen.has(sku))
 }

@@ -1,5 +1,5 @@
 // These tests call the real Python module.
-import ./samples { items, ship, ship_rest, take_back }
+import ./samples { items, old_record, ship, ship_rest, take_back }
 
 fn after(history: [Event]) -> Record {
   var record = Record { lines: items("MUG=2 TEE=1") }
@@ -56,3 +56,61 @@ test "it knows a parcel by its whole label" {
     take_back("P1", "MUG=1"),
   ]) fails Refused { reason: "that parcel has already come back" }
 }
+
+// The guard stops a run, so it must never object to the real module, however odd the record is.
+test "its answers pass the guard, for any record and any events" (
+  start: Record,
+  history: List<Event>,
+) {
+  var record = copy start
+  for event in history {
+    next = OldWorkflow.apply(record, event) catch _ { continue }
+    expect is_sound_answer(record, event, next)
+    record = next
+  }
+}
+
+test "its answers pass the guard, for names that look like a note's own words" {
+  name = each("x", "2", "comment", "shipped", "é", "\"", "\\")
+  contents = "{name}={Int.max_value()} MUG=1"
+  expect after([:pay, ship(name, contents), take_back(name, contents)]).notes.size == 2
+}
+
+test "the guard objects to a shipment that's noted wrongly" {
+  before = old_record("MUG=5 TEE=1", "paid partial", ["shipped P1"])
+  event = ship("P2", "MUG=2 TEE=1")
+  right = "shipped P2: 2 x MUG, 1 x TEE"
+  expect is_sound_answer(before, event, Record { ..before, notes: ["shipped P1", right] })
+
+  notes: List<Text> = each(
+    ["shipped P1"],
+    [right],
+    ["comment", right],
+    ["shipped P1", right, right],
+    ["shipped P1", "shipped P2"],
+    ["shipped P1", "shipped P3: 2 x MUG, 1 x TEE"],
+    ["shipped P1", "returned P2: 2 x MUG, 1 x TEE"],
+    ["shipped P1", "shipped P2: 2 x MUG"],
+    ["shipped P1", "shipped P2: 1 x MUG, 1 x TEE"],
+    ["shipped P1", "shipped P2: 2 x MUG, TEE"],
+    ["shipped P1", "{right}, 2 x MUG"],
+  )
+  expect not is_sound_answer(before, event, Record { ..before, notes })
+}
+
+test "the guard objects to an answer that forgets, invents or repeats something" {
+  (before, event, answer) = each(
+    ("paid canceled", Event.refund, "paid canceled"),
+    ("paid canceled refunded", :refund, "paid canceled refunded"),
+    ("canceled", :refund, "canceled refunded"),
+    ("paid", ship_rest("P1"), "paid"),
+    ("paid shipped", ship_rest("P1"), "paid shipped"),
+    ("paid canceled", ship_rest("P1"), "paid canceled shipped"),
+    ("", ship_rest("P1"), "shipped"),
+    ("paid refunded", :cancel, "paid canceled"),
+    ("", :cancel, "paid canceled"),
+  )
+  expect not is_sound_answer(old_record("MUG=1", before), event, old_record("MUG=1", answer))
+}
+
+expect not is_sound_answer(old_record("MUG=1", ""), :pay, old_record("MUG=2", "paid"))
