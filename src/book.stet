@@ -3,8 +3,10 @@ import json { Json }
 import ./crossing { Ambiguous, cross, has_no_reading, has_one_reading, takes_over }
 import ./events { Event, Instruction, Name }
 import ./evidence { Contradiction, Evidence }
+import ./history { is_marked_by, knows_parcel, repeats_nothing }
+import ./notes { only_ordered_units_are_noted, order_of_lines_is_ignored }
 import ./new_workflow { Order, accounts_for, is_possible, leads_to, repeats_no_parcel }
-import ./old_workflow { OldWorkflow, Record }
+import ./old_workflow { OldWorkflow, Record, records }
 
 // Only a crossed order belongs to the new workflow. The others belong to the old module, which also
 // keeps a crossed order's record up to date, so that the two can be compared.
@@ -55,6 +57,11 @@ pub fn Entry.hand_over(edit self) {
   claim if old @standing is :crossed(_) { identical(self, old self) }
   claim @standing is not :unexamined
   claim if old @standing is :unexamined | :ambiguous(_) { is_earned(@standing, @record) }
+  claim is_marked_by(old self, [], self)
+  claim if old @standing is not :crossed(_) and @standing is :crossed(order) {
+    repeats_nothing(order, @record)
+  }
+
   claim identical(self, Entry { ..old self, standing: @standing })
 
   if @standing is :unexamined | :ambiguous(_) { @standing = examine(@record) }
@@ -62,6 +69,7 @@ pub fn Entry.hand_over(edit self) {
 
 fn examine(record: Record) -> Standing {
   claim is_earned(result, record)
+  claim if result is :crossed(order) { repeats_nothing(order, record) }
 
   order = cross(Evidence.of(record)) catch obstacle {
     return match obstacle {
@@ -70,6 +78,7 @@ fn examine(record: Record) -> Standing {
     }
   }
 
+  proof only_ordered_units_are_noted(record.notes, record.lines)
   :crossed(order)
 }
 
@@ -106,8 +115,32 @@ pub fn Entry.follow(edit self, event: Event) -> Outcome {
   claim (result.decided_by is :new) == (old @standing is :crossed(_))
   claim result.has_just_crossed == (@standing is :crossed(_) and old @standing is not :crossed(_))
 
+  // What the old module accepts is in its record, and the shop is told to do it.
+  claim if result.decided_by is :old and result.decision is :accepted(instruction) {
+    records(old @record, event, @record) and match event {
+      :ship(parcel) => instruction == :ship(parcel)
+      :ship_rest(label) => instruction == :ship_rest(label)
+      :refund => instruction == :refund_by_hand
+      :pay | :cancel | :take_back(_) => instruction is none
+    }
+  }
+
   // An order that was left behind is judged again, on the record that the event leaves.
   claim if old @standing is :unexamined | :ambiguous(_) { is_earned(@standing, @record) }
+
+  // Whichever workflow gives an instruction, the order is marked with it, even if it then crosses.
+  claim is_marked_by(
+    old self,
+    if result.decision is :accepted(some(given)) { [given] } else { [] },
+    self,
+  )
+  claim if result.decision is :accepted(_) and event is :take_back(back) {
+    not knows_parcel(old self, :back, back.parcel) and knows_parcel(self, :back, back.parcel)
+  }
+
+  claim if old @standing is not :crossed(_) and @standing is :crossed(order) {
+    repeats_nothing(order, @record)
+  }
 
   claim @issued == match result.decision {
     :accepted(some(instruction)) => old @issued + [instruction]
@@ -130,6 +163,7 @@ fn Entry.decide(edit self, event: Event) -> Outcome {
     return Outcome { decided_by: :new, decision, dissent: if agree { none } else { old_decision } }
   }
 
+  proof order_of_lines_is_ignored(record.notes, record.lines, @record.lines)
   @record = record
   @hand_over()
   Outcome { decided_by: :old, decision: old_decision, has_just_crossed: @standing is :crossed(_) }

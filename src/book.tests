@@ -49,3 +49,33 @@ test "a hold lasts even when a later event hides the contradiction" {
   expect entry.follow(ship("P2", "MUG=1")).decided_by == :old
   expect examine(entry.record) is :crossed(_) and entry.standing is :held(_)
 }
+
+test "what the old module ships just before an order crosses isn't shipped again" {
+  // The note leaves 1 or 2 mugs waiting, until the old module sends 2 more.
+  var entry = examined("MUG=3 TEE=1", "paid partial", ["shipped P1: MUG"])
+  expect entry.follow(ship("P2", "MUG=2")).has_just_crossed
+  expect entry.follow(ship("P2", "TEE=1")).decision
+    == :refused("that parcel has already been shipped")
+  expect entry.follow(ship("P3", "MUG=1")).decision
+    == :refused("the parcel has more than is waiting")
+  expect entry.follow(ship_rest("P3")).decision
+    == :accepted(:ship(Parcel { parcel: "P3", items: items("TEE=1") }))
+}
+
+test "what the old module refunds before an order crosses isn't refunded again" {
+  var entry =
+    examined("MUG=3", "paid partial returned", ["shipped P1: MUG", "returned R1: 1 x MUG"])
+  expect entry.follow(:refund) == Outcome { decided_by: :old, decision: :accepted(:refund_by_hand) }
+  expect entry.follow(ship_rest("P2")).has_just_crossed
+  expect entry.follow(:refund).decision == :refused("nothing is owed")
+  expect entry.follow(take_back("R1", "MUG=1")).decision
+    == :refused("that parcel has already come back")
+  expect entry.follow(take_back("R2", "MUG=2")).decision == :accepted(none)
+  expect entry.follow(:refund).decision == :accepted(:refund(items("MUG=2")))
+}
+
+test "an order that the old module ships too much of is held, and never crosses" {
+  var entry = examined("MUG=3", "paid partial", ["shipped P1: MUG"])
+  expect entry.follow(ship("P2", "MUG=3")).decided_by == :old
+  expect entry.standing == :held("its notes need more units shipped than were ordered")
+}

@@ -33,6 +33,9 @@ pub spec fn has_no_reading(evidence: Evidence) -> Bool {
 // parcels that the old module noted.
 pub spec fn takes_over(order: Order, evidence: Evidence) -> Bool {
   order.lines.size == evidence.lines.size
+    and (every sku, _ in order.lines {
+      any noted in evidence.lines { noted.sku == sku }
+    })
     and order.paid == evidence.paid
     and order.shipments == evidence.shipments.labels
     and order.returns == evidence.returns.labels
@@ -63,6 +66,10 @@ pub fn cross(evidence: Evidence) -> Order {
   var lines = Map<Name, Line>()
   for i, noted in evidence.lines {
     invariant lines.size == i
+    invariant every sku, _ in lines {
+      any j in 0..i { evidence.lines[j].sku == sku }
+    }
+
     invariant every j in i..evidence.lines.size { not lines.has(evidence.lines[j].sku) }
     invariant every j in 0..i {
       lines.get(evidence.lines[j].sku) is some(line)

@@ -241,6 +241,12 @@ pub fn Evidence.of(record: Record) -> Evidence {
       and every line in result.lines { record.lines.get(line.sku) == line.ordered }
   }
 
+  claim if succeeds {
+    every sku, _ in record.lines {
+      any line in result.lines { line.sku == sku }
+    }
+  }
+
   // It keeps the label of every noted parcel, and makes up none.
   claim if succeeds {
     every label: Name {

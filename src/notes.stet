@@ -111,3 +111,33 @@ pub proof fn earlier_notes_are_possible(notes: [Text], ordered: Items, size: Int
     }
   }
 }
+
+pub proof fn order_of_lines_is_ignored(notes: [Text], first: Items, second: Items) {
+  require first == second
+  claim every direction: Direction {
+    every sku: Name {
+      noted_units(notes, direction, first, sku) == noted_units(notes, direction, second, sku)
+    }
+  }
+
+  prove every note in notes {
+    every direction: Direction {
+      is_listed(note, direction, first) == is_listed(note, direction, second)
+    }
+  }
+}
+
+pub proof fn only_ordered_units_are_noted(notes: [Text], ordered: Items) {
+  require are_possible(notes, ordered)
+  claim every sku: Name {
+    ordered.has(sku) or noted_units(notes, :sent, ordered, sku) == 0
+  }
+
+  prove every sku: Name {
+    every note in notes {
+      if not ordered.has(sku) and is_listed(note, :sent, ordered) {
+        every item in items_in(note) { units_in(item, sku) == 0 }
+      }
+    }
+  }
+}

@@ -1,0 +1,125 @@
+// The rule against second shipments and refunds, for an order's whole life in both workflows.
+//
+// Each instruction has to leave a mark on the order: a label, a count or a flag. A mark is never
+// lost, even as the order crosses, and it can only be made once.
+import ./book { Entry }
+import ./events { Instruction, Name }
+import ./new_workflow { Order, has_units_waiting, owes_refund, refunds, ships }
+import ./notes { Direction, noted_units, notes_parcel }
+import ./old_workflow { Record }
+
+// Nothing that the old record shows as shipped or refunded is due again in the new order.
+pub spec fn repeats_nothing(order: Order, record: Record) -> Bool {
+  (every label: Name {
+    order.shipments.has(label) == notes_parcel(record.notes, :sent, label)
+      and order.returns.has(label) == notes_parcel(record.notes, :back, label)
+  })
+    and (every sku: Name {
+      noted_units(record.notes, :sent, record.lines, sku) <= units_sent(order, sku)
+        and order.lines.get(sku)?.ordered == record.lines.get(sku)
+    })
+    and (if record.shipped or record.canceled { not has_units_waiting(order) })
+    and if record.refunded { not owes_refund(order) }
+}
+
+spec fn units_sent(order: Order, sku: Name) -> Int {
+  if order.lines.get(sku) is some(line) { line.shipped + line.returned } else { 0 }
+}
+
+// The marks, as the workflow that owns the order sees them.
+
+pub spec fn knows_parcel(entry: Entry, direction: Direction, label: Name) -> Bool {
+  :crossed(order) = entry.standing else return notes_parcel(entry.record.notes, direction, label)
+  match direction {
+    :sent => order.shipments.has(label)
+    :back => order.returns.has(label)
+  }
+}
+
+spec fn units_ordered(entry: Entry, sku: Name) -> Int {
+  :crossed(order) = entry.standing else return entry.record.lines.get(sku) else 0
+  order.lines.get(sku)?.ordered else 0
+}
+
+spec fn units_gone(entry: Entry, sku: Name) -> Int {
+  :crossed(order) =
+    entry.standing else return noted_units(entry.record.notes, :sent, entry.record.lines, sku)
+  units_sent(order, sku)
+}
+
+spec fn units_refunded(entry: Entry, sku: Name) -> Int {
+  if entry.standing is :crossed(order) and order.lines.get(sku) is some(line) {
+    line.refunded
+  } else {
+    0
+  }
+}
+
+spec fn is_closed(entry: Entry) -> Bool {
+  :crossed(order) = entry.standing else return entry.record.shipped or entry.record.canceled
+  not has_units_waiting(order)
+}
+
+// Whether the order has kept all its marks, and gained new ones for these instructions.
+pub spec fn is_marked_by(before: Entry, issued: [Instruction], after: Entry) -> Bool {
+  (every label: Name {
+    times_shipped(issued, label) + Int(knows_parcel(before, :sent, label))
+        <= Int(knows_parcel(after, :sent, label))
+      and Int(knows_parcel(before, :back, label)) <= Int(knows_parcel(after, :back, label))
+  })
+    and (every sku: Name {
+      units_ordered(before, sku) == units_ordered(after, sku)
+        and units_gone(before, sku) + issued.sum(each => ships(each, sku)) <= units_gone(after, sku)
+        and units_refunded(before, sku) + issued.sum(each => refunds(each, sku))
+          <= units_refunded(after, sku)
+    })
+    and issued.count(each => each is :ship_rest(_)) + Int(is_closed(before))
+      <= Int(is_closed(after))
+    and (if is_closed(before) { issued.count(each => each is :ship(_)) == 0 })
+    and issued.count(each => each is :refund_by_hand) + Int(before.record.refunded)
+      <= Int(after.record.refunded)
+}
+
+spec fn times_shipped(issued: [Instruction], label: Name) -> Int {
+  issued.count(each => each is :ship(sent) and sent.parcel == label)
+}
+
+// So what holds of each event holds of any series of them, over any number of runs.
+pub proof fn marks_add_up(
+  first: Entry,
+  earlier: [Instruction],
+  middle: Entry,
+  later: [Instruction],
+  last: Entry,
+) {
+  require is_marked_by(first, earlier, middle), is_marked_by(middle, later, last)
+  claim is_marked_by(first, earlier + later, last)
+}
+
+pub proof fn nothing_is_done_twice(first: Entry, issued: [Instruction], last: Entry) {
+  require is_marked_by(first, issued, last)
+
+  // No parcel is sent twice, or sent at all if the order already knew of it.
+  claim every label: Name {
+    times_shipped(issued, label) <= if knows_parcel(first, :sent, label) { 0 } else { 1 }
+  }
+
+  // The old module's two instructions that count no units are each given at most once.
+  claim issued.count(each => each is :ship_rest(_)) <= if is_closed(first) { 0 } else { 1 }
+  claim issued.count(each => each is :refund_by_hand) <= if first.record.refunded { 0 } else { 1 }
+
+  // If it ends up crossed, the two workflows together have shipped no more than was ordered.
+  claim if last.standing is :crossed(_) {
+    every sku: Name {
+      units_gone(first, sku) + issued.sum(each => ships(each, sku)) <= units_ordered(first, sku)
+    }
+  }
+
+  // No more is refunded than was canceled or returned.
+  claim if last.standing is :crossed(order) {
+    every sku, line in order.lines {
+      units_refunded(first, sku) + issued.sum(each => refunds(each, sku))
+        <= line.canceled + line.returned
+    }
+  }
+}
