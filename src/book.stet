@@ -3,7 +3,7 @@ import json { Json }
 import ./crossing { Ambiguous, cross, has_no_reading, has_one_reading, takes_over }
 import ./events { Event, Instruction, Name }
 import ./evidence { Contradiction, Evidence }
-import ./history { is_marked_by, knows_parcel, repeats_nothing }
+import ./history { is_marked_by, keeps_orders, knows_parcel, repeats_nothing }
 import ./notes { only_ordered_units_are_noted, order_of_lines_is_ignored }
 import ./new_workflow { Order, accounts_for, is_possible, leads_to, repeats_no_parcel }
 import ./old_workflow { OldWorkflow, Record, records }
@@ -55,6 +55,7 @@ spec fn is_earned(standing: Standing, record: Record) -> Bool {
 pub fn Entry.hand_over(edit self) {
   // An order is never read from its flags a second time, which could forget what happened since.
   claim if old @standing is :crossed(_) { identical(self, old self) }
+  claim if old @standing is :held(_) { identical(self, old self) }
   claim @standing is not :unexamined
   claim if old @standing is :unexamined | :ambiguous(_) { is_earned(@standing, @record) }
   claim is_marked_by(old self, [], self)
@@ -94,6 +95,10 @@ pub data Outcome {
   has_just_crossed: Bool = false,
 }
 
+spec fn instructions_in(outcome: Outcome) -> List<Instruction> {
+  if outcome.decision is :accepted(some(instruction)) { [instruction] } else { [] }
+}
+
 // Lets the workflow that owns the order decide on the event.
 pub fn Entry.follow(edit self, event: Event) -> Outcome {
   // Whatever the old module answers, it can't ship or refund any part of a crossed order.
@@ -129,11 +134,7 @@ pub fn Entry.follow(edit self, event: Event) -> Outcome {
   claim if old @standing is :unexamined | :ambiguous(_) { is_earned(@standing, @record) }
 
   // Whichever workflow gives an instruction, the order is marked with it, even if it then crosses.
-  claim is_marked_by(
-    old self,
-    if result.decision is :accepted(some(given)) { [given] } else { [] },
-    self,
-  )
+  claim is_marked_by(old self, instructions_in(result), self)
   claim if result.decision is :accepted(_) and event is :take_back(back) {
     not knows_parcel(old self, :back, back.parcel) and knows_parcel(self, :back, back.parcel)
   }
@@ -142,10 +143,7 @@ pub fn Entry.follow(edit self, event: Event) -> Outcome {
     repeats_nothing(order, @record)
   }
 
-  claim @issued == match result.decision {
-    :accepted(some(instruction)) => old @issued + [instruction]
-    else => old @issued
-  }
+  claim identical(@issued, old @issued + instructions_in(result))
 
   outcome = @decide(event)
   if outcome.decision is :accepted(some(instruction)) { @issued.push(instruction) }
@@ -184,15 +182,38 @@ fn ask_old_module(edit record: Record, event: Event) -> Decision {
   })
 }
 
-pub data Book { orders: Map<Name, Entry> }
+pub type Book { pub readonly orders: Map<Name, Entry> }
+  claim every method { keeps_orders(old self, self) }
+
 pub Book is Json { is_saved = true }
 
 pub fn Book.hand_over(edit self) {
+  claim every id, was in old @orders {
+    @orders.get(id) is some(now)
+      and now.standing is not :unexamined
+      and if was.standing is :unexamined | :ambiguous(_) {
+        identical(now, Entry { ..was, standing: now.standing })
+          and is_earned(now.standing, was.record)
+      } else {
+        identical(now, was)
+      }
+  }
+
   for _, edit entry in @orders { entry.hand_over() }
 }
 
 // Returns none if there's no such order.
 pub fn Book.follow(edit self, id: Name, event: Event) -> Outcome? {
+  claim (result is none) == not (old @orders).has(id)
+  claim every other: Name {
+    other == id or identical(@orders.get(other), (old @orders).get(other))
+  }
+
+  // Each instruction that's returned is in that order's `issued`, and so has left its mark.
+  claim if result is some(outcome) {
+    @orders[id].issued == (old @orders)[id].issued + instructions_in(outcome)
+  }
+
   edit entry = @orders.get(id) else return none
   entry.follow(event)
 }

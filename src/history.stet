@@ -2,7 +2,7 @@
 //
 // Each instruction has to leave a mark on the order: a label, a count or a flag. A mark is never
 // lost, even as the order crosses, and it can only be made once.
-import ./book { Entry }
+import ./book { Book, Entry }
 import ./events { Instruction, Name }
 import ./new_workflow { Order, has_units_waiting, owes_refund, refunds, ships }
 import ./notes { Direction, noted_units, notes_parcel }
@@ -121,5 +121,44 @@ pub proof fn nothing_is_done_twice(first: Entry, issued: [Instruction], last: En
       units_refunded(first, sku) + issued.sum(each => refunds(each, sku))
         <= line.canceled + line.returned
     }
+  }
+}
+
+// The entry is a later state of the same order, whose marks cover all that was issued meanwhile.
+spec fn continues(before: Entry, after: Entry) -> Bool {
+  before.issued.size <= after.issued.size
+    and identical(after.issued[..before.issued.size], before.issued)
+    and is_marked_by(before, after.issued[before.issued.size..], after)
+    and (if before.standing is :crossed(_) { after.standing is :crossed(_) })
+    and if before.standing is :held(_) { after.standing is :held(_) }
+}
+
+// No order is lost, added, sent back or released, and each one continues from where it was.
+pub spec fn keeps_orders(before: Book, after: Book) -> Bool {
+  every id: Name {
+    match (before.orders.get(id), after.orders.get(id)) {
+      (some(was), some(now)) => continues(was, now)
+      (none, none) => true
+      else => false
+    }
+  }
+}
+
+proof fn entry_continues(first: Entry, middle: Entry, last: Entry) {
+  require continues(first, middle), continues(middle, last)
+  claim continues(first, last)
+
+  earlier = middle.issued[first.issued.size..]
+  later = last.issued[middle.issued.size..]
+  prove identical(last.issued[first.issued.size..], earlier + later)
+  marks_add_up(first, earlier, middle, later, last)
+}
+
+pub proof fn orders_stay_kept(first: Book, middle: Book, last: Book) {
+  require keeps_orders(first, middle), keeps_orders(middle, last)
+  claim keeps_orders(first, last)
+
+  prove every id, was in first.orders { continues(was, last.orders[id]) } by {
+    entry_continues(was, middle.orders[id], last.orders[id])
   }
 }

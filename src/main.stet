@@ -8,6 +8,7 @@ import json
 import system
 import ./book { Book }
 import ./events { Name, Notice }
+import ./history { keeps_orders, orders_stay_kept }
 import ./report
 
 // Lists the orders that can safely cross to the new workflow, and explains those that can't.
@@ -40,13 +41,19 @@ fn read_notices(file: cli.File) -> List<Notice> {
 
 // Returns the report.
 fn hand_over_and_follow(edit book: Book, notices: [Notice]) -> Text {
+  claim keeps_orders(old book, book)
+
   book.hand_over()
   handover = report.standings(book, book.orders.keys())
   if notices.is_empty() { return handover }
 
   var rows = List<Text>(), named = Set<Name>()
   for notice in notices {
+    invariant keeps_orders(old book, book)
+
+    spec before = book
     outcome = book.follow(notice.order, notice.event.value)
+    proof orders_stay_kept(old book, before, book)
     if outcome is not none { named.add(notice.order) }
     rows.push(report.event_row(notice, outcome))
   }
