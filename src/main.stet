@@ -11,6 +11,12 @@ import ./events { Name, Notice }
 import ./history { keeps_orders, orders_stay_kept }
 import ./report
 
+// The claims on `run` are about the only ways to write a file or to print a report.
+claim never uses files except [files.read, io.update]
+claim never uses Stdout except [io.write_stdout, cli.read, cli.report]
+claim never uses io.update except [run]
+claim never uses io.write_stdout except [run]
+
 // Lists the orders that can safely cross to the new workflow, and explains those that can't.
 data Options {
   book: cli.File,     // the open orders, as JSON
@@ -88,9 +94,9 @@ fn save(file: cli.File, notices: [Notice]) -> Text {
 }
 
 fn run(options: Options) {
-  claim never uses files except [files.read, io.update]
   claim if not options.save { io.update never called }
   claim before io.write_stdout(_) { not options.save or io.update returned _ }
+  claim if succeeds { io.write_stdout returned _ }
 
   notices = if options.events is some(file) { read_notices(file) } else { [] }
   text = if options.save { save(options.book, notices) } else { rehearse(options.book, notices) }
