@@ -2,6 +2,9 @@
 """Puts every history of a small order through the old module, and hands the records to $PROGRAM.
 
 An order has to cross exactly when all the histories that leave its record agree on its quantities.
+Then each order that stayed gets each event that could really come next. If that lets it cross, the
+new workflow has to ship and refund just what's still due, though the event is sent again.
+
 The order has a tee and two mugs, or as many mugs as the argument says.
 """
 
@@ -9,6 +12,7 @@ import dataclasses
 import itertools
 import json
 import os
+import re
 import subprocess
 import sys
 from collections import defaultdict
@@ -56,6 +60,17 @@ def steps(order, truth):
         yield "take_back", (label, note), moved(truth, items, "shipped", "returned")
 
 
+def accepted_steps(order, truth):
+    """Yields those of the steps that the old module accepts, with the order that each leaves."""
+    for method, arguments, next_truth in steps(order, truth):
+        next_order = dataclasses.replace(order, notes=list(order.notes))
+        try:
+            getattr(next_order, method)(*arguments)
+        except fulfillment.Refused:
+            continue
+        yield method, arguments, next_order, next_truth
+
+
 def record_key(order):
     """Leaves out the parcels' labels and the order of the notes, which say nothing of quantities."""
     notes = sorted((note.split()[0], note.partition(":")[2]) for note in order.notes)
@@ -73,31 +88,114 @@ def explore():
             continue
         orders[key] = order
         truths[key].append(truth)
-        for method, arguments, next_truth in steps(order, truth):
-            next_order = dataclasses.replace(order, notes=list(order.notes))
-            try:
-                getattr(next_order, method)(*arguments)
-            except fulfillment.Refused:
-                continue
+        for _, _, next_order, next_truth in accepted_steps(order, truth):
             pending.append((next_order, next_truth))
     return orders, truths
 
 
-orders, truths = explore()
-book = Path("book.json")
-entries = {str(number): {"record": vars(order)} for number, order in enumerate(orders.values())}
-book.write_text(json.dumps({"orders": entries}))
-subprocess.run([os.environ["PROGRAM"], book, "--save"], check=True, stdout=subprocess.DEVNULL)
+def run(events):
+    """Returns the saved entries, and what the report says of each event."""
+    Path("events.jsonl").write_text("\n".join(json.dumps(event) for event in events))
+    command = [os.environ["PROGRAM"], "book.json", "events.jsonl", "--save"]
+    report = subprocess.run(command, check=True, capture_output=True, text=True).stdout
+    rows = re.findall(r" (\[(?:old|new)\]: .*?)(?: \(the .*)?$", report, re.MULTILINE)
+    assert len(rows) == len(events)
+    return json.loads(Path("book.json").read_text())["orders"], rows
 
-saved = json.loads(book.read_text())["orders"]
-assert list(saved) == list(entries)
-for key, entry in zip(orders, saved.values()):
-    if len(truths[key]) == 1:
+
+def hand_over(orders, events=()):
+    entries = {str(number): {"record": vars(order)} for number, order in enumerate(orders)}
+    Path("book.json").write_text(json.dumps({"orders": entries}))
+    saved, rows = run(events)
+    assert list(saved) == list(entries)
+    return list(saved.values()), rows
+
+
+def check_standing(entry, truths):
+    if len(truths) == 1:
         assert "crossed" in entry["standing"], entry
         lines = entry["standing"]["crossed"]["lines"]
         found = {sku: {state: line[state] for state in STATES} for sku, line in lines.items()}
-        assert found == truths[key][0], entry
+        assert found == truths[0], entry
     else:
-        assert "ambiguous" in entry["standing"], (entry, truths[key])
+        assert "ambiguous" in entry["standing"], (entry, truths)
 
-print(f"{len(saved)} records, of which {sum(len(each) == 1 for each in truths.values())} crossed")
+
+def as_event(method, arguments):
+    """Returns the event for a call of the old module, and the row that the report should give it.
+
+    Returns None if no event makes that call, since an event's note counts every item.
+    """
+    if method in ("pay", "cancel"):
+        return {"type": method}, "recorded"
+    if method == "refund":
+        return {"type": "refund"}, "REFUND whatever is canceled or returned"
+    if method == "ship_rest":
+        return {"type": "ship_rest", "parcel": arguments[0]}, "SHIP whatever is left"
+
+    label, note = arguments
+    counted = [item.split(" x ") for item in note.split(", ")]
+    if any(len(item) != 2 for item in counted):
+        return None
+    parcel = {"parcel": label, "items": {sku: int(count) for count, sku in counted}}
+    if method == "ship_part":
+        return {"type": "ship", **parcel}, f"SHIP {note}"
+    return {"type": "return", **parcel}, "recorded"
+
+
+def next_events(orders, truths):
+    """Yields an order that stays, an event for it, its row, and what the new record stands for."""
+    for key, order in orders.items():
+        if len(truths[key]) == 1:
+            continue
+        next_orders = {
+            (method, arguments): next_order
+            for truth in truths[key]
+            for method, arguments, next_order, _ in accepted_steps(order, truth)
+        }
+        for call, next_order in next_orders.items():
+            if event_and_row := as_event(*call):
+                yield order, *event_and_row, truths[record_key(next_order)]
+
+
+def row_for(verb, counts, refusal):
+    items = ", ".join(f"{count} x {sku}" for sku, count in counts.items() if count)
+    return f"[new]: {verb} {items}" if items else f"[new]: refused, {refusal}"
+
+
+def check_handover(orders, truths):
+    entries, _ = hand_over(orders.values())
+    for key, entry in zip(orders, entries):
+        check_standing(entry, truths[key])
+
+    print(f"{len(orders)} records, of which {sum(len(truths[key]) == 1 for key in orders)} crossed")
+
+
+def check_later_crossings(orders, truths):
+    stayed, events, expected_rows, next_truths = zip(*next_events(orders, truths))
+    events = [{"order": str(number), **event} for number, event in enumerate(events)]
+    entries, rows = hand_over(stayed, events)
+    assert rows == [f"[old]: {row}" for row in expected_rows]
+    for entry, each in zip(entries, next_truths):
+        check_standing(entry, each)
+
+    # Another run repeats the event, and then asks for all that's due.
+    crossed = [(event, each[0]) for event, each in zip(events, next_truths) if len(each) == 1]
+    drain = [{"type": "ship_rest", "parcel": "LAST"}, {"type": "refund"}]
+    _, rows = run([{"order": event["order"], **e} for event, _ in crossed for e in [event, *drain]])
+    for number, (event, truth) in enumerate(crossed):
+        repeated, shipment, refund = rows[3 * number : 3 * number + 3]
+        waiting = {sku: line["waiting"] for sku, line in truth.items()}
+        owed = {
+            sku: line["canceled"] + line["returned"] - line["refunded"] for sku, line in truth.items()
+        }
+        assert repeated.startswith("[new]: refused"), (event, repeated)
+        assert shipment == row_for("SHIP", waiting, "nothing is waiting"), (event, truth, shipment)
+        assert refund == row_for("REFUND", owed, "nothing is owed"), (event, truth, refund)
+
+    print(f"{len(events)} next events, of which {len(crossed)} let their order cross")
+
+
+orders, truths = explore()
+check_handover(orders, truths)
+check_later_crossings(orders, truths)
