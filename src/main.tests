@@ -159,6 +159,62 @@ test "a saved order whose units don't add up is refused" with scenarios {
   })
 }
 
+test "a saved book reads back the same" (book: Book) {
+  expect json.decode_strict<Book>(json.pretty(json.encode(book))) == book
+}
+
+test "events give the same book, however they're split between runs" with scenarios {
+  lines = (example_events.utf8() else panic("the example is text")).lines()
+  at = each(0..=8)
+  with_example(() => {
+    write_file("whole", example_book)
+    expect run_command("whole events --save").exit_code == 0
+
+    for part in [lines[..at], lines[at..]] {
+      write_file("events", part.join("\n"))
+      expect run_command("book events --save").exit_code == 0
+    }
+
+    expect read_file("book") == read_file("whole")
+  })
+}
+
+test "a hold outlasts a run, until a person deletes it" with scenarios {
+  sound = `{"lines": {"MUG": 2}, "paid": true, "partial": true, "notes": ["shipped P1: 1 x MUG"]}`
+  with_example(() => {
+    write_file("book", with_record(sound + `, "standing": {"held": "it was odd"}`))
+    for _ in 0..2 {
+      expect run_command("book --save").stdout.contains("  A: held for review: it was odd\n")
+    }
+
+    write_file("book", with_record(sound))
+    expect run_command("book --save").stdout.contains("  A: paid; MUG 1 waiting, 1 shipped\n")
+  })
+}
+
+test "each kind of contradiction is explained" with scenarios {
+  (notes, reason) = each(
+    (`"shipped P1", "sent"`, `the old module can't have written the note "sent"`),
+    (`"shipped P1", "shipped P1"`, "parcel P1 is noted twice"),
+    (`"shipped P1: 1 x HAT"`, `parcel P1 can't have held "1 x HAT"`),
+    (`"shipped P1: MUG, MUG"`, "its notes need more units shipped than were ordered"),
+    (`"shipped P1", "returned R1"`, "it's not marked returned, though a return is noted"),
+  )
+  start = `{"lines": {"MUG": 1, "TEE": 1}, "paid": true, "partial": true, "notes": [`
+  with_example(() => {
+    write_file("book", with_record(start + notes + "]}"))
+    expect run_command("book").stdout.contains("  A: held for review: {reason}\n")
+  })
+}
+
+test "a wrong command line does nothing" with scenarios {
+  with_example(() => {
+    outcome = run_command(each("", "book events --save --fast", "book events more --save"))
+    expect outcome.exit_code == 2 and outcome.stdout == ""
+    expect (read_file("book") else "").bytes == example_book
+  })
+}
+
 test "two runs at once act as if one ran after the other" with scenarios {
   second = each("book events --save", "book --save", "book events")
   with_example(() => check_concurrent("book events --save", second))
