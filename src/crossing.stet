@@ -70,6 +70,7 @@ pub fn cross(evidence: Evidence) -> Order {
       any j in 0..i { evidence.lines[j].sku == sku }
     }
 
+    // The SKUs are distinct, so no line replaces an earlier one.
     invariant every j in i..evidence.lines.size { not lines.has(evidence.lines[j].sku) }
     invariant every j in 0..i {
       lines.get(evidence.lines[j].sku) is some(line)

@@ -150,7 +150,6 @@ proof fn entry_continues(first: Entry, middle: Entry, last: Entry) {
 
   earlier = middle.issued[first.issued.size..]
   later = last.issued[middle.issued.size..]
-  prove identical(last.issued[first.issued.size..], earlier + later)
   marks_add_up(first, earlier, middle, later, last)
 }
 

@@ -55,6 +55,7 @@ fn hand_over_and_follow(edit book: Book, notices: [Notice]) -> Text {
 
   var rows = List<Text>(), named = Set<Name>()
   for notice in notices {
+    // Each event keeps the orders as it found them, so all of them together do.
     invariant keeps_orders(old book, book)
 
     spec before = book

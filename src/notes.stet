@@ -103,13 +103,6 @@ pub spec fn are_possible(notes: [Text], ordered: Items) -> Bool {
 pub proof fn earlier_notes_are_possible(notes: [Text], ordered: Items, size: Int) {
   require 0 <= size <= notes.size
   claim if are_possible(notes, ordered) { are_possible(notes[..size], ordered) }
-
-  prove every direction: Direction {
-    every sku: Name {
-      noted_units(notes[..size], direction, ordered, sku)
-        <= noted_units(notes, direction, ordered, sku)
-    }
-  }
 }
 
 pub proof fn order_of_lines_is_ignored(notes: [Text], first: Items, second: Items) {

@@ -115,13 +115,10 @@ fn adds_note(before: [Text], direction: Direction, moved: Parcel, after: [Text])
   (heading, some(contents)) = after[before.size].cut(':') else return false
   if heading != expected or not counts_just(contents, moved.items) { return false }
   spec added = after[before.size]
-  prove after == before + [added]
   prove every way: Direction {
     label_in(added, way) == if way == direction { some(moved.parcel.bytes) } else { none }
   }
 
-  prove not notes_parcel(before, direction, moved.parcel)
-  prove items_in(added) == contents.parts(',')
   true
 }
 
