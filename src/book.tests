@@ -79,3 +79,14 @@ test "an order that the old module ships too much of is held, and never crosses"
   expect entry.follow(ship("P2", "MUG=3")).decided_by == :old
   expect entry.standing == :held("its notes need more units shipped than were ordered")
 }
+
+test "a saved book reads back the same" (records: Map<Name, Record>, history: List<Event>) {
+  var book = Book { orders: Map() }
+  for id, record in records { book.orders[id] = Entry.new(record) }
+  book.hand_over()
+  for id, _ in records {
+    for event in history { _ = book.follow(id, event) }
+  }
+
+  expect json.decode_strict<Book>(json.pretty(json.encode(book))) == book
+}

@@ -159,10 +159,6 @@ test "a saved order whose units don't add up is refused" with scenarios {
   })
 }
 
-test "a saved book reads back the same" (book: Book) {
-  expect json.decode_strict<Book>(json.pretty(json.encode(book))) == book
-}
-
 test "events give the same book, however they're split between runs" with scenarios {
   lines = (example_events.utf8() else panic("the example is text")).lines()
   at = each(0..=8)

@@ -1,5 +1,6 @@
 // Runs made-up histories through both workflows, beside a model that tracks every single unit.
 // The model is the truth that the old flags only hint at, and calls none of the program's code.
+import json
 import ./book { Entry }
 import ./events { Event, Items, Parcel }
 import ./old_workflow { OldWorkflow, Record }
@@ -107,6 +108,7 @@ fn blur_last_note(edit record: Record, step: Step) {
 }
 
 fn expect_truth(entry: Entry, warehouse: Warehouse) {
+  expect json.decode_strict<Entry>(json.pretty(json.encode(entry))) == entry
   expect entry.standing is not :held(_)
   :crossed(order) = entry.standing else return
   expect order.paid == warehouse.is_paid and order.lines.size == 2
