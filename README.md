@@ -26,12 +26,12 @@ Then each event gets a row, with the workflow that decided it. Act on SHIP and R
       A-2 ship P4 [new]: refused, the parcel has more than is waiting (the old module would have allowed it)
       A-2 ship_rest P5 [new]: SHIP 2 x MUG
 
-It exits with 0 even if orders stay or events are refused. It exits with 1 for a malformed book or event, with 2 for a wrong command line or a file that can't be read or saved, and with 3 if the report was lost.
+It exits with 0 even if orders stay or events are refused. It exits with 1 for a malformed book or event, with 2 for a wrong command line or a file that can't be read or saved, and with 3 if the report was lost. If the old module gives an answer that can't be right, it stops with 101, and saves and reports nothing.
 
 ## The files
 **The book** holds each order's old `record`: its `lines`, the flags `paid`, `partial`, `shipped`, `canceled`, `returned` and `refunded`, which are false if left out, and its `notes`. A note is `shipped LABEL`, `returned LABEL` or `comment`, optionally followed by a colon and text. A parcel's text may list its contents, as in `2 x MUG, TEE`, where a bare SKU means at least one.
 
-Saving adds each order's `standing`, and under `issued` the shipments and refunds that the command has ordered. To release a held order, mend its record and delete its `standing`.
+Saving adds each order's `standing`, and under `issued` the shipments and refunds that the command has ordered. To release a held order, mend its record and delete its `standing`. The mended record has to show all that's under `issued`, since the order is judged on its record alone.
 
 **The events** are one JSON object on each line, with an `order` and a `type`:
 
@@ -45,16 +45,35 @@ Saving adds each order's `standing`, and under `issued` the shipments and refund
 | `refund` | | Pay back what's canceled or returned, and not yet refunded |
 
 ## What's proved
-- In the new workflow, each ordered unit is in exactly one state. No more is refunded than was canceled or returned, and nothing is shipped or refunded unless the order is paid.
-- Given the evidence gathered from an order's flags and notes, the order can cross exactly when that evidence allows one reading, and it gets that reading's quantities and the noted parcels' labels. `allows` in [src/readings.stet](src/readings.stet) defines a reading.
-- Once an order has crossed, every unit that an event ships or refunds is counted, and no count is taken back, whatever the Python answers. So no unit is shipped or refunded twice. A known parcel never leaves or comes back again, and a refused event changes nothing.
-- No event sends a crossed order back, or releases a held one.
+**The new workflow**
+- Each ordered unit is in exactly one state. No more is refunded than was canceled or returned, and nothing is shipped or refunded unless the order is paid.
+- A crossed order accepts exactly the events that are possible, and moves just the units that each one names, whatever the Python answers. A refused event changes nothing.
+- Every unit that it ships or refunds is counted, and no shipment, cancellation, return or refund is taken back. A known parcel never leaves or comes back again.
+
+**The handover**
+- The evidence has the record's flags, the label of every noted parcel, and the counts and doubts that its notes give. [src/notes.stet](src/notes.stet) defines what a note says.
+- An order that's examined crosses exactly when that evidence allows one reading, and gets that reading's quantities and the noted labels. It's held exactly when its flags or notes are impossible, or allow no reading. `allows` in [src/readings.stet](src/readings.stet) defines a reading.
+- As an order crosses, nothing that its record shows as shipped is waiting. If the record shows a refund, nothing is owed.
+
+**Both workflows together**, given the check on the Python that's described below. [src/history.stet](src/history.stet) states the first two.
+- Over any series of events, no parcel with a list of items is sent twice, and the old module ships the rest at most once and refunds at most once. Once the rest is shipped or canceled, nothing more is sent.
+- If an order ends up crossed, the units in its first notes and in all its later parcels add up to no more than was ordered. This doesn't hold of an order that's left behind, since the old module checks no quantities.
+- What the old module ships or refunds is in the order's record, so it isn't due again if the order then crosses.
+- Following events loses no order, sends no crossed order back, releases no held one, and changes no order but the one that's named.
+
+**The command**
 - A rehearsal writes no file, and with `--save` the report is printed only after the save has succeeded.
 
+The proofs begin with the book as it was read, and end with the book in memory. They take its old records to be true, and don't cover a person's edits between runs.
+
+## What's checked as it runs
+- Each time the old module accepts an event, its new record has to keep all that the old one had, and add just that event, with a parcel's exact counts. It mustn't have repeated a noted parcel or a refund, shipped a closed order, or shipped or refunded an unpaid one.
+- A saved order's quantities are checked against the first rule each time the book is read.
+
 ## What's only tested
-- The Python module, the reading of its notes, and whether `allows` matches what that module really does. One test runs every history of a three-unit order through it, and checks that just the unambiguous ones cross. Another follows generated histories, with repeated events, beside a model of every unit.
-- That the new workflow accepts each event that it should, and moves the units that the event names.
-- That the book sends each order and event to the right place and loses none, its JSON, and the report's wording.
+- The Python module, that its answers pass that check, and whether the definitions of a note and a reading match what it really does. One test runs every history of a three-unit order through it, and checks that just the unambiguous ones cross. It then gives each order that stayed every possible next event, and checks that those that cross get just what's still due. Another follows generated histories, with repeated events, beside a model of every unit.
+- That the command examines every order, hands each event unchanged to its order, and saves the book that results.
+- The JSON of the book and the events, what counts as a name, the exit codes, and the report, including that its SHIP and REFUND rows are the instructions that were given.
 - That runs at the same time take turns, and that a crash leaves the old book or the new one.
 
-A saved order's quantities are checked against the first rule each time the book is read. A book of 100,000 orders with 200,000 events takes a few seconds.
+A book of 100,000 orders with 200,000 events takes a few seconds.

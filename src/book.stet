@@ -4,8 +4,8 @@ import ./crossing { Ambiguous, cross, has_no_reading, has_one_reading, takes_ove
 import ./events { Event, Instruction, Name }
 import ./evidence { Contradiction, Evidence }
 import ./history { is_marked_by, keeps_orders, knows_parcel, repeats_nothing }
-import ./notes { only_ordered_units_are_noted, order_of_lines_is_ignored }
 import ./new_workflow { Order, accounts_for, is_possible, leads_to, repeats_no_parcel }
+import ./notes { only_ordered_units_are_noted, order_of_lines_is_ignored }
 import ./old_workflow { OldWorkflow, Record, records }
 
 // Only a crossed order belongs to the new workflow. The others belong to the old module, which also
