@@ -57,7 +57,7 @@ Saving adds each order's `standing`, and under `issued` the shipments and refund
 
 **Both workflows together**, given the check on the Python that's described below. [src/history.stet](src/history.stet) states the first two.
 - Over any series of events, no parcel with a list of items is sent twice, and the old module ships the rest at most once and refunds at most once. Once the rest is shipped or canceled, nothing more is sent.
-- If an order ends up crossed, the units in its first notes and in all its later parcels add up to no more than was ordered. This doesn't hold of an order that's left behind, since the old module checks no quantities.
+- If an order ends up crossed, the units that its first notes list and those in all its later parcels add up to no more than was ordered. This doesn't hold of an order that's left behind, since the old module checks no quantities.
 - What the old module ships or refunds is in the order's record, so it isn't due again if the order then crosses.
 - Following events loses no order, sends no crossed order back, releases no held one, and changes no order but the one that's named.
 
