@@ -1,7 +1,11 @@
 // These tests run the real main, and the real Python module, on a simulated machine.
+import format
 import server/scenarios {
   CommandResult, check_all_or_nothing, check_concurrent, read_file, run_command, write_file,
 }
+import ./events { Event }
+import ./old_workflow { Record }
+import ./samples { old_record, ship, ship_rest }
 
 const example_book: [u8] = embed "../example/book.json"
 const example_events: [u8] = embed "../example/events.jsonl"
@@ -185,6 +189,43 @@ test "a hold outlasts a run, until a person deletes it" with scenarios {
 
     write_file("book", with_record(sound))
     expect run_command("book --save").stdout.contains("  A: paid; MUG 1 waiting, 1 shipped\n")
+  })
+}
+
+// Replaces order A's record and deletes its standing, as a person does to release it.
+fn mend(record: Record) {
+  saved = json.decode_strict<Book>(read_file("book") else panic("the book is gone"))
+  issued = json.encode(saved.orders["A"].issued)
+  write_file("book", with_record("{json.encode(record)}, \"issued\": {issued}"))
+}
+
+fn write_events(events: [Event]) {
+  rows =
+    events.map(event => json.encode(Notice { order: "A", event: format.Flat { value: event } }))
+  write_file("events", rows.join("\n"))
+}
+
+test "a mended record can't make the command ship or refund again" with scenarios {
+  (event, flags, notes): (Event, Str, List<Str>) = each(
+    (ship("P2", "RUG=2"), "paid partial", ["shipped P1: 1 x RUG"]),
+    (ship("P2", "RUG=2"), "paid partial", ["shipped P1: RUG"]),
+    (ship("P2", "RUG=2"), "paid partial", ["shipped P1: 1 x RUG", "shipped P2: 1 x RUG"]),
+    (ship_rest("P2"), "paid partial", ["shipped P1: 1 x RUG"]),
+    (:refund, "paid canceled", []),
+  )
+  held =
+    old_record("RUG=4", if event is :refund { "paid partial canceled" } else { "paid partial" })
+  with_example(() => {
+    write_file("book", with_record(json.encode(held)))
+    write_events([event])
+    expect count_instructions(run_command("book events --save").stdout) == 1
+
+    mend(old_record("RUG=4", flags, notes))
+    mended = read_file("book")
+    outcome = run_command(each("book events --save", "book events"))
+    expect outcome.stdout == "" and outcome.exit_code == 1
+    expect outcome.stderr.starts_with("handover: book: order A: ")
+    expect read_file("book") == mended
   })
 }
 
