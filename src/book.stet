@@ -3,7 +3,9 @@ import json { Json }
 import ./crossing { Ambiguous, cross, has_no_reading, has_one_reading, takes_over }
 import ./events { Event, Instruction, Name }
 import ./evidence { Contradiction, Evidence }
-import ./history { is_marked_by, keeps_orders, knows_parcel, repeats_nothing }
+import ./history {
+  is_marked_by, keeps_orders, knows_parcel, remembers_all_issued, remembers_issued, repeats_nothing,
+}
 import ./new_workflow { Order, accounts_for, is_possible, leads_to, repeats_no_parcel }
 import ./notes { only_ordered_units_are_noted, order_of_lines_is_ignored }
 import ./old_workflow { OldWorkflow, Record, records }
@@ -144,6 +146,7 @@ pub fn Entry.follow(edit self, event: Event) -> Outcome {
   }
 
   claim identical(@issued, old @issued + instructions_in(result))
+  claim if remembers_issued(old self) { remembers_issued(self) }
 
   outcome = @decide(event)
   if outcome.decision is :accepted(some(instruction)) { @issued.push(instruction) }
@@ -188,6 +191,7 @@ pub type Book { pub readonly orders: Map<Name, Entry> }
 pub Book is Json { is_saved = true }
 
 pub fn Book.hand_over(edit self) {
+  proved require remembers_all_issued(self)
   claim every id, was in old @orders {
     @orders.get(id) is some(now)
       and now.standing is not :unexamined
@@ -204,6 +208,7 @@ pub fn Book.hand_over(edit self) {
 
 // Returns none if there's no such order.
 pub fn Book.follow(edit self, id: Name, event: Event) -> Outcome? {
+  proved require remembers_all_issued(self)
   claim (result is none) == not (old @orders).has(id)
   claim every other: Name {
     other == id or identical(@orders.get(other), (old @orders).get(other))

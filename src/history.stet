@@ -6,7 +6,7 @@ import ./book { Book, Entry }
 import ./events { Instruction, Name }
 import ./new_workflow { Order, has_units_waiting, owes_refund, refunds, ships }
 import ./notes { Direction, noted_units, notes_parcel }
-import ./old_workflow { Record }
+import ./old_workflow { Record, shows }
 
 // Nothing that the old record shows as shipped or refunded is due again in the new order.
 pub spec fn repeats_nothing(order: Order, record: Record) -> Bool {
@@ -124,11 +124,42 @@ pub proof fn nothing_is_done_twice(first: Entry, issued: [Instruction], last: En
   }
 }
 
+// A person can change a record between runs. Until an order crosses, that record is all that stops
+// either workflow from repeating what the command has ordered.
+pub spec fn remembers_issued(entry: Entry) -> Bool {
+  entry.standing is :crossed(_)
+    or every instruction in entry.issued { shows(entry.record, instruction) }
+}
+
+pub spec fn remembers_all_issued(book: Book) -> Bool {
+  every _, entry in book.orders { remembers_issued(entry) }
+}
+
+// Whatever else a person has done to its record, an order that hasn't crossed repeats nothing that
+// earlier runs ordered.
+pub proof fn nothing_issued_is_repeated(first: Entry, issued: [Instruction], last: Entry) {
+  require first.standing is not :crossed(_), remembers_issued(first)
+  require is_marked_by(first, issued, last)
+  claim every earlier in first.issued {
+    match earlier {
+      :ship(sent) => times_shipped(issued, sent.parcel) == 0
+      :ship_rest(_) => issued.count(each => each is :ship(_) | :ship_rest(_)) == 0
+      :refund(_) | :refund_by_hand => issued.count(each => each is :refund_by_hand) == 0
+    }
+  }
+
+  // Unless nothing more can be sent, each earlier parcel's units are among those that are gone.
+  claim is_closed(first) or every earlier in first.issued {
+    every sku: Name { ships(earlier, sku) <= units_gone(first, sku) }
+  }
+}
+
 // The entry is a later state of the same order, whose marks cover all that was issued meanwhile.
 spec fn continues(before: Entry, after: Entry) -> Bool {
   before.issued.size <= after.issued.size
     and identical(after.issued[..before.issued.size], before.issued)
     and is_marked_by(before, after.issued[before.issued.size..], after)
+    and (if remembers_issued(before) { remembers_issued(after) })
     and (if before.standing is :crossed(_) { after.standing is :crossed(_) })
     and if before.standing is :held(_) { after.standing is :held(_) }
 }

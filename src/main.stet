@@ -8,7 +8,7 @@ import json
 import system
 import ./book { Book }
 import ./events { Name, Notice }
-import ./history { keeps_orders, orders_stay_kept }
+import ./history { keeps_orders, orders_stay_kept, remembers_all_issued }
 import ./report
 
 // The claims on `run` are about the only ways to write a file or to print a report.
@@ -47,7 +47,8 @@ fn read_notices(file: cli.File) -> List<Notice> {
 
 // Returns the report.
 fn hand_over_and_follow(edit book: Book, notices: [Notice]) -> Text {
-  claim keeps_orders(old book, book)
+  proved require remembers_all_issued(book)
+  claim keeps_orders(old book, book), remembers_all_issued(book)
 
   book.hand_over()
   handover = report.standings(book, book.orders.keys())

@@ -1,5 +1,5 @@
 // What the old module's notes say, as definitions for claims. evidence.stet does the real reading.
-import ./events { Items, Name }
+import ./events { Items, Name, Parcel }
 
 // Whether a parcel left the warehouse or came back to it.
 pub type Direction = sent | back
@@ -77,6 +77,18 @@ pub spec fn unlisted_parcels(notes: [Text], direction: Direction, ordered: Items
 // A counted item has to be of something that was ordered, and of no more than that.
 pub spec fn fits_order(item: [u8], ordered: Items) -> Bool {
   not is_counted(item) or any sku, count in ordered { 1 <= units_in(item, sku) <= count }
+}
+
+// Whether each listed item has a count, and together they come to just these units.
+pub spec fn lists_just(listed: [List<u8>], items: Items) -> Bool {
+  (every item in listed { is_counted(item) and fits_order(item, items) }) and every sku: Name {
+    listed.sum(item => units_in(item, sku)) == (items.get(sku) else 0)
+  }
+}
+
+// Whether the note has the parcel's label, and lists just what it held.
+pub spec fn is_note_of(note: Str, direction: Direction, moved: Parcel) -> Bool {
+  label_in(note, direction) == moved.parcel and lists_just(items_in(note), moved.items)
 }
 
 // Whether the note is a comment, or is of a parcel that has a label and could have held its items.

@@ -1,8 +1,11 @@
 // The way to the older Python module. old_workflow.py answers the port, by calling
 // legacy/fulfillment.py, which says what the flags mean.
 import json { Json }
-import ./events { Event, Items, Name, Parcel }
-import ./notes { Direction, is_counted, items_in, label_in, noted_units, notes_parcel, units_in }
+import ./events { Event, Instruction, Items, Name, Parcel }
+import ./notes {
+  Direction, fits_order, is_counted, is_note_of, label_in, lists_just, noted_units, notes_parcel,
+  units_in,
+}
 
 // All that the old module keeps about an order.
 pub data Record {
@@ -17,6 +20,16 @@ pub data Record {
 }
 
 pub Record is Json
+
+// Whether the record shows that the instruction was carried out. Once the rest is shipped, no unit
+// is left to send, so that covers every parcel.
+pub spec fn shows(record: Record, instruction: Instruction) -> Bool {
+  match instruction {
+    :ship(sent) => record.shipped or any note in record.notes { is_note_of(note, :sent, sent) }
+    :ship_rest(_) => record.shipped
+    :refund(_) | :refund_by_hand => record.refunded
+  }
+}
 
 pub data Refused { reason: Text }
 
@@ -38,6 +51,10 @@ pub spec fn records(before: Record, event: Event, after: Record) -> Bool {
       before.paid and not (before.shipped or before.canceled)
     })
     and (if event is :refund { before.paid and not before.refunded })
+    and (every earlier: Instruction {
+      if shows(before, earlier) { shows(after, earlier) }
+    })
+    and (if event is :ship(sent) { shows(after, :ship(sent)) })
     and every direction: Direction {
       notes_gain(before.notes, parcel_in(event, direction), after.notes, direction, before.lines)
     }
@@ -105,6 +122,10 @@ fn adds_note(before: [Text], direction: Direction, moved: Parcel, after: [Text])
     }
   }
 
+  claim if result {
+    after.starts_with(before) and is_note_of(after[before.size], direction, moved)
+  }
+
   expected = match direction {
     :sent => "shipped {moved.parcel}"
     :back => "returned {moved.parcel}"
@@ -123,16 +144,15 @@ fn adds_note(before: [Text], direction: Direction, moved: Parcel, after: [Text])
 }
 
 fn counts_just(contents: Str, items: Items) -> Bool {
-  claim if result {
-    (every item in contents.parts(',') { is_counted(item) }) and every sku: Name {
-      contents.parts(',').sum(item => units_in(item, sku)) == (items.get(sku) else 0)
-    }
-  }
+  claim if result { lists_just(contents.parts(','), items) }
 
   listed = contents.split(',').list()
   var seen = Set<Text>()
   for at, item in listed {
-    invariant every done in contents.parts(',')[..at] { is_counted(done) }
+    invariant every done in contents.parts(',')[..at] {
+      is_counted(done) and fits_order(done, items)
+    }
+
     invariant every name: Name {
       contents.parts(',')[..at].sum(done => units_in(done, name))
         == if seen.has(name) { items.get(name) else 0 } else { 0 }
