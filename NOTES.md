@@ -10,7 +10,7 @@
 1. Each ordered unit is in exactly one state: waiting, shipped, canceled or returned.
 2. An order whose old records allow two readings, or none, stays with the old module.
 3. An order that crosses has the quantities that its old records mean.
-4. Handover never causes a second shipment, even if an event that the old module handled arrives again.
+4. Handover never causes a second shipment, even if an event that the old module handled arrives again, or a mended record leaves out what the command ordered.
 5. Handover never causes a second refund, or a refund of what wasn't paid for.
 6. Each order belongs to one workflow. None is lost, and one that has crossed never goes back.
 

@@ -31,7 +31,7 @@ It exits with 0 even if orders stay or events are refused. It exits with 1 for a
 ## The files
 **The book** holds each order's old `record`: its `lines`, the flags `paid`, `partial`, `shipped`, `canceled`, `returned` and `refunded`, which are false if left out, and its `notes`. A note is `shipped LABEL`, `returned LABEL` or `comment`, optionally followed by a colon and text. A parcel's text may list its contents, as in `2 x MUG, TEE`, where a bare SKU means at least one.
 
-Saving adds each order's `standing`, and under `issued` the shipments and refunds that the command has ordered. To release a held order, mend its record and delete its `standing`. The mended record has to show all that's under `issued`, since the order is judged on its record alone.
+Saving adds each order's `standing`, and under `issued` the shipments and refunds that the command has ordered. To release a held order, mend its record and delete its `standing`. Until an order crosses, its record has to show all that's under `issued`, or the whole book is refused and the message names the order. A parcel is shown by its note, with the same counts, or by the flag `shipped`, and a refund by the flag `refunded`. If an instruction was never carried out, take it out of `issued` as well as the record.
 
 **The events** are one JSON object on each line, with an `order` and a `type`:
 
@@ -62,9 +62,10 @@ Saving adds each order's `standing`, and under `issued` the shipments and refund
 - Following events loses no order, sends no crossed order back, releases no held one, and changes no order but the one that's named.
 
 **The command**
+- It only follows a book in which each order that hasn't crossed has a record that shows all that's under its `issued`, and following events keeps that true. So however the record is mended, none of those parcels is sent again, and the old module doesn't refund again.
 - A rehearsal writes no file, and with `--save` the report is printed only after the save has succeeded.
 
-The proofs begin with the book as it was read, and end with the book in memory. They take its old records to be true, and don't cover a person's edits between runs.
+The proofs begin with the book as it was read, and end with the book in memory. They take its old records to be true. They don't cover a person's edits to `issued` or to an order that has crossed, or a mend that leaves out a return or a cancellation.
 
 ## What's checked as it runs
 - Each time the old module accepts an event, its new record has to keep all that the old one had, and add just that event, with a parcel's exact counts. It mustn't have repeated a noted parcel or a refund, shipped a closed order, or shipped or refunded an unpaid one.

@@ -190,6 +190,21 @@ pub type Book { pub readonly orders: Map<Name, Entry> }
 
 pub Book is Json { is_saved = true }
 
+// Finds an instruction that could be given again, since the order's record was changed to leave it
+// out.
+pub fn Book.find_forgotten(self) -> (Name, Instruction)? {
+  claim (result is none) == remembers_all_issued(self)
+
+  for id, entry in @orders {
+    if entry.standing is :crossed(_) { continue }
+    for instruction in entry.issued {
+      if not entry.record.has_done(instruction) { return (id, instruction) }
+    }
+  }
+
+  none
+}
+
 pub fn Book.hand_over(edit self) {
   proved require remembers_all_issued(self)
   claim every id, was in old @orders {

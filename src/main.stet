@@ -71,7 +71,15 @@ fn hand_over_and_follow(edit book: Book, notices: [Notice]) -> Text {
 }
 
 fn decode_book(file: cli.File, contents: [u8]) -> Book {
-  json.decode_strict<Book>(contents) catch e { fail Failure.bad_input("{file}: {e}") }
+  claim if succeeds { remembers_all_issued(result) }
+
+  book = json.decode_strict<Book>(contents) catch e { fail Failure.bad_input("{file}: {e}") }
+  if book.find_forgotten() is some((id, instruction)) {
+    issued = json.encode(instruction)
+    fail Failure.bad_input("{file}: order {id}: its record doesn't show {issued}, which was issued")
+  }
+
+  book
 }
 
 fn rehearse(file: cli.File, notices: [Notice]) -> Text {

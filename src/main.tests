@@ -229,6 +229,26 @@ test "a mended record can't make the command ship or refund again" with scenario
   })
 }
 
+test "a mended record that shows what was issued crosses, and sends just the rest" with scenarios {
+  known = "that parcel has already been shipped"
+  too_much = "the parcel has more than is waiting"
+  (flags, note, refusal, rest) = each(
+    ("paid partial", "shipped P2: 2 x RUG, 1 x MAT", known, "SHIP 1 x RUG"),
+    ("paid partial", "shipped P2:1 x RUG,1 x MAT,  1 x RUG", known, "SHIP 1 x RUG"),
+    ("paid partial shipped", "comment: P2 had the rest", too_much, "refused, nothing is waiting"),
+  )
+  with_example(() => {
+    write_file("book", with_record(json.encode(old_record("RUG=4 MAT=1", "paid partial"))))
+    write_events([ship("P2", "RUG=2 MAT=1")])
+    expect count_instructions(run_command("book events --save").stdout) == 1
+
+    mend(old_record("RUG=4 MAT=1", flags, ["shipped P1: 1 x RUG", note]))
+    write_events([ship("P2", "RUG=1"), ship_rest("P3")])
+    expect run_command("book events --save").stdout
+      .contains("  A ship P2 [new]: refused, {refusal}\n  A ship_rest P3 [new]: {rest}\n")
+  })
+}
+
 test "each kind of contradiction is explained" with scenarios {
   (notes, reason) = each(
     (`"shipped P1", "sent"`, `the old module can't have written the note "sent"`),

@@ -1,7 +1,7 @@
 // The way to the older Python module. old_workflow.py answers the port, by calling
 // legacy/fulfillment.py, which says what the flags mean.
 import json { Json }
-import ./events { Event, Instruction, Items, Name, Parcel }
+import ./events { Event, Instruction, Items, Name, Parcel, Units }
 import ./notes {
   Direction, fits_order, is_counted, is_note_of, label_in, lists_just, noted_units, notes_parcel,
   units_in,
@@ -28,6 +28,16 @@ pub spec fn shows(record: Record, instruction: Instruction) -> Bool {
     :ship(sent) => record.shipped or any note in record.notes { is_note_of(note, :sent, sent) }
     :ship_rest(_) => record.shipped
     :refund(_) | :refund_by_hand => record.refunded
+  }
+}
+
+pub fn Record.has_done(self, instruction: Instruction) -> Bool {
+  claim result == shows(self, instruction)
+
+  match instruction {
+    :ship(sent) => @shipped or @notes.any(note => tells_of(note, :sent, sent))
+    :ship_rest(_) => @shipped
+    :refund(_) | :refund_by_hand => @refunded
   }
 }
 
@@ -126,15 +136,9 @@ fn adds_note(before: [Text], direction: Direction, moved: Parcel, after: [Text])
     after.starts_with(before) and is_note_of(after[before.size], direction, moved)
   }
 
-  expected = match direction {
-    :sent => "shipped {moved.parcel}"
-    :back => "returned {moved.parcel}"
-  }
-
   if after.size != before.size + 1 or after[..before.size] != before { return false }
-  if before.any(note => note.cut(':').0 == expected) { return false }
-  (heading, some(contents)) = after[before.size].cut(':') else return false
-  if heading != expected or not counts_just(contents, moved.items) { return false }
+  if before.any(note => has_label(note, direction, moved.parcel)) { return false }
+  if not tells_of(after[before.size], direction, moved) { return false }
   spec added = after[before.size]
   prove every way: Direction {
     label_in(added, way) == if way == direction { some(moved.parcel.bytes) } else { none }
@@ -143,26 +147,65 @@ fn adds_note(before: [Text], direction: Direction, moved: Parcel, after: [Text])
   true
 }
 
+fn tells_of(note: Str, direction: Direction, moved: Parcel) -> Bool {
+  claim result == is_note_of(note, direction, moved)
+
+  has_label(note, direction, moved.parcel) and counts_just(note.cut(':').1 else "", moved.items)
+}
+
+fn has_label(note: Str, direction: Direction, label: Name) -> Bool {
+  claim result == (label_in(note, direction) == label)
+
+  verb: Str = match direction {
+    :sent => "shipped "
+    :back => "returned "
+  }
+
+  note.cut(':').0.strip_prefix(verb) is some(noted) and noted == label
+}
+
 fn counts_just(contents: Str, items: Items) -> Bool {
-  claim if result { lists_just(contents.parts(','), items) }
+  claim result == lists_just(contents.parts(','), items)
 
   listed = contents.split(',').list()
-  var seen = Set<Text>()
+  var seen = Map<Name, Units>()
   for at, item in listed {
     invariant every done in contents.parts(',')[..at] {
       is_counted(done) and fits_order(done, items)
     }
 
     invariant every name: Name {
-      contents.parts(',')[..at].sum(done => units_in(done, name))
-        == if seen.has(name) { items.get(name) else 0 } else { 0 }
+      contents.parts(',')[..at].sum(done => units_in(done, name)) == (seen.get(name) else 0)
+        and (seen.get(name) else 0) <= (items.get(name) else 0)
     }
 
+    // The later items only add to the counts, so one that's already too high stays so.
+    prove every name: Name {
+      contents.parts(',')[..at].sum(done => units_in(done, name)) + units_in(item, name)
+        <= contents.parts(',').sum(each => units_in(each, name))
+    }
+
+    prove if lists_just(contents.parts(','), items) { is_counted(item) and fits_order(item, items) }
     [digits, "x", sku] = item.words().list() else return false
-    count = digits.bytes.parse_digits(10) else return false
-    if seen.has(sku) or items.get(sku) != count { return false }
-    seen.add(sku)
+    if not digits.bytes.all(byte => byte.is_digit()) { return false }
+    count = digits.to_int() else return false
+    prove every name, _ in items {
+      if units_in(item, name) >= 1 { name == sku }
+    }
+
+    prove if fits_order(item, items) { items.has(sku) }
+    wanted = items.get(sku) else return false
+    so_far = seen.get(sku) else 0
+    prove units_in(item, sku) == count
+    prove if lists_just(contents.parts(','), items) { count >= 1 }
+    prove if lists_just(contents.parts(','), items) { so_far + count <= wanted }
+    if not (1 <= count <= wanted - so_far) { return false }
+    seen[sku] = so_far + count
   }
 
-  items.all((sku, _) => seen.has(sku))
+  prove every name: Name {
+    contents.parts(',').sum(item => units_in(item, name)) == (seen.get(name) else 0)
+  }
+
+  items.all((sku, count) => (seen.get(sku) else 0) == count)
 }
