@@ -1,7 +1,8 @@
 // These tests run the real main, and the real Python module, on a simulated machine.
 import format
 import server/scenarios {
-  CommandResult, check_all_or_nothing, check_concurrent, read_file, run_command, write_file,
+  CommandResult, check_all_or_nothing, check_concurrent, main_host, read_file, run_command,
+  write_file,
 }
 import ./events { Event }
 import ./old_workflow { Record }
@@ -279,4 +280,15 @@ test "two runs at once act as if one ran after the other" with scenarios {
 
 test "whatever fails, the book is the old one or the new one" with scenarios {
   with_example(() => check_all_or_nothing("book events --save"))
+}
+
+test "a save that fails after the book is replaced says that the report was lost" with scenarios {
+  with_example(() => {
+    // The new file is synced and renamed, and then the sync of its folder fails.
+    main_host().edit_disk(disk => disk.syncs_before_failure = 1)
+    outcome = run_command("book events --save")
+    expect (read_file("book") else "").bytes != example_book
+    expect outcome.exit_code == 3 and outcome.stdout == ""
+    expect outcome.stderr.contains("the book may have been saved")
+  })
 }
