@@ -292,3 +292,15 @@ test "a save that fails after the book is replaced says that the report was lost
     expect outcome.stderr.contains("the book may have been saved")
   })
 }
+
+test "whatever the disk does, the exit code says whether the events counted" with scenarios {
+  with_example(() => {
+    outcome = simulate(only: [:error], () => run_command("book events --save"))
+    is_unchanged = (read_file("book") else "").bytes == example_book
+    match outcome.exit_code {
+      0 => expect not is_unchanged and count_instructions(outcome.stdout) == 3
+      2 => expect is_unchanged and outcome.stdout == ""
+      else => expect outcome.exit_code == 3 and not is_unchanged
+    }
+  })
+}
