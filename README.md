@@ -28,6 +28,8 @@ Then each event gets a row, with the workflow that decided it. Act on SHIP and R
 
 It exits with 0 even if orders stay or events are refused. It exits with 1 for a malformed book or event, with 2 for a wrong command line or a file that can't be read or saved, and with 3 if the report was lost. If the old module gives an answer that can't be right, it stops with 101, and saves and reports nothing.
 
+After 1 or 2, the run has changed nothing. After 3, or if a run with `--save` is killed, the book may have been saved, and then no later run prints its SHIP and REFUND rows. They're what the book has gained under `issued`, so keep a copy of it from before each run.
+
 ## The files
 **The book** holds each order's old `record`: its `lines`, the flags `paid`, `partial`, `shipped`, `canceled`, `returned` and `refunded`, which are false if left out, and its `notes`. A note is `shipped LABEL`, `returned LABEL` or `comment`, optionally followed by a colon and text. A parcel's text may list its contents, as in `2 x MUG, TEE`, where a bare SKU means at least one.
 

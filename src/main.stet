@@ -91,16 +91,29 @@ fn rehearse(file: cli.File, notices: [Notice]) -> Text {
 // The report is only returned once the book is saved, so nobody is told to ship or refund anything
 // that a later run wouldn't know about. Runs on the same book take turns.
 fn save(file: cli.File, notices: [Notice]) -> Text {
-  var text = ""
+  var text = "", old_contents: List<u8>? = none
   io.update(file.path(), contents => {
-    var book = decode_book(file, contents else fail io.error(file.path(), :missing))
+    found = contents else fail io.error(file.path(), :missing)
+    old_contents = copy found
+    var book = decode_book(file, found)
     text = hand_over_and_follow(edit book, notices)
     (json.pretty(json.encode(book)) + "\n").into_bytes()
   }) catch io.Error(e) {
-    fail Failure.file_error("{e}")
+    fail failed_save(file, old_contents, e)
   }
 
   text
+}
+
+// A save can fail after the new book is in place, and then no later run repeats its report.
+fn failed_save(file: cli.File, old_contents: List<u8>?, cause: io.Error) -> Failure {
+  before = old_contents else return :file_error("{cause}")
+  advice = `the book may have been saved, so check what it has under "issued"`
+  now = io.read(file.path()) catch _ {
+    return :lost_report("{cause}, and it can't be read back: {advice}")
+  }
+
+  if now == before { :file_error("{cause}") } else { :lost_report("{cause}, but {advice}") }
 }
 
 fn run(options: Options) {

@@ -300,7 +300,10 @@ test "whatever the disk does, the exit code says whether the events counted" wit
     match outcome.exit_code {
       0 => expect not is_unchanged and count_instructions(outcome.stdout) == 3
       2 => expect is_unchanged and outcome.stdout == ""
-      else => expect outcome.exit_code == 3 and not is_unchanged
+      else => {
+        expect outcome.exit_code == 3
+        expect not is_unchanged or outcome.stderr.contains("it can't be read back")
+      }
     }
   })
 }
