@@ -66,6 +66,8 @@ pub fn cross(evidence: Evidence) -> Order {
   var lines = Map<Name, Line>()
   for i, noted in evidence.lines {
     invariant lines.size == i
+
+    // The order gains no line.
     invariant every sku, _ in lines {
       any j in 0..i { evidence.lines[j].sku == sku }
     }
