@@ -1,6 +1,12 @@
 # Notes
 
 ## Open questions about the spec
+- **Should the command overrule the old module when a parcel can't be right?** It doesn't, since the order stays with that module. With 3 mugs ordered and the note `shipped P1: MUG`, an event for 3 more prints `SHIP 3 x MUG`, and only then is the order held. A held order goes on shipping and refunding, even things that weren't ordered. The alternative is to refuse what no reading allows, and to stop a held order until it's released.
+- **Can the old system still act on an order that has crossed?** The command assumes not, and takes no quantities from that order's record again. If `shipped P1: 4 x MUG` is added to it later, `ship_rest` sends those 4 again, with no warning. The alternative is to refuse such a book.
+- **Should a comment, or a parcel's odd wording, hold an order?** Neither does. A canceled order with `comment: refunded by hand` crosses and is refunded, and so is a one-mug order with `returned R1: empty box`. The alternative is to hold every order whose notes aren't fully understood, which leaves more for people to review.
+- **Should sending the same events twice change nothing?** A refused event is judged afresh, so `ship` followed by `pay` ships nothing on the first run and ships on the second. No unit goes twice. The alternative is to give each event an id, which would also show which run each entry under `issued` came from.
+- **Should `issued` list returns too?** It doesn't. So if a person mends away a return that the old module has refunded, and that return's event comes again, it's refunded again.
+- **Is the order of the notes reliable?** It isn't used. So an order with a return noted before its only shipment crosses, and a few that the notes' order would settle stay behind.
 - **What does "follows both" mean?** It may be both kinds of order, or both workflows on one order. The command does the two. Each event is decided by the workflow that owns the order, and the old module also follows the orders that crossed, where its answer is only reported.
 - **May an order that was left behind cross later?** The spec doesn't say. It does, as soon as an event leaves its records with one reading.
 - **What about records that allow no reading?** The spec only speaks of two. Such an order is held with the old module until a person releases it, because a later event could hide the contradiction.
@@ -16,12 +22,9 @@
 
 ## Other rules
 - The old records are taken to be true as far as they go: every parcel that's noted held at least one unit of the order, and none moved outside the old module.
-- The order of the notes isn't used as evidence, and nor are comments.
 - If any item in a note can't be understood, the whole parcel's contents count as unknown. SKUs are case-sensitive.
 - An order is held if it has flags or a note that the old module can't have written, the same parcel noted twice, or counts that don't fit the order.
 - The old module refunds once, and doesn't record what for. So a refunded order with two returns, or a return and a cancellation, has two readings. It stays behind, and a person has to pay anything more that it's owed.
-- An order that's left behind keeps the old module's weakness: nothing checks an event's quantities.
 - A parcel's label identifies it within its order. Shipments and returns have separate labels.
-- A refused event isn't remembered, so it's judged afresh if it's sent again.
 - A returned unit isn't shipped again. A replacement is a new order.
 - Ids, SKUs and labels are single words with no comma or colon. An unknown or repeated field makes the whole file malformed, and then nothing is done.

@@ -21,7 +21,7 @@ The report begins:
       A-5: two readings: the refund covered everything, or the refund came before the last cancellation or return
       A-6: held for review: it's marked partial, with no note of a shipment
 
-Then each event gets a row, with the workflow that decided it. Act on SHIP and REFUND only after a run with `--save`.
+Then each event gets a row, with the workflow that decided it. Act on SHIP and REFUND only after a run with `--save`. Nothing checks the quantities in a row marked `[old]`. Once an order has crossed, handle it only through this command, which won't notice what the old system does to it.
 
       A-2 ship P4 [new]: refused, the parcel has more than is waiting (the old module would have allowed it)
       A-2 ship_rest P5 [new]: SHIP 2 x MUG
@@ -74,9 +74,9 @@ The proofs begin with the book as it was read, and end with the book in memory. 
 - A saved order's quantities are checked against the first rule each time the book is read.
 
 ## What's only tested
-- The Python module, that its answers pass that check, and whether the definitions of a note and a reading match what it really does. One test runs every history of a three-unit order through it, and checks that just the unambiguous ones cross. It then gives each order that stayed every possible next event, and checks that those that cross get just what's still due. Another follows generated histories, with repeated events, beside a model of every unit.
+- The Python module, that its answers pass that check, and whether the definitions of a note and a reading match what it really does. One test runs every history of a three-unit order through it, and checks that just the unambiguous ones cross, leaving aside the order of their notes. It then gives each order that stayed every possible next event, and checks that those that cross get just what's still due. Another follows generated histories, with repeated events, beside a model of every unit.
 - That the command examines every order, hands each event unchanged to its order, and saves the book that results.
-- The JSON of the book and the events, what counts as a name, the exit codes, and the report, including that its SHIP and REFUND rows are the instructions that were given.
+- The JSON of the book and the events, what counts as a name, the exit codes, including when the disk fails, and the report, including that its SHIP and REFUND rows are the instructions that were given.
 - That runs at the same time take turns, and that a crash leaves the old book or the new one.
 
-A book of 100,000 orders with 200,000 events takes a few seconds.
+A book of 100,000 orders with 200,000 events takes a few seconds. So does one order with 2,000 lines and 2,000 events, since each event goes through its whole order.
