@@ -6,7 +6,7 @@ import server/scenarios {
 }
 import ./events { Event }
 import ./old_workflow { Record }
-import ./samples { old_record, ship, ship_rest }
+import ./samples { old_record, ship, ship_rest, take_back }
 
 const example_book: [u8] = embed "../example/book.json"
 const example_events: [u8] = embed "../example/events.jsonl"
@@ -204,6 +204,106 @@ fn write_events(events: [Event]) {
   rows =
     events.map(event => json.encode(Notice { order: "A", event: format.Flat { value: event } }))
   write_file("events", rows.join("\n"))
+}
+
+// Follows order A through the events and saves, and returns the report.
+fn report_of(events: [Event]) -> Text {
+  write_events(events)
+  outcome = run_command("book events --save")
+  expect outcome.exit_code == 0 and outcome.stderr == ""
+  outcome.stdout
+}
+
+fn write_order(lines: Str, flags: Str, notes: [Str] = []) {
+  write_file("book", with_record(json.encode(old_record(lines, flags, notes))))
+}
+
+test "an order with two readings refuses a parcel that neither allows" with scenarios {
+  expected = """
+    Crossed over (0)
+
+    Left behind (1)
+      A: two readings: 3 of 3 MUG went out, or 2 of 3 MUG went out
+
+    Events (5)
+      A ship P1 [old]: refused, that parcel has already been shipped
+      A ship P2 [old]: refused, no reading of its records allows that
+      A ship P3 [old]: refused, no reading of its records allows that
+      A return R1 [old]: refused, no reading of its records allows that
+      A return R1 [old]: recorded (the order now crosses over)
+
+    Crossed over, after their events (1)
+      A: paid; MUG 3 returned
+
+    Left behind, after their events (0)
+
+    """
+  with_example(() => {
+    write_order("MUG=3", "paid partial", ["shipped P1: MUG"])
+    shipments = [ship("P1", "MUG=3"), ship("P2", "MUG=3"), ship("P3", "HAT=9")]
+    expect report_of(shipments + [take_back("R1", "MUG=4"), take_back("R1", "MUG=3")]) == expected
+  })
+}
+
+test "units that came back had gone out, so they can't be waiting" with scenarios {
+  expected = """
+    Crossed over (0)
+
+    Left behind (1)
+      A: two readings: 3 of 3 MUG went out, or 2 of 3 MUG went out
+
+    Events (3)
+      A ship P2 [old]: refused, no reading of its records allows that
+      A ship P2 [old]: SHIP 1 x MUG
+      A ship_rest P3 [old]: SHIP whatever is left (the order now crosses over)
+
+    Crossed over, after their events (1)
+      A: paid; MUG 1 shipped, 2 returned
+
+    Left behind, after their events (0)
+
+    """
+  with_example(() => {
+    write_order("MUG=3", "paid partial returned", ["shipped P1: MUG", "returned R1: 2 x MUG"])
+    expect report_of([ship("P2", "MUG=2"), ship("P2", "MUG=1"), ship_rest("P3")]) == expected
+  })
+}
+
+test "a held order records what happens, but ships and refunds nothing" with scenarios {
+  expected = """
+    Crossed over (0)
+
+    Left behind (1)
+      A: held for review: it's marked partial, with no note of a shipment
+
+    Events (6)
+      A ship P1 [old]: refused, it's held for review
+      A ship_rest P2 [old]: refused, it's held for review
+      A refund [old]: refused, nothing is canceled or returned
+      A return R1 [old]: recorded
+      A cancel [old]: recorded
+      A refund [old]: refused, it's held for review
+
+    Crossed over, after their events (0)
+
+    Left behind, after their events (1)
+      A: held for review: it's marked partial, with no note of a shipment
+
+    """
+  with_example(() => {
+    write_order("RUG=2", "paid partial")
+    expect report_of([
+      ship("P1", "RUG=1"),
+      ship_rest("P2"),
+      :refund,
+      take_back("R1", "RUG=1"),
+      :cancel,
+      :refund,
+    ]) == expected
+
+    write_order("RUG=2", "partial")
+    expect report_of([:pay]).contains("  A pay [old]: recorded\n")
+  })
 }
 
 test "a mended record can't make the command ship or refund again" with scenarios {
