@@ -9,6 +9,7 @@ import ./history {
 import ./new_workflow { Order, accounts_for, is_possible, leads_to, repeats_no_parcel }
 import ./notes { only_ordered_units_are_noted, order_of_lines_is_ignored }
 import ./old_workflow { OldWorkflow, Record, records }
+import ./readings { some_reading_has }
 
 // Only a crossed order belongs to the new workflow. The others belong to the old module, which also
 // keeps a crossed order's record up to date, so that the two can be compared.
@@ -101,6 +102,17 @@ spec fn instructions_in(outcome: Outcome) -> List<Instruction> {
   if outcome.decision is :accepted(some(instruction)) { [instruction] } else { [] }
 }
 
+// Whether the record has a reading in which the event's parcel, if it lists one, could be packed.
+spec fn fits_a_reading(record: Record, event: Event) -> Bool {
+  match event {
+    :ship(sent) =>
+      Evidence.of(record) returns evidence and some_reading_has(evidence, :sent, sent.items)
+    :take_back(back) =>
+      Evidence.of(record) returns evidence and some_reading_has(evidence, :back, back.items)
+    :pay | :ship_rest(_) | :cancel | :refund => true
+  }
+}
+
 // Lets the workflow that owns the order decide on the event.
 pub fn Entry.follow(edit self, event: Event) -> Outcome {
   // Whatever the old module answers, it can't ship or refund any part of a crossed order.
@@ -130,6 +142,12 @@ pub fn Entry.follow(edit self, event: Event) -> Outcome {
       :refund => instruction == :refund_by_hand
       :pay | :cancel | :take_back(_) => instruction is none
     }
+  }
+
+  // A held order never ships or refunds, and no other moves units that can't be there.
+  claim if old @standing is :held(_) { instructions_in(result).is_empty() }
+  claim if old @standing is :unexamined | :ambiguous(_) and result.decision is :accepted(_) {
+    fits_a_reading(old @record, event)
   }
 
   // An order that was left behind is judged again, on the record that the event leaves.

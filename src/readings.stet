@@ -3,8 +3,9 @@
 // It never searches. Any reading can be reached from the fullest one, in which as much as possible
 // was sent and returned, by taking away one unit at a time. So the fullest is the only reading
 // exactly when no single unit can be taken away from it.
-import ./events { Units }
+import ./events { Items, Units }
 import ./evidence { Contradiction, Evidence, Noted, NotedLine, Parcels }
+import ./notes { Direction }
 
 // How many of a line's units have left the warehouse, and how many of those came back.
 pub data Moved { sent: Units, back: Units }
@@ -53,6 +54,22 @@ spec fn allows_refund(evidence: Evidence, refund: Refund) -> Bool {
     :complete => evidence.refunded
     :partial => evidence.refunded and reasons >= 2
   }
+}
+
+// Whether one reading has all these units waiting, for a parcel that's to be sent, or with the
+// customer, for one that comes back.
+pub spec fn some_reading_has(evidence: Evidence, direction: Direction, items: Items) -> Bool {
+  (every sku, _ in items {
+    any line in evidence.lines { line.sku == sku }
+  })
+    and any reading: Reading {
+      allows(evidence, reading) and every i, line in evidence.lines {
+        (items.get(line.sku) else 0) <= match direction {
+          :sent => if evidence.rest_canceled { 0 } else { line.ordered - reading.lines[i].sent }
+          :back => reading.lines[i].sent - reading.lines[i].back
+        }
+      }
+    }
 }
 
 fn most_moved(evidence: Evidence, line: NotedLine) -> Moved {
