@@ -1,7 +1,6 @@
 # Notes
 
 ## Open questions about the spec
-- **Should the command overrule the old module when a parcel can't be right?** It doesn't, since the order stays with that module. With 3 mugs ordered and the note `shipped P1: MUG`, an event for 3 more prints `SHIP 3 x MUG`, and only then is the order held. A held order goes on shipping and refunding, even things that weren't ordered. The alternative is to refuse what no reading allows, and to stop a held order until it's released.
 - **Can the old system still act on an order that has crossed?** The command assumes not, and takes no quantities from that order's record again. If `shipped P1: 4 x MUG` is added to it later, `ship_rest` sends those 4 again, with no warning. The alternative is to refuse such a book.
 - **Should a comment, or a parcel's odd wording, hold an order?** Neither does. A canceled order with `comment: refunded by hand` crosses and is refunded, and so is a one-mug order with `returned R1: empty box`. The alternative is to hold every order whose notes aren't fully understood, which leaves more for people to review.
 - **Should sending the same events twice change nothing?** A refused event is judged afresh, so `ship` followed by `pay` ships nothing on the first run and ships on the second. No unit goes twice. The alternative is to give each event an id, which would also show which run each entry under `issued` came from.
@@ -19,6 +18,7 @@
 4. Handover never causes a second shipment, even if an event that the old module handled arrives again, or a mended record leaves out what the command ordered.
 5. Handover never causes a second refund, or a refund of what wasn't paid for.
 6. Each order belongs to one workflow. None is lost, and one that has crossed never goes back.
+7. A held order never ships or refunds, and no order ships a list of items that none of its readings has waiting.
 
 ## Other rules
 - The old records are taken to be true as far as they go: every parcel that's noted held at least one unit of the order, and none moved outside the old module.

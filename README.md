@@ -21,7 +21,7 @@ The report begins:
       A-5: two readings: the refund covered everything, or the refund came before the last cancellation or return
       A-6: held for review: it's marked partial, with no note of a shipment
 
-Then each event gets a row, with the workflow that decided it. Act on SHIP and REFUND only after a run with `--save`. Nothing checks the quantities in a row marked `[old]`. Once an order has crossed, handle it only through this command, which won't notice what the old system does to it.
+Then each event gets a row, with the workflow that decided it. Act on SHIP and REFUND only after a run with `--save`. Once an order has crossed, handle it only through this command, which won't notice what the old system does to it.
 
       A-2 ship P4 [new]: refused, the parcel has more than is waiting (the old module would have allowed it)
       A-2 ship_rest P5 [new]: SHIP 2 x MUG
@@ -46,6 +46,10 @@ Saving adds each order's `standing`, and under `issued` the shipments and refund
 | `return` | `parcel`, `items` | These units came back |
 | `refund` | | Pay back what's canceled or returned, and not yet refunded |
 
+For an order that's left behind, the old module's refusals come first. Where it would accept:
+- An order with two readings refuses a `ship` unless one reading has all of those units waiting, and a `return` unless one has them all with the customer. That needn't be the true reading, so a SHIP row marked `[old]` may still ask for more than is really left.
+- A held order refuses `ship`, `ship_rest` and `refund`. It still records payments, cancellations and returns, whatever their counts.
+
 ## What's proved
 **The new workflow**
 - Each ordered unit is in exactly one state. No more is refunded than was canceled or returned, and nothing is shipped or refunded unless the order is paid.
@@ -59,7 +63,8 @@ Saving adds each order's `standing`, and under `issued` the shipments and refund
 
 **Both workflows together**, given the check on the Python that's described below. [src/history.stet](src/history.stet) states the first two.
 - Over any series of events, no parcel with a list of items is sent twice, and the old module ships the rest at most once and refunds at most once. Once the rest is shipped or canceled, nothing more is sent.
-- If an order ends up crossed, the units that its first notes list and those in all its later parcels add up to no more than was ordered. This doesn't hold of an order that's left behind, since the old module checks no quantities.
+- If an order ends up crossed, the units that its first notes list and those in all its later parcels add up to no more than was ordered.
+- A held order never ships or refunds. One with two readings only accepts a listed parcel if a reading of its record has all those units waiting, or for a return, with the customer. Neither refuses anything else that the old module accepts, and a refused event leaves the record as it was.
 - What the old module ships or refunds is in the order's record, so it isn't due again if the order then crosses.
 - Following events loses no order, sends no crossed order back, releases no held one, and changes no order but the one that's named.
 
@@ -74,7 +79,7 @@ The proofs begin with the book as it was read, and end with the book in memory. 
 - A saved order's quantities are checked against the first rule each time the book is read.
 
 ## What's only tested
-- The Python module, that its answers pass that check, and whether the definitions of a note and a reading match what it really does. One test runs every history of a three-unit order through it, and checks that just the unambiguous ones cross, leaving aside the order of their notes. It then gives each order that stayed every possible next event, and checks that those that cross get just what's still due. Another follows generated histories, with repeated events, beside a model of every unit.
+- The Python module, that its answers pass that check, and whether the definitions of a note and a reading match what it really does. One test runs every history of a three-unit order through it, and checks that just the unambiguous ones cross, leaving aside the order of their notes. It then gives each order that stayed every possible next event, and checks that those that cross get just what's still due. It also gives them every parcel that no history allows, which has to be refused and change nothing. Another follows generated histories, with repeated events, beside a model of every unit.
 - That the command examines every order, hands each event unchanged to its order, and saves the book that results.
 - The JSON of the book and the events, what counts as a name, the exit codes, including when the disk fails, and the report, including that its SHIP and REFUND rows are the instructions that were given.
 - That runs at the same time take turns, and that a crash leaves the old book or the new one.

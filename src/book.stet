@@ -9,7 +9,7 @@ import ./history {
 import ./new_workflow { Order, accounts_for, is_possible, leads_to, repeats_no_parcel }
 import ./notes { only_ordered_units_are_noted, order_of_lines_is_ignored }
 import ./old_workflow { OldWorkflow, Record, records }
-import ./readings { some_reading_has }
+import ./readings { could_pack, some_reading_has }
 
 // Only a crossed order belongs to the new workflow. The others belong to the old module, which also
 // keeps a crossed order's record up to date, so that the two can be compared.
@@ -150,6 +150,17 @@ pub fn Entry.follow(edit self, event: Event) -> Outcome {
     fits_a_reading(old @record, event)
   }
 
+  // Nothing else that the old module accepts is refused.
+  claim if result.decided_by is :old
+      and OldWorkflow.apply returned _
+      and result.decision is :refused(_) {
+    if old @standing is :held(_) {
+      event is :ship(_) | :ship_rest(_) | :refund
+    } else {
+      not fits_a_reading(old @record, event)
+    }
+  }
+
   // An order that was left behind is judged again, on the record that the event leaves.
   claim if old @standing is :unexamined | :ambiguous(_) { is_earned(@standing, @record) }
 
@@ -182,10 +193,35 @@ fn Entry.decide(edit self, event: Event) -> Outcome {
     return Outcome { decided_by: :new, decision, dissent: if agree { none } else { old_decision } }
   }
 
+  decision: Decision = if old_decision is :accepted(_) and @objection_to(event) is some(reason) {
+    :refused(reason)
+  } else {
+    old_decision
+  }
+
   proof order_of_lines_is_ignored(record.notes, record.lines, @record.lines)
-  @record = record
+  if decision is :accepted(_) { @record = record }
   @hand_over()
-  Outcome { decided_by: :old, decision: old_decision, has_just_crossed: @standing is :crossed(_) }
+  Outcome { decided_by: :old, decision, has_just_crossed: @standing is :crossed(_) }
+}
+
+// Why an order that's left behind refuses the event, even if the old module accepts it.
+fn Entry.objection_to(self, event: Event) -> Text? {
+  if @standing is :held(_) {
+    if event is :ship(_) | :ship_rest(_) | :refund { return "it's held for review" }
+  } else if not could_happen(@record, event) {
+    return "no reading of its records allows that"
+  }
+
+  none
+}
+
+fn could_happen(record: Record, event: Event) -> Bool {
+  claim result == fits_a_reading(record, event)
+
+  (:ship(parcel) | :take_back(parcel)) = event else return true
+  evidence = Evidence.of(record) catch Contradiction(_) { return false }
+  could_pack(evidence, if event is :ship(_) { :sent } else { :back }, parcel.items)
 }
 
 fn ask_new_workflow(edit order: Order, event: Event) -> Decision {

@@ -44,9 +44,9 @@ test "a refund that's owed is paid, though the old module would refuse it" {
 }
 
 test "a hold lasts even when a later event hides the contradiction" {
-  // Something was shipped with no note. Once P2 is noted, it would look like the only parcel.
-  var entry = examined("MUG=2", "paid partial")
-  expect entry.follow(ship("P2", "MUG=1")).decided_by == :old
+  // Something came back with no note. Once R2 is noted, it would look like the only parcel.
+  var entry = examined("MUG=2", "paid shipped returned")
+  expect entry.follow(take_back("R2", "MUG=1")).decided_by == :old
   expect examine(entry.record) is :crossed(_) and entry.standing is :held(_)
 }
 
@@ -74,10 +74,21 @@ test "what the old module refunds before an order crosses isn't refunded again" 
   expect entry.follow(:refund).decision == :accepted(:refund(items("MUG=2")))
 }
 
-test "an order that the old module ships too much of is held, and never crosses" {
-  var entry = examined("MUG=3", "paid partial", ["shipped P1: MUG"])
-  expect entry.follow(ship("P2", "MUG=3")).decided_by == :old
-  expect entry.standing == :held("its notes need more units shipped than were ordered")
+test "a parcel that no reading allows is refused, and changes nothing" {
+  // P1 held the mug, the tee or both. So either may be waiting, but not both.
+  before = examined("MUG=1 TEE=1", "paid partial", ["shipped P1"])
+  most = Int.max_value()
+  event = each(
+    ship("P2", "MUG=1 TEE=1"),
+    ship("P2", "MUG=1 HAT=1"),
+    ship("P2", "MUG={most}"),
+    take_back("R1", "MUG=1 HAT=1"),
+    take_back("R1", "MUG={most}"),
+  )
+  var entry = copy before
+  expect entry.follow(event)
+    == Outcome { decided_by: :old, decision: :refused("no reading of its records allows that") }
+  expect entry == before
 }
 
 test "a saved book reads back the same" (records: Map<Name, Record>, history: List<Event>) {

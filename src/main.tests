@@ -314,10 +314,9 @@ test "a mended record can't make the command ship or refund again" with scenario
     (ship_rest("P2"), "paid partial", ["shipped P1: 1 x RUG"]),
     (:refund, "paid canceled", []),
   )
-  held =
-    old_record("RUG=4", if event is :refund { "paid partial canceled" } else { "paid partial" })
+  first_flags = if event is :refund { "paid partial canceled" } else { "paid partial" }
   with_example(() => {
-    write_file("book", with_record(json.encode(held)))
+    write_order("RUG=4", first_flags, ["shipped P1"])
     write_events([event])
     expect count_instructions(run_command("book events --save").stdout) == 1
 
@@ -339,7 +338,7 @@ test "a mended record that shows what was issued crosses, and sends just the res
     ("paid partial shipped", "comment: P2 had the rest", too_much, "refused, nothing is waiting"),
   )
   with_example(() => {
-    write_file("book", with_record(json.encode(old_record("RUG=4 MAT=1", "paid partial"))))
+    write_order("RUG=4 MAT=1", "paid partial", ["shipped P1"])
     write_events([ship("P2", "RUG=2 MAT=1")])
     expect count_instructions(run_command("book events --save").stdout) == 1
 

@@ -3,7 +3,7 @@
 // It never searches. Any reading can be reached from the fullest one, in which as much as possible
 // was sent and returned, by taking away one unit at a time. So the fullest is the only reading
 // exactly when no single unit can be taken away from it.
-import ./events { Items, Units }
+import ./events { Items, Name, Units }
 import ./evidence { Contradiction, Evidence, Noted, NotedLine, Parcels }
 import ./notes { Direction }
 
@@ -63,13 +63,26 @@ pub spec fn some_reading_has(evidence: Evidence, direction: Direction, items: It
     any line in evidence.lines { line.sku == sku }
   })
     and any reading: Reading {
-      allows(evidence, reading) and every i, line in evidence.lines {
-        (items.get(line.sku) else 0) <= match direction {
-          :sent => if evidence.rest_canceled { 0 } else { line.ordered - reading.lines[i].sent }
-          :back => reading.lines[i].sent - reading.lines[i].back
-        }
-      }
+      allows(evidence, reading) and leaves(evidence, reading, direction, items)
     }
+}
+
+spec fn leaves(evidence: Evidence, reading: Reading, direction: Direction, items: Items) -> Bool {
+  every i, line in evidence.lines {
+    (items.get(line.sku) else 0) <= units_ready(evidence, line, reading.lines[i], direction)
+  }
+}
+
+spec fn units_ready(
+  evidence: Evidence,
+  line: NotedLine,
+  moved: Moved,
+  direction: Direction,
+) -> Int {
+  match direction {
+    :sent => if evidence.rest_canceled { 0 } else { line.ordered - moved.sent }
+    :back => moved.sent - moved.back
+  }
 }
 
 fn most_moved(evidence: Evidence, line: NotedLine) -> Moved {
@@ -85,6 +98,10 @@ fn most_moved(evidence: Evidence, line: NotedLine) -> Moved {
   Moved { sent, back: if may_be_more { sent } else { line.back.at_least } }
 }
 
+fn least_sent(evidence: Evidence, line: NotedLine) -> Units {
+  if evidence.rest_shipped { max(line.ordered, line.sent.at_least) } else { line.sent.at_least }
+}
+
 // Adds in 128 bits, since each line may have as many units as an Int holds.
 fn total<T>(items: [T], units: fn(T) -> Units) -> i128 {
   claim result == items.sum(item => units(item))
@@ -92,6 +109,17 @@ fn total<T>(items: [T], units: fn(T) -> Units) -> i128 {
   var sum: i128 = 0
   for item in items { sum += units(item) }
   sum
+}
+
+// The units that were sent, and those that came back, beyond the fewest that the notes account for.
+fn spare_units(evidence: Evidence, lines: [Moved]) -> (i128, i128) {
+  sent = total(lines, moved => moved.sent)
+    - total(evidence.lines, line => line.sent.at_least)
+    - evidence.shipments.unlisted
+  back = total(lines, moved => moved.back)
+    - total(evidence.lines, line => line.back.at_least)
+    - evidence.returns.unlisted
+  (sent, back)
 }
 
 fn Reading.with_line(self, at: Size, moved: Moved) -> Reading {
@@ -119,22 +147,10 @@ pub fn judge(evidence: Evidence) -> Verdict {
   lines = evidence.lines.map(line => most_moved(evidence, line))
   fullest = Reading { lines, refund: if evidence.refunded { :complete } else { :not_made } }
 
-  // The units beyond the fewest that the notes account for.
-  spare_sent = total(lines, moved => moved.sent)
-    - total(evidence.lines, line => line.sent.at_least)
-    - evidence.shipments.unlisted
-  spare_back = total(lines, moved => moved.back)
-    - total(evidence.lines, line => line.back.at_least)
-    - evidence.returns.unlisted
-
+  (spare_sent, spare_back) = spare_units(evidence, lines)
   if spare_sent < 0 { fail Contradiction.too_many_shipped }
   for i, line in evidence.lines {
-    least = if evidence.rest_shipped {
-      max(line.ordered, line.sent.at_least)
-    } else {
-      line.sent.at_least
-    }
-
+    least = least_sent(evidence, line)
     if not (least <= lines[i].sent <= line.ordered) { fail Contradiction.too_many_shipped }
   }
 
@@ -145,6 +161,7 @@ pub fn judge(evidence: Evidence) -> Verdict {
     }
   }
 
+  prove allows(evidence, fullest)
   for i, line in evidence.lines {
     Moved { sent, back } = lines[i]
     if spare_back > 0 and back > line.back.at_least {
@@ -162,4 +179,74 @@ pub fn judge(evidence: Evidence) -> Verdict {
   }
 
   :one(fullest)
+}
+
+// The most that a line can have moved, if these units are still there for a parcel to take.
+fn most_moved_leaving(
+  evidence: Evidence,
+  line: NotedLine,
+  direction: Direction,
+  units: Units,
+) -> Moved? {
+  claim if result is some(most) {
+    allows_line(evidence, line, most) and units <= units_ready(evidence, line, most, direction)
+  }
+
+  claim every other: Moved {
+    if allows_line(evidence, line, other)
+        and units <= units_ready(evidence, line, other, direction) {
+      result is some(most) and other.sent <= most.sent and other.back <= most.back
+    }
+  }
+
+  fullest = most_moved(evidence, line)
+  (waiting, with_customer) = if direction is :sent { (units, 0) } else { (0, units) }
+  if waiting > 0 and evidence.rest_canceled { return none }
+
+  sent = min(fullest.sent, line.ordered - waiting)
+  if sent < least_sent(evidence, line) { return none }
+
+  back = min(fullest.back, sent - with_customer)
+  if back < line.back.at_least { return none }
+  Moved { sent, back }
+}
+
+// If any reading leaves these items for a parcel, the fullest one that leaves them is a reading
+// too.
+pub fn could_pack(evidence: Evidence, direction: Direction, items: Items) -> Bool {
+  claim result == some_reading_has(evidence, direction, items)
+
+  ordered = Set.of(evidence.lines.map(line => line.sku))
+  prove every sku: Name {
+    ordered.has(sku) == any line in evidence.lines { line.sku == sku }
+  }
+
+  if not items.all((sku, _) => ordered.has(sku)) { return false }
+
+  var lines = List<Moved>()
+  for at, line in evidence.lines {
+    invariant lines.size == at
+    invariant every i, most in lines {
+      allows_line(evidence, evidence.lines[i], most)
+        and (items.get(evidence.lines[i].sku) else 0)
+          <= units_ready(evidence, evidence.lines[i], most, direction)
+    }
+
+    invariant every reading: Reading {
+      if allows(evidence, reading) and leaves(evidence, reading, direction, items) {
+        every i, most in lines {
+          reading.lines[i].sent <= most.sent and reading.lines[i].back <= most.back
+        }
+      }
+    }
+
+    units = items.get(line.sku) else 0
+    lines.push(most_moved_leaving(evidence, line, direction, units) else return false)
+  }
+
+  (spare_sent, spare_back) = spare_units(evidence, lines)
+  spec fullest = Reading { lines, refund: if evidence.refunded { :complete } else { :not_made } }
+  prove leaves(evidence, fullest, direction, items)
+  prove allows(evidence, fullest) == (spare_sent >= 0 and spare_back >= 0)
+  spare_sent >= 0 and spare_back >= 0
 }

@@ -3,7 +3,8 @@
 
 An order has to cross exactly when all the histories that leave its record agree on its quantities.
 Then each order that stayed gets each event that could really come next. If that lets it cross, the
-new workflow has to ship and refund just what's still due, though the event is sent again.
+new workflow has to ship and refund just what's still due, though the event is sent again. It also
+gets each parcel that none of its histories allows, and has to refuse that and stay as it was.
 
 The order has a tee and two mugs, or as many mugs as the argument says.
 """
@@ -196,6 +197,35 @@ def check_later_crossings(orders, truths):
     print(f"{len(events)} next events, of which {len(crossed)} let their order cross")
 
 
+def impossible_parcels(order, truths):
+    """Yields each event whose parcel no history allows, with the reason that should refuse it."""
+    kinds = ("ship", "ship_part", "waiting"), ("return", "take_back", "shipped")
+    for kind, method, state in kinds:
+        try:
+            getattr(dataclasses.replace(order, notes=list(order.notes)), method)("NEXT")
+            reason = "no reading of its records allows that"
+        except fulfillment.Refused as refusal:
+            reason = str(refusal)
+        for counts in itertools.product(*(range(count + 1) for count in ORDERED.values())):
+            items = {sku: count for sku, count in zip(ORDERED, counts) if count}
+            if not any(all(n <= truth[sku][state] for sku, n in items.items()) for truth in truths):
+                yield {"type": kind, "parcel": "NEXT", "items": items}, reason
+
+
+def check_impossible_parcels(orders, truths):
+    stayed = {key: order for key, order in orders.items() if len(truths[key]) > 1}
+    events, expected_rows = [], []
+    for number, (key, order) in enumerate(stayed.items()):
+        for event, reason in impossible_parcels(order, truths[key]):
+            events.append({"order": str(number), **event})
+            expected_rows.append(f"[old]: refused, {reason}")
+
+    untouched, _ = hand_over(stayed.values())
+    assert hand_over(stayed.values(), events) == (untouched, expected_rows)
+    print(f"{len(events)} impossible parcels were refused")
+
+
 orders, truths = explore()
 check_handover(orders, truths)
 check_later_crossings(orders, truths)
+check_impossible_parcels(orders, truths)
