@@ -4,7 +4,7 @@ import ./crossing { Ambiguous, cross, has_no_reading, has_one_reading, takes_ove
 import ./events { Event, Instruction, Name }
 import ./evidence { Contradiction, Evidence }
 import ./history {
-  is_marked_by, keeps_orders, knows_parcel, remembers_all_issued, remembers_issued, repeats_nothing,
+  is_marked_by, keeps_orders, knows_parcel, matches_all_records, matches_record, repeats_nothing,
 }
 import ./new_workflow { Order, accounts_for, is_possible, leads_to, repeats_no_parcel }
 import ./notes { only_ordered_units_are_noted, order_of_lines_is_ignored }
@@ -175,7 +175,7 @@ pub fn Entry.follow(edit self, event: Event) -> Outcome {
   }
 
   claim identical(@issued, old @issued + instructions_in(result))
-  claim if remembers_issued(old self) { remembers_issued(self) }
+  claim if matches_record(old self) { matches_record(self) }
 
   outcome = @decide(event)
   if outcome.decision is :accepted(some(instruction)) { @issued.push(instruction) }
@@ -246,8 +246,8 @@ pub Book is Json { is_saved = true }
 
 // Finds an instruction that could be given again, since the order's record was changed to leave it
 // out.
-pub fn Book.find_forgotten(self) -> (Name, Instruction)? {
-  claim (result is none) == remembers_all_issued(self)
+pub fn Book.find_mismatch(self) -> (Name, Instruction)? {
+  claim (result is none) == matches_all_records(self)
 
   for id, entry in @orders {
     if entry.standing is :crossed(_) { continue }
@@ -260,7 +260,7 @@ pub fn Book.find_forgotten(self) -> (Name, Instruction)? {
 }
 
 pub fn Book.hand_over(edit self) {
-  proved require remembers_all_issued(self)
+  proved require matches_all_records(self)
   claim every id, was in old @orders {
     @orders.get(id) is some(now)
       and now.standing is not :unexamined
@@ -277,7 +277,7 @@ pub fn Book.hand_over(edit self) {
 
 // Returns none if there's no such order.
 pub fn Book.follow(edit self, id: Name, event: Event) -> Outcome? {
-  proved require remembers_all_issued(self)
+  proved require matches_all_records(self)
   claim (result is none) == not (old @orders).has(id)
   claim every other: Name {
     other == id or identical(@orders.get(other), (old @orders).get(other))

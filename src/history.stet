@@ -126,19 +126,19 @@ pub proof fn nothing_is_done_twice(first: Entry, issued: [Instruction], last: En
 
 // A person can change a record between runs. Until an order crosses, that record is all that stops
 // either workflow from repeating what the command has ordered.
-pub spec fn remembers_issued(entry: Entry) -> Bool {
+pub spec fn matches_record(entry: Entry) -> Bool {
   entry.standing is :crossed(_)
     or every instruction in entry.issued { shows(entry.record, instruction) }
 }
 
-pub spec fn remembers_all_issued(book: Book) -> Bool {
-  every _, entry in book.orders { remembers_issued(entry) }
+pub spec fn matches_all_records(book: Book) -> Bool {
+  every _, entry in book.orders { matches_record(entry) }
 }
 
 // Whatever else a person has done to its record, an order that hasn't crossed repeats nothing that
 // earlier runs ordered.
 pub proof fn nothing_issued_is_repeated(first: Entry, issued: [Instruction], last: Entry) {
-  require first.standing is not :crossed(_), remembers_issued(first)
+  require first.standing is not :crossed(_), matches_record(first)
   require is_marked_by(first, issued, last)
   claim every earlier in first.issued {
     match earlier {
@@ -159,7 +159,7 @@ spec fn continues(before: Entry, after: Entry) -> Bool {
   before.issued.size <= after.issued.size
     and identical(after.issued[..before.issued.size], before.issued)
     and is_marked_by(before, after.issued[before.issued.size..], after)
-    and (if remembers_issued(before) { remembers_issued(after) })
+    and (if matches_record(before) { matches_record(after) })
     and (if before.standing is :crossed(_) { after.standing is :crossed(_) })
     and if before.standing is :held(_) { after.standing is :held(_) }
 }

@@ -8,7 +8,7 @@ import json
 import system
 import ./book { Book }
 import ./events { Name, Notice }
-import ./history { keeps_orders, orders_stay_kept, remembers_all_issued }
+import ./history { keeps_orders, orders_stay_kept, matches_all_records }
 import ./report
 
 // The claims on `run` are about the only ways to write a file or to print a report.
@@ -47,8 +47,8 @@ fn read_notices(file: cli.File) -> List<Notice> {
 
 // Returns the report.
 fn hand_over_and_follow(edit book: Book, notices: [Notice]) -> Text {
-  proved require remembers_all_issued(book)
-  claim keeps_orders(old book, book), remembers_all_issued(book)
+  proved require matches_all_records(book)
+  claim keeps_orders(old book, book), matches_all_records(book)
 
   book.hand_over()
   handover = report.standings(book, book.orders.keys())
@@ -71,10 +71,10 @@ fn hand_over_and_follow(edit book: Book, notices: [Notice]) -> Text {
 }
 
 fn decode_book(file: cli.File, contents: [u8]) -> Book {
-  claim if succeeds { remembers_all_issued(result) }
+  claim if succeeds { matches_all_records(result) }
 
   book = json.decode_strict<Book>(contents) catch e { fail Failure.bad_input("{file}: {e}") }
-  if book.find_forgotten() is some((id, instruction)) {
+  if book.find_mismatch() is some((id, instruction)) {
     issued = json.encode(instruction)
     fail Failure.bad_input("{file}: order {id}: its record doesn't show {issued}, which was issued")
   }
