@@ -6,7 +6,7 @@ import server/scenarios {
 }
 import ./events { Event }
 import ./old_workflow { Record }
-import ./samples { old_record, ship, ship_rest, take_back }
+import ./samples { items, old_record, ship, ship_rest, take_back }
 
 const example_book: [u8] = embed "../example/book.json"
 const example_events: [u8] = embed "../example/events.jsonl"
@@ -346,6 +346,91 @@ test "a mended record that shows what was issued crosses, and sends just the res
     write_events([ship("P2", "RUG=1"), ship_rest("P3")])
     expect run_command("book events --save").stdout
       .contains("  A ship P2 [new]: refused, {refusal}\n  A ship_rest P3 [new]: {rest}\n")
+  })
+}
+
+// Order A has crossed with four mugs. `units` has those of its counts that aren't 0.
+fn write_crossed(record: Record, units: Str, shipments: Str = "", is_paid: Bool = true) {
+  counts = items(units)
+  var line = Map<Text, Int>()
+  line["ordered"] = 4
+  for state in ["waiting", "shipped", "canceled", "returned", "refunded"] {
+    line[state] = counts.get(state) else 0
+  }
+
+  var lines = Map<Text, Map<Text, Int>>()
+  lines["MUG"] = line
+  order = json.object()
+    .put("paid", is_paid)
+    .put("lines", lines)
+    .put("shipments", shipments.words().map(label => "{label}"))
+    .put("returns", List<Text>())
+    .finish()
+  write_file("book", with_record(json.encode(record) + `, "standing": {"crossed": ` + order + "}"))
+}
+
+// Neither a rehearsal nor a save follows the events, or changes the book.
+fn expect_refused_book(problem: Str) {
+  before = read_file("book")
+  for command in ["book events", "book events --save"] {
+    expect run_command(command)
+      == CommandResult { exit_code: 1, stderr: "handover: book: order A: {problem}\n" }
+    expect read_file("book") == before
+  }
+}
+
+test "a book is refused if the old system has acted on a crossed order" with scenarios {
+  (flags, note, units, problem) = each(
+    (
+      "paid partial",
+      "shipped P1: 4 x MUG",
+      "waiting=4",
+      `notes "shipped P1: 4 x MUG", a new parcel`,
+    ),
+    ("paid", "shipped by van", "waiting=4", `notes "shipped by van", a new parcel`),
+    ("paid shipped returned", "returned P0", "shipped=4", `notes "returned P0", a new parcel`),
+    (
+      "paid shipped",
+      "comment",
+      "waiting=1 shipped=3",
+      "is marked shipped, while units are waiting",
+    ),
+    ("paid canceled", "comment", "waiting=4", "is marked canceled, while units are waiting"),
+    ("paid canceled refunded", "comment", "canceled=4", "is marked refunded, while no unit is"),
+    ("paid shipped refunded", "comment", "returned=4", "is marked refunded, while no unit is"),
+  )
+  with_example(() => {
+    write_crossed(old_record("MUG=4", flags, [note]), units, shipments: "P0")
+    write_events([ship_rest("P2"), :refund])
+    expect_refused_book("it has crossed, but its record {problem}")
+  })
+}
+
+test "a book is refused if the old system took a crossed order's payment" with scenarios {
+  with_example(() => {
+    write_crossed(old_record("MUG=4", "paid"), "waiting=4", is_paid: false)
+    expect_refused_book("it has crossed, but its record is marked paid, while the order isn't")
+  })
+}
+
+test "an order that crossed with a refund of nothing is still followed" with scenarios {
+  notes = ["shipped P1: 4 x MUG", "comment: customer rang"]
+  with_example(() => {
+    write_crossed(old_record("MUG=4", "paid partial canceled refunded", notes), "shipped=4", "P1")
+    expect report_of([:refund]).contains("  A refund [new]: refused, nothing is owed\n")
+  })
+}
+
+test "a crossed order that's brought up to date sends and pays just what's still due"
+    with scenarios {
+  with_example(() => {
+    shipped = old_record("MUG=4", "paid partial", ["shipped P1: 3 x MUG"])
+    write_crossed(shipped, "waiting=1 shipped=3", "P1")
+    report = report_of([ship("P1", "MUG=1"), ship_rest("P2")])
+    expect count_instructions(report) == 1 and report.contains("P2 [new]: SHIP 1 x MUG\n")
+
+    write_crossed(old_record("MUG=4", "paid canceled refunded"), "canceled=4 refunded=4")
+    expect count_instructions(report_of([:cancel, :refund])) == 0
   })
 }
 
