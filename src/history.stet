@@ -5,7 +5,7 @@
 import ./book { Book, Entry }
 import ./events { Instruction, Name }
 import ./new_workflow { Order, has_units_waiting, owes_refund, refunds, ships }
-import ./notes { Direction, noted_units, notes_parcel }
+import ./notes { Direction, label_in, noted_units, notes_parcel }
 import ./old_workflow { Record, shows }
 
 // Nothing that the old record shows as shipped or refunded is due again in the new order.
@@ -124,11 +124,29 @@ pub proof fn nothing_is_done_twice(first: Entry, issued: [Instruction], last: En
   }
 }
 
-// A person can change a record between runs. Until an order crosses, that record is all that stops
-// either workflow from repeating what the command has ordered.
+// Whether the crossed order knows of each parcel that the record notes, and of what each flag says.
+pub spec fn is_up_to_date(order: Order, record: Record) -> Bool {
+  (every note in record.notes { knows_note(order, note) })
+    and (if record.shipped or record.canceled { not has_units_waiting(order) })
+    and (if record.paid { order.paid })
+    and if record.refunded {
+      // The old module can cancel an order that has nothing left, and then refund that nothing.
+      (any _, line in order.lines { line.refunded > 0 })
+        or (record.canceled and every _, line in order.lines { line.canceled == 0 })
+    }
+}
+
+pub spec fn knows_note(order: Order, note: Str) -> Bool {
+  (if label_in(note, :sent) is some(noted) { any label in order.shipments { noted == label } })
+    and if label_in(note, :back) is some(noted) { any label in order.returns { noted == label } }
+}
+
+// A person or the old system can change a record between runs. Until an order crosses, that record
+// is all that stops either workflow from repeating what the command has ordered. After that, the
+// order's counts are all that stops the command from repeating what the record shows.
 pub spec fn matches_record(entry: Entry) -> Bool {
-  entry.standing is :crossed(_)
-    or every instruction in entry.issued { shows(entry.record, instruction) }
+  if entry.standing is :crossed(order) { return is_up_to_date(order, entry.record) }
+  every instruction in entry.issued { shows(entry.record, instruction) }
 }
 
 pub spec fn matches_all_records(book: Book) -> Bool {
@@ -151,6 +169,18 @@ pub proof fn nothing_issued_is_repeated(first: Entry, issued: [Instruction], las
   // Unless nothing more can be sent, each earlier parcel's units are among those that are gone.
   claim is_closed(first) or every earlier in first.issued {
     every sku: Name { ships(earlier, sku) <= units_gone(first, sku) }
+  }
+}
+
+// Whichever workflow owns an order, and whoever wrote its record, what that shows isn't sent again.
+pub proof fn nothing_noted_is_sent_again(first: Entry, issued: [Instruction], last: Entry) {
+  require matches_record(first), is_marked_by(first, issued, last)
+  claim every label: Name {
+    if notes_parcel(first.record.notes, :sent, label) { times_shipped(issued, label) == 0 }
+  }
+
+  claim if first.record.shipped or first.record.canceled {
+    issued.count(each => each is :ship(_) | :ship_rest(_)) == 0
   }
 }
 

@@ -1,7 +1,7 @@
 // Runs made-up histories through both workflows, beside a model that tracks every single unit.
 // The model is the truth that the old flags only hint at, and calls none of the program's code.
 import json
-import ./book { Entry }
+import ./book { Book, Entry }
 import ./events { Event, Items, Parcel }
 import ./old_workflow { OldWorkflow, Record }
 import ./samples { items }
@@ -107,7 +107,21 @@ fn blur_last_note(edit record: Record, step: Step) {
   }
 }
 
+// Whether a book would be refused, if it had this entry with this record.
+fn is_refused_with(entry: Entry, record: Record) -> Bool {
+  changed = json.encode(entry).replace(json.encode(entry.record), json.encode(record))
+  json.decode_strict<Book>(`{"orders": {"A": ` + changed + "}}").find_mismatch() is not none
+}
+
+// If the old system handles the event behind a crossed order's back, the command has to notice.
+fn expect_noticed(entry: Entry, warehouse: Warehouse, event: Event) {
+  record = OldWorkflow.apply(entry.record, event) catch _ { return }
+  canceled_nothing = record.canceled and warehouse.units.all(unit => unit.state != :canceled)
+  expect is_refused_with(entry, record) == not (event is :refund and canceled_nothing)
+}
+
 fn expect_truth(entry: Entry, warehouse: Warehouse) {
+  expect not is_refused_with(entry, entry.record)
   expect json.decode_strict<Entry>(json.pretty(json.encode(entry))) == entry
   expect entry.standing is not :held(_)
   :crossed(order) = entry.standing else return
@@ -146,6 +160,7 @@ test "an order that crosses has its true quantities, then and ever after" (
     event = event_for(step, history)
     next = warehouse.after(event)
     has_crossed = entry.standing is :crossed(_)
+    if has_crossed and next is not none { expect_noticed(entry, warehouse, event) }
 
     // The old module can't count, so it relies on packers not to ask for the impossible.
     if next is none and not has_crossed and step is not :repeat(_) { continue }
