@@ -1,7 +1,6 @@
 # Notes
 
 ## Open questions about the spec
-- **Can the old system still act on an order that has crossed?** The command assumes not, and takes no quantities from that order's record again. If `shipped P1: 4 x MUG` is added to it later, `ship_rest` sends those 4 again, with no warning. The alternative is to refuse such a book.
 - **Should a comment, or a parcel's odd wording, hold an order?** Neither does. A canceled order with `comment: refunded by hand` crosses and is refunded, and so is a one-mug order with `returned R1: empty box`. The alternative is to hold every order whose notes aren't fully understood, which leaves more for people to review.
 - **Should sending the same events twice change nothing?** A refused event is judged afresh, so `ship` followed by `pay` ships nothing on the first run and ships on the second. No unit goes twice. The alternative is to give each event an id, which would also show which run each entry under `issued` came from.
 - **Should `issued` list returns too?** It doesn't. So if a person mends away a return that the old module has refunded, and that return's event comes again, it's refunded again.
@@ -19,6 +18,7 @@
 5. Handover never causes a second refund, or a refund of what wasn't paid for.
 6. Each order belongs to one workflow. None is lost, and one that has crossed never goes back.
 7. A held order never ships or refunds, and no order ships a list of items that none of its readings has waiting.
+8. A book that only this command has changed is never refused, even one that an earlier version saved.
 
 ## Other rules
 - The old records are taken to be true as far as they go: every parcel that's noted held at least one unit of the order, and none moved outside the old module.

@@ -21,12 +21,12 @@ The report begins:
       A-5: two readings: the refund covered everything, or the refund came before the last cancellation or return
       A-6: held for review: it's marked partial, with no note of a shipment
 
-Then each event gets a row, with the workflow that decided it. Act on SHIP and REFUND only after a run with `--save`. Once an order has crossed, handle it only through this command, which won't notice what the old system does to it.
+Then each event gets a row, with the workflow that decided it. Act on SHIP and REFUND only after a run with `--save`. Once an order has crossed, handle it only through this command.
 
       A-2 ship P4 [new]: refused, the parcel has more than is waiting (the old module would have allowed it)
       A-2 ship_rest P5 [new]: SHIP 2 x MUG
 
-It exits with 0 even if orders stay or events are refused. It exits with 1 for a malformed book or event, with 2 for a wrong command line or a file that can't be read or saved, and with 3 if the report was lost. If the old module gives an answer that can't be right, it stops with 101, and saves and reports nothing.
+It exits with 0 even if orders stay or events are refused. It exits with 1 for a malformed event or a book that's malformed or refused, with 2 for a wrong command line or a file that can't be read or saved, and with 3 if the report was lost. If the old module gives an answer that can't be right, it stops with 101, and saves and reports nothing.
 
 After 1 or 2, the run has changed nothing. After 3, or if a run with `--save` is killed, the book may have been saved, and then no later run prints its SHIP and REFUND rows. They're what the book has gained under `issued`, so keep a copy of it from before each run.
 
@@ -50,6 +50,25 @@ For an order that's left behind, the old module's refusals come first. Where it 
 - An order with two readings refuses a `ship` unless one reading has all of those units waiting, and a `return` unless one has them all with the customer. That needn't be the true reading, so a SHIP row marked `[old]` may still ask for more than is really left.
 - A held order refuses `ship`, `ship_rest` and `refund`. It still records payments, cancellations and returns, whatever their counts.
 
+## If the old system acts on a crossed order
+The whole book is refused, and the message names the order, if a crossed order's record:
+- notes a shipment or a return whose label the order doesn't know, or
+- is marked `shipped` or `canceled` while units are waiting, `paid` while the order is unpaid, or `refunded` while no unit is refunded.
+
+**One kind of refund goes unnoticed.** A record that's marked `canceled`, where no unit is canceled, may have crossed with a refund of nothing, so its `refunded` is no reason to refuse. If the old system refunds a return on such an order, the next `refund` pays for it again, unless you first bring the order up to date. The counts in a note whose label is known aren't compared either.
+
+To bring an order up to date, leave its record alone, and enter all that the old system did under the order's `standing`, in `crossed`:
+
+| The old system | Enter |
+|-|-|
+| took the payment | Set `paid` to true |
+| shipped a parcel | Move its units from `waiting` to `shipped`, and add its label to `shipments` |
+| shipped or canceled the rest | Move all that's `waiting` to `shipped`, or to `canceled` |
+| took a return | Move its units from `shipped` to `returned`, and add its label to `returns` |
+| refunded | Add the units that it paid back to each line's `refunded` |
+
+Then rehearse, and check the order's row. Don't add a label without moving its units, or just delete the note or the flag, since those units would still be due. Don't send the shipment or the refund as an event either, since its row would tell the shop to do it again.
+
 ## What's proved
 **The new workflow**
 - Each ordered unit is in exactly one state. No more is refunded than was canceled or returned, and nothing is shipped or refunded unless the order is paid.
@@ -70,6 +89,8 @@ For an order that's left behind, the old module's refusals come first. Where it 
 
 **The command**
 - It only follows a book in which each order that hasn't crossed has a record that shows all that's under its `issued`, and following events keeps that true. So however the record is mended, none of those parcels is sent again, and the old module doesn't refund again.
+- It only follows a book in which no crossed order's record has any of the signs listed above. So no parcel that such a record notes is sent again, and nothing is sent if it's marked `shipped` or `canceled`.
+- A well-formed book is refused for no other reason, and neither the handover nor an event makes a book that would be.
 - A rehearsal writes no file, and with `--save` the report is printed only after the save has succeeded.
 
 The proofs begin with the book as it was read, and end with the book in memory. They take its old records to be true. They don't cover a person's edits to `issued` or to an order that has crossed, or a mend that leaves out a return or a cancellation.
@@ -79,7 +100,7 @@ The proofs begin with the book as it was read, and end with the book in memory. 
 - A saved order's quantities are checked against the first rule each time the book is read.
 
 ## What's only tested
-- The Python module, that its answers pass that check, and whether the definitions of a note and a reading match what it really does. One test runs every history of a three-unit order through it, and checks that just the unambiguous ones cross, leaving aside the order of their notes. It then gives each order that stayed every possible next event, and checks that those that cross get just what's still due. It also gives them every parcel that no history allows, which has to be refused and change nothing. Another follows generated histories, with repeated events, beside a model of every unit.
+- The Python module, that its answers pass that check, and whether the definitions of a note and a reading match what it really does. One test runs every history of a three-unit order through it, and checks that just the unambiguous ones cross, leaving aside the order of their notes. It then gives each order that stayed every possible next event, and checks that those that cross get just what's still due. It also gives them every parcel that no history allows, which has to be refused and change nothing. Another follows generated histories, with repeated events, beside a model of every unit. It also checks that the book is refused if the old module alone handles an event of a crossed order.
 - That the command examines every order, hands each event unchanged to its order, and saves the book that results.
 - The JSON of the book and the events, what counts as a name, the exit codes, including when the disk fails, and the report, including that its SHIP and REFUND rows are the instructions that were given.
 - That runs at the same time take turns, and that a crash leaves the old book or the new one.

@@ -4,7 +4,8 @@ import ./crossing { Ambiguous, cross, has_no_reading, has_one_reading, takes_ove
 import ./events { Event, Instruction, Name }
 import ./evidence { Contradiction, Evidence }
 import ./history {
-  is_marked_by, keeps_orders, knows_parcel, matches_all_records, matches_record, repeats_nothing,
+  crosses_up_to_date, is_marked_by, is_up_to_date, knows_note, stays_up_to_date, keeps_orders,
+  knows_parcel, matches_all_records, matches_record, repeats_nothing,
 }
 import ./new_workflow { Order, accounts_for, is_possible, leads_to, repeats_no_parcel }
 import ./notes { only_ordered_units_are_noted, order_of_lines_is_ignored }
@@ -63,7 +64,7 @@ pub fn Entry.hand_over(edit self) {
   claim if old @standing is :unexamined | :ambiguous(_) { is_earned(@standing, @record) }
   claim is_marked_by(old self, [], self)
   claim if old @standing is not :crossed(_) and @standing is :crossed(order) {
-    repeats_nothing(order, @record)
+    repeats_nothing(order, @record) and is_up_to_date(order, @record)
   }
 
   claim identical(self, Entry { ..old self, standing: @standing })
@@ -74,6 +75,7 @@ pub fn Entry.hand_over(edit self) {
 fn examine(record: Record) -> Standing {
   claim is_earned(result, record)
   claim if result is :crossed(order) { repeats_nothing(order, record) }
+  claim if result is :crossed(order) { is_up_to_date(order, record) }
 
   order = cross(Evidence.of(record)) catch obstacle {
     return match obstacle {
@@ -83,6 +85,7 @@ fn examine(record: Record) -> Standing {
   }
 
   proof only_ordered_units_are_noted(record.notes, record.lines)
+  proof crosses_up_to_date(order, record, Evidence.of(record))
   :crossed(order)
 }
 
@@ -187,8 +190,13 @@ fn Entry.decide(edit self, event: Event) -> Outcome {
   old_decision = ask_old_module(edit record, event)
 
   if edit @standing is :crossed(order) {
+    spec before = order
     decision = ask_new_workflow(edit order, event)
-    if decision is :accepted(_) { @record = record }
+    if decision is :accepted(instruction) {
+      proof stays_up_to_date(before, @record, event, instruction, order, record)
+      @record = record
+    }
+
     agree = (decision is :accepted(_)) == (old_decision is :accepted(_))
     return Outcome { decided_by: :new, decision, dissent: if agree { none } else { old_decision } }
   }
@@ -239,21 +247,64 @@ fn ask_old_module(edit record: Record, event: Event) -> Decision {
   })
 }
 
+fn Entry.find_mismatch(self) -> Text? {
+  claim (result is none) == matches_record(self)
+
+  if @standing is :crossed(order) {
+    return "it has crossed, but its record {try find_missed_step(order, @record)}"
+  }
+
+  for instruction in @issued {
+    if not @record.has_done(instruction) {
+      return "its record doesn't show {json.encode(instruction)}, which was issued"
+    }
+  }
+
+  none
+}
+
+// Finds a sign that the old system has acted on the order since it crossed.
+fn find_missed_step(order: Order, record: Record) -> Text? {
+  claim (result is none) == is_up_to_date(order, record)
+
+  for note in record.notes {
+    if is_of_new_parcel(note, order) { return "notes \"{note}\", a new parcel" }
+  }
+
+  if order.has_waiting() {
+    if record.shipped { return "is marked shipped, while units are waiting" }
+    if record.canceled { return "is marked canceled, while units are waiting" }
+  }
+
+  if record.paid and not order.paid { return "is marked paid, while the order isn't" }
+
+  canceled_nothing = record.canceled and order.lines.all((_, line) => line.canceled == 0)
+  if record.refunded and not canceled_nothing and order.lines.all((_, line) => line.refunded == 0) {
+    return "is marked refunded, while no unit is"
+  }
+
+  none
+}
+
+fn is_of_new_parcel(note: Str, order: Order) -> Bool {
+  claim result == not knows_note(order, note)
+
+  heading = note.cut(':').0
+  if heading.strip_prefix("shipped ") is some(label) { return not order.shipments.has(label) }
+  heading.strip_prefix("returned ") is some(label) and not order.returns.has(label)
+}
+
 pub type Book { pub readonly orders: Map<Name, Entry> }
   claim every method { keeps_orders(old self, self) }
 
 pub Book is Json { is_saved = true }
 
-// Finds an instruction that could be given again, since the order's record was changed to leave it
-// out.
-pub fn Book.find_mismatch(self) -> (Name, Instruction)? {
+// Finds an order that could repeat something, since its record was changed, and says what's wrong.
+pub fn Book.find_mismatch(self) -> (Name, Text)? {
   claim (result is none) == matches_all_records(self)
 
   for id, entry in @orders {
-    if entry.standing is :crossed(_) { continue }
-    for instruction in entry.issued {
-      if not entry.record.has_done(instruction) { return (id, instruction) }
-    }
+    if entry.find_mismatch() is some(problem) { return (id, problem) }
   }
 
   none

@@ -106,3 +106,17 @@ table describe_refund(refund: Refund) -> Str {
   :complete => "the refund covered everything"
   :partial  => "the refund came before the last cancellation or return"
 }
+
+pub proof fn noted_return_is_counted(order: Order, evidence: Evidence) {
+  require has_one_reading(evidence), takes_over(order, evidence)
+  claim if evidence.returns.unlisted > 0
+      or any noted in evidence.lines { noted.back.at_least > 0 } {
+    any _, line in order.lines { line.returned > 0 }
+  }
+
+  prove every reading: Reading {
+    if allows(evidence, reading) and evidence.returns.unlisted > 0 {
+      any moved in reading.lines { moved.back > 0 }
+    }
+  }
+}

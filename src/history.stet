@@ -3,10 +3,16 @@
 // Each instruction has to leave a mark on the order: a label, a count or a flag. A mark is never
 // lost, even as the order crosses, and it can only be made once.
 import ./book { Book, Entry }
-import ./events { Instruction, Name }
-import ./new_workflow { Order, has_units_waiting, owes_refund, refunds, ships }
-import ./notes { Direction, label_in, noted_units, notes_parcel }
-import ./old_workflow { Record, shows }
+import ./crossing { has_one_reading, noted_return_is_counted, takes_over }
+import ./events { Event, Instruction, Name }
+import ./evidence { Evidence }
+import ./new_workflow {
+  Order, accounts_for, has_units_waiting, is_possible, leads_to, owes_refund, refunds, ships,
+}
+import ./notes {
+  Direction, is_possible_note, label_in, no_noted_parcel_is_empty, noted_units, notes_parcel,
+}
+import ./old_workflow { Record, records, shows }
 
 // Nothing that the old record shows as shipped or refunded is due again in the new order.
 pub spec fn repeats_nothing(order: Order, record: Record) -> Bool {
@@ -126,6 +132,7 @@ pub proof fn nothing_is_done_twice(first: Entry, issued: [Instruction], last: En
 
 // Whether the crossed order knows of each parcel that the record notes, and of what each flag says.
 pub spec fn is_up_to_date(order: Order, record: Record) -> Bool {
+  opaque
   (every note in record.notes { knows_note(order, note) })
     and (if record.shipped or record.canceled { not has_units_waiting(order) })
     and (if record.paid { order.paid })
@@ -137,8 +144,56 @@ pub spec fn is_up_to_date(order: Order, record: Record) -> Bool {
 }
 
 pub spec fn knows_note(order: Order, note: Str) -> Bool {
-  (if label_in(note, :sent) is some(noted) { any label in order.shipments { noted == label } })
-    and if label_in(note, :back) is some(noted) { any label in order.returns { noted == label } }
+  (if label_in(note, :sent) is some(noted) {
+    any label in order.shipments { noted == label }
+  })
+    and if label_in(note, :back) is some(noted) {
+      any label in order.returns { noted == label }
+    }
+}
+
+// So the command never refuses its own work: an order is up to date as it crosses, and stays so.
+pub proof fn crosses_up_to_date(order: Order, record: Record, evidence: Evidence) {
+  require Evidence.of(record) returns found and identical(found, evidence)
+  require has_one_reading(evidence), takes_over(order, evidence), repeats_nothing(order, record)
+  claim is_up_to_date(order, record)
+
+  prove every note in record.notes { knows_note(order, note) } by {
+    prove is_possible_note(note, record.lines)
+    prove every label: Name {
+      (if label_in(note, :sent) == label { order.shipments.has(label) })
+        and if label_in(note, :back) == label { order.returns.has(label) }
+    }
+  }
+
+  no_noted_parcel_is_empty(record.notes, :back, record.lines)
+  noted_return_is_counted(order, evidence)
+  prove if record.returned {
+    any _, line in order.lines { line.returned > 0 }
+  }
+}
+
+// The record follows an event that a crossed order accepts, unless the old module refuses it.
+pub proof fn stays_up_to_date(
+  order: Order,
+  record: Record,
+  event: Event,
+  instruction: Instruction?,
+  next_order: Order,
+  next_record: Record,
+) {
+  require is_possible(order, event), leads_to(order, event, next_order)
+  require accounts_for(order, next_order, instruction)
+  require identical(next_record, record) or records(record, event, next_record)
+  claim if is_up_to_date(order, record) { is_up_to_date(next_order, next_record) }
+
+  prove every note in record.notes {
+    if knows_note(order, note) { knows_note(next_order, note) }
+  }
+
+  prove if event is :ship(sent) { next_order.shipments.has(sent.parcel) }
+  prove if event is :take_back(back) { next_order.returns.has(back.parcel) }
+  prove every note in next_record.notes { record.notes.has(note) or knows_note(next_order, note) }
 }
 
 // A person or the old system can change a record between runs. Until an order crosses, that record

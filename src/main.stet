@@ -74,9 +74,8 @@ fn decode_book(file: cli.File, contents: [u8]) -> Book {
   claim if succeeds { matches_all_records(result) }
 
   book = json.decode_strict<Book>(contents) catch e { fail Failure.bad_input("{file}: {e}") }
-  if book.find_mismatch() is some((id, instruction)) {
-    issued = json.encode(instruction)
-    fail Failure.bad_input("{file}: order {id}: its record doesn't show {issued}, which was issued")
+  if book.find_mismatch() is some((id, problem)) {
+    fail Failure.bad_input("{file}: order {id}: {problem}")
   }
 
   book

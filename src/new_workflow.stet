@@ -97,7 +97,7 @@ fn items_by(lines: Map<Name, Line>, count: fn(Line) -> Units) -> Items? {
 
 fn units_of(items: Items, sku: Str) -> Units { items.get(sku) else 0 }
 
-fn Order.has_waiting(self) -> Bool { @lines.any((_, line) => line.waiting > 0) }
+pub fn Order.has_waiting(self) -> Bool { @lines.any((_, line) => line.waiting > 0) }
 
 fn Order.has_ordered(self, items: Items) -> Bool { items.all((sku, _) => @lines.has(sku)) }
 

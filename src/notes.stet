@@ -146,3 +146,23 @@ pub proof fn only_ordered_units_are_noted(notes: [Text], ordered: Items) {
     }
   }
 }
+
+pub proof fn no_noted_parcel_is_empty(notes: [Text], direction: Direction, ordered: Items) {
+  require are_possible(notes, ordered)
+  claim if any note in notes { label_in(note, direction) is not none } {
+    unlisted_parcels(notes, direction, ordered) > 0
+      or any sku, _ in ordered { noted_units(notes, direction, ordered, sku) > 0 }
+  }
+
+  prove every note in notes {
+    if is_listed(note, direction, ordered) {
+      any sku, _ in ordered { units_in(items_in(note)[0], sku) > 0 }
+    }
+  }
+
+  prove every note in notes {
+    if is_listed(note, direction, ordered) {
+      any sku, _ in ordered { items_in(note).sum(item => units_in(item, sku)) > 0 }
+    }
+  }
+}

@@ -67,7 +67,22 @@ pub spec fn records(before: Record, event: Event, after: Record) -> Bool {
     and (if event is :ship(sent) { shows(after, :ship(sent)) })
     and every direction: Direction {
       notes_gain(before.notes, parcel_in(event, direction), after.notes, direction, before.lines)
+        and invents_no_label(before.notes, parcel_in(event, direction), after.notes, direction)
     }
+}
+
+// Unlike `notes_gain`, this also covers a label that no event could have, such as "by van".
+spec fn invents_no_label(
+  before: [Text],
+  parcel: Parcel?,
+  after: [Text],
+  direction: Direction,
+) -> Bool {
+  every note in after {
+    if label_in(note, direction) is some(label) {
+      before.has(note) or (parcel is some(moved) and label == moved.parcel)
+    }
+  }
 }
 
 spec fn parcel_in(event: Event, direction: Direction) -> Parcel? {
