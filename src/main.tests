@@ -195,9 +195,16 @@ test "a hold outlasts a run, until a person deletes it" with scenarios {
 
 // Replaces order A's record and deletes its standing, as a person does to release it.
 fn mend(record: Record) {
-  saved = json.decode_strict<Book>(read_file("book") else panic("the book is gone"))
-  issued = json.encode(saved.orders["A"].issued)
-  write_file("book", with_record("{json.encode(record)}, \"issued\": {issued}"))
+  text = read_file("book") else panic("the book is gone")
+  saved = json.parse(text)
+  var entry = json.encode(record)
+  for field in saved.at("orders").at("A").entries() {
+    if field.name is not "record" | "standing" {
+      entry.add(", \"{field.name}\": {field.value.json()}")
+    }
+  }
+
+  write_file("book", with_record(entry))
 }
 
 fn write_events(events: [Event]) {
@@ -431,6 +438,38 @@ test "a crossed order that's brought up to date sends and pays just what's still
 
     write_crossed(old_record("MUG=4", "paid canceled refunded"), "canceled=4 refunded=4")
     expect count_instructions(report_of([:cancel, :refund])) == 0
+  })
+}
+
+test "a mend that drops a return can't get it refunded again" with scenarios {
+  notes: List<Str> = each(
+    ["returned R1: 1 x MUG"],
+    ["returned R1: 1 x MUG", "returned R2: MUG"],
+    ["returned R1: 1 x MUG", "returned R2: 2 x MUG"],
+    ["returned R1: 1 x MUG", "shipped R2: 1 x MUG"],
+  )
+  entry = `{"return":{"parcel":"R2","items":{"MUG":1}}}`
+  with_example(() => {
+    write_order("MUG=3", "paid shipped returned", ["returned R1: MUG"])
+    expect count_instructions(report_of([take_back("R2", "MUG=1"), :refund])) == 1
+
+    mend(old_record("MUG=3", "paid shipped returned refunded", notes))
+    expect_refused_book("its record doesn't show {entry}, which was recorded")
+
+    sound = ["returned R1: 1 x MUG", "returned R2: 1 x MUG"]
+    mend(old_record("MUG=3", "paid shipped returned refunded", sound))
+    expect count_instructions(report_of([take_back("R2", "MUG=1"), :refund])) == 0
+  })
+}
+
+test "a mend that drops a cancellation can't get it refunded again" with scenarios {
+  with_example(() => {
+    write_order("MUG=3", "paid partial returned", ["shipped P1: MUG", "returned R1: 1 x MUG"])
+    expect count_instructions(report_of([:cancel, :refund])) == 1
+
+    notes = ["shipped P1: 1 x MUG", "returned R1: 1 x MUG"]
+    mend(old_record("MUG=3", "paid partial returned refunded", notes))
+    expect_refused_book(`its record doesn't show "cancel", which was recorded`)
   })
 }
 
