@@ -1,7 +1,7 @@
 // The shop's open orders, and which workflow each belongs to.
 import json { Json }
 import ./crossing { Ambiguous, cross, has_no_reading, has_one_reading, takes_over }
-import ./events { Event, Instruction, Name }
+import ./events { Event, Instruction, Name, RefundCause }
 import ./evidence { Contradiction, Evidence }
 import ./history {
   crosses_up_to_date, is_marked_by, is_up_to_date, knows_note, stays_up_to_date, keeps_orders,
@@ -26,6 +26,10 @@ pub type Entry {
 
   // The shipments and refunds that this command has ordered, in case a run's report is lost.
   pub readonly issued: List<Instruction> = [],
+
+  // The returns and cancellations that were accepted while it was left behind, in case a mend of
+  // its record leaves one out.
+  pub readonly recorded: List<RefundCause> = [],
 }
   // An order that has crossed never goes back.
   claim every method {
@@ -105,6 +109,14 @@ spec fn instructions_in(outcome: Outcome) -> List<Instruction> {
   if outcome.decision is :accepted(some(instruction)) { [instruction] } else { [] }
 }
 
+spec fn causes_in(event: Event) -> List<RefundCause> {
+  match event {
+    :take_back(back) => [:take_back(back)]
+    :cancel => [:cancel]
+    :pay | :ship(_) | :ship_rest(_) | :refund => []
+  }
+}
+
 // Whether the record has a reading in which the event's parcel, if it lists one, could be packed.
 spec fn fits_a_reading(record: Record, event: Event) -> Bool {
   match event {
@@ -178,6 +190,12 @@ pub fn Entry.follow(edit self, event: Event) -> Outcome {
   }
 
   claim identical(@issued, old @issued + instructions_in(result))
+  claim if result.decided_by is :old and result.decision is :accepted(_) {
+    identical(@recorded, old @recorded + causes_in(event))
+  } else {
+    identical(@recorded, old @recorded)
+  }
+
   claim if matches_record(old self) { matches_record(self) }
 
   outcome = @decide(event)

@@ -42,3 +42,7 @@ pub Notice is Json
 // gives the last two.
 pub type Instruction = ship(Parcel) | refund(Items) | ship_rest(Label) | refund_by_hand
 pub Instruction is Json
+
+// An event that earns a refund.
+pub type RefundCause = take_back(Parcel) | cancel
+pub RefundCause is Json { take_back as "return" }

@@ -12,7 +12,7 @@ import ./new_workflow {
 import ./notes {
   Direction, is_possible_note, label_in, no_noted_parcel_is_empty, noted_units, notes_parcel,
 }
-import ./old_workflow { Record, records, shows }
+import ./old_workflow { Record, records, shows, shows_cause }
 
 // Nothing that the old record shows as shipped or refunded is due again in the new order.
 pub spec fn repeats_nothing(order: Order, record: Record) -> Bool {
@@ -201,7 +201,8 @@ pub proof fn stays_up_to_date(
 // order's counts are all that stops the command from repeating what the record shows.
 pub spec fn matches_record(entry: Entry) -> Bool {
   if entry.standing is :crossed(order) { return is_up_to_date(order, entry.record) }
-  every instruction in entry.issued { shows(entry.record, instruction) }
+  (every instruction in entry.issued { shows(entry.record, instruction) })
+    and every cause in entry.recorded { shows_cause(entry.record, cause) }
 }
 
 pub spec fn matches_all_records(book: Book) -> Bool {
@@ -224,6 +225,20 @@ pub proof fn nothing_issued_is_repeated(first: Entry, issued: [Instruction], las
   // Unless nothing more can be sent, each earlier parcel's units are among those that are gone.
   claim is_closed(first) or every earlier in first.issued {
     every sku: Name { ships(earlier, sku) <= units_gone(first, sku) }
+  }
+}
+
+// Nor does it ever forget a return or a cancellation that earlier runs recorded. A parcel that's
+// known can't come back again, and a closed order has nothing to cancel, so neither earns a second
+// refund.
+pub proof fn nothing_recorded_is_forgotten(first: Entry, issued: [Instruction], last: Entry) {
+  require first.standing is not :crossed(_), matches_record(first)
+  require is_marked_by(first, issued, last)
+  claim every cause in first.recorded {
+    match cause {
+      :take_back(back) => knows_parcel(last, :back, back.parcel)
+      :cancel => is_closed(last)
+    }
   }
 }
 

@@ -1,7 +1,7 @@
 // The way to the older Python module. old_workflow.py answers the port, by calling
 // legacy/fulfillment.py, which says what the flags mean.
 import json { Json }
-import ./events { Event, Instruction, Items, Name, Parcel, Units }
+import ./events { Event, Instruction, Items, Name, Parcel, RefundCause, Units }
 import ./notes {
   Direction, fits_order, is_counted, is_note_of, label_in, lists_just, noted_units, notes_parcel,
   units_in,
@@ -38,6 +38,13 @@ pub fn Record.has_done(self, instruction: Instruction) -> Bool {
     :ship(sent) => @shipped or @notes.any(note => tells_of(note, :sent, sent))
     :ship_rest(_) => @shipped
     :refund(_) | :refund_by_hand => @refunded
+  }
+}
+
+pub spec fn shows_cause(record: Record, cause: RefundCause) -> Bool {
+  match cause {
+    :take_back(back) => any note in record.notes { is_note_of(note, :back, back) }
+    :cancel => record.canceled
   }
 }
 
