@@ -3,7 +3,6 @@
 ## Open questions about the spec
 - **Should a comment, or a parcel's odd wording, hold an order?** Neither does. A canceled order with `comment: refunded by hand` crosses and is refunded, and so is a one-mug order with `returned R1: empty box`. The alternative is to hold every order whose notes aren't fully understood, which leaves more for people to review.
 - **Should sending the same events twice change nothing?** A refused event is judged afresh, so `ship` followed by `pay` ships nothing on the first run and ships on the second. No unit goes twice. The alternative is to give each event an id, which would also show which run each entry under `issued` came from.
-- **Should `issued` list returns too?** It doesn't. So if a person mends away a return that the old module has refunded, and that return's event comes again, it's refunded again.
 - **Is the order of the notes reliable?** It isn't used. So an order with a return noted before its only shipment crosses, and a few that the notes' order would settle stay behind.
 - **What does "follows both" mean?** It may be both kinds of order, or both workflows on one order. The command does the two. Each event is decided by the workflow that owns the order, and the old module also follows the orders that crossed, where its answer is only reported.
 - **May an order that was left behind cross later?** The spec doesn't say. It does, as soon as an event leaves its records with one reading.
@@ -19,6 +18,7 @@
 6. Each order belongs to one workflow. None is lost, and one that has crossed never goes back.
 7. A held order never ships or refunds, and no order ships a list of items that none of its readings has waiting.
 8. A book that only this command has changed is never refused, even one that an earlier version saved.
+9. No unit is refunded twice because a mend left out a return or a cancellation that's under `recorded`.
 
 ## Other rules
 - The old records are taken to be true as far as they go: every parcel that's noted held at least one unit of the order, and none moved outside the old module.

@@ -200,6 +200,11 @@ pub fn Entry.follow(edit self, event: Event) -> Outcome {
 
   outcome = @decide(event)
   if outcome.decision is :accepted(some(instruction)) { @issued.push(instruction) }
+  if outcome.decided_by is :old and outcome.decision is :accepted(_) {
+    if event is :take_back(back) { @recorded.push(:take_back(back)) }
+    if event is :cancel { @recorded.push(:cancel) }
+  }
+
   outcome
 }
 
@@ -275,6 +280,12 @@ fn Entry.find_mismatch(self) -> Text? {
   for instruction in @issued {
     if not @record.has_done(instruction) {
       return "its record doesn't show {json.encode(instruction)}, which was issued"
+    }
+  }
+
+  for cause in @recorded {
+    if not @record.has_cause(cause) {
+      return "its record doesn't show {json.encode(cause)}, which was recorded"
     }
   }
 

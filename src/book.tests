@@ -100,4 +100,5 @@ test "a saved book reads back the same" (records: Map<Name, Record>, history: Li
   }
 
   expect json.decode_strict<Book>(json.pretty(json.encode(book))) == book
+  expect book.find_mismatch() is none
 }

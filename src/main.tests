@@ -473,6 +473,56 @@ test "a mend that drops a cancellation can't get it refunded again" with scenari
   })
 }
 
+fn saved_recorded() -> Text {
+  saved = json.decode_strict<Book>(read_file("book") else panic("the book is gone"))
+  json.encode(saved.orders["A"].recorded)
+}
+
+test "a save lists the returns and cancellations that were accepted before crossing"
+    with scenarios {
+  notes: List<Str> = each(["shipped P1: MUG"], [])
+  with_example(() => {
+    // The order with a note crosses as R1 comes back, and the other is held.
+    write_order("MUG=3", "paid partial", notes)
+    _ = report_of([:cancel, :cancel, take_back("R1", "MUG=3"), take_back("R1", "MUG=1")])
+    expect saved_recorded() == `["cancel",{"return":{"parcel":"R1","items":{"MUG":3}}}]`
+    expect run_command("book").exit_code == 0
+
+    write_order("MUG=3", "paid partial", ["shipped P1: 2 x MUG"])
+    expect report_of([:cancel, take_back("R1", "MUG=1")]).count("[new]: recorded") == 2
+    expect saved_recorded() == "[]"
+  })
+}
+
+test "a record that shows all that's recorded crosses, and is refunded once" with scenarios {
+  notes = ["shipped P1: 2 x MUG", "returned R2: 1 x MUG"]
+  record = json.encode(old_record("MUG=3", "paid partial canceled returned", notes))
+  recorded = `, "recorded": [{"return": {"parcel": "R2", "items": {"MUG": 1}}}, "cancel"]`
+  rows = """
+    Events (2)
+      A return R2 [new]: refused, that parcel has already come back
+      A refund [new]: REFUND 2 x MUG
+
+    Crossed over, after their events (1)
+      A: paid; MUG 1 shipped, 1 canceled, 1 returned (2 refunded)
+    """
+  with_example(() => {
+    write_file("book", with_record(record + recorded))
+    expect report_of([take_back("R2", "MUG=1"), :refund]).contains(rows)
+  })
+}
+
+test "a book still opens if an earlier version shipped and refunded a held order" with scenarios {
+  notes = ["shipped P2: 9 x HAT", "returned R1: 5 x MUG"]
+  record = json.encode(old_record("MUG=3", "paid partial canceled returned refunded", notes))
+  issued = `"issued": [{"ship": {"parcel": "P2", "items": {"HAT": 9}}}, "refund_by_hand"]`
+  with_example(() => {
+    write_file("book", with_record(record + `, "standing": {"held": "it was odd"}, ` + issued))
+    expect report_of([]).contains("  A: held for review: it was odd\n")
+    expect saved_recorded() == "[]"
+  })
+}
+
 test "each kind of contradiction is explained" with scenarios {
   (notes, reason) = each(
     (`"shipped P1", "sent"`, `the old module can't have written the note "sent"`),

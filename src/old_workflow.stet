@@ -48,6 +48,15 @@ pub spec fn shows_cause(record: Record, cause: RefundCause) -> Bool {
   }
 }
 
+pub fn Record.has_cause(self, cause: RefundCause) -> Bool {
+  claim result == shows_cause(self, cause)
+
+  match cause {
+    :take_back(back) => @notes.any(note => tells_of(note, :back, back))
+    :cancel => @canceled
+  }
+}
+
 pub data Refused { reason: Text }
 
 pub port OldWorkflow {
@@ -72,6 +81,10 @@ pub spec fn records(before: Record, event: Event, after: Record) -> Bool {
       if shows(before, earlier) { shows(after, earlier) }
     })
     and (if event is :ship(sent) { shows(after, :ship(sent)) })
+    and (every earlier: RefundCause {
+      if shows_cause(before, earlier) { shows_cause(after, earlier) }
+    })
+    and (if event is :take_back(back) { shows_cause(after, :take_back(back)) })
     and every direction: Direction {
       notes_gain(before.notes, parcel_in(event, direction), after.notes, direction, before.lines)
         and invents_no_label(before.notes, parcel_in(event, direction), after.notes, direction)
