@@ -133,6 +133,15 @@ test "one malformed event stops the run before any is followed" with scenarios {
   })
 }
 
+test "an unknown field is reported on its own line of the file" with scenarios {
+  lines = [`{"order": "A-1", "type": "pay"}`, `{"order": "A-1", "type": "pay", "tip": 1}`]
+  message = "handover: events: line 2: the name at column 33 isn't allowed here\n"
+  with_example(() => {
+    write_file("events", lines.join("\n"))
+    expect run_command("book events") == CommandResult { exit_code: 1, stderr: message }
+  })
+}
+
 fn count_instructions(report: Str) -> Int { report.count("SHIP") + report.count("REFUND") }
 
 test "a rehearsal leaves the book alone" with scenarios {
