@@ -124,12 +124,17 @@ test "one malformed event stops the run before any is followed" with scenarios {
     `{"order": "A-2", "type": "ship", "parcel": "P4", "items": {"MUG": -1}}`,
     `{"order": "A-2", "type": "ship_rest", "parcel": "P4", "items": {"MUG": 1}}`,
     `{"order": "A-2", "type": "cancel", "items": {"MUG": 1}}`,
+    `{"ordr": "A-2", "type": "pay"}`,
+    `{"order": "A-2", "order": "A-3", "type": "pay"}`,
+    `{"order": "A-2", "type": "pay"`,
+    `{"order": "A-2",` + "\r" + `"type": "pay", "tip": 1}`,
   )
   with_example(() => {
     write_file("events", `{"order": "A-1", "type": "pay"}` + "\n\n{line}\n")
     outcome = run_command("book events")
     expect outcome.exit_code == 1 and outcome.stdout == ""
     expect outcome.stderr.starts_with("handover: events: line 3: ")
+    expect outcome.stderr.count("line ") == 1
   })
 }
 
