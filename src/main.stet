@@ -38,7 +38,9 @@ fn read_notices(file: cli.File) -> List<Notice> {
     line_number += 1
     if line.trim().is_empty() { continue }
     notices.push(json.decode_strict<Notice>(line) catch e {
-      fail Failure.bad_input("{file}: line {line_number}: {e}")
+      // The decoder only sees this line, and calls it line 1.
+      problem = "{e}"
+      fail Failure.bad_input("{file}: line {line_number}: {problem.trim_prefix("line 1: ")}")
     })
   }
 
