@@ -1,13 +1,8 @@
 # Notes
 
 ## Open questions about the spec
-- **Should a comment, or a parcel's odd wording, hold an order?** Neither does. A canceled order with `comment: refunded by hand` crosses and is refunded, and so is a one-mug order with `returned R1: empty box`. The alternative is to hold every order whose notes aren't fully understood, which leaves more for people to review.
-- **Should sending the same events twice change nothing?** A refused event is judged afresh, so `ship` followed by `pay` ships nothing on the first run and ships on the second. No unit goes twice. The alternative is to give each event an id, which would also show which run each entry under `issued` came from.
-- **Is the order of the notes reliable?** It isn't used. So an order with a return noted before its only shipment crosses, and a few that the notes' order would settle stay behind.
-- **What does "follows both" mean?** It may be both kinds of order, or both workflows on one order. The command does the two. Each event is decided by the workflow that owns the order, and the old module also follows the orders that crossed, where its answer is only reported.
-- **May an order that was left behind cross later?** The spec doesn't say. It does, as soon as an event leaves its records with one reading.
-- **What about records that allow no reading?** The spec only speaks of two. Such an order is held with the old module until a person releases it, because a later event could hide the contradiction.
-- **How much money is a refund?** The spec has no prices, so a refund names units, and the shop's payment system prices them.
+- **Should a parcel be compared with the readings that earlier parcels left?** It's compared with the record alone, whose notes have no order, so an old return can be read as coming from a later parcel. With 3 MUG and the notes `shipped P1: MUG` and `returned R1: 2 x MUG`, at most one mug is waiting. A `ship` of 2 is refused, but two of 1 each both print SHIP.
+- **Should `ship_rest` be refused if no reading has anything waiting?** It isn't, since it lists no items. With 2 MUG and the notes `shipped P1: 2 x MUG` and `returned R1: MUG`, it prints `SHIP whatever is left`.
 
 ## Rules that must always hold
 1. Each ordered unit is in exactly one state: waiting, shipped, canceled or returned.
@@ -28,3 +23,9 @@
 - A parcel's label identifies it within its order. Shipments and returns have separate labels.
 - A returned unit isn't shipped again. A replacement is a new order.
 - Ids, SKUs and labels are single words with no comma or colon. An unknown or repeated field makes the whole file malformed, and then nothing is done.
+- A comment or a parcel's odd wording never holds an order. So a one-mug order with `returned R1: empty box` crosses and is refunded.
+- The order of the notes isn't used. So an order with a return noted before its only shipment crosses, and a few that the notes' order would settle stay behind.
+- Each event is decided by the workflow that owns the order. The old module also follows the orders that crossed, where its answer is only reported.
+- An order with two readings crosses as soon as an event leaves its records with one.
+- An order whose records allow no reading is held until a person releases it, even if a later event hides the contradiction.
+- A refund names units, and the shop's payment system prices them.

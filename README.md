@@ -33,6 +33,8 @@ After 1 or 2, the run has changed nothing. After 3, or if a run with `--save` is
 ## The files
 **The book** holds each order's old `record`: its `lines`, the flags `paid`, `partial`, `shipped`, `canceled`, `returned` and `refunded`, which are false if left out, and its `notes`. A note is `shipped LABEL`, `returned LABEL` or `comment`, optionally followed by a colon and text. A parcel's text may list its contents, as in `2 x MUG, TEE`, where a bare SKU means at least one.
 
+**Comments are never read.** A canceled order with `comment: refunded by hand` crosses and is refunded again, unless its record is also marked `refunded`.
+
 Saving adds each order's `standing`, under `issued` the shipments and refunds that the command has ordered, and under `recorded` the returns and cancellations that it accepted while the order was left behind, as `{"return": {"parcel": "R2", "items": {"MUG": 1}}}` or `"cancel"`. Either list is empty if it's missing.
 
 To release a held order, mend its record and delete its `standing`. Until an order crosses, its record has to show all that's under `issued` and `recorded`, or the whole book is refused and the message names the order. A parcel is shown by its note, with the same counts, and one that was sent by the flag `shipped` too. A refund or a cancellation is shown by its flag. If an entry was a mistake, or was never carried out, take it out of its list as well as the record.
@@ -47,6 +49,8 @@ To release a held order, mend its record and delete its `standing`. Until an ord
 | `cancel` | | Cancel all that's waiting |
 | `return` | `parcel`, `items` | These units came back |
 | `refund` | | Pay back what's canceled or returned, and not yet refunded |
+
+**A refused event is judged afresh if it's sent again.** So a file with `ship` and then `pay` ships nothing on its first run, and ships on its second.
 
 For an order that's left behind, the old module's refusals come first. Where it would accept:
 - An order with two readings refuses a `ship` unless one reading has all of those units waiting, and a `return` unless one has them all with the customer. That needn't be the true reading, so a SHIP row marked `[old]` may still ask for more than is really left.
