@@ -74,6 +74,8 @@ pub fn cross(evidence: Evidence) -> Order {
 
     // The SKUs are distinct, so no line replaces an earlier one.
     invariant every j in i..evidence.lines.size { not lines.has(evidence.lines[j].sku) }
+
+    // Each line so far has the reading's units.
     invariant every j in 0..i {
       lines.get(evidence.lines[j].sku) is some(line)
         and carries_on(line, evidence, evidence.lines[j], reading.lines[j])
@@ -112,11 +114,5 @@ pub proof fn noted_return_is_counted(order: Order, evidence: Evidence) {
   claim if evidence.returns.unlisted > 0
       or any noted in evidence.lines { noted.back.at_least > 0 } {
     any _, line in order.lines { line.returned > 0 }
-  }
-
-  prove every reading: Reading {
-    if allows(evidence, reading) and evidence.returns.unlisted > 0 {
-      any moved in reading.lines { moved.back > 0 }
-    }
   }
 }

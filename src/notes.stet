@@ -159,10 +159,4 @@ pub proof fn no_noted_parcel_is_empty(notes: [Text], direction: Direction, order
       any sku, _ in ordered { units_in(items_in(note)[0], sku) > 0 }
     }
   }
-
-  prove every note in notes {
-    if is_listed(note, direction, ordered) {
-      any sku, _ in ordered { items_in(note).sum(item => units_in(item, sku)) > 0 }
-    }
-  }
 }
