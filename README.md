@@ -37,7 +37,7 @@ After 1 or 2, the run has changed nothing. After 3, or if a run with `--save` is
 
 Saving adds each order's `standing`, under `issued` the shipments and refunds that the command has ordered, and under `recorded` the returns and cancellations that it accepted while the order was left behind, as `{"return": {"parcel": "R2", "items": {"MUG": 1}}}` or `"cancel"`. Either list is empty if it's missing.
 
-To release a held order, mend its record and delete its `standing`. Until an order crosses, its record has to show all that's under `issued` and `recorded`, or the whole book is refused and the message names the order. A parcel is shown by its note, with the same counts, and one that was sent by the flag `shipped` too. A refund or a cancellation is shown by its flag. If an entry was a mistake, or was never carried out, take it out of its list as well as the record.
+To release a held order, mend its record and delete its `standing`. Until an order crosses, its record has to show all that's under `issued` and `recorded`, or the whole book is refused and the message names the order. A parcel is shown by its note, with the same counts, or for a shipment, by the flag `shipped`. A refund or a cancellation is shown by its flag. If an entry was a mistake, or was never carried out, take it out of its list as well as the record.
 
 **The events** are one JSON object on each line, with an `order` and a `type`:
 
@@ -73,7 +73,7 @@ To bring an order up to date, leave its record alone, and enter all that the old
 | took a return | Move its units from `shipped` to `returned`, and add its label to `returns` |
 | refunded | Add the units that it paid back to each line's `refunded` |
 
-Then rehearse, and check the order's row. Don't add a label without moving its units, or just delete the note or the flag, since those units would still be due. Don't send the shipment or the refund as an event either, since its row would tell the shop to do it again.
+Then rehearse, and check the order's row. Don't add a label without moving its units, or just delete the note or the flag, since those units would still be due. Don't delete the `standing`, which may know more than the record does. Don't send the shipment or the refund as an event either, since its row would tell the shop to do it again.
 
 ## What's proved
 **The new workflow**
@@ -97,7 +97,7 @@ Then rehearse, and check the order's row. Don't add a label without moving its u
 - It only follows a book in which each order that hasn't crossed has a record that shows all that's under its `issued`, and following events keeps that true. So however the record is mended, none of those parcels is sent again, and the old module doesn't refund again.
 - The same goes for `recorded`, which gains just the returns and cancellations that an order accepts while it's left behind. So however the record is mended, the order goes on knowing those returns, and has nothing waiting after a cancellation. If it crosses with a refund, none of their units is owed.
 - It only follows a book in which no crossed order's record has any of the signs listed above. So no parcel that such a record notes is sent again, and nothing is sent if it's marked `shipped` or `canceled`.
-- A well-formed book is refused for no other reason, and neither the handover nor an event makes a book that would be.
+- Those checks refuse no other book, and a book that passes them still does after the handover and any events.
 - A rehearsal writes no file, and with `--save` the report is printed only after the save has succeeded.
 
 The proofs begin with the book as it was read, and end with the book in memory. They take its old records to be true. They don't cover a person's edits to `issued`, to `recorded` or to a crossed order's `standing`. Nor do they cover a mend that leaves out a return or a cancellation that isn't under `recorded`, such as one from before that field existed.

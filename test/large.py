@@ -34,3 +34,9 @@ skus = [f"S{n}" for n in range(100_000)]
 record = partly_shipped(dict.fromkeys(skus, 2), [f"shipped P{sku}: 1 x {sku}" for sku in skus])
 report = run({"A": record}, [ship_rest("A")])
 assert "SHIP " + ", ".join(f"1 x {sku}" for sku in skus) + "\n" in report
+
+record = partly_shipped(dict.fromkeys(skus, 2), [f"shipped P{sku}: {sku}" for sku in skus])
+ship = {"order": "A", "type": "ship", "parcel": "LAST"}
+report = run({"A": record}, [{**ship, "items": dict.fromkeys(skus, count)} for count in (2, 1)])
+assert "[old]: refused, no reading of its records allows that\n" in report
+assert "[old]: SHIP " + ", ".join(f"1 x {sku}" for sku in skus) + " (the order now" in report
