@@ -4,8 +4,8 @@ import ./crossing { Ambiguous, cross, has_no_reading, has_one_reading, takes_ove
 import ./events { Event, Instruction, Name, RefundCause }
 import ./evidence { Contradiction, Evidence }
 import ./history {
-  crosses_up_to_date, is_marked_by, is_up_to_date, knows_note, stays_up_to_date, keeps_orders,
-  knows_parcel, matches_all_records, matches_record, repeats_nothing,
+  crosses_up_to_date, is_marked_by, is_up_to_date, keeps_orders, knows_note, knows_parcel,
+  matches_all_records, matches_record, repeats_nothing, stays_up_to_date,
 }
 import ./new_workflow { Order, accounts_for, is_possible, leads_to, repeats_no_parcel }
 import ./notes { only_ordered_units_are_noted, order_of_lines_is_ignored }
