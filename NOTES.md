@@ -1,25 +1,26 @@
 # Notes
 
 ## Open questions about the spec
-- **Should a parcel be compared with the readings that earlier parcels left?** It's compared with the record alone, whose notes have no order, so an old return can be read as coming from a later parcel. With 3 MUG and the notes `shipped P1: MUG` and `returned R1: 2 x MUG`, at most one mug is waiting. A `ship` of 2 is refused, but two of 1 each both print SHIP.
-- **Should `ship_rest` be refused if no reading has anything waiting?** It isn't, since it lists no items. With 2 MUG and the notes `shipped P1: 2 x MUG` and `returned R1: MUG`, it prints `SHIP whatever is left`.
+- **Should `confirm_refund` be compared with a refund that this command ordered?** It isn't, since an answer is taken as true, and a refused event is judged afresh. So an answer that has gone stale can get a unit refunded twice. Take 3 MUG, shipped, with `returned R1: MUG` and `returned R2: 1 x MUG`, and one mug paid back by hand. The events are `confirm_refund` of 1 MUG, `refund`, and `confirm_return` R1 of 1 MUG. The first run refuses the first, and prints `REFUND whatever is canceled or returned`. A second run accepts it, and prints `REFUND 1 x MUG`.
 
 ## Rules that must always hold
 1. Each ordered unit is in exactly one state: waiting, shipped, canceled or returned.
 2. An order whose old records allow two readings, or none, stays with the old module.
-3. An order that crosses has the quantities that its old records mean.
+3. An order that crosses has the quantities that its old records and its confirmations mean.
 4. Handover never causes a second shipment, even if an event that the old module handled arrives again, or a mended record leaves out what the command ordered.
 5. Handover never causes a second refund, or a refund of what wasn't paid for.
 6. Each order belongs to one workflow. None is lost, and one that has crossed never goes back.
-7. A held order never ships or refunds, and no order ships a list of items that none of its readings has waiting.
+7. A held order never ships or refunds, and no order ships a list of items unless every one of its readings has them waiting.
 8. A book that only this command has changed is never refused, even one that an earlier version saved.
 9. No unit is refunded twice because a mend left out a return or a cancellation that's under `recorded`.
+10. A confirmation itself ships and refunds nothing, and no unit that's confirmed as shipped or refunded is shipped or refunded again, however often events are repeated.
+11. If an order's records are true, answering its questions truthfully, in the order listed, always makes it cross with its true quantities.
 
 ## Other rules
 - The old records are taken to be true as far as they go: every parcel that's noted held at least one unit of the order, and none moved outside the old module.
 - If any item in a note can't be understood, the whole parcel's contents count as unknown. SKUs are case-sensitive.
 - An order is held if it has flags or a note that the old module can't have written, the same parcel noted twice, or counts that don't fit the order.
-- The old module refunds once, and doesn't record what for. So a refunded order with two returns, or a return and a cancellation, has two readings. It stays behind, and a person has to pay anything more that it's owed.
+- The old module refunds once, and doesn't record what for. So a refunded order with two returns, or a return and a cancellation, has two readings. It stays behind until `confirm_refund` says what was paid.
 - A parcel's label identifies it within its order. Shipments and returns have separate labels.
 - A returned unit isn't shipped again. A replacement is a new order.
 - Ids, SKUs and labels are single words with no comma or colon. An unknown or repeated field makes the whole file malformed, and then nothing is done.
@@ -29,3 +30,6 @@
 - An order with two readings crosses as soon as an event leaves its records with one.
 - An order whose records allow no reading is held until a person releases it, even if a later event hides the contradiction.
 - A refund names units, and the shop's payment system prices them.
+- A note gives exact contents only if every item has a count. So a parcel noted as `TEE` is asked about with the order's other vague parcels, even if just one tee was ordered.
+- Any items fit a note whose contents are unknown. If a book confirms such a parcel with something that wasn't ordered, the order is held, and the book isn't refused.
+- Once an order has crossed, its `confirmed` is kept but never read.
