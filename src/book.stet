@@ -10,7 +10,10 @@ import ./history {
 import ./new_workflow { Order, accounts_for, is_possible, leads_to, repeats_no_parcel }
 import ./notes { only_ordered_units_are_noted, order_of_lines_is_ignored }
 import ./old_workflow { OldWorkflow, Record, records }
-import ./readings { could_pack, some_reading_has }
+import ./readings {
+  could_pack, every_reading_has_waiting, is_surely_waiting, may_have_waiting, some_reading_has,
+  some_reading_has_any_waiting,
+}
 
 // Only a crossed order belongs to the new workflow. The others belong to the old module, which also
 // keeps a crossed order's record up to date, so that the two can be compared.
@@ -96,6 +99,13 @@ fn examine(record: Record) -> Standing {
 pub type Workflow = old | new
 pub type Decision = accepted(Instruction?) | refused(Text)
 
+// Why the command itself refuses an event of an order that's left behind.
+table Objection       | reason: Str {
+  held                | "it's held for review"
+  parcels_in_question | "its parcels need looking up first"
+  no_reading          | "no reading of its records allows that"
+}
+
 pub data Outcome {
   decided_by: Workflow,
   decision: Decision,
@@ -117,14 +127,15 @@ spec fn causes_in(event: Event) -> List<RefundCause> {
   }
 }
 
-// Whether the record has a reading in which the event's parcel, if it lists one, could be packed.
-spec fn fits_a_reading(record: Record, event: Event) -> Bool {
+// Whether the record's readings have the units that the event would move.
+spec fn fits_readings(record: Record, event: Event) -> Bool {
   match event {
     :ship(sent) =>
-      Evidence.of(record) returns evidence and some_reading_has(evidence, :sent, sent.items)
+      Evidence.of(record) returns evidence and every_reading_has_waiting(evidence, sent.items)
+    :ship_rest(_) => Evidence.of(record) returns evidence and some_reading_has_any_waiting(evidence)
     :take_back(back) =>
       Evidence.of(record) returns evidence and some_reading_has(evidence, :back, back.items)
-    :pay | :ship_rest(_) | :cancel | :refund => true
+    :pay | :cancel | :refund => true
   }
 }
 
@@ -159,10 +170,11 @@ pub fn Entry.follow(edit self, event: Event) -> Outcome {
     }
   }
 
-  // A held order never ships or refunds, and no other moves units that can't be there.
+  // A held order never ships or refunds, and no other ships on a guess or moves what can't be
+  // there.
   claim if old @standing is :held(_) { instructions_in(result).is_empty() }
   claim if old @standing is :unexamined | :ambiguous(_) and result.decision is :accepted(_) {
-    fits_a_reading(old @record, event)
+    fits_readings(old @record, event)
   }
 
   // Nothing else that the old module accepts is refused.
@@ -172,7 +184,7 @@ pub fn Entry.follow(edit self, event: Event) -> Outcome {
     if old @standing is :held(_) {
       event is :ship(_) | :ship_rest(_) | :refund
     } else {
-      not fits_a_reading(old @record, event)
+      not fits_readings(old @record, event)
     }
   }
 
@@ -224,8 +236,8 @@ fn Entry.decide(edit self, event: Event) -> Outcome {
     return Outcome { decided_by: :new, decision, dissent: if agree { none } else { old_decision } }
   }
 
-  decision: Decision = if old_decision is :accepted(_) and @objection_to(event) is some(reason) {
-    :refused(reason)
+  decision: Decision = if old_decision is :accepted(_) and @objection_to(event) is some(objection) {
+    :refused(objection.reason)
   } else {
     old_decision
   }
@@ -237,22 +249,32 @@ fn Entry.decide(edit self, event: Event) -> Outcome {
 }
 
 // Why an order that's left behind refuses the event, even if the old module accepts it.
-fn Entry.objection_to(self, event: Event) -> Text? {
+fn Entry.objection_to(self, event: Event) -> Objection? {
   if @standing is :held(_) {
-    if event is :ship(_) | :ship_rest(_) | :refund { return "it's held for review" }
-  } else if not could_happen(@record, event) {
-    return "no reading of its records allows that"
+    if event is :ship(_) | :ship_rest(_) | :refund { return :held }
+    return none
   }
 
-  none
+  find_misfit(@record, event)
 }
 
-fn could_happen(record: Record, event: Event) -> Bool {
-  claim result == fits_a_reading(record, event)
+fn find_misfit(record: Record, event: Event) -> Objection? {
+  claim (result is none) == fits_readings(record, event)
 
-  (:ship(parcel) | :take_back(parcel)) = event else return true
-  evidence = Evidence.of(record) catch Contradiction(_) { return false }
-  could_pack(evidence, if event is :ship(_) { :sent } else { :back }, parcel.items)
+  if event is not :ship(_) | :ship_rest(_) | :take_back(_) { return none }
+  evidence = Evidence.of(record) catch Contradiction(_) { return :no_reading }
+  match event {
+    :ship(sent) if not is_surely_waiting(evidence, sent.items) => if could_pack(
+      evidence, :sent, sent.items,
+    ) {
+      :parcels_in_question
+    } else {
+      :no_reading
+    }
+    :ship_rest(_) if not may_have_waiting(evidence) => :no_reading
+    :take_back(back) if not could_pack(evidence, :back, back.items) => :no_reading
+    else => none
+  }
 }
 
 fn ask_new_workflow(edit order: Order, event: Event) -> Decision {

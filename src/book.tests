@@ -8,10 +8,10 @@ fn examined(lines: Str, flags: Str, notes: [Str] = []) -> Entry {
 }
 
 test "the old module keeps an ambiguous order until an event settles it" {
-  var entry = examined("MUG=4", "paid partial", ["shipped P1: MUG"])
-  expect entry.follow(ship("P2", "MUG=1")) == Outcome {
+  var entry = examined("MUG=4 TEE=1", "paid partial", ["shipped P1: MUG"])
+  expect entry.follow(ship("P2", "TEE=1")) == Outcome {
     decided_by: :old,
-    decision: :accepted(:ship(Parcel { parcel: "P2", items: items("MUG=1") })),
+    decision: :accepted(:ship(Parcel { parcel: "P2", items: items("TEE=1") })),
   }
 
   expect entry.standing is :ambiguous(_)
@@ -50,16 +50,38 @@ test "a hold lasts even when a later event hides the contradiction" {
   expect examine(entry.record) is :crossed(_) and entry.standing is :held(_)
 }
 
-test "what the old module ships just before an order crosses isn't shipped again" {
-  // The note leaves 1 or 2 mugs waiting, until the old module sends 2 more.
-  var entry = examined("MUG=3 TEE=1", "paid partial", ["shipped P1: MUG"])
-  expect entry.follow(ship("P2", "MUG=2")).has_just_crossed
+test "what the old module ships before an order crosses isn't shipped again" {
+  // The note leaves up to 2 mugs waiting, until all 3 come back.
+  var entry = examined("MUG=3 TEE=3", "paid partial", ["shipped P1: MUG"])
+  expect entry.follow(ship("P2", "TEE=2")).decision is :accepted(_)
+  expect entry.follow(take_back("R1", "MUG=3")).has_just_crossed
   expect entry.follow(ship("P2", "TEE=1")).decision
     == :refused("that parcel has already been shipped")
-  expect entry.follow(ship("P3", "MUG=1")).decision
+  expect entry.follow(ship("P3", "TEE=2")).decision
     == :refused("the parcel has more than is waiting")
   expect entry.follow(ship_rest("P3")).decision
     == :accepted(:ship(Parcel { parcel: "P3", items: items("TEE=1") }))
+}
+
+test "a parcel that only some readings have waiting is refused, and changes nothing" {
+  before = examined("MUG=3 TEE=1", "paid partial", ["shipped P1: MUG"])
+  var entry = copy before
+  expect entry.follow(ship("P2", each("MUG=1", "MUG=2", "MUG=1 TEE=1")))
+    == Outcome { decided_by: :old, decision: :refused("its parcels need looking up first") }
+  expect entry == before
+}
+
+test "the rest is only shipped if a reading has something waiting" {
+  notes = ["shipped P1: 2 x MUG", "returned R1: MUG"]
+  var all_gone = examined("MUG=2", "paid partial returned", notes)
+  expect all_gone.follow(ship_rest("P2")).decision
+    == :refused("no reading of its records allows that")
+
+  var one_left = examined("MUG=3", "paid partial returned", notes)
+  expect one_left.follow(ship_rest("P2")).decision is :accepted(some(:ship_rest(_)))
+
+  var maybe_one = examined("MUG=2", "paid partial returned", ["shipped P1", "returned R1"])
+  expect maybe_one.follow(ship_rest("P2")).decision is :accepted(some(:ship_rest(_)))
 }
 
 test "what the old module refunds before an order crosses isn't refunded again" {

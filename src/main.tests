@@ -275,7 +275,7 @@ test "units that came back had gone out, so they can't be waiting" with scenario
 
     Events (3)
       A ship P2 [old]: refused, no reading of its records allows that
-      A ship P2 [old]: SHIP 1 x MUG
+      A ship P2 [old]: refused, its parcels need looking up first
       A ship_rest P3 [old]: SHIP whatever is left (the order now crosses over)
 
     Crossed over, after their events (1)
@@ -329,19 +329,19 @@ test "a held order records what happens, but ships and refunds nothing" with sce
 
 test "a mended record can't make the command ship or refund again" with scenarios {
   (event, flags, notes): (Event, Str, List<Str>) = each(
-    (ship("P2", "RUG=2"), "paid partial", ["shipped P1: 1 x RUG"]),
-    (ship("P2", "RUG=2"), "paid partial", ["shipped P1: RUG"]),
-    (ship("P2", "RUG=2"), "paid partial", ["shipped P1: 1 x RUG", "shipped P2: 1 x RUG"]),
-    (ship_rest("P2"), "paid partial", ["shipped P1: 1 x RUG"]),
+    (ship("P2", "RUG=2"), "paid partial", ["shipped P1: 1 x HAT"]),
+    (ship("P2", "RUG=2"), "paid partial", ["shipped P1: HAT"]),
+    (ship("P2", "RUG=2"), "paid partial", ["shipped P1: 1 x HAT", "shipped P2: 1 x RUG"]),
+    (ship_rest("P2"), "paid partial", ["shipped P1: 1 x HAT"]),
     (:refund, "paid canceled", []),
   )
   first_flags = if event is :refund { "paid partial canceled" } else { "paid partial" }
   with_example(() => {
-    write_order("RUG=4", first_flags, ["shipped P1"])
+    write_order("RUG=4 HAT=2", first_flags, ["shipped P1: HAT"])
     write_events([event])
     expect count_instructions(run_command("book events --save").stdout) == 1
 
-    mend(old_record("RUG=4", flags, notes))
+    mend(old_record("RUG=4 HAT=2", flags, notes))
     mended = read_file("book")
     outcome = run_command(each("book events --save", "book events"))
     expect outcome.stdout == "" and outcome.exit_code == 1
@@ -359,11 +359,11 @@ test "a mended record that shows what was issued crosses, and sends just the res
     ("paid partial shipped", "comment: P2 had the rest", too_much, "refused, nothing is waiting"),
   )
   with_example(() => {
-    write_order("RUG=4 MAT=1", "paid partial", ["shipped P1"])
+    write_order("RUG=3 MAT=1 HAT=2", "paid partial", ["shipped P1: HAT"])
     write_events([ship("P2", "RUG=2 MAT=1")])
     expect count_instructions(run_command("book events --save").stdout) == 1
 
-    mend(old_record("RUG=4 MAT=1", flags, ["shipped P1: 1 x RUG", note]))
+    mend(old_record("RUG=3 MAT=1 HAT=2", flags, ["shipped P1: 2 x HAT", note]))
     write_events([ship("P2", "RUG=1"), ship_rest("P3")])
     expect run_command("book events --save").stdout
       .contains("  A ship P2 [new]: refused, {refusal}\n  A ship_rest P3 [new]: {rest}\n")

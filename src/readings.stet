@@ -10,6 +10,13 @@ import ./notes { Direction }
 // How many of a line's units have left the warehouse, and how many of those came back.
 pub data Moved { sent: Units, back: Units }
 
+fn Moved.units(self, direction: Direction) -> Units {
+  match direction {
+    :sent => @sent
+    :back => @back
+  }
+}
+
 // What the old module's one refund paid for. It's `partial` if it came before the last
 // cancellation or return.
 pub type Refund = not_made | complete | partial
@@ -65,6 +72,31 @@ pub spec fn some_reading_has(evidence: Evidence, direction: Direction, items: It
     and any reading: Reading {
       allows(evidence, reading) and leaves(evidence, reading, direction, items)
     }
+}
+
+// Whether there's a reading, and each one has all these units waiting.
+pub spec fn every_reading_has_waiting(evidence: Evidence, items: Items) -> Bool {
+  some_reading_has(evidence, :sent, items) and every reading: Reading {
+    if allows(evidence, reading) { leaves(evidence, reading, :sent, items) }
+  }
+}
+
+pub spec fn some_reading_has_any_waiting(evidence: Evidence) -> Bool {
+  any reading: Reading {
+    allows(evidence, reading)
+      and any i, line in evidence.lines { units_ready(evidence, line, reading.lines[i], :sent) > 0 }
+  }
+}
+
+// Whether two readings disagree on how many of a line's units went that way.
+pub spec fn readings_differ(evidence: Evidence, direction: Direction) -> Bool {
+  any first: Reading {
+    any second: Reading {
+      allows(evidence, first) and allows(evidence, second) and any i in 0..evidence.lines.size {
+        first.lines[i].units(direction) != second.lines[i].units(direction)
+      }
+    }
+  }
 }
 
 spec fn leaves(evidence: Evidence, reading: Reading, direction: Direction, items: Items) -> Bool {
@@ -129,6 +161,35 @@ fn Reading.with_line(self, at: Size, moved: Moved) -> Reading {
 }
 
 // Fails if the evidence allows no reading.
+fn fullest_reading(evidence: Evidence) -> Reading {
+  claim if succeeds { allows(evidence, result) and result.refund != :partial }
+  claim every other: Reading {
+    if allows(evidence, other) {
+      succeeds and every i, moved in other.lines {
+        moved.sent <= result.lines[i].sent and moved.back <= result.lines[i].back
+      }
+    }
+  }
+
+  lines = evidence.lines.map(line => most_moved(evidence, line))
+  (spare_sent, spare_back) = spare_units(evidence, lines)
+  if spare_sent < 0 { fail Contradiction.too_many_shipped }
+  for i, line in evidence.lines {
+    least = least_sent(evidence, line)
+    if not (least <= lines[i].sent <= line.ordered) { fail Contradiction.too_many_shipped }
+  }
+
+  if spare_back < 0 { fail Contradiction.too_many_returned }
+  for i, line in evidence.lines {
+    if not (line.back.at_least <= lines[i].back <= lines[i].sent) {
+      fail Contradiction.too_many_returned
+    }
+  }
+
+  Reading { lines, refund: if evidence.refunded { :complete } else { :not_made } }
+}
+
+// Fails if the evidence allows no reading.
 pub fn judge(evidence: Evidence) -> Verdict {
   claim if fails {
     every reading: Reading { not allows(evidence, reading) }
@@ -144,26 +205,10 @@ pub fn judge(evidence: Evidence) -> Verdict {
     allows(evidence, first) and allows(evidence, second) and first != second
   }
 
-  lines = evidence.lines.map(line => most_moved(evidence, line))
-  fullest = Reading { lines, refund: if evidence.refunded { :complete } else { :not_made } }
-
-  (spare_sent, spare_back) = spare_units(evidence, lines)
-  if spare_sent < 0 { fail Contradiction.too_many_shipped }
+  fullest = fullest_reading(evidence)
+  (spare_sent, spare_back) = spare_units(evidence, fullest.lines)
   for i, line in evidence.lines {
-    least = least_sent(evidence, line)
-    if not (least <= lines[i].sent <= line.ordered) { fail Contradiction.too_many_shipped }
-  }
-
-  if spare_back < 0 { fail Contradiction.too_many_returned }
-  for i, line in evidence.lines {
-    if not (line.back.at_least <= lines[i].back <= lines[i].sent) {
-      fail Contradiction.too_many_returned
-    }
-  }
-
-  prove allows(evidence, fullest)
-  for i, line in evidence.lines {
-    Moved { sent, back } = lines[i]
+    Moved { sent, back } = fullest.lines[i]
     if spare_back > 0 and back > line.back.at_least {
       return :two(fullest, fullest.with_line(i, Moved { sent, back: back - 1 }))
     }
@@ -249,4 +294,50 @@ pub fn could_pack(evidence: Evidence, direction: Direction, items: Items) -> Boo
   prove leaves(evidence, fullest, direction, items)
   prove allows(evidence, fullest) == (spare_sent >= 0 and spare_back >= 0)
   spare_sent >= 0 and spare_back >= 0
+}
+
+// No reading has less waiting than the fullest one.
+pub fn is_surely_waiting(evidence: Evidence, items: Items) -> Bool {
+  claim result == every_reading_has_waiting(evidence, items)
+
+  fullest = fullest_reading(evidence) catch Contradiction(_) { return false }
+  for i, line in evidence.lines {
+    if (items.get(line.sku) else 0) > line.ordered - fullest.lines[i].sent { return false }
+  }
+
+  could_pack(evidence, :sent, items)
+}
+
+// Whether the fullest reading could do with one unit fewer in that direction.
+pub fn is_in_doubt(evidence: Evidence, direction: Direction) -> Bool {
+  claim result == readings_differ(evidence, direction)
+
+  fullest = fullest_reading(evidence) catch Contradiction(_) { return false }
+  (spare_sent, spare_back) = spare_units(evidence, fullest.lines)
+  for i, line in evidence.lines {
+    Moved { sent, back } = fullest.lines[i]
+    may_be_fewer_back = spare_back > 0 and back > line.back.at_least
+    may_be_fewer = match direction {
+      // If all that was sent came back, a unit that wasn't sent didn't come back either.
+      :sent =>
+        spare_sent > 0 and sent > least_sent(evidence, line) and (sent > back or may_be_fewer_back)
+      :back => may_be_fewer_back
+    }
+
+    if may_be_fewer { return true }
+  }
+
+  false
+}
+
+pub fn may_have_waiting(evidence: Evidence) -> Bool {
+  claim result == some_reading_has_any_waiting(evidence)
+
+  if evidence.rest_canceled { return false }
+  fullest = fullest_reading(evidence) catch Contradiction(_) { return false }
+  for i, line in evidence.lines {
+    if fullest.lines[i].sent < line.ordered { return true }
+  }
+
+  is_in_doubt(evidence, :sent)
 }

@@ -4,7 +4,8 @@
 An order has to cross exactly when all the histories that leave its record agree on its quantities.
 Then each order that stayed gets each event that could really come next. If that lets it cross, the
 new workflow has to ship and refund just what's still due, though the event is sent again. It also
-gets each parcel that none of its histories allows, and has to refuse that and stay as it was.
+gets each shipment that one of its histories rules out, and each return that they all do, and has
+to refuse those and stay as it was.
 
 The order has a tee and two mugs, or as many mugs as the argument says.
 """
@@ -144,6 +145,23 @@ def as_event(method, arguments):
     return {"type": "return", **parcel}, "recorded"
 
 
+def objection_to(event, truths):
+    """Returns why an order with these histories refuses an event that the old module accepts."""
+    if event["type"] == "ship_rest":
+        fits = [any(line["waiting"] for line in truth.values()) for truth in truths]
+    elif event["type"] in ("ship", "return"):
+        state = "waiting" if event["type"] == "ship" else "shipped"
+        fits = [all(n <= truth[sku][state] for sku, n in event["items"].items()) for truth in truths]
+    else:
+        return None
+
+    if not any(fits):
+        return "no reading of its records allows that"
+    if event["type"] == "ship" and not all(fits):
+        return "its parcels need looking up first"
+    return None
+
+
 def next_events(orders, truths):
     """Yields an order that stays, an event for it, its row, and what the new record stands for."""
     for key, order in orders.items():
@@ -155,7 +173,8 @@ def next_events(orders, truths):
             for method, arguments, next_order, _ in accepted_steps(order, truth)
         }
         for call, next_order in next_orders.items():
-            if event_and_row := as_event(*call):
+            event_and_row = as_event(*call)
+            if event_and_row and not objection_to(event_and_row[0], truths[key]):
                 yield order, *event_and_row, truths[record_key(next_order)]
 
 
@@ -197,35 +216,37 @@ def check_later_crossings(orders, truths):
     print(f"{len(events)} next events, of which {len(crossed)} let their order cross")
 
 
-def impossible_parcels(order, truths):
-    """Yields each event whose parcel no history allows, with the reason that should refuse it."""
-    kinds = ("ship", "ship_part", "waiting"), ("return", "take_back", "shipped")
-    for kind, method, state in kinds:
-        try:
-            getattr(dataclasses.replace(order, notes=list(order.notes)), method)("NEXT")
-            reason = "no reading of its records allows that"
-        except fulfillment.Refused as refusal:
-            reason = str(refusal)
+def unsafe_parcels(order, truths):
+    """Yields each parcel's event that the histories object to, with the reason to refuse it."""
+    calls = [("ship_rest", {"type": "ship_rest", "parcel": "NEXT"})]
+    for kind, method in ("ship", "ship_part"), ("return", "take_back"):
         for counts in itertools.product(*(range(count + 1) for count in ORDERED.values())):
-            items = {sku: count for sku, count in zip(ORDERED, counts) if count}
-            if not any(all(n <= truth[sku][state] for sku, n in items.items()) for truth in truths):
-                yield {"type": kind, "parcel": "NEXT", "items": items}, reason
+            if items := {sku: count for sku, count in zip(ORDERED, counts) if count}:
+                calls.append((method, {"type": kind, "parcel": "NEXT", "items": items}))
+
+    for method, event in calls:
+        if reason := objection_to(event, truths):
+            try:
+                getattr(dataclasses.replace(order, notes=list(order.notes)), method)("NEXT")
+            except fulfillment.Refused as refusal:
+                reason = str(refusal)
+            yield event, reason
 
 
-def check_impossible_parcels(orders, truths):
+def check_unsafe_parcels(orders, truths):
     stayed = {key: order for key, order in orders.items() if len(truths[key]) > 1}
     events, expected_rows = [], []
     for number, (key, order) in enumerate(stayed.items()):
-        for event, reason in impossible_parcels(order, truths[key]):
+        for event, reason in unsafe_parcels(order, truths[key]):
             events.append({"order": str(number), **event})
             expected_rows.append(f"[old]: refused, {reason}")
 
     untouched, _ = hand_over(stayed.values())
     assert hand_over(stayed.values(), events) == (untouched, expected_rows)
-    print(f"{len(events)} impossible parcels were refused")
+    print(f"{len(events)} unsafe parcels were refused")
 
 
 orders, truths = explore()
 check_handover(orders, truths)
 check_later_crossings(orders, truths)
-check_impossible_parcels(orders, truths)
+check_unsafe_parcels(orders, truths)

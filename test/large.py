@@ -35,8 +35,12 @@ record = partly_shipped(dict.fromkeys(skus, 2), [f"shipped P{sku}: 1 x {sku}" fo
 report = run({"A": record}, [ship_rest("A")])
 assert "SHIP " + ", ".join(f"1 x {sku}" for sku in skus) + "\n" in report
 
-record = partly_shipped(dict.fromkeys(skus, 2), [f"shipped P{sku}: {sku}" for sku in skus])
+untouched = [f"T{n}" for n in range(100_000)]
+notes = [f"shipped P{sku}: {sku}" for sku in skus]
+record = partly_shipped(dict.fromkeys(skus + untouched, 2), notes)
 ship = {"order": "A", "type": "ship", "parcel": "LAST"}
-report = run({"A": record}, [{**ship, "items": dict.fromkeys(skus, count)} for count in (2, 1)])
+parcels = dict.fromkeys(skus, 2), dict.fromkeys(skus, 1), dict.fromkeys(untouched, 2)
+report = run({"A": record}, [{**ship, "items": items} for items in parcels])
 assert "[old]: refused, no reading of its records allows that\n" in report
-assert "[old]: SHIP " + ", ".join(f"1 x {sku}" for sku in skus) + " (the order now" in report
+assert "[old]: refused, its parcels need looking up first\n" in report
+assert "[old]: SHIP " + ", ".join(f"2 x {sku}" for sku in untouched) + "\n" in report
