@@ -10,6 +10,7 @@ import ./history {
 import ./new_workflow { Order, accounts_for, is_possible, leads_to, repeats_no_parcel }
 import ./notes { only_ordered_units_are_noted, order_of_lines_is_ignored }
 import ./old_workflow { OldWorkflow, Record, records }
+import ./questions { Question, is_in_question, questions_about }
 import ./readings {
   could_pack, every_reading_has_waiting, is_surely_waiting, may_have_waiting, some_reading_has,
   some_reading_has_any_waiting,
@@ -94,6 +95,20 @@ fn examine(record: Record) -> Standing {
   proof only_ordered_units_are_noted(record.notes, record.lines)
   proof crosses_up_to_date(order, record, Evidence.of(record))
   :crossed(order)
+}
+
+spec fn asks(entry: Entry, question: Question) -> Bool {
+  entry.standing is :ambiguous(_)
+    and Evidence.of(entry.record) returns evidence
+    and is_in_question(evidence, question)
+}
+
+pub fn Entry.questions(self) -> List<Question> {
+  claim every question: Question { result.has(question) == asks(self, question) }
+
+  if @standing is not :ambiguous(_) { return [] }
+  evidence = Evidence.of(@record) catch Contradiction(_) { return [] }
+  questions_about(evidence)
 }
 
 pub type Workflow = old | new

@@ -1,8 +1,8 @@
 // Gathers what an old record's flags and notes say, without yet working out any quantity.
 import ./events { Count, Items, Name, Units, is_name }
 import ./notes {
-  Direction, are_possible, earlier_notes_are_possible, label_in, fits_order, is_bare, is_understood,
-  noted_units, notes_bare, notes_parcel, units_in, unlisted_parcels,
+  Direction, are_possible, earlier_notes_are_possible, label_in, fits_order, is_bare, is_counted,
+  is_understood, noted_units, notes_bare, notes_inexactly, notes_parcel, units_in, unlisted_parcels,
 }
 import ./old_workflow { Record }
 
@@ -17,7 +17,8 @@ pub data NotedLine { sku: Name, ordered: Count, sent: Noted, back: Noted }
 // The parcels that the notes record in one direction.
 pub data Parcels {
   labels: Set<Name> = Set(),
-  unlisted: Size = 0,  // How many have no list of contents that can be understood.
+  unlisted: Size = 0,        // How many have no list of contents that can be understood.
+  inexact: List<Name> = [],  // Those whose exact contents aren't known, in their notes' order.
 }
 
 pub type Evidence {
@@ -33,6 +34,13 @@ pub type Evidence {
   claim every i, line in @lines {
     every j in 0..i { @lines[j].sku != line.sku }
   }
+
+pub fn Evidence.parcels(self, direction: Direction) -> read Parcels {
+  match direction {
+    :sent => @shipments
+    :back => @returns
+  }
+}
 
 // Why a record can't be the story of a real order.
 pub type Contradiction =
@@ -156,14 +164,25 @@ fn Tally.add(edit self, ordered: Items, parcel: Name, contents: Str, too_many: C
     }
   }
 
+  claim if succeeds {
+    @parcels.inexact
+      == if every item in contents.parts(',') { is_counted(item) } {
+        old @parcels.inexact
+      } else {
+        old @parcels.inexact + [parcel]
+      }
+  }
+
   if @parcels.labels.has(parcel) { fail Contradiction.repeated_parcel(parcel) }
   @parcels.labels.add(parcel)
 
   mentions = read_contents(ordered, parcel, contents) else {
     @parcels.unlisted += 1
+    @parcels.inexact.push(parcel)
     return
   }
 
+  if mentions.any(mention => mention.count is none) { @parcels.inexact.push(parcel) }
   for at, mention in mentions {
     invariant every sku: Name {
       @noted(sku).at_least == (old self).noted(sku).at_least + mentioned_units(mentions[..at], sku)
@@ -214,6 +233,9 @@ spec fn adds_up(
 spec fn Tally.covers(self, notes: [Text], direction: Direction, ordered: Items) -> Bool {
   @parcels.unlisted == unlisted_parcels(notes, direction, ordered)
     and (@parcels.labels.size > 0) == (any note in notes { label_in(note, direction) is not none })
+    and (every label: Name {
+      @parcels.inexact.has(label) == notes_inexactly(notes, direction, label)
+    })
     and every sku: Name { adds_up(@noted(sku), notes, direction, ordered, sku) }
 }
 
@@ -263,6 +285,13 @@ pub fn Evidence.of(record: Record) -> Evidence {
         adds_up(line.sent, record.notes, :sent, record.lines, line.sku)
           and adds_up(line.back, record.notes, :back, record.lines, line.sku)
       }
+  }
+
+  claim if succeeds {
+    every label: Name {
+      result.shipments.inexact.has(label) == notes_inexactly(record.notes, :sent, label)
+        and result.returns.inexact.has(label) == notes_inexactly(record.notes, :back, label)
+    }
   }
 
   var sent = Tally {}, back = Tally {}

@@ -8,7 +8,8 @@ test "counts add up over parcels, and a bare SKU is at least one more" {
   evidence = after_notes(["shipped P1: 2 x MUG, 1 x TEE", "comment: 3 x MUG", "shipped P2:MUG"])
   expect evidence.lines.map(line => line.sent)
     == [Noted { at_least: 3, is_uncounted: true }, Noted { at_least: 1 }]
-  expect evidence.shipments == Parcels { labels: Set.of(["P1", "P2"]), unlisted: 0 }
+  expect evidence.shipments
+    == Parcels { labels: Set.of(["P1", "P2"]), unlisted: 0, inexact: ["P2"] }
 }
 
 test "returns are kept apart from shipments, even under the same label" {

@@ -1,4 +1,4 @@
-// handover BOOK [EVENTS] [--save]
+// handover BOOK [EVENTS] [--save] [--questions]
 //
 // Moves the orders in BOOK from the old Python workflow to the new one, where that's safe, and
 // then follows all of them through EVENTS.
@@ -22,6 +22,7 @@ data Options {
   book: cli.File,     // the open orders, as JSON
   events: cli.File?,  // what happens next, as one JSON object on each line
   save: Bool,         // write the result back to BOOK, instead of only rehearsing
+  questions: Bool,    // list what to look up for the orders that have two readings
 }
 
 Options is cli.Cli { book as "BOOK", events as "EVENTS" }
@@ -83,21 +84,23 @@ fn decode_book(file: cli.File, contents: [u8]) -> Book {
   book
 }
 
-fn rehearse(file: cli.File, notices: [Notice]) -> Text {
+fn rehearse(file: cli.File, notices: [Notice], lists_questions: Bool) -> Text {
   var book = decode_book(file, read_input(file))
-  text = hand_over_and_follow(edit book, notices)
+  var text = hand_over_and_follow(edit book, notices)
+  if lists_questions { text.add("\n{report.to_look_up(book)}") }
   "{text}\nThis was a rehearsal, so ship and refund nothing. Add --save to make it count.\n"
 }
 
 // The report is only returned once the book is saved, so nobody is told to ship or refund anything
 // that a later run wouldn't know about. Runs on the same book take turns.
-fn save(file: cli.File, notices: [Notice]) -> Text {
+fn save(file: cli.File, notices: [Notice], lists_questions: Bool) -> Text {
   var text = "", old_contents: List<u8>? = none
   io.update(file.path(), contents => {
     found = contents else fail io.error(file.path(), :missing)
     old_contents = copy found
     var book = decode_book(file, found)
     text = hand_over_and_follow(edit book, notices)
+    if lists_questions { text.add("\n{report.to_look_up(book)}") }
     (json.pretty(json.encode(book)) + "\n").into_bytes()
   }) catch io.Error(e) {
     fail failed_save(file, old_contents, e)
@@ -123,7 +126,12 @@ fn run(options: Options) {
   claim if succeeds { io.write_stdout returned _ }
 
   notices = if options.events is some(file) { read_notices(file) } else { [] }
-  text = if options.save { save(options.book, notices) } else { rehearse(options.book, notices) }
+  text = if options.save {
+    save(options.book, notices, options.questions)
+  } else {
+    rehearse(options.book, notices, options.questions)
+  }
+
   io.write_stdout(text) catch e { fail Failure.lost_report("the report is incomplete: {e}") }
 }
 

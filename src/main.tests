@@ -537,6 +537,60 @@ test "a book still opens if an earlier version shipped and refunded a held order
   })
 }
 
+fn write_orders(records: [(Str, Record)]) {
+  var orders = Map<Text, book.Entry>()
+  for (id, record) in records { orders[id] = book.Entry.new(record) }
+  write_file("book", json.object().put("orders", orders).finish())
+}
+
+test "it lists what to look up for each order with two readings" with scenarios {
+  expected = """
+    Crossed over (1)
+      D-1: paid; MUG 2 waiting
+
+    Left behind (4)
+      D-2: two readings: 4 of 4 MUG came back, or 3 of 4 MUG came back
+      D-3: two readings: 3 of 3 MUG came back, or 2 of 3 MUG came back
+      D-4: held for review: it's marked partial, with no note of a shipment
+      D-5: two readings: the refund covered everything, or the refund came before the last cancellation or return
+
+    To look up (6)
+      D-2: what was in shipment P2?
+      D-2: what was in shipment P1?
+      D-2: what was in return R1?
+      D-2: which units have been refunded?
+      D-3: what was in return R1?
+      D-5: which units have been refunded?
+
+    """
+  refunded = "paid partial canceled returned refunded"
+  untidy = ["shipped P2: MUG", "returned R1", "shipped P3: 1 x TEE", "shipped P1: 1 x MUG, fragile"]
+  with_example(() => {
+    write_orders([
+      ("D-1", old_record("MUG=2", "paid")),
+      ("D-2", old_record("MUG=4 TEE=2", refunded, untidy)),
+      (
+        "D-3",
+        old_record("MUG=3", "paid partial shipped returned", [
+          "shipped P1: MUG", "returned R1: MUG",
+        ]),
+      ),
+      ("D-4", old_record("RUG=2", "paid partial")),
+      ("D-5", old_record("MUG=1 TEE=1", refunded, ["shipped P1: MUG", "returned R1"])),
+    ])
+    expect run_command("book --questions") == CommandResult { stdout: expected + rehearsal }
+    expect run_command("book --questions --save") == CommandResult { stdout: expected }
+  })
+}
+
+test "the questions are those left after the events, even of an order that had none"
+    with scenarios {
+  with_example(() => {
+    expect run_command("book events --questions").stdout
+      .ends_with("\n\nTo look up (1)\n  A-5: which units have been refunded?\n{rehearsal}")
+  })
+}
+
 test "each kind of contradiction is explained" with scenarios {
   (notes, reason) = each(
     (`"shipped P1", "sent"`, `the old module can't have written the note "sent"`),

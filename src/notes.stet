@@ -51,6 +51,11 @@ pub spec fn is_listed(note: Str, direction: Direction, ordered: Items) -> Bool {
     and every item in items_in(note) { is_understood(item, ordered) }
 }
 
+// Whether the note gives its parcel's exact contents.
+pub spec fn is_exact(note: Str) -> Bool {
+  every item in items_in(note) { is_counted(item) }
+}
+
 // The fewest units of a SKU that the listed parcels held.
 pub spec fn noted_units(notes: [Text], direction: Direction, ordered: Items, sku: Name) -> Int {
   notes.sum(note => {
@@ -72,6 +77,10 @@ pub spec fn unlisted_parcels(notes: [Text], direction: Direction, ordered: Items
   notes.count(
     note => label_in(note, direction) is not none and not is_listed(note, direction, ordered)
   )
+}
+
+pub spec fn notes_inexactly(notes: [Text], direction: Direction, label: Name) -> Bool {
+  any note in notes { label_in(note, direction) == label and not is_exact(note) }
 }
 
 // A counted item has to be of something that was ordered, and of no more than that.

@@ -99,6 +99,14 @@ pub spec fn readings_differ(evidence: Evidence, direction: Direction) -> Bool {
   }
 }
 
+pub spec fn readings_differ_on_refund(evidence: Evidence) -> Bool {
+  any first: Reading {
+    any second: Reading {
+      allows(evidence, first) and allows(evidence, second) and first.refund != second.refund
+    }
+  }
+}
+
 spec fn leaves(evidence: Evidence, reading: Reading, direction: Direction, items: Items) -> Bool {
   every i, line in evidence.lines {
     (items.get(line.sku) else 0) <= units_ready(evidence, line, reading.lines[i], direction)
@@ -152,6 +160,11 @@ fn spare_units(evidence: Evidence, lines: [Moved]) -> (i128, i128) {
     - total(evidence.lines, line => line.back.at_least)
     - evidence.returns.unlisted
   (sent, back)
+}
+
+fn may_be_partly_refunded(evidence: Evidence) -> Bool {
+  returns = evidence.returns.labels.size
+  evidence.refunded and (returns >= 2 or (returns == 1 and evidence.rest_canceled))
 }
 
 fn Reading.with_line(self, at: Size, moved: Moved) -> Reading {
@@ -218,8 +231,7 @@ pub fn judge(evidence: Evidence) -> Verdict {
     }
   }
 
-  returns = evidence.returns.labels.size
-  if evidence.refunded and (returns >= 2 or (returns == 1 and evidence.rest_canceled)) {
+  if may_be_partly_refunded(evidence) {
     return :two(fullest, Reading { ..fullest, refund: :partial })
   }
 
@@ -328,6 +340,15 @@ pub fn is_in_doubt(evidence: Evidence, direction: Direction) -> Bool {
   }
 
   false
+}
+
+pub fn is_refund_in_doubt(evidence: Evidence) -> Bool {
+  claim result == readings_differ_on_refund(evidence)
+
+  fullest = fullest_reading(evidence) catch Contradiction(_) { return false }
+  prove allows(evidence, Reading { ..fullest, refund: :partial })
+    == may_be_partly_refunded(evidence)
+  may_be_partly_refunded(evidence)
 }
 
 pub fn may_have_waiting(evidence: Evidence) -> Bool {

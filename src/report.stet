@@ -3,6 +3,7 @@ import printf
 import ./book { Book, Decision, Outcome }
 import ./events { Event, Instruction, Items, Name, Notice }
 import ./new_workflow { Line, Order }
+import ./questions { Question }
 
 fn describe_line(line: Line) -> Text {
   states = [
@@ -42,6 +43,23 @@ pub fn standings(book: Book, ids: [Name], when: Str = "") -> Text {
   }
 
   section("Crossed over{when}", crossed) + "\n" + section("Left behind{when}", left)
+}
+
+fn describe_question(question: Question) -> Text {
+  match question {
+    :contents(:sent, label) => "what was in shipment {label}?"
+    :contents(:back, label) => "what was in return {label}?"
+    :refund => "which units have been refunded?"
+  }
+}
+
+pub fn to_look_up(book: Book) -> Text {
+  var rows = List<Text>()
+  for id, entry in book.orders {
+    for question in entry.questions() { rows.push("{id}: {describe_question(question)}") }
+  }
+
+  section("To look up", rows)
 }
 
 fn describe_items(items: Items) -> Text { items.map((sku, count) => "{count} x {sku}").join(", ") }
