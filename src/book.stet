@@ -1,7 +1,8 @@
 // The shop's open orders, and which workflow each belongs to.
 import json { Json }
+import ./confirmed { find_unfounded }
 import ./crossing { Ambiguous, cross, has_no_reading, has_one_reading, takes_over }
-import ./events { Event, Instruction, Name, RefundCause }
+import ./events { Confirmation, Event, Instruction, Name, RefundCause }
 import ./evidence { Contradiction, Evidence }
 import ./history {
   crosses_up_to_date, is_marked_by, is_up_to_date, keeps_orders, knows_note, knows_parcel,
@@ -34,6 +35,9 @@ pub type Entry {
   // The returns and cancellations that were accepted while it was left behind, in case a mend of
   // its record leaves one out.
   pub readonly recorded: List<RefundCause> = [],
+
+  // The answers that it accepted. They count as records, but the old module never sees them.
+  pub readonly confirmed: List<Confirmation> = [],
 }
   // An order that has crossed never goes back.
   claim every method {
@@ -50,8 +54,8 @@ pub Entry is Json
 pub fn Entry.new(take record: Record) -> Entry { Entry { record } }
 
 // An order crosses exactly when its record has one reading, and is held exactly when it has none.
-spec fn is_earned(standing: Standing, record: Record) -> Bool {
-  if Evidence.of(record) returns evidence {
+spec fn is_earned(standing: Standing, record: Record, confirmed: [Confirmation]) -> Bool {
+  if Evidence.of(record, confirmed) returns evidence {
     match standing {
       :crossed(order) => has_one_reading(evidence) and takes_over(order, evidence)
       :ambiguous(_) => not has_one_reading(evidence) and not has_no_reading(evidence)
@@ -69,37 +73,40 @@ pub fn Entry.hand_over(edit self) {
   claim if old @standing is :crossed(_) { identical(self, old self) }
   claim if old @standing is :held(_) { identical(self, old self) }
   claim @standing is not :unexamined
-  claim if old @standing is :unexamined | :ambiguous(_) { is_earned(@standing, @record) }
+  claim if old @standing is :unexamined | :ambiguous(_) {
+    is_earned(@standing, @record, @confirmed)
+  }
+
   claim is_marked_by(old self, [], self)
   claim if old @standing is not :crossed(_) and @standing is :crossed(order) {
-    repeats_nothing(order, @record) and is_up_to_date(order, @record)
+    repeats_nothing(order, @record, @confirmed) and is_up_to_date(order, @record)
   }
 
   claim identical(self, Entry { ..old self, standing: @standing })
 
-  if @standing is :unexamined | :ambiguous(_) { @standing = examine(@record) }
+  if @standing is :unexamined | :ambiguous(_) { @standing = examine(@record, @confirmed) }
 }
 
-fn examine(record: Record) -> Standing {
-  claim is_earned(result, record)
-  claim if result is :crossed(order) { repeats_nothing(order, record) }
+fn examine(record: Record, confirmed: [Confirmation]) -> Standing {
+  claim is_earned(result, record, confirmed)
+  claim if result is :crossed(order) { repeats_nothing(order, record, confirmed) }
   claim if result is :crossed(order) { is_up_to_date(order, record) }
 
-  order = cross(Evidence.of(record)) catch obstacle {
+  order = cross(Evidence.of(record, confirmed)) catch obstacle {
     return match obstacle {
       Ambiguous(readings) => :ambiguous(readings)
       Contradiction(contradiction) => :held(contradiction.reason())
     }
   }
 
-  proof only_ordered_units_are_noted(record.notes, record.lines)
-  proof crosses_up_to_date(order, record, Evidence.of(record))
+  proof only_ordered_units_are_noted(record.notes, confirmed, record.lines)
+  proof crosses_up_to_date(order, record, confirmed, Evidence.of(record, confirmed))
   :crossed(order)
 }
 
 spec fn asks(entry: Entry, question: Question) -> Bool {
   entry.standing is :ambiguous(_)
-    and Evidence.of(entry.record) returns evidence
+    and Evidence.of(entry.record, entry.confirmed) returns evidence
     and is_in_question(evidence, question)
 }
 
@@ -107,7 +114,7 @@ pub fn Entry.questions(self) -> List<Question> {
   claim every question: Question { result.has(question) == asks(self, question) }
 
   if @standing is not :ambiguous(_) { return [] }
-  evidence = Evidence.of(@record) catch Contradiction(_) { return [] }
+  evidence = Evidence.of(@record, @confirmed) catch Contradiction(_) { return [] }
   questions_about(evidence)
 }
 
@@ -143,13 +150,14 @@ spec fn causes_in(event: Event) -> List<RefundCause> {
 }
 
 // Whether the record's readings have the units that the event would move.
-spec fn fits_readings(record: Record, event: Event) -> Bool {
+spec fn fits_readings(record: Record, confirmed: [Confirmation], event: Event) -> Bool {
   match event {
-    :ship(sent) =>
-      Evidence.of(record) returns evidence and every_reading_has_waiting(evidence, sent.items)
-    :ship_rest(_) => Evidence.of(record) returns evidence and some_reading_has_any_waiting(evidence)
-    :take_back(back) =>
-      Evidence.of(record) returns evidence and some_reading_has(evidence, :back, back.items)
+    :ship(sent) => Evidence.of(record, confirmed) returns evidence
+      and every_reading_has_waiting(evidence, sent.items)
+    :ship_rest(_) =>
+      Evidence.of(record, confirmed) returns evidence and some_reading_has_any_waiting(evidence)
+    :take_back(back) => Evidence.of(record, confirmed) returns evidence
+      and some_reading_has(evidence, :back, back.items)
     :pay | :cancel | :refund => true
   }
 }
@@ -189,7 +197,7 @@ pub fn Entry.follow(edit self, event: Event) -> Outcome {
   // there.
   claim if old @standing is :held(_) { instructions_in(result).is_empty() }
   claim if old @standing is :unexamined | :ambiguous(_) and result.decision is :accepted(_) {
-    fits_readings(old @record, event)
+    fits_readings(old @record, old @confirmed, event)
   }
 
   // Nothing else that the old module accepts is refused.
@@ -199,12 +207,14 @@ pub fn Entry.follow(edit self, event: Event) -> Outcome {
     if old @standing is :held(_) {
       event is :ship(_) | :ship_rest(_) | :refund
     } else {
-      not fits_readings(old @record, event)
+      not fits_readings(old @record, old @confirmed, event)
     }
   }
 
   // An order that was left behind is judged again, on the record that the event leaves.
-  claim if old @standing is :unexamined | :ambiguous(_) { is_earned(@standing, @record) }
+  claim if old @standing is :unexamined | :ambiguous(_) {
+    is_earned(@standing, @record, @confirmed)
+  }
 
   // Whichever workflow gives an instruction, the order is marked with it, even if it then crosses.
   claim is_marked_by(old self, instructions_in(result), self)
@@ -213,7 +223,7 @@ pub fn Entry.follow(edit self, event: Event) -> Outcome {
   }
 
   claim if old @standing is not :crossed(_) and @standing is :crossed(order) {
-    repeats_nothing(order, @record)
+    repeats_nothing(order, @record, @confirmed)
   }
 
   claim identical(@issued, old @issued + instructions_in(result))
@@ -257,7 +267,7 @@ fn Entry.decide(edit self, event: Event) -> Outcome {
     old_decision
   }
 
-  proof order_of_lines_is_ignored(record.notes, record.lines, @record.lines)
+  proof order_of_lines_is_ignored(record.notes, @confirmed, record.lines, @record.lines)
   if decision is :accepted(_) { @record = record }
   @hand_over()
   Outcome { decided_by: :old, decision, has_just_crossed: @standing is :crossed(_) }
@@ -270,14 +280,14 @@ fn Entry.objection_to(self, event: Event) -> Objection? {
     return none
   }
 
-  find_misfit(@record, event)
+  find_misfit(@record, @confirmed, event)
 }
 
-fn find_misfit(record: Record, event: Event) -> Objection? {
-  claim (result is none) == fits_readings(record, event)
+fn find_misfit(record: Record, confirmed: [Confirmation], event: Event) -> Objection? {
+  claim (result is none) == fits_readings(record, confirmed, event)
 
   if event is not :ship(_) | :ship_rest(_) | :take_back(_) { return none }
-  evidence = Evidence.of(record) catch Contradiction(_) { return :no_reading }
+  evidence = Evidence.of(record, confirmed) catch Contradiction(_) { return :no_reading }
   match event {
     :ship(sent) if not is_surely_waiting(evidence, sent.items) => if could_pack(
       evidence, :sent, sent.items,
@@ -326,7 +336,7 @@ fn Entry.find_mismatch(self) -> Text? {
     }
   }
 
-  none
+  find_unfounded(@record, @confirmed)
 }
 
 // Finds a sign that the old system has acted on the order since it crossed.
@@ -383,7 +393,7 @@ pub fn Book.hand_over(edit self) {
       and now.standing is not :unexamined
       and if was.standing is :unexamined | :ambiguous(_) {
         identical(now, Entry { ..was, standing: now.standing })
-          and is_earned(now.standing, was.record)
+          and is_earned(now.standing, was.record, was.confirmed)
       } else {
         identical(now, was)
       }

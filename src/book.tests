@@ -47,7 +47,7 @@ test "a hold lasts even when a later event hides the contradiction" {
   // Something came back with no note. Once R2 is noted, it would look like the only parcel.
   var entry = examined("MUG=2", "paid shipped returned")
   expect entry.follow(take_back("R2", "MUG=1")).decided_by == :old
-  expect examine(entry.record) is :crossed(_) and entry.standing is :held(_)
+  expect examine(entry.record, []) is :crossed(_) and entry.standing is :held(_)
 }
 
 test "what the old module ships before an order crosses isn't shipped again" {

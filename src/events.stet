@@ -16,7 +16,8 @@ pub type Count = Int where it >= 1
 pub type Units = Int where it >= 0
 
 // How many units of each SKU.
-pub type Items = Map<Name, Count> where it.size > 0, "can't be empty"
+pub type Counts = Map<Name, Count>
+pub type Items = Counts where it.size > 0, "can't be empty"
 
 pub data Parcel { parcel: Name, items: Items }
 pub data Label { parcel: Name }
@@ -46,3 +47,7 @@ pub Instruction is Json
 // An event that earns a refund.
 pub type RefundCause = take_back(Parcel) | cancel
 pub RefundCause is Json { take_back as "return" }
+
+// What a person has looked up: a parcel's whole contents, or all the units paid back so far.
+pub type Confirmation = shipment(Parcel) | take_back(Parcel) | refund(Counts)
+pub Confirmation is Json { take_back as "return" }

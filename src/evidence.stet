@@ -1,8 +1,10 @@
-// Gathers what an old record's flags and notes say, without yet working out any quantity.
-import ./events { Count, Items, Name, Units, is_name }
+// Gathers what an old record's flags and notes say, and what's confirmed of its parcels, without
+// yet working out any quantity.
+import ./events { Confirmation, Count, Items, Name, Units, is_name }
 import ./notes {
-  Direction, are_possible, earlier_notes_are_possible, label_in, fits_order, is_bare, is_counted,
-  is_understood, noted_units, notes_bare, notes_inexactly, notes_parcel, units_in, unlisted_parcels,
+  Direction, are_possible, confirmed_items, could_describe, could_hold, earlier_notes_are_possible,
+  fits_order, is_bare, is_counted, is_understood, known_units, label_in, notes_bare,
+  notes_inexactly, notes_parcel, parcel_of, units_in, unlisted_parcels,
 }
 import ./old_workflow { Record }
 
@@ -48,6 +50,7 @@ pub type Contradiction =
   | unknown_note(Text)
   | repeated_parcel(Name)
   | impossible_item(parcel: Name, item: Text)
+  | impossible_answer(Name)
   | too_many_shipped
   | too_many_returned
 
@@ -57,6 +60,7 @@ pub fn Contradiction.reason(self) -> Text {
     :unknown_note(note) => "the old module can't have written the note \"{note}\""
     :repeated_parcel(parcel) => "parcel {parcel} is noted twice"
     :impossible_item(parcel, item) => "parcel {parcel} can't have held \"{item}\""
+    :impossible_answer(parcel) => "parcel {parcel} can't have held what's confirmed of it"
     :too_many_shipped => "its notes need more units shipped than were ordered"
     :too_many_returned => "its notes need more units returned than were shipped"
   }
@@ -173,9 +177,7 @@ fn Tally.add(edit self, ordered: Items, parcel: Name, contents: Str, too_many: C
       }
   }
 
-  if @parcels.labels.has(parcel) { fail Contradiction.repeated_parcel(parcel) }
-  @parcels.labels.add(parcel)
-
+  @add_label(parcel)
   mentions = read_contents(ordered, parcel, contents) else {
     @parcels.unlisted += 1
     @parcels.inexact.push(parcel)
@@ -196,7 +198,95 @@ fn Tally.add(edit self, ordered: Items, parcel: Name, contents: Str, too_many: C
   }
 }
 
+// Counts the parcel's confirmed items in place of those that its note lists.
+fn Tally.add_confirmed(
+  edit self,
+  ordered: Items,
+  parcel: Name,
+  contents: Str,
+  items: Items,
+  too_many: Contradiction,
+) {
+  claim succeeds
+    == (not (old @parcels).labels.has(parcel)
+      and (every item in contents.parts(',') { fits_order(item, ordered) })
+      and could_hold(contents.parts(','), ordered, items)
+      and every sku, count in items { (old self).noted(sku).at_least + count <= Int.max_value() })
+
+  claim if succeeds {
+    every label: Name {
+      @parcels.labels.has(label) == ((old @parcels).labels.has(label) or label == parcel)
+    }
+  }
+
+  claim @parcels.unlisted == old @parcels.unlisted, @parcels.inexact == old @parcels.inexact
+  claim if succeeds {
+    every sku: Name {
+      @noted(sku).at_least == (old self).noted(sku).at_least + (items.get(sku) else 0)
+        and @noted(sku).is_uncounted == (old self).noted(sku).is_uncounted
+    }
+  }
+
+  @add_label(parcel)
+  _ = read_contents(ordered, parcel, contents)  // A confirmation doesn't excuse an impossible note.
+  if not (fits_contents(ordered, parcel, contents, items)
+      and items.all((sku, _) => ordered.has(sku))) {
+    fail Contradiction.impossible_answer(parcel)
+  }
+
+  for sku, count in items {
+    edit noted = @by_sku.get_or_insert(sku, Noted {})
+    noted.at_least = noted.at_least.checked_add(count) else fail too_many
+  }
+}
+
+fn Tally.add_label(edit self, parcel: Name) {
+  if @parcels.labels.has(parcel) { fail Contradiction.repeated_parcel(parcel) }
+  @parcels.labels.add(parcel)
+}
+
 fn Tally.noted(self, sku: Name) -> Noted { @by_sku.get(sku) else Noted {} }
+
+fn understands(ordered: Items, item: Str) -> Bool {
+  claim result == is_understood(item, ordered)
+
+  match item.words().list() {
+    [sku] => ordered.has(sku)
+    [digits, "x", _] => digits.bytes.all(byte => byte.is_digit())
+    else => false
+  }
+}
+
+// Whether the items fit the parcel's own note, whatever the rest of the record says.
+pub fn fits_contents(ordered: Items, parcel: Name, contents: Str, items: Items) -> Bool {
+  claim result == could_describe(contents.parts(','), ordered, items)
+
+  if not contents.split(',').list().all(item => understands(ordered, item)) { return true }
+
+  // Reading the note as if just these items were ordered rules out any other SKU.
+  var tally = Tally {}
+  tally.add(items, parcel, contents, :impossible_answer(parcel)) catch Contradiction(_) {
+    return false
+  }
+
+  tally.parcels.unlisted == 0 and items.all((sku, count) => {
+    noted = tally.noted(sku)
+    count == noted.at_least or (count > noted.at_least and noted.is_uncounted)
+  })
+}
+
+fn answers_by_label(confirmed: [Confirmation], direction: Direction) -> Map<Name, Items> {
+  claim every label: Name {
+    identical(result.get(label), confirmed_items(confirmed, direction, label))
+  }
+
+  var answers = Map<Name, Items>()
+  for each in confirmed {
+    if parcel_of(each, direction) is some(found) { answers[found.parcel] = found.items }
+  }
+
+  answers
+}
 
 // Names a mix of flags and notes that the old module never leaves behind.
 fn flag_problem(record: Record, has_shipments: Bool, has_returns: Bool) -> Text? {
@@ -222,21 +312,30 @@ fn flag_problem(record: Record, has_shipments: Bool, has_returns: Bool) -> Text?
 spec fn adds_up(
   noted: Noted,
   notes: [Text],
+  confirmed: [Confirmation],
   direction: Direction,
   ordered: Items,
   sku: Name,
 ) -> Bool {
-  noted.at_least == noted_units(notes, direction, ordered, sku)
-    and noted.is_uncounted == notes_bare(notes, direction, ordered, sku)
+  noted.at_least == known_units(notes, confirmed, direction, ordered, sku)
+    and noted.is_uncounted == notes_bare(notes, confirmed, direction, ordered, sku)
 }
 
-spec fn Tally.covers(self, notes: [Text], direction: Direction, ordered: Items) -> Bool {
-  @parcels.unlisted == unlisted_parcels(notes, direction, ordered)
+spec fn Tally.covers(
+  self,
+  notes: [Text],
+  confirmed: [Confirmation],
+  direction: Direction,
+  ordered: Items,
+) -> Bool {
+  @parcels.unlisted == unlisted_parcels(notes, confirmed, direction, ordered)
     and (@parcels.labels.size > 0) == (any note in notes { label_in(note, direction) is not none })
     and (every label: Name {
-      @parcels.inexact.has(label) == notes_inexactly(notes, direction, label)
+      @parcels.inexact.has(label) == notes_inexactly(notes, confirmed, direction, label)
     })
-    and every sku: Name { adds_up(@noted(sku), notes, direction, ordered, sku) }
+    and every sku: Name {
+      adds_up(@noted(sku), notes, confirmed, direction, ordered, sku)
+    }
 }
 
 // What each of the old module's flags needs to have come before it.
@@ -249,8 +348,8 @@ spec fn flags_agree(record: Record) -> Bool {
     and if record.refunded { record.paid and (record.canceled or record.returned) }
 }
 
-pub fn Evidence.of(record: Record) -> Evidence {
-  claim succeeds == (are_possible(record.notes, record.lines) and flags_agree(record))
+pub fn Evidence.of(record: Record, confirmed: [Confirmation] = []) -> Evidence {
+  claim succeeds == (are_possible(record.notes, confirmed, record.lines) and flags_agree(record))
   claim if succeeds {
     result.paid == record.paid
       and result.rest_shipped == record.shipped
@@ -277,23 +376,26 @@ pub fn Evidence.of(record: Record) -> Evidence {
     }
   }
 
-  // It counts every unit that a note lists, and every doubt that one leaves.
+  // It counts every unit that a note or a confirmation lists, and every doubt that they leave.
   claim if succeeds {
-    result.shipments.unlisted == unlisted_parcels(record.notes, :sent, record.lines)
-      and result.returns.unlisted == unlisted_parcels(record.notes, :back, record.lines)
+    result.shipments.unlisted == unlisted_parcels(record.notes, confirmed, :sent, record.lines)
+      and result.returns.unlisted == unlisted_parcels(record.notes, confirmed, :back, record.lines)
       and every line in result.lines {
-        adds_up(line.sent, record.notes, :sent, record.lines, line.sku)
-          and adds_up(line.back, record.notes, :back, record.lines, line.sku)
+        adds_up(line.sent, record.notes, confirmed, :sent, record.lines, line.sku)
+          and adds_up(line.back, record.notes, confirmed, :back, record.lines, line.sku)
       }
   }
 
   claim if succeeds {
     every label: Name {
-      result.shipments.inexact.has(label) == notes_inexactly(record.notes, :sent, label)
-        and result.returns.inexact.has(label) == notes_inexactly(record.notes, :back, label)
+      result.shipments.inexact.has(label) == notes_inexactly(record.notes, confirmed, :sent, label)
+        and result.returns.inexact.has(label)
+          == notes_inexactly(record.notes, confirmed, :back, label)
     }
   }
 
+  shipments = answers_by_label(confirmed, :sent)
+  returns = answers_by_label(confirmed, :back)
   var sent = Tally {}, back = Tally {}
   for at, note in record.notes {
     invariant every label: Name {
@@ -301,16 +403,24 @@ pub fn Evidence.of(record: Record) -> Evidence {
         and back.parcels.labels.has(label) == notes_parcel(record.notes[..at], :back, label)
     }
 
-    invariant are_possible(record.notes[..at], record.lines)
-    invariant sent.covers(record.notes[..at], :sent, record.lines)
-    invariant back.covers(record.notes[..at], :back, record.lines)
+    invariant are_possible(record.notes[..at], confirmed, record.lines)
+    invariant sent.covers(record.notes[..at], confirmed, :sent, record.lines)
+    invariant back.covers(record.notes[..at], confirmed, :back, record.lines)
 
-    proof earlier_notes_are_possible(record.notes, record.lines, at + 1)
+    proof earlier_notes_are_possible(record.notes, confirmed, record.lines, at + 1)
     (heading, contents) = note.cut(':')
     if heading.strip_prefix("shipped ") is some(parcel) and is_name(parcel) {
-      sent.add(record.lines, parcel, contents else "", :too_many_shipped)
+      if shipments.get(parcel) is some(items) {
+        sent.add_confirmed(record.lines, parcel, contents else "", items, :too_many_shipped)
+      } else {
+        sent.add(record.lines, parcel, contents else "", :too_many_shipped)
+      }
     } else if heading.strip_prefix("returned ") is some(parcel) and is_name(parcel) {
-      back.add(record.lines, parcel, contents else "", :too_many_returned)
+      if returns.get(parcel) is some(items) {
+        back.add_confirmed(record.lines, parcel, contents else "", items, :too_many_returned)
+      } else {
+        back.add(record.lines, parcel, contents else "", :too_many_returned)
+      }
     } else if heading != "comment" {
       fail Contradiction.unknown_note(note)
     }

@@ -1,4 +1,4 @@
-import ./samples { old_record }
+import ./samples { old_record, packed }
 
 fn after_notes(notes: [Str]) -> Evidence {
   Evidence.of(old_record("MUG=5 TEE=1", "paid partial", notes))
@@ -63,4 +63,39 @@ test "notes that the flags don't bear out" {
   expect Evidence.of(old_record("MUG=1", "partial", ["shipped P1"])) fails :flags(_)
   expect Evidence.of(old_record("MUG=1", "paid shipped", ["returned R1"])) fails :flags(_)
   expect Evidence.of(old_record("MUG=1", "paid returned", ["returned R1"])) fails :flags(_)
+}
+
+fn confirming(note: Str, contents: Str) -> Evidence {
+  Evidence.of(old_record("MUG=5 TEE=1", "paid partial", [note]), [
+    :shipment(packed("P1", contents)),
+  ])
+}
+
+test "a confirmed parcel's items are counted in place of its note's" {
+  contents = each("", ": MUG", ": 1 x MUG, MUG", ": 3 x MUG", ": 1 x TEE, fragile", ": HAT")
+  evidence = confirming("shipped P1{contents}", "MUG=3")
+  expect evidence.lines.map(line => line.sent) == [Noted { at_least: 3 }, Noted {}]
+  expect evidence.shipments == Parcels { labels: Set.of(["P1"]) }
+}
+
+test "confirmed items have to fit their note, and have been ordered" {
+  (noted, contents) = each(
+    ("MUG", "TEE=1"),
+    ("MUG", "MUG=1 TEE=1"),
+    ("MUG, TEE", "MUG=1"),
+    ("MUG, 1 x TEE", "MUG=1"),
+    ("MUG, MUG", "MUG=1"),
+    ("2 x MUG, TEE", "MUG=1 TEE=1"),
+    ("2 x MUG, TEE", "MUG=3 TEE=1"),
+    ("HAT", "HAT=1"),
+  )
+  expect confirming("shipped P1: {noted}", contents) fails :impossible_answer("P1")
+}
+
+expect confirming("shipped P1: box, 1 x HAT", "MUG=1") fails :impossible_item("P1", _)
+
+test "a confirmed shipment says nothing of a return with the same label" {
+  record = old_record("MUG=5", "paid partial returned", ["shipped P1", "returned P1"])
+  evidence = Evidence.of(record, [:shipment(packed("P1", "MUG=2"))])
+  expect evidence.returns.inexact == ["P1"] and evidence.lines[0].back == Noted {}
 }

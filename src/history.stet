@@ -3,25 +3,26 @@
 // Each instruction has to leave a mark on the order: a label, a count or a flag. A mark is never
 // lost, even as the order crosses, and it can only be made once.
 import ./book { Book, Entry }
+import ./confirmed { bears_out }
 import ./crossing { has_one_reading, noted_return_is_counted, takes_over }
-import ./events { Event, Instruction, Name }
+import ./events { Confirmation, Event, Instruction, Name }
 import ./evidence { Evidence }
 import ./new_workflow {
   Order, accounts_for, has_units_waiting, is_possible, leads_to, owes_refund, refunds, ships,
 }
 import ./notes {
-  Direction, is_possible_note, label_in, no_noted_parcel_is_empty, noted_units, notes_parcel,
+  Direction, is_possible_note, known_units, label_in, no_noted_parcel_is_empty, notes_parcel,
 }
 import ./old_workflow { Record, records, shows, shows_cause }
 
 // Nothing that the old record shows as shipped or refunded is due again in the new order.
-pub spec fn repeats_nothing(order: Order, record: Record) -> Bool {
+pub spec fn repeats_nothing(order: Order, record: Record, confirmed: [Confirmation]) -> Bool {
   (every label: Name {
     order.shipments.has(label) == notes_parcel(record.notes, :sent, label)
       and order.returns.has(label) == notes_parcel(record.notes, :back, label)
   })
     and (every sku: Name {
-      noted_units(record.notes, :sent, record.lines, sku) <= units_sent(order, sku)
+      known_units(record.notes, confirmed, :sent, record.lines, sku) <= units_sent(order, sku)
         and order.lines.get(sku)?.ordered == record.lines.get(sku)
     })
     and (if record.shipped or record.canceled { not has_units_waiting(order) })
@@ -48,8 +49,8 @@ spec fn units_ordered(entry: Entry, sku: Name) -> Int {
 }
 
 spec fn units_gone(entry: Entry, sku: Name) -> Int {
-  :crossed(order) =
-    entry.standing else return noted_units(entry.record.notes, :sent, entry.record.lines, sku)
+  :crossed(order) = entry.standing
+    else return known_units(entry.record.notes, entry.confirmed, :sent, entry.record.lines, sku)
   units_sent(order, sku)
 }
 
@@ -153,9 +154,16 @@ pub spec fn knows_note(order: Order, note: Str) -> Bool {
 }
 
 // So the command never refuses its own work: an order is up to date as it crosses, and stays so.
-pub proof fn crosses_up_to_date(order: Order, record: Record, evidence: Evidence) {
-  require Evidence.of(record) returns found and identical(found, evidence)
-  require has_one_reading(evidence), takes_over(order, evidence), repeats_nothing(order, record)
+pub proof fn crosses_up_to_date(
+  order: Order,
+  record: Record,
+  confirmed: [Confirmation],
+  evidence: Evidence,
+) {
+  require Evidence.of(record, confirmed) returns found and identical(found, evidence)
+  require has_one_reading(evidence),
+    takes_over(order, evidence),
+    repeats_nothing(order, record, confirmed)
   claim is_up_to_date(order, record)
 
   prove every note in record.notes { knows_note(order, note) } by {
@@ -166,7 +174,7 @@ pub proof fn crosses_up_to_date(order: Order, record: Record, evidence: Evidence
     }
   }
 
-  no_noted_parcel_is_empty(record.notes, :back, record.lines)
+  no_noted_parcel_is_empty(record.notes, confirmed, :back, record.lines)
   noted_return_is_counted(order, evidence)
   prove if record.returned {
     any _, line in order.lines { line.returned > 0 }
@@ -202,6 +210,7 @@ pub proof fn stays_up_to_date(
 pub spec fn matches_record(entry: Entry) -> Bool {
   if entry.standing is :crossed(order) { return is_up_to_date(order, entry.record) }
   (every instruction in entry.issued { shows(entry.record, instruction) })
+    and bears_out(entry.record, entry.confirmed)
     and every cause in entry.recorded { shows_cause(entry.record, cause) }
 }
 

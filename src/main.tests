@@ -4,9 +4,9 @@ import server/scenarios {
   CommandResult, check_all_or_nothing, check_concurrent, main_host, read_file, run_command,
   write_file,
 }
-import ./events { Event }
+import ./events { Confirmation, Event }
 import ./old_workflow { Record }
-import ./samples { items, old_record, ship, ship_rest, take_back }
+import ./samples { items, old_record, packed, ship, ship_rest, take_back }
 
 const example_book: [u8] = embed "../example/book.json"
 const example_events: [u8] = embed "../example/events.jsonl"
@@ -588,6 +588,58 @@ test "the questions are those left after the events, even of an order that had n
   with_example(() => {
     expect run_command("book events --questions").stdout
       .ends_with("\n\nTo look up (1)\n  A-5: which units have been refunded?\n{rehearsal}")
+  })
+}
+
+// Order A has five mugs, and `confirmed` is what's between that list's brackets.
+fn write_confirmed(note: Str, confirmed: Str) {
+  record = old_record("MUG=5", "paid partial returned", [note, "returned R1: MUG"])
+  write_file("book", with_record("{json.encode(record)}, \"confirmed\": [{confirmed}]"))
+}
+
+const two_mugs_sent = `{"shipment": {"parcel": "P1", "items": {"MUG": 2}}}`
+
+test "a book's confirmations count as its records" with scenarios {
+  with_example(() => {
+    write_confirmed("shipped P1", two_mugs_sent)
+    expect run_command("book --questions").stdout
+      .contains("To look up (1)\n  A: what was in return R1?\n")
+
+    write_confirmed(
+      "shipped P1",
+      two_mugs_sent + `, {"return": {"parcel": "R1", "items": {"MUG": 1}}}`,
+    )
+    expect run_command("book").stdout.contains("  A: paid; MUG 3 waiting, 1 shipped, 1 returned\n")
+  })
+}
+
+test "a book is refused if a record doesn't bear out what's confirmed" with scenarios {
+  no_note = "its record has no note that fits what's confirmed of"
+  (note, confirmed, problem): (Str, Text, Text) = each(
+    ("shipped P1: 1 x MUG", two_mugs_sent, "{no_note} shipment P1"),
+    ("shipped P1: 9 x MUG", two_mugs_sent, "{no_note} shipment P1"),
+    ("shipped P2: MUG", two_mugs_sent, "{no_note} shipment P1"),
+    ("shipped P1", two_mugs_sent.replace("shipment", "return"), "{no_note} return P1"),
+    ("shipped P1", "{two_mugs_sent}, {two_mugs_sent}", "shipment P1 is confirmed twice"),
+    ("shipped P1", `{"refund": {"MUG": 1}}`, "a refund is confirmed, but it hasn't crossed"),
+  )
+  with_example(() => {
+    write_confirmed(note, confirmed)
+    expect_refused_book(problem)
+  })
+}
+
+test "an order is held if its confirmations fit their notes, but leave no reading" with scenarios {
+  (note, contents, reason) = each(
+    ("shipped P1: MUG", "MUG=6", "its notes need more units shipped than were ordered"),
+    ("shipped P1: 6 x MUG", "MUG=6", `parcel P1 can't have held "6 x MUG"`),
+    ("shipped P1", "HAT=1", "parcel P1 can't have held what's confirmed of it"),
+  )
+  with_example(() => {
+    write_confirmed(note, json.encode(Confirmation.shipment(packed("P1", contents))))
+    for _ in 0..2 {
+      expect report_of([]).contains("  A: held for review: {reason}\n")
+    }
   })
 }
 

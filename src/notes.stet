@@ -1,8 +1,20 @@
-// What the old module's notes say, as definitions for claims. evidence.stet does the real reading.
-import ./events { Items, Name, Parcel }
+// What the old module's notes say, and what confirmations add to them, as definitions for claims.
+// evidence.stet does the real reading.
+import ./events { Confirmation, Items, Name, Parcel }
 
 // Whether a parcel left the warehouse or came back to it.
-pub type Direction = sent | back
+pub table Direction | noun: Str {
+  sent              | "shipment"
+  back              | "return"
+}
+
+pub fn parcel_of(confirmation: Confirmation, direction: Direction) -> read Parcel? {
+  match confirmation {
+    :shipment(found) if direction is :sent => found
+    :take_back(found) if direction is :back => found
+    else => none
+  }
+}
 
 // Returns the label in a note such as "shipped P1: 2 x MUG", if its parcel went that way.
 pub spec fn label_in(note: Str, direction: Direction) -> [u8]? {
@@ -58,29 +70,112 @@ pub spec fn is_exact(note: Str) -> Bool {
 
 // The fewest units of a SKU that the listed parcels held.
 pub spec fn noted_units(notes: [Text], direction: Direction, ordered: Items, sku: Name) -> Int {
-  notes.sum(note => {
-    if is_listed(note, direction, ordered) {
-      items_in(note).sum(item => units_in(item, sku))
-    } else {
-      0
-    }
-  })
+  notes.sum(note => listed_units(note, direction, ordered, sku))
 }
 
-pub spec fn notes_bare(notes: [Text], direction: Direction, ordered: Items, sku: Name) -> Bool {
-  any note in notes {
-    is_listed(note, direction, ordered) and any item in items_in(note) { is_bare(item, sku) }
+spec fn listed_units(note: Str, direction: Direction, ordered: Items, sku: Name) -> Int {
+  if is_listed(note, direction, ordered) {
+    items_in(note).sum(item => units_in(item, sku))
+  } else {
+    0
   }
 }
 
-pub spec fn unlisted_parcels(notes: [Text], direction: Direction, ordered: Items) -> Int {
+// What the parcel with this label is confirmed to have held.
+pub spec fn confirmed_items(
+  confirmed: [Confirmation],
+  direction: Direction,
+  label: [u8],
+) -> Items? {
+  last = try confirmed.last()
+  if parcel_of(last, direction) is some(found) and found.parcel == label { return found.items }
+  confirmed_items(confirmed[..confirmed.size - 1], direction, label)
+}
+
+pub spec fn answer_to(note: Str, confirmed: [Confirmation], direction: Direction) -> Items? {
+  confirmed_items(confirmed, direction, try label_in(note, direction))
+}
+
+// The fewest units of a SKU that the parcels held, if their notes and confirmations are all true.
+pub spec fn known_units(
+  notes: [Text],
+  confirmed: [Confirmation],
+  direction: Direction,
+  ordered: Items,
+  sku: Name,
+) -> Int {
+  notes.sum(note => known_in(note, confirmed, direction, ordered, sku))
+}
+
+spec fn known_in(
+  note: Str,
+  confirmed: [Confirmation],
+  direction: Direction,
+  ordered: Items,
+  sku: Name,
+) -> Int {
+  listed = listed_units(note, direction, ordered, sku)
+  if answer_to(note, confirmed, direction) is some(items) {
+    max(listed, items.get(sku) else 0)
+  } else {
+    listed
+  }
+}
+
+// A note only leaves a doubt until its parcel is confirmed.
+pub spec fn is_unconfirmed(note: Str, confirmed: [Confirmation], direction: Direction) -> Bool {
+  label_in(note, direction) is not none and answer_to(note, confirmed, direction) is none
+}
+
+pub spec fn notes_bare(
+  notes: [Text],
+  confirmed: [Confirmation],
+  direction: Direction,
+  ordered: Items,
+  sku: Name,
+) -> Bool {
+  any note in notes {
+    is_unconfirmed(note, confirmed, direction)
+      and is_listed(note, direction, ordered)
+      and any item in items_in(note) { is_bare(item, sku) }
+  }
+}
+
+pub spec fn unlisted_parcels(
+  notes: [Text],
+  confirmed: [Confirmation],
+  direction: Direction,
+  ordered: Items,
+) -> Int {
   notes.count(
-    note => label_in(note, direction) is not none and not is_listed(note, direction, ordered)
+    note => is_unconfirmed(note, confirmed, direction) and not is_listed(note, direction, ordered)
   )
 }
 
-pub spec fn notes_inexactly(notes: [Text], direction: Direction, label: Name) -> Bool {
-  any note in notes { label_in(note, direction) == label and not is_exact(note) }
+pub spec fn notes_inexactly(
+  notes: [Text],
+  confirmed: [Confirmation],
+  direction: Direction,
+  label: Name,
+) -> Bool {
+  confirmed_items(confirmed, direction, label) is none
+    and any note in notes { label_in(note, direction) == label and not is_exact(note) }
+}
+
+// Whether a parcel with these items could be noted this way. Anything fits a note that can't be
+// understood.
+pub spec fn could_describe(listed: [List<u8>], ordered: Items, items: Items) -> Bool {
+  if any item in listed { not is_understood(item, ordered) } { return true }
+  (every item in listed { fits_order(item, items) }) and every sku: Name {
+    least = listed.sum(item => units_in(item, sku))
+    units = items.get(sku) else 0
+    units == least or (units > least and any item in listed { is_bare(item, sku) })
+  }
+}
+
+// Whether a parcel that's noted this way could have held these items, as part of this order.
+pub spec fn could_hold(listed: [List<u8>], ordered: Items, items: Items) -> Bool {
+  could_describe(listed, ordered, items) and every sku, _ in items { ordered.has(sku) }
 }
 
 // A counted item has to be of something that was ordered, and of no more than that.
@@ -108,29 +203,48 @@ pub spec fn is_possible_note(note: Str, ordered: Items) -> Bool {
     }) and every item in items_in(note) { fits_order(item, ordered) })
 }
 
-// Whether each note is possible, no parcel is noted twice, and the counts can be added up.
-pub spec fn are_possible(notes: [Text], ordered: Items) -> Bool {
+// Whether each note is possible and fits its confirmation, no parcel is noted twice, and the counts
+// can be added up.
+pub spec fn are_possible(notes: [Text], confirmed: [Confirmation], ordered: Items) -> Bool {
   (every note in notes { is_possible_note(note, ordered) }) and every direction: Direction {
     (every i, note in notes {
       label_in(note, direction) is none
         or every j in 0..i { label_in(notes[j], direction) != label_in(note, direction) }
     })
+      and (every note in notes {
+        if answer_to(note, confirmed, direction) is some(items) {
+          could_hold(items_in(note), ordered, items)
+        }
+      })
       and every sku: Name {
-        noted_units(notes, direction, ordered, sku) <= Int.max_value()
+        known_units(notes, confirmed, direction, ordered, sku) <= Int.max_value()
       }
   }
 }
 
-pub proof fn earlier_notes_are_possible(notes: [Text], ordered: Items, size: Int) {
+pub proof fn earlier_notes_are_possible(
+  notes: [Text],
+  confirmed: [Confirmation],
+  ordered: Items,
+  size: Int,
+) {
   require 0 <= size <= notes.size
-  claim if are_possible(notes, ordered) { are_possible(notes[..size], ordered) }
+  claim if are_possible(notes, confirmed, ordered) {
+    are_possible(notes[..size], confirmed, ordered)
+  }
 }
 
-pub proof fn order_of_lines_is_ignored(notes: [Text], first: Items, second: Items) {
+pub proof fn order_of_lines_is_ignored(
+  notes: [Text],
+  confirmed: [Confirmation],
+  first: Items,
+  second: Items,
+) {
   require first == second
   claim every direction: Direction {
     every sku: Name {
-      noted_units(notes, direction, first, sku) == noted_units(notes, direction, second, sku)
+      known_units(notes, confirmed, direction, first, sku)
+        == known_units(notes, confirmed, direction, second, sku)
     }
   }
 
@@ -141,10 +255,14 @@ pub proof fn order_of_lines_is_ignored(notes: [Text], first: Items, second: Item
   }
 }
 
-pub proof fn only_ordered_units_are_noted(notes: [Text], ordered: Items) {
-  require are_possible(notes, ordered)
+pub proof fn only_ordered_units_are_noted(
+  notes: [Text],
+  confirmed: [Confirmation],
+  ordered: Items,
+) {
+  require are_possible(notes, confirmed, ordered)
   claim every sku: Name {
-    ordered.has(sku) or noted_units(notes, :sent, ordered, sku) == 0
+    ordered.has(sku) or known_units(notes, confirmed, :sent, ordered, sku) == 0
   }
 
   prove every sku: Name {
@@ -156,11 +274,16 @@ pub proof fn only_ordered_units_are_noted(notes: [Text], ordered: Items) {
   }
 }
 
-pub proof fn no_noted_parcel_is_empty(notes: [Text], direction: Direction, ordered: Items) {
-  require are_possible(notes, ordered)
+pub proof fn no_noted_parcel_is_empty(
+  notes: [Text],
+  confirmed: [Confirmation],
+  direction: Direction,
+  ordered: Items,
+) {
+  require are_possible(notes, confirmed, ordered)
   claim if any note in notes { label_in(note, direction) is not none } {
-    unlisted_parcels(notes, direction, ordered) > 0
-      or any sku, _ in ordered { noted_units(notes, direction, ordered, sku) > 0 }
+    unlisted_parcels(notes, confirmed, direction, ordered) > 0
+      or any sku, _ in ordered { known_units(notes, confirmed, direction, ordered, sku) > 0 }
   }
 
   prove every note in notes {

@@ -191,12 +191,18 @@ fn tells_of(note: Str, direction: Direction, moved: Parcel) -> Bool {
 fn has_label(note: Str, direction: Direction, label: Name) -> Bool {
   claim result == (label_in(note, direction) == label)
 
+  read_label(note, direction) is some(noted) and noted == label
+}
+
+pub fn read_label(note: Str, direction: Direction) -> Str? {
+  claim result?.bytes == label_in(note, direction)
+
   verb: Str = match direction {
     :sent => "shipped "
     :back => "returned "
   }
 
-  note.cut(':').0.strip_prefix(verb) is some(noted) and noted == label
+  note.cut(':').0.strip_prefix(verb)
 }
 
 fn counts_just(contents: Str, items: Items) -> Bool {

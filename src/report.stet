@@ -47,8 +47,7 @@ pub fn standings(book: Book, ids: [Name], when: Str = "") -> Text {
 
 fn describe_question(question: Question) -> Text {
   match question {
-    :contents(:sent, label) => "what was in shipment {label}?"
-    :contents(:back, label) => "what was in return {label}?"
+    :contents(direction, label) => "what was in {direction.noun} {label}?"
     :refund => "which units have been refunded?"
   }
 }

@@ -37,3 +37,7 @@ pub fn old_record(lines: Str, flags: Str, notes: [Str] = []) -> Record {
     notes: notes.map(note => "{note}"),
   }
 }
+
+pub fn packed(label: Str, contents: Str) -> Parcel {
+  Parcel { parcel: label, items: items(contents) }
+}
