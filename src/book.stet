@@ -8,7 +8,7 @@ import ./history {
   crosses_up_to_date, is_marked_by, is_up_to_date, keeps_orders, knows_note, knows_parcel,
   matches_all_records, matches_record, repeats_nothing, stays_up_to_date,
 }
-import ./new_workflow { Order, accounts_for, is_possible, leads_to, repeats_no_parcel }
+import ./new_workflow { Order, Refusal, accounts_for, is_possible, leads_to, repeats_no_parcel }
 import ./notes { only_ordered_units_are_noted, order_of_lines_is_ignored }
 import ./old_workflow { OldWorkflow, Record, records }
 import ./questions { Question, is_in_question, questions_about }
@@ -124,6 +124,7 @@ pub type Decision = accepted(Instruction?) | refused(Text)
 // Why the command itself refuses an event of an order that's left behind.
 table Objection       | reason: Str {
   held                | "it's held for review"
+  not_in_question     | "that isn't in question"
   parcels_in_question | "its parcels need looking up first"
   no_reading          | "no reading of its records allows that"
 }
@@ -146,10 +147,19 @@ spec fn causes_in(event: Event) -> List<RefundCause> {
     :take_back(back) => [:take_back(back)]
     :cancel => [:cancel]
     :pay | :ship(_) | :ship_rest(_) | :refund => []
+    :confirm_shipment(_) | :confirm_return(_) => []
   }
 }
 
-// Whether the record's readings have the units that the event would move.
+// Whether it answers one of the record's questions, and leaves a reading.
+spec fn is_good_answer(record: Record, confirmed: [Confirmation], answer: Confirmation) -> Bool {
+  Evidence.of(record, confirmed) returns evidence
+    and is_in_question(evidence, Question.answered_by(answer))
+    and Evidence.of(record, confirmed + [answer]) returns narrowed
+    and not has_no_reading(narrowed)
+}
+
+// Whether the record's readings have the units that the event moves or confirms.
 spec fn fits_readings(record: Record, confirmed: [Confirmation], event: Event) -> Bool {
   match event {
     :ship(sent) => Evidence.of(record, confirmed) returns evidence
@@ -159,6 +169,8 @@ spec fn fits_readings(record: Record, confirmed: [Confirmation], event: Event) -
     :take_back(back) => Evidence.of(record, confirmed) returns evidence
       and some_reading_has(evidence, :back, back.items)
     :pay | :cancel | :refund => true
+    :confirm_shipment(sent) => is_good_answer(record, confirmed, :shipment(sent))
+    :confirm_return(back) => is_good_answer(record, confirmed, :take_back(back))
   }
 }
 
@@ -184,13 +196,31 @@ pub fn Entry.follow(edit self, event: Event) -> Outcome {
   claim result.has_just_crossed == (@standing is :crossed(_) and old @standing is not :crossed(_))
 
   // What the old module accepts is in its record, and the shop is told to do it.
-  claim if result.decided_by is :old and result.decision is :accepted(instruction) {
+  claim if event.confirmation() is none
+      and result.decided_by is :old
+      and result.decision is :accepted(instruction) {
     records(old @record, event, @record) and match event {
       :ship(parcel) => instruction == :ship(parcel)
       :ship_rest(label) => instruction == :ship_rest(label)
       :refund => instruction == :refund_by_hand
-      :pay | :cancel | :take_back(_) => instruction is none
+      else => instruction is none
     }
+  }
+
+  // A confirmation ships and refunds nothing, and leaves the record as it was typed.
+  claim if event.confirmation() is some(answer) {
+    instructions_in(result).is_empty()
+      and identical(@record, old @record)
+      and result.dissent is none
+      and (result.decision is :accepted(_))
+        == (old @standing is :unexamined | :ambiguous(_)
+          and is_good_answer(old @record, old @confirmed, answer))
+  }
+
+  claim if event.confirmation() is some(answer) and result.decision is :accepted(_) {
+    identical(@confirmed, old @confirmed + [answer])
+  } else {
+    identical(@confirmed, old @confirmed)
   }
 
   // A held order never ships or refunds, and no other ships on a guess or moves what can't be
@@ -235,7 +265,7 @@ pub fn Entry.follow(edit self, event: Event) -> Outcome {
 
   claim if matches_record(old self) { matches_record(self) }
 
-  outcome = @decide(event)
+  outcome = if event.confirmation() is some(answer) { @confirm(answer) } else { @decide(event) }
   if outcome.decision is :accepted(some(instruction)) { @issued.push(instruction) }
   if outcome.decided_by is :old and outcome.decision is :accepted(_) {
     if event is :take_back(back) { @recorded.push(:take_back(back)) }
@@ -302,6 +332,34 @@ fn find_misfit(record: Record, confirmed: [Confirmation], event: Event) -> Objec
   }
 }
 
+fn Entry.confirm(edit self, answer: Confirmation) -> Outcome {
+  if @standing is :crossed(_) {
+    return Outcome { decided_by: :new, decision: :refused(Refusal.already_crossed.reason) }
+  }
+
+  objection: Objection? = if @standing is :held(_) {
+    :held
+  } else {
+    find_fault(@record, @confirmed, answer)
+  }
+
+  if objection is none { @confirmed.push(answer) }
+  @hand_over()
+  Outcome {
+    decided_by: :old,
+    decision: if objection is some(found) { :refused(found.reason) } else { :accepted(none) },
+    has_just_crossed: @standing is :crossed(_),
+  }
+}
+
+fn find_fault(record: Record, confirmed: [Confirmation], answer: Confirmation) -> Objection? {
+  claim (result is none) == is_good_answer(record, confirmed, answer)
+
+  evidence = Evidence.of(record, confirmed) catch Contradiction(_) { return :not_in_question }
+  if not questions_about(evidence).has(Question.answered_by(answer)) { return :not_in_question }
+  if examine(record, confirmed + [answer]) is :held(_) { :no_reading } else { none }
+}
+
 fn ask_new_workflow(edit order: Order, event: Event) -> Decision {
   instruction = order.apply(event) catch refusal { return :refused(refusal.reason) }
   :accepted(instruction)
@@ -310,7 +368,7 @@ fn ask_new_workflow(edit order: Order, event: Event) -> Decision {
 fn ask_old_module(edit record: Record, event: Event) -> Decision {
   record = OldWorkflow.apply(record, event) catch refusal { return :refused(refusal.reason) }
   :accepted(match event {
-    :pay | :cancel | :take_back(_) => none
+    :pay | :cancel | :take_back(_) | :confirm_shipment(_) | :confirm_return(_) => none
     :ship(parcel) => :ship(parcel)
     :ship_rest(label) => :ship_rest(label)
     :refund => :refund_by_hand

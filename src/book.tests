@@ -1,5 +1,5 @@
 import ./events { Parcel }
-import ./samples { items, old_record, ship, ship_rest, take_back }
+import ./samples { confirm_return, confirm_shipment, items, old_record, ship, ship_rest, take_back }
 
 fn examined(lines: Str, flags: Str, notes: [Str] = []) -> Entry {
   var entry = Entry.new(old_record(lines, flags, notes))
@@ -111,6 +111,22 @@ test "a parcel that no reading allows is refused, and changes nothing" {
   expect entry.follow(event)
     == Outcome { decided_by: :old, decision: :refused("no reading of its records allows that") }
   expect entry == before
+}
+
+test "a refused confirmation changes nothing" {
+  (flags, event, reason) = each(
+    ("paid partial shipped", confirm_shipment("P1", "MUG=1"), "it has already crossed over"),
+    ("paid", confirm_shipment("P9", "MUG=1"), "it's held for review"),
+    ("paid partial", confirm_shipment("P9", "HAT=1"), "that isn't in question"),
+    ("paid partial", confirm_return("P1", "MUG=1"), "that isn't in question"),
+    ("paid partial", confirm_shipment("P1", "HAT=1"), Objection.no_reading.reason),
+    ("paid partial", confirm_shipment("P1", "MUG=3"), Objection.no_reading.reason),
+    ("paid partial", confirm_shipment("P1", "MUG={Int.max_value()}"), Objection.no_reading.reason),
+  )
+  before = examined("MUG=3", flags, ["shipped P1", "shipped P2: MUG"])
+  var entry = copy before
+  outcome = entry.follow(event)
+  expect outcome.decision == :refused(reason) and outcome.dissent is none and entry == before
 }
 
 test "a saved book reads back the same" (records: Map<Name, Record>, history: List<Event>) {

@@ -1,4 +1,5 @@
-// What can happen to an order, in words that both workflows understand.
+// What can happen to an order, in words that both workflows understand, and what a person can
+// confirm about its past.
 import format
 import json { Json }
 
@@ -29,6 +30,8 @@ pub type Event =
   | cancel            // Cancels every unit that's still waiting.
   | take_back(Parcel)
   | refund  // Pays back every canceled or returned unit that hasn't been.
+  | confirm_shipment(Parcel)
+  | confirm_return(Parcel)
 
 pub Event is Json {
   tag = :member("type")
@@ -51,3 +54,11 @@ pub RefundCause is Json { take_back as "return" }
 // What a person has looked up: a parcel's whole contents, or all the units paid back so far.
 pub type Confirmation = shipment(Parcel) | take_back(Parcel) | refund(Counts)
 pub Confirmation is Json { take_back as "return" }
+
+pub fn Event.confirmation(self) -> Confirmation? {
+  match self {
+    :confirm_shipment(sent) => :shipment(sent)
+    :confirm_return(back) => :take_back(back)
+    :pay | :ship(_) | :ship_rest(_) | :cancel | :take_back(_) | :refund => none
+  }
+}

@@ -6,7 +6,9 @@ import server/scenarios {
 }
 import ./events { Confirmation, Event }
 import ./old_workflow { Record }
-import ./samples { items, old_record, packed, ship, ship_rest, take_back }
+import ./samples {
+  confirm_return, confirm_shipment, items, old_record, packed, ship, ship_rest, take_back,
+}
 
 const example_book: [u8] = embed "../example/book.json"
 const example_events: [u8] = embed "../example/events.jsonl"
@@ -124,6 +126,8 @@ test "one malformed event stops the run before any is followed" with scenarios {
     `{"order": "A-2", "type": "ship", "parcel": "P4", "items": {"MUG": -1}}`,
     `{"order": "A-2", "type": "ship_rest", "parcel": "P4", "items": {"MUG": 1}}`,
     `{"order": "A-2", "type": "cancel", "items": {"MUG": 1}}`,
+    `{"order": "A-4", "type": "confirm_shipment", "parcel": "P2", "items": {}}`,
+    `{"order": "A-5", "type": "confirm_return", "parcel": "R2", "items": {}}`,
     `{"ordr": "A-2", "type": "pay"}`,
     `{"order": "A-2", "order": "A-3", "type": "pay"}`,
     `{"order": "A-2", "type": "pay"`,
@@ -640,6 +644,102 @@ test "an order is held if its confirmations fit their notes, but leave no readin
     for _ in 0..2 {
       expect report_of([]).contains("  A: held for review: {reason}\n")
     }
+  })
+}
+
+fn saved_entry() -> book.Entry {
+  json.decode_strict<Book>(read_file("book") else panic("the book is gone")).orders["A"]
+}
+
+test "each confirmed shipment narrows the readings, over several runs" with scenarios {
+  first = """
+    Crossed over (0)
+
+    Left behind (1)
+      A: two readings: 5 of 5 MUG went out, or 4 of 5 MUG went out
+
+    Events (7)
+      A ship P3 [old]: refused, its parcels need looking up first
+      A confirm_shipment P1 [old]: refused, no reading of its records allows that
+      A confirm_shipment P2 [old]: refused, no reading of its records allows that
+      A confirm_shipment P2 [old]: recorded
+      A ship P3 [old]: SHIP 1 x TEE
+      A ship P4 [old]: refused, its parcels need looking up first
+      A ship P4 [old]: refused, no reading of its records allows that
+
+    Crossed over, after their events (0)
+
+    Left behind, after their events (1)
+      A: two readings: 5 of 5 MUG went out, or 4 of 5 MUG went out
+
+    To look up (1)
+      A: what was in shipment P1?
+
+    """
+  second = """
+    Crossed over (0)
+
+    Left behind (1)
+      A: two readings: 5 of 5 MUG went out, or 4 of 5 MUG went out
+
+    Events (6)
+      A confirm_shipment P2 [old]: refused, that isn't in question
+      A confirm_shipment P3 [old]: refused, that isn't in question
+      A confirm_shipment P1 [old]: recorded (the order now crosses over)
+      A confirm_shipment P1 [new]: refused, it has already crossed over
+      A ship P2 [new]: refused, that parcel has already been shipped
+      A ship_rest P4 [new]: SHIP 1 x MUG, 1 x TEE
+
+    Crossed over, after their events (1)
+      A: paid; MUG 5 shipped; TEE 2 shipped
+
+    Left behind, after their events (0)
+
+    To look up (0)
+
+    """
+  with_example(() => {
+    write_order("MUG=5 TEE=2", "paid partial", ["shipped P1: MUG", "shipped P2: 2x MUG"])
+    write_events([
+      ship("P3", "TEE=1"),
+      confirm_shipment("P1", "MUG=1 TEE=1"),
+      confirm_shipment("P2", "MUG=5"),
+      confirm_shipment("P2", "MUG=2"),
+      ship("P3", "TEE=1"),
+      ship("P4", "MUG=1"),
+      ship("P4", "MUG=3"),
+    ])
+    expect run_command("book events --save --questions") == CommandResult { stdout: first }
+
+    write_events([
+      confirm_shipment("P2", "MUG=1"),
+      confirm_shipment("P3", "TEE=1"),
+      confirm_shipment("P1", "MUG=2"),
+      confirm_shipment("P1", "MUG=1"),
+      ship("P2", "MUG=1"),
+      ship_rest("P4"),
+    ])
+    expect run_command("book events --save --questions") == CommandResult { stdout: second }
+  })
+}
+
+test "a save lists the accepted confirmations, and leaves the record as it was typed"
+    with scenarios {
+  notes = ["shipped P1: mugs", "returned R1"]
+  with_example(() => {
+    write_order("MUG=3", "paid partial returned", notes)
+    _ = report_of([
+      confirm_return("R1", "MUG=2"),
+      confirm_shipment("P1", "MUG=1"),
+      confirm_shipment("P1", "MUG=3"),
+    ])
+    entry = saved_entry()
+    expect entry.record == old_record("MUG=3", "paid partial returned", notes)
+    expect entry.issued.is_empty() and entry.recorded.is_empty()
+    expect entry.confirmed.map(answer => json.encode(answer)) == [
+      `{"return":{"parcel":"R1","items":{"MUG":2}}}`,
+      `{"shipment":{"parcel":"P1","items":{"MUG":3}}}`,
+    ]
   })
 }
 

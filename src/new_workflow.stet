@@ -76,6 +76,7 @@ pub table Refusal  | reason: Str {
   not_waiting      | "the parcel has more than is waiting"
   not_shipped      | "the parcel has more than the customer does"
   nothing_owed     | "nothing is owed"
+  already_crossed  | "it has already crossed over"
 }
 
 // Returns the positive counts that `count` gives the lines, or none if there are none.
@@ -228,6 +229,7 @@ pub spec fn is_possible(order: Order, event: Event) -> Bool {
       order.lines.get(sku) is some(line) and count <= line.shipped
     }
     :refund => order.paid and owes_refund(order)
+    :confirm_shipment(_) | :confirm_return(_) => false
   }
 }
 
@@ -288,6 +290,7 @@ pub fn Order.apply(edit self, event: Event) -> Instruction? {
     :cancel => @cancel()
     :take_back(back) => @take_back(back)
     :refund => return :refund(@refund())
+    :confirm_shipment(_) | :confirm_return(_) => fail Refusal.already_crossed
   }
 
   none

@@ -62,6 +62,7 @@ pub data Refused { reason: Text }
 pub port OldWorkflow {
   // Returns the record as the event leaves it.
   apply(record: Record, event: Event) readonly -> Record fails Refused
+    require event.confirmation() is none
     guarded claim if succeeds { is_sound_answer(record, event, result) }
 }
 
@@ -69,6 +70,7 @@ pub port OldWorkflow {
 // just that event, and it repeats no shipment or refund that its record shows.
 pub spec fn records(before: Record, event: Event, after: Record) -> Bool {
   after.lines == before.lines
+    and after.notes.starts_with(before.notes)
     and after.paid == (before.paid or event is :pay)
     and after.shipped == (before.shipped or event is :ship_rest(_))
     and after.canceled == (before.canceled or event is :cancel)
@@ -145,6 +147,7 @@ fn is_sound_answer(before: Record, event: Event, after: Record) -> Bool {
     :ship_rest(_) => can_ship and after.notes == before.notes
     :refund => before.paid and not before.refunded and after.notes == before.notes
     :pay | :cancel => after.notes == before.notes
+    :confirm_shipment(_) | :confirm_return(_) => false
   }
 }
 

@@ -1,10 +1,18 @@
 // What a person has to look up to settle an order that has two readings.
-import ./events { Name }
+import ./events { Confirmation, Name }
 import ./evidence { Evidence }
 import ./notes { Direction }
 import ./readings { is_in_doubt, is_refund_in_doubt, readings_differ, readings_differ_on_refund }
 
 pub type Question = contents(Direction, Name) | refund
+
+pub fn Question.answered_by(answer: Confirmation) -> Question {
+  match answer {
+    :shipment(sent) => :contents(:sent, sent.parcel)
+    :take_back(back) => :contents(:back, back.parcel)
+    :refund(_) => :refund
+  }
+}
 
 pub spec fn is_in_question(evidence: Evidence, question: Question) -> Bool {
   match question {

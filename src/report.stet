@@ -71,6 +71,8 @@ fn describe_event(event: Event) -> Text {
     :cancel => "cancel"
     :take_back(back) => "return {back.parcel}"
     :refund => "refund"
+    :confirm_shipment(sent) => "confirm_shipment {sent.parcel}"
+    :confirm_return(back) => "confirm_return {back.parcel}"
   }
 }
 

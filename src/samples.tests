@@ -41,3 +41,11 @@ pub fn old_record(lines: Str, flags: Str, notes: [Str] = []) -> Record {
 pub fn packed(label: Str, contents: Str) -> Parcel {
   Parcel { parcel: label, items: items(contents) }
 }
+
+pub fn confirm_shipment(label: Str, contents: Str) -> Event {
+  :confirm_shipment(packed(label, contents))
+}
+
+pub fn confirm_return(label: Str, contents: Str) -> Event {
+  :confirm_return(packed(label, contents))
+}
