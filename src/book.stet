@@ -1,8 +1,11 @@
 // The shop's open orders, and which workflow each belongs to.
 import json { Json }
 import ./confirmed { find_unfounded }
-import ./crossing { Ambiguous, cross, has_no_reading, has_one_reading, takes_over }
-import ./events { Confirmation, Event, Instruction, Name, RefundCause }
+import ./crossing {
+  Ambiguous, could_have_refunded, cross, cross_with_refund, has_no_reading, has_one_reading,
+  takes_over,
+}
+import ./events { Confirmation, Counts, Event, Instruction, Name, RefundCause }
 import ./evidence { Contradiction, Evidence }
 import ./history {
   crosses_up_to_date, is_marked_by, is_up_to_date, keeps_orders, knows_note, knows_parcel,
@@ -13,8 +16,8 @@ import ./notes { only_ordered_units_are_noted, order_of_lines_is_ignored }
 import ./old_workflow { OldWorkflow, Record, records }
 import ./questions { Question, is_in_question, questions_about }
 import ./readings {
-  could_pack, every_reading_has_waiting, is_surely_waiting, may_have_waiting, some_reading_has,
-  some_reading_has_any_waiting,
+  could_pack, every_reading_has_waiting, is_in_doubt, is_surely_waiting, may_have_waiting,
+  readings_differ, some_reading_has, some_reading_has_any_waiting,
 }
 
 // Only a crossed order belongs to the new workflow. The others belong to the old module, which also
@@ -57,7 +60,7 @@ pub fn Entry.new(take record: Record) -> Entry { Entry { record } }
 spec fn is_earned(standing: Standing, record: Record, confirmed: [Confirmation]) -> Bool {
   if Evidence.of(record, confirmed) returns evidence {
     match standing {
-      :crossed(order) => has_one_reading(evidence) and takes_over(order, evidence)
+      :crossed(order) => has_one_reading(evidence) and takes_over(order, evidence, none)
       :ambiguous(_) => not has_one_reading(evidence) and not has_no_reading(evidence)
       :held(_) => has_no_reading(evidence)
       :unexamined => false
@@ -79,7 +82,7 @@ pub fn Entry.hand_over(edit self) {
 
   claim is_marked_by(old self, [], self)
   claim if old @standing is not :crossed(_) and @standing is :crossed(order) {
-    repeats_nothing(order, @record, @confirmed) and is_up_to_date(order, @record)
+    repeats_nothing(order, @record, @confirmed, none) and is_up_to_date(order, @record)
   }
 
   claim identical(self, Entry { ..old self, standing: @standing })
@@ -89,7 +92,7 @@ pub fn Entry.hand_over(edit self) {
 
 fn examine(record: Record, confirmed: [Confirmation]) -> Standing {
   claim is_earned(result, record, confirmed)
-  claim if result is :crossed(order) { repeats_nothing(order, record, confirmed) }
+  claim if result is :crossed(order) { repeats_nothing(order, record, confirmed, none) }
   claim if result is :crossed(order) { is_up_to_date(order, record) }
 
   order = cross(Evidence.of(record, confirmed)) catch obstacle {
@@ -142,12 +145,20 @@ spec fn instructions_in(outcome: Outcome) -> List<Instruction> {
   if outcome.decision is :accepted(some(instruction)) { [instruction] } else { [] }
 }
 
+spec fn refund_confirmed_by(event: Event, outcome: Outcome) -> Counts? {
+  if event is :confirm_refund(paid_back) and outcome.decision is :accepted(_) {
+    paid_back.items
+  } else {
+    none
+  }
+}
+
 spec fn causes_in(event: Event) -> List<RefundCause> {
   match event {
     :take_back(back) => [:take_back(back)]
     :cancel => [:cancel]
     :pay | :ship(_) | :ship_rest(_) | :refund => []
-    :confirm_shipment(_) | :confirm_return(_) => []
+    :confirm_shipment(_) | :confirm_return(_) | :confirm_refund(_) => []
   }
 }
 
@@ -155,11 +166,16 @@ spec fn causes_in(event: Event) -> List<RefundCause> {
 spec fn is_good_answer(record: Record, confirmed: [Confirmation], answer: Confirmation) -> Bool {
   Evidence.of(record, confirmed) returns evidence
     and is_in_question(evidence, Question.answered_by(answer))
-    and Evidence.of(record, confirmed + [answer]) returns narrowed
-    and not has_no_reading(narrowed)
+    and if answer is :refund(units) {
+      not readings_differ(evidence, :sent)
+        and not readings_differ(evidence, :back)
+        and could_have_refunded(evidence, units)
+    } else {
+      Evidence.of(record, confirmed + [answer]) returns narrowed and not has_no_reading(narrowed)
+    }
 }
 
-// Whether the record's readings have the units that the event moves or confirms.
+// Whether the record's readings have the units that the event would move.
 spec fn fits_readings(record: Record, confirmed: [Confirmation], event: Event) -> Bool {
   match event {
     :ship(sent) => Evidence.of(record, confirmed) returns evidence
@@ -169,8 +185,7 @@ spec fn fits_readings(record: Record, confirmed: [Confirmation], event: Event) -
     :take_back(back) => Evidence.of(record, confirmed) returns evidence
       and some_reading_has(evidence, :back, back.items)
     :pay | :cancel | :refund => true
-    :confirm_shipment(sent) => is_good_answer(record, confirmed, :shipment(sent))
-    :confirm_return(back) => is_good_answer(record, confirmed, :take_back(back))
+    :confirm_shipment(_) | :confirm_return(_) | :confirm_refund(_) => true
   }
 }
 
@@ -241,8 +256,13 @@ pub fn Entry.follow(edit self, event: Event) -> Outcome {
     }
   }
 
-  // An order that was left behind is judged again, on the record that the event leaves.
-  claim if old @standing is :unexamined | :ambiguous(_) {
+  // A confirmed refund takes its order across, with just those units refunded. After any other
+  // event, an order that was left behind is judged again, on the records that the event leaves.
+  claim if refund_confirmed_by(event, result) is some(units) {
+    @standing is :crossed(order)
+      and Evidence.of(old @record, old @confirmed) returns evidence
+      and takes_over(order, evidence, units)
+  } else if old @standing is :unexamined | :ambiguous(_) {
     is_earned(@standing, @record, @confirmed)
   }
 
@@ -253,7 +273,7 @@ pub fn Entry.follow(edit self, event: Event) -> Outcome {
   }
 
   claim if old @standing is not :crossed(_) and @standing is :crossed(order) {
-    repeats_nothing(order, @record, @confirmed)
+    repeats_nothing(order, @record, @confirmed, refund_confirmed_by(event, result))
   }
 
   claim identical(@issued, old @issued + instructions_in(result))
@@ -337,27 +357,42 @@ fn Entry.confirm(edit self, answer: Confirmation) -> Outcome {
     return Outcome { decided_by: :new, decision: :refused(Refusal.already_crossed.reason) }
   }
 
-  objection: Objection? = if @standing is :held(_) {
-    :held
-  } else {
-    find_fault(@record, @confirmed, answer)
+  @standing = @standing_with(answer) catch objection {
+    @hand_over()
+    return Outcome {
+      decided_by: :old,
+      decision: :refused(objection.reason),
+      has_just_crossed: @standing is :crossed(_),
+    }
   }
 
-  if objection is none { @confirmed.push(answer) }
-  @hand_over()
+  @confirmed.push(answer)
   Outcome {
     decided_by: :old,
-    decision: if objection is some(found) { :refused(found.reason) } else { :accepted(none) },
+    decision: :accepted(none),
     has_just_crossed: @standing is :crossed(_),
   }
 }
 
-fn find_fault(record: Record, confirmed: [Confirmation], answer: Confirmation) -> Objection? {
-  claim (result is none) == is_good_answer(record, confirmed, answer)
+// Where an order that's left behind would stand with this answer. Fails with an Objection to it.
+fn Entry.standing_with(self, answer: Confirmation) -> Standing {
+  if @standing is :held(_) { fail Objection.held }
+  evidence = Evidence.of(@record, @confirmed) catch Contradiction(_) { fail Objection.held }
+  if not questions_about(evidence).has(Question.answered_by(answer)) {
+    fail Objection.not_in_question
+  }
 
-  evidence = Evidence.of(record, confirmed) catch Contradiction(_) { return :not_in_question }
-  if not questions_about(evidence).has(Question.answered_by(answer)) { return :not_in_question }
-  if examine(record, confirmed + [answer]) is :held(_) { :no_reading } else { none }
+  if answer is :refund(units) {
+    if is_in_doubt(evidence, :sent) or is_in_doubt(evidence, :back) {
+      fail Objection.parcels_in_question
+    }
+
+    return :crossed(cross_with_refund(evidence, units) else fail Objection.no_reading)
+  }
+
+  standing = examine(@record, @confirmed + [answer])
+  if standing is :held(_) { fail Objection.no_reading }
+  standing
 }
 
 fn ask_new_workflow(edit order: Order, event: Event) -> Decision {
@@ -368,7 +403,12 @@ fn ask_new_workflow(edit order: Order, event: Event) -> Decision {
 fn ask_old_module(edit record: Record, event: Event) -> Decision {
   record = OldWorkflow.apply(record, event) catch refusal { return :refused(refusal.reason) }
   :accepted(match event {
-    :pay | :cancel | :take_back(_) | :confirm_shipment(_) | :confirm_return(_) => none
+    :pay
+      | :cancel
+      | :take_back(_)
+      | :confirm_shipment(_)
+      | :confirm_return(_)
+      | :confirm_refund(_) => none
     :ship(parcel) => :ship(parcel)
     :ship_rest(label) => :ship_rest(label)
     :refund => :refund_by_hand

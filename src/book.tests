@@ -1,5 +1,7 @@
 import ./events { Parcel }
-import ./samples { confirm_return, confirm_shipment, items, old_record, ship, ship_rest, take_back }
+import ./samples {
+  confirm_refund, confirm_return, confirm_shipment, items, old_record, ship, ship_rest, take_back,
+}
 
 fn examined(lines: Str, flags: Str, notes: [Str] = []) -> Entry {
   var entry = Entry.new(old_record(lines, flags, notes))
@@ -127,6 +129,19 @@ test "a refused confirmation changes nothing" {
   var entry = copy before
   outcome = entry.follow(event)
   expect outcome.decision == :refused(reason) and outcome.dissent is none and entry == before
+}
+
+test "a confirmed refund has to be of units that were canceled or returned" {
+  notes = ["shipped P1: 2 x MUG, 1 x TEE", "returned R1: 1 x MUG"]
+  before = examined("MUG=3 TEE=1", "paid partial canceled returned refunded", notes)
+  var entry = copy before
+  for units in ["", "MUG=3", "TEE=1", "MUG=1 HAT=1"] {
+    expect entry.follow(confirm_refund(units)).decision == :refused(Objection.no_reading.reason)
+    expect entry == before
+  }
+
+  expect entry.follow(confirm_refund("MUG=2")).has_just_crossed
+  expect entry.follow(:refund).decision == :refused("nothing is owed")
 }
 
 test "a saved book reads back the same" (records: Map<Name, Record>, history: List<Event>) {

@@ -22,6 +22,7 @@ pub type Items = Counts where it.size > 0, "can't be empty"
 
 pub data Parcel { parcel: Name, items: Items }
 pub data Label { parcel: Name }
+pub data PaidBack { items: Counts }
 
 pub type Event =
   | pay
@@ -32,6 +33,7 @@ pub type Event =
   | refund  // Pays back every canceled or returned unit that hasn't been.
   | confirm_shipment(Parcel)
   | confirm_return(Parcel)
+  | confirm_refund(PaidBack)
 
 pub Event is Json {
   tag = :member("type")
@@ -59,6 +61,7 @@ pub fn Event.confirmation(self) -> Confirmation? {
   match self {
     :confirm_shipment(sent) => :shipment(sent)
     :confirm_return(back) => :take_back(back)
+    :confirm_refund(paid_back) => :refund(paid_back.items)
     :pay | :ship(_) | :ship_rest(_) | :cancel | :take_back(_) | :refund => none
   }
 }

@@ -1,6 +1,6 @@
 // Gathers what an old record's flags and notes say, and what's confirmed of its parcels, without
 // yet working out any quantity.
-import ./events { Confirmation, Count, Items, Name, Units, is_name }
+import ./events { Confirmation, Count, Counts, Items, Name, Units, is_name }
 import ./notes {
   Direction, are_possible, confirmed_items, could_describe, could_hold, earlier_notes_are_possible,
   fits_order, is_bare, is_counted, is_understood, known_units, label_in, notes_bare,
@@ -42,6 +42,19 @@ pub fn Evidence.parcels(self, direction: Direction) -> read Parcels {
     :sent => @shipments
     :back => @returns
   }
+}
+
+pub fn Evidence.has_ordered(self, units: Counts) -> Bool {
+  claim result == every sku, _ in units {
+    any line in @lines { line.sku == sku }
+  }
+
+  ordered = Set.of(@lines.map(line => line.sku))
+  prove every sku: Name {
+    ordered.has(sku) == any line in @lines { line.sku == sku }
+  }
+
+  units.all((sku, _) => ordered.has(sku))
 }
 
 // Why a record can't be the story of a real order.

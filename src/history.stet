@@ -5,7 +5,7 @@
 import ./book { Book, Entry }
 import ./confirmed { bears_out }
 import ./crossing { has_one_reading, noted_return_is_counted, takes_over }
-import ./events { Confirmation, Event, Instruction, Name }
+import ./events { Confirmation, Counts, Event, Instruction, Name }
 import ./evidence { Evidence }
 import ./new_workflow {
   Order, accounts_for, has_units_waiting, is_possible, leads_to, owes_refund, refunds, ships,
@@ -15,8 +15,14 @@ import ./notes {
 }
 import ./old_workflow { Record, records, shows, shows_cause }
 
-// Nothing that the old record shows as shipped or refunded is due again in the new order.
-pub spec fn repeats_nothing(order: Order, record: Record, confirmed: [Confirmation]) -> Bool {
+// Nothing that the old record or a confirmation shows as shipped or refunded is due again in the
+// new order. `paid_back` is the confirmed refund, if there is one.
+pub spec fn repeats_nothing(
+  order: Order,
+  record: Record,
+  confirmed: [Confirmation],
+  paid_back: Counts?,
+) -> Bool {
   (every label: Name {
     order.shipments.has(label) == notes_parcel(record.notes, :sent, label)
       and order.returns.has(label) == notes_parcel(record.notes, :back, label)
@@ -26,7 +32,12 @@ pub spec fn repeats_nothing(order: Order, record: Record, confirmed: [Confirmati
         and order.lines.get(sku)?.ordered == record.lines.get(sku)
     })
     and (if record.shipped or record.canceled { not has_units_waiting(order) })
-    and if record.refunded { not owes_refund(order) }
+    and match paid_back {
+      some(units) => every sku: Name {
+        (order.lines.get(sku)?.refunded else 0) == (units.get(sku) else 0)
+      }
+      none => if record.refunded { not owes_refund(order) }
+    }
 }
 
 spec fn units_sent(order: Order, sku: Name) -> Int {
@@ -162,8 +173,8 @@ pub proof fn crosses_up_to_date(
 ) {
   require Evidence.of(record, confirmed) returns found and identical(found, evidence)
   require has_one_reading(evidence),
-    takes_over(order, evidence),
-    repeats_nothing(order, record, confirmed)
+    takes_over(order, evidence, none),
+    repeats_nothing(order, record, confirmed, none)
   claim is_up_to_date(order, record)
 
   prove every note in record.notes { knows_note(order, note) } by {

@@ -7,7 +7,8 @@ import server/scenarios {
 import ./events { Confirmation, Event }
 import ./old_workflow { Record }
 import ./samples {
-  confirm_return, confirm_shipment, items, old_record, packed, ship, ship_rest, take_back,
+  confirm_refund, confirm_return, confirm_shipment, items, old_record, packed, ship, ship_rest,
+  take_back,
 }
 
 const example_book: [u8] = embed "../example/book.json"
@@ -128,6 +129,8 @@ test "one malformed event stops the run before any is followed" with scenarios {
     `{"order": "A-2", "type": "cancel", "items": {"MUG": 1}}`,
     `{"order": "A-4", "type": "confirm_shipment", "parcel": "P2", "items": {}}`,
     `{"order": "A-5", "type": "confirm_return", "parcel": "R2", "items": {}}`,
+    `{"order": "A-5", "type": "confirm_refund"}`,
+    `{"order": "A-5", "type": "confirm_refund", "items": {"TEE": 0}}`,
     `{"ordr": "A-2", "type": "pay"}`,
     `{"order": "A-2", "order": "A-3", "type": "pay"}`,
     `{"order": "A-2", "type": "pay"`,
@@ -740,6 +743,124 @@ test "a save lists the accepted confirmations, and leaves the record as it was t
       `{"return":{"parcel":"R1","items":{"MUG":2}}}`,
       `{"shipment":{"parcel":"P1","items":{"MUG":3}}}`,
     ]
+  })
+}
+
+test "a confirmed refund takes its order across, and just the rest is paid" with scenarios {
+  expected = """
+    Crossed over (0)
+
+    Left behind (1)
+      A: two readings: 4 of 4 MUG came back, or 3 of 4 MUG came back
+
+    Events (8)
+      A confirm_refund [old]: refused, its parcels need looking up first
+      A confirm_return R1 [old]: recorded
+      A confirm_refund [old]: refused, no reading of its records allows that
+      A confirm_refund [old]: refused, no reading of its records allows that
+      A confirm_refund [old]: recorded (the order now crosses over)
+      A refund [new]: REFUND 1 x MUG (the old module would have refused: it's already marked refunded)
+      A confirm_refund [new]: refused, it has already crossed over
+      A refund [new]: refused, nothing is owed
+
+    Crossed over, after their events (1)
+      A: paid; MUG 1 shipped, 3 returned (3 refunded)
+
+    Left behind, after their events (0)
+
+    """
+  history = [
+    confirm_refund("MUG=2"),
+    confirm_return("R1", "MUG=2"),
+    confirm_refund("MUG=4"),
+    confirm_refund(""),
+    confirm_refund("MUG=2"),
+    :refund,
+    confirm_refund("MUG=2"),
+    :refund,
+  ]
+  with_example(() => {
+    write_order("MUG=4", "paid shipped returned refunded", [
+      "returned R1: MUG",
+      "returned R2: 1 x MUG",
+    ])
+    expect report_of(history) == expected
+    expect json.encode(saved_entry().confirmed[1]) == `{"refund":{"MUG":2}}`
+    expect count_instructions(report_of(history)) == 0
+  })
+}
+
+test "a refund of nothing can be confirmed, and a later run pays what's owed" with scenarios {
+  first = """
+    Crossed over (0)
+
+    Left behind (3)
+      G-1: two readings: the refund covered everything, or the refund came before the last cancellation or return
+      G-2: two readings: 2 of 2 MUG came back, or 1 of 2 MUG came back
+      G-3: held for review: it's marked partial, with no note of a shipment
+
+    Events (6)
+      G-1 confirm_refund [old]: recorded (the order now crosses over)
+      G-2 ship_rest P2 [old]: refused, no reading of its records allows that
+      G-2 confirm_shipment R1 [old]: refused, that isn't in question
+      G-2 confirm_refund [old]: refused, that isn't in question
+      G-3 confirm_shipment P1 [old]: refused, it's held for review
+      G-9 confirm_return R1: refused, there's no such order
+
+    Crossed over, after their events (1)
+      G-1: paid; MUG 1 shipped, 1 returned
+
+    Left behind, after their events (2)
+      G-2: two readings: 2 of 2 MUG came back, or 1 of 2 MUG came back
+      G-3: held for review: it's marked partial, with no note of a shipment
+
+    """
+  second = """
+    Crossed over (1)
+      G-1: paid; MUG 1 shipped, 1 returned
+
+    Left behind (2)
+      G-2: two readings: 2 of 2 MUG came back, or 1 of 2 MUG came back
+      G-3: held for review: it's marked partial, with no note of a shipment
+
+    Events (1)
+      G-1 refund [new]: REFUND 1 x MUG (the old module would have refused: it's already marked refunded)
+
+    Crossed over, after their events (1)
+      G-1: paid; MUG 1 shipped, 1 returned (1 refunded)
+
+    Left behind, after their events (0)
+
+    To look up (1)
+      G-2: what was in return R1?
+
+    """
+  lines = [
+    `{"order": "G-1", "type": "confirm_refund", "items": {}}`,
+    `{"order": "G-2", "type": "ship_rest", "parcel": "P2"}`,
+    `{"order": "G-2", "type": "confirm_shipment", "parcel": "R1", "items": {"MUG": 1}}`,
+    `{"order": "G-2", "type": "confirm_refund", "items": {"MUG": 1}}`,
+    `{"order": "G-3", "type": "confirm_shipment", "parcel": "P1", "items": {"RUG": 1}}`,
+    `{"order": "G-9", "type": "confirm_return", "parcel": "R1", "items": {"MUG": 1}}`,
+  ]
+  sent = "shipped P1: 2 x MUG"
+  with_example(() => {
+    write_orders([
+      (
+        "G-1",
+        old_record("MUG=2", "paid partial canceled returned refunded", [
+          sent,
+          "returned R1: 1 x MUG",
+        ]),
+      ),
+      ("G-2", old_record("MUG=2", "paid partial returned", [sent, "returned R1: MUG"])),
+      ("G-3", old_record("RUG=2", "paid partial")),
+    ])
+    write_file("events", lines.join("\n"))
+    expect run_command("book events --save") == CommandResult { stdout: first }
+
+    write_file("events", `{"order": "G-1", "type": "refund"}`)
+    expect run_command("book events --questions") == CommandResult { stdout: second + rehearsal }
   })
 }
 

@@ -24,9 +24,10 @@ pub fn Line.resume(
   sent: Units,
   back: Units,
   is_canceled: Bool,
-  is_refunded: Bool,
+  refunded: Units,
 ) -> Line {
   proved require back <= sent <= ordered
+  proved require refunded <= back + if is_canceled { ordered - sent } else { 0 }
 
   canceled = if is_canceled { ordered - sent } else { 0 }
   Line {
@@ -35,7 +36,7 @@ pub fn Line.resume(
     shipped: sent - back,
     canceled,
     returned: back,
-    refunded: if is_refunded { canceled + back } else { 0 },
+    refunded,
   }
 }
 
@@ -229,7 +230,7 @@ pub spec fn is_possible(order: Order, event: Event) -> Bool {
       order.lines.get(sku) is some(line) and count <= line.shipped
     }
     :refund => order.paid and owes_refund(order)
-    :confirm_shipment(_) | :confirm_return(_) => false
+    :confirm_shipment(_) | :confirm_return(_) | :confirm_refund(_) => false
   }
 }
 
@@ -290,7 +291,7 @@ pub fn Order.apply(edit self, event: Event) -> Instruction? {
     :cancel => @cancel()
     :take_back(back) => @take_back(back)
     :refund => return :refund(@refund())
-    :confirm_shipment(_) | :confirm_return(_) => fail Refusal.already_crossed
+    :confirm_shipment(_) | :confirm_return(_) | :confirm_refund(_) => fail Refusal.already_crossed
   }
 
   none

@@ -1,7 +1,7 @@
 import ./samples { items, ship, ship_rest, take_back }
 
 fn waiting_line(ordered: Count) -> Line {
-  Line.resume(ordered, sent: 0, back: 0, is_canceled: false, is_refunded: false)
+  Line.resume(ordered, sent: 0, back: 0, is_canceled: false, refunded: 0)
 }
 
 fn after(history: [Event]) -> Order {

@@ -147,7 +147,7 @@ fn is_sound_answer(before: Record, event: Event, after: Record) -> Bool {
     :ship_rest(_) => can_ship and after.notes == before.notes
     :refund => before.paid and not before.refunded and after.notes == before.notes
     :pay | :cancel => after.notes == before.notes
-    :confirm_shipment(_) | :confirm_return(_) => false
+    :confirm_shipment(_) | :confirm_return(_) | :confirm_refund(_) => false
   }
 }
 

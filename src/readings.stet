@@ -3,7 +3,7 @@
 // It never searches. Any reading can be reached from the fullest one, in which as much as possible
 // was sent and returned, by taking away one unit at a time. So the fullest is the only reading
 // exactly when no single unit can be taken away from it.
-import ./events { Items, Name, Units }
+import ./events { Items, Units }
 import ./evidence { Contradiction, Evidence, Noted, NotedLine, Parcels }
 import ./notes { Direction }
 
@@ -174,7 +174,7 @@ fn Reading.with_line(self, at: Size, moved: Moved) -> Reading {
 }
 
 // Fails if the evidence allows no reading.
-fn fullest_reading(evidence: Evidence) -> Reading {
+pub fn fullest_reading(evidence: Evidence) -> Reading {
   claim if succeeds { allows(evidence, result) and result.refund != :partial }
   claim every other: Reading {
     if allows(evidence, other) {
@@ -273,12 +273,7 @@ fn most_moved_leaving(
 pub fn could_pack(evidence: Evidence, direction: Direction, items: Items) -> Bool {
   claim result == some_reading_has(evidence, direction, items)
 
-  ordered = Set.of(evidence.lines.map(line => line.sku))
-  prove every sku: Name {
-    ordered.has(sku) == any line in evidence.lines { line.sku == sku }
-  }
-
-  if not items.all((sku, _) => ordered.has(sku)) { return false }
+  if not evidence.has_ordered(items) { return false }
 
   var lines = List<Moved>()
   for at, line in evidence.lines {

@@ -73,6 +73,7 @@ fn describe_event(event: Event) -> Text {
     :refund => "refund"
     :confirm_shipment(sent) => "confirm_shipment {sent.parcel}"
     :confirm_return(back) => "confirm_return {back.parcel}"
+    :confirm_refund(_) => "confirm_refund"
   }
 }
 

@@ -1,9 +1,11 @@
 // Short ways for tests to write items, events and old records.
-import ./events { Count, Event, Items, Name, Parcel }
+import ./events { Count, Counts, Event, Items, Name, PaidBack, Parcel }
 import ./old_workflow { Record }
 
 // Reads items such as "MUG=2 TEE=1".
-pub fn items(text: Str) -> Items {
+pub fn items(text: Str) -> Items { read_counts(text) }
+
+fn read_counts(text: Str) -> Counts {
   var counts = Map<Name, Count>()
   for word in text.words() {
     (sku, some(count)) = word.cut('=') else panic("an item is SKU=COUNT")
@@ -48,4 +50,8 @@ pub fn confirm_shipment(label: Str, contents: Str) -> Event {
 
 pub fn confirm_return(label: Str, contents: Str) -> Event {
   :confirm_return(packed(label, contents))
+}
+
+pub fn confirm_refund(units: Str) -> Event {
+  :confirm_refund(PaidBack { items: read_counts(units) })
 }

@@ -53,7 +53,7 @@ fn Warehouse.after(self, event: Event) -> Warehouse? {
       for edit unit in next.units { unit.is_refunded = unit.state is :canceled | :returned }
       @is_paid and next.units != @units
     }
-    :confirm_shipment(_) | :confirm_return(_) => false
+    :confirm_shipment(_) | :confirm_return(_) | :confirm_refund(_) => false
   }
 
   if is_possible { next } else { none }
