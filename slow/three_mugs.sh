@@ -3,3 +3,4 @@
 # empty folder, with the built program's path in PROGRAM.
 set -eu
 "$(dirname "$0")"/../test/every_history.py 3
+"$(dirname "$0")"/../test/every_answer.py 3

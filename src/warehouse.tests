@@ -2,8 +2,9 @@
 // The model is the truth that the old flags only hint at, and calls none of the program's code.
 import json
 import ./book { Book, Entry }
-import ./events { Event, Items, Parcel }
+import ./events { Counts, Event, Items, PaidBack, Parcel }
 import ./old_workflow { OldWorkflow, Record }
+import ./questions { Question }
 import ./samples { items }
 
 type State = waiting | shipped | canceled | returned
@@ -134,10 +135,29 @@ fn expect_truth(entry: Entry, warehouse: Warehouse) {
   }
 }
 
+// Looks the answer up, in the events that really happened.
+fn true_answer(question: Question, warehouse: Warehouse, history: [Event]) -> Event {
+  if question is :contents(_, label) {
+    for event in history {
+      if event is :ship(sent) and sent.parcel == label { return :confirm_shipment(sent) }
+      if event is :take_back(back) and back.parcel == label { return :confirm_return(back) }
+    }
+
+    panic("it asked about a parcel that never moved")
+  }
+
+  var refunded: Counts = Map()
+  for unit in warehouse.units {
+    if unit.is_refunded { refunded[unit.sku] = (refunded.get(unit.sku) else 0) + 1 }
+  }
+
+  :confirm_refund(PaidBack { items: refunded })
+}
+
 test "an order that crosses has its true quantities, then and ever after" (
   is_prepaid: Bool,
   before: List<Step>,
-  after: List<Step>,
+  after: List<(Step, u8?)>,  // The number picks a question to answer before the step.
 ) {
   units = ["MUG", "MUG", "MUG", "TEE"].map(sku => Unit { sku })
   var warehouse = Warehouse { units, is_paid: is_prepaid }
@@ -157,7 +177,17 @@ test "an order that crosses has its true quantities, then and ever after" (
   entry.hand_over()
   expect_truth(entry, warehouse)
 
-  for step in after {
+  for (step, pick) in after {
+    questions = entry.questions()
+    if pick is some(number) and not questions.is_empty() {
+      question = questions[Int(number) % questions.size]
+      answer = true_answer(question, warehouse, history)
+      is_too_early = question is :refund and questions.size > 1
+      expect (entry.follow(answer).decision == :accepted(none)) == not is_too_early
+      history.push(answer)
+      expect_truth(entry, warehouse)
+    }
+
     event = event_for(step, history)
     next = warehouse.after(event)
     has_crossed = entry.standing is :crossed(_)
@@ -175,4 +205,8 @@ test "an order that crosses has its true quantities, then and ever after" (
 
     expect_truth(entry, warehouse)
   }
+
+  for question in entry.questions() { _ = entry.follow(true_answer(question, warehouse, history)) }
+  expect entry.standing is :crossed(_)
+  expect_truth(entry, warehouse)
 }

@@ -17,7 +17,7 @@ import os
 import re
 import subprocess
 import sys
-from collections import defaultdict
+from collections import Counter, defaultdict
 from pathlib import Path
 
 sys.dont_write_bytecode = True
@@ -26,6 +26,8 @@ import fulfillment
 
 ORDERED = {"MUG": int(sys.argv[1]) if sys.argv[1:] else 2, "TEE": 1}
 STATES = ("waiting", "shipped", "canceled", "returned", "refunded")
+START = {sku: {**dict.fromkeys(STATES, 0), "waiting": n} for sku, n in ORDERED.items()}
+DRAIN = [{"type": "ship_rest", "parcel": "LAST"}, {"type": "refund"}]
 
 
 def parcels(truth, state):
@@ -73,16 +75,19 @@ def accepted_steps(order, truth):
         yield method, arguments, next_order, next_truth
 
 
+def wording(note):
+    return note.split()[0], note.partition(":")[2]
+
+
 def record_key(order):
     """Leaves out the parcels' labels and the order of the notes, which say nothing of quantities."""
-    notes = sorted((note.split()[0], note.partition(":")[2]) for note in order.notes)
+    notes = sorted(map(wording, order.notes))
     return json.dumps({**vars(order), "notes": notes})
 
 
 def explore():
     """Returns an order for each record, and the quantities that each record can stand for."""
-    start = {sku: {**dict.fromkeys(STATES, 0), "waiting": n} for sku, n in ORDERED.items()}
-    pending, orders, truths = [(fulfillment.Order(ORDERED), start)], {}, defaultdict(list)
+    pending, orders, truths = [(fulfillment.Order(ORDERED), START)], {}, defaultdict(list)
     while pending:
         order, truth = pending.pop()
         key = record_key(order)
@@ -183,6 +188,19 @@ def row_for(verb, counts, refusal):
     return f"[new]: {verb} {items}" if items else f"[new]: refused, {refusal}"
 
 
+def rows_due(truth):
+    """Returns the rows that DRAIN should get from a crossed order."""
+    waiting = {sku: line["waiting"] for sku, line in truth.items()}
+    return [
+        row_for("SHIP", waiting, "nothing is waiting"),
+        row_for("REFUND", units_owed(truth), "nothing is owed"),
+    ]
+
+
+def units_owed(truth):
+    return {sku: n["canceled"] + n["returned"] - n["refunded"] for sku, n in truth.items()}
+
+
 def check_handover(orders, truths):
     entries, _ = hand_over(orders.values())
     for key, entry in zip(orders, entries):
@@ -201,28 +219,27 @@ def check_later_crossings(orders, truths):
 
     # Another run repeats the event, and then asks for all that's due.
     crossed = [(event, each[0]) for event, each in zip(events, next_truths) if len(each) == 1]
-    drain = [{"type": "ship_rest", "parcel": "LAST"}, {"type": "refund"}]
-    _, rows = run([{"order": event["order"], **e} for event, _ in crossed for e in [event, *drain]])
+    _, rows = run([{"order": event["order"], **e} for event, _ in crossed for e in [event, *DRAIN]])
     for number, (event, truth) in enumerate(crossed):
-        repeated, shipment, refund = rows[3 * number : 3 * number + 3]
-        waiting = {sku: line["waiting"] for sku, line in truth.items()}
-        owed = {
-            sku: line["canceled"] + line["returned"] - line["refunded"] for sku, line in truth.items()
-        }
+        repeated, *due = rows[3 * number : 3 * number + 3]
         assert repeated.startswith("[new]: refused"), (event, repeated)
-        assert shipment == row_for("SHIP", waiting, "nothing is waiting"), (event, truth, shipment)
-        assert refund == row_for("REFUND", owed, "nothing is owed"), (event, truth, refund)
+        assert due == rows_due(truth), (event, truth, due)
 
     print(f"{len(events)} next events, of which {len(crossed)} let their order cross")
+
+
+def every_parcel():
+    for counts in itertools.product(*(range(count + 1) for count in ORDERED.values())):
+        if items := {sku: count for sku, count in zip(ORDERED, counts) if count}:
+            yield items
 
 
 def unsafe_parcels(order, truths):
     """Yields each parcel's event that the histories object to, with the reason to refuse it."""
     calls = [("ship_rest", {"type": "ship_rest", "parcel": "NEXT"})]
     for kind, method in ("ship", "ship_part"), ("return", "take_back"):
-        for counts in itertools.product(*(range(count + 1) for count in ORDERED.values())):
-            if items := {sku: count for sku, count in zip(ORDERED, counts) if count}:
-                calls.append((method, {"type": kind, "parcel": "NEXT", "items": items}))
+        for items in every_parcel():
+            calls.append((method, {"type": kind, "parcel": "NEXT", "items": items}))
 
     for method, event in calls:
         if reason := objection_to(event, truths):
@@ -246,7 +263,8 @@ def check_unsafe_parcels(orders, truths):
     print(f"{len(events)} unsafe parcels were refused")
 
 
-orders, truths = explore()
-check_handover(orders, truths)
-check_later_crossings(orders, truths)
-check_unsafe_parcels(orders, truths)
+if __name__ == "__main__":
+    orders, truths = explore()
+    check_handover(orders, truths)
+    check_later_crossings(orders, truths)
+    check_unsafe_parcels(orders, truths)

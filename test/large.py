@@ -7,11 +7,11 @@ import subprocess
 from pathlib import Path
 
 
-def run(records, events):
-    orders = {order_id: {"record": record} for order_id, record in records.items()}
+def run(records, events, **fields):
+    orders = {order_id: {"record": record, **fields} for order_id, record in records.items()}
     Path("book.json").write_text(json.dumps({"orders": orders}))
     Path("events.jsonl").write_text("\n".join(json.dumps(event) for event in events))
-    command = [os.environ["PROGRAM"], "book.json", "events.jsonl", "--save"]
+    command = [os.environ["PROGRAM"], "book.json", "events.jsonl", "--save", "--questions"]
     return subprocess.run(command, check=True, capture_output=True, text=True).stdout
 
 
@@ -44,3 +44,15 @@ report = run({"A": record}, [{**ship, "items": items} for items in parcels])
 assert "[old]: refused, no reading of its records allows that\n" in report
 assert "[old]: refused, its parcels need looking up first\n" in report
 assert "[old]: SHIP " + ", ".join(f"2 x {sku}" for sku in untouched) + "\n" in report
+assert "To look up (100000)\n" in report
+
+*earlier, last = [{"parcel": f"P{sku}", "items": {sku: 1}} for sku in skus]
+record = partly_shipped(dict.fromkeys(skus, 2), notes + ["returned R1: 1 x S0"])
+record.update(canceled=True, returned=True, refunded=True)
+events = [
+    {"order": "A", "type": "confirm_shipment", **last},
+    {"order": "A", "type": "confirm_refund", "items": dict.fromkeys(skus, 1)},
+    {"order": "A", "type": "refund"},
+]
+report = run({"A": record}, events, confirmed=[{"shipment": parcel} for parcel in earlier])
+assert "[new]: REFUND 1 x S0 (" in report and report.endswith("To look up (0)\n")
