@@ -1,6 +1,6 @@
 // The shop's open orders, and which workflow each belongs to.
 import json { Json }
-import ./confirmed { find_unfounded }
+import ./confirmed { answer_is_borne_out, bears_out, find_unfounded, stays_borne_out }
 import ./crossing {
   Ambiguous, could_have_refunded, cross, cross_with_refund, has_no_reading, has_one_reading,
   takes_over,
@@ -12,7 +12,10 @@ import ./history {
   matches_all_records, matches_record, repeats_nothing, stays_up_to_date,
 }
 import ./new_workflow { Order, Refusal, accounts_for, is_possible, leads_to, repeats_no_parcel }
-import ./notes { only_ordered_units_are_noted, order_of_lines_is_ignored }
+import ./notes {
+  confirming_loses_no_unit, known_units, later_notes_add_their_units, only_ordered_units_are_noted,
+  order_of_lines_is_ignored,
+}
 import ./old_workflow { OldWorkflow, Record, records }
 import ./questions { Question, is_in_question, questions_about }
 import ./readings {
@@ -103,7 +106,7 @@ fn examine(record: Record, confirmed: [Confirmation]) -> Standing {
   }
 
   proof only_ordered_units_are_noted(record.notes, confirmed, record.lines)
-  proof crosses_up_to_date(order, record, confirmed, Evidence.of(record, confirmed))
+  proof crosses_up_to_date(order, record, confirmed, Evidence.of(record, confirmed), none)
   :crossed(order)
 }
 
@@ -296,6 +299,8 @@ pub fn Entry.follow(edit self, event: Event) -> Outcome {
 }
 
 fn Entry.decide(edit self, event: Event) -> Outcome {
+  claim is_marked_by(old self, instructions_in(result), self)
+
   var record = copy @record
   old_decision = ask_old_module(edit record, event)
 
@@ -318,6 +323,8 @@ fn Entry.decide(edit self, event: Event) -> Outcome {
   }
 
   proof order_of_lines_is_ignored(record.notes, @confirmed, record.lines, @record.lines)
+  proof later_notes_add_their_units(@record.notes, record.notes, @confirmed, @record.lines)
+  proof stays_borne_out(@record, record, @confirmed)
   if decision is :accepted(_) { @record = record }
   @hand_over()
   Outcome { decided_by: :old, decision, has_just_crossed: @standing is :crossed(_) }
@@ -339,13 +346,9 @@ fn find_misfit(record: Record, confirmed: [Confirmation], event: Event) -> Objec
   if event is not :ship(_) | :ship_rest(_) | :take_back(_) { return none }
   evidence = Evidence.of(record, confirmed) catch Contradiction(_) { return :no_reading }
   match event {
-    :ship(sent) if not is_surely_waiting(evidence, sent.items) => if could_pack(
-      evidence, :sent, sent.items,
-    ) {
-      :parcels_in_question
-    } else {
-      :no_reading
-    }
+    :ship(sent) if is_surely_waiting(evidence, sent.items) => none
+    :ship(sent) if could_pack(evidence, :sent, sent.items) => :parcels_in_question
+    :ship(_) => :no_reading
     :ship_rest(_) if not may_have_waiting(evidence) => :no_reading
     :take_back(back) if not could_pack(evidence, :back, back.items) => :no_reading
     else => none
@@ -353,6 +356,8 @@ fn find_misfit(record: Record, confirmed: [Confirmation], event: Event) -> Objec
 }
 
 fn Entry.confirm(edit self, answer: Confirmation) -> Outcome {
+  claim is_marked_by(old self, instructions_in(result), self)
+
   if @standing is :crossed(_) {
     return Outcome { decided_by: :new, decision: :refused(Refusal.already_crossed.reason) }
   }
@@ -376,22 +381,56 @@ fn Entry.confirm(edit self, answer: Confirmation) -> Outcome {
 
 // Where an order that's left behind would stand with this answer. Fails with an Objection to it.
 fn Entry.standing_with(self, answer: Confirmation) -> Standing {
+  claim succeeds == (@standing is not :held(_) and is_good_answer(@record, @confirmed, answer))
+  claim if succeeds {
+    if answer is :refund(units) {
+      result is :crossed(order)
+        and Evidence.of(@record, @confirmed) returns evidence
+        and takes_over(order, evidence, units)
+        and repeats_nothing(order, @record, @confirmed + [answer], units)
+    } else {
+      is_earned(result, @record, @confirmed + [answer])
+        and (if result is :crossed(order) {
+          repeats_nothing(order, @record, @confirmed + [answer], none)
+        })
+        and if bears_out(@record, @confirmed) { bears_out(@record, @confirmed + [answer]) }
+    }
+  }
+
+  claim if succeeds and result is :crossed(order) { is_up_to_date(order, @record) }
+  claim if succeeds {
+    every sku: Name {
+      known_units(@record.notes, @confirmed, :sent, @record.lines, sku)
+        <= known_units(@record.notes, @confirmed + [answer], :sent, @record.lines, sku)
+    }
+  }
+
   if @standing is :held(_) { fail Objection.held }
   evidence = Evidence.of(@record, @confirmed) catch Contradiction(_) { fail Objection.held }
   if not questions_about(evidence).has(Question.answered_by(answer)) {
     fail Objection.not_in_question
   }
 
+  proof confirming_loses_no_unit(@record.notes, @confirmed, answer, @record.lines)
   if answer is :refund(units) {
     if is_in_doubt(evidence, :sent) or is_in_doubt(evidence, :back) {
       fail Objection.parcels_in_question
     }
 
-    return :crossed(cross_with_refund(evidence, units) else fail Objection.no_reading)
+    order = cross_with_refund(evidence, units) else fail Objection.no_reading
+    proof only_ordered_units_are_noted(@record.notes, @confirmed, @record.lines)
+    proof crosses_up_to_date(order, @record, @confirmed, evidence, units)
+    return :crossed(order)
   }
 
   standing = examine(@record, @confirmed + [answer])
   if standing is :held(_) { fail Objection.no_reading }
+  proof answer_is_borne_out(
+    @record,
+    @confirmed,
+    answer,
+    if answer is :shipment(_) { :sent } else { :back },
+  )
   standing
 }
 

@@ -1,27 +1,38 @@
 // Checks the confirmations that a book lists for an order that hasn't crossed.
-import ./events { Confirmation, Items, Name, Parcel }
+import ./events { Confirmation, Items, Name }
 import ./evidence { fits_contents }
-import ./notes { Direction, confirmed_items, could_describe, items_in, label_in, parcel_of }
+import ./notes {
+  Direction, answer_to, are_possible, confirmed_items, could_describe, items_in, label_in,
+  notes_inexactly, parcel_of,
+}
 import ./old_workflow { Record, read_label }
 
 // Each is of a parcel that's listed once, and has a note that its items fit. A refund makes its
 // order cross, so there's none.
 pub spec fn bears_out(record: Record, confirmed: [Confirmation]) -> Bool {
+  opaque
   (every each in confirmed { each is not :refund(_) })
     and bears_out_parcels(record, confirmed, :sent)
     and bears_out_parcels(record, confirmed, :back)
 }
 
 spec fn bears_out_parcels(record: Record, confirmed: [Confirmation], direction: Direction) -> Bool {
-  every i, each in confirmed {
-    if parcel_of(each, direction) is some(found) {
-      confirmed_items(confirmed[..i], direction, found.parcel) is none
-        and has_note_for(record.notes, direction, record.lines, found.parcel, found.items)
+  lists_each_once(confirmed, direction) and every label: Name {
+    if confirmed_items(confirmed, direction, label) is some(items) {
+      has_note_for(record.notes, direction, record.lines, label, items)
     }
   }
 }
 
-pub spec fn has_note_for(
+spec fn lists_each_once(confirmed: [Confirmation], direction: Direction) -> Bool {
+  every i, each in confirmed {
+    if parcel_of(each, direction) is some(found) {
+      confirmed_items(confirmed[..i], direction, found.parcel) is none
+    }
+  }
+}
+
+spec fn has_note_for(
   notes: [Text],
   direction: Direction,
   ordered: Items,
@@ -49,13 +60,28 @@ fn find_unfounded_parcel(record: Record, confirmed: [Confirmation], direction: D
   claim (result is none) == bears_out_parcels(record, confirmed, direction)
 
   var unmatched = Map<Name, Items>()
-  for each in confirmed {
+  for at, each in confirmed {
+    invariant lists_each_once(confirmed[..at], direction)
+    invariant every label: Name {
+      identical(unmatched.get(label), confirmed_items(confirmed[..at], direction, label))
+    }
+
     found = parcel_of(each, direction) else continue
     if unmatched.has(found.parcel) { return "{direction.noun} {found.parcel} is confirmed twice" }
     unmatched[found.parcel] = found.items
   }
 
-  for note in record.notes {
+  for at, note in record.notes {
+    invariant every name: Name {
+      items = confirmed_items(confirmed, direction, name)
+      if items is some(found)
+          and has_note_for(record.notes[..at], direction, record.lines, name, found) {
+        not unmatched.has(name)
+      } else {
+        identical(unmatched.get(name), items)
+      }
+    }
+
     label = read_label(note, direction) else continue
     if unmatched.get(label) is some(items)
         and fits_contents(record.lines, label, note.cut(':').1 else "", items) {
@@ -65,4 +91,44 @@ fn find_unfounded_parcel(record: Record, confirmed: [Confirmation], direction: D
 
   labels = unmatched.keys()
   "its record has no note that fits what's confirmed of {direction.noun} {try labels.first()}"
+}
+
+// So the command never refuses its own work, as a record grows or an answer is accepted.
+pub proof fn stays_borne_out(before: Record, after: Record, confirmed: [Confirmation]) {
+  require after.lines == before.lines, after.notes.starts_with(before.notes)
+  claim if bears_out(before, confirmed) { bears_out(after, confirmed) }
+
+  prove every i, note in before.notes {
+    after.notes[i] == note and every items: Items {
+      could_describe(items_in(note), before.lines, items)
+        == could_describe(items_in(note), after.lines, items)
+    }
+  }
+}
+
+pub proof fn answer_is_borne_out(
+  record: Record,
+  confirmed: [Confirmation],
+  answer: Confirmation,
+  direction: Direction,
+) {
+  require parcel_of(answer, direction) is some(found)
+    and notes_inexactly(record.notes, confirmed, direction, found.parcel)
+  require are_possible(record.notes, confirmed + [answer], record.lines)
+  claim if bears_out(record, confirmed) { bears_out(record, confirmed + [answer]) }
+
+  prove every i in 0..=confirmed.size { identical((confirmed + [answer])[..i], confirmed[..i]) }
+  prove every way: Direction {
+    if lists_each_once(confirmed, way) { lists_each_once(confirmed + [answer], way) }
+  }
+
+  if parcel_of(answer, direction) is some(found) {
+    prove every note in record.notes {
+      if label_in(note, direction) == found.parcel {
+        identical(answer_to(note, confirmed + [answer], direction), some(found.items))
+      }
+    }
+
+    prove has_note_for(record.notes, direction, record.lines, found.parcel, found.items)
+  }
 }

@@ -194,3 +194,15 @@ pub proof fn noted_return_is_counted(order: Order, evidence: Evidence) {
     any _, line in order.lines { line.returned > 0 }
   }
 }
+
+pub proof fn confirmed_refund_is_counted(order: Order, evidence: Evidence, units: Counts) {
+  require could_have_refunded(evidence, units), takes_over(order, evidence, units)
+  claim if units.is_empty() {
+    evidence.rest_canceled and every _, line in order.lines { line.canceled == 0 }
+  } else {
+    any _, line in order.lines { line.refunded > 0 }
+  }
+
+  prove every sku, count in units { order.lines.get(sku)?.refunded == count }
+  prove units.is_empty() or units.has(units.keys()[0])
+}

@@ -3,7 +3,7 @@
 import ./events { Confirmation, Count, Counts, Items, Name, Units, is_name }
 import ./notes {
   Direction, are_possible, confirmed_items, could_describe, could_hold, earlier_notes_are_possible,
-  fits_order, is_bare, is_counted, is_understood, known_units, label_in, notes_bare,
+  fits_order, is_bare, is_counted, is_understood, known_in, known_units, label_in, notes_bare,
   notes_inexactly, notes_parcel, parcel_of, units_in, unlisted_parcels,
 }
 import ./old_workflow { Record }
@@ -197,6 +197,16 @@ fn Tally.add(edit self, ordered: Items, parcel: Name, contents: Str, too_many: C
     return
   }
 
+  prove every item in contents.parts(',') {
+    is_counted(item) == not any sku: Name { is_bare(item, sku) }
+  }
+
+  prove every mention in mentions {
+    if mention.count is none { mentions_bare(mentions, mention.sku) }
+  }
+
+  prove (any mention in mentions { mention.count is none })
+    == any item in contents.parts(',') { not is_counted(item) }
   if mentions.any(mention => mention.count is none) { @parcels.inexact.push(parcel) }
   for at, mention in mentions {
     invariant every sku: Name {
@@ -248,6 +258,12 @@ fn Tally.add_confirmed(
   }
 
   for sku, count in items {
+    invariant every other: Name {
+      added = if _rest.has(other) { 0 } else { items.get(other) else 0 }
+      @noted(other).at_least == (old self).noted(other).at_least + added
+        and @noted(other).is_uncounted == (old self).noted(other).is_uncounted
+    }
+
     edit noted = @by_sku.get_or_insert(sku, Noted {})
     noted.at_least = noted.at_least.checked_add(count) else fail too_many
   }
@@ -419,6 +435,14 @@ pub fn Evidence.of(record: Record, confirmed: [Confirmation] = []) -> Evidence {
     invariant are_possible(record.notes[..at], confirmed, record.lines)
     invariant sent.covers(record.notes[..at], confirmed, :sent, record.lines)
     invariant back.covers(record.notes[..at], confirmed, :back, record.lines)
+
+    prove every direction: Direction {
+      every sku: Name {
+        known_units(record.notes[..at + 1], confirmed, direction, record.lines, sku)
+          == known_units(record.notes[..at], confirmed, direction, record.lines, sku)
+            + known_in(note, confirmed, direction, record.lines, sku)
+      }
+    }
 
     proof earlier_notes_are_possible(record.notes, confirmed, record.lines, at + 1)
     (heading, contents) = note.cut(':')

@@ -4,7 +4,10 @@
 // lost, even as the order crosses, and it can only be made once.
 import ./book { Book, Entry }
 import ./confirmed { bears_out }
-import ./crossing { has_one_reading, noted_return_is_counted, takes_over }
+import ./crossing {
+  confirmed_refund_is_counted, could_have_refunded, has_one_reading, noted_return_is_counted,
+  takes_over,
+}
 import ./events { Confirmation, Counts, Event, Instruction, Name }
 import ./evidence { Evidence }
 import ./new_workflow {
@@ -170,11 +173,17 @@ pub proof fn crosses_up_to_date(
   record: Record,
   confirmed: [Confirmation],
   evidence: Evidence,
+  paid_back: Counts?,
 ) {
   require Evidence.of(record, confirmed) returns found and identical(found, evidence)
-  require has_one_reading(evidence),
-    takes_over(order, evidence, none),
-    repeats_nothing(order, record, confirmed, none)
+  require takes_over(order, evidence, paid_back),
+    repeats_nothing(order, record, confirmed, paid_back)
+  require if paid_back is some(units) {
+    could_have_refunded(evidence, units)
+  } else {
+    has_one_reading(evidence)
+  }
+
   claim is_up_to_date(order, record)
 
   prove every note in record.notes { knows_note(order, note) } by {
@@ -185,10 +194,14 @@ pub proof fn crosses_up_to_date(
     }
   }
 
-  no_noted_parcel_is_empty(record.notes, confirmed, :back, record.lines)
-  noted_return_is_counted(order, evidence)
-  prove if record.returned {
-    any _, line in order.lines { line.returned > 0 }
+  if paid_back is some(units) {
+    confirmed_refund_is_counted(order, evidence, units)
+  } else {
+    no_noted_parcel_is_empty(record.notes, confirmed, :back, record.lines)
+    noted_return_is_counted(order, evidence)
+    prove if record.returned {
+      any _, line in order.lines { line.returned > 0 }
+    }
   }
 }
 

@@ -107,7 +107,7 @@ pub spec fn known_units(
   notes.sum(note => known_in(note, confirmed, direction, ordered, sku))
 }
 
-spec fn known_in(
+pub spec fn known_in(
   note: Str,
   confirmed: [Confirmation],
   direction: Direction,
@@ -289,6 +289,62 @@ pub proof fn no_noted_parcel_is_empty(
   prove every note in notes {
     if is_listed(note, direction, ordered) {
       any sku, _ in ordered { units_in(items_in(note)[0], sku) > 0 }
+    }
+  }
+
+  prove every note in notes {
+    if answer_to(note, confirmed, direction) is some(items) {
+      ordered.has(items.keys()[0])
+        and known_in(note, confirmed, direction, ordered, items.keys()[0]) > 0
+    }
+  }
+
+  prove every note in notes {
+    every sku: Name {
+      known_in(note, confirmed, direction, ordered, sku)
+        <= known_units(notes, confirmed, direction, ordered, sku)
+    }
+  }
+}
+
+pub proof fn later_notes_add_their_units(
+  before: [Text],
+  after: [Text],
+  confirmed: [Confirmation],
+  ordered: Items,
+) {
+  require after.starts_with(before)
+  claim every sku: Name {
+    known_units(after, confirmed, :sent, ordered, sku)
+        - known_units(before, confirmed, :sent, ordered, sku)
+      >= noted_units(after, :sent, ordered, sku) - noted_units(before, :sent, ordered, sku)
+  }
+
+  added = after[before.size..]
+  prove after == before + added
+  prove every sku: Name {
+    known_units(added, confirmed, :sent, ordered, sku) >= noted_units(added, :sent, ordered, sku)
+  }
+}
+
+pub proof fn confirming_loses_no_unit(
+  notes: [Text],
+  confirmed: [Confirmation],
+  answer: Confirmation,
+  ordered: Items,
+) {
+  require if answer is :shipment(sent) { confirmed_items(confirmed, :sent, sent.parcel) is none }
+  claim every sku: Name {
+    before = known_units(notes, confirmed, :sent, ordered, sku)
+    after = known_units(notes, confirmed + [answer], :sent, ordered, sku)
+    if answer is :shipment(_) { before <= after } else { before == after }
+  }
+
+  prove every sku: Name {
+    every note in notes {
+      before = known_in(note, confirmed, :sent, ordered, sku)
+      after = known_in(note, confirmed + [answer], :sent, ordered, sku)
+      if answer is :shipment(_) { before <= after } else { before == after }
     }
   }
 }

@@ -331,7 +331,17 @@ pub fn is_in_doubt(evidence: Evidence, direction: Direction) -> Bool {
       :back => may_be_fewer_back
     }
 
-    if may_be_fewer { return true }
+    if may_be_fewer {
+      spec fewer = match direction {
+        :sent => Moved { sent: sent - 1, back: min(back, sent - 1) }
+        :back => Moved { sent, back: back - 1 }
+      }
+
+      prove allows(evidence, fullest.with_line(i, fewer))
+      prove fullest.with_line(i, fewer).lines[i].units(direction)
+        != fullest.lines[i].units(direction)
+      return true
+    }
   }
 
   false
