@@ -397,6 +397,10 @@ pub fn Evidence.of(record: Record, confirmed: [Confirmation] = []) -> Evidence {
     }
   }
 
+  claim if succeeds {
+    every i, line in result.lines { line.sku == record.lines.keys()[i] }
+  }
+
   // It keeps the label of every noted parcel, and makes up none.
   claim if succeeds {
     every label: Name {
