@@ -1,6 +1,6 @@
 # Orders Changing Hands
 
-Moves half-finished orders from an older Python workflow to a new one. The old module, [legacy/fulfillment.py](legacy/fulfillment.py), keeps six overlapping flags and the packers' notes. The new workflow counts each line's units as waiting, shipped, canceled or returned. An order crosses only if its old records allow exactly one reading. The command lists the orders that crossed, explains the others, and follows both kinds through further events.
+Moves half-finished orders from an older Python workflow to a new one. The old module, [legacy/fulfillment.py](legacy/fulfillment.py), keeps six overlapping flags and the packers' notes. The new workflow counts each line's units as waiting, shipped, canceled or returned. An order crosses only if its old records allow exactly one reading. The command lists the orders that crossed, explains the others and says what would settle them, and follows both kinds through further events.
 
 ## Running it
 Build it with `stet build`, which needs Python 3.11 or later and a C compiler. Then:
@@ -30,14 +30,61 @@ It exits with 0 even if orders stay or events are refused. It exits with 1 for a
 
 After 1 or 2, the run has changed nothing. After 3, or if a run with `--save` is killed, the book may have been saved, and then no later run prints its SHIP and REFUND rows. They're what the book has gained under `issued`, so keep a copy of it from before each run.
 
+## From a question to a crossing
+`--questions` adds a last section, for every order that has two readings after the events:
+
+    cp example/book.json tmp/book.json
+    tmp/main tmp/book.json --questions
+
+    To look up (2)
+      A-4: what was in shipment P2?
+      A-5: which units have been refunded?
+
+If the readings differ on what went out, it asks about each unconfirmed shipment whose note doesn't give exact contents. Returns follow likewise, and then the refund. Answer them in that order. An answer may settle the later questions too, and then their answers are refused, which does no harm.
+
+A-4 is for three mugs, and its note says `shipped P2: MUG`. The carrier's manifest shows two, so [example/answers.jsonl](example/answers.jsonl) has:
+
+    {"order": "A-4", "type": "confirm_shipment", "parcel": "P2", "items": {"MUG": 2}}
+
+Rehearse that and check the order's row, since an answer is taken as true. Then save it:
+
+    tmp/main tmp/book.json example/answers.jsonl --save
+
+    Events (1)
+      A-4 confirm_shipment P2 [old]: recorded (the order now crosses over)
+
+    Crossed over, after their events (1)
+      A-4: paid; MUG 1 waiting, 2 shipped
+
+A confirmation is refused for the first of these reasons that applies, and then changes nothing:
+
+| Reason | When |
+|-|-|
+| it has already crossed over | |
+| it's held for review | |
+| that isn't in question | It answers none of the order's questions at that moment |
+| its parcels need looking up first | It's a `confirm_refund`, and a parcel is still in question |
+| no reading of its records allows that | A parcel's items don't fit its note, or leave the order no reading. Refunded units aren't among those canceled or returned. `{}` fits only an order marked `canceled` with no unit canceled |
+
+**A `confirm_refund` has to be up to date when it's accepted,** since `refund` pays for all that it leaves out. If one was refused, and more has been paid back since, correct it before you send it again.
+
+### Correcting a mistaken answer
+A second answer doesn't replace the first. Take the wrong one out of any events file that may be run again, and then edit the book:
+- **If the order hasn't crossed,** delete that answer from its `confirmed`, and send the right one. If the order is held, delete its `standing` too.
+- **If it has crossed,** correct each line's counts under its `standing`, in `crossed`. For a shipment, move the difference between `shipped` and `waiting`, or `canceled` if the rest was canceled. For a return, move it between `returned` and `shipped`. Set `refunded` to all that has really been paid back. Correct `confirmed` too, though it's no longer read. Don't delete the `standing`, which may know more than the record does.
+
+Then rehearse, and check the order's row. Look under `issued` too: what was shipped or refunded because of the wrong answer has to be put right by a person.
+
 ## The files
 **The book** holds each order's old `record`: its `lines`, the flags `paid`, `partial`, `shipped`, `canceled`, `returned` and `refunded`, which are false if left out, and its `notes`. A note is `shipped LABEL`, `returned LABEL` or `comment`, optionally followed by a colon and text. A parcel's text may list its contents, as in `2 x MUG, TEE`, where a bare SKU means at least one.
 
 **Comments are never read.** A canceled order with `comment: refunded by hand` crosses and is refunded again, unless its record is also marked `refunded`.
 
-Saving adds each order's `standing`, under `issued` the shipments and refunds that the command has ordered, and under `recorded` the returns and cancellations that it accepted while the order was left behind, as `{"return": {"parcel": "R2", "items": {"MUG": 1}}}` or `"cancel"`. Either list is empty if it's missing.
+Saving adds each order's `standing`, under `issued` the shipments and refunds that the command has ordered, and under `recorded` the returns and cancellations that it accepted while the order was left behind, as `{"return": {"parcel": "R2", "items": {"MUG": 1}}}` or `"cancel"`. Under `confirmed` are the confirmations that it accepted, as `{"shipment": {"parcel": "P1", "items": {"MUG": 2}}}`, the same with `"return"`, or `{"refund": {"MUG": 1}}`. Confirming leaves the `record` as it was typed. Each list is empty if it's missing.
 
 To release a held order, mend its record and delete its `standing`. Until an order crosses, its record has to show all that's under `issued` and `recorded`, or the whole book is refused and the message names the order. A parcel is shown by its note, with the same counts, or for a shipment, by the flag `shipped`. A refund or a cancellation is shown by its flag. If an entry was a mistake, or was never carried out, take it out of its list as well as the record.
+
+Until an order crosses, each parcel under `confirmed` has to be listed once and have a note that its items fit, and no refund may be listed, or the book is refused in the same way. If the record and its confirmations allow no reading, the order is held.
 
 **The events** are one JSON object on each line, with an `order` and a `type`:
 
@@ -49,11 +96,13 @@ To release a held order, mend its record and delete its `standing`. Until an ord
 | `cancel` | | Cancel all that's waiting |
 | `return` | `parcel`, `items` | These units came back |
 | `refund` | | Pay back what's canceled or returned, and not yet refunded |
+| `confirm_shipment`, `confirm_return` | `parcel`, `items` | These were that parcel's whole contents. From then on, only readings that agree count |
+| `confirm_refund` | `items`, which may be `{}` | These are all the units paid back so far, even by hand. The order crosses with just those refunded |
 
 **A refused event is judged afresh if it's sent again.** So a file with `ship` and then `pay` ships nothing on its first run, and ships on its second.
 
 For an order that's left behind, the old module's refusals come first. Where it would accept:
-- An order with two readings refuses a `ship` unless one reading has all of those units waiting, and a `return` unless one has them all with the customer. That needn't be the true reading, so a SHIP row marked `[old]` may still ask for more than is really left.
+- An order with two readings refuses a `ship` unless every reading has all of those units waiting. If only some do, its parcels need looking up first. It refuses `ship_rest` unless one reading has something waiting, and a `return` unless one has all its units with the customer. That needn't be the true reading, so `SHIP whatever is left` may find nothing left.
 - A held order refuses `ship`, `ship_rest` and `refund`. It still records payments, cancellations and returns, whatever their counts.
 
 ## If the old system acts on a crossed order
@@ -82,32 +131,40 @@ Then rehearse, and check the order's row. Don't add a label without moving its u
 - Every unit that it ships or refunds is counted, and no shipment, cancellation, return or refund is taken back. A known parcel never leaves or comes back again.
 
 **The handover**
-- The evidence has the record's flags, the label of every noted parcel, and the counts and doubts that its notes give. [src/notes.stet](src/notes.stet) defines what a note says.
+- The evidence has the record's flags, the label of every noted parcel, and the counts and doubts that its notes give, with a confirmed parcel's items in place of its note's. [src/notes.stet](src/notes.stet) defines what a note says.
 - An order that's examined crosses exactly when that evidence allows one reading, and gets that reading's quantities and the noted labels. It's held exactly when its flags or notes are impossible, or allow no reading. `allows` in [src/readings.stet](src/readings.stet) defines a reading.
-- As an order crosses, nothing that its record shows as shipped is waiting. If the record shows a refund, nothing is owed.
+- As an order crosses, nothing that its record or a confirmation shows as shipped is waiting. If it crosses by `confirm_refund`, just those units are refunded. Otherwise, if the record shows a refund, nothing is owed.
+
+**Questions and answers**
+- An order is asked just the questions described above, and one with two readings always has a question.
+- A confirmation is accepted exactly when none of the five reasons applies, and `confirmed` gains just those that are. It ships and refunds nothing, and leaves the record alone.
+- A reading that the parcels' true contents allow is still allowed after any true answers about parcels. An order that crosses on its answers gets the shipped and returned units of every reading that's left, and so of that one.
+- A crossed order's later refunds, added to the units that it crossed with as refunded, come to no more than was canceled or returned.
 
 **Both workflows together**, given the check on the Python that's described below. [src/history.stet](src/history.stet) states the first two.
 - Over any series of events, no parcel with a list of items is sent twice, and the old module ships the rest at most once and refunds at most once. Once the rest is shipped or canceled, nothing more is sent.
-- If an order ends up crossed, the units that its first notes list and those in all its later parcels add up to no more than was ordered.
-- A held order never ships or refunds. One with two readings only accepts a listed parcel if a reading of its record has all those units waiting, or for a return, with the customer. Neither refuses anything else that the old module accepts, and a refused event leaves the record as it was.
+- If an order ends up crossed, the units that its notes and confirmations list at any point and those in all its later parcels add up to no more than was ordered.
+- A held order never ships or refunds. One with two readings only accepts a `ship` if every reading has all those units waiting, `ship_rest` if one has something waiting, and a `return` if one has its units with the customer. Neither refuses anything else that the old module accepts, and a refused event leaves the record as it was.
 - What the old module ships or refunds is in the order's record, so it isn't due again if the order then crosses.
 - Following events loses no order, sends no crossed order back, releases no held one, and changes no order but the one that's named.
 
 **The command**
 - It only follows a book in which each order that hasn't crossed has a record that shows all that's under its `issued`, and following events keeps that true. So however the record is mended, none of those parcels is sent again, and the old module doesn't refund again.
-- The same goes for `recorded`, which gains just the returns and cancellations that an order accepts while it's left behind. So however the record is mended, the order goes on knowing those returns, and has nothing waiting after a cancellation. If it crosses with a refund, none of their units is owed.
+- The same goes for `recorded`, which gains just the returns and cancellations that an order accepts while it's left behind. So however the record is mended, the order goes on knowing those returns, and has nothing waiting after a cancellation. If it crosses with a refund, none of their units is owed, unless `confirm_refund` leaves them out.
+- It only follows a book whose `confirmed` lists meet the rules above.
 - It only follows a book in which no crossed order's record has any of the signs listed above. So no parcel that such a record notes is sent again, and nothing is sent if it's marked `shipped` or `canceled`.
 - Those checks refuse no other book, and a book that passes them still does after the handover and any events.
 - A rehearsal writes no file, and with `--save` the report is printed only after the save has succeeded.
 
-The proofs begin with the book as it was read, and end with the book in memory. They take its old records to be true. They don't cover a person's edits to `issued`, to `recorded` or to a crossed order's `standing`. Nor do they cover a mend that leaves out a return or a cancellation that isn't under `recorded`, such as one from before that field existed.
+The proofs begin with the book as it was read, and end with the book in memory. They take its old records and its confirmations to be true. They don't cover a person's edits to `issued`, `recorded`, `confirmed` or a crossed order's `standing`. Nor do they cover a mend that leaves out a return or a cancellation that isn't under `recorded`, such as one from before that field existed.
 
 ## What's checked as it runs
 - Each time the old module accepts an event, its new record has to keep all that the old one had, and add just that event, with a parcel's exact counts. It mustn't have repeated a noted parcel or a refund, shipped a closed order, or shipped or refunded an unpaid one.
 - A saved order's quantities are checked against the first rule each time the book is read.
 
 ## What's only tested
-- The Python module, that its answers pass that check, and whether the definitions of a note and a reading match what it really does. One test runs every history of a three-unit order through it, and checks that just the unambiguous ones cross, leaving aside the order of their notes. It then gives each order that stayed every possible next event, and checks that those that cross get just what's still due. It also gives them every parcel that no history allows, which has to be refused and change nothing. Another follows generated histories, with repeated events, beside a model of every unit. It also checks that the book is refused if the old module alone handles an event of a crossed order.
+- The Python module, that its answers pass that check, and whether the definitions of a note and a reading match what it really does. One test runs every history of a three-unit order through it, and checks that just the unambiguous ones cross, leaving aside the order of their notes. It then gives each order that stayed every possible next event, and checks that those that cross get just what's still due. It also gives them every shipment that one history rules out, and every return that they all do, which have to be refused and change nothing. Another follows generated histories, with true answers and repeated events, beside a model of every unit. It also checks that the book is refused if the old module alone handles an event of a crossed order.
+- The order of the questions, which reason a refusal gives, and that answering the whole list truthfully makes an order cross. That's tried on every history of the three-unit order, and at the end of each generated one.
 - That the command examines every order, hands each event unchanged to its order, and saves the book that results.
 - The JSON of the book and the events, what counts as a name, the exit codes, including when the disk fails, and the report, including that its SHIP and REFUND rows are the instructions that were given.
 - That runs at the same time take turns, and that a crash leaves the old book or the new one.

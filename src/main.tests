@@ -13,6 +13,7 @@ import ./samples {
 
 const example_book: [u8] = embed "../example/book.json"
 const example_events: [u8] = embed "../example/events.jsonl"
+const example_answers: [u8] = embed "../example/answers.jsonl"
 
 const example_standings = """
   Crossed over (3)
@@ -494,10 +495,7 @@ test "a mend that drops a cancellation can't get it refunded again" with scenari
   })
 }
 
-fn saved_recorded() -> Text {
-  saved = json.decode_strict<Book>(read_file("book") else panic("the book is gone"))
-  json.encode(saved.orders["A"].recorded)
-}
+fn saved_recorded() -> Text { json.encode(saved_entry().recorded) }
 
 test "a save lists the returns and cancellations that were accepted before crossing"
     with scenarios {
@@ -864,6 +862,15 @@ test "a refund of nothing can be confirmed, and a later run pays what's owed" wi
   })
 }
 
+test "the example's answer takes its order across" with scenarios {
+  with_example(() => {
+    write_file("answers", example_answers)
+    expect run_command("book --questions").stdout.contains("  A-4: what was in shipment P2?\n")
+    expect run_command("book answers --save").stdout
+      .contains("  A-4: paid; MUG 1 waiting, 2 shipped\n")
+  })
+}
+
 test "each kind of contradiction is explained" with scenarios {
   (notes, reason) = each(
     (`"shipped P1", "sent"`, `the old module can't have written the note "sent"`),
@@ -888,8 +895,11 @@ test "a wrong command line does nothing" with scenarios {
 }
 
 test "two runs at once act as if one ran after the other" with scenarios {
-  second = each("book events --save", "book --save", "book events")
-  with_example(() => check_concurrent("book events --save", second))
+  second = each("book events --save", "book --save", "book events", "book answers --save")
+  with_example(() => {
+    write_file("answers", example_answers)
+    check_concurrent("book events --save", second)
+  })
 }
 
 test "whatever fails, the book is the old one or the new one" with scenarios {

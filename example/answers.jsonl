@@ -1,0 +1,1 @@
+{"order": "A-4", "type": "confirm_shipment", "parcel": "P2", "items": {"MUG": 2}}
