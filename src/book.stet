@@ -299,6 +299,16 @@ pub fn Entry.follow(edit self, event: Event) -> Outcome {
 }
 
 fn Entry.decide(edit self, event: Event) -> Outcome {
+  claim if old @standing is :crossed(before) {
+    @standing is :crossed(after) and match result.decision {
+      :accepted(instruction) => is_possible(before, event)
+        and leads_to(before, event, after)
+        and accounts_for(before, after, instruction)
+        and repeats_no_parcel(before, event, after, instruction)
+      :refused(_) => not is_possible(before, event)
+    }
+  }
+
   claim is_marked_by(old self, instructions_in(result), self)
 
   var record = copy @record

@@ -2,8 +2,8 @@
 import ./events { Confirmation, Items, Name }
 import ./evidence { fits_contents }
 import ./notes {
-  Direction, answer_to, are_possible, confirmed_items, could_describe, items_in, label_in,
-  notes_inexactly, parcel_of,
+  Direction, are_possible, confirmed_items, could_describe, items_in, label_in, notes_inexactly,
+  parcel_of,
 }
 import ./old_workflow { Record, read_label }
 
@@ -117,18 +117,7 @@ pub proof fn answer_is_borne_out(
   require are_possible(record.notes, confirmed + [answer], record.lines)
   claim if bears_out(record, confirmed) { bears_out(record, confirmed + [answer]) }
 
-  prove every i in 0..=confirmed.size { identical((confirmed + [answer])[..i], confirmed[..i]) }
   prove every way: Direction {
     if lists_each_once(confirmed, way) { lists_each_once(confirmed + [answer], way) }
-  }
-
-  if parcel_of(answer, direction) is some(found) {
-    prove every note in record.notes {
-      if label_in(note, direction) == found.parcel {
-        identical(answer_to(note, confirmed + [answer], direction), some(found.items))
-      }
-    }
-
-    prove has_note_for(record.notes, direction, record.lines, found.parcel, found.items)
   }
 }

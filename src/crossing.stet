@@ -204,5 +204,4 @@ pub proof fn confirmed_refund_is_counted(order: Order, evidence: Evidence, units
   }
 
   prove every sku, count in units { order.lines.get(sku)?.refunded == count }
-  prove units.is_empty() or units.has(units.keys()[0])
 }

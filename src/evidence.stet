@@ -50,10 +50,6 @@ pub fn Evidence.has_ordered(self, units: Counts) -> Bool {
   }
 
   ordered = Set.of(@lines.map(line => line.sku))
-  prove every sku: Name {
-    ordered.has(sku) == any line in @lines { line.sku == sku }
-  }
-
   units.all((sku, _) => ordered.has(sku))
 }
 
@@ -195,10 +191,6 @@ fn Tally.add(edit self, ordered: Items, parcel: Name, contents: Str, too_many: C
     @parcels.unlisted += 1
     @parcels.inexact.push(parcel)
     return
-  }
-
-  prove every item in contents.parts(',') {
-    is_counted(item) == not any sku: Name { is_bare(item, sku) }
   }
 
   prove every mention in mentions {

@@ -319,12 +319,6 @@ pub proof fn later_notes_add_their_units(
         - known_units(before, confirmed, :sent, ordered, sku)
       >= noted_units(after, :sent, ordered, sku) - noted_units(before, :sent, ordered, sku)
   }
-
-  added = after[before.size..]
-  prove after == before + added
-  prove every sku: Name {
-    known_units(added, confirmed, :sent, ordered, sku) >= noted_units(added, :sent, ordered, sku)
-  }
 }
 
 pub proof fn confirming_loses_no_unit(
