@@ -143,7 +143,7 @@ Then rehearse, and check the order's row. Don't add a label without moving its u
 
 **Both workflows together**, given the check on the Python that's described below. [src/history.stet](src/history.stet) states the first two.
 - Over any series of events, no parcel with a list of items is sent twice, and the old module ships the rest at most once and refunds at most once. Once the rest is shipped or canceled, nothing more is sent.
-- If an order ends up crossed, the units that its notes and confirmations list at any point and those in all its later parcels add up to no more than was ordered.
+- If an order ends up crossed, the units that its notes and confirmations list at any point before that, and those in all its later parcels add up to no more than was ordered.
 - A held order never ships or refunds. One with two readings only accepts a `ship` if every reading has all those units waiting, `ship_rest` if one has something waiting, and a `return` if one has its units with the customer. Neither refuses anything else that the old module accepts, and a refused event leaves the record as it was.
 - What the old module ships or refunds is in the order's record, so it isn't due again if the order then crosses.
 - Following events loses no order, sends no crossed order back, releases no held one, and changes no order but the one that's named.
