@@ -309,6 +309,10 @@ fn Entry.decide(edit self, event: Event) -> Outcome {
     }
   }
 
+  claim if result.decision is :refused(_) and old @standing is :crossed(_) | :held(_) {
+    identical(self, old self)
+  }
+
   claim is_marked_by(old self, instructions_in(result), self)
 
   var record = copy @record
