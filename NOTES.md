@@ -1,7 +1,7 @@
 # Notes
 
 ## Open questions about the spec
-- **Should `confirm_refund` be compared with a refund that this command ordered?** It isn't, since an answer is taken as true, and a refused event is judged afresh. So an answer that has gone stale can get a unit refunded twice. Take 3 MUG, shipped, with `returned R1: MUG` and `returned R2: 1 x MUG`, and one mug paid back by hand. The events are `confirm_refund` of 1 MUG, `refund`, and `confirm_return` R1 of 1 MUG. The first run refuses the first, and prints `REFUND whatever is canceled or returned`. A second run accepts it, and prints `REFUND 1 x MUG`.
+- **Should `confirm_refund` be compared with a refund that this command ordered?** It isn't, since an answer is taken as true, and a refused event is judged afresh. So an answer that has gone stale can get a unit refunded twice. Take 3 MUG, shipped, with `returned R1: MUG` and `returned R2: 1 x MUG`, and one mug paid back by hand. The events are `confirm_refund` of 1 MUG, `refund`, and `confirm_return` R1 of 1 MUG. The first run refuses the first, and prints `REFUND whatever is canceled or returned`. A second run accepts it, and prints `REFUND 1 x MUG`. Refusing it would break rule 11, since the book looks the same if the old system took R2 after that refund, and then the answer is true. Telling them apart needs the book to save what each such refund covered.
 
 ## Rules that must always hold
 1. Each ordered unit is in exactly one state: waiting, shipped, canceled or returned.
