@@ -1,7 +1,7 @@
 # Notes
 
 ## Open questions about the spec
-- **Should `confirm_refund` be compared with a refund that this command ordered?** It isn't, since an answer is taken as true, and a refused event is judged afresh. So an answer that has gone stale can get a unit refunded twice. Take 3 MUG, shipped, with `returned R1: MUG` and `returned R2: 1 x MUG`, and one mug paid back by hand. The events are `confirm_refund` of 1 MUG, `refund`, and `confirm_return` R1 of 1 MUG. The first run refuses the first, and prints `REFUND whatever is canceled or returned`. A second run accepts it, and prints `REFUND 1 x MUG`. Refusing it would break rule 11, since the book looks the same if the old system took R2 after that refund, and then the answer is true. Telling them apart needs the book to save what each such refund covered.
+- **Should a saved answer overrule a note that can now be read?** An earlier version couldn't read `shipped P1: 2x MUG`, so it may have accepted a `confirm_shipment` of 3 MUG. A tidy note that contradicts its answer gets the whole book refused, but here that would break rule 8. So if the order has a `standing`, the book opens and the order is held, for a person to say which is right. Trusting the answer would save that work, but it would ship and refund on records that disagree.
 
 ## Rules that must always hold
 1. Each ordered unit is in exactly one state: waiting, shipped, canceled or returned.
@@ -15,10 +15,17 @@
 9. No unit is refunded twice because a mend left out a return or a cancellation that's under `recorded`.
 10. A confirmation itself ships and refunds nothing, and no unit that's confirmed as shipped or refunded is shipped or refunded again, however often events are repeated.
 11. If an order's records are true, answering its questions truthfully, in the order listed, always makes it cross with its true quantities.
+12. An item in a note is counted as a SKU only if that's the one SKU of its order that it can mean.
+13. Notes are saved just as they were typed.
+
+**Known fault, against rule 5:** a stale `confirm_refund` can get a unit refunded twice. It will get a ticket of its own, and until then it behaves as follows. Take 3 MUG, shipped, with `returned R1: MUG` and `returned R2: 1 x MUG`, and one mug paid back by hand. The events are `confirm_refund` of 1 MUG, `refund`, and `confirm_return` R1 of 1 MUG. The first run refuses the first, and prints `REFUND whatever is canceled or returned`. A second run accepts it, and prints `REFUND 1 x MUG`. Refusing it would break rule 11, since the book looks the same if the old system took R2 after that refund, and then the answer is true. Telling them apart needs the book to save what each such refund covered.
 
 ## Other rules
 - The old records are taken to be true as far as they go: every parcel that's noted held at least one unit of the order, and none moved outside the old module.
-- If any item in a note can't be understood, the whole parcel's contents count as unknown. SKUs are case-sensitive.
+- If any item in a note can't be understood, the whole parcel's contents count as unknown.
+- In a note, `2x MUG`, `2X MUG`, `2 X MUG` and `2 MUG` count as `2 x MUG` for every rule. A word means the order's SKU that it's exactly, or else the only one that differs from it just in the case of A to Z. Outside notes, SKUs are case-sensitive.
+- If an item's word means no SKU, only the form `2 x HAT` holds the order. Any other, even `2 X HAT`, leaves the parcel's contents unknown.
+- A held order records a `return` of `mug` as it was sent, even if `MUG` was ordered. Its note `1 x mug` shows that entry of `recorded`, and counts as a MUG once the order is released.
 - An order is held if it has flags or a note that the old module can't have written, the same parcel noted twice, or counts that don't fit the order.
 - The old module refunds once, and doesn't record what for. So a refunded order with two returns, or a return and a cancellation, has two readings. It stays behind until `confirm_refund` says what was paid.
 - A parcel's label identifies it within its order. Shipments and returns have separate labels.
