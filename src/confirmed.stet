@@ -1,9 +1,10 @@
 // Checks the confirmations that a book lists for an order that hasn't crossed.
+import ./catalog { Catalog }
 import ./events { Confirmation, Items, Name }
 import ./evidence { fits_contents }
 import ./notes {
   Direction, are_possible, confirmed_items, could_describe, items_in, label_in, notes_inexactly,
-  parcel_of,
+  parcel_of, strictly,
 }
 import ./old_workflow { Record, read_label }
 
@@ -40,7 +41,7 @@ spec fn has_note_for(
   items: Items,
 ) -> Bool {
   any note in notes {
-    label_in(note, direction) == label and could_describe(items_in(note), ordered, items)
+    label_in(note, direction) == label and could_describe(items_in(note), ordered, items, strictly)
   }
 }
 
@@ -84,7 +85,13 @@ fn find_unfounded_parcel(record: Record, confirmed: [Confirmation], direction: D
 
     label = read_label(note, direction) else continue
     if unmatched.get(label) is some(items)
-        and fits_contents(record.lines, label, note.cut(':').1 else "", items) {
+        and fits_contents(
+          Catalog.of(strictly),
+          record.lines,
+          label,
+          note.cut(':').1 else "",
+          items,
+        ) {
       _ = unmatched.swap_remove(label)
     }
   }
@@ -100,8 +107,8 @@ pub proof fn stays_borne_out(before: Record, after: Record, confirmed: [Confirma
 
   prove every i, note in before.notes {
     after.notes[i] == note and every items: Items {
-      could_describe(items_in(note), before.lines, items)
-        == could_describe(items_in(note), after.lines, items)
+      could_describe(items_in(note), before.lines, items, strictly)
+        == could_describe(items_in(note), after.lines, items, strictly)
     }
   }
 }
@@ -113,7 +120,7 @@ pub proof fn answer_is_borne_out(
   direction: Direction,
 ) {
   require parcel_of(answer, direction) is some(found)
-    and notes_inexactly(record.notes, confirmed, direction, found.parcel)
+    and notes_inexactly(record.notes, confirmed, direction, record.lines, found.parcel)
   require are_possible(record.notes, confirmed + [answer], record.lines)
   claim if bears_out(record, confirmed) { bears_out(record, confirmed + [answer]) }
 

@@ -1,5 +1,6 @@
 // Gathers what an old record's flags and notes say, and what's confirmed of its parcels, without
 // yet working out any quantity.
+import ./catalog { Catalog }
 import ./events { Confirmation, Count, Counts, Items, Name, Units, is_name }
 import ./notes {
   Direction, are_possible, confirmed_items, could_describe, could_hold, earlier_notes_are_possible,
@@ -79,26 +80,25 @@ pub fn Contradiction.reason(self) -> Text {
 data Mention { sku: Name, count: Count? }
 
 // Returns none if the item can't be understood.
-fn read_item(ordered: Items, parcel: Name, item: Str) -> Mention? {
-  claim succeeds == fits_order(item, ordered)
-  claim if succeeds { (result is not none) == is_understood(item, ordered) }
+fn read_item(catalog: Catalog, ordered: Items, parcel: Name, item: Str) -> Mention? {
+  claim succeeds == fits_order(item, ordered, catalog.skus)
+  claim if succeeds {
+    (result is not none) == is_understood(item, ordered, catalog.skus)
+  }
+
   claim if succeeds and result is some(mention) {
     every sku: Name {
-      units_in(item, sku) == (if mention.sku == sku { mention.count else 1 } else { 0 })
-        and is_bare(item, sku) == (mention.sku == sku and mention.count is none)
+      units_in(item, sku, catalog.skus)
+          == (if mention.sku == sku { mention.count else 1 } else { 0 })
+        and is_bare(item, sku, catalog.skus) == (mention.sku == sku and mention.count is none)
     }
   }
 
-  match item.words().list() {
-    [sku] if ordered.has(sku) => Mention { sku, count: none }
-    [digits, "x", sku] if digits.bytes.all(byte => byte.is_digit()) => {
-      if digits.to_int() is some(count) and 1 <= count <= (ordered.get(sku) else 0) {
-        Mention { sku, count }
-      } else {
-        fail Contradiction.impossible_item(parcel, item.trim())
-      }
-    }
-    else => none
+  match catalog.read(item) {
+    :bare(sku) if ordered.has(sku) => Mention { sku, count: none }
+    :counted(some(count), sku) if 1 <= count <= (ordered.get(sku) else 0) => Mention { sku, count }
+    :counted(_, _) => fail Contradiction.impossible_item(parcel, item.trim())
+    :bare(_) | :unclear => none
   }
 }
 
@@ -110,30 +110,36 @@ spec fn mentions_bare(mentions: [Mention], sku: Name) -> Bool {
   any mention in mentions { mention.sku == sku and mention.count is none }
 }
 
-spec fn says_the_same(mentions: [Mention], items: [List<u8>]) -> Bool {
+spec fn says_the_same(mentions: [Mention], items: [List<u8>], skus: Counts) -> Bool {
   every sku: Name {
-    mentioned_units(mentions, sku) == items.sum(item => units_in(item, sku))
-      and mentions_bare(mentions, sku) == any item in items { is_bare(item, sku) }
+    mentioned_units(mentions, sku) == items.sum(item => units_in(item, sku, skus))
+      and mentions_bare(mentions, sku) == any item in items { is_bare(item, sku, skus) }
   }
 }
 
 // Returns none if any item can't be understood, since it may qualify the others.
-fn read_contents(ordered: Items, parcel: Name, contents: Str) -> List<Mention>? {
-  claim succeeds == every item in contents.parts(',') { fits_order(item, ordered) }
+fn read_contents(catalog: Catalog, ordered: Items, parcel: Name, contents: Str) -> List<Mention>? {
+  claim succeeds == every item in contents.parts(',') { fits_order(item, ordered, catalog.skus) }
   claim if succeeds {
-    (result is not none) == every item in contents.parts(',') { is_understood(item, ordered) }
+    (result is not none)
+      == every item in contents.parts(',') { is_understood(item, ordered, catalog.skus) }
   }
 
-  claim if succeeds and result is some(found) { says_the_same(found, contents.parts(',')) }
+  claim if succeeds and result is some(found) {
+    says_the_same(found, contents.parts(','), catalog.skus)
+  }
 
   items = contents.split(',').list()
   var mentions = List<Mention>(), is_clear = true
   for at, item in items {
-    invariant every done in contents.parts(',')[..at] { fits_order(done, ordered) }
-    invariant is_clear == every done in contents.parts(',')[..at] { is_understood(done, ordered) }
-    invariant if is_clear { says_the_same(mentions, contents.parts(',')[..at]) }
+    invariant every done in contents.parts(',')[..at] { fits_order(done, ordered, catalog.skus) }
+    invariant is_clear
+      == every done in contents.parts(',')[..at] { is_understood(done, ordered, catalog.skus) }
+    invariant if is_clear {
+      says_the_same(mentions, contents.parts(',')[..at], catalog.skus)
+    }
 
-    if read_item(ordered, parcel, item) is some(mention) {
+    if read_item(catalog, ordered, parcel, item) is some(mention) {
       mentions.push(mention)
     } else {
       is_clear = false
@@ -146,13 +152,21 @@ fn read_contents(ordered: Items, parcel: Name, contents: Str) -> List<Mention>? 
 // Adds up the notes of one direction.
 data Tally { parcels: Parcels = Parcels {}, by_sku: Map<Name, Noted> = Map() }
 
-fn Tally.add(edit self, ordered: Items, parcel: Name, contents: Str, too_many: Contradiction) {
+fn Tally.add(
+  edit self,
+  catalog: Catalog,
+  ordered: Items,
+  parcel: Name,
+  contents: Str,
+  too_many: Contradiction,
+) {
   claim succeeds
     == (not (old @parcels).labels.has(parcel)
-      and (every item in contents.parts(',') { fits_order(item, ordered) })
-      and if every item in contents.parts(',') { is_understood(item, ordered) } {
+      and (every item in contents.parts(',') { fits_order(item, ordered, catalog.skus) })
+      and if every item in contents.parts(',') { is_understood(item, ordered, catalog.skus) } {
         every sku: Name {
-          (old self).noted(sku).at_least + contents.parts(',').sum(item => units_in(item, sku))
+          (old self).noted(sku).at_least
+              + contents.parts(',').sum(item => units_in(item, sku, catalog.skus))
             <= Int.max_value()
         }
       })
@@ -164,13 +178,14 @@ fn Tally.add(edit self, ordered: Items, parcel: Name, contents: Str, too_many: C
   }
 
   claim if succeeds {
-    if every item in contents.parts(',') { is_understood(item, ordered) } {
+    if every item in contents.parts(',') { is_understood(item, ordered, catalog.skus) } {
       @parcels.unlisted == old @parcels.unlisted and every sku: Name {
         @noted(sku).at_least
-            == (old self).noted(sku).at_least + contents.parts(',').sum(item => units_in(item, sku))
+            == (old self).noted(sku).at_least
+              + contents.parts(',').sum(item => units_in(item, sku, catalog.skus))
           and @noted(sku).is_uncounted
             == ((old self).noted(sku).is_uncounted
-              or any item in contents.parts(',') { is_bare(item, sku) })
+              or any item in contents.parts(',') { is_bare(item, sku, catalog.skus) })
       }
     } else {
       @parcels.unlisted == old @parcels.unlisted + 1 and identical(@by_sku, old @by_sku)
@@ -179,7 +194,7 @@ fn Tally.add(edit self, ordered: Items, parcel: Name, contents: Str, too_many: C
 
   claim if succeeds {
     @parcels.inexact
-      == if every item in contents.parts(',') { is_counted(item) } {
+      == if every item in contents.parts(',') { is_counted(item, catalog.skus) } {
         old @parcels.inexact
       } else {
         old @parcels.inexact + [parcel]
@@ -187,7 +202,7 @@ fn Tally.add(edit self, ordered: Items, parcel: Name, contents: Str, too_many: C
   }
 
   @add_label(parcel)
-  mentions = read_contents(ordered, parcel, contents) else {
+  mentions = read_contents(catalog, ordered, parcel, contents) else {
     @parcels.unlisted += 1
     @parcels.inexact.push(parcel)
     return
@@ -198,7 +213,7 @@ fn Tally.add(edit self, ordered: Items, parcel: Name, contents: Str, too_many: C
   }
 
   prove (any mention in mentions { mention.count is none })
-    == any item in contents.parts(',') { not is_counted(item) }
+    == any item in contents.parts(',') { not is_counted(item, catalog.skus) }
   if mentions.any(mention => mention.count is none) { @parcels.inexact.push(parcel) }
   for at, mention in mentions {
     invariant every sku: Name {
@@ -216,15 +231,17 @@ fn Tally.add(edit self, ordered: Items, parcel: Name, contents: Str, too_many: C
 // Counts the parcel's confirmed items in place of those that its note lists.
 fn Tally.add_confirmed(
   edit self,
+  catalog: Catalog,
   ordered: Items,
   parcel: Name,
   contents: Str,
   items: Items,
   too_many: Contradiction,
 ) {
+  proved require identical(catalog.skus, ordered)
   claim succeeds
     == (not (old @parcels).labels.has(parcel)
-      and (every item in contents.parts(',') { fits_order(item, ordered) })
+      and (every item in contents.parts(',') { fits_order(item, ordered, catalog.skus) })
       and could_hold(contents.parts(','), ordered, items)
       and every sku, count in items { (old self).noted(sku).at_least + count <= Int.max_value() })
 
@@ -243,8 +260,10 @@ fn Tally.add_confirmed(
   }
 
   @add_label(parcel)
-  _ = read_contents(ordered, parcel, contents)  // A confirmation doesn't excuse an impossible note.
-  if not (fits_contents(ordered, parcel, contents, items)
+
+  // A confirmation doesn't excuse an impossible note.
+  _ = read_contents(catalog, ordered, parcel, contents)
+  if not (fits_contents(catalog, ordered, parcel, contents, items)
       and items.all((sku, _) => ordered.has(sku))) {
     fail Contradiction.impossible_answer(parcel)
   }
@@ -268,25 +287,31 @@ fn Tally.add_label(edit self, parcel: Name) {
 
 fn Tally.noted(self, sku: Name) -> Noted { @by_sku.get(sku) else Noted {} }
 
-fn understands(ordered: Items, item: Str) -> Bool {
-  claim result == is_understood(item, ordered)
+fn understands(catalog: Catalog, ordered: Items, item: Str) -> Bool {
+  claim result == is_understood(item, ordered, catalog.skus)
 
-  match item.words().list() {
-    [sku] => ordered.has(sku)
-    [digits, "x", _] => digits.bytes.all(byte => byte.is_digit())
-    else => false
+  match catalog.read(item) {
+    :bare(sku) => ordered.has(sku)
+    :counted(_, _) => true
+    :unclear => false
   }
 }
 
 // Whether the items fit the parcel's own note, whatever the rest of the record says.
-pub fn fits_contents(ordered: Items, parcel: Name, contents: Str, items: Items) -> Bool {
-  claim result == could_describe(contents.parts(','), ordered, items)
+pub fn fits_contents(
+  catalog: Catalog,
+  ordered: Items,
+  parcel: Name,
+  contents: Str,
+  items: Items,
+) -> Bool {
+  claim result == could_describe(contents.parts(','), ordered, items, catalog.skus)
 
-  if not contents.split(',').list().all(item => understands(ordered, item)) { return true }
+  if not contents.split(',').list().all(item => understands(catalog, ordered, item)) { return true }
 
   // Reading the note as if just these items were ordered rules out any other SKU.
   var tally = Tally {}
-  tally.add(items, parcel, contents, :impossible_answer(parcel)) catch Contradiction(_) {
+  tally.add(catalog, items, parcel, contents, :impossible_answer(parcel)) catch Contradiction(_) {
     return false
   }
 
@@ -352,7 +377,7 @@ spec fn Tally.covers(
   @parcels.unlisted == unlisted_parcels(notes, confirmed, direction, ordered)
     and (@parcels.labels.size > 0) == (any note in notes { label_in(note, direction) is not none })
     and (every label: Name {
-      @parcels.inexact.has(label) == notes_inexactly(notes, confirmed, direction, label)
+      @parcels.inexact.has(label) == notes_inexactly(notes, confirmed, direction, ordered, label)
     })
     and every sku: Name {
       adds_up(@noted(sku), notes, confirmed, direction, ordered, sku)
@@ -413,12 +438,14 @@ pub fn Evidence.of(record: Record, confirmed: [Confirmation] = []) -> Evidence {
 
   claim if succeeds {
     every label: Name {
-      result.shipments.inexact.has(label) == notes_inexactly(record.notes, confirmed, :sent, label)
+      result.shipments.inexact.has(label)
+          == notes_inexactly(record.notes, confirmed, :sent, record.lines, label)
         and result.returns.inexact.has(label)
-          == notes_inexactly(record.notes, confirmed, :back, label)
+          == notes_inexactly(record.notes, confirmed, :back, record.lines, label)
     }
   }
 
+  catalog = Catalog.of(record.lines)
   shipments = answers_by_label(confirmed, :sent)
   returns = answers_by_label(confirmed, :back)
   var sent = Tally {}, back = Tally {}
@@ -444,15 +471,29 @@ pub fn Evidence.of(record: Record, confirmed: [Confirmation] = []) -> Evidence {
     (heading, contents) = note.cut(':')
     if heading.strip_prefix("shipped ") is some(parcel) and is_name(parcel) {
       if shipments.get(parcel) is some(items) {
-        sent.add_confirmed(record.lines, parcel, contents else "", items, :too_many_shipped)
+        sent.add_confirmed(
+          catalog,
+          record.lines,
+          parcel,
+          contents else "",
+          items,
+          :too_many_shipped,
+        )
       } else {
-        sent.add(record.lines, parcel, contents else "", :too_many_shipped)
+        sent.add(catalog, record.lines, parcel, contents else "", :too_many_shipped)
       }
     } else if heading.strip_prefix("returned ") is some(parcel) and is_name(parcel) {
       if returns.get(parcel) is some(items) {
-        back.add_confirmed(record.lines, parcel, contents else "", items, :too_many_returned)
+        back.add_confirmed(
+          catalog,
+          record.lines,
+          parcel,
+          contents else "",
+          items,
+          :too_many_returned,
+        )
       } else {
-        back.add(record.lines, parcel, contents else "", :too_many_returned)
+        back.add(catalog, record.lines, parcel, contents else "", :too_many_returned)
       }
     } else if heading != "comment" {
       fail Contradiction.unknown_note(note)

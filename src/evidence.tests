@@ -20,13 +20,22 @@ test "returns are kept apart from shipments, even under the same label" {
 }
 
 test "contents that aren't wholly understood say nothing about any line" {
-  contents = each("", ":", ": blue ones", ": 2 x MUG, one broken", ": mug", ": 2 MUG", ": 1 x MUG,")
+  contents =
+    each("", ":", ": blue ones", ": 2 x MUG, one broken", ": mugs", ": 2 HAT", ": 1 x MUG,")
   evidence = after_notes(["shipped P1{contents}"])
   expect evidence.shipments.unlisted == 1 and evidence.lines.all(line => line.sent == Noted {})
 }
 
 test "a counted item has to fit the order" {
-  item = each("1 x HAT", "0 x MUG", "6 x MUG", "99999999999999999999 x MUG")
+  item = each(
+    "1 x HAT",
+    "0 x MUG",
+    "6 x MUG",
+    "99999999999999999999 x MUG",
+    "6x mug",
+    "0 MUG",
+    "99999999999999999999 MUG",
+  )
   expect after_notes(["shipped P1: box, {item}"]) fails :impossible_item("P1", _)
 }
 
@@ -72,7 +81,16 @@ fn confirming(note: Str, contents: Str) -> Evidence {
 }
 
 test "a confirmed parcel's items are counted in place of its note's" {
-  contents = each("", ": MUG", ": 1 x MUG, MUG", ": 3 x MUG", ": 1 x TEE, fragile", ": HAT")
+  contents = each(
+    "",
+    ": MUG",
+    ": 1 x MUG, MUG",
+    ": 3 x MUG",
+    ": 1 x TEE, fragile",
+    ": HAT",
+    ": mug",
+    ": 2x Mug, mug",
+  )
   evidence = confirming("shipped P1{contents}", "MUG=3")
   expect evidence.lines.map(line => line.sent) == [Noted { at_least: 3 }, Noted {}]
   expect evidence.shipments == Parcels { labels: Set.of(["P1"]) }
@@ -88,6 +106,10 @@ test "confirmed items have to fit their note, and have been ordered" {
     ("2 x MUG, TEE", "MUG=1 TEE=1"),
     ("2 x MUG, TEE", "MUG=3 TEE=1"),
     ("HAT", "HAT=1"),
+    ("mug", "TEE=1"),
+    ("mug", "mug=1"),
+    ("2x mug, tee", "MUG=2"),
+    ("2x mug, tee", "MUG=3 TEE=1"),
   )
   expect confirming("shipped P1: {noted}", contents) fails :impossible_answer("P1")
 }

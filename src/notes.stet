@@ -1,6 +1,6 @@
 // What the old module's notes say, and what confirmations add to them, as definitions for claims.
-// evidence.stet does the real reading.
-import ./events { Confirmation, Items, Name, Parcel }
+// evidence.stet and catalog.stet do the real reading.
+import ./events { Confirmation, Counts, Items, Name, Parcel }
 
 // Whether a parcel left the warehouse or came back to it.
 pub table Direction | noun: Str {
@@ -34,38 +34,75 @@ pub spec fn notes_parcel(notes: [Text], direction: Direction, label: Name) -> Bo
 // The items that a note lists after its colon. A note with no colon has one empty item.
 pub spec fn items_in(note: Str) -> List<List<u8>> { (note.cut(':').1 else "").parts(',') }
 
-// An item such as "MUG", which stands for at least one unit.
-pub spec fn is_bare(item: [u8], sku: Name) -> Bool { item.word_list() is [word] and word == sku }
+// An item is read against `skus`, which are its order's. With these in their place, only "2 x MUG"
+// and "MUG" are understood, and each word stands for itself. That's how the command writes a note,
+// and how earlier versions read one.
+pub const strictly: Counts = Map()
 
-// An item such as "2 x MUG".
-pub spec fn is_counted(item: [u8]) -> Bool {
-  item.word_list() is [digits, times, _]
-    and times == "x"
-    and every byte in digits { '0' <= byte <= '9' }
+pub spec fn spelled_like(word: [u8], skus: Counts) -> List<Name> {
+  skus.keys().filter(sku => sku.bytes.lower_ascii() == word.lower_ascii())
 }
 
-pub spec fn is_understood(item: [u8], ordered: Items) -> Bool {
-  is_counted(item) or any sku, _ in ordered { is_bare(item, sku) }
+// A word stands for itself, unless just one SKU is spelled like it, leaving aside the case of A to
+// Z. So a word that's exactly a SKU always stands for that one.
+pub spec fn spelling(word: [u8], skus: Counts) -> [u8] {
+  opaque
+  if spelled_like(word, skus) is [only] { only } else { word }
+}
+
+// An item such as "MUG" or "mug", which stands for at least one unit.
+pub spec fn is_bare(item: [u8], sku: Name, skus: Counts) -> Bool {
+  item.word_list() is [word] and spelling(word, skus) == sku
+}
+
+// The digits that begin an item such as "2 x MUG", "2X MUG" or "2 MUG".
+spec fn count_in(item: [u8]) -> [u8]? {
+  digits: [u8] = match item.word_list() {
+    [number, times, _] if times == "x" or times == "X" => number
+    [number, _] if number.ends_with("x") or number.ends_with("X") => number[..number.size - 1]
+    [number, _] => number
+    else => return none
+  }
+
+  if digits.size > 0 and every byte in digits { '0' <= byte <= '9' } { digits } else { none }
+}
+
+spec fn ends_in(item: [u8], sku: Name, skus: Counts) -> Bool {
+  item.word_list().last() is some(word) and spelling(word, skus) == sku
+}
+
+// An item with a count. Only the form "2 x HAT" is one even if its word means none of the SKUs.
+pub spec fn is_counted(item: [u8], skus: Counts) -> Bool {
+  count_in(item) is not none
+    and ((item.word_list() is [_, times, _] and times == "x")
+      or any sku, _ in skus { ends_in(item, sku, skus) })
+}
+
+pub spec fn is_understood(item: [u8], ordered: Items, skus: Counts) -> Bool {
+  is_counted(item, skus) or any sku, _ in ordered { is_bare(item, sku, skus) }
 }
 
 // The fewest units of a SKU that an item stands for.
-pub spec fn units_in(item: [u8], sku: Name) -> Int {
+pub spec fn units_in(item: [u8], sku: Name, skus: Counts) -> Int {
   claim result >= 0
 
-  if is_bare(item, sku) { return 1 }
-  words = item.word_list()
-  if is_counted(item) and words[2] == sku { max(parsed_int(words[0]) else 0, 0) } else { 0 }
+  if is_bare(item, sku, skus) { return 1 }
+  if is_counted(item, skus) and ends_in(item, sku, skus) and count_in(item) is some(digits) {
+    max(parsed_int(digits) else 0, 0)
+  } else {
+    0
+  }
 }
 
 // Whether the note is of a parcel that went that way, and all its items can be understood.
 pub spec fn is_listed(note: Str, direction: Direction, ordered: Items) -> Bool {
   label_in(note, direction) is not none
-    and every item in items_in(note) { is_understood(item, ordered) }
+    and every item in items_in(note) { is_understood(item, ordered, ordered) }
 }
 
 // Whether the note gives its parcel's exact contents.
-pub spec fn is_exact(note: Str) -> Bool {
-  every item in items_in(note) { is_counted(item) }
+pub spec fn is_exact(note: Str, ordered: Items) -> Bool {
+  every item in items_in(note) { is_counted(item, ordered) }
 }
 
 // The fewest units of a SKU that the listed parcels held.
@@ -75,7 +112,7 @@ pub spec fn noted_units(notes: [Text], direction: Direction, ordered: Items, sku
 
 spec fn listed_units(note: Str, direction: Direction, ordered: Items, sku: Name) -> Int {
   if is_listed(note, direction, ordered) {
-    items_in(note).sum(item => units_in(item, sku))
+    items_in(note).sum(item => units_in(item, sku, ordered))
   } else {
     0
   }
@@ -137,7 +174,7 @@ pub spec fn notes_bare(
   any note in notes {
     is_unconfirmed(note, confirmed, direction)
       and is_listed(note, direction, ordered)
-      and any item in items_in(note) { is_bare(item, sku) }
+      and any item in items_in(note) { is_bare(item, sku, ordered) }
   }
 }
 
@@ -156,43 +193,47 @@ pub spec fn notes_inexactly(
   notes: [Text],
   confirmed: [Confirmation],
   direction: Direction,
+  ordered: Items,
   label: Name,
 ) -> Bool {
-  confirmed_items(confirmed, direction, label) is none
-    and any note in notes { label_in(note, direction) == label and not is_exact(note) }
+  confirmed_items(confirmed, direction, label) is none and any note in notes {
+    label_in(note, direction) == label and not is_exact(note, ordered)
+  }
 }
 
 // Whether a parcel with these items could be noted this way. Anything fits a note that can't be
 // understood.
-pub spec fn could_describe(listed: [List<u8>], ordered: Items, items: Items) -> Bool {
-  if any item in listed { not is_understood(item, ordered) } { return true }
-  (every item in listed { fits_order(item, items) }) and every sku: Name {
-    least = listed.sum(item => units_in(item, sku))
+pub spec fn could_describe(listed: [List<u8>], ordered: Items, items: Items, skus: Counts) -> Bool {
+  if any item in listed { not is_understood(item, ordered, skus) } { return true }
+  (every item in listed { fits_order(item, items, skus) }) and every sku: Name {
+    least = listed.sum(item => units_in(item, sku, skus))
     units = items.get(sku) else 0
-    units == least or (units > least and any item in listed { is_bare(item, sku) })
+    units == least or (units > least and any item in listed { is_bare(item, sku, skus) })
   }
 }
 
 // Whether a parcel that's noted this way could have held these items, as part of this order.
 pub spec fn could_hold(listed: [List<u8>], ordered: Items, items: Items) -> Bool {
-  could_describe(listed, ordered, items) and every sku, _ in items { ordered.has(sku) }
+  could_describe(listed, ordered, items, ordered) and every sku, _ in items { ordered.has(sku) }
 }
 
 // A counted item has to be of something that was ordered, and of no more than that.
-pub spec fn fits_order(item: [u8], ordered: Items) -> Bool {
-  not is_counted(item) or any sku, count in ordered { 1 <= units_in(item, sku) <= count }
+pub spec fn fits_order(item: [u8], ordered: Items, skus: Counts) -> Bool {
+  not is_counted(item, skus)
+    or any sku, count in ordered { 1 <= units_in(item, sku, skus) <= count }
 }
 
 // Whether each listed item has a count, and together they come to just these units.
-pub spec fn lists_just(listed: [List<u8>], items: Items) -> Bool {
-  (every item in listed { is_counted(item) and fits_order(item, items) }) and every sku: Name {
-    listed.sum(item => units_in(item, sku)) == (items.get(sku) else 0)
-  }
+pub spec fn lists_just(listed: [List<u8>], items: Items, skus: Counts) -> Bool {
+  (every item in listed { is_counted(item, skus) and fits_order(item, items, skus) })
+    and every sku: Name {
+      listed.sum(item => units_in(item, sku, skus)) == (items.get(sku) else 0)
+    }
 }
 
 // Whether the note has the parcel's label, and lists just what it held.
 pub spec fn is_note_of(note: Str, direction: Direction, moved: Parcel) -> Bool {
-  label_in(note, direction) == moved.parcel and lists_just(items_in(note), moved.items)
+  label_in(note, direction) == moved.parcel and lists_just(items_in(note), moved.items, strictly)
 }
 
 // Whether the note is a comment, or is of a parcel that has a label and could have held its items.
@@ -200,7 +241,7 @@ pub spec fn is_possible_note(note: Str, ordered: Items) -> Bool {
   note.cut(':').0 == "comment"
     or ((any label: Name {
       label_in(note, :sent) == label or label_in(note, :back) == label
-    }) and every item in items_in(note) { fits_order(item, ordered) })
+    }) and every item in items_in(note) { fits_order(item, ordered, ordered) })
 }
 
 // Whether each note is possible and fits its confirmation, no parcel is noted twice, and the counts
@@ -268,7 +309,7 @@ pub proof fn only_ordered_units_are_noted(
   prove every sku: Name {
     every note in notes {
       if not ordered.has(sku) and is_listed(note, :sent, ordered) {
-        every item in items_in(note) { units_in(item, sku) == 0 }
+        every item in items_in(note) { units_in(item, sku, ordered) == 0 }
       }
     }
   }
@@ -288,7 +329,7 @@ pub proof fn no_noted_parcel_is_empty(
 
   prove every note in notes {
     if is_listed(note, direction, ordered) {
-      any sku, _ in ordered { units_in(items_in(note)[0], sku) > 0 }
+      any sku, _ in ordered { units_in(items_in(note)[0], sku, ordered) > 0 }
     }
   }
 

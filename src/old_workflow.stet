@@ -4,7 +4,7 @@ import json { Json }
 import ./events { Event, Instruction, Items, Name, Parcel, RefundCause, Units }
 import ./notes {
   Direction, fits_order, is_counted, is_note_of, label_in, lists_just, noted_units, notes_parcel,
-  units_in,
+  strictly, units_in,
 }
 
 // All that the old module keeps about an order.
@@ -209,34 +209,36 @@ pub fn read_label(note: Str, direction: Direction) -> Str? {
 }
 
 fn counts_just(contents: Str, items: Items) -> Bool {
-  claim result == lists_just(contents.parts(','), items)
+  claim result == lists_just(contents.parts(','), items, strictly)
 
   listed = contents.split(',').list()
   var seen = Map<Name, Units>()
   for at, item in listed {
     invariant every done in contents.parts(',')[..at] {
-      is_counted(done) and fits_order(done, items)
+      is_counted(done, strictly) and fits_order(done, items, strictly)
     }
 
     invariant every name: Name {
-      contents.parts(',')[..at].sum(done => units_in(done, name)) == (seen.get(name) else 0)
+      contents.parts(',')[..at].sum(done => units_in(done, name, strictly))
+          == (seen.get(name) else 0)
         and (seen.get(name) else 0) <= (items.get(name) else 0)
     }
 
     // The later items only add to the counts, so one that's already too high stays so.
     prove every name: Name {
-      contents.parts(',')[..at].sum(done => units_in(done, name)) + units_in(item, name)
-        <= contents.parts(',').sum(each => units_in(each, name))
+      contents.parts(',')[..at].sum(done => units_in(done, name, strictly))
+          + units_in(item, name, strictly)
+        <= contents.parts(',').sum(each => units_in(each, name, strictly))
     }
 
     [digits, "x", sku] = item.words().list() else return false
     if not digits.bytes.all(byte => byte.is_digit()) { return false }
     count = digits.to_int() else return false
     prove every name, _ in items {
-      if units_in(item, name) >= 1 { name == sku }
+      if units_in(item, name, strictly) >= 1 { name == sku }
     }
 
-    prove if fits_order(item, items) { items.has(sku) }
+    prove if fits_order(item, items, strictly) { items.has(sku) }
     wanted = items.get(sku) else return false
     so_far = seen.get(sku) else 0
     if not (1 <= count <= wanted - so_far) { return false }
@@ -244,7 +246,7 @@ fn counts_just(contents: Str, items: Items) -> Bool {
   }
 
   prove every name: Name {
-    contents.parts(',').sum(item => units_in(item, name)) == (seen.get(name) else 0)
+    contents.parts(',').sum(item => units_in(item, name, strictly)) == (seen.get(name) else 0)
   }
 
   items.all((sku, count) => (seen.get(sku) else 0) == count)

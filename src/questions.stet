@@ -66,17 +66,17 @@ pub proof fn every_doubt_has_a_question(
   prove every direction: Direction {
     if readings_differ(evidence, direction) {
       any note in record.notes {
-        is_unconfirmed(note, confirmed, direction) and not is_exact(note)
+        is_unconfirmed(note, confirmed, direction) and not is_exact(note, record.lines)
       }
     }
   }
 
   prove every direction: Direction {
     every note in record.notes {
-      if is_unconfirmed(note, confirmed, direction) and not is_exact(note) {
+      if is_unconfirmed(note, confirmed, direction) and not is_exact(note, record.lines) {
         any label: Name {
           label_in(note, direction) == label
-            and notes_inexactly(record.notes, confirmed, direction, label)
+            and notes_inexactly(record.notes, confirmed, direction, record.lines, label)
         }
       }
     }
@@ -160,7 +160,7 @@ proof fn answers_add_units(
         and (before == after
           or (is_unconfirmed(note, confirmed, direction)
             and (not is_listed(note, direction, ordered)
-              or any item in items_in(note) { is_bare(item, sku) })))
+              or any item in items_in(note) { is_bare(item, sku, ordered) })))
     }
   }
 }
