@@ -340,6 +340,8 @@ test "a mended record can't make the command ship or refund again" with scenario
     (ship("P2", "RUG=2"), "paid partial", ["shipped P1: 1 x HAT"]),
     (ship("P2", "RUG=2"), "paid partial", ["shipped P1: HAT"]),
     (ship("P2", "RUG=2"), "paid partial", ["shipped P1: 1 x HAT", "shipped P2: 1 x RUG"]),
+    (ship("P2", "RUG=2"), "paid partial", ["shipped P1: 1 x HAT", "shipped P2: 1x rug"]),
+    (ship("P2", "RUG=2"), "paid partial", ["shipped P1: 1 x HAT", "shipped P2: 1 rug, rug"]),
     (ship_rest("P2"), "paid partial", ["shipped P1: 1 x HAT"]),
     (:refund, "paid canceled", []),
   )
@@ -364,6 +366,7 @@ test "a mended record that shows what was issued crosses, and sends just the res
   (flags, note, refusal, rest) = each(
     ("paid partial", "shipped P2: 2 x RUG, 1 x MAT", known, "SHIP 1 x RUG"),
     ("paid partial", "shipped P2:1 x RUG,1 x MAT,  1 x RUG", known, "SHIP 1 x RUG"),
+    ("paid partial", "shipped P2: 1x rug, 1 Mat, 1 X RUG", known, "SHIP 1 x RUG"),
     ("paid partial shipped", "comment: P2 had the rest", too_much, "refused, nothing is waiting"),
   )
   with_example(() => {
@@ -514,7 +517,7 @@ test "a save lists the returns and cancellations that were accepted before cross
 }
 
 test "a record that shows all that's recorded crosses, and is refunded once" with scenarios {
-  notes = ["shipped P1: 2 x MUG", "returned R2: 1 x MUG"]
+  notes = ["shipped P1: 2 x MUG", each("returned R2: 1 x MUG", "returned R2: 1x mug")]
   record = json.encode(old_record("MUG=3", "paid partial canceled returned", notes))
   recorded = `, "recorded": [{"return": {"parcel": "R2", "items": {"MUG": 1}}}, "cancel"]`
   rows = """
@@ -539,6 +542,38 @@ test "a book still opens if an earlier version shipped and refunded a held order
     write_file("book", with_record(record + `, "standing": {"held": "it was odd"}, ` + issued))
     expect report_of([]).contains("  A: held for review: it was odd\n")
     expect saved_recorded() == "[]"
+  })
+}
+
+test "a note doesn't show a parcel of a SKU that its word may not mean" with scenarios {
+  notes = ["shipped P1: 2{each("x", " x")} {each("mug", "Mug")}"]
+  record = json.encode(old_record("MUG=3 Mug=3", "paid partial", notes))
+  entry = `{"ship":{"parcel":"P1","items":{"MUG":2}}}`
+  with_example(() => {
+    write_file("book", with_record("{record}, \"issued\": [{entry}]"))
+    expect_refused_book("its record doesn't show {entry}, which was issued")
+  })
+}
+
+test "a book still opens after a held order's return had a SKU in the wrong case" with scenarios {
+  contents = each("mug=1", "mug=1 MUG=1")
+  with_example(() => {
+    write_order("MUG=3", "paid partial")
+    history = [take_back("R1", contents)]
+    expect report_of(history).contains("  A return R1 [old]: recorded\n")
+    expect report_of(history).contains("refused, that parcel has already come back\n")
+  })
+}
+
+test "a book still opens if an earlier version shipped a SKU in the wrong case" with scenarios {
+  record = json.encode(old_record("MUG=3", "paid partial", ["shipped P1: 2 x mug"]))
+  issued = `"issued": [{"ship": {"parcel": "P1", "items": {"mug": 2}}}]`
+  with_example(() => {
+    write_file("book", with_record(record + `, "standing": {"held": "it was odd"}, ` + issued))
+    expect report_of([]).contains("  A: held for review: it was odd\n")
+
+    mend(saved_entry().record)
+    expect report_of([ship_rest("P2")]).contains("  A ship_rest P2 [new]: SHIP 1 x MUG\n")
   })
 }
 

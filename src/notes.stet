@@ -232,8 +232,8 @@ pub spec fn lists_just(listed: [List<u8>], items: Items, skus: Counts) -> Bool {
 }
 
 // Whether the note has the parcel's label, and lists just what it held.
-pub spec fn is_note_of(note: Str, direction: Direction, moved: Parcel) -> Bool {
-  label_in(note, direction) == moved.parcel and lists_just(items_in(note), moved.items, strictly)
+pub spec fn is_note_of(note: Str, direction: Direction, moved: Parcel, skus: Counts) -> Bool {
+  label_in(note, direction) == moved.parcel and lists_just(items_in(note), moved.items, skus)
 }
 
 // Whether the note is a comment, or is of a parcel that has a label and could have held its items.

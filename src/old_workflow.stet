@@ -1,7 +1,8 @@
 // The way to the older Python module. old_workflow.py answers the port, by calling
 // legacy/fulfillment.py, which says what the flags mean.
 import json { Json }
-import ./events { Event, Instruction, Items, Name, Parcel, RefundCause, Units }
+import ./catalog { Catalog }
+import ./events { Counts, Event, Instruction, Items, Name, Parcel, RefundCause, Units }
 import ./notes {
   Direction, fits_order, is_counted, is_note_of, label_in, lists_just, noted_units, notes_parcel,
   strictly, units_in,
@@ -21,11 +22,26 @@ pub data Record {
 
 pub Record is Json
 
+// Whether a note has the parcel's label and counts, as the command wrote them or as a packer might.
+// The two differ if an event had "mug" for MUG, as a held order's return may.
+spec fn shows_parcel(record: Record, direction: Direction, moved: Parcel) -> Bool {
+  any note in record.notes {
+    is_note_of(note, direction, moved, strictly) or is_note_of(note, direction, moved, record.lines)
+  }
+}
+
+fn Record.has_parcel(self, direction: Direction, moved: Parcel) -> Bool {
+  claim result == shows_parcel(self, direction, moved)
+
+  @notes.any(note => tells_of(note, direction, moved, strictly))
+    or @notes.any(note => tells_of(note, direction, moved, @lines))
+}
+
 // Whether the record shows that the instruction was carried out. Once the rest is shipped, no unit
 // is left to send, so that covers every parcel.
 pub spec fn shows(record: Record, instruction: Instruction) -> Bool {
   match instruction {
-    :ship(sent) => record.shipped or any note in record.notes { is_note_of(note, :sent, sent) }
+    :ship(sent) => record.shipped or shows_parcel(record, :sent, sent)
     :ship_rest(_) => record.shipped
     :refund(_) | :refund_by_hand => record.refunded
   }
@@ -35,7 +51,7 @@ pub fn Record.has_done(self, instruction: Instruction) -> Bool {
   claim result == shows(self, instruction)
 
   match instruction {
-    :ship(sent) => @shipped or @notes.any(note => tells_of(note, :sent, sent))
+    :ship(sent) => @shipped or @has_parcel(:sent, sent)
     :ship_rest(_) => @shipped
     :refund(_) | :refund_by_hand => @refunded
   }
@@ -43,7 +59,7 @@ pub fn Record.has_done(self, instruction: Instruction) -> Bool {
 
 pub spec fn shows_cause(record: Record, cause: RefundCause) -> Bool {
   match cause {
-    :take_back(back) => any note in record.notes { is_note_of(note, :back, back) }
+    :take_back(back) => shows_parcel(record, :back, back)
     :cancel => record.canceled
   }
 }
@@ -52,7 +68,7 @@ pub fn Record.has_cause(self, cause: RefundCause) -> Bool {
   claim result == shows_cause(self, cause)
 
   match cause {
-    :take_back(back) => @notes.any(note => tells_of(note, :back, back))
+    :take_back(back) => @has_parcel(:back, back)
     :cancel => @canceled
   }
 }
@@ -171,12 +187,12 @@ fn adds_note(before: [Text], direction: Direction, moved: Parcel, after: [Text])
   }
 
   claim if result {
-    after.starts_with(before) and is_note_of(after[before.size], direction, moved)
+    after.starts_with(before) and is_note_of(after[before.size], direction, moved, strictly)
   }
 
   if after.size != before.size + 1 or after[..before.size] != before { return false }
   if before.any(note => has_label(note, direction, moved.parcel)) { return false }
-  if not tells_of(after[before.size], direction, moved) { return false }
+  if not tells_of(after[before.size], direction, moved, strictly) { return false }
   spec added = after[before.size]
   prove every way: Direction {
     label_in(added, way) == if way == direction { some(moved.parcel.bytes) } else { none }
@@ -185,10 +201,11 @@ fn adds_note(before: [Text], direction: Direction, moved: Parcel, after: [Text])
   true
 }
 
-fn tells_of(note: Str, direction: Direction, moved: Parcel) -> Bool {
-  claim result == is_note_of(note, direction, moved)
+fn tells_of(note: Str, direction: Direction, moved: Parcel, skus: Counts) -> Bool {
+  claim result == is_note_of(note, direction, moved, skus)
 
-  has_label(note, direction, moved.parcel) and counts_just(note.cut(':').1 else "", moved.items)
+  has_label(note, direction, moved.parcel)
+    and counts_just(Catalog.of(skus), note.cut(':').1 else "", moved.items)
 }
 
 fn has_label(note: Str, direction: Direction, label: Name) -> Bool {
@@ -208,37 +225,35 @@ pub fn read_label(note: Str, direction: Direction) -> Str? {
   note.cut(':').0.strip_prefix(verb)
 }
 
-fn counts_just(contents: Str, items: Items) -> Bool {
-  claim result == lists_just(contents.parts(','), items, strictly)
+fn counts_just(catalog: Catalog, contents: Str, items: Items) -> Bool {
+  claim result == lists_just(contents.parts(','), items, catalog.skus)
 
   listed = contents.split(',').list()
   var seen = Map<Name, Units>()
   for at, item in listed {
     invariant every done in contents.parts(',')[..at] {
-      is_counted(done, strictly) and fits_order(done, items, strictly)
+      is_counted(done, catalog.skus) and fits_order(done, items, catalog.skus)
     }
 
     invariant every name: Name {
-      contents.parts(',')[..at].sum(done => units_in(done, name, strictly))
+      contents.parts(',')[..at].sum(done => units_in(done, name, catalog.skus))
           == (seen.get(name) else 0)
         and (seen.get(name) else 0) <= (items.get(name) else 0)
     }
 
     // The later items only add to the counts, so one that's already too high stays so.
     prove every name: Name {
-      contents.parts(',')[..at].sum(done => units_in(done, name, strictly))
-          + units_in(item, name, strictly)
-        <= contents.parts(',').sum(each => units_in(each, name, strictly))
+      contents.parts(',')[..at].sum(done => units_in(done, name, catalog.skus))
+          + units_in(item, name, catalog.skus)
+        <= contents.parts(',').sum(each => units_in(each, name, catalog.skus))
     }
 
-    [digits, "x", sku] = item.words().list() else return false
-    if not digits.bytes.all(byte => byte.is_digit()) { return false }
-    count = digits.to_int() else return false
+    :counted(some(count), sku) = catalog.read(item) else return false
     prove every name, _ in items {
-      if units_in(item, name, strictly) >= 1 { name == sku }
+      if units_in(item, name, catalog.skus) >= 1 { name == sku }
     }
 
-    prove if fits_order(item, items, strictly) { items.has(sku) }
+    prove if fits_order(item, items, catalog.skus) { items.has(sku) }
     wanted = items.get(sku) else return false
     so_far = seen.get(sku) else 0
     if not (1 <= count <= wanted - so_far) { return false }
@@ -246,7 +261,7 @@ fn counts_just(contents: Str, items: Items) -> Bool {
   }
 
   prove every name: Name {
-    contents.parts(',').sum(item => units_in(item, name, strictly)) == (seen.get(name) else 0)
+    contents.parts(',').sum(item => units_in(item, name, catalog.skus)) == (seen.get(name) else 0)
   }
 
   items.all((sku, count) => (seen.get(sku) else 0) == count)

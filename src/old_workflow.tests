@@ -72,7 +72,7 @@ test "its answers pass the guard, for any record and any events" (
 }
 
 test "its answers pass the guard, for names that look like a note's own words" {
-  name = each("x", "2", "comment", "shipped", "é", "\"", "\\")
+  name = each("x", "2", "comment", "shipped", "mug", "X", "2x", "é", "\"", "\\")
   contents = "{name}={Int.max_value()} MUG=1"
   expect after([:pay, ship(name, contents), take_back(name, contents)]).notes.size == 2
 }
@@ -95,6 +95,7 @@ test "the guard objects to a shipment that's noted wrongly" {
     ["shipped P1", "shipped P2: 1 x MUG, 1 x TEE"],
     ["shipped P1", "shipped P2: 2 x MUG, TEE"],
     ["shipped P1", "{right}, 2 x MUG"],
+    ["shipped P1", "shipped P2: 2 x mug, 1 x TEE"],
   )
   expect not is_sound_answer(before, event, Record { ..before, notes })
 }
