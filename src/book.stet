@@ -407,7 +407,9 @@ fn Entry.standing_with(self, answer: Confirmation) -> Standing {
         and (if result is :crossed(order) {
           repeats_nothing(order, @record, @confirmed + [answer], none)
         })
-        and if bears_out(@record, @confirmed) { bears_out(@record, @confirmed + [answer]) }
+        and if bears_out(@record, @confirmed, @standing is not :unexamined) {
+          bears_out(@record, @confirmed + [answer], true)
+        }
     }
   }
 
@@ -487,7 +489,7 @@ fn Entry.find_mismatch(self) -> Text? {
     }
   }
 
-  find_unfounded(@record, @confirmed)
+  find_unfounded(@record, @confirmed, was_saved: @standing is not :unexamined)
 }
 
 // Finds a sign that the old system has acted on the order since it crossed.

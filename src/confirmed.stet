@@ -9,18 +9,23 @@ import ./notes {
 import ./old_workflow { Record, read_label }
 
 // Each is of a parcel that's listed once, and has a note that its items fit. A refund makes its
-// order cross, so there's none.
-pub spec fn bears_out(record: Record, confirmed: [Confirmation]) -> Bool {
+// order cross, so there's none. `was_saved` says whether the command has ever saved the order.
+pub spec fn bears_out(record: Record, confirmed: [Confirmation], was_saved: Bool) -> Bool {
   opaque
   (every each in confirmed { each is not :refund(_) })
-    and bears_out_parcels(record, confirmed, :sent)
-    and bears_out_parcels(record, confirmed, :back)
+    and bears_out_parcels(record, confirmed, :sent, was_saved)
+    and bears_out_parcels(record, confirmed, :back, was_saved)
 }
 
-spec fn bears_out_parcels(record: Record, confirmed: [Confirmation], direction: Direction) -> Bool {
+spec fn bears_out_parcels(
+  record: Record,
+  confirmed: [Confirmation],
+  direction: Direction,
+  was_saved: Bool,
+) -> Bool {
   lists_each_once(confirmed, direction) and every label: Name {
     if confirmed_items(confirmed, direction, label) is some(items) {
-      has_note_for(record.notes, direction, record.lines, label, items)
+      has_note_for(record.notes, direction, record.lines, label, items, was_saved)
     }
   }
 }
@@ -33,32 +38,42 @@ spec fn lists_each_once(confirmed: [Confirmation], direction: Direction) -> Bool
   }
 }
 
+// An earlier version took any answer about a note such as "2x MUG", and its books have to open. If
+// such an answer contradicts the note, the order is held once it's examined.
 spec fn has_note_for(
   notes: [Text],
   direction: Direction,
   ordered: Items,
   label: Name,
   items: Items,
+  was_saved: Bool,
 ) -> Bool {
   any note in notes {
-    label_in(note, direction) == label and could_describe(items_in(note), ordered, items, strictly)
+    label_in(note, direction) == label
+      and (could_describe(items_in(note), ordered, items, ordered)
+        or (was_saved and could_describe(items_in(note), ordered, items, strictly)))
   }
 }
 
-pub fn find_unfounded(record: Record, confirmed: [Confirmation]) -> Text? {
-  claim (result is none) == bears_out(record, confirmed)
+pub fn find_unfounded(record: Record, confirmed: [Confirmation], was_saved: Bool) -> Text? {
+  claim (result is none) == bears_out(record, confirmed, was_saved)
 
   if confirmed.is_empty() { return none }
   if confirmed.any(each => each is :refund(_)) {
     return "a refund is confirmed, but it hasn't crossed"
   }
 
-  find_unfounded_parcel(record, confirmed, :sent)
-    else find_unfounded_parcel(record, confirmed, :back)
+  find_unfounded_parcel(record, confirmed, :sent, was_saved)
+    else find_unfounded_parcel(record, confirmed, :back, was_saved)
 }
 
-fn find_unfounded_parcel(record: Record, confirmed: [Confirmation], direction: Direction) -> Text? {
-  claim (result is none) == bears_out_parcels(record, confirmed, direction)
+fn find_unfounded_parcel(
+  record: Record,
+  confirmed: [Confirmation],
+  direction: Direction,
+  was_saved: Bool,
+) -> Text? {
+  claim (result is none) == bears_out_parcels(record, confirmed, direction, was_saved)
 
   var unmatched = Map<Name, Items>()
   for at, each in confirmed {
@@ -72,11 +87,12 @@ fn find_unfounded_parcel(record: Record, confirmed: [Confirmation], direction: D
     unmatched[found.parcel] = found.items
   }
 
+  catalog = Catalog.of(record.lines)
   for at, note in record.notes {
     invariant every name: Name {
       items = confirmed_items(confirmed, direction, name)
       if items is some(found)
-          and has_note_for(record.notes[..at], direction, record.lines, name, found) {
+          and has_note_for(record.notes[..at], direction, record.lines, name, found, was_saved) {
         not unmatched.has(name)
       } else {
         identical(unmatched.get(name), items)
@@ -84,14 +100,11 @@ fn find_unfounded_parcel(record: Record, confirmed: [Confirmation], direction: D
     }
 
     label = read_label(note, direction) else continue
-    if unmatched.get(label) is some(items)
-        and fits_contents(
-          Catalog.of(strictly),
-          record.lines,
-          label,
-          note.cut(':').1 else "",
-          items,
-        ) {
+    items = unmatched.get(label) else continue
+    contents = note.cut(':').1 else ""
+    if fits_contents(catalog, record.lines, label, contents, items)
+        or (was_saved
+          and fits_contents(Catalog.of(strictly), record.lines, label, contents, items)) {
       _ = unmatched.swap_remove(label)
     }
   }
@@ -103,7 +116,9 @@ fn find_unfounded_parcel(record: Record, confirmed: [Confirmation], direction: D
 // So the command never refuses its own work, as a record grows or an answer is accepted.
 pub proof fn stays_borne_out(before: Record, after: Record, confirmed: [Confirmation]) {
   require after.lines == before.lines, after.notes.starts_with(before.notes)
-  claim if bears_out(before, confirmed) { bears_out(after, confirmed) }
+  claim every was_saved: Bool {
+    if bears_out(before, confirmed, was_saved) { bears_out(after, confirmed, true) }
+  }
 
   prove every i, note in before.notes {
     after.notes[i] == note and every items: Items {
@@ -122,7 +137,9 @@ pub proof fn answer_is_borne_out(
   require parcel_of(answer, direction) is some(found)
     and notes_inexactly(record.notes, confirmed, direction, record.lines, found.parcel)
   require are_possible(record.notes, confirmed + [answer], record.lines)
-  claim if bears_out(record, confirmed) { bears_out(record, confirmed + [answer]) }
+  claim every was_saved: Bool {
+    if bears_out(record, confirmed, was_saved) { bears_out(record, confirmed + [answer], true) }
+  }
 
   prove every way: Direction {
     if lists_each_once(confirmed, way) { lists_each_once(confirmed + [answer], way) }

@@ -234,7 +234,7 @@ pub proof fn stays_up_to_date(
 pub spec fn matches_record(entry: Entry) -> Bool {
   if entry.standing is :crossed(order) { return is_up_to_date(order, entry.record) }
   (every instruction in entry.issued { shows(entry.record, instruction) })
-    and bears_out(entry.record, entry.confirmed)
+    and bears_out(entry.record, entry.confirmed, entry.standing is not :unexamined)
     and every cause in entry.recorded { shows_cause(entry.record, cause) }
 }
 

@@ -658,6 +658,8 @@ test "a book is refused if a record doesn't bear out what's confirmed" with scen
   (note, confirmed, problem): (Str, Text, Text) = each(
     ("shipped P1: 1 x MUG", two_mugs_sent, "{no_note} shipment P1"),
     ("shipped P1: 9 x MUG", two_mugs_sent, "{no_note} shipment P1"),
+    ("shipped P1: 1x mug", two_mugs_sent, "{no_note} shipment P1"),
+    ("shipped P1: mug", two_mugs_sent.replace("MUG", "mug"), "{no_note} shipment P1"),
     ("shipped P2: MUG", two_mugs_sent, "{no_note} shipment P1"),
     ("shipped P1", two_mugs_sent.replace("shipment", "return"), "{no_note} return P1"),
     ("shipped P1", "{two_mugs_sent}, {two_mugs_sent}", "shipment P1 is confirmed twice"),
@@ -680,6 +682,50 @@ test "an order is held if its confirmations fit their notes, but leave no readin
     for _ in 0..2 {
       expect report_of([]).contains("  A: held for review: {reason}\n")
     }
+  })
+}
+
+// Order A is as an earlier version left it, after a `confirm_shipment` of P1 with these items.
+fn write_answered(contents: Str, answer: Str) {
+  notes = ["shipped P1: {contents}", "returned R1: MUG"]
+  record = json.encode(old_record("MUG=5 TEE=1", "paid partial returned", notes))
+  confirmed = json.encode(Confirmation.shipment(packed("P1", answer)))
+  doubt = `{"ambiguous": {"first": "3 of 3 MUG came back", "second": "2 of 3 MUG came back"}}`
+  write_file("book", with_record("{record}, \"standing\": {doubt}, \"confirmed\": [{confirmed}]"))
+}
+
+test "a saved answer that contradicts an untidy note holds its order, and the book opens"
+    with scenarios {
+  misfit = "parcel P1 can't have held what's confirmed of it"
+  (contents, reason): (Str, Str) = each(
+    ("2x MUG", misfit),
+    ("3 mug", misfit),
+    ("3 x MUG, tee, mug", misfit),
+    ("mug", misfit),
+    ("9x mug", `parcel P1 can't have held "9x mug"`),
+    ("9x mug, fragile", `parcel P1 can't have held "9x mug"`),
+  )
+  with_example(() => {
+    write_answered(contents, "MUG=3 TEE=1")
+    for _ in 0..2 {
+      report = report_of([ship_rest("P2"), :refund])
+      expect report.contains("  A: held for review: {reason}\n") and count_instructions(report) == 0
+    }
+  })
+}
+
+test "a saved answer still counts if it fits its untidy note" with scenarios {
+  with_example(() => {
+    write_answered(each("3x MUG", "mug", "3 x mug", "2 Mug, mug"), "MUG=3")
+    expect report_of([confirm_return("R1", "MUG=1")])
+      .contains("  A: paid; MUG 2 waiting, 2 shipped, 1 returned; TEE 1 waiting\n")
+  })
+}
+
+test "a saved answer that no version would have taken still gets its book refused" with scenarios {
+  with_example(() => {
+    write_answered(each("2 x MUG", "2 x mug", "TEE"), "MUG=3")
+    expect_refused_book("its record has no note that fits what's confirmed of shipment P1")
   })
 }
 
