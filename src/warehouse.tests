@@ -66,15 +66,15 @@ fn Warehouse.use_label(edit self, label: Str) -> Bool {
   is_new
 }
 
-table Contents | counts: Str   | uncounted: Str {
-  mug          | "MUG=1"       | "MUG"
-  mugs         | "MUG=2"       | "MUG"
-  tee          | "TEE=1"       | "TEE"
-  both         | "MUG=1 TEE=1" | "MUG, TEE"
+table Contents | counts: Str   | uncounted: Str | untidy: Str {
+  mug          | "MUG=1"       | "MUG"          | "1 X Mug"
+  mugs         | "MUG=2"       | "MUG"          | "2x mug"
+  tee          | "TEE=1"       | "TEE"          | "1 TEE"
+  both         | "MUG=1 TEE=1" | "MUG, TEE"     | "mug, 1X tee"
 }
 
 // How well the packer notes a parcel's contents, before the handover.
-type Care = counted | uncounted | blank
+type Care = counted | uncounted | untidy | blank
 
 type Step =
   | pay
@@ -105,6 +105,7 @@ fn blur_last_note(edit record: Record, step: Step) {
   match care {
     :counted => {}
     :uncounted => note = "{heading}: {contents.uncounted}"
+    :untidy => note = "{heading}: {contents.untidy}"
     :blank => note = heading
   }
 }

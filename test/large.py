@@ -1,6 +1,7 @@
 #!/usr/bin/env python3
 """Runs $PROGRAM on a large shop, and on one order with very many lines and notes."""
 
+import itertools
 import json
 import os
 import subprocess
@@ -34,6 +35,13 @@ skus = [f"S{n}" for n in range(100_000)]
 record = partly_shipped(dict.fromkeys(skus, 2), [f"shipped P{sku}: 1 x {sku}" for sku in skus])
 report = run({"A": record}, [ship_rest("A")])
 assert "SHIP " + ", ".join(f"1 x {sku}" for sku in skus) + "\n" in report
+
+# The second order's SKUs differ only in case, so each word has to be exact.
+alike = ["".join(letters) for letters in itertools.product("aA", repeat=17)][:100_000]
+for names, typed in (skus, str.lower), (alike, str):
+    notes = [f"shipped P{sku}: 1x {typed(sku)}" for sku in names]
+    report = run({"A": partly_shipped(dict.fromkeys(names, 2), notes)}, [ship_rest("A")])
+    assert "SHIP " + ", ".join(f"1 x {sku}" for sku in names) + "\n" in report
 
 untouched = [f"T{n}" for n in range(100_000)]
 notes = [f"shipped P{sku}: {sku}" for sku in skus]
