@@ -3,15 +3,30 @@ import ./events { Counts, Name }
 import ./notes { is_bare, is_counted, spelled_like, spelling, units_in }
 
 // An order's SKUs, arranged so that a word can be looked up whatever its case.
-pub type Catalog { pub readonly skus: read Counts, by_lowercase: Map<Text, List<Name>> }
+pub type Catalog {
+  pub readonly skus: read Counts,
+  by_lowercase: Map<Text, Str?>,  // It's none if several SKUs have that lowercase form.
+}
   claim every word: Text {
-    (@by_lowercase.get(word.lower_ascii()) else []) == spelled_like(word, @skus)
+    alike = spelled_like(word, @skus)
+    match @by_lowercase.get(word.lower_ascii()) {
+      none => alike.is_empty()
+      some(some(sku)) => alike is [only] and only == sku
+      some(none) => alike.size > 1
+    }
   }
 
 pub fn Catalog.of(skus: Counts) -> Catalog {
   claim identical(result.skus, skus)
 
-  Catalog { skus, by_lowercase: skus.keys().group_by(sku => sku.lower_ascii()) }
+  var by_lowercase = Map<Text, Str?>()
+  by_lowercase.reserve(skus.size)
+  for sku, _ in skus {
+    lowercase = sku.lower_ascii()
+    by_lowercase[lowercase] = if by_lowercase.has(lowercase) { none } else { sku }
+  }
+
+  Catalog { skus, by_lowercase }
 }
 
 // Returns the word itself if it means none of the SKUs.
@@ -19,7 +34,7 @@ fn Catalog.spell(self, word: Str) -> Str {
   claim result == spelling(word, @skus)
 
   if @skus.has(word) { return word }
-  if @by_lowercase.get(word.lower_ascii()) is some([only]) { only } else { word }
+  if @by_lowercase.get(word.lower_ascii()) is some(some(only)) { only } else { word }
 }
 
 pub type Item =
