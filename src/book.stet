@@ -16,7 +16,7 @@ import ./notes {
   confirming_loses_no_unit, known_units, later_notes_add_their_units, only_ordered_units_are_noted,
   order_of_lines_is_ignored,
 }
-import ./old_workflow { OldWorkflow, Record, records }
+import ./old_workflow { OldWorkflow, Record, is_spelled_as_ordered, records }
 import ./questions { Question, is_in_question, questions_about }
 import ./readings {
   could_pack, every_reading_has_waiting, is_in_doubt, is_surely_waiting, may_have_waiting,
@@ -210,6 +210,7 @@ pub fn Entry.follow(edit self, event: Event) -> Outcome {
   }
 
   claim if result.decision is :refused(_) { identical(@record, old @record) }
+  claim @record.notes.starts_with((old @record).notes)
   claim (result.decided_by is :new) == (old @standing is :crossed(_))
   claim result.has_just_crossed == (@standing is :crossed(_) and old @standing is not :crossed(_))
 
@@ -356,6 +357,9 @@ fn Entry.objection_to(self, event: Event) -> Objection? {
 
 fn find_misfit(record: Record, confirmed: [Confirmation], event: Event) -> Objection? {
   claim (result is none) == fits_readings(record, confirmed, event)
+  claim if result is none and event is :ship(sent) {
+    is_spelled_as_ordered(sent.items, record.lines)
+  }
 
   if event is not :ship(_) | :ship_rest(_) | :take_back(_) { return none }
   evidence = Evidence.of(record, confirmed) catch Contradiction(_) { return :no_reading }

@@ -1,32 +1,42 @@
 // Reads one item of a note, such as "2x mug", and works out which SKU it names.
 import ./events { Counts, Name }
-import ./notes { is_bare, is_counted, spelled_like, spelling, units_in }
+import ./notes { is_bare, is_counted, spelling, units_in }
 
 // An order's SKUs, arranged so that a word can be looked up whatever its case.
 pub type Catalog {
   pub readonly skus: read Counts,
   by_lowercase: Map<Text, Str?>,  // It's none if several SKUs have that lowercase form.
 }
-  claim every word: Text {
-    alike = spelled_like(word, @skus)
-    match @by_lowercase.get(word.lower_ascii()) {
-      none => alike.is_empty()
-      some(some(sku)) => alike is [only] and only == sku
-      some(none) => alike.size > 1
-    }
-  }
+  claim is_index_of(@by_lowercase, @skus.keys())
 
-pub fn Catalog.of(skus: Counts) -> Catalog {
-  claim identical(result.skus, skus)
+spec fn is_index_of(by_lowercase: Map<Text, Str?>, skus: [Name]) -> Bool {
+  (every sku in skus { by_lowercase.has(sku.lower_ascii()) })
+    and every lowercase, found in by_lowercase {
+      any sku in skus {
+        sku.lower_ascii() == lowercase and match found {
+          some(only) => only == sku
+            and every other in skus { other == sku or other.lower_ascii() != lowercase }
+          none => any other in skus { other != sku and other.lower_ascii() == lowercase }
+        }
+      }
+    }
+}
+
+pub fn Catalog.of(skus: Counts) -> Catalog { Catalog { skus, by_lowercase: index(skus) } }
+
+fn index(skus: Counts) -> Map<Text, Str?> {
+  claim is_index_of(result, skus.keys())
 
   var by_lowercase = Map<Text, Str?>()
   by_lowercase.reserve(skus.size)
   for sku, _ in skus {
+    invariant is_index_of(by_lowercase, skus.keys()[..skus.size - _rest.size()])
+
     lowercase = sku.lower_ascii()
     by_lowercase[lowercase] = if by_lowercase.has(lowercase) { none } else { sku }
   }
 
-  Catalog { skus, by_lowercase }
+  by_lowercase
 }
 
 // Returns the word itself if it means none of the SKUs.

@@ -3,8 +3,8 @@ import ./catalog { Catalog }
 import ./events { Confirmation, Items, Name }
 import ./evidence { fits_contents }
 import ./notes {
-  Direction, are_possible, confirmed_items, could_describe, items_in, label_in, notes_inexactly,
-  parcel_of, strictly,
+  Direction, are_possible, confirmed_items, could_describe, items_in, label_in, note_is_read_alike,
+  notes_inexactly, parcel_of, strictly,
 }
 import ./old_workflow { Record, read_label }
 
@@ -122,9 +122,13 @@ pub proof fn stays_borne_out(before: Record, after: Record, confirmed: [Confirma
 
   prove every i, note in before.notes {
     after.notes[i] == note and every items: Items {
-      could_describe(items_in(note), before.lines, items, strictly)
-        == could_describe(items_in(note), after.lines, items, strictly)
+      could_describe(items_in(note), before.lines, items, before.lines)
+          == could_describe(items_in(note), after.lines, items, after.lines)
+        and could_describe(items_in(note), before.lines, items, strictly)
+          == could_describe(items_in(note), after.lines, items, strictly)
     }
+  } by {
+    note_is_read_alike(note, before.lines, after.lines)
   }
 }
 

@@ -4,8 +4,8 @@ import ./catalog { Catalog }
 import ./events { Confirmation, Count, Counts, Items, Name, Units, is_name }
 import ./notes {
   Direction, are_possible, confirmed_items, could_describe, could_hold, earlier_notes_are_possible,
-  fits_order, is_bare, is_counted, is_understood, known_in, known_units, label_in, notes_bare,
-  notes_inexactly, notes_parcel, parcel_of, units_in, unlisted_parcels,
+  fits_order, is_bare, is_counted, is_understood, items_in, known_in, known_units, label_in,
+  notes_bare, notes_inexactly, notes_parcel, parcel_of, units_in, unlisted_parcels,
 }
 import ./old_workflow { Record }
 
@@ -468,6 +468,29 @@ pub fn Evidence.of(record: Record, confirmed: [Confirmation] = []) -> Evidence {
     }
 
     proof earlier_notes_are_possible(record.notes, confirmed, record.lines, at + 1)
+
+    // So a sum that overflows here makes the whole record impossible.
+    prove if are_possible(record.notes, confirmed, record.lines) {
+      every sku: Name {
+        sent.noted(sku).at_least + known_in(note, confirmed, :sent, record.lines, sku)
+            <= Int.max_value()
+          and back.noted(sku).at_least + known_in(note, confirmed, :back, record.lines, sku)
+            <= Int.max_value()
+      }
+    }
+
+    // So does a label that's noted again, or an item that doesn't fit.
+    prove if are_possible(record.notes, confirmed, record.lines) {
+      every direction: Direction {
+        every label: Name {
+          if label_in(note, direction) == label {
+            not notes_parcel(record.notes[..at], direction, label)
+              and every item in items_in(note) { fits_order(item, record.lines, record.lines) }
+          }
+        }
+      }
+    }
+
     (heading, contents) = note.cut(':')
     if heading.strip_prefix("shipped ") is some(parcel) and is_name(parcel) {
       if shipments.get(parcel) is some(items) {
@@ -497,6 +520,18 @@ pub fn Evidence.of(record: Record, confirmed: [Confirmation] = []) -> Evidence {
       }
     } else if heading != "comment" {
       fail Contradiction.unknown_note(note)
+    }
+
+    prove every sku: Name {
+      sent.noted(sku).at_least
+        == known_units(record.notes[..at], confirmed, :sent, record.lines, sku)
+          + known_in(note, confirmed, :sent, record.lines, sku)
+    }
+
+    prove every sku: Name {
+      back.noted(sku).at_least
+        == known_units(record.notes[..at], confirmed, :back, record.lines, sku)
+          + known_in(note, confirmed, :back, record.lines, sku)
     }
   }
 

@@ -14,9 +14,10 @@ import ./new_workflow {
   Order, accounts_for, has_units_waiting, is_possible, leads_to, owes_refund, refunds, ships,
 }
 import ./notes {
-  Direction, is_possible_note, known_units, label_in, no_noted_parcel_is_empty, notes_parcel,
+  Direction, is_possible_note, known_units, label_in, no_noted_parcel_is_empty, noted_units,
+  notes_parcel, spelling,
 }
-import ./old_workflow { Record, records, shows, shows_cause }
+import ./old_workflow { Record, records, shown_parcel_is_counted, shows, shows_cause }
 
 // Nothing that the old record or a confirmation shows as shipped or refunded is due again in the
 // new order. `paid_back` is the confirmed refund, if there is one.
@@ -256,8 +257,26 @@ pub proof fn nothing_issued_is_repeated(first: Entry, issued: [Instruction], las
   }
 
   // Unless nothing more can be sent, each earlier parcel's units are among those that are gone.
+  // That leaves out an earlier version's "mug" on an order of MUG, which its note now counts as
+  // MUG.
   claim is_closed(first) or every earlier in first.issued {
-    every sku: Name { ships(earlier, sku) <= units_gone(first, sku) }
+    every sku: Name {
+      if spelling(sku, first.record.lines) == sku { ships(earlier, sku) <= units_gone(first, sku) }
+    }
+  }
+
+  prove every earlier in first.issued {
+    if earlier is :ship(_) and not first.record.shipped {
+      every sku: Name {
+        if spelling(sku, first.record.lines) == sku {
+          ships(earlier, sku) <= noted_units(first.record.notes, :sent, first.record.lines, sku)
+        }
+      }
+    }
+  } by {
+    if earlier is :ship(sent) and not first.record.shipped {
+      shown_parcel_is_counted(first.record, sent)
+    }
   }
 }
 
@@ -288,10 +307,12 @@ pub proof fn nothing_noted_is_sent_again(first: Entry, issued: [Instruction], la
 }
 
 // The entry is a later state of the same order, whose marks cover all that was issued meanwhile.
+// Its earlier notes are just as they were typed.
 spec fn continues(before: Entry, after: Entry) -> Bool {
   before.issued.size <= after.issued.size
     and identical(after.issued[..before.issued.size], before.issued)
     and is_marked_by(before, after.issued[before.issued.size..], after)
+    and after.record.notes.starts_with(before.record.notes)
     and (if matches_record(before) { matches_record(after) })
     and (if before.standing is :crossed(_) { after.standing is :crossed(_) })
     and if before.standing is :held(_) { after.standing is :held(_) }

@@ -39,15 +39,28 @@ pub spec fn items_in(note: Str) -> List<List<u8>> { (note.cut(':').1 else "").pa
 // and how earlier versions read one.
 pub const strictly: Counts = Map()
 
-pub spec fn spelled_like(word: [u8], skus: Counts) -> List<Name> {
-  skus.keys().filter(sku => sku.bytes.lower_ascii() == word.lower_ascii())
+// Whether no other SKU is spelled like the word, leaving aside the case of A to Z.
+spec fn is_only_match(word: [u8], sku: Name, skus: Counts) -> Bool {
+  every other, _ in skus {
+    (other.bytes.lower_ascii() == word.lower_ascii()) == (other == sku)
+  }
 }
 
-// A word stands for itself, unless just one SKU is spelled like it, leaving aside the case of A to
-// Z. So a word that's exactly a SKU always stands for that one.
+// A word stands for its only match, or else for itself. So one that's exactly a SKU means that one.
 pub spec fn spelling(word: [u8], skus: Counts) -> [u8] {
   opaque
-  if spelled_like(word, skus) is [only] { only } else { word }
+
+  claim every sku, _ in skus {
+    if word == sku or is_only_match(word, sku, skus) { result == sku }
+  }
+
+  claim result == word or any sku, _ in skus { result == sku and is_only_match(word, sku, skus) }
+
+  if skus.keys().first_where(sku => is_only_match(word, sku, skus)) is some(only) {
+    only
+  } else {
+    word
+  }
 }
 
 // An item such as "MUG" or "mug", which stands for at least one unit.
@@ -73,6 +86,7 @@ spec fn ends_in(item: [u8], sku: Name, skus: Counts) -> Bool {
 
 // An item with a count. Only the form "2 x HAT" is one even if its word means none of the SKUs.
 pub spec fn is_counted(item: [u8], skus: Counts) -> Bool {
+  opaque
   count_in(item) is not none
     and ((item.word_list() is [_, times, _] and times == "x")
       or any sku, _ in skus { ends_in(item, sku, skus) })
@@ -275,6 +289,107 @@ pub proof fn earlier_notes_are_possible(
   }
 }
 
+// Nothing is counted as a SKU on a guess: the item's word is exactly that SKU, or else it's none of
+// them and differs from no other just in case.
+pub proof fn no_sku_is_guessed(item: [u8], sku: Name, ordered: Items) {
+  require ordered.has(sku), units_in(item, sku, ordered) > 0
+  claim item.word_list().last() is some(word)
+    and word.equals_no_case_ascii(sku)
+    and (word == sku
+      or every other, _ in ordered { other == sku or not word.equals_no_case_ascii(other) })
+}
+
+// Reading a tidy note against the order takes no unit from a SKU that stands for itself.
+pub proof fn tidy_counts_are_kept(listed: [List<u8>], items: Items, ordered: Items) {
+  require lists_just(listed, items, strictly)
+  claim every item in listed { is_counted(item, ordered) }
+  claim every sku: Name {
+    if spelling(sku, ordered) == sku {
+      listed.sum(item => units_in(item, sku, ordered)) >= (items.get(sku) else 0)
+    }
+  }
+
+  claim if every sku, _ in items { spelling(sku, ordered) == sku } {
+    every sku: Name {
+      listed.sum(item => units_in(item, sku, ordered)) == (items.get(sku) else 0)
+    }
+  }
+
+  prove every sku: Name {
+    every item in listed {
+      if spelling(sku, ordered) == sku {
+        units_in(item, sku, ordered) >= units_in(item, sku, strictly)
+      }
+    }
+  }
+
+  prove if every sku, _ in items { spelling(sku, ordered) == sku } {
+    every sku: Name {
+      every item in listed {
+        units_in(item, sku, ordered) == units_in(item, sku, strictly)
+      }
+    }
+  }
+}
+
+proof fn word_is_spelled_alike(word: [u8], first: Items, second: Items) {
+  require first == second
+  claim spelling(word, first) == spelling(word, second)
+
+  prove every sku, _ in first {
+    is_only_match(word, sku, first) == is_only_match(word, sku, second)
+  }
+}
+
+proof fn item_is_read_alike(item: [u8], first: Items, second: Items) {
+  require first == second
+  claim is_read_alike(item, first, second)
+
+  if item.word_list().last() is some(word) { word_is_spelled_alike(word, first, second) }
+}
+
+spec fn is_read_alike(item: [u8], first: Items, second: Items) -> Bool {
+  is_counted(item, first) == is_counted(item, second)
+    and is_understood(item, first, first) == is_understood(item, second, second)
+    and every sku: Name {
+      is_bare(item, sku, first) == is_bare(item, sku, second)
+        and units_in(item, sku, first) == units_in(item, sku, second)
+    }
+}
+
+// The old module may return an order's lines in another order.
+pub proof fn note_is_read_alike(note: Str, first: Items, second: Items) {
+  require first == second
+  claim every direction: Direction {
+    every sku: Name {
+      listed_units(note, direction, first, sku) == listed_units(note, direction, second, sku)
+    }
+  }
+
+  claim every items: Items {
+    lists_just(items_in(note), items, first) == lists_just(items_in(note), items, second)
+      and could_describe(items_in(note), first, items, first)
+        == could_describe(items_in(note), second, items, second)
+      and could_describe(items_in(note), first, items, strictly)
+        == could_describe(items_in(note), second, items, strictly)
+  }
+
+  prove every item in items_in(note) { is_read_alike(item, first, second) } by {
+    item_is_read_alike(item, first, second)
+  }
+
+  prove every sku: Name {
+    items_in(note).sum(item => units_in(item, sku, first))
+      == items_in(note).sum(item => units_in(item, sku, second))
+  }
+
+  prove every items: Items {
+    every item in items_in(note) {
+      fits_order(item, items, first) == fits_order(item, items, second)
+    }
+  }
+}
+
 pub proof fn order_of_lines_is_ignored(
   notes: [Text],
   confirmed: [Confirmation],
@@ -291,8 +406,12 @@ pub proof fn order_of_lines_is_ignored(
 
   prove every note in notes {
     every direction: Direction {
-      is_listed(note, direction, first) == is_listed(note, direction, second)
+      every sku: Name {
+        listed_units(note, direction, first, sku) == listed_units(note, direction, second, sku)
+      }
     }
+  } by {
+    note_is_read_alike(note, first, second)
   }
 }
 

@@ -4,8 +4,8 @@ import json { Json }
 import ./catalog { Catalog }
 import ./events { Counts, Event, Instruction, Items, Name, Parcel, RefundCause, Units }
 import ./notes {
-  Direction, fits_order, is_counted, is_note_of, label_in, lists_just, noted_units, notes_parcel,
-  strictly, units_in,
+  Direction, fits_order, is_counted, is_note_of, label_in, lists_just, note_is_read_alike,
+  noted_units, notes_parcel, spelling, tidy_counts_are_kept, items_in, strictly, units_in,
 }
 
 // All that the old module keeps about an order.
@@ -144,11 +144,61 @@ spec fn notes_gain(
     is_noted = notes_parcel(after, direction, label)
     if parcel?.parcel == label { is_noted and not was_noted } else { is_noted == was_noted }
   })
-    and every sku: Name {
-      added = if parcel is some(moved) { moved.items.get(sku) else 0 } else { 0 }
-      noted_units(after, direction, ordered, sku)
-        == noted_units(before, direction, ordered, sku) + added
+    and if parcel is none
+        or (parcel is some(moved) and is_spelled_as_ordered(moved.items, ordered)) {
+          every sku: Name {
+            added = if parcel is some(moved) { moved.items.get(sku) else 0 } else { 0 }
+            noted_units(after, direction, ordered, sku)
+              == noted_units(before, direction, ordered, sku) + added
+          }
+        }
+}
+
+// An event's "mug" isn't MUG, though the note that's made of it will be read so.
+pub spec fn is_spelled_as_ordered(items: Items, ordered: Items) -> Bool {
+  every sku, _ in items { spelling(sku, ordered) == sku }
+}
+
+proof fn parcels_stay_shown(before: Record, after: Record) {
+  claim if after.lines == before.lines and after.notes.starts_with(before.notes) {
+    every direction: Direction {
+      every moved: Parcel {
+        if shows_parcel(before, direction, moved) { shows_parcel(after, direction, moved) }
+      }
     }
+  }
+
+  if after.lines == before.lines and after.notes.starts_with(before.notes) {
+    prove every i, note in before.notes {
+      after.notes[i] == note and every items: Items {
+        lists_just(items_in(note), items, before.lines)
+          == lists_just(items_in(note), items, after.lines)
+      }
+    } by {
+      note_is_read_alike(note, before.lines, after.lines)
+    }
+  }
+}
+
+pub proof fn shown_parcel_is_counted(record: Record, sent: Parcel) {
+  require shows_parcel(record, :sent, sent)
+  claim every sku: Name {
+    if spelling(sku, record.lines) == sku {
+      (sent.items.get(sku) else 0) <= noted_units(record.notes, :sent, record.lines, sku)
+    }
+  }
+
+  at = record.notes.find_where(
+    note => is_note_of(note, :sent, sent, strictly) or is_note_of(note, :sent, sent, record.lines)
+  ) else return
+  if is_note_of(record.notes[at], :sent, sent, strictly) {
+    tidy_counts_are_kept(items_in(record.notes[at]), sent.items, record.lines)
+  }
+
+  prove every sku: Name {
+    items_in(record.notes[at]).sum(item => units_in(item, sku, record.lines))
+      <= noted_units(record.notes, :sent, record.lines, sku)
+  }
 }
 
 // Nothing can be proved of the Python, so each of its answers has to pass this. One that doesn't is
@@ -156,6 +206,7 @@ spec fn notes_gain(
 fn is_sound_answer(before: Record, event: Event, after: Record) -> Bool {
   claim if result { records(before, event, after) }
 
+  proof parcels_stay_shown(before, after)
   can_ship = before.paid and not before.shipped and not before.canceled
   after.lines == before.lines and has_flags_for(before, event, after) and match event {
     :ship(sent) => can_ship and adds_note(before.notes, :sent, sent, after.notes)
@@ -194,6 +245,17 @@ fn adds_note(before: [Text], direction: Direction, moved: Parcel, after: [Text])
   if before.any(note => has_label(note, direction, moved.parcel)) { return false }
   if not tells_of(after[before.size], direction, moved, strictly) { return false }
   spec added = after[before.size]
+  prove every ordered: Items {
+    (every item in items_in(added) { is_counted(item, ordered) })
+      and if is_spelled_as_ordered(moved.items, ordered) {
+        every sku: Name {
+          items_in(added).sum(item => units_in(item, sku, ordered)) == (moved.items.get(sku) else 0)
+        }
+      }
+  } by {
+    tidy_counts_are_kept(items_in(added), moved.items, ordered)
+  }
+
   prove every way: Direction {
     label_in(added, way) == if way == direction { some(moved.parcel.bytes) } else { none }
   }
