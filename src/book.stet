@@ -314,6 +314,7 @@ fn Entry.decide(edit self, event: Event) -> Outcome {
     identical(self, old self)
   }
 
+  claim if result.decision is :refused(_) { identical(@record, old @record) }
   claim is_marked_by(old self, instructions_in(result), self)
 
   var record = copy @record

@@ -200,6 +200,8 @@ pub proof fn crosses_up_to_date(
   } else {
     no_noted_parcel_is_empty(record.notes, confirmed, :back, record.lines)
     noted_return_is_counted(order, evidence)
+
+    // So a refund that wasn't for a cancellation paid for at least one unit.
     prove if record.returned {
       any _, line in order.lines { line.returned > 0 }
     }

@@ -194,11 +194,6 @@ pub proof fn shown_parcel_is_counted(record: Record, sent: Parcel) {
   if is_note_of(record.notes[at], :sent, sent, strictly) {
     tidy_counts_are_kept(items_in(record.notes[at]), sent.items, record.lines)
   }
-
-  prove every sku: Name {
-    items_in(record.notes[at]).sum(item => units_in(item, sku, record.lines))
-      <= noted_units(record.notes, :sent, record.lines, sku)
-  }
 }
 
 // Nothing can be proved of the Python, so each of its answers has to pass this. One that doesn't is
@@ -310,12 +305,13 @@ fn counts_just(catalog: Catalog, contents: Str, items: Items) -> Bool {
         <= contents.parts(',').sum(each => units_in(each, name, catalog.skus))
     }
 
+    prove contents.parts(',')[at] == item
     :counted(some(count), sku) = catalog.read(item) else return false
-    prove every name, _ in items {
-      if units_in(item, name, catalog.skus) >= 1 { name == sku }
+    prove every name: Name {
+      units_in(item, name, catalog.skus) == if name == sku { count } else { 0 }
     }
 
-    prove if fits_order(item, items, catalog.skus) { items.has(sku) }
+    prove if fits_order(item, items, catalog.skus) { items.has(sku) and count >= 1 }
     wanted = items.get(sku) else return false
     so_far = seen.get(sku) else 0
     if not (1 <= count <= wanted - so_far) { return false }

@@ -4,7 +4,8 @@ import ./events { Confirmation, Items, Name }
 import ./evidence { Evidence }
 import ./notes {
   Direction, answer_to, are_possible, confirmed_items, is_listed, is_exact, is_unconfirmed,
-  known_in, known_units, label_in, notes_bare, notes_inexactly, unlisted_parcels, is_bare, items_in,
+  is_understood, known_in, known_units, label_in, notes_bare, notes_inexactly, unlisted_parcels,
+  is_bare, items_in,
 }
 import ./old_workflow { Record }
 import ./readings {
@@ -62,6 +63,16 @@ pub proof fn every_doubt_has_a_question(
     or readings_differ(evidence, :sent)
     or readings_differ(evidence, :back)
     or is_in_question(evidence, :refund)
+
+  // A note that's exact is understood, and has no bare SKU.
+  prove every note in record.notes {
+    if is_exact(note, record.lines) {
+      every item in items_in(note) {
+        is_understood(item, record.lines, record.lines)
+          and every sku: Name { not is_bare(item, sku, record.lines) }
+      }
+    }
+  }
 
   prove every direction: Direction {
     if readings_differ(evidence, direction) {
@@ -216,7 +227,6 @@ proof fn answers_fill_parcels(
   if answer_to(note, truth, direction) is some(items) {
     first = items.keys()[0]
     prove skus.has(first) and known_in(note, truth, direction, ordered, first) >= 1
-    prove skus.sum(sku => known_in(note, truth, direction, ordered, sku)) >= 1
   }
 }
 
