@@ -68,6 +68,8 @@ A confirmation is refused for the first of these reasons that applies, and then 
 
 **A `confirm_refund` has to be up to date when it's accepted,** since `refund` pays for all that it leaves out. If one was refused, and more has been paid back since, correct it before you send it again.
 
+**Known fault:** a stale `confirm_refund` is accepted, and can get a unit refunded a second time. [NOTES.md](NOTES.md) has an example.
+
 ### Correcting a mistaken answer
 A second answer doesn't replace the first. Take the wrong one out of any events file that may be run again, and then edit the book:
 - **If the order hasn't crossed,** delete that answer from its `confirmed`, and send the right one. If the order is held, delete its `standing` too.
@@ -76,15 +78,29 @@ A second answer doesn't replace the first. Take the wrong one out of any events 
 Then rehearse, and check the order's row. Look under `issued` too: what was shipped or refunded because of the wrong answer has to be put right by a person.
 
 ## The files
-**The book** holds each order's old `record`: its `lines`, the flags `paid`, `partial`, `shipped`, `canceled`, `returned` and `refunded`, which are false if left out, and its `notes`. A note is `shipped LABEL`, `returned LABEL` or `comment`, optionally followed by a colon and text. A parcel's text may list its contents, as in `2 x MUG, TEE`, where a bare SKU means at least one.
+**The book** holds each order's old `record`: its `lines`, the flags `paid`, `partial`, `shipped`, `canceled`, `returned` and `refunded`, which are false if left out, and its `notes`. A note is `shipped LABEL`, `returned LABEL` or `comment`, optionally followed by a colon and text. A parcel's text may list its contents, with commas between the items, as in `2 x MUG, TEE`. On an order for mugs:
+
+| Item | Meaning |
+|-|-|
+| `2 x MUG`, `2 X MUG`, `2x MUG`, `2X MUG`, `2 MUG` | Exactly two. A count is digits alone. If it's 0, or more than was ordered, the order is held |
+| `MUG` | At least one |
+| Any of those with `mug` or `Mug` | The same |
+| `2 x HAT`, in just that form | The order is held, since the word means none of its SKUs |
+| Anything else, such as `2x HAT`, `2 boxes`, `2xMUG`, `MUG x 2` or `fragile` | The whole parcel's contents are unknown |
+
+A word that's exactly one of the order's SKUs means that SKU. Otherwise it means the one that differs from it only in the case of A to Z. If there are several, as with `mug` on an order of `MUG` and `Mug`, it means none. Notes are saved as they were typed. Everywhere else, SKUs are case-sensitive, and the report spells them as the order does.
+
+An order that was saved with two readings is read afresh on each run. A held one waits for a person, and a crossed one keeps its quantities.
 
 **Comments are never read.** A canceled order with `comment: refunded by hand` crosses and is refunded again, unless its record is also marked `refunded`.
 
 Saving adds each order's `standing`, under `issued` the shipments and refunds that the command has ordered, and under `recorded` the returns and cancellations that it accepted while the order was left behind, as `{"return": {"parcel": "R2", "items": {"MUG": 1}}}` or `"cancel"`. Under `confirmed` are the confirmations that it accepted, as `{"shipment": {"parcel": "P1", "items": {"MUG": 2}}}`, the same with `"return"`, or `{"refund": {"MUG": 1}}`. Confirming leaves the `record` as it was typed. Each list is empty if it's missing.
 
-To release a held order, mend its record and delete its `standing`. Until an order crosses, its record has to show all that's under `issued` and `recorded`, or the whole book is refused and the message names the order. A parcel is shown by its note, with the same counts, or for a shipment, by the flag `shipped`. A refund or a cancellation is shown by its flag. If an entry was a mistake, or was never carried out, take it out of its list as well as the record.
+To release a held order, mend its record and delete its `standing`. Until an order crosses, its record has to show all that's under `issued` and `recorded`, or the whole book is refused and the message names the order. A parcel is shown by its note, with the same counts in any of the forms above, or for a shipment, by the flag `shipped`. A refund or a cancellation is shown by its flag. If an entry was a mistake, or was never carried out, take it out of its list as well as the record.
 
 Until an order crosses, each parcel under `confirmed` has to be listed once and have a note that its items fit, and no refund may be listed, or the book is refused in the same way. If the record and its confirmations allow no reading, the order is held.
+
+Earlier versions only understood `2 x MUG` and `MUG`, and took any answer about a note such as `2x MUG` or `mug`. So if an order has a `standing`, it's enough that the items fit the note as those versions read it. If they contradict what it's now taken to say, the order is held. Correct the note or the answer, and delete the `standing`.
 
 **The events** are one JSON object on each line, with an `order` and a `type`:
 
@@ -132,6 +148,7 @@ Then rehearse, and check the order's row. Don't add a label without moving its u
 
 **The handover**
 - The evidence has the record's flags, the label of every noted parcel, and the counts and doubts that its notes give, with a confirmed parcel's items in place of its note's. [src/notes.stet](src/notes.stet) defines what a note says.
+- An item is only counted as one of the order's SKUs if its word is exactly that SKU, or matches it and no other when the case of A to Z is ignored.
 - An order that's examined crosses exactly when that evidence allows one reading, and gets that reading's quantities and the noted labels. It's held exactly when its flags or notes are impossible, or allow no reading. `allows` in [src/readings.stet](src/readings.stet) defines a reading.
 - As an order crosses, nothing that its record or a confirmation shows as shipped is waiting. If it crosses by `confirm_refund`, just those units are refunded. Otherwise, if the record shows a refund, nothing is owed.
 
@@ -147,6 +164,7 @@ Then rehearse, and check the order's row. Don't add a label without moving its u
 - A held order never ships or refunds. One with two readings only accepts a `ship` if every reading has all those units waiting, `ship_rest` if one has something waiting, and a `return` if one has its units with the customer. Neither refuses anything else that the old module accepts, and a refused event leaves the record as it was.
 - What the old module ships or refunds is in the order's record, so it isn't due again if the order then crosses.
 - Following events loses no order, sends no crossed order back, releases no held one, and changes no order but the one that's named.
+- Neither the handover nor any event changes or drops a note that a record already has.
 
 **The command**
 - It only follows a book in which each order that hasn't crossed has a record that shows all that's under its `issued`, and following events keeps that true. So however the record is mended, none of those parcels is sent again, and the old module doesn't refund again.
@@ -164,6 +182,7 @@ The proofs begin with the book as it was read, and end with the book in memory. 
 
 ## What's only tested
 - The Python module, that its answers pass that check, and whether the definitions of a note and a reading match what it really does. One test runs every history of a three-unit order through it, and checks that just the unambiguous ones cross, leaving aside the order of their notes. It then gives each order that stayed every possible next event, and checks that those that cross get just what's still due. It also gives them every shipment that one history rules out, and every return that they all do, which have to be refused and change nothing. Another follows generated histories, with true answers and repeated events, beside a model of every unit. It also checks that the book is refused if the old module alone handles an event of a crossed order.
+- That untidy notes give the same report as tidy ones, and are saved as typed. That's tried on every record of the three-unit order.
 - The order of the questions, which reason a refusal gives, and that answering the whole list truthfully makes an order cross. That's tried on every history of the three-unit order, and at the end of each generated one.
 - That the command examines every order, hands each event unchanged to its order, and saves the book that results.
 - The JSON of the book and the events, what counts as a name, the exit codes, including when the disk fails, and the report, including that its SHIP and REFUND rows are the instructions that were given.
