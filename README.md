@@ -141,40 +141,45 @@ To bring an order up to date, leave its record alone, and enter all that the old
 Then rehearse, and check the order's row. Don't add a label without moving its units, or just delete the note or the flag, since those units would still be due. Don't delete the `standing`, which may know more than the record does. Don't send the shipment or the refund as an event either, since its row would tell the shop to do it again.
 
 ## What's proved
+The proofs begin with the book as it was read, and end with the book in memory. All the rules below share these limits:
+- They take the old records and the confirmations to be true, and up to date. So they don't rule out the second refund after a stale `confirm_refund`, which is the known fault.
+- A note with any item that can't be understood, such as `2 x MUG, fragile`, only shows that its parcel held at least one unit. The counts beside that item don't limit what's shipped or refunded later.
+- They don't cover a person's edits to `issued`, `recorded`, `confirmed` or a crossed order's `standing`. Nor do they cover a mend that leaves out a return or a cancellation that isn't under `recorded`, such as one from before that field existed.
+
 **The new workflow**
 - Each ordered unit is in exactly one state. No more is refunded than was canceled or returned, and nothing is shipped or refunded unless the order is paid.
 - A crossed order accepts exactly the events that are possible, and moves just the units that each one names, whatever the Python answers. A refused event changes nothing.
 - Every unit that it ships or refunds is counted, and no shipment, cancellation, return or refund is taken back. A known parcel never leaves or comes back again.
 
 **The handover**
-- The evidence has the record's flags, the label of every noted parcel, and the counts and doubts that its notes give, with a confirmed parcel's items in place of its note's. [src/notes.stet](src/notes.stet) defines what a note says.
+
+A *reading* is one account of how many units went out and came back, and of what the refund covered, that fits an order's flags, notes and confirmations. `allows` in [src/readings.stet](src/readings.stet) defines it, and [src/notes.stet](src/notes.stet) defines what a note says.
+- An order is judged on its flags and on every parcel that its notes name. A confirmed parcel's items take the place of its note's.
 - An item is only counted as one of the order's SKUs if its word is exactly that SKU, or matches it and no other when the case of A to Z is ignored.
-- An order that's examined crosses exactly when that evidence allows one reading, and gets that reading's quantities and the noted labels. It's held exactly when its flags or notes are impossible, or allow no reading. `allows` in [src/readings.stet](src/readings.stet) defines a reading.
-- As an order crosses, nothing that its record or a confirmation shows as shipped is waiting. If it crosses by `confirm_refund`, just those units are refunded. Otherwise, if the record shows a refund, nothing is owed.
+- Unless it's already held, or a `confirm_refund` settles it, an order crosses exactly when it has one reading. It gets that reading's quantities and the noted labels. It becomes held exactly when its flags or notes are impossible, or allow no reading.
+- As an order crosses, nothing that its record or a confirmation shows as shipped is waiting. If it crosses by `confirm_refund`, just those units count as refunded. Otherwise, if the record shows a refund, nothing is owed.
 
 **Questions and answers**
 - An order is asked just the questions described above, and one with two readings always has a question.
-- A confirmation is accepted exactly when none of the five reasons applies, and `confirmed` gains just those that are. It ships and refunds nothing, and leaves the record alone.
-- A reading that the parcels' true contents allow is still allowed after any true answers about parcels. An order that crosses on its answers gets the shipped and returned units of every reading that's left, and so of that one.
-- A crossed order's later refunds, added to the units that it crossed with as refunded, come to no more than was canceled or returned.
+- A confirmation is accepted exactly when none of the five reasons for refusing it applies, and only then is it added to `confirmed`. It ships and refunds nothing, and leaves the record alone.
+- True answers about parcels never rule out the true reading. So an order that crosses on them gets its true shipped and returned units.
+- A crossed order's refunds, including those that it crossed with, come to no more than was canceled or returned.
 
 **Both workflows together**, given the check on the Python that's described below. [src/history.stet](src/history.stet) states the first two.
-- Over any series of events, no parcel with a list of items is sent twice, and the old module ships the rest at most once and refunds at most once. Once the rest is shipped or canceled, nothing more is sent.
-- If an order ends up crossed, the units that its notes and confirmations list at any point before that, and those in all its later parcels add up to no more than was ordered.
+- Over any series of events, no parcel's label is used for two shipments that list their items. The old module ships the rest at most once, and refunds at most once. Once the rest is shipped or canceled, nothing more is sent.
+- If an order ends up crossed, the units that its notes and confirmations showed as shipped at any point, plus those listed in its later SHIP rows, come to no more than was ordered.
 - A held order never ships or refunds. One with two readings only accepts a `ship` if every reading has all those units waiting, `ship_rest` if one has something waiting, and a `return` if one has its units with the customer. Neither refuses anything else that the old module accepts, and a refused event leaves the record as it was.
-- What the old module ships or refunds is in the order's record, so it isn't due again if the order then crosses.
+- What the old module ships or refunds is in the order's record, so it isn't due again if the order then crosses. The exception is a refunded unit that a `confirm_refund` leaves out, which is owed again.
 - Following events loses no order, sends no crossed order back, releases no held one, and changes no order but the one that's named.
 - Neither the handover nor any event changes or drops a note that a record already has.
 
 **The command**
-- It only follows a book in which each order that hasn't crossed has a record that shows all that's under its `issued`, and following events keeps that true. So however the record is mended, none of those parcels is sent again, and the old module doesn't refund again.
-- The same goes for `recorded`, which gains just the returns and cancellations that an order accepts while it's left behind. So however the record is mended, the order goes on knowing those returns, and has nothing waiting after a cancellation. If it crosses with a refund, none of their units is owed, unless `confirm_refund` leaves them out.
-- It only follows a book whose `confirmed` lists meet the rules above.
-- It only follows a book in which no crossed order's record has any of the signs listed above. So no parcel that such a record notes is sent again, and nothing is sent if it's marked `shipped` or `canceled`.
-- Those checks refuse no other book, and a book that passes them still does after the handover and any events.
+- It refuses a book unless each order that hasn't crossed has a record that shows all that's under its `issued`. So however the record is mended, none of those parcels is sent again, and the old module doesn't refund again.
+- The same goes for `recorded`, which gains just the returns and cancellations that an order accepts while it's left behind. So however the record is mended, those returns can't come back again, and nothing is waiting after a cancellation. If the order crosses marked `refunded`, none of their units is owed, unless `confirm_refund` leaves them out.
+- It refuses a book whose `confirmed` lists break the rules under "The files".
+- It refuses a book that has any of the signs under "If the old system acts on a crossed order". So no parcel that a crossed order's record notes is sent again, and nothing is sent if it's marked `shipped` or `canceled`.
+- Those checks refuse no other book, and a book that passes them still does after the handover and any events. That an earlier version's books pass them is only tested.
 - A rehearsal writes no file, and with `--save` the report is printed only after the save has succeeded.
-
-The proofs begin with the book as it was read, and end with the book in memory. They take its old records and its confirmations to be true. They don't cover a person's edits to `issued`, `recorded`, `confirmed` or a crossed order's `standing`. Nor do they cover a mend that leaves out a return or a cancellation that isn't under `recorded`, such as one from before that field existed.
 
 ## What's checked as it runs
 - Each time the old module accepts an event, its new record has to keep all that the old one had, and add just that event, with a parcel's exact counts. It mustn't have repeated a noted parcel or a refund, shipped a closed order, or shipped or refunded an unpaid one.
