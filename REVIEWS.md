@@ -1,5 +1,37 @@
 # Reviews
 
+## 2027-01-07, a second review, at 7a712d2
+
+**Two bugs were found,** both by following README.md's "Correcting a mistaken answer" on an order that has crossed. Each needs a wrong answer first. Orders are paid, and each run has `--save`.
+
+### Bugs, worst first
+1. **Correcting an answer as README.md says can ship a unit twice.**
+   - Input: 3 MUG, marked `partial`, with `shipped P1: MUG` and `shipped P2: MUG`. Really P1 held one mug and P2 held two. Send `confirm_shipment` P1 of 2 MUG by mistake, and the order crosses with 3 shipped. Correct it as README.md says: move the difference, one mug, from `shipped` to `waiting`, and correct `confirmed`. Then send the true `confirm_shipment` P2 of 2 MUG, and `ship_rest` P3.
+   - Right answer: nothing ships, since all three mugs have gone, and SPEC.md rules out a second shipment. With P1 corrected, the records have two readings, and nobody has said which is true.
+   - What it did: the rehearsal shows `MUG 1 waiting, 2 shipped`, and `--questions` asks nothing. P2's answer is `refused, it has already crossed over`, which README.md says does no harm. Then it prints `SHIP 1 x MUG`, a fourth mug.
+   - A refund can come out short in the same way. Take 3 MUG, marked `partial` and `returned`, with `shipped P1: MUG` and `returned R1: MUG`, where each parcel held three. Confirm P1 as 1 MUG, and then correct it to 3. R1's true answer is refused, and `refund` prints `REFUND 1 x MUG`, though three are owed.
+2. **If the wrong answer was acted on, the correction can get the whole book refused.**
+   - Input: 3 MUG, marked `partial`, with `shipped P2: MUG`, which held one. Confirm it as 2 MUG, and send `ship_rest` P3, which prints `SHIP 1 x MUG`. Then move the difference from `shipped` to `waiting`.
+   - Right answer: the book opens with `MUG 1 waiting, 2 shipped`, so that the last mug can be sent. The edit is the one that README.md gives, and those counts are true.
+   - What it did: every run exits with 1, saying `it has crossed, but its record is marked shipped, while units are waiting`. README.md's cure for that refusal is to leave the record alone and move all that's waiting to `shipped`. That undoes the correction, so the mug is never sent.
+   - Likewise take 3 MUG, marked `shipped` and `returned`, with `returned R1: MUG`, which held one. Confirm it as 2 MUG, and `refund` pays for two. Correct `returned` to 1 and `shipped` to 2, with `refunded` at the 2 that were "really paid back", and the book is refused as malformed. It opens with `refunded` at 1, but then a return of a second mug prints `REFUND 1 x MUG`, which has already been paid.
+
+### More gaps for the owner to decide
+The known fault and the ten gaps of the review below are still open, since no code has changed.
+
+11. **Gaps 3 and 6 also arise when an unclear item hides a contradiction, with no answer sent.** 1 MUG and 1 TEE, with `shipped P1: 1 x MUG` and `returned R1: 1 x TEE, damaged`, crosses with the mug returned, and `refund` prints `REFUND 1 x MUG`. And 3 MUG with `shipped P1: 2 x MUG, fragile` and `shipped P2: 2 x MUG` crosses with three shipped. Should the items that can be read hold such an order?
+12. **Labels that look alike are different parcels.** 3 MUG, `shipped p1: 1 x MUG`. A `ship` of 1 MUG as `P1` prints `SHIP 1 x MUG`. So it does if the note's `P1` ends in a zero-width space, as a pasted label may. Should such a label be refused?
+13. **A crossed order ignores a change to its record's `lines`.** 3 MUG crosses, and its record is changed to 1 TEE. The book opens, and `ship_rest` prints `SHIP 3 x MUG`. Should the book be refused?
+14. **A label with a space leaves README.md no way to bring a crossed order up to date.** The old module accepts any label. If it adds `shipped UPS 12: 1 x MUG` to a crossed order, the book is refused, and adding `UPS 12` to `shipments` makes it malformed. Should README.md allow the note to be relabeled?
+
+### What else was tried, with nothing wrong
+- README.md's table for when the old system acts on a crossed order: 20,000 random orders over 12 saved runs, with about 17,000 such steps among 36,000 events and true answers, beside a separate model of every unit.
+- Every Unicode character in a note, through the Python and a save. About 85,000 characters in ids, SKUs and labels.
+- Events with another type's fields, such as a `cancel` with `items`, and nulls, escaped duplicate names and byte-order marks.
+- Closed standard streams, an empty environment, stray Python modules and settings, a missing `main.foreign`, limits on files, wrong command lines, and the book's permissions.
+- A run paused for 75 s while another waited, runs at once by the book's name and by a link, interrupts, and a slow reader of the report.
+- Saving and reopening a book of 1,000,000 orders, 1.2 GB once saved, took 7 s a run and up to 5 GB of memory. README.md's "few seconds" for 2,000 lines and 2,000 events holds for small parcels. On an order with two readings, 10 SKUs in each took 13 s, and 50 took 35 s.
+
 ## 2027-01-07, at 44fa356
 
 **No new bug was found.** The one known fault is still there, and some gaps need the owner's decision.
