@@ -229,11 +229,13 @@ fn mend(record: Record) {
   write_file("book", with_record(entry))
 }
 
-fn write_events(events: [Event]) {
-  rows =
-    events.map(event => json.encode(Notice { order: "A", event: format.Flat { value: event } }))
-  write_file("events", rows.join("\n"))
+fn notices_for(order: Str, events: [Event]) -> Text {
+  events
+    .map(event => json.encode(Notice { order, event: format.Flat { value: event } }) + "\n")
+    .join("")
 }
+
+fn write_events(events: [Event]) { write_file("events", notices_for("A", events)) }
 
 // Follows order A through the events and saves, and returns the report.
 fn report_of(events: [Event]) -> Text {
@@ -940,6 +942,148 @@ test "a refund of nothing can be confirmed, and a later run pays what's owed" wi
 
     write_file("events", `{"order": "G-1", "type": "refund"}`)
     expect run_command("book events --questions") == CommandResult { stdout: second + rehearsal }
+  })
+}
+
+test "a second run refuses a confirm_refund that the first run's refund made stale" with scenarios {
+  first = """
+    Crossed over (0)
+
+    Left behind (2)
+      K-1: two readings: 3 of 3 MUG went out, or 2 of 3 MUG went out
+      K-2: two readings: 3 of 3 MUG came back, or 2 of 3 MUG came back
+
+    Events (6)
+      K-1 confirm_refund [old]: refused, that isn't in question
+      K-1 refund [old]: REFUND whatever is canceled or returned
+      K-1 confirm_shipment P1 [old]: recorded
+      K-2 confirm_refund [old]: refused, that isn't in question
+      K-2 refund [old]: REFUND whatever is canceled or returned
+      K-2 confirm_return R1 [old]: recorded
+
+    Crossed over, after their events (0)
+
+    Left behind, after their events (2)
+      K-1: two readings: the refund covered everything, or the refund came before the last cancellation or return
+      K-2: two readings: the refund covered everything, or the refund came before the last cancellation or return
+
+    """
+  second = """
+    Crossed over (0)
+
+    Left behind (2)
+      K-1: two readings: the refund covered everything, or the refund came before the last cancellation or return
+      K-2: two readings: the refund covered everything, or the refund came before the last cancellation or return
+
+    Events (6)
+      K-1 confirm_refund [old]: refused, no reading of its records allows that
+      K-1 refund [old]: refused, it's already marked refunded
+      K-1 confirm_shipment P1 [old]: refused, that isn't in question
+      K-2 confirm_refund [old]: refused, no reading of its records allows that
+      K-2 refund [old]: refused, it's already marked refunded
+      K-2 confirm_return R1 [old]: refused, that isn't in question
+
+    Crossed over, after their events (0)
+
+    Left behind, after their events (2)
+      K-1: two readings: the refund covered everything, or the refund came before the last cancellation or return
+      K-2: two readings: the refund covered everything, or the refund came before the last cancellation or return
+
+    To look up (2)
+      K-1: which units have been refunded?
+      K-2: which units have been refunded?
+
+    """
+  canceled = ["shipped P1: MUG", "returned R1: 1 x MUG"]
+  returned = ["returned R1: MUG", "returned R2: 1 x MUG"]
+  with_example(() => {
+    write_orders([
+      ("K-1", old_record("MUG=3", "paid partial canceled returned", canceled)),
+      ("K-2", old_record("MUG=3", "paid shipped returned", returned)),
+    ])
+    write_file(
+      "events",
+      notices_for("K-1", [confirm_refund(""), :refund, confirm_shipment("P1", "MUG=3")])
+        + notices_for("K-2", [confirm_refund("MUG=1"), :refund, confirm_return("R1", "MUG=1")]),
+    )
+    expect run_command("book events --save") == CommandResult { stdout: first }
+    expect run_command("book events --save --questions") == CommandResult { stdout: second }
+  })
+}
+
+test "what came after the command's refund stays owed, and an earlier version's isn't judged"
+    with scenarios {
+  expected = """
+    Crossed over (0)
+
+    Left behind (3)
+      L-1: two readings: 4 of 4 MUG came back, or 3 of 4 MUG came back
+      L-2: two readings: 4 of 4 MUG went out, or 3 of 4 MUG went out
+      L-3: two readings: the refund covered everything, or the refund came before the last cancellation or return
+
+    Events (13)
+      L-1 refund [old]: REFUND whatever is canceled or returned
+      L-1 return R2 [old]: recorded
+      L-1 confirm_return R1 [old]: recorded
+      L-1 confirm_refund [old]: refused, no reading of its records allows that
+      L-1 confirm_refund [old]: recorded (the order now crosses over)
+      L-1 refund [new]: REFUND 1 x MUG (the old module would have refused: it's already marked refunded)
+      L-2 refund [old]: REFUND whatever is canceled or returned
+      L-2 cancel [old]: recorded
+      L-2 confirm_shipment P1 [old]: recorded
+      L-2 confirm_refund [old]: recorded (the order now crosses over)
+      L-2 refund [new]: REFUND 2 x MUG (the old module would have refused: it's already marked refunded)
+      L-3 confirm_refund [old]: recorded (the order now crosses over)
+      L-3 refund [new]: REFUND 1 x MUG (the old module would have refused: it's already marked refunded)
+
+    Crossed over, after their events (3)
+      L-1: paid; MUG 1 shipped, 3 returned (3 refunded)
+      L-2: paid; MUG 1 shipped, 2 canceled, 1 returned (3 refunded)
+      L-3: paid; MUG 1 shipped, 2 returned (2 refunded)
+
+    Left behind, after their events (0)
+
+    """
+  earlier_refund = """
+    "L-3": \{
+      "record": \{
+        "lines": \{"MUG": 3}, "paid": true, "shipped": true, "returned": true, "refunded": true,
+        "notes": ["returned R1: MUG", "returned R2: 1 x MUG"]
+      },
+      "standing": \{"ambiguous": \{"first": "it covered everything", "second": "it didn't"}},
+      "issued": ["refund_by_hand"],
+      "confirmed": [\{"return": \{"parcel": "R1", "items": \{"MUG": 1}}}]
+    }
+    """
+  entries = [
+    ("L-1", old_record("MUG=4", "paid shipped returned", ["returned R1: MUG"])),
+    (
+      "L-2",
+      old_record("MUG=4", "paid partial returned", ["shipped P1: MUG", "returned R1: 1 x MUG"]),
+    ),
+  ].map(((id, record)) => "\"{id}\": \{\"record\": {json.encode(record)}}")
+  later_return = notices_for("L-1", [
+    :refund,
+    take_back("R2", "MUG=1"),
+    confirm_return("R1", "MUG=2"),
+    confirm_refund("MUG=1"),
+    confirm_refund("MUG=2"),
+    :refund,
+  ])
+  later_cancel = notices_for("L-2", [
+    :refund,
+    :cancel,
+    confirm_shipment("P1", "MUG=2"),
+    confirm_refund("MUG=1"),
+    :refund,
+  ])
+  with_example(() => {
+    write_file("book", `{"orders": {` + entries.join(", ") + ", {earlier_refund}}}")
+    write_file(
+      "events",
+      later_return + later_cancel + notices_for("L-3", [confirm_refund("MUG=1"), :refund]),
+    )
+    expect run_command("book events --save") == CommandResult { stdout: expected }
   })
 }
 
