@@ -1,6 +1,7 @@
 // The shop's open orders, and which workflow each belongs to.
 import json { Json }
 import ./confirmed { answer_is_borne_out, bears_out, find_unfounded, stays_borne_out }
+import ./covered { Covered, covers_just, owes_nothing_covered }
 import ./crossing {
   Ambiguous, could_have_refunded, cross, cross_with_refund, has_no_reading, has_one_reading,
   takes_over,
@@ -44,6 +45,9 @@ pub type Entry {
 
   // The answers that it accepted. They count as records, but the old module never sees them.
   pub readonly confirmed: List<Confirmation> = [],
+
+  // What the `refund_by_hand` in `issued` covered. Earlier versions didn't save that.
+  pub readonly covered: Covered? = none,
 }
   // An order that has crossed never goes back.
   claim every method {
@@ -58,6 +62,11 @@ pub type Entry {
 pub Entry is Json
 
 pub fn Entry.new(take record: Record) -> Entry { Entry { record } }
+
+// A person takes a refund that was never carried out off `issued`, and then it covered nothing.
+fn Entry.own_refund(self) -> Covered? {
+  if @issued.has(:refund_by_hand) { @covered } else { none }
+}
 
 // An order crosses exactly when its record has one reading, and is held exactly when it has none.
 spec fn is_earned(standing: Standing, record: Record, confirmed: [Confirmation]) -> Bool {
@@ -288,6 +297,19 @@ pub fn Entry.follow(edit self, event: Event) -> Outcome {
   }
 
   claim if matches_record(old self) { matches_record(self) }
+
+  // The order remembers what the old module's refund covered, and no answer makes that owed again.
+  claim if result.decision is :accepted(some(:refund_by_hand)) {
+    @own_refund() is some(covered) and covers_just(covered, old @record)
+  } else {
+    identical(@own_refund(), (old self).own_refund())
+  }
+
+  claim if refund_confirmed_by(event, result) is not none
+      and @standing is :crossed(order)
+      and @own_refund() is some(covered) {
+    owes_nothing_covered(order, covered, @record, old @confirmed)
+  }
 
   outcome = if event.confirmation() is some(answer) { @confirm(answer) } else { @decide(event) }
   if outcome.decision is :accepted(some(instruction)) { @issued.push(instruction) }
