@@ -17,8 +17,7 @@
 11. If an order's records are true, answering its questions truthfully, in the order listed, always makes it cross with its true quantities.
 12. An item in a note is counted as a SKU only if that's the one SKU of its order that it can mean.
 13. Notes are saved just as they were typed.
-
-**Known fault, against rule 5:** a stale `confirm_refund` can get a unit refunded twice. It will get a ticket of its own, and until then it behaves as follows. Take 3 MUG, shipped, with `returned R1: MUG` and `returned R2: 1 x MUG`, and one mug paid back by hand. The events are `confirm_refund` of 1 MUG, `refund`, and `confirm_return` R1 of 1 MUG. The first run refuses the first, and prints `REFUND whatever is canceled or returned`. A second run accepts it, and prints `REFUND 1 x MUG`. Refusing it would break rule 11, since the book looks the same if the old system took R2 after that refund, and then the answer is true. Telling them apart needs the book to save what each such refund covered.
+14. No answer makes a unit owed again once the command has ordered its refund, unless an earlier version ordered it without saving `covered`.
 
 ## Other rules
 - The old records are taken to be true as far as they go: every parcel that's noted held at least one unit of the order, and none moved outside the old module.
@@ -27,7 +26,8 @@
 - If an item's word means no SKU, only the form `2 x HAT` holds the order. Any other, even `2 X HAT`, leaves the parcel's contents unknown.
 - A held order records a `return` of `mug` as it was sent, even if `MUG` was ordered. Its note `1 x mug` shows that entry of `recorded`, and counts as a MUG once the order is released.
 - An order is held if it has flags or a note that the old module can't have written, the same parcel noted twice, or counts that don't fit the order.
-- The old module refunds once, and doesn't record what for. So a refunded order with two returns, or a return and a cancellation, has two readings. It stays behind until `confirm_refund` says what was paid.
+- The old module refunds once, and doesn't record what for. So a refunded order with two returns, or a return and a cancellation, has two readings. It stays behind until `confirm_refund` says what was paid, even if the command ordered that refund.
+- If it isn't known which units were in a return that the command's refund covered, a `confirm_refund` may have any that it could have held.
 - A parcel's label identifies it within its order. Shipments and returns have separate labels.
 - A returned unit isn't shipped again. A replacement is a new order.
 - Ids, SKUs and labels are single words with no comma or colon. An unknown or repeated field makes the whole file malformed, and then nothing is done.

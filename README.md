@@ -64,11 +64,11 @@ A confirmation is refused for the first of these reasons that applies, and then 
 | it's held for review | |
 | that isn't in question | It answers none of the order's questions at that moment |
 | its parcels need looking up first | It's a `confirm_refund`, and a parcel is still in question |
-| no reading of its records allows that | A parcel's items don't fit its note, or leave the order no reading. Refunded units aren't among those canceled or returned. `{}` fits only an order marked `canceled` with no unit canceled |
+| no reading of its records allows that | A parcel's items don't fit its note, or leave the order no reading. Refunded units aren't among those canceled or returned, or leave out one that the command's own refund must have covered. `{}` fits only an order marked `canceled` with no unit canceled |
 
 **A `confirm_refund` has to be up to date when it's accepted,** since `refund` pays for all that it leaves out. If one was refused, and more has been paid back since, correct it before you send it again.
 
-**Known fault:** a stale `confirm_refund` is accepted, and can get a unit refunded a second time. [NOTES.md](NOTES.md) has an example.
+The command only knows of its own refund. After `REFUND whatever is canceled or returned`, an answer has to include all that was canceled or returned by then, and what came later may stay owed. **If an earlier version ordered that refund, the answer isn't checked against it,** so a stale one can still get a unit refunded twice. Such an order has `"refund_by_hand"` under `issued`, and no `covered`.
 
 ### Correcting a mistaken answer
 A second answer doesn't replace the first. Take the wrong one out of any events file that may be run again, and then edit the book:
@@ -94,7 +94,7 @@ An order that was saved with two readings is read afresh on each run. A held one
 
 **Comments are never read.** A canceled order with `comment: refunded by hand` crosses and is refunded again, unless its record is also marked `refunded`.
 
-Saving adds each order's `standing`, under `issued` the shipments and refunds that the command has ordered, and under `recorded` the returns and cancellations that it accepted while the order was left behind, as `{"return": {"parcel": "R2", "items": {"MUG": 1}}}` or `"cancel"`. Under `confirmed` are the confirmations that it accepted, as `{"shipment": {"parcel": "P1", "items": {"MUG": 2}}}`, the same with `"return"`, or `{"refund": {"MUG": 1}}`. Confirming leaves the `record` as it was typed. Each list is empty if it's missing.
+Saving adds each order's `standing`, under `issued` the shipments and refunds that the command has ordered, and under `recorded` the returns and cancellations that it accepted while the order was left behind, as `{"return": {"parcel": "R2", "items": {"MUG": 1}}}` or `"cancel"`. Under `confirmed` are the confirmations that it accepted, as `{"shipment": {"parcel": "P1", "items": {"MUG": 2}}}`, the same with `"return"`, or `{"refund": {"MUG": 1}}`. Confirming leaves the `record` as it was typed. Each list is empty if it's missing. With `"refund_by_hand"` under `issued` goes `covered`, which has what that refund found, as `{"returns": ["R1"], "canceled": false}`. If you change a return's label in the record, change it there too.
 
 To release a held order, mend its record and delete its `standing`. Until an order crosses, its record has to show all that's under `issued` and `recorded`, or the whole book is refused and the message names the order. A parcel is shown by its note, with the same counts in any of the forms above, or for a shipment, by the flag `shipped`. A refund or a cancellation is shown by its flag. If an entry was a mistake, or was never carried out, take it out of its list as well as the record.
 
@@ -142,9 +142,9 @@ Then rehearse, and check the order's row. Don't add a label without moving its u
 
 ## What's proved
 The proofs begin with the book as it was read, and end with the book in memory. All the rules below share these limits:
-- They take the old records and the confirmations to be true, and up to date. So they don't rule out the second refund after a stale `confirm_refund`, which is the known fault.
+- They take the old records and the confirmations to be true, and up to date. So they don't rule out a second refund after a `confirm_refund` that leaves out a refund by hand, or one that an earlier version ordered.
 - A note with any item that can't be understood, such as `2 x MUG, fragile`, only shows that its parcel held at least one unit. The counts beside that item don't limit what's shipped or refunded later.
-- They don't cover a person's edits to `issued`, `recorded`, `confirmed` or a crossed order's `standing`. Nor do they cover a mend that leaves out a return or a cancellation that isn't under `recorded`, such as one from before that field existed.
+- They don't cover a person's edits to `issued`, `recorded`, `confirmed`, `covered` or a crossed order's `standing`. Nor do they cover a mend that leaves out a return or a cancellation that isn't under `recorded`, such as one from before that field existed.
 
 **The new workflow**
 - Each ordered unit is in exactly one state. No more is refunded than was canceled or returned, and nothing is shipped or refunded unless the order is paid.

@@ -312,7 +312,11 @@ pub fn Entry.follow(edit self, event: Event) -> Outcome {
   }
 
   outcome = if event.confirmation() is some(answer) { @confirm(answer) } else { @decide(event) }
-  if outcome.decision is :accepted(some(instruction)) { @issued.push(instruction) }
+  if outcome.decision is :accepted(some(instruction)) {
+    @issued.push(instruction)
+    if instruction is :refund_by_hand { @covered = Covered.of(@record) }
+  }
+
   if outcome.decided_by is :old and outcome.decision is :accepted(_) {
     if event is :take_back(back) { @recorded.push(:take_back(back)) }
     if event is :cancel { @recorded.push(:cancel) }
@@ -461,6 +465,11 @@ fn Entry.standing_with(self, answer: Confirmation) -> Standing {
     }
 
     order = cross_with_refund(evidence, units) else fail Objection.no_reading
+    if @own_refund() is some(covered)
+        and not covered.may_be_among(units, @record, @confirmed, evidence) {
+      fail Objection.no_reading
+    }
+
     proof only_ordered_units_are_noted(@record.notes, @confirmed, @record.lines)
     proof crosses_up_to_date(order, @record, @confirmed, evidence, units)
     return :crossed(order)

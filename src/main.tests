@@ -1087,6 +1087,23 @@ test "what came after the command's refund stays owed, and an earlier version's 
   })
 }
 
+test "what a refund covered is saved, and counts for as long as the refund is under issued"
+    with scenarios {
+  notes = ["returned R1: MUG", "returned R2: 1 x MUG"]
+  answers = [confirm_return("R1", "MUG=1"), confirm_refund("MUG=1")]
+  with_example(() => {
+    write_order("MUG=3", "paid shipped returned", notes)
+    _ = report_of([:refund])
+    expect json.encode(saved_entry().covered) == `{"returns":["R1","R2"],"canceled":false}`
+
+    mend(saved_entry().record)
+    expect report_of(answers).contains("  A confirm_refund [old]: refused, no reading of its")
+
+    write_file("book", (read_file("book") else "").replace(`"refund_by_hand"`, ""))
+    expect report_of(answers).contains("  A: paid; MUG 1 shipped, 2 returned (1 refunded)\n")
+  })
+}
+
 test "the example's answer takes its order across" with scenarios {
   with_example(() => {
     write_file("answers", example_answers)
