@@ -9,8 +9,8 @@ import ./crossing {
 import ./events { Confirmation, Counts, Event, Instruction, Name, RefundCause }
 import ./evidence { Contradiction, Evidence }
 import ./history {
-  crosses_up_to_date, is_marked_by, is_up_to_date, keeps_orders, knows_note, knows_parcel,
-  matches_all_records, matches_record, repeats_nothing, stays_up_to_date,
+  crosses_up_to_date, has_all_named, is_marked_by, is_up_to_date, keeps_orders, knows_note,
+  knows_parcel, matches_all_records, matches_record, repeats_nothing, stays_up_to_date,
 }
 import ./new_workflow { Order, Refusal, accounts_for, is_possible, leads_to, repeats_no_parcel }
 import ./notes {
@@ -94,7 +94,9 @@ pub fn Entry.hand_over(edit self) {
 
   claim is_marked_by(old self, [], self)
   claim if old @standing is not :crossed(_) and @standing is :crossed(order) {
-    repeats_nothing(order, @record, @confirmed, none) and is_up_to_date(order, @record)
+    repeats_nothing(order, @record, @confirmed, none)
+      and has_all_named(order, @record, @confirmed)
+      and is_up_to_date(order, @record)
   }
 
   claim identical(self, Entry { ..old self, standing: @standing })
@@ -105,6 +107,7 @@ pub fn Entry.hand_over(edit self) {
 fn examine(record: Record, confirmed: [Confirmation]) -> Standing {
   claim is_earned(result, record, confirmed)
   claim if result is :crossed(order) { repeats_nothing(order, record, confirmed, none) }
+  claim if result is :crossed(order) { has_all_named(order, record, confirmed) }
   claim if result is :crossed(order) { is_up_to_date(order, record) }
 
   order = cross(Evidence.of(record, confirmed)) catch obstacle {
@@ -287,6 +290,7 @@ pub fn Entry.follow(edit self, event: Event) -> Outcome {
 
   claim if old @standing is not :crossed(_) and @standing is :crossed(order) {
     repeats_nothing(order, @record, @confirmed, refund_confirmed_by(event, result))
+      and has_all_named(order, @record, @confirmed)
   }
 
   claim identical(@issued, old @issued + instructions_in(result))

@@ -14,8 +14,8 @@ import ./new_workflow {
   Order, accounts_for, has_units_waiting, is_possible, leads_to, owes_refund, refunds, ships,
 }
 import ./notes {
-  Direction, is_possible_note, known_units, label_in, no_noted_parcel_is_empty, noted_units,
-  notes_parcel, spelling,
+  Direction, is_possible_note, known_units, label_in, named_units, no_noted_parcel_is_empty,
+  noted_units, notes_parcel, spelling,
 }
 import ./old_workflow { Record, records, shown_parcel_is_counted, shows, shows_cause }
 
@@ -42,6 +42,14 @@ pub spec fn repeats_nothing(
       }
       none => if record.refunded { not owes_refund(order) }
     }
+}
+
+// The order has shipped and taken back at least the units that its notes and confirmations name.
+pub spec fn has_all_named(order: Order, record: Record, confirmed: [Confirmation]) -> Bool {
+  every sku, line in order.lines {
+    named_units(record.notes, confirmed, :sent, record.lines, sku) <= line.shipped + line.returned
+      and named_units(record.notes, confirmed, :back, record.lines, sku) <= line.returned
+  }
 }
 
 spec fn units_sent(order: Order, sku: Name) -> Int {

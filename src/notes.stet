@@ -173,6 +173,30 @@ pub spec fn known_in(
   }
 }
 
+// The units of a SKU that the notes' readable items name, even beside unclear ones. A confirmed
+// parcel's items replace its note's.
+pub spec fn named_units(
+  notes: [Text],
+  confirmed: [Confirmation],
+  direction: Direction,
+  ordered: Items,
+  sku: Name,
+) -> Int {
+  notes.sum(note => named_in(note, confirmed, direction, ordered, sku))
+}
+
+spec fn named_in(
+  note: Str,
+  confirmed: [Confirmation],
+  direction: Direction,
+  ordered: Items,
+  sku: Name,
+) -> Int {
+  if label_in(note, direction) is none { return 0 }
+  if answer_to(note, confirmed, direction) is some(items) { return items.get(sku) else 0 }
+  items_in(note).sum(item => units_in(item, sku, ordered))
+}
+
 // A note only leaves a doubt until its parcel is confirmed.
 pub spec fn is_unconfirmed(note: Str, confirmed: [Confirmation], direction: Direction) -> Bool {
   label_in(note, direction) is not none and answer_to(note, confirmed, direction) is none
