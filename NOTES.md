@@ -14,14 +14,16 @@
 8. A book that only this command has changed is never refused, even one that an earlier version saved.
 9. No unit is refunded twice because a mend left out a return or a cancellation that's under `recorded`.
 10. A confirmation itself ships and refunds nothing, and no unit that's confirmed as shipped or refunded is shipped or refunded again, however often events are repeated.
-11. If an order's records are true, answering its questions truthfully, in the order listed, always makes it cross with its true quantities.
+11. If an order's records are true, answering its questions truthfully, in the order listed, always makes it cross with its true quantities, unless rule 15 holds it.
 12. An item in a note is counted as a SKU only if that's the one SKU of its order that it can mean.
 13. Notes are saved just as they were typed.
 14. No answer makes a unit owed again once the command has ordered its refund, unless an earlier version ordered it without saving `covered`.
+15. No order crosses with fewer units shipped or returned than its unconfirmed notes' readable items and its confirmations name. It's held if no reading has that many, even after a true answer.
 
 ## Other rules
 - The old records are taken to be true as far as they go: every parcel that's noted held at least one unit of the order, and none moved outside the old module.
-- If any item in a note can't be understood, the whole parcel's contents count as unknown.
+- If any item in a note can't be understood, the whole parcel's contents count as unknown. Its other items can hold the order, by rule 15, but they rule out no reading, event or answer.
+- An order that has no reading at all is held for that reason, whatever the items beside its unclear ones add up to.
 - In a note, `2x MUG`, `2X MUG`, `2 X MUG` and `2 MUG` count as `2 x MUG` for every rule. A word means the order's SKU that it's exactly, or else the only one that differs from it just in the case of A to Z. Outside notes, SKUs are case-sensitive.
 - If an item's word means no SKU, only the form `2 x HAT` holds the order. Any other, even `2 X HAT`, leaves the parcel's contents unknown.
 - A held order records a `return` of `mug` as it was sent, even if `MUG` was ordered. Its note `1 x mug` shows that entry of `recorded`, and counts as a MUG once the order is released.
@@ -31,7 +33,7 @@
 - A parcel's label identifies it within its order. Shipments and returns have separate labels.
 - A returned unit isn't shipped again. A replacement is a new order.
 - Ids, SKUs and labels are single words with no comma or colon. An unknown or repeated field makes the whole file malformed, and then nothing is done.
-- A comment or a parcel's odd wording never holds an order. So a one-mug order with `returned R1: empty box` crosses and is refunded.
+- A comment or an unclear item never holds an order by itself. So a one-mug order with `returned R1: empty box` crosses and is refunded.
 - The order of the notes isn't used. So an order with a return noted before its only shipment crosses, and a few that the notes' order would settle stay behind.
 - Each event is decided by the workflow that owns the order. The old module also follows the orders that crossed, where its answer is only reported.
 - An order with two readings crosses as soon as an event leaves its records with one.

@@ -88,6 +88,8 @@ Then rehearse, and check the order's row. Look under `issued` too: what was ship
 | `2 x HAT`, in just that form | The order is held, since the word means none of its SKUs |
 | Anything else, such as `2x HAT`, `2 boxes`, `2xMUG`, `MUG x 2` or `fragile` | The whole parcel's contents are unknown |
 
+**The items beside an unclear one can still hold the order.** It's held if its notes' readable items add up to more of a SKU shipped, or returned, than any reading has. A bare SKU counts as one, and a confirmed parcel's items replace its note's. So `returned R1: 1 x TEE, damaged` holds an order whose tee never went out. An event or an answer that leads there is accepted, and then the order is held, even if the answer was true. Otherwise any answer fits such a note, since it may say `3 x MUG, one short`. To release the order, rewrite the note to say just what the parcel held, and delete the `standing`.
+
 A word that's exactly one of the order's SKUs means that SKU. Otherwise it means the one that differs from it only in the case of A to Z. If there are several, as with `mug` on an order of `MUG` and `Mug`, it means none. Notes are saved as they were typed. Everywhere else, SKUs are case-sensitive, and the report spells them as the order does.
 
 An order that was saved with two readings is read afresh on each run. A held one waits for a person, and a crossed one keeps its quantities.
@@ -143,7 +145,7 @@ Then rehearse, and check the order's row. Don't add a label without moving its u
 ## What's proved
 The proofs begin with the book as it was read, and end with the book in memory. All the rules below share these limits:
 - They take the old records and the confirmations to be true, and up to date. So they don't rule out a second refund after a `confirm_refund` that leaves out a refund by hand, or one that an earlier version ordered.
-- A note with any item that can't be understood, such as `2 x MUG, fragile`, only shows that its parcel held at least one unit. The counts beside that item don't limit what's shipped or refunded later.
+- A note with any item that can't be understood, such as `2 x MUG, fragile`, only shows that its parcel held at least one unit. The counts beside that item can hold the order, but they rule out no reading, and don't limit an answer about that parcel.
 - They don't cover a person's edits to `issued`, `recorded`, `confirmed`, `covered` or a crossed order's `standing`. Nor do they cover a mend that leaves out a return or a cancellation that isn't under `recorded`, such as one from before that field existed.
 
 **The new workflow**

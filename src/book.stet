@@ -20,8 +20,8 @@ import ./notes {
 import ./old_workflow { OldWorkflow, Record, is_spelled_as_ordered, records }
 import ./questions { Question, is_in_question, questions_about }
 import ./readings {
-  could_pack, every_reading_has_waiting, is_in_doubt, is_surely_waiting, may_have_waiting,
-  readings_differ, some_reading_has, some_reading_has_any_waiting,
+  could_pack, every_reading_has_waiting, find_excess, is_in_doubt, is_surely_waiting,
+  may_have_waiting, readings_differ, some_reading_has, some_reading_has_any_waiting,
 }
 
 // Only a crossed order belongs to the new workflow. The others belong to the old module, which also
@@ -110,15 +110,16 @@ fn examine(record: Record, confirmed: [Confirmation]) -> Standing {
   claim if result is :crossed(order) { has_all_named(order, record, confirmed) }
   claim if result is :crossed(order) { is_up_to_date(order, record) }
 
-  order = cross(Evidence.of(record, confirmed)) catch obstacle {
-    return match obstacle {
-      Ambiguous(readings) => :ambiguous(readings)
-      Contradiction(contradiction) => :held(contradiction.reason())
-    }
-  }
+  judge_records(record, confirmed) catch contradiction { :held(contradiction.reason()) }
+}
 
+// Fails with a Contradiction if the records allow no reading.
+fn judge_records(record: Record, confirmed: [Confirmation]) -> Standing {
+  evidence = Evidence.of(record, confirmed)
+  if find_excess(evidence) is some(excess) { return :held(excess.reason()) }
+  order = cross(evidence) catch Ambiguous(readings) { return :ambiguous(readings) }
   proof only_ordered_units_are_noted(record.notes, confirmed, record.lines)
-  proof crosses_up_to_date(order, record, confirmed, Evidence.of(record, confirmed), none)
+  proof crosses_up_to_date(order, record, confirmed, evidence, none)
   :crossed(order)
 }
 
@@ -458,6 +459,8 @@ fn Entry.standing_with(self, answer: Confirmation) -> Standing {
 
   if @standing is :held(_) { fail Objection.held }
   evidence = Evidence.of(@record, @confirmed) catch Contradiction(_) { fail Objection.held }
+  excess = find_excess(evidence) catch Contradiction(_) { fail Objection.held }
+  if excess is not none { fail Objection.held }
   if not questions_about(evidence).has(Question.answered_by(answer)) {
     fail Objection.not_in_question
   }
@@ -479,8 +482,7 @@ fn Entry.standing_with(self, answer: Confirmation) -> Standing {
     return :crossed(order)
   }
 
-  standing = examine(@record, @confirmed + [answer])
-  if standing is :held(_) { fail Objection.no_reading }
+  standing = judge_records(@record, @confirmed + [answer]) catch _ { fail Objection.no_reading }
   proof answer_is_borne_out(
     @record,
     @confirmed,

@@ -144,6 +144,36 @@ test "a confirmed refund has to be of units that were canceled or returned" {
   expect entry.follow(:refund).decision == :refused("nothing is owed")
 }
 
+test "too many shipped is the reason, even if an earlier line has too many returned" {
+  notes = ["returned R1: 2 x MUG, MUG, torn", "shipped P1: TEE, TEE, boxed"]
+  expect examined("MUG=2 TEE=1", "paid partial returned", notes).standing
+    == :held("its notes need more units shipped than were ordered")
+}
+
+test "readable items that are too large to add up hold their order" {
+  most = Int.max_value()
+  notes = ["shipped P1: {most} x MUG, {most} x MUG, {most} x MUG, boxed"]
+  expect examined("MUG={most}", "paid partial", notes.map(note => note[..])).standing
+    == :held("its notes need more units shipped than were ordered")
+}
+
+test "a confirmed parcel's readable items no longer count" {
+  var entry = examined("MUG=3", "paid partial returned", [
+    "shipped P1: 3 x MUG, one short",
+    "returned R1: MUG",
+  ])
+  expect entry.follow(confirm_shipment("P1", "MUG=2")).decision == :accepted(none)
+  expect entry.follow(ship("P2", "MUG=1")).decision is :accepted(_)
+  expect entry.standing is :ambiguous(_)
+}
+
+test "a confirmed refund can't take across an order whose notes name too much" {
+  notes = ["returned R1: 2 x MUG, damaged", "returned R2: 1 x MUG"]
+  var entry = Entry.new(old_record("MUG=2", "paid shipped returned refunded", notes))
+  expect entry.follow(confirm_refund("MUG=1")).decision == :refused("it's held for review")
+  expect entry.standing is :held(_)
+}
+
 test "a saved book reads back the same" (records: Map<Name, Record>, history: List<Event>) {
   var book = Book { orders: Map() }
   for id, record in records { book.orders[id] = Entry.new(record) }

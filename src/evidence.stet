@@ -22,7 +22,12 @@ pub data Parcels {
   labels: Set<Name> = Set(),
   unlisted: Size = 0,        // How many have no list of contents that can be understood.
   inexact: List<Name> = [],  // Those whose exact contents aren't known, in their notes' order.
+
+  // What the unlisted ones' readable items add up to. They may have held less.
+  readable: Map<Name, i128> = Map(),
 }
+
+pub fn Parcels.readable_units(self, sku: Name) -> i128 { @readable.get(sku) else 0 }
 
 pub type Evidence {
   pub readonly paid: Bool,
@@ -117,17 +122,20 @@ spec fn says_the_same(mentions: [Mention], items: [List<u8>], skus: Counts) -> B
   }
 }
 
-// Returns none if any item can't be understood, since it may qualify the others.
-fn read_contents(catalog: Catalog, ordered: Items, parcel: Name, contents: Str) -> List<Mention>? {
+// Returns the items that can be understood, and whether that's all of them. One that can't may
+// qualify the others.
+fn read_contents(
+  catalog: Catalog,
+  ordered: Items,
+  parcel: Name,
+  contents: Str,
+) -> (List<Mention>, Bool) {
   claim succeeds == every item in contents.parts(',') { fits_order(item, ordered, catalog.skus) }
   claim if succeeds {
-    (result is not none)
-      == every item in contents.parts(',') { is_understood(item, ordered, catalog.skus) }
+    result.1 == every item in contents.parts(',') { is_understood(item, ordered, catalog.skus) }
   }
 
-  claim if succeeds and result is some(found) {
-    says_the_same(found, contents.parts(','), catalog.skus)
-  }
+  claim if succeeds and result.1 { says_the_same(result.0, contents.parts(','), catalog.skus) }
 
   items = contents.split(',').list()
   var mentions = List<Mention>(), is_clear = true
@@ -146,7 +154,7 @@ fn read_contents(catalog: Catalog, ordered: Items, parcel: Name, contents: Str) 
     }
   }
 
-  if is_clear { mentions } else { none }
+  (mentions, is_clear)
 }
 
 // Adds up the notes of one direction.
@@ -202,9 +210,14 @@ fn Tally.add(
   }
 
   @add_label(parcel)
-  mentions = read_contents(catalog, ordered, parcel, contents) else {
+  (mentions, is_clear) = read_contents(catalog, ordered, parcel, contents)
+  if not is_clear {
     @parcels.unlisted += 1
     @parcels.inexact.push(parcel)
+    for mention in mentions {
+      @parcels.readable.get_or_insert(mention.sku, 0) += mention.count else 1
+    }
+
     return
   }
 

@@ -202,6 +202,25 @@ pub fn fullest_reading(evidence: Evidence) -> Reading {
   Reading { lines, refund: if evidence.refunded { :complete } else { :not_made } }
 }
 
+// Finds whether the notes name more of a SKU than any reading has, once the items beside unclear
+// ones are added. Fails if the evidence allows no reading.
+pub fn find_excess(evidence: Evidence) -> Contradiction? {
+  fullest = fullest_reading(evidence)
+  for i, line in evidence.lines {
+    if evidence.shipments.readable_units(line.sku) > fullest.lines[i].sent - line.sent.at_least {
+      return :too_many_shipped
+    }
+  }
+
+  for i, line in evidence.lines {
+    if evidence.returns.readable_units(line.sku) > fullest.lines[i].back - line.back.at_least {
+      return :too_many_returned
+    }
+  }
+
+  none
+}
+
 // Fails if the evidence allows no reading.
 pub fn judge(evidence: Evidence) -> Verdict {
   claim if fails {
