@@ -1,0 +1,111 @@
+#!/usr/bin/env python3
+"""Gives $PROGRAM a wrong answer, and corrects it by following README.md's steps to the letter.
+
+Each step is quoted where it's followed, so this fails if README.md stops saying it. Afterwards, the
+book has to open, and the order has to ship and refund just what's really due.
+"""
+
+import json
+import sys
+from collections import Counter
+from dataclasses import dataclass, field
+from pathlib import Path
+
+sys.dont_write_bytecode = True
+from every_history import DRAIN, fulfillment, hand_over, run
+
+README = (Path(__file__).resolve().parent.parent / "README.md").read_text()
+
+
+@dataclass
+class Shop:
+    """What really happened to an order."""
+
+    order: fulfillment.Order
+    parcels: dict[str, Counter]  # By the start of their notes, such as "shipped P1".
+    paid_back: Counter = field(default_factory=Counter)
+
+
+def mugs(flags, *parcels):
+    """Returns a paid order of three mugs, given each parcel's heading and true count."""
+    notes = [f"{heading}: MUG" for heading, _ in parcels]
+    order = fulfillment.Order({"MUG": 3}, True, **dict.fromkeys(flags.split(), True), notes=notes)
+    return Shop(order, {heading: Counter(MUG=count) for heading, count in parcels})
+
+
+def answer(heading, items):
+    verb, label = heading.split()
+    noun = "shipment" if verb == "shipped" else "return"
+    return {"type": f"confirm_{noun}", "parcel": label, "items": items}
+
+
+def step(*sentences):
+    for sentence in sentences:
+        assert sentence in README, f"README.md no longer says: {sentence}"
+
+
+def correct(entry, shop):
+    """Edits an order's entry as a person would, who can look things up in the shop."""
+    step("If the order is held, delete its `standing` too.")
+    if "held" in entry["standing"]:
+        del entry["standing"]
+    lines = entry.get("standing", {}).get("crossed", {}).get("lines", {})
+
+    step(
+        "For a shipment, move the difference between `shipped` and `waiting`, or `canceled` if",
+        "For a return, move it between `returned` and `shipped`.",
+        "Correct `confirmed` too",
+    )
+    rest = "canceled" if entry["record"]["canceled"] else "waiting"
+    kinds = ("shipment", "shipped", rest), ("return", "returned", "shipped")
+    for confirmation in entry["confirmed"]:
+        for noun, verb, source in kinds:
+            if parcel := confirmation.get(noun):
+                items = shop.parcels[f"{verb} {parcel['parcel']}"]
+                for sku, line in lines.items():
+                    line[verb] += items[sku] - parcel["items"].get(sku, 0)
+                    line[source] -= items[sku] - parcel["items"].get(sku, 0)
+                parcel["items"] = items
+
+    step("Set `refunded` to all that has really been paid back.")
+    for sku, line in lines.items():
+        line["refunded"] = shop.paid_back[sku]
+
+
+def follow(events):
+    """Sends each order its own list of events, and returns the rows of each."""
+    rows = iter(run([{"order": str(n), **e} for n, own in enumerate(events) for e in own])[1])
+    return [[next(rows).partition(": ")[2] for _ in own] for own in events]
+
+
+def correct_book(shops):
+    book = json.loads(Path("book.json").read_text())
+    for entry, shop in zip(book["orders"].values(), shops):
+        correct(entry, shop)
+    Path("book.json").write_text(json.dumps(book))
+
+
+def rows_after_correcting(shop, before, after):
+    hand_over([shop.order])
+    assert not any(row.startswith("refused") for row in follow([before])[0])
+    correct_book([shop])
+    return follow([after])[0]
+
+
+def check_other_parcels():
+    """The wrong answer also settled another parcel, whose true answer comes too late."""
+    too_late = "refused, it has already crossed over"
+    shop = mugs("partial", ("shipped P1", 1), ("shipped P2", 2))
+    rows = rows_after_correcting(
+        shop, [answer("shipped P1", {"MUG": 2})], [answer("shipped P2", {"MUG": 2}), *DRAIN]
+    )
+    assert rows == [too_late, "refused, nothing is waiting", "refused, nothing is owed"], rows
+
+    shop = mugs("partial returned", ("shipped P1", 3), ("returned R1", 3))
+    rows = rows_after_correcting(
+        shop, [answer("shipped P1", {"MUG": 1})], [answer("returned R1", {"MUG": 3}), *DRAIN]
+    )
+    assert rows == [too_late, "refused, nothing is waiting", "REFUND 3 x MUG"], rows
+
+
+check_other_parcels()
