@@ -6,15 +6,18 @@ book has to open, and the order has to ship and refund just what's really due.
 """
 
 import json
+import random
 import sys
 from collections import Counter
 from dataclasses import dataclass, field
 from pathlib import Path
 
 sys.dont_write_bytecode = True
-from every_history import DRAIN, fulfillment, hand_over, run
+from every_history import DRAIN, fulfillment, hand_over, rows_due, run
 
 README = (Path(__file__).resolve().parent.parent / "README.md").read_text()
+ORDERED = Counter(MUG=3, TEE=2)
+draw = random.Random(1)
 
 
 @dataclass
@@ -24,6 +27,33 @@ class Shop:
     order: fulfillment.Order
     parcels: dict[str, Counter]  # By the start of their notes, such as "shipped P1".
     paid_back: Counter = field(default_factory=Counter)
+
+    def units(self, verb):
+        return sum((items for key, items in self.parcels.items() if verb in key), Counter())
+
+    def unsent(self):
+        return Counter(self.order.lines) - self.units("shipped")
+
+    def with_customer(self):
+        return self.units("shipped") - self.units("returned")
+
+    def refundable(self):
+        return self.units("returned") + (self.unsent() if self.order.canceled else Counter())
+
+    def truth(self):
+        rest = "canceled" if self.order.canceled else "waiting"
+        counts = {
+            "waiting": Counter(),
+            "canceled": Counter(),
+            rest: self.unsent(),
+            "shipped": self.with_customer(),
+            "returned": self.units("returned"),
+            "refunded": self.paid_back,
+        }
+        return {
+            sku: {"ordered": ordered, **{state: units[sku] for state, units in counts.items()}}
+            for sku, ordered in self.order.lines.items()
+        }
 
 
 def mugs(flags, *parcels):
@@ -108,4 +138,65 @@ def check_other_parcels():
     assert rows == [too_late, "refused, nothing is waiting", "REFUND 3 x MUG"], rows
 
 
+def some_of(units):
+    return Counter(draw.sample(list(units.elements()), draw.randint(1, units.total())))
+
+
+def draw_shop():
+    """Takes a paid order through some steps of the old module, whose packers are often vague."""
+    shop = Shop(fulfillment.Order(dict(ORDERED), paid=True), {})
+    order = shop.order
+    for label in map(str, range(draw.randint(1, 6))):
+        method = draw.choice(["ship_part", "take_back"] * 3 + ["ship_rest", "cancel", "refund"])
+        verb = "returned" if method == "take_back" else "shipped"
+        units = shop.with_customer() if method == "take_back" else shop.unsent()
+        try:
+            if method == "cancel":
+                order.cancel()
+            elif method == "refund":
+                order.refund()
+                shop.paid_back = shop.refundable()
+            elif method == "ship_rest":
+                order.ship_rest(label)
+                shop.parcels["shipped rest"] = units
+            elif units:
+                items = some_of(units)
+                text = ", ".join(draw.choice([sku, sku, f"{n} x {sku}"]) for sku, n in items.items())
+                getattr(order, method)(label, draw.choice([text, text, "", f"{text}, boxed"]))
+                shop.parcels[f"{verb} {label}"] = items
+        except fulfillment.Refused:
+            pass
+    return shop
+
+
+def true_answers(shop):
+    headings = [note.partition(":")[0] for note in shop.order.notes]
+    headings.sort(key=lambda heading: heading.startswith("returned"))
+    refund = {"type": "confirm_refund", "items": shop.paid_back}
+    return [answer(heading, shop.parcels[heading]) for heading in headings] + [refund]
+
+
+def careless_answers(shop):
+    """Half of them are guesses, and they come in any order."""
+    answers = true_answers(shop)
+    draw.shuffle(answers)
+    return [
+        draw.choice([each, {**each, "items": some_of(Counter(MUG=2, TEE=1))}]) for each in answers
+    ]
+
+
+def check_drawn_mistakes():
+    shops = [draw_shop() for _ in range(10_000)]
+    hand_over([shop.order for shop in shops])
+    follow([careless_answers(shop) for shop in shops])
+    correct_book(shops)
+
+    follow([true_answers(shop) for shop in shops])
+    for entry, shop in zip(run([])[0].values(), shops):
+        assert entry["standing"].get("crossed", {}).get("lines") == shop.truth(), (entry, shop)
+    for rows, shop in zip(follow([DRAIN] * len(shops)), shops):
+        assert [f"[new]: {row}" for row in rows] == rows_due(shop.truth()), (rows, shop)
+
+
 check_other_parcels()
+check_drawn_mistakes()
