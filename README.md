@@ -40,7 +40,7 @@ After 1 or 2, the run has changed nothing. After 3, or if a run with `--save` is
       A-4: what was in shipment P2?
       A-5: which units have been refunded?
 
-If the readings differ on what went out, it asks about each unconfirmed shipment whose note doesn't give exact contents. Returns follow likewise, and then the refund. Answer them in that order. An answer may settle the later questions too, and then their answers are refused, which does no harm.
+If the readings differ on what went out, it asks about each unconfirmed shipment whose note doesn't give exact contents. Returns follow likewise, and then the refund. Answer them in that order. An answer may settle the later questions too, and then their answers are refused. That does no harm, so long as the first was right.
 
 A-4 is for three mugs, and its note says `shipped P2: MUG`. The carrier's manifest shows two, so [example/answers.jsonl](example/answers.jsonl) has:
 
@@ -71,9 +71,14 @@ A confirmation is refused for the first of these reasons that applies, and then 
 The command only knows of its own refund. After `REFUND whatever is canceled or returned`, an answer has to include all that was canceled or returned by then, and what came later may stay owed. **If an earlier version ordered that refund, the answer isn't checked against it,** so a stale one can still get a unit refunded twice. Such an order has `"refund_by_hand"` under `issued`, and no `covered`.
 
 ### Correcting a mistaken answer
-A second answer doesn't replace the first. Take the wrong one out of any events file that may be run again, and then edit the book:
-- **If the order hasn't crossed,** delete that answer from its `confirmed`, and send the right one. If the order is held, delete its `standing` too.
-- **If it has crossed,** correct each line's counts under its `standing`, in `crossed`. For a shipment, move the difference between `shipped` and `waiting`, or `canceled` if the rest was canceled. For a return, move it between `returned` and `shipped`. Set `refunded` to all that has really been paid back. Correct `confirmed` too, though it's no longer read. Don't delete the `standing`, which may know more than the record does.
+A second answer doesn't replace the first. Take the wrong one out of any events file that may be run again, and correct it under the order's `confirmed`. If the order is held, delete its `standing`. If it has crossed, recount it.
+
+### Recounting a crossed order
+A wrong answer may have settled other parcels too, so count them all afresh. Edit the order's `standing`, in `crossed`. Don't delete it, since it may know more than the record does.
+1. Find what was in each parcel under `shipments` and `returns`. Unless its note gives exact contents, or it's under `issued`, look it up, even if you were never asked about it.
+2. For each line, add up the units that went out, and those that came back. If the old module shipped the rest, all that was ordered went out. That's so if the record is marked `shipped`, and every label under `shipments` has a note.
+3. Set `returned` to the units that came back, and `shipped` to the others that went out. The rest are `canceled` if the record is marked `canceled`, and otherwise `waiting`. Set the other of those two to 0.
+4. Set `refunded` to all that has really been paid back.
 
 Then rehearse, and check the order's row. Look under `issued` too: what was shipped or refunded because of the wrong answer has to be put right by a person.
 

@@ -76,29 +76,46 @@ def step(*sentences):
 
 def correct(entry, shop):
     """Edits an order's entry as a person would, who can look things up in the shop."""
-    step("If the order is held, delete its `standing` too.")
+    step("correct it under the order's `confirmed`")
+    for confirmation in entry["confirmed"]:
+        if "refund" in confirmation:
+            confirmation["refund"] = shop.paid_back
+        for noun, verb in ("shipment", "shipped"), ("return", "returned"):
+            if parcel := confirmation.get(noun):
+                parcel["items"] = shop.parcels[f"{verb} {parcel['parcel']}"]
+
+    step("If the order is held, delete its `standing`. If it has crossed, recount it.")
     if "held" in entry["standing"]:
         del entry["standing"]
-    lines = entry.get("standing", {}).get("crossed", {}).get("lines", {})
+    elif "crossed" in entry["standing"]:
+        recount(entry["record"], entry["standing"]["crossed"], shop)
 
-    step(
-        "For a shipment, move the difference between `shipped` and `waiting`, or `canceled` if",
-        "For a return, move it between `returned` and `shipped`.",
-        "Correct `confirmed` too",
-    )
-    rest = "canceled" if entry["record"]["canceled"] else "waiting"
-    kinds = ("shipment", "shipped", rest), ("return", "returned", "shipped")
-    for confirmation in entry["confirmed"]:
-        for noun, verb, source in kinds:
-            if parcel := confirmation.get(noun):
-                items = shop.parcels[f"{verb} {parcel['parcel']}"]
-                for sku, line in lines.items():
-                    line[verb] += items[sku] - parcel["items"].get(sku, 0)
-                    line[source] -= items[sku] - parcel["items"].get(sku, 0)
-                parcel["items"] = items
 
-    step("Set `refunded` to all that has really been paid back.")
-    for sku, line in lines.items():
+def recount(record, order, shop):
+    step("1. Find what was in each parcel under `shipments` and `returns`.")
+    shipments = [shop.parcels[f"shipped {label}"] for label in order["shipments"]]
+    returns = [shop.parcels[f"returned {label}"] for label in order["returns"]]
+    headings = [note.partition(":")[0] for note in record["notes"]]
+
+    for sku, line in order["lines"].items():
+        step(
+            "2. For each line, add up the units that went out, and those that came back.",
+            "If the old module shipped the rest, all that was ordered went out.",
+            "That's so if the record is marked `shipped`, and every label under `shipments` has a",
+        )
+        out, back = (sum(items[sku] for items in parcels) for parcels in (shipments, returns))
+        if record["shipped"] and all(f"shipped {each}" in headings for each in order["shipments"]):
+            out = line["ordered"]
+
+        step(
+            "3. Set `returned` to the units that came back, and `shipped` to the others that went",
+            "The rest are `canceled` if the record is marked `canceled`, and otherwise `waiting`.",
+            "Set the other of those two to 0.",
+        )
+        line.update(returned=back, shipped=out - back, waiting=0, canceled=0)
+        line["canceled" if record["canceled"] else "waiting"] = line["ordered"] - out
+
+        step("4. Set `refunded` to all that has really been paid back.")
         line["refunded"] = shop.paid_back[sku]
 
 
