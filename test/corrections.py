@@ -7,6 +7,7 @@ book has to open, and the order has to ship and refund just what's really due.
 
 import json
 import random
+import re
 import sys
 from collections import Counter
 from dataclasses import dataclass, field
@@ -39,6 +40,21 @@ class Shop:
 
     def refundable(self):
         return self.units("returned") + (self.unsent() if self.order.canceled else Counter())
+
+    def carry_out(self, event, row):
+        """Does what the report's row says. An event that was refused doesn't happen."""
+        counted = re.findall(r"(\d+) x (\w+)", row)
+        items = Counter({sku: int(count) for count, sku in counted})
+        if row == "SHIP whatever is left":
+            self.parcels["shipped rest"] = self.unsent()
+        elif row.startswith("SHIP"):
+            self.parcels[f"shipped {event['parcel']}"] = items
+        elif row.startswith("REFUND"):
+            self.paid_back = self.paid_back + items if items else self.refundable()
+        elif row == "recorded" and event["type"] == "return":
+            self.parcels[f"returned {event['parcel']}"] = Counter(event["items"])
+        elif row == "recorded" and event["type"] == "cancel":
+            self.order.canceled = True
 
     def truth(self):
         rest = "canceled" if self.order.canceled else "waiting"
@@ -134,7 +150,9 @@ def correct_book(shops):
 
 def rows_after_correcting(shop, before, after):
     hand_over([shop.order])
-    assert not any(row.startswith("refused") for row in follow([before])[0])
+    for event, row in zip(before, follow([before])[0]):
+        assert not row.startswith("refused"), (event, row)
+        shop.carry_out(event, row)
     correct_book([shop])
     return follow([after])[0]
 
@@ -153,6 +171,20 @@ def check_other_parcels():
         shop, [answer("shipped P1", {"MUG": 1})], [answer("returned R1", {"MUG": 3}), *DRAIN]
     )
     assert rows == [too_late, "refused, nothing is waiting", "REFUND 3 x MUG"], rows
+
+
+def check_answers_acted_on():
+    """The rest was shipped, or a refund was paid, before the wrong answer was corrected."""
+    shop = mugs("partial", ("shipped P2", 1))
+    before = [answer("shipped P2", {"MUG": 2}), {"type": "ship_rest", "parcel": "P3"}]
+    rows = rows_after_correcting(shop, before, DRAIN * 2)
+    assert rows[::2] == ["SHIP 1 x MUG", "refused, nothing is waiting"], rows
+
+    shop = mugs("shipped returned", ("returned R1", 1))
+    refund = {"type": "refund"}
+    later = [refund, {"type": "return", "parcel": "R2", "items": {"MUG": 1}}, refund]
+    rows = rows_after_correcting(shop, [answer("returned R1", {"MUG": 2}), refund], later)
+    assert rows == ["refused, nothing is owed", "recorded", "REFUND 1 x MUG"], rows
 
 
 def some_of(units):
@@ -216,4 +248,5 @@ def check_drawn_mistakes():
 
 
 check_other_parcels()
+check_answers_acted_on()
 check_drawn_mistakes()
