@@ -18,6 +18,7 @@ from every_history import DRAIN, fulfillment, hand_over, rows_due, run
 
 README = (Path(__file__).resolve().parent.parent / "README.md").read_text()
 ORDERED = Counter(MUG=3, TEE=2)
+TOO_MANY = "its notes need more units shipped than were ordered"
 draw = random.Random(1)
 
 
@@ -57,14 +58,16 @@ class Shop:
             self.order.canceled = True
 
     def truth(self):
-        rest = "canceled" if self.order.canceled else "waiting"
+        """Leaves out what was shipped or paid back in excess, which a person recovers."""
+        sent = self.units("shipped") & Counter(self.order.lines)
+        returned = self.units("returned") & sent
+        canceled = self.unsent() if self.order.canceled else Counter()
         counts = {
-            "waiting": Counter(),
-            "canceled": Counter(),
-            rest: self.unsent(),
-            "shipped": self.with_customer(),
-            "returned": self.units("returned"),
-            "refunded": self.paid_back,
+            "waiting": self.unsent() - canceled,
+            "shipped": sent - returned,
+            "canceled": canceled,
+            "returned": returned,
+            "refunded": self.paid_back & (canceled + returned),
         }
         return {
             sku: {"ordered": ordered, **{state: units[sku] for state, units in counts.items()}}
@@ -234,17 +237,37 @@ def careless_answers(shop):
     ]
 
 
+def draw_event(shop, label):
+    kind = draw.choice(["ship", "ship_rest", "cancel", "return", "refund"])
+    if kind == "ship":
+        return {"type": kind, "parcel": label, "items": some_of(Counter(MUG=2, TEE=1))}
+    if kind == "ship_rest":
+        return {"type": kind, "parcel": label}
+    if kind == "return" and shop.with_customer():
+        return {"type": kind, "parcel": label, "items": some_of(shop.with_customer())}
+    return {"type": "cancel" if kind == "cancel" else "refund"}
+
+
 def check_drawn_mistakes():
     shops = [draw_shop() for _ in range(10_000)]
     hand_over([shop.order for shop in shops])
     follow([careless_answers(shop) for shop in shops])
-    correct_book(shops)
+    for label in "ABC":
+        events = [[draw_event(shop, label)] for shop in shops]
+        for shop, [event], [row] in zip(shops, events, follow(events)):
+            shop.carry_out(event, row)
 
+    had_crossed = ["crossed" in entry["standing"] for entry in run([])[0].values()]
+    correct_book(shops)
     follow([true_answers(shop) for shop in shops])
-    for entry, shop in zip(run([])[0].values(), shops):
-        assert entry["standing"].get("crossed", {}).get("lines") == shop.truth(), (entry, shop)
-    for rows, shop in zip(follow([DRAIN] * len(shops)), shops):
-        assert [f"[new]: {row}" for row in rows] == rows_due(shop.truth()), (rows, shop)
+    entries = run([])[0].values()
+    drained = follow([DRAIN] * len(shops))
+    for shop, is_recounted, entry, rows in zip(shops, had_crossed, entries, drained):
+        if not is_recounted and shop.units("shipped") - ORDERED:
+            assert entry["standing"] == {"held": TOO_MANY}, (entry, shop)
+        else:
+            assert entry["standing"].get("crossed", {}).get("lines") == shop.truth(), (entry, shop)
+            assert [f"[new]: {row}" for row in rows] == rows_due(shop.truth()), (rows, shop)
 
 
 check_other_parcels()
