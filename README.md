@@ -73,14 +73,19 @@ The command only knows of its own refund. After `REFUND whatever is canceled or 
 ### Correcting a mistaken answer
 A second answer doesn't replace the first. Take the wrong one out of any events file that may be run again, and correct it under the order's `confirmed`. If the order is held, delete its `standing`. If it has crossed, recount it.
 
+An order that hasn't crossed is held if the wrong answer let too much be shipped. A person recovers those units, and then mends its record as "The files" says.
+
 ### Recounting a crossed order
 A wrong answer may have settled other parcels too, so count them all afresh. Edit the order's `standing`, in `crossed`. Don't delete it, since it may know more than the record does.
 1. Find what was in each parcel under `shipments` and `returns`. Unless its note gives exact contents, or it's under `issued`, look it up, even if you were never asked about it.
-2. For each line, add up the units that went out, and those that came back. If the old module shipped the rest, all that was ordered went out. That's so if the record is marked `shipped`, and every label under `shipments` has a note.
+2. For each line, add up the units that went out, and those that came back. If the old module shipped the rest, all that was ordered went out. That's so if the record is marked `shipped`, and every label under `shipments` has a note. Count no more as gone out than was ordered, and no more as back than that count.
 3. Set `returned` to the units that came back, and `shipped` to the others that went out. The rest are `canceled` if the record is marked `canceled`, and otherwise `waiting`. Set the other of those two to 0.
-4. Set `refunded` to all that has really been paid back.
+4. Set `refunded` to all that has really been paid back, but to no more than `canceled` and `returned` together.
+5. In the order's `record`, set `shipped` to false if any unit is now waiting, and `refunded` to false if no unit is now refunded.
 
-Then rehearse, and check the order's row. Look under `issued` too: what was shipped or refunded because of the wrong answer has to be put right by a person.
+Then rehearse, and check the order's row. Send again any event that the wrong counts got refused. To ship what's now waiting, use a new label.
+
+A person recovers whatever was shipped or paid back beyond those counts. Don't send it as a `return`. **The book doesn't remember an overpayment, so a later return is refunded in full.**
 
 ## The files
 **The book** holds each order's old `record`: its `lines`, the flags `paid`, `partial`, `shipped`, `canceled`, `returned` and `refunded`, which are false if left out, and its `notes`. A note is `shipped LABEL`, `returned LABEL` or `comment`, optionally followed by a colon and text. A parcel's text may list its contents, with commas between the items, as in `2 x MUG, TEE`. On an order for mugs:

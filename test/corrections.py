@@ -121,10 +121,13 @@ def recount(record, order, shop):
             "2. For each line, add up the units that went out, and those that came back.",
             "If the old module shipped the rest, all that was ordered went out.",
             "That's so if the record is marked `shipped`, and every label under `shipments` has a",
+            "Count no more as gone out than was ordered, and no more as back than that count.",
         )
         out, back = (sum(items[sku] for items in parcels) for parcels in (shipments, returns))
         if record["shipped"] and all(f"shipped {each}" in headings for each in order["shipments"]):
             out = line["ordered"]
+        out = min(out, line["ordered"])
+        back = min(back, out)
 
         step(
             "3. Set `returned` to the units that came back, and `shipped` to the others that went",
@@ -134,8 +137,19 @@ def recount(record, order, shop):
         line.update(returned=back, shipped=out - back, waiting=0, canceled=0)
         line["canceled" if record["canceled"] else "waiting"] = line["ordered"] - out
 
-        step("4. Set `refunded` to all that has really been paid back.")
-        line["refunded"] = shop.paid_back[sku]
+        step(
+            "4. Set `refunded` to all that has really been paid back, but to no more than",
+            "no more than `canceled` and `returned` together.",
+        )
+        line["refunded"] = min(shop.paid_back[sku], line["canceled"] + line["returned"])
+
+    step("5. In the order's `record`, set `shipped` to false if any unit is now waiting, and")
+    if any(line["waiting"] for line in order["lines"].values()):
+        record["shipped"] = False
+
+    step("and `refunded` to false if no unit is now refunded.")
+    if not any(line["refunded"] for line in order["lines"].values()):
+        record["refunded"] = False
 
 
 def follow(events):
@@ -188,6 +202,7 @@ def check_answers_acted_on():
     later = [refund, {"type": "return", "parcel": "R2", "items": {"MUG": 1}}, refund]
     rows = rows_after_correcting(shop, [answer("returned R1", {"MUG": 2}), refund], later)
     assert rows == ["refused, nothing is owed", "recorded", "REFUND 1 x MUG"], rows
+    step("The book doesn't remember an overpayment, so a later return is refunded in full.")
 
 
 def some_of(units):
