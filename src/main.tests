@@ -383,24 +383,40 @@ test "a mended record that shows what was issued crosses, and sends just the res
   })
 }
 
-// Order A has crossed with four mugs. `units` has those of its counts that aren't 0.
-fn write_crossed(record: Record, units: Str, shipments: Str = "", is_paid: Bool = true) {
+// `units` has those of the line's counts that aren't 0.
+fn crossed_line(ordered: Int, units: Str) -> Map<Text, Int> {
   counts = items(units)
   var line = Map<Text, Int>()
-  line["ordered"] = 4
+  line["ordered"] = ordered
   for state in ["waiting", "shipped", "canceled", "returned", "refunded"] {
     line[state] = counts.get(state) else 0
   }
 
+  line
+}
+
+// Order A has crossed. `units` has the counts of each of the record's lines, between semicolons.
+fn write_crossed(
+  record: Record,
+  units: Str,
+  shipments: Str = "",
+  returns: Str = "",
+  is_paid: Bool = true,
+  confirmed: [Confirmation] = [],
+) {
   var lines = Map<Text, Map<Text, Int>>()
-  lines["MUG"] = line
+  for at, sku in record.lines.keys() {
+    lines[sku] = crossed_line(record.lines[sku], units.split(';').list()[at])
+  }
+
   order = json.object()
     .put("paid", is_paid)
     .put("lines", lines)
     .put("shipments", shipments.words().map(label => "{label}"))
-    .put("returns", List<Text>())
+    .put("returns", returns.words().map(label => "{label}"))
     .finish()
-  write_file("book", with_record(json.encode(record) + `, "standing": {"crossed": ` + order + "}"))
+  standing = `, "standing": {"crossed": ` + order + `}, "confirmed": ` + json.encode(confirmed)
+  write_file("book", with_record(json.encode(record) + standing))
 }
 
 // Neither a rehearsal nor a save follows the events, or changes the book.
@@ -444,6 +460,58 @@ test "a book is refused if the old system took a crossed order's payment" with s
   with_example(() => {
     write_crossed(old_record("MUG=4", "paid"), "waiting=4", is_paid: false)
     expect_refused_book("it has crossed, but its record is marked paid, while the order isn't")
+  })
+}
+
+test "a book is refused if a crossed order's notes were corrected to more than it counts"
+    with scenarios {
+  with_example(() => {
+    write_crossed(partly_shipped("MUG=3", "3 x MUG"), "waiting=2 shipped=1", "P1")
+    write_events([ship_rest("P2")])
+    expect_refused_book("it has crossed, but its record notes more MUG in shipments than it counts")
+
+    notes = ["returned R1: 2 x MUG", "returned R2: 1 x MUG"]
+    record = old_record("MUG=4", "paid shipped returned", notes)
+    write_crossed(record, "shipped=2 returned=2", returns: "R1 R2")
+    write_events([:refund])
+    expect_refused_book("it has crossed, but its record notes more MUG in returns than it counts")
+  })
+}
+
+test "a crossed order that an earlier version may have saved still opens" with scenarios {
+  flags = "paid partial returned"
+  (record, units, answer, row): (Record, Str, Str, Str) = each(
+    (
+      old_record("MUG=3", flags, ["shipped P1: 2 x MUG", "returned R1: 1 x MUG"]),
+      "waiting=1 shipped=1 returned=1",
+      "",
+      "MUG 1 waiting, 1 shipped, 1 returned",
+    ),
+    (partly_shipped("MUG=3", "2x MUG"), "waiting=2 shipped=1", "MUG=1", "MUG 2 waiting, 1 shipped"),
+    (
+      partly_shipped("MUG=3", "3 x MUG, one short"),
+      "waiting=1 shipped=2",
+      "MUG=2",
+      "MUG 1 waiting, 2 shipped",
+    ),
+    (
+      old_record("MUG=1 TEE=1", flags, ["shipped P1: 1 x MUG", "returned R1: 1 x TEE, damaged"]),
+      "returned=1; waiting=1",
+      "",
+      "MUG 1 returned; TEE 1 waiting",
+    ),
+  )
+  confirmed: List<Confirmation> = if answer == "" { [] } else { [:shipment(packed("P1", answer))] }
+  expected = "Crossed over (1)\n  A: paid; {row}\n\nLeft behind (0)\n{rehearsal}"
+  with_example(() => {
+    write_crossed(
+      record,
+      units,
+      "P1",
+      if record.returned { "R1" } else { "" },
+      confirmed: confirmed,
+    )
+    expect run_command("book") == CommandResult { stdout: expected }
   })
 }
 
