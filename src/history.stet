@@ -18,6 +18,7 @@ import ./notes {
   noted_units, notes_parcel, spelling,
 }
 import ./old_workflow { Record, records, shown_parcel_is_counted, shows, shows_cause }
+import ./tidy_notes { counts_tidy_notes, tidy_units }
 
 // Nothing that the old record or a confirmation shows as shipped or refunded is due again in the
 // new order. `paid_back` is the confirmed refund, if there is one.
@@ -154,10 +155,12 @@ pub proof fn nothing_is_done_twice(first: Entry, issued: [Instruction], last: En
   }
 }
 
-// Whether the crossed order knows of each parcel that the record notes, and of what each flag says.
+// Whether the crossed order knows of each parcel that the record notes, of the units in its tidy
+// notes, and of what each flag says.
 pub spec fn is_up_to_date(order: Order, record: Record) -> Bool {
   opaque
   (every note in record.notes { knows_note(order, note) })
+    and counts_tidy_notes(order, record.notes)
     and (if record.shipped or record.canceled { not has_units_waiting(order) })
     and (if record.paid { order.paid })
     and if record.refunded {
@@ -313,6 +316,14 @@ pub proof fn nothing_noted_is_sent_again(first: Entry, issued: [Instruction], la
 
   claim if first.record.shipped or first.record.canceled {
     issued.count(each => each is :ship(_) | :ship_rest(_)) == 0
+  }
+
+  // Even if a crossed order's tidy notes were corrected, it only sends what they leave.
+  claim if first.standing is :crossed(order) and last.standing is :crossed(_) {
+    every sku, line in order.lines {
+      tidy_units(first.record.notes, :sent, order, sku) + issued.sum(each => ships(each, sku))
+        <= line.ordered
+    }
   }
 }
 

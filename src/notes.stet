@@ -80,7 +80,7 @@ spec fn count_in(item: [u8]) -> [u8]? {
   if digits.size > 0 and every byte in digits { '0' <= byte <= '9' } { digits } else { none }
 }
 
-spec fn ends_in(item: [u8], sku: Name, skus: Counts) -> Bool {
+pub spec fn ends_in(item: [u8], sku: Name, skus: Counts) -> Bool {
   item.word_list().last() is some(word) and spelling(word, skus) == sku
 }
 
