@@ -19,6 +19,7 @@
 13. Notes are saved just as they were typed.
 14. No answer makes a unit owed again once the command has ordered its refund, unless an earlier version ordered it without saving `covered`.
 15. No order crosses with fewer units shipped or returned than its unconfirmed notes' readable items and its confirmations name. It's held if no reading has that many, even after a true answer.
+16. A crossed order counts at least the units in its tidy notes, or the book is refused.
 
 ## Other rules
 - The old records are taken to be true as far as they go: every parcel that's noted held at least one unit of the order, and none moved outside the old module.
@@ -42,3 +43,4 @@
 - A note gives exact contents only if every item has a count. So a parcel noted as `TEE` is asked about with the order's other vague parcels, even if just one tee was ordered.
 - Any items fit a note whose contents are unknown. If a book confirms such a parcel with something that wasn't ordered, the order is held, and the book isn't refused.
 - Once an order has crossed, its `confirmed` is kept but never read.
+- A tidy note may have extra spaces or leading zeros, as in `02  x MUG`. Its SKUs are compared with those of the crossed order, and not with the record's `lines`.

@@ -76,7 +76,7 @@ A second answer doesn't replace the first. Take the wrong one out of any events 
 An order that hasn't crossed is held if the wrong answer let too much be shipped. A person recovers those units, and then mends its record as "The files" says.
 
 ### Recounting a crossed order
-A wrong answer may have settled other parcels too, so count them all afresh. Edit the order's `standing`, in `crossed`. Don't delete it, since it may know more than the record does.
+A wrong answer or note may have settled other parcels too, so count them all afresh. Edit the order's `standing`, in `crossed`. Don't delete it, since it may know more than the record does.
 1. Find what was in each parcel under `shipments` and `returns`. Unless its note gives exact contents, or it's under `issued`, look it up, even if you were never asked about it.
 2. For each line, add up the units that went out, and those that came back. If the old module shipped the rest, all that was ordered went out. That's so if the record is marked `shipped`, and every label under `shipments` has a note. Count no more as gone out than was ordered, and no more as back than that count.
 3. Set `returned` to the units that came back, and `shipped` to the others that went out. The rest are `canceled` if the record is marked `canceled`, and otherwise `waiting`. Set the other of those two to 0.
@@ -138,7 +138,7 @@ The whole book is refused, and the message names the order, if a crossed order's
 - notes a shipment or a return whose label the order doesn't know, or
 - is marked `shipped` or `canceled` while units are waiting, `paid` while the order is unpaid, or `refunded` while no unit is refunded.
 
-**One kind of refund goes unnoticed.** A record that's marked `canceled`, where no unit is canceled, may have crossed with a refund of nothing, so its `refunded` is no reason to refuse. If the old system refunds a return on such an order, the next `refund` pays for it again, unless you first bring the order up to date. The counts in a note whose label is known aren't compared either.
+**One kind of refund goes unnoticed.** A record that's marked `canceled`, where no unit is canceled, may have crossed with a refund of nothing, so its `refunded` is no reason to refuse. If the old system refunds a return on such an order, the next `refund` pays for it again, unless you first bring the order up to date.
 
 To bring an order up to date, leave its record alone, and enter all that the old system did under the order's `standing`, in `crossed`:
 
@@ -151,6 +151,13 @@ To bring an order up to date, leave its record alone, and enter all that the old
 | refunded | Add the units that it paid back to each line's `refunded` |
 
 Then rehearse, and check the order's row. Don't add a label without moving its units, or just delete the note or the flag, since those units would still be due. Don't delete the `standing`, which may know more than the record does. Don't send the shipment or the refund as an event either, since its row would tell the shop to do it again.
+
+## If a crossed order's note is corrected
+The whole book is refused, and the message names the order, if its shipment notes add up to more of a SKU than it has `shipped` and `returned` together, or its return notes to more than it has `returned`.
+
+**Only tidy notes are counted:** those whose every item has just the form `2 x MUG`, spelled as ordered. So a correction to `3x MUG`, `3 x mug` or `3 x MUG, fragile` goes unnoticed, and so does one to a smaller count. Recount the order whenever you correct a note.
+
+If the note is now wrong, put it back. If it's right, [recount the order](#recounting-a-crossed-order). If the notes still come to more than the new counts, more went out or came back than the order can count. Add `, too many` to the corrected note, so that it's left out.
 
 ## What's proved
 The proofs begin with the book as it was read, and end with the book in memory. All the rules below share these limits:

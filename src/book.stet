@@ -14,8 +14,8 @@ import ./history {
 }
 import ./new_workflow { Order, Refusal, accounts_for, is_possible, leads_to, repeats_no_parcel }
 import ./notes {
-  confirming_loses_no_unit, known_units, later_notes_add_their_units, only_ordered_units_are_noted,
-  order_of_lines_is_ignored,
+  Direction, confirming_loses_no_unit, known_units, later_notes_add_their_units,
+  only_ordered_units_are_noted, order_of_lines_is_ignored,
 }
 import ./old_workflow { OldWorkflow, Record, is_spelled_as_ordered, records }
 import ./questions { Question, is_in_question, questions_about }
@@ -23,6 +23,7 @@ import ./readings {
   could_pack, every_reading_has_waiting, find_excess, is_in_doubt, is_surely_waiting,
   may_have_waiting, readings_differ, some_reading_has, some_reading_has_any_waiting,
 }
+import ./tidy_notes { find_uncounted }
 
 // Only a crossed order belongs to the new workflow. The others belong to the old module, which also
 // keeps a crossed order's record up to date, so that the two can be compared.
@@ -534,7 +535,8 @@ fn Entry.find_mismatch(self) -> Text? {
   find_unfounded(@record, @confirmed, was_saved: @standing is not :unexamined)
 }
 
-// Finds a sign that the old system has acted on the order since it crossed.
+// Finds a sign that the old system has acted on the order since it crossed, or that a note was
+// corrected.
 fn find_missed_step(order: Order, record: Record) -> Text? {
   claim (result is none) == is_up_to_date(order, record)
 
@@ -552,6 +554,12 @@ fn find_missed_step(order: Order, record: Record) -> Text? {
   canceled_nothing = record.canceled and order.lines.all((_, line) => line.canceled == 0)
   if record.refunded and not canceled_nothing and order.lines.all((_, line) => line.refunded == 0) {
     return "is marked refunded, while no unit is"
+  }
+
+  for direction in Direction.all {
+    if find_uncounted(order, record.notes, direction) is some(sku) {
+      return "notes more {sku} in {direction.noun}s than it counts"
+    }
   }
 
   none

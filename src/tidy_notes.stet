@@ -1,8 +1,10 @@
 // Compares a crossed order's counts with its tidy notes, which every version has read alike. An
 // order may have crossed with less than any other note names.
-import ./events { Name }
+import ./catalog { Catalog }
+import ./events { Name, Units }
 import ./new_workflow { Order }
 import ./notes { Direction, ends_in, is_counted, items_in, label_in, strictly, units_in }
+import ./old_workflow { read_label }
 
 // Whether each item has just the form "2 x MUG", spelled as ordered.
 spec fn is_tidy(note: Str, order: Order) -> Bool {
@@ -25,4 +27,26 @@ pub spec fn counts_tidy_notes(order: Order, notes: [Text]) -> Bool {
     tidy_units(notes, :sent, order, sku) <= line.shipped + line.returned
       and tidy_units(notes, :back, order, sku) <= line.returned
   }
+}
+
+// Finds a SKU of which the tidy notes have more going that way than the order counts.
+pub fn find_uncounted(order: Order, notes: [Text], direction: Direction) -> Text? {
+  catalog = Catalog.of(strictly)
+  var noted = Map<Text, Units>()
+  for note in notes {
+    if read_label(note, direction) is none { continue }
+    items = (note.cut(':').1 else "").split(',').map(item => catalog.read(item))
+    if not items.all(item => item is :counted(_, sku) and order.lines.has(sku)) { continue }
+    for item in items {
+      :counted(count, sku) = item else continue
+      line = order.lines[sku]
+      moved = if direction is :sent { line.shipped + line.returned } else { line.returned }
+      edit so_far = noted.get_or_insert(sku, 0)
+      units = count else return sku
+      if units > moved - so_far { return sku }
+      so_far += units
+    }
+  }
+
+  none
 }

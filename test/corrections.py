@@ -1,13 +1,15 @@
 #!/usr/bin/env python3
-"""Gives $PROGRAM a wrong answer, and corrects it by following README.md's steps to the letter.
+"""Gives $PROGRAM a wrong answer or note, and corrects it by README.md's steps, to the letter.
 
 Each step is quoted where it's followed, so this fails if README.md stops saying it. Afterwards, the
 book has to open, and the order has to ship and refund just what's really due.
 """
 
 import json
+import os
 import random
 import re
+import subprocess
 import sys
 from collections import Counter
 from dataclasses import dataclass, field
@@ -205,6 +207,45 @@ def check_answers_acted_on():
     step("The book doesn't remember an overpayment, so a later return is refunded in full.")
 
 
+def is_refused(book):
+    Path("book.json").write_text(json.dumps(book))
+    outcome = subprocess.run([os.environ["PROGRAM"], "book.json"], capture_output=True, text=True)
+    if outcome.returncode != 0:
+        assert outcome.returncode == 1 and "order 0: " in outcome.stderr, outcome
+    return outcome.returncode != 0
+
+
+def check_corrected_note(heading, count, before, due):
+    """The parcel's note said one mug, and is corrected after the events that come before."""
+    shop = mugs("partial" if "shipped" in heading else "shipped returned", (heading, count))
+    shop.order.notes = [f"{heading}: 1 x MUG"]
+    hand_over([shop.order])
+    for event, row in zip(before, follow([before])[0]):
+        shop.carry_out(event, row)
+
+    book = json.loads(Path("book.json").read_text())
+    record, order = book["orders"]["0"]["record"], book["orders"]["0"]["standing"]["crossed"]
+    record["notes"][0] = f"{heading}: {count} x MUG"
+    assert is_refused(book)
+
+    step("If it's right, [recount the order]", "Add `, too many` to the corrected note")
+    recount(record, order, shop)
+    if is_refused(book):
+        record["notes"][0] += ", too many"
+        assert shop.units(heading.split()[0])["MUG"] > 3 and not is_refused(book)
+    assert [row for row in follow([DRAIN])[0] if not row.startswith("refused")] == due
+
+
+def check_corrected_notes():
+    two_more = {"parcel": "X", "items": {"MUG": 2}}
+    check_corrected_note("shipped P1", 3, [], [])
+    check_corrected_note("shipped P1", 2, [], ["SHIP 1 x MUG"])
+    check_corrected_note("shipped P1", 3, [{"type": "ship", **two_more}], [])
+    check_corrected_note("shipped P1", 3, [{"type": "cancel"}, {"type": "refund"}], [])
+    check_corrected_note("returned R1", 3, [{"type": "refund"}], ["REFUND 2 x MUG"])
+    check_corrected_note("returned R1", 2, [{"type": "return", **two_more}], ["REFUND 3 x MUG"])
+
+
 def some_of(units):
     return Counter(draw.sample(list(units.elements()), draw.randint(1, units.total())))
 
@@ -287,4 +328,5 @@ def check_drawn_mistakes():
 
 check_other_parcels()
 check_answers_acted_on()
+check_corrected_notes()
 check_drawn_mistakes()
