@@ -1,7 +1,7 @@
 # Notes
 
 ## Open questions about the spec
-- **Should a saved answer overrule a note that can now be read?** An earlier version couldn't read `shipped P1: 2x MUG`, so it may have accepted a `confirm_shipment` of 3 MUG. A tidy note that contradicts its answer gets the whole book refused, but here that would break rule 8. So if the order has a `standing`, the book opens and the order is held, for a person to say which is right. Trusting the answer would save that work, but it would ship and refund on records that disagree.
+None.
 
 ## Rules that must always hold
 1. Each ordered unit is in exactly one state: waiting, shipped, canceled or returned.
@@ -42,5 +42,6 @@
 - A refund names units, and the shop's payment system prices them.
 - A note gives exact contents only if every item has a count. So a parcel noted as `TEE` is asked about with the order's other vague parcels, even if just one tee was ordered.
 - Any items fit a note whose contents are unknown. If a book confirms such a parcel with something that wasn't ordered, the order is held, and the book isn't refused.
+- A saved answer doesn't overrule a note that an earlier version couldn't read. If they contradict each other, the book opens and the order is held.
 - Once an order has crossed, its `confirmed` is kept but never read.
 - A tidy note may have extra spaces or leading zeros, as in `02  x MUG`. Its SKUs are compared with those of the crossed order, and not with the record's `lines`.
