@@ -1,7 +1,9 @@
 // The shop's open orders, and which workflow each belongs to.
 import json { Json }
 import ./confirmed { answer_is_borne_out, bears_out, find_unfounded, stays_borne_out }
-import ./covered { Covered, covers_just, owes_nothing_covered }
+import ./covered {
+  Covered, covers_just, included_units_are_not_owed, may_include, owes_nothing_covered,
+}
 import ./crossing {
   Ambiguous, could_have_refunded, cross, cross_with_refund, has_no_reading, has_one_reading,
   takes_over,
@@ -9,18 +11,19 @@ import ./crossing {
 import ./events { Confirmation, Counts, Event, Instruction, Name, RefundCause }
 import ./evidence { Contradiction, Evidence }
 import ./history {
-  crosses_up_to_date, has_all_named, is_marked_by, is_up_to_date, keeps_orders, knows_note,
-  knows_parcel, matches_all_records, matches_record, repeats_nothing, stays_up_to_date,
+  crosses_up_to_date, crosses_with_all_named, has_all_named, is_marked_by, is_up_to_date,
+  keeps_orders, knows_note, knows_parcel, matches_all_records, matches_record, repeats_nothing,
+  stays_up_to_date,
 }
 import ./new_workflow { Order, Refusal, accounts_for, is_possible, leads_to, repeats_no_parcel }
 import ./notes {
-  Direction, confirming_loses_no_unit, known_units, later_notes_add_their_units,
-  only_ordered_units_are_noted, order_of_lines_is_ignored,
+  Direction, are_possible, confirming_loses_no_unit, refund_names_no_unit, known_units,
+  later_notes_add_their_units, only_ordered_units_are_noted, order_of_lines_is_ignored,
 }
 import ./old_workflow { OldWorkflow, Record, is_spelled_as_ordered, records }
 import ./questions { Question, is_in_question, questions_about }
 import ./readings {
-  could_pack, every_reading_has_waiting, find_excess, is_in_doubt, is_surely_waiting,
+  could_pack, every_reading_has_waiting, find_excess, has_excess, is_in_doubt, is_surely_waiting,
   may_have_waiting, readings_differ, some_reading_has, some_reading_has_any_waiting,
 }
 import ./tidy_notes { find_uncounted }
@@ -69,9 +72,10 @@ fn Entry.own_refund(self) -> Covered? {
   if @issued.has(:refund_by_hand) { @covered } else { none }
 }
 
-// An order crosses exactly when its record has one reading, and is held exactly when it has none.
+// An order is held exactly when its record has no reading, or names more than any has. Otherwise it
+// crosses exactly when it has just one.
 spec fn is_earned(standing: Standing, record: Record, confirmed: [Confirmation]) -> Bool {
-  if Evidence.of(record, confirmed) returns evidence {
+  if Evidence.of(record, confirmed) returns evidence and not has_excess(evidence) {
     match standing {
       :crossed(order) => has_one_reading(evidence) and takes_over(order, evidence, none)
       :ambiguous(_) => not has_one_reading(evidence) and not has_no_reading(evidence)
@@ -116,10 +120,20 @@ fn examine(record: Record, confirmed: [Confirmation]) -> Standing {
 
 // Fails with a Contradiction if the records allow no reading.
 fn judge_records(record: Record, confirmed: [Confirmation]) -> Standing {
+  claim succeeds == (Evidence.of(record, confirmed) returns found and not has_no_reading(found))
+  claim if succeeds { are_possible(record.notes, confirmed, record.lines) }
+  claim if succeeds { is_earned(result, record, confirmed) }
+  claim if succeeds and result is :crossed(order) {
+    repeats_nothing(order, record, confirmed, none)
+      and has_all_named(order, record, confirmed)
+      and is_up_to_date(order, record)
+  }
+
   evidence = Evidence.of(record, confirmed)
   if find_excess(evidence) is some(excess) { return :held(excess.reason()) }
   order = cross(evidence) catch Ambiguous(readings) { return :ambiguous(readings) }
   proof only_ordered_units_are_noted(record.notes, confirmed, record.lines)
+  proof crosses_with_all_named(order, record, confirmed, evidence, none)
   proof crosses_up_to_date(order, record, confirmed, evidence, none)
   :crossed(order)
 }
@@ -180,13 +194,22 @@ spec fn causes_in(event: Event) -> List<RefundCause> {
 }
 
 // Whether it answers one of the record's questions, and leaves a reading.
-spec fn is_good_answer(record: Record, confirmed: [Confirmation], answer: Confirmation) -> Bool {
+spec fn is_good_answer(
+  record: Record,
+  confirmed: [Confirmation],
+  own_refund: Covered?,
+  answer: Confirmation,
+) -> Bool {
   Evidence.of(record, confirmed) returns evidence
+    and not has_excess(evidence)
     and is_in_question(evidence, Question.answered_by(answer))
     and if answer is :refund(units) {
       not readings_differ(evidence, :sent)
         and not readings_differ(evidence, :back)
         and could_have_refunded(evidence, units)
+        and if own_refund is some(covered) {
+          may_include(units, covered, record, confirmed, evidence)
+        }
     } else {
       Evidence.of(record, confirmed + [answer]) returns narrowed and not has_no_reading(narrowed)
     }
@@ -247,7 +270,7 @@ pub fn Entry.follow(edit self, event: Event) -> Outcome {
       and result.dissent is none
       and (result.decision is :accepted(_))
         == (old @standing is :unexamined | :ambiguous(_)
-          and is_good_answer(old @record, old @confirmed, answer))
+          and is_good_answer(old @record, old @confirmed, (old self).own_refund(), answer))
   }
 
   claim if event.confirmation() is some(answer) and result.decision is :accepted(_) {
@@ -432,7 +455,8 @@ fn Entry.confirm(edit self, answer: Confirmation) -> Outcome {
 
 // Where an order that's left behind would stand with this answer. Fails with an Objection to it.
 fn Entry.standing_with(self, answer: Confirmation) -> Standing {
-  claim succeeds == (@standing is not :held(_) and is_good_answer(@record, @confirmed, answer))
+  claim succeeds
+    == (@standing is not :held(_) and is_good_answer(@record, @confirmed, @own_refund(), answer))
   claim if succeeds {
     if answer is :refund(units) {
       result is :crossed(order)
@@ -451,6 +475,17 @@ fn Entry.standing_with(self, answer: Confirmation) -> Standing {
   }
 
   claim if succeeds and result is :crossed(order) { is_up_to_date(order, @record) }
+  claim if succeeds and result is :crossed(order) {
+    has_all_named(order, @record, @confirmed + [answer])
+  }
+
+  claim if succeeds
+      and result is :crossed(order)
+      and answer is :refund(_)
+      and @own_refund() is some(covered) {
+    owes_nothing_covered(order, covered, @record, @confirmed)
+  }
+
   claim if succeeds {
     every sku: Name {
       known_units(@record.notes, @confirmed, :sent, @record.lines, sku)
@@ -473,12 +508,17 @@ fn Entry.standing_with(self, answer: Confirmation) -> Standing {
     }
 
     order = cross_with_refund(evidence, units) else fail Objection.no_reading
-    if @own_refund() is some(covered)
-        and not covered.may_be_among(units, @record, @confirmed, evidence) {
-      fail Objection.no_reading
+    if @own_refund() is some(covered) {
+      if not covered.may_be_among(units, @record, @confirmed, evidence) {
+        fail Objection.no_reading
+      }
+
+      proof included_units_are_not_owed(order, units, covered, @record, @confirmed, evidence)
     }
 
     proof only_ordered_units_are_noted(@record.notes, @confirmed, @record.lines)
+    proof crosses_with_all_named(order, @record, @confirmed, evidence, units)
+    proof refund_names_no_unit(@record.notes, @confirmed, answer, @record.lines)
     proof crosses_up_to_date(order, @record, @confirmed, evidence, units)
     return :crossed(order)
   }

@@ -1,12 +1,13 @@
 // What the old module's one refund covered, if this command ordered it. The record only gains a
 // flag, which doesn't say what had been canceled or returned by then.
 import json { Json }
+import ./crossing { takes_over }
 import ./events { Confirmation, Counts, Name, is_name }
 import ./evidence { Contradiction, Evidence, NotedLine }
 import ./new_workflow { Order }
 import ./notes { known_units, label_in, notes_parcel, unlisted_parcels }
 import ./old_workflow { Record, read_label }
-import ./readings { Moved, fullest_reading }
+import ./readings { Moved, allows, fullest_reading, readings_differ, Reading }
 
 // It names parcels and not units, since their contents may only be looked up later.
 pub data Covered { returns: Set<Name>, canceled: Bool }
@@ -37,6 +38,15 @@ spec fn covered_notes(record: Record, covered: Covered) -> List<Text> {
   record.notes.filter(note => is_covered(note, covered))
 }
 
+spec fn covered_units(
+  covered: Covered,
+  record: Record,
+  confirmed: [Confirmation],
+  sku: Name,
+) -> Int {
+  known_units(covered_notes(record, covered), confirmed, :back, record.lines, sku)
+}
+
 // No unit is owed that a covered return is known to have held, or that was canceled in time.
 pub spec fn owes_nothing_covered(
   order: Order,
@@ -46,23 +56,84 @@ pub spec fn owes_nothing_covered(
 ) -> Bool {
   every sku, line in order.lines {
     line.refunded
-      >= known_units(covered_notes(record, covered), confirmed, :back, record.lines, sku)
+      >= covered_units(covered, record, confirmed, sku)
         + if covered.canceled { line.canceled } else { 0 }
   }
 }
 
 // What the records would say if the covered returns were the only ones, and all had gone out.
 fn Covered.evidence(self, record: Record, confirmed: [Confirmation]) -> Evidence {
-  notes =
-    record.notes.filter(note => read_label(note, :back) is some(label) and @returns.has(label))
+  claim result.returns.unlisted
+    == unlisted_parcels(covered_notes(record, self), confirmed, :back, record.lines)
+  claim result.lines.size == record.lines.size and every i, line in result.lines {
+    line.back.at_least == covered_units(self, record, confirmed, record.lines.keys()[i])
+  }
+
+  notes = record.notes.filter(note => @has_return_in(note))
+  proof filter_same(record.notes, note => @has_return_in(note), note => is_covered(note, self))
   alone = Record { lines: record.lines, paid: true, shipped: true, returned: notes.size > 0, notes }
   Evidence.of(alone, confirmed) catch Contradiction(_) {
     panic("leaving notes out can't make the others impossible")
   }
 }
 
+fn Covered.has_return_in(self, note: Str) -> Bool {
+  claim result == is_covered(note, self)
+
+  read_label(note, :back) is some(label) and @returns.has(label)
+}
+
 // Whether the units may include all that the refund covered, once no parcel is in question. By then
 // a return with unknown contents held just one unit, out of those that no note or answer places.
+pub spec fn may_include(
+  units: Counts,
+  covered: Covered,
+  record: Record,
+  confirmed: [Confirmation],
+  evidence: Evidence,
+) -> Bool {
+  opaque
+  any reading: Reading {
+    allows(evidence, reading)
+      and includes(units, covered, record, confirmed, evidence, reading.lines)
+  }
+}
+
+spec fn includes(
+  units: Counts,
+  covered: Covered,
+  record: Record,
+  confirmed: [Confirmation],
+  evidence: Evidence,
+  moved: [Moved],
+) -> Bool {
+  moved.size == evidence.lines.size
+    and (every i, line in evidence.lines {
+      units_beyond(units, covered, record, confirmed, evidence, line, moved[i]) >= 0
+    })
+    and unlisted_parcels(covered_notes(record, covered), confirmed, :back, record.lines)
+      <= range_list(0, moved.size).sum(
+        i => min(
+          units_beyond(units, covered, record, confirmed, evidence, evidence.lines[i], moved[i]),
+          moved[i].back - evidence.lines[i].back.at_least,
+        )
+      )
+}
+
+// How many more of a line's units there are than the refund is known to have covered.
+spec fn units_beyond(
+  units: Counts,
+  covered: Covered,
+  record: Record,
+  confirmed: [Confirmation],
+  evidence: Evidence,
+  line: NotedLine,
+  moved: Moved,
+) -> Int {
+  canceled = if covered.canceled and evidence.rest_canceled { line.ordered - moved.sent } else { 0 }
+  (units.get(line.sku) else 0) - canceled - covered_units(covered, record, confirmed, line.sku)
+}
+
 pub fn Covered.may_be_among(
   self,
   units: Counts,
@@ -70,10 +141,31 @@ pub fn Covered.may_be_among(
   confirmed: [Confirmation],
   evidence: Evidence,
 ) -> Bool {
+  proved require not readings_differ(evidence, :sent), not readings_differ(evidence, :back)
+  proved require evidence.lines.size == record.lines.size
+    and every i, line in evidence.lines { line.sku == record.lines.keys()[i] }
+  claim result == may_include(units, self, record, confirmed, evidence)
+
   reading = fullest_reading(evidence) catch Contradiction(_) { return false }
+  prove every other: Reading {
+    if allows(evidence, other) { other.lines == reading.lines }
+  }
+
   paid_for = @evidence(record, confirmed)
   var unplaced = 0
   for i, line in evidence.lines {
+    invariant every j in 0..i {
+      units_beyond(units, self, record, confirmed, evidence, evidence.lines[j], reading.lines[j])
+        >= 0
+    }
+
+    invariant unplaced == range_list(0, i).sum(
+      j => min(
+        units_beyond(units, self, record, confirmed, evidence, evidence.lines[j], reading.lines[j]),
+        reading.lines[j].back - evidence.lines[j].back.at_least,
+      )
+    )
+
     moved = reading.lines[i]
     canceled = if @canceled and evidence.rest_canceled { line.ordered - moved.sent } else { 0 }
     others = (units.get(line.sku) else 0) - canceled - paid_for.lines[i].back.at_least
@@ -82,4 +174,17 @@ pub fn Covered.may_be_among(
   }
 
   unplaced >= paid_for.returns.unlisted
+}
+
+pub proof fn included_units_are_not_owed(
+  order: Order,
+  units: Counts,
+  covered: Covered,
+  record: Record,
+  confirmed: [Confirmation],
+  evidence: Evidence,
+) {
+  require may_include(units, covered, record, confirmed, evidence),
+    takes_over(order, evidence, units)
+  claim owes_nothing_covered(order, covered, record, confirmed)
 }

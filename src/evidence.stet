@@ -5,7 +5,7 @@ import ./events { Confirmation, Count, Counts, Items, Name, Units, is_name }
 import ./notes {
   Direction, are_possible, confirmed_items, could_describe, could_hold, earlier_notes_are_possible,
   fits_order, is_bare, is_counted, is_understood, items_in, known_in, known_units, label_in,
-  notes_bare, notes_inexactly, notes_parcel, parcel_of, units_in, unlisted_parcels,
+  notes_bare, notes_inexactly, notes_parcel, parcel_of, units_in, unlisted_parcels, unsure_units,
 }
 import ./old_workflow { Record }
 
@@ -136,6 +136,12 @@ fn read_contents(
   }
 
   claim if succeeds and result.1 { says_the_same(result.0, contents.parts(','), catalog.skus) }
+  claim if succeeds {
+    every sku, _ in ordered {
+      mentioned_units(result.0, sku)
+        == contents.parts(',').sum(item => units_in(item, sku, catalog.skus))
+    }
+  }
 
   items = contents.split(',').list()
   var mentions = List<Mention>(), is_clear = true
@@ -145,6 +151,11 @@ fn read_contents(
       == every done in contents.parts(',')[..at] { is_understood(done, ordered, catalog.skus) }
     invariant if is_clear {
       says_the_same(mentions, contents.parts(',')[..at], catalog.skus)
+    }
+
+    invariant every sku, _ in ordered {
+      mentioned_units(mentions, sku)
+        == contents.parts(',')[..at].sum(done => units_in(done, sku, catalog.skus))
     }
 
     if read_item(catalog, ordered, parcel, item) is some(mention) {
@@ -209,12 +220,29 @@ fn Tally.add(
       }
   }
 
+  claim if succeeds {
+    if every item in contents.parts(',') { is_understood(item, ordered, catalog.skus) } {
+      identical(@parcels.readable, old @parcels.readable)
+    } else {
+      every sku, _ in ordered {
+        @parcels.readable_units(sku)
+          == (old @parcels).readable_units(sku)
+            + contents.parts(',').sum(item => units_in(item, sku, catalog.skus))
+      }
+    }
+  }
+
   @add_label(parcel)
   (mentions, is_clear) = read_contents(catalog, ordered, parcel, contents)
   if not is_clear {
     @parcels.unlisted += 1
     @parcels.inexact.push(parcel)
-    for mention in mentions {
+    for at, mention in mentions {
+      invariant every sku: Name {
+        @parcels.readable_units(sku)
+          == (old @parcels).readable_units(sku) + mentioned_units(mentions[..at], sku)
+      }
+
       @parcels.readable.get_or_insert(mention.sku, 0) += mention.count else 1
     }
 
@@ -265,6 +293,7 @@ fn Tally.add_confirmed(
   }
 
   claim @parcels.unlisted == old @parcels.unlisted, @parcels.inexact == old @parcels.inexact
+  claim identical(@parcels.readable, old @parcels.readable)
   claim if succeeds {
     every sku: Name {
       @noted(sku).at_least == (old self).noted(sku).at_least + (items.get(sku) else 0)
@@ -397,6 +426,18 @@ spec fn Tally.covers(
     }
 }
 
+pub spec fn Parcels.has_readable_items_of(
+  self,
+  notes: [Text],
+  confirmed: [Confirmation],
+  direction: Direction,
+  ordered: Items,
+) -> Bool {
+  every sku, _ in ordered {
+    @readable_units(sku) == unsure_units(notes, confirmed, direction, ordered, sku)
+  }
+}
+
 // What each of the old module's flags needs to have come before it.
 spec fn flags_agree(record: Record) -> Bool {
   record.partial == (any note in record.notes { label_in(note, :sent) is not none })
@@ -458,6 +499,11 @@ pub fn Evidence.of(record: Record, confirmed: [Confirmation] = []) -> Evidence {
     }
   }
 
+  claim if succeeds {
+    result.shipments.has_readable_items_of(record.notes, confirmed, :sent, record.lines)
+      and result.returns.has_readable_items_of(record.notes, confirmed, :back, record.lines)
+  }
+
   catalog = Catalog.of(record.lines)
   shipments = answers_by_label(confirmed, :sent)
   returns = answers_by_label(confirmed, :back)
@@ -471,6 +517,8 @@ pub fn Evidence.of(record: Record, confirmed: [Confirmation] = []) -> Evidence {
     invariant are_possible(record.notes[..at], confirmed, record.lines)
     invariant sent.covers(record.notes[..at], confirmed, :sent, record.lines)
     invariant back.covers(record.notes[..at], confirmed, :back, record.lines)
+    invariant sent.parcels.has_readable_items_of(record.notes[..at], confirmed, :sent, record.lines)
+    invariant back.parcels.has_readable_items_of(record.notes[..at], confirmed, :back, record.lines)
 
     prove every direction: Direction {
       every sku: Name {

@@ -14,11 +14,14 @@ import ./new_workflow {
   Order, accounts_for, has_units_waiting, is_possible, leads_to, owes_refund, refunds, ships,
 }
 import ./notes {
-  Direction, is_possible_note, known_units, label_in, named_units, no_noted_parcel_is_empty,
-  noted_units, notes_parcel, spelling,
+  Direction, is_possible_note, known_units, label_in, named_units, named_units_add_up,
+  no_noted_parcel_is_empty, noted_units, notes_parcel, spelling,
 }
 import ./old_workflow { Record, records, shown_parcel_is_counted, shows, shows_cause }
-import ./tidy_notes { counts_tidy_notes, tidy_units }
+import ./readings { has_excess }
+import ./tidy_notes {
+  counts_tidy_notes, named_units_are_enough, tidy_notes_stay_counted, tidy_units,
+}
 
 // Nothing that the old record or a confirmation shows as shipped or refunded is due again in the
 // new order. `paid_back` is the confirmed refund, if there is one.
@@ -51,6 +54,20 @@ pub spec fn has_all_named(order: Order, record: Record, confirmed: [Confirmation
     named_units(record.notes, confirmed, :sent, record.lines, sku) <= line.shipped + line.returned
       and named_units(record.notes, confirmed, :back, record.lines, sku) <= line.returned
   }
+}
+
+pub proof fn crosses_with_all_named(
+  order: Order,
+  record: Record,
+  confirmed: [Confirmation],
+  evidence: Evidence,
+  paid_back: Counts?,
+) {
+  require Evidence.of(record, confirmed) returns found and identical(found, evidence)
+  require takes_over(order, evidence, paid_back), not has_excess(evidence)
+  claim has_all_named(order, record, confirmed)
+
+  named_units_add_up(record.notes, confirmed, record.lines)
 }
 
 spec fn units_sent(order: Order, sku: Name) -> Int {
@@ -190,6 +207,7 @@ pub proof fn crosses_up_to_date(
   require Evidence.of(record, confirmed) returns found and identical(found, evidence)
   require takes_over(order, evidence, paid_back),
     repeats_nothing(order, record, confirmed, paid_back)
+  require has_all_named(order, record, confirmed)
   require if paid_back is some(units) {
     could_have_refunded(evidence, units)
   } else {
@@ -198,6 +216,7 @@ pub proof fn crosses_up_to_date(
 
   claim is_up_to_date(order, record)
 
+  named_units_are_enough(order, record, confirmed)
   prove every note in record.notes { knows_note(order, note) } by {
     prove is_possible_note(note, record.lines)
     prove every label: Name {
@@ -233,6 +252,7 @@ pub proof fn stays_up_to_date(
   require identical(next_record, record) or records(record, event, next_record)
   claim if is_up_to_date(order, record) { is_up_to_date(next_order, next_record) }
 
+  tidy_notes_stay_counted(order, record, event, instruction, next_order, next_record)
   prove every note in record.notes {
     if knows_note(order, note) { knows_note(next_order, note) }
   }

@@ -185,7 +185,7 @@ pub spec fn named_units(
   notes.sum(note => named_in(note, confirmed, direction, ordered, sku))
 }
 
-spec fn named_in(
+pub spec fn named_in(
   note: Str,
   confirmed: [Confirmation],
   direction: Direction,
@@ -225,6 +225,31 @@ pub spec fn unlisted_parcels(
   notes.count(
     note => is_unconfirmed(note, confirmed, direction) and not is_listed(note, direction, ordered)
   )
+}
+
+// What the readable items of those unlisted parcels add up to.
+pub spec fn unsure_units(
+  notes: [Text],
+  confirmed: [Confirmation],
+  direction: Direction,
+  ordered: Items,
+  sku: Name,
+) -> Int {
+  notes.sum(note => unsure_in(note, confirmed, direction, ordered, sku))
+}
+
+spec fn unsure_in(
+  note: Str,
+  confirmed: [Confirmation],
+  direction: Direction,
+  ordered: Items,
+  sku: Name,
+) -> Int {
+  if is_unconfirmed(note, confirmed, direction) and not is_listed(note, direction, ordered) {
+    items_in(note).sum(item => units_in(item, sku, ordered))
+  } else {
+    0
+  }
 }
 
 pub spec fn notes_inexactly(
@@ -458,6 +483,27 @@ pub proof fn only_ordered_units_are_noted(
   }
 }
 
+pub proof fn named_units_add_up(notes: [Text], confirmed: [Confirmation], ordered: Items) {
+  require are_possible(notes, confirmed, ordered)
+  claim every direction: Direction {
+    every sku: Name {
+      named_units(notes, confirmed, direction, ordered, sku)
+        == known_units(notes, confirmed, direction, ordered, sku)
+          + unsure_units(notes, confirmed, direction, ordered, sku)
+    }
+  }
+
+  prove every direction: Direction {
+    every sku: Name {
+      every note in notes {
+        named_in(note, confirmed, direction, ordered, sku)
+          == known_in(note, confirmed, direction, ordered, sku)
+            + unsure_in(note, confirmed, direction, ordered, sku)
+      }
+    }
+  }
+}
+
 pub proof fn no_noted_parcel_is_empty(
   notes: [Text],
   confirmed: [Confirmation],
@@ -523,6 +569,30 @@ pub proof fn confirming_loses_no_unit(
       before = known_in(note, confirmed, :sent, ordered, sku)
       after = known_in(note, confirmed + [answer], :sent, ordered, sku)
       if answer is :shipment(_) { before <= after } else { before == after }
+    }
+  }
+}
+
+pub proof fn refund_names_no_unit(
+  notes: [Text],
+  confirmed: [Confirmation],
+  answer: Confirmation,
+  ordered: Items,
+) {
+  require answer is :refund(_)
+  claim every direction: Direction {
+    every sku: Name {
+      named_units(notes, confirmed + [answer], direction, ordered, sku)
+        == named_units(notes, confirmed, direction, ordered, sku)
+    }
+  }
+
+  prove every direction: Direction {
+    every sku: Name {
+      every note in notes {
+        named_in(note, confirmed + [answer], direction, ordered, sku)
+          == named_in(note, confirmed, direction, ordered, sku)
+      }
     }
   }
 }

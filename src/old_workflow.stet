@@ -103,10 +103,23 @@ pub spec fn records(before: Record, event: Event, after: Record) -> Bool {
       if shows_cause(before, earlier) { shows_cause(after, earlier) }
     })
     and (if event is :take_back(back) { shows_cause(after, :take_back(back)) })
+    and adds_tidy_note(before.notes, event, after.notes)
     and every direction: Direction {
       notes_gain(before.notes, parcel_in(event, direction), after.notes, direction, before.lines)
         and invents_no_label(before.notes, parcel_in(event, direction), after.notes, direction)
     }
+}
+
+// A parcel's event adds one note, which lists just its items. No other event adds any.
+pub spec fn adds_tidy_note(before: [Text], event: Event, after: [Text]) -> Bool {
+  opaque
+  after.starts_with(before) and match event {
+    :ship(sent) =>
+      after.size == before.size + 1 and is_note_of(after[before.size], :sent, sent, strictly)
+    :take_back(back) =>
+      after.size == before.size + 1 and is_note_of(after[before.size], :back, back, strictly)
+    else => after.size == before.size
+  }
 }
 
 // Unlike `notes_gain`, this also covers a label that no event could have, such as "by van".
@@ -233,7 +246,9 @@ fn adds_note(before: [Text], direction: Direction, moved: Parcel, after: [Text])
   }
 
   claim if result {
-    after.starts_with(before) and is_note_of(after[before.size], direction, moved, strictly)
+    after.starts_with(before)
+      and after.size == before.size + 1
+      and is_note_of(after[before.size], direction, moved, strictly)
   }
 
   if after.size != before.size + 1 or after[..before.size] != before { return false }

@@ -202,9 +202,30 @@ pub fn fullest_reading(evidence: Evidence) -> Reading {
   Reading { lines, refund: if evidence.refunded { :complete } else { :not_made } }
 }
 
+// Whether the notes name more of a SKU going that way than any reading has.
+pub spec fn names_too_many(evidence: Evidence, direction: Direction) -> Bool {
+  any i, line in evidence.lines {
+    noted = if direction is :sent { line.sent } else { line.back }
+    named = noted.at_least + evidence.parcels(direction).readable_units(line.sku)
+    every reading: Reading {
+      if allows(evidence, reading) { reading.lines[i].units(direction) < named }
+    }
+  }
+}
+
+pub spec fn has_excess(evidence: Evidence) -> Bool {
+  names_too_many(evidence, :sent) or names_too_many(evidence, :back)
+}
+
 // Finds whether the notes name more of a SKU than any reading has, once the items beside unclear
 // ones are added. Fails if the evidence allows no reading.
 pub fn find_excess(evidence: Evidence) -> Contradiction? {
+  claim succeeds == any reading: Reading { allows(evidence, reading) }
+  claim if succeeds {
+    (result is not none) == has_excess(evidence)
+      and (result is some(:too_many_shipped)) == names_too_many(evidence, :sent)
+  }
+
   fullest = fullest_reading(evidence)
   for i, line in evidence.lines {
     if evidence.shipments.readable_units(line.sku) > fullest.lines[i].sent - line.sent.at_least {

@@ -1,21 +1,33 @@
 // Compares a crossed order's counts with its tidy notes, which every version has read alike. An
 // order may have crossed with less than any other note names.
 import ./catalog { Catalog }
-import ./events { Name, Units }
-import ./new_workflow { Order }
-import ./notes { Direction, ends_in, is_counted, items_in, label_in, strictly, units_in }
-import ./old_workflow { read_label }
+import ./events { Confirmation, Event, Instruction, Items, Name, Units }
+import ./history { has_all_named }
+import ./new_workflow { Line, Order, accounts_for, is_possible, leads_to }
+import ./notes {
+  Direction, are_possible, ends_in, is_counted, items_in, label_in, named_in, named_units, strictly,
+  units_in,
+}
+import ./old_workflow { Record, adds_tidy_note, read_label }
 
-// Whether each item has just the form "2 x MUG", spelled as ordered.
-spec fn is_tidy(note: Str, order: Order) -> Bool {
-  every item in items_in(note) {
-    is_counted(item, strictly) and any sku, _ in order.lines { ends_in(item, sku, strictly) }
-  }
+// Whether the item has just the form "2 x MUG", spelled as ordered.
+spec fn is_tidy(item: [u8], order: Order) -> Bool {
+  is_counted(item, strictly) and any sku, _ in order.lines { ends_in(item, sku, strictly) }
+}
+
+spec fn units_among(items: [List<u8>], sku: Name) -> Int {
+  items.sum(item => units_in(item, sku, strictly))
 }
 
 spec fn tidy_units_in(note: Str, direction: Direction, order: Order, sku: Name) -> Int {
-  if label_in(note, direction) is none or not is_tidy(note, order) { return 0 }
-  items_in(note).sum(item => units_in(item, sku, strictly))
+  claim result >= 0
+
+  is_all_tidy = every item in items_in(note) { is_tidy(item, order) }
+  if label_in(note, direction) is not none and is_all_tidy {
+    units_among(items_in(note), sku)
+  } else {
+    0
+  }
 }
 
 pub spec fn tidy_units(notes: [Text], direction: Direction, order: Order, sku: Name) -> Int {
@@ -29,24 +41,197 @@ pub spec fn counts_tidy_notes(order: Order, notes: [Text]) -> Bool {
   }
 }
 
+fn units_moved(line: Line, direction: Direction) -> Units {
+  if direction is :sent { line.shipped + line.returned } else { line.returned }
+}
+
 // Finds a SKU of which the tidy notes have more going that way than the order counts.
 pub fn find_uncounted(order: Order, notes: [Text], direction: Direction) -> Text? {
+  claim (result is none) == every sku, line in order.lines {
+    tidy_units(notes, direction, order, sku) <= units_moved(line, direction)
+  }
+
   catalog = Catalog.of(strictly)
   var noted = Map<Text, Units>()
-  for note in notes {
-    if read_label(note, direction) is none { continue }
-    items = (note.cut(':').1 else "").split(',').map(item => catalog.read(item))
-    if not items.all(item => item is :counted(_, sku) and order.lines.has(sku)) { continue }
-    for item in items {
-      :counted(count, sku) = item else continue
-      line = order.lines[sku]
-      moved = if direction is :sent { line.shipped + line.returned } else { line.returned }
-      edit so_far = noted.get_or_insert(sku, 0)
-      units = count else return sku
-      if units > moved - so_far { return sku }
-      so_far += units
+  for at, note in notes {
+    invariant every sku, line in order.lines {
+      (noted.get(sku) else 0) == tidy_units(notes[..at], direction, order, sku)
+        and (noted.get(sku) else 0) <= units_moved(line, direction)
     }
+
+    // The later notes only add to the counts, so one that's already too high stays so.
+    prove every sku: Name {
+      tidy_units(notes[..at], direction, order, sku) + tidy_units_in(note, direction, order, sku)
+        <= tidy_units(notes, direction, order, sku)
+    }
+
+    if read_label(note, direction) is none { continue }
+    contents = note.cut(':').1 else ""
+    if not contents.split(',').list().all(item => reads_as_tidy(catalog, order, item)) { continue }
+    if add_up(edit noted, catalog, order, direction, contents) is some(sku) { return sku }
   }
 
   none
+}
+
+fn reads_as_tidy(catalog: Catalog, order: Order, item: Str) -> Bool {
+  proved require identical(catalog.skus, strictly)
+  claim result == is_tidy(item, order)
+
+  catalog.read(item) is :counted(_, sku) and order.lines.has(sku)
+}
+
+// Adds a tidy note's items, and stops at a SKU that comes to more than the order counts.
+fn add_up(
+  edit noted: Map<Text, Units>,
+  catalog: Catalog,
+  order: Order,
+  direction: Direction,
+  contents: Str,
+) -> Text? {
+  proved require identical(catalog.skus, strictly)
+  proved require every item in contents.parts(',') { is_tidy(item, order) }
+  proved require every sku, line in order.lines {
+    (noted.get(sku) else 0) <= units_moved(line, direction)
+  }
+
+  claim (result is none) == every sku, line in order.lines {
+    ((old noted).get(sku) else 0) + units_among(contents.parts(','), sku)
+      <= units_moved(line, direction)
+  }
+
+  claim if result is none {
+    every sku, _ in order.lines {
+      (noted.get(sku) else 0)
+        == ((old noted).get(sku) else 0) + units_among(contents.parts(','), sku)
+    }
+  }
+
+  items = contents.split(',').list()
+  for at, item in items {
+    invariant every name, line in order.lines {
+      (noted.get(name) else 0)
+          == ((old noted).get(name) else 0) + units_among(contents.parts(',')[..at], name)
+        and (noted.get(name) else 0) <= units_moved(line, direction)
+    }
+
+    prove every name: Name {
+      units_among(contents.parts(',')[..at], name) + units_in(item, name, strictly)
+        <= units_among(contents.parts(','), name)
+    }
+
+    prove contents.parts(',')[at] == item
+    :counted(count, sku) = catalog.read(item) else panic("a tidy item has a count")
+    units = count else return sku
+    so_far = noted.get(sku) else 0
+    if units > units_moved(order.lines[sku], direction) - so_far { return sku }
+    noted[sku] = so_far + units
+  }
+
+  none
+}
+
+// So the command never refuses its own work: an order counts its tidy notes as it crosses.
+pub proof fn named_units_are_enough(order: Order, record: Record, confirmed: [Confirmation]) {
+  require are_possible(record.notes, confirmed, record.lines)
+  require has_all_named(order, record, confirmed)
+  require every sku, _ in order.lines { record.lines.has(sku) }
+  claim counts_tidy_notes(order, record.notes)
+
+  prove every note in record.notes {
+    every direction: Direction {
+      every sku: Name {
+        tidy_units_in(note, direction, order, sku)
+          <= named_in(note, confirmed, direction, record.lines, sku)
+      }
+    }
+  } by {
+    tidy_note_is_read_alike(note, order, record.lines)
+  }
+
+  prove every direction: Direction {
+    every sku: Name {
+      tidy_units(record.notes, direction, order, sku)
+        <= named_units(record.notes, confirmed, direction, record.lines, sku)
+    }
+  }
+}
+
+proof fn tidy_note_is_read_alike(note: Str, order: Order, ordered: Items) {
+  require every sku, _ in order.lines { ordered.has(sku) }
+  claim if every item in items_in(note) { is_tidy(item, order) } {
+    (every item in items_in(note) { is_counted(item, ordered) }) and every sku: Name {
+      units_among(items_in(note), sku) == items_in(note).sum(item => units_in(item, sku, ordered))
+    }
+  }
+
+  prove every item in items_in(note) {
+    if is_tidy(item, order) {
+      is_counted(item, ordered) and every sku: Name {
+        units_in(item, sku, strictly) == units_in(item, sku, ordered)
+      }
+    }
+  }
+}
+
+// It goes on doing so, whether or not its record follows an event.
+pub proof fn tidy_notes_stay_counted(
+  order: Order,
+  record: Record,
+  event: Event,
+  instruction: Instruction?,
+  next_order: Order,
+  next_record: Record,
+) {
+  require is_possible(order, event), leads_to(order, event, next_order)
+  require accounts_for(order, next_order, instruction)
+  require identical(next_record, record) or adds_tidy_note(record.notes, event, next_record.notes)
+  claim if counts_tidy_notes(order, record.notes) {
+    counts_tidy_notes(next_order, next_record.notes)
+  }
+
+  prove every sku: Name { order.lines.has(sku) == next_order.lines.has(sku) }
+
+  only_skus_matter(record.notes, order, next_order)
+  if next_record.notes.size > record.notes.size {
+    added = next_record.notes[record.notes.size]
+    prove next_record.notes == record.notes + [added]
+    prove every direction: Direction {
+      every sku: Name {
+        tidy_units(next_record.notes, direction, next_order, sku)
+          == tidy_units(record.notes, direction, next_order, sku)
+            + tidy_units_in(added, direction, next_order, sku)
+      }
+    }
+
+    prove every sku: Name {
+      tidy_units_in(added, :sent, next_order, sku)
+          <= (if event is :ship(sent) { sent.items.get(sku) else 0 } else { 0 })
+        and tidy_units_in(added, :back, next_order, sku)
+          <= if event is :take_back(back) { back.items.get(sku) else 0 } else { 0 }
+    }
+  } else {
+    prove next_record.notes == record.notes
+  }
+}
+
+proof fn only_skus_matter(notes: [Text], first: Order, second: Order) {
+  require every sku: Name { first.lines.has(sku) == second.lines.has(sku) }
+  claim every direction: Direction {
+    every sku: Name {
+      tidy_units(notes, direction, first, sku) == tidy_units(notes, direction, second, sku)
+    }
+  }
+
+  prove every note in notes {
+    every item in items_in(note) { is_tidy(item, first) == is_tidy(item, second) }
+  }
+
+  prove every direction: Direction {
+    every sku: Name {
+      every note in notes {
+        tidy_units_in(note, direction, first, sku) == tidy_units_in(note, direction, second, sku)
+      }
+    }
+  }
 }
