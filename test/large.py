@@ -64,3 +64,25 @@ events = [
 ]
 report = run({"A": record}, events, confirmed=[{"shipment": parcel} for parcel in earlier])
 assert "[new]: REFUND 1 x S0 (" in report and report.endswith("To look up (0)\n")
+
+# Every return was noted with an unclear item, or with no count, before the command's own refund.
+notes = [f"returned R{sku}: {sku}" + ", damaged" * (n % 2) for n, sku in enumerate(skus)]
+record = {"lines": dict.fromkeys(skus, 1), "paid": True, "shipped": True, "returned": True}
+record["notes"] = notes + ["returned LAST: S0"]
+record["lines"]["S0"] = 3
+events = [
+    {"order": "A", "type": "refund"},
+    {"order": "A", "type": "return", "parcel": "LATER", "items": {"S0": 1}},
+    {"order": "A", "type": "confirm_refund", "items": dict.fromkeys(skus, 1)},
+    {"order": "A", "type": "confirm_refund", "items": {**dict.fromkeys(skus, 1), "S0": 2}},
+    {"order": "A", "type": "refund"},
+]
+report = run({"A": record}, events)
+assert "[old]: refused, no reading of its records allows that\n" in report
+assert "[new]: REFUND 1 x S0 (" in report
+
+# The order has crossed, and each of its tidy notes is compared with its counts as it's read again.
+record = partly_shipped(dict.fromkeys(skus, 2), [f"shipped P{sku}: 1 x {sku}" for sku in skus])
+run({"A": record}, [])
+standing = json.loads(Path("book.json").read_text())["orders"]["A"]["standing"]
+assert "Crossed over (1)" in run({"A": record}, [], standing=standing)
