@@ -370,6 +370,7 @@ fn Entry.decide(edit self, event: Event) -> Outcome {
   }
 
   claim if result.decision is :refused(_) { identical(@record, old @record) }
+  claim @record.notes.starts_with((old @record).notes)
   claim is_marked_by(old self, instructions_in(result), self)
 
   var record = copy @record

@@ -70,7 +70,6 @@ fn Covered.evidence(self, record: Record, confirmed: [Confirmation]) -> Evidence
   }
 
   notes = record.notes.filter(note => @has_return_in(note))
-  proof filter_same(record.notes, note => @has_return_in(note), note => is_covered(note, self))
   alone = Record { lines: record.lines, paid: true, shipped: true, returned: notes.size > 0, notes }
   Evidence.of(alone, confirmed) catch Contradiction(_) {
     panic("leaving notes out can't make the others impossible")

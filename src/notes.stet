@@ -586,13 +586,4 @@ pub proof fn refund_names_no_unit(
         == named_units(notes, confirmed, direction, ordered, sku)
     }
   }
-
-  prove every direction: Direction {
-    every sku: Name {
-      every note in notes {
-        named_in(note, confirmed + [answer], direction, ordered, sku)
-          == named_in(note, confirmed, direction, ordered, sku)
-      }
-    }
-  }
 }

@@ -226,12 +226,4 @@ proof fn only_skus_matter(notes: [Text], first: Order, second: Order) {
   prove every note in notes {
     every item in items_in(note) { is_tidy(item, first) == is_tidy(item, second) }
   }
-
-  prove every direction: Direction {
-    every sku: Name {
-      every note in notes {
-        tidy_units_in(note, direction, first, sku) == tidy_units_in(note, direction, second, sku)
-      }
-    }
-  }
 }
