@@ -17,7 +17,7 @@ None.
 11. If an order's records are true, answering its questions truthfully, in the order listed, always makes it cross with its true quantities, unless rule 15 holds it.
 12. An item in a note is counted as a SKU only if that's the one SKU of its order that it can mean.
 13. Notes are saved just as they were typed.
-14. No answer makes a unit owed again once the command has ordered its refund, unless an earlier version ordered it without saving `covered`.
+14. No answer makes a unit owed again once this version has ordered its refund. An earlier version's refund has no `covered`, and isn't checked.
 15. No order crosses with fewer units shipped or returned than its unconfirmed notes' readable items and its confirmations name. It's held if no reading has that many, even after a true answer.
 16. A crossed order counts at least the units in its tidy notes, or the book is refused.
 

@@ -175,12 +175,14 @@ The proofs begin with the book as it was read, and end with the book in memory. 
 A *reading* is one account of how many units went out and came back, and of what the refund covered, that fits an order's flags, notes and confirmations. `allows` in [src/readings.stet](src/readings.stet) defines it, and [src/notes.stet](src/notes.stet) defines what a note says.
 - An order is judged on its flags and on every parcel that its notes name. A confirmed parcel's items take the place of its note's.
 - An item is only counted as one of the order's SKUs if its word is exactly that SKU, or matches it and no other when the case of A to Z is ignored.
-- Unless it's already held, or a `confirm_refund` settles it, an order crosses exactly when it has one reading. It gets that reading's quantities and the noted labels. It becomes held exactly when its flags or notes are impossible, or allow no reading.
+- An order becomes held exactly when its flags or notes are impossible, allow no reading, or name more of a SKU than any reading has. Unless it's held, or a `confirm_refund` settles it, it crosses exactly when it has one reading. It gets that reading's quantities and the noted labels.
+- However it crosses, it has at least the units shipped and returned that its confirmations and its other notes' readable items name.
 - As an order crosses, nothing that its record or a confirmation shows as shipped is waiting. If it crosses by `confirm_refund`, just those units count as refunded. Otherwise, if the record shows a refund, nothing is owed.
 
 **Questions and answers**
 - An order is asked just the questions described above, and one with two readings always has a question.
 - A confirmation is accepted exactly when none of the five reasons for refusing it applies, and only then is it added to `confirmed`. It ships and refunds nothing, and leaves the record alone.
+- When the command has the old module refund an order, `covered` gets just the returns and the cancellation that its record then has, and no later event changes that. If a `confirm_refund` is accepted, it includes every unit that those returns' confirmations or understood notes list, and that the cancellation took. That a true answer is still accepted is only tested, and so is the rule for a covered return whose contents are unknown.
 - True answers about parcels never rule out the true reading. So an order that crosses on them gets its true shipped and returned units.
 - A crossed order's refunds, including those that it crossed with, come to no more than was canceled or returned.
 
@@ -188,7 +190,7 @@ A *reading* is one account of how many units went out and came back, and of what
 - Over any series of events, no parcel's label is used for two shipments that list their items. The old module ships the rest at most once, and refunds at most once. Once the rest is shipped or canceled, nothing more is sent.
 - If an order ends up crossed, the units that its notes and confirmations showed as shipped at any point, plus those listed in its later SHIP rows, come to no more than was ordered.
 - A held order never ships or refunds. One with two readings only accepts a `ship` if every reading has all those units waiting, `ship_rest` if one has something waiting, and a `return` if one has its units with the customer. Neither refuses anything else that the old module accepts, and a refused event leaves the record as it was.
-- What the old module ships or refunds is in the order's record, so it isn't due again if the order then crosses. The exception is a refunded unit that a `confirm_refund` leaves out, which is owed again.
+- What the old module ships or refunds is in the order's record, so it isn't due again if the order then crosses. The exception is a refunded unit that an accepted `confirm_refund` leaves out, which is owed again.
 - Following events loses no order, sends no crossed order back, releases no held one, and changes no order but the one that's named.
 - Neither the handover nor any event changes or drops a note that a record already has.
 
@@ -197,6 +199,7 @@ A *reading* is one account of how many units went out and came back, and of what
 - The same goes for `recorded`, which gains just the returns and cancellations that an order accepts while it's left behind. So however the record is mended, those returns can't come back again, and nothing is waiting after a cancellation. If the order crosses marked `refunded`, none of their units is owed, unless `confirm_refund` leaves them out.
 - It refuses a book whose `confirmed` lists break the rules under "The files".
 - It refuses a book that has any of the signs under "If the old system acts on a crossed order". So no parcel that a crossed order's record notes is sent again, and nothing is sent if it's marked `shipped` or `canceled`.
+- It refuses a book if a crossed order's tidy notes come to more than it counts. So the units in its tidy shipment notes, plus those in its later SHIP rows, come to no more than was ordered.
 - Those checks refuse no other book, and a book that passes them still does after the handover and any events. That an earlier version's books pass them is only tested.
 - A rehearsal writes no file, and with `--save` the report is printed only after the save has succeeded.
 
@@ -207,7 +210,9 @@ A *reading* is one account of how many units went out and came back, and of what
 ## What's only tested
 - The Python module, that its answers pass that check, and whether the definitions of a note and a reading match what it really does. One test runs every history of a three-unit order through it, and checks that just the unambiguous ones cross, leaving aside the order of their notes. It then gives each order that stayed every possible next event, and checks that those that cross get just what's still due. It also gives them every shipment that one history rules out, and every return that they all do, which have to be refused and change nothing. Another follows generated histories, with true answers and repeated events, beside a model of every unit. It also checks that the book is refused if the old module alone handles an event of a crossed order.
 - That untidy notes give the same report as tidy ones, and are saved as typed. That's tried on every record of the three-unit order.
-- The order of the questions, which reason a refusal gives, and that answering the whole list truthfully makes an order cross. That's tried on every history of the three-unit order, and at the end of each generated one.
+- The order of the questions, which reason a refusal gives, and that answering the whole list truthfully makes an order cross, if its notes name no more than was really there. That's tried on every history of the three-unit order, and at the end of each generated one.
+- Which answers fit the command's own refund. Every one is tried on every history of the three-unit order that has at most one noted shipment.
+- The steps for correcting an answer or a note. [test/corrections.py](test/corrections.py) quotes them and follows them, on 10,000 drawn orders with wrong answers and later events, and on six corrected notes.
 - That the command examines every order, hands each event unchanged to its order, and saves the book that results.
 - The JSON of the book and the events, what counts as a name, the exit codes, including when the disk fails, and the report, including that its SHIP and REFUND rows are the instructions that were given.
 - That runs at the same time take turns, and that a crash leaves the old book or the new one.

@@ -17,8 +17,8 @@ import ./history {
 }
 import ./new_workflow { Order, Refusal, accounts_for, is_possible, leads_to, repeats_no_parcel }
 import ./notes {
-  Direction, are_possible, confirming_loses_no_unit, refund_names_no_unit, known_units,
-  later_notes_add_their_units, only_ordered_units_are_noted, order_of_lines_is_ignored,
+  Direction, are_possible, confirming_loses_no_unit, known_units, later_notes_add_their_units,
+  only_ordered_units_are_noted, order_of_lines_is_ignored, refund_names_no_unit,
 }
 import ./old_workflow { OldWorkflow, Record, is_spelled_as_ordered, records }
 import ./questions { Question, is_in_question, questions_about }
@@ -524,6 +524,7 @@ fn Entry.standing_with(self, answer: Confirmation) -> Standing {
     return :crossed(order)
   }
 
+  // The answer only has to leave a reading. It's accepted even if the order is then held.
   standing = judge_records(@record, @confirmed + [answer]) catch _ { fail Objection.no_reading }
   proof answer_is_borne_out(
     @record,

@@ -7,7 +7,7 @@ import ./evidence { Contradiction, Evidence, NotedLine }
 import ./new_workflow { Order }
 import ./notes { known_units, label_in, notes_parcel, unlisted_parcels }
 import ./old_workflow { Record, read_label }
-import ./readings { Moved, allows, fullest_reading, readings_differ, Reading }
+import ./readings { Moved, Reading, allows, fullest_reading, readings_differ }
 
 // It names parcels and not units, since their contents may only be looked up later.
 pub data Covered { returns: Set<Name>, canceled: Bool }
@@ -133,6 +133,7 @@ spec fn units_beyond(
   (units.get(line.sku) else 0) - canceled - covered_units(covered, record, confirmed, line.sku)
 }
 
+// `evidence` is that of the whole record.
 pub fn Covered.may_be_among(
   self,
   units: Counts,
