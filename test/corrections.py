@@ -269,7 +269,8 @@ def draw_shop():
                 shop.parcels["shipped rest"] = units
             elif units:
                 items = some_of(units)
-                text = ", ".join(draw.choice([sku, sku, f"{n} x {sku}"]) for sku, n in items.items())
+                words = [draw.choice([sku, sku, f"{n} x {sku}"]) for sku, n in items.items()]
+                text = ", ".join(words)
                 getattr(order, method)(label, draw.choice([text, text, "", f"{text}, boxed"]))
                 shop.parcels[f"{verb} {label}"] = items
         except fulfillment.Refused:
