@@ -1,6 +1,6 @@
 // The shop's open orders, and which workflow each belongs to.
 import json { Json }
-import ./confirmed { answer_is_borne_out, bears_out, find_unfounded, stays_borne_out }
+import ./confirmed { answer_is_borne_out, bears_out, stays_borne_out }
 import ./covered {
   Covered, covers_just, included_units_are_not_owed, may_include, owes_nothing_covered,
 }
@@ -11,13 +11,15 @@ import ./crossing {
 import ./events { Confirmation, Counts, Event, Instruction, Name, RefundCause }
 import ./evidence { Contradiction, Evidence }
 import ./history {
-  crosses_up_to_date, crosses_with_all_named, has_all_named, is_marked_by, is_up_to_date,
-  keeps_orders, knows_note, knows_parcel, matches_all_records, matches_record, repeats_nothing,
-  stays_up_to_date,
+  crosses_with_all_named, has_all_named, is_marked_by, keeps_orders, knows_parcel,
+  matches_all_records, repeats_nothing,
+}
+import ./mismatch {
+  crosses_up_to_date, find_record_mismatch, is_up_to_date, matches_record, stays_up_to_date,
 }
 import ./new_workflow { Order, Refusal, accounts_for, is_possible, leads_to, repeats_no_parcel }
 import ./notes {
-  Direction, are_possible, confirming_loses_no_unit, known_units, later_notes_add_their_units,
+  are_possible, confirming_loses_no_unit, known_units, later_notes_add_their_units,
   only_ordered_units_are_noted, order_of_lines_is_ignored, refund_names_no_unit,
 }
 import ./old_workflow { OldWorkflow, Record, is_spelled_as_ordered, records }
@@ -26,7 +28,6 @@ import ./readings {
   could_pack, every_reading_has_waiting, find_excess, has_excess, is_in_doubt, is_surely_waiting,
   may_have_waiting, readings_differ, some_reading_has, some_reading_has_any_waiting,
 }
-import ./tidy_notes { find_uncounted }
 
 // Only a crossed order belongs to the new workflow. The others belong to the old module, which also
 // keeps a crossed order's record up to date, so that the two can be compared.
@@ -555,66 +556,6 @@ fn ask_old_module(edit record: Record, event: Event) -> Decision {
   })
 }
 
-fn Entry.find_mismatch(self) -> Text? {
-  claim (result is none) == matches_record(self)
-
-  if @standing is :crossed(order) {
-    return "it has crossed, but its record {try find_missed_step(order, @record)}"
-  }
-
-  for instruction in @issued {
-    if not @record.has_done(instruction) {
-      return "its record doesn't show {json.encode(instruction)}, which was issued"
-    }
-  }
-
-  for cause in @recorded {
-    if not @record.has_cause(cause) {
-      return "its record doesn't show {json.encode(cause)}, which was recorded"
-    }
-  }
-
-  find_unfounded(@record, @confirmed, was_saved: @standing is not :unexamined)
-}
-
-// Finds a sign that the old system has acted on the order since it crossed, or that a note was
-// corrected.
-fn find_missed_step(order: Order, record: Record) -> Text? {
-  claim (result is none) == is_up_to_date(order, record)
-
-  for note in record.notes {
-    if is_of_new_parcel(note, order) { return "notes \"{note}\", a new parcel" }
-  }
-
-  if order.has_waiting() {
-    if record.shipped { return "is marked shipped, while units are waiting" }
-    if record.canceled { return "is marked canceled, while units are waiting" }
-  }
-
-  if record.paid and not order.paid { return "is marked paid, while the order isn't" }
-
-  canceled_nothing = record.canceled and order.lines.all((_, line) => line.canceled == 0)
-  if record.refunded and not canceled_nothing and order.lines.all((_, line) => line.refunded == 0) {
-    return "is marked refunded, while no unit is"
-  }
-
-  for direction in Direction.all {
-    if find_uncounted(order, record.notes, direction) is some(sku) {
-      return "notes more {sku} in {direction.noun}s than it counts"
-    }
-  }
-
-  none
-}
-
-fn is_of_new_parcel(note: Str, order: Order) -> Bool {
-  claim result == not knows_note(order, note)
-
-  heading = note.cut(':').0
-  if heading.strip_prefix("shipped ") is some(label) { return not order.shipments.has(label) }
-  heading.strip_prefix("returned ") is some(label) and not order.returns.has(label)
-}
-
 pub type Book { pub readonly orders: Map<Name, Entry> }
   claim every method { keeps_orders(old self, self) }
 
@@ -625,7 +566,7 @@ pub fn Book.find_mismatch(self) -> (Name, Text)? {
   claim (result is none) == matches_all_records(self)
 
   for id, entry in @orders {
-    if entry.find_mismatch() is some(problem) { return (id, problem) }
+    if find_record_mismatch(entry) is some(problem) { return (id, problem) }
   }
 
   none

@@ -3,25 +3,17 @@
 // Each instruction has to leave a mark on the order: a label, a count or a flag. A mark is never
 // lost, even as the order crosses, and it can only be made once.
 import ./book { Book, Entry }
-import ./confirmed { bears_out }
-import ./crossing {
-  confirmed_refund_is_counted, could_have_refunded, has_one_reading, noted_return_is_counted,
-  takes_over,
-}
-import ./events { Confirmation, Counts, Event, Instruction, Name }
+import ./crossing { takes_over }
+import ./events { Confirmation, Counts, Instruction, Name }
 import ./evidence { Evidence }
-import ./new_workflow {
-  Order, accounts_for, has_units_waiting, is_possible, leads_to, owes_refund, refunds, ships,
-}
+import ./mismatch { matches_record }
+import ./new_workflow { Order, has_units_waiting, owes_refund, refunds, ships }
 import ./notes {
-  Direction, is_possible_note, known_units, label_in, named_units, named_units_add_up,
-  no_noted_parcel_is_empty, noted_units, notes_parcel, spelling,
+  Direction, known_units, named_units, named_units_add_up, noted_units, notes_parcel, spelling,
 }
-import ./old_workflow { Record, records, shown_parcel_is_counted, shows, shows_cause }
+import ./old_workflow { Record, shown_parcel_is_counted }
 import ./readings { has_excess }
-import ./tidy_notes {
-  counts_tidy_notes, named_units_are_enough, tidy_notes_stay_counted, tidy_units,
-}
+import ./tidy_notes { tidy_units }
 
 // Nothing that the old record or a confirmation shows as shipped or refunded is due again in the
 // new order. `paid_back` is the confirmed refund, if there is one.
@@ -170,106 +162,6 @@ pub proof fn nothing_is_done_twice(first: Entry, issued: [Instruction], last: En
         <= line.canceled + line.returned
     }
   }
-}
-
-// Whether the crossed order knows of each parcel that the record notes, of the units in its tidy
-// notes, and of what each flag says.
-pub spec fn is_up_to_date(order: Order, record: Record) -> Bool {
-  opaque
-  (every note in record.notes { knows_note(order, note) })
-    and counts_tidy_notes(order, record.notes)
-    and (if record.shipped or record.canceled { not has_units_waiting(order) })
-    and (if record.paid { order.paid })
-    and if record.refunded {
-      // The old module can cancel an order that has nothing left, and then refund that nothing.
-      (any _, line in order.lines { line.refunded > 0 })
-        or (record.canceled and every _, line in order.lines { line.canceled == 0 })
-    }
-}
-
-pub spec fn knows_note(order: Order, note: Str) -> Bool {
-  (if label_in(note, :sent) is some(noted) {
-    any label in order.shipments { noted == label }
-  })
-    and if label_in(note, :back) is some(noted) {
-      any label in order.returns { noted == label }
-    }
-}
-
-// So the command never refuses its own work: an order is up to date as it crosses, and stays so.
-pub proof fn crosses_up_to_date(
-  order: Order,
-  record: Record,
-  confirmed: [Confirmation],
-  evidence: Evidence,
-  paid_back: Counts?,
-) {
-  require Evidence.of(record, confirmed) returns found and identical(found, evidence)
-  require takes_over(order, evidence, paid_back),
-    repeats_nothing(order, record, confirmed, paid_back)
-  require has_all_named(order, record, confirmed)
-  require if paid_back is some(units) {
-    could_have_refunded(evidence, units)
-  } else {
-    has_one_reading(evidence)
-  }
-
-  claim is_up_to_date(order, record)
-
-  named_units_are_enough(order, record, confirmed)
-  prove every note in record.notes { knows_note(order, note) } by {
-    prove is_possible_note(note, record.lines)
-    prove every label: Name {
-      (if label_in(note, :sent) == label { order.shipments.has(label) })
-        and if label_in(note, :back) == label { order.returns.has(label) }
-    }
-  }
-
-  if paid_back is some(units) {
-    confirmed_refund_is_counted(order, evidence, units)
-  } else {
-    no_noted_parcel_is_empty(record.notes, confirmed, :back, record.lines)
-    noted_return_is_counted(order, evidence)
-
-    // So a refund that wasn't for a cancellation paid for at least one unit.
-    prove if record.returned {
-      any _, line in order.lines { line.returned > 0 }
-    }
-  }
-}
-
-// The record follows an event that a crossed order accepts, unless the old module refuses it.
-pub proof fn stays_up_to_date(
-  order: Order,
-  record: Record,
-  event: Event,
-  instruction: Instruction?,
-  next_order: Order,
-  next_record: Record,
-) {
-  require is_possible(order, event), leads_to(order, event, next_order)
-  require accounts_for(order, next_order, instruction)
-  require identical(next_record, record) or records(record, event, next_record)
-  claim if is_up_to_date(order, record) { is_up_to_date(next_order, next_record) }
-
-  tidy_notes_stay_counted(order, record, event, instruction, next_order, next_record)
-  prove every note in record.notes {
-    if knows_note(order, note) { knows_note(next_order, note) }
-  }
-
-  prove if event is :ship(sent) { next_order.shipments.has(sent.parcel) }
-  prove if event is :take_back(back) { next_order.returns.has(back.parcel) }
-  prove every note in next_record.notes { record.notes.has(note) or knows_note(next_order, note) }
-}
-
-// A person or the old system can change a record between runs. Until an order crosses, that record
-// is all that stops either workflow from repeating what the command has ordered. After that, the
-// order's counts are all that stops the command from repeating what the record shows.
-pub spec fn matches_record(entry: Entry) -> Bool {
-  if entry.standing is :crossed(order) { return is_up_to_date(order, entry.record) }
-  (every instruction in entry.issued { shows(entry.record, instruction) })
-    and bears_out(entry.record, entry.confirmed, entry.standing is not :unexamined)
-    and every cause in entry.recorded { shows_cause(entry.record, cause) }
 }
 
 pub spec fn matches_all_records(book: Book) -> Bool {
