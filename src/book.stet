@@ -4,38 +4,27 @@ import ./confirmed { answer_is_borne_out, bears_out, stays_borne_out }
 import ./covered {
   Covered, covers_just, included_units_are_not_owed, may_include, owes_nothing_covered,
 }
-import ./crossing {
-  Ambiguous, could_have_refunded, cross, cross_with_refund, has_no_reading, has_one_reading,
-  takes_over,
-}
+import ./crossing { could_have_refunded, cross_with_refund, has_no_reading, takes_over }
 import ./events { Confirmation, Counts, Event, Instruction, Name, RefundCause }
 import ./evidence { Contradiction, Evidence }
-import ./history {
-  crosses_with_all_named, has_all_named, is_marked_by, keeps_orders, knows_parcel,
-  matches_all_records, repeats_nothing,
-}
-import ./mismatch {
-  crosses_up_to_date, find_record_mismatch, is_up_to_date, matches_record, stays_up_to_date,
-}
+import ./history { is_marked_by, keeps_orders, knows_parcel, matches_all_records }
+import ./mismatch { find_record_mismatch, matches_record, stays_up_to_date }
 import ./new_workflow { Order, Refusal, accounts_for, is_possible, leads_to, repeats_no_parcel }
 import ./notes {
-  are_possible, confirming_loses_no_unit, known_units, later_notes_add_their_units,
-  only_ordered_units_are_noted, order_of_lines_is_ignored, refund_names_no_unit,
+  confirming_loses_no_unit, known_units, later_notes_add_their_units, order_of_lines_is_ignored,
+  refund_names_no_unit,
 }
 import ./old_workflow { OldWorkflow, Record, is_spelled_as_ordered, records }
 import ./questions { Question, is_in_question, questions_about }
 import ./readings {
-  could_pack, every_reading_has_waiting, find_excess, has_excess, is_in_doubt, is_surely_waiting,
-  may_have_waiting, readings_differ, some_reading_has, some_reading_has_any_waiting,
+  could_pack, every_reading_has_waiting, find_contradiction, fullest_reading, has_excess,
+  is_in_doubt, is_surely_waiting, may_have_waiting, readings_differ, some_reading_has,
+  some_reading_has_any_waiting,
 }
-
-// Only a crossed order belongs to the new workflow. The others belong to the old module, which also
-// keeps a crossed order's record up to date, so that the two can be compared.
-pub type Standing =
-  | unexamined
-  | ambiguous(Ambiguous)
-  | held(Text)  // Its records contradict themselves, for this reason.
-  | crossed(Order)
+import ./standing {
+  Standing, crosses_safely, earned_crossing_is_safe, examine, is_earned, judge_evidence,
+  takeover_is_safe,
+}
 
 pub type Entry {
   pub readonly record: Record,
@@ -73,21 +62,6 @@ fn Entry.own_refund(self) -> Covered? {
   if @issued.has(:refund_by_hand) { @covered } else { none }
 }
 
-// An order is held exactly when its record has no reading, or names more than any has. Otherwise it
-// crosses exactly when it has just one.
-spec fn is_earned(standing: Standing, record: Record, confirmed: [Confirmation]) -> Bool {
-  if Evidence.of(record, confirmed) returns evidence and not has_excess(evidence) {
-    match standing {
-      :crossed(order) => has_one_reading(evidence) and takes_over(order, evidence, none)
-      :ambiguous(_) => not has_one_reading(evidence) and not has_no_reading(evidence)
-      :held(_) => has_no_reading(evidence)
-      :unexamined => false
-    }
-  } else {
-    standing is :held(_)
-  }
-}
-
 // Moves the order to the new workflow if that's safe, and otherwise records why not.
 pub fn Entry.hand_over(edit self) {
   // An order is never read from its flags a second time, which could forget what happened since.
@@ -100,43 +74,12 @@ pub fn Entry.hand_over(edit self) {
 
   claim is_marked_by(old self, [], self)
   claim if old @standing is not :crossed(_) and @standing is :crossed(order) {
-    repeats_nothing(order, @record, @confirmed, none)
-      and has_all_named(order, @record, @confirmed)
-      and is_up_to_date(order, @record)
+    crosses_safely(order, @record, @confirmed, none)
   }
 
   claim identical(self, Entry { ..old self, standing: @standing })
 
   if @standing is :unexamined | :ambiguous(_) { @standing = examine(@record, @confirmed) }
-}
-
-fn examine(record: Record, confirmed: [Confirmation]) -> Standing {
-  claim is_earned(result, record, confirmed)
-  claim if result is :crossed(order) { repeats_nothing(order, record, confirmed, none) }
-  claim if result is :crossed(order) { has_all_named(order, record, confirmed) }
-  claim if result is :crossed(order) { is_up_to_date(order, record) }
-
-  judge_records(record, confirmed) catch contradiction { :held(contradiction.reason()) }
-}
-
-// Fails with a Contradiction if the records allow no reading.
-fn judge_records(record: Record, confirmed: [Confirmation]) -> Standing {
-  claim succeeds == (Evidence.of(record, confirmed) returns found and not has_no_reading(found))
-  claim if succeeds { are_possible(record.notes, confirmed, record.lines) }
-  claim if succeeds { is_earned(result, record, confirmed) }
-  claim if succeeds and result is :crossed(order) {
-    repeats_nothing(order, record, confirmed, none)
-      and has_all_named(order, record, confirmed)
-      and is_up_to_date(order, record)
-  }
-
-  evidence = Evidence.of(record, confirmed)
-  if find_excess(evidence) is some(excess) { return :held(excess.reason()) }
-  order = cross(evidence) catch Ambiguous(readings) { return :ambiguous(readings) }
-  proof only_ordered_units_are_noted(record.notes, confirmed, record.lines)
-  proof crosses_with_all_named(order, record, confirmed, evidence, none)
-  proof crosses_up_to_date(order, record, confirmed, evidence, none)
-  :crossed(order)
 }
 
 spec fn asks(entry: Entry, question: Question) -> Bool {
@@ -315,8 +258,7 @@ pub fn Entry.follow(edit self, event: Event) -> Outcome {
   }
 
   claim if old @standing is not :crossed(_) and @standing is :crossed(order) {
-    repeats_nothing(order, @record, @confirmed, refund_confirmed_by(event, result))
-      and has_all_named(order, @record, @confirmed)
+    crosses_safely(order, @record, @confirmed, refund_confirmed_by(event, result))
   }
 
   claim identical(@issued, old @issued + instructions_in(result))
@@ -464,21 +406,16 @@ fn Entry.standing_with(self, answer: Confirmation) -> Standing {
       result is :crossed(order)
         and Evidence.of(@record, @confirmed) returns evidence
         and takes_over(order, evidence, units)
-        and repeats_nothing(order, @record, @confirmed + [answer], units)
+        and crosses_safely(order, @record, @confirmed + [answer], units)
     } else {
       is_earned(result, @record, @confirmed + [answer])
         and (if result is :crossed(order) {
-          repeats_nothing(order, @record, @confirmed + [answer], none)
+          crosses_safely(order, @record, @confirmed + [answer], none)
         })
         and if bears_out(@record, @confirmed, @standing is not :unexamined) {
           bears_out(@record, @confirmed + [answer], true)
         }
     }
-  }
-
-  claim if succeeds and result is :crossed(order) { is_up_to_date(order, @record) }
-  claim if succeeds and result is :crossed(order) {
-    has_all_named(order, @record, @confirmed + [answer])
   }
 
   claim if succeeds
@@ -497,8 +434,7 @@ fn Entry.standing_with(self, answer: Confirmation) -> Standing {
 
   if @standing is :held(_) { fail Objection.held }
   evidence = Evidence.of(@record, @confirmed) catch Contradiction(_) { fail Objection.held }
-  excess = find_excess(evidence) catch Contradiction(_) { fail Objection.held }
-  if excess is not none { fail Objection.held }
+  if find_contradiction(evidence) is not none { fail Objection.held }
   if not questions_about(evidence).has(Question.answered_by(answer)) {
     fail Objection.not_in_question
   }
@@ -518,15 +454,16 @@ fn Entry.standing_with(self, answer: Confirmation) -> Standing {
       proof included_units_are_not_owed(order, units, covered, @record, @confirmed, evidence)
     }
 
-    proof only_ordered_units_are_noted(@record.notes, @confirmed, @record.lines)
-    proof crosses_with_all_named(order, @record, @confirmed, evidence, units)
+    proof takeover_is_safe(order, @record, @confirmed, evidence, units)
     proof refund_names_no_unit(@record.notes, @confirmed, answer, @record.lines)
-    proof crosses_up_to_date(order, @record, @confirmed, evidence, units)
     return :crossed(order)
   }
 
   // The answer only has to leave a reading. It's accepted even if the order is then held.
-  standing = judge_records(@record, @confirmed + [answer]) catch _ { fail Objection.no_reading }
+  narrowed = Evidence.of(@record, @confirmed + [answer]) catch _ { fail Objection.no_reading }
+  _ = fullest_reading(narrowed) catch _ { fail Objection.no_reading }
+  standing = judge_evidence(narrowed)
+  proof earned_crossing_is_safe(standing, @record, @confirmed + [answer], narrowed)
   proof answer_is_borne_out(
     @record,
     @confirmed,

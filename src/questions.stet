@@ -3,9 +3,8 @@ import ./crossing { has_no_reading, has_one_reading }
 import ./events { Confirmation, Items, Name }
 import ./evidence { Evidence }
 import ./notes {
-  Direction, answer_to, are_possible, confirmed_items, is_listed, is_exact, is_unconfirmed,
-  is_understood, known_in, known_units, label_in, notes_bare, notes_inexactly, unlisted_parcels,
-  is_bare, items_in,
+  Direction, answer_to, are_possible, is_bare, is_exact, is_listed, is_unconfirmed, is_understood,
+  items_in, known_in, known_units, label_in, notes_bare, notes_inexactly, unlisted_parcels,
 }
 import ./old_workflow { Record }
 import ./readings {

@@ -217,16 +217,17 @@ pub spec fn has_excess(evidence: Evidence) -> Bool {
   names_too_many(evidence, :sent) or names_too_many(evidence, :back)
 }
 
-// Finds whether the notes name more of a SKU than any reading has, once the items beside unclear
-// ones are added. Fails if the evidence allows no reading.
-pub fn find_excess(evidence: Evidence) -> Contradiction? {
-  claim succeeds == any reading: Reading { allows(evidence, reading) }
-  claim if succeeds {
+// Finds why the evidence allows no reading, or else whether the notes name more of a SKU than any
+// reading has, once the items beside unclear ones are added.
+pub fn find_contradiction(evidence: Evidence) -> Contradiction? {
+  claim if any reading: Reading { allows(evidence, reading) } {
     (result is not none) == has_excess(evidence)
       and (result is some(:too_many_shipped)) == names_too_many(evidence, :sent)
+  } else {
+    result is not none
   }
 
-  fullest = fullest_reading(evidence)
+  fullest = fullest_reading(evidence) catch no_reading { return no_reading }
   for i, line in evidence.lines {
     if evidence.shipments.readable_units(line.sku) > fullest.lines[i].sent - line.sent.at_least {
       return :too_many_shipped
