@@ -1,30 +1,19 @@
 // The shop's open orders, and which workflow each belongs to.
 import json { Json }
-import ./confirmed { answer_is_borne_out, bears_out, stays_borne_out }
-import ./covered {
-  Covered, covers_just, included_units_are_not_owed, may_include, owes_nothing_covered,
-}
-import ./crossing { could_have_refunded, cross_with_refund, has_no_reading, takes_over }
+import ./answers { is_good_answer, judge_parcel_answer, judge_refund_answer }
+import ./confirmed { stays_borne_out }
+import ./covered { Covered, covers_just, owes_nothing_covered }
+import ./crossing { takes_over }
 import ./events { Confirmation, Counts, Event, Instruction, Name, RefundCause }
 import ./evidence { Contradiction, Evidence }
 import ./history { is_marked_by, keeps_orders, knows_parcel, matches_all_records }
 import ./mismatch { find_record_mismatch, matches_record, stays_up_to_date }
 import ./new_workflow { Order, Refusal, accounts_for, is_possible, leads_to, repeats_no_parcel }
-import ./notes {
-  confirming_loses_no_unit, known_units, later_notes_add_their_units, order_of_lines_is_ignored,
-  refund_names_no_unit,
-}
-import ./old_workflow { OldWorkflow, Record, is_spelled_as_ordered, records }
+import ./notes { later_notes_add_their_units, order_of_lines_is_ignored }
+import ./objections { Objection, find_misfit, fits_readings }
+import ./old_workflow { OldWorkflow, Record, records }
 import ./questions { Question, is_in_question, questions_about }
-import ./readings {
-  could_pack, every_reading_has_waiting, find_contradiction, fullest_reading, has_excess,
-  is_in_doubt, is_surely_waiting, may_have_waiting, readings_differ, some_reading_has,
-  some_reading_has_any_waiting,
-}
-import ./standing {
-  Standing, crosses_safely, earned_crossing_is_safe, examine, is_earned, judge_evidence,
-  takeover_is_safe,
-}
+import ./standing { Standing, crosses_safely, examine, is_earned }
 
 pub type Entry {
   pub readonly record: Record,
@@ -99,14 +88,6 @@ pub fn Entry.questions(self) -> List<Question> {
 pub type Workflow = old | new
 pub type Decision = accepted(Instruction?) | refused(Text)
 
-// Why the command itself refuses an event of an order that's left behind.
-table Objection       | reason: Str {
-  held                | "it's held for review"
-  not_in_question     | "that isn't in question"
-  parcels_in_question | "its parcels need looking up first"
-  no_reading          | "no reading of its records allows that"
-}
-
 pub data Outcome {
   decided_by: Workflow,
   decision: Decision,
@@ -134,42 +115,6 @@ spec fn causes_in(event: Event) -> List<RefundCause> {
     :cancel => [:cancel]
     :pay | :ship(_) | :ship_rest(_) | :refund => []
     :confirm_shipment(_) | :confirm_return(_) | :confirm_refund(_) => []
-  }
-}
-
-// Whether it answers one of the record's questions, and leaves a reading.
-spec fn is_good_answer(
-  record: Record,
-  confirmed: [Confirmation],
-  own_refund: Covered?,
-  answer: Confirmation,
-) -> Bool {
-  Evidence.of(record, confirmed) returns evidence
-    and not has_excess(evidence)
-    and is_in_question(evidence, Question.answered_by(answer))
-    and if answer is :refund(units) {
-      not readings_differ(evidence, :sent)
-        and not readings_differ(evidence, :back)
-        and could_have_refunded(evidence, units)
-        and if own_refund is some(covered) {
-          may_include(units, covered, record, confirmed, evidence)
-        }
-    } else {
-      Evidence.of(record, confirmed + [answer]) returns narrowed and not has_no_reading(narrowed)
-    }
-}
-
-// Whether the record's readings have the units that the event would move.
-spec fn fits_readings(record: Record, confirmed: [Confirmation], event: Event) -> Bool {
-  match event {
-    :ship(sent) => Evidence.of(record, confirmed) returns evidence
-      and every_reading_has_waiting(evidence, sent.items)
-    :ship_rest(_) =>
-      Evidence.of(record, confirmed) returns evidence and some_reading_has_any_waiting(evidence)
-    :take_back(back) => Evidence.of(record, confirmed) returns evidence
-      and some_reading_has(evidence, :back, back.items)
-    :pay | :cancel | :refund => true
-    :confirm_shipment(_) | :confirm_return(_) | :confirm_refund(_) => true
   }
 }
 
@@ -355,24 +300,6 @@ fn Entry.objection_to(self, event: Event) -> Objection? {
   find_misfit(@record, @confirmed, event)
 }
 
-fn find_misfit(record: Record, confirmed: [Confirmation], event: Event) -> Objection? {
-  claim (result is none) == fits_readings(record, confirmed, event)
-  claim if result is none and event is :ship(sent) {
-    is_spelled_as_ordered(sent.items, record.lines)
-  }
-
-  if event is not :ship(_) | :ship_rest(_) | :take_back(_) { return none }
-  evidence = Evidence.of(record, confirmed) catch Contradiction(_) { return :no_reading }
-  match event {
-    :ship(sent) if is_surely_waiting(evidence, sent.items) => none
-    :ship(sent) if could_pack(evidence, :sent, sent.items) => :parcels_in_question
-    :ship(_) => :no_reading
-    :ship_rest(_) if not may_have_waiting(evidence) => :no_reading
-    :take_back(back) if not could_pack(evidence, :back, back.items) => :no_reading
-    else => none
-  }
-}
-
 fn Entry.confirm(edit self, answer: Confirmation) -> Outcome {
   claim is_marked_by(old self, instructions_in(result), self)
 
@@ -399,78 +326,11 @@ fn Entry.confirm(edit self, answer: Confirmation) -> Outcome {
 
 // Where an order that's left behind would stand with this answer. Fails with an Objection to it.
 fn Entry.standing_with(self, answer: Confirmation) -> Standing {
-  claim succeeds
-    == (@standing is not :held(_) and is_good_answer(@record, @confirmed, @own_refund(), answer))
-  claim if succeeds {
-    if answer is :refund(units) {
-      result is :crossed(order)
-        and Evidence.of(@record, @confirmed) returns evidence
-        and takes_over(order, evidence, units)
-        and crosses_safely(order, @record, @confirmed + [answer], units)
-    } else {
-      is_earned(result, @record, @confirmed + [answer])
-        and (if result is :crossed(order) {
-          crosses_safely(order, @record, @confirmed + [answer], none)
-        })
-        and if bears_out(@record, @confirmed, @standing is not :unexamined) {
-          bears_out(@record, @confirmed + [answer], true)
-        }
-    }
-  }
-
-  claim if succeeds
-      and result is :crossed(order)
-      and answer is :refund(_)
-      and @own_refund() is some(covered) {
-    owes_nothing_covered(order, covered, @record, @confirmed)
-  }
-
-  claim if succeeds {
-    every sku: Name {
-      known_units(@record.notes, @confirmed, :sent, @record.lines, sku)
-        <= known_units(@record.notes, @confirmed + [answer], :sent, @record.lines, sku)
-    }
-  }
-
   if @standing is :held(_) { fail Objection.held }
-  evidence = Evidence.of(@record, @confirmed) catch Contradiction(_) { fail Objection.held }
-  if find_contradiction(evidence) is not none { fail Objection.held }
-  if not questions_about(evidence).has(Question.answered_by(answer)) {
-    fail Objection.not_in_question
+  match answer {
+    :shipment(_) | :take_back(_) => judge_parcel_answer(@record, @confirmed, answer)
+    :refund(units) => :crossed(judge_refund_answer(@record, @confirmed, @own_refund(), units))
   }
-
-  proof confirming_loses_no_unit(@record.notes, @confirmed, answer, @record.lines)
-  if answer is :refund(units) {
-    if is_in_doubt(evidence, :sent) or is_in_doubt(evidence, :back) {
-      fail Objection.parcels_in_question
-    }
-
-    order = cross_with_refund(evidence, units) else fail Objection.no_reading
-    if @own_refund() is some(covered) {
-      if not covered.may_be_among(units, @record, @confirmed, evidence) {
-        fail Objection.no_reading
-      }
-
-      proof included_units_are_not_owed(order, units, covered, @record, @confirmed, evidence)
-    }
-
-    proof takeover_is_safe(order, @record, @confirmed, evidence, units)
-    proof refund_names_no_unit(@record.notes, @confirmed, answer, @record.lines)
-    return :crossed(order)
-  }
-
-  // The answer only has to leave a reading. It's accepted even if the order is then held.
-  narrowed = Evidence.of(@record, @confirmed + [answer]) catch _ { fail Objection.no_reading }
-  _ = fullest_reading(narrowed) catch _ { fail Objection.no_reading }
-  standing = judge_evidence(narrowed)
-  proof earned_crossing_is_safe(standing, @record, @confirmed + [answer], narrowed)
-  proof answer_is_borne_out(
-    @record,
-    @confirmed,
-    answer,
-    if answer is :shipment(_) { :sent } else { :back },
-  )
-  standing
 }
 
 fn ask_new_workflow(edit order: Order, event: Event) -> Decision {
