@@ -1,17 +1,22 @@
 // The shop's open orders, and which workflow each belongs to.
 import json { Json }
-import ./answers { is_good_answer, judge_parcel_answer, judge_refund_answer }
+import ./answers { judge_parcel_answer, judge_refund_answer }
 import ./confirmed { stays_borne_out }
-import ./covered { Covered, covers_just, owes_nothing_covered }
-import ./crossing { takes_over }
-import ./events { Confirmation, Counts, Event, Instruction, Name, RefundCause }
+import ./covered { Covered }
+import ./event_rules {
+  is_judged_again, keeps_what_was_there, leaves_its_marks, lists_what_was_accepted,
+  obeys_new_workflow, obeys_old_module, refuses_only_risks, remembers_own_refund, reports_owner,
+  risks_nothing, takes_just_good_answers,
+}
+import ./events { Confirmation, Event, Instruction, Name, RefundCause }
 import ./evidence { Contradiction, Evidence }
-import ./history { is_marked_by, keeps_orders, knows_parcel, matches_all_records }
+import ./history { is_marked_by, keeps_orders, matches_all_records }
 import ./mismatch { find_record_mismatch, matches_record, stays_up_to_date }
-import ./new_workflow { Order, Refusal, accounts_for, is_possible, leads_to, repeats_no_parcel }
+import ./new_workflow { Order, Refusal }
 import ./notes { later_notes_add_their_units, order_of_lines_is_ignored }
-import ./objections { Objection, find_misfit, fits_readings }
-import ./old_workflow { OldWorkflow, Record, records }
+import ./objections { Objection, find_misfit }
+import ./old_workflow { OldWorkflow, Record }
+import ./outcome { Decision, Outcome, instructions_in }
 import ./questions { Question, is_in_question, questions_about }
 import ./standing { Standing, crosses_safely, examine, is_earned }
 
@@ -47,7 +52,7 @@ pub Entry is Json
 pub fn Entry.new(take record: Record) -> Entry { Entry { record } }
 
 // A person takes a refund that was never carried out off `issued`, and then it covered nothing.
-fn Entry.own_refund(self) -> Covered? {
+pub fn Entry.own_refund(self) -> Covered? {
   if @issued.has(:refund_by_hand) { @covered } else { none }
 }
 
@@ -85,148 +90,21 @@ pub fn Entry.questions(self) -> List<Question> {
   questions_about(evidence)
 }
 
-pub type Workflow = old | new
-pub type Decision = accepted(Instruction?) | refused(Text)
-
-pub data Outcome {
-  decided_by: Workflow,
-  decision: Decision,
-
-  // The old module's answer about a crossed order, if just one of the two workflows refused.
-  dissent: Decision? = none,
-  has_just_crossed: Bool = false,
-}
-
-spec fn instructions_in(outcome: Outcome) -> List<Instruction> {
-  if outcome.decision is :accepted(some(instruction)) { [instruction] } else { [] }
-}
-
-spec fn refund_confirmed_by(event: Event, outcome: Outcome) -> Counts? {
-  if event is :confirm_refund(paid_back) and outcome.decision is :accepted(_) {
-    paid_back.items
-  } else {
-    none
-  }
-}
-
-spec fn causes_in(event: Event) -> List<RefundCause> {
-  match event {
-    :take_back(back) => [:take_back(back)]
-    :cancel => [:cancel]
-    :pay | :ship(_) | :ship_rest(_) | :refund => []
-    :confirm_shipment(_) | :confirm_return(_) | :confirm_refund(_) => []
-  }
-}
-
-// Lets the workflow that owns the order decide on the event.
+// Lets the workflow that owns the order decide on the event. event_rules.stet spells out the
+// claims.
 pub fn Entry.follow(edit self, event: Event) -> Outcome {
-  // Whatever the old module answers, it can't ship or refund any part of a crossed order.
-  claim if old @standing is :crossed(before) {
-    @standing is :crossed(after) and match result.decision {
-      :accepted(instruction) => is_possible(before, event)
-        and leads_to(before, event, after)
-        and accounts_for(before, after, instruction)
-        and repeats_no_parcel(before, event, after, instruction)
-      :refused(_) => not is_possible(before, event)
-    }
-  }
-
-  claim if result.decision is :refused(_) and old @standing is :crossed(_) | :held(_) {
-    identical(self, old self)
-  }
-
-  claim if result.decision is :refused(_) { identical(@record, old @record) }
-  claim @record.notes.starts_with((old @record).notes)
-  claim (result.decided_by is :new) == (old @standing is :crossed(_))
-  claim result.has_just_crossed == (@standing is :crossed(_) and old @standing is not :crossed(_))
-
-  // What the old module accepts is in its record, and the shop is told to do it.
-  claim if event.confirmation() is none
-      and result.decided_by is :old
-      and result.decision is :accepted(instruction) {
-    records(old @record, event, @record) and match event {
-      :ship(parcel) => instruction == :ship(parcel)
-      :ship_rest(label) => instruction == :ship_rest(label)
-      :refund => instruction == :refund_by_hand
-      else => instruction is none
-    }
-  }
-
-  // A confirmation ships and refunds nothing, and leaves the record as it was typed.
-  claim if event.confirmation() is some(answer) {
-    instructions_in(result).is_empty()
-      and identical(@record, old @record)
-      and result.dissent is none
-      and (result.decision is :accepted(_))
-        == (old @standing is :unexamined | :ambiguous(_)
-          and is_good_answer(old @record, old @confirmed, (old self).own_refund(), answer))
-  }
-
-  claim if event.confirmation() is some(answer) and result.decision is :accepted(_) {
-    identical(@confirmed, old @confirmed + [answer])
-  } else {
-    identical(@confirmed, old @confirmed)
-  }
-
-  // A held order never ships or refunds, and no other ships on a guess or moves what can't be
-  // there.
-  claim if old @standing is :held(_) { instructions_in(result).is_empty() }
-  claim if old @standing is :unexamined | :ambiguous(_) and result.decision is :accepted(_) {
-    fits_readings(old @record, old @confirmed, event)
-  }
-
-  // Nothing else that the old module accepts is refused.
-  claim if result.decided_by is :old
-      and OldWorkflow.apply returned _
-      and result.decision is :refused(_) {
-    if old @standing is :held(_) {
-      event is :ship(_) | :ship_rest(_) | :refund
-    } else {
-      not fits_readings(old @record, old @confirmed, event)
-    }
-  }
-
-  // A confirmed refund takes its order across, with just those units refunded. After any other
-  // event, an order that was left behind is judged again, on the records that the event leaves.
-  claim if refund_confirmed_by(event, result) is some(units) {
-    @standing is :crossed(order)
-      and Evidence.of(old @record, old @confirmed) returns evidence
-      and takes_over(order, evidence, units)
-  } else if old @standing is :unexamined | :ambiguous(_) {
-    is_earned(@standing, @record, @confirmed)
-  }
-
-  // Whichever workflow gives an instruction, the order is marked with it, even if it then crosses.
-  claim is_marked_by(old self, instructions_in(result), self)
-  claim if result.decision is :accepted(_) and event is :take_back(back) {
-    not knows_parcel(old self, :back, back.parcel) and knows_parcel(self, :back, back.parcel)
-  }
-
-  claim if old @standing is not :crossed(_) and @standing is :crossed(order) {
-    crosses_safely(order, @record, @confirmed, refund_confirmed_by(event, result))
-  }
-
-  claim identical(@issued, old @issued + instructions_in(result))
-  claim if result.decided_by is :old and result.decision is :accepted(_) {
-    identical(@recorded, old @recorded + causes_in(event))
-  } else {
-    identical(@recorded, old @recorded)
-  }
-
+  claim reports_owner(old self, result, self)
+  claim keeps_what_was_there(old self, result, self)
+  claim obeys_new_workflow(old self, event, result, self)
+  claim obeys_old_module(old self, event, result, self)
+  claim risks_nothing(old self, event, result)
+  claim if OldWorkflow.apply returned _ { refuses_only_risks(old self, event, result) }
+  claim takes_just_good_answers(old self, event, result, self)
+  claim is_judged_again(old self, event, result, self)
+  claim leaves_its_marks(old self, event, result, self)
+  claim lists_what_was_accepted(old self, event, result, self)
+  claim remembers_own_refund(old self, event, result, self)
   claim if matches_record(old self) { matches_record(self) }
-
-  // The order remembers what the old module's refund covered, and no answer makes that owed again.
-  claim if result.decision is :accepted(some(:refund_by_hand)) {
-    @own_refund() is some(covered) and covers_just(covered, old @record)
-  } else {
-    identical(@own_refund(), (old self).own_refund())
-  }
-
-  claim if refund_confirmed_by(event, result) is not none
-      and @standing is :crossed(order)
-      and @own_refund() is some(covered) {
-    owes_nothing_covered(order, covered, @record, old @confirmed)
-  }
 
   outcome = if event.confirmation() is some(answer) { @confirm(answer) } else { @decide(event) }
   if outcome.decision is :accepted(some(instruction)) {
@@ -243,22 +121,9 @@ pub fn Entry.follow(edit self, event: Event) -> Outcome {
 }
 
 fn Entry.decide(edit self, event: Event) -> Outcome {
-  claim if old @standing is :crossed(before) {
-    @standing is :crossed(after) and match result.decision {
-      :accepted(instruction) => is_possible(before, event)
-        and leads_to(before, event, after)
-        and accounts_for(before, after, instruction)
-        and repeats_no_parcel(before, event, after, instruction)
-      :refused(_) => not is_possible(before, event)
-    }
-  }
-
-  claim if result.decision is :refused(_) and old @standing is :crossed(_) | :held(_) {
-    identical(self, old self)
-  }
-
-  claim if result.decision is :refused(_) { identical(@record, old @record) }
-  claim @record.notes.starts_with((old @record).notes)
+  claim reports_owner(old self, result, self)
+  claim keeps_what_was_there(old self, result, self)
+  claim obeys_new_workflow(old self, event, result, self)
   claim is_marked_by(old self, instructions_in(result), self)
 
   var record = copy @record
@@ -301,6 +166,7 @@ fn Entry.objection_to(self, event: Event) -> Objection? {
 }
 
 fn Entry.confirm(edit self, answer: Confirmation) -> Outcome {
+  claim reports_owner(old self, result, self)
   claim is_marked_by(old self, instructions_in(result), self)
 
   if @standing is :crossed(_) {

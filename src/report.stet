@@ -1,8 +1,9 @@
 // Words what the command prints.
 import printf
-import ./book { Book, Decision, Outcome }
+import ./book { Book }
 import ./events { Event, Instruction, Items, Name, Notice }
 import ./new_workflow { Line, Order }
+import ./outcome { Decision, Outcome }
 import ./questions { Question }
 
 fn describe_line(line: Line) -> Text {
