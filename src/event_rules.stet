@@ -1,9 +1,9 @@
 // What Entry.follow is proved to do. Each rule compares an order's entry before an event and after
 // it, given the event's outcome.
 import ./answers { is_good_answer }
-import ./book { Entry }
 import ./covered { covers_just, owes_nothing_covered }
 import ./crossing { takes_over }
+import ./entry { Entry }
 import ./events { Counts, Event, RefundCause }
 import ./evidence { Evidence }
 import ./history { is_marked_by, knows_parcel }

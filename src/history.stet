@@ -2,8 +2,9 @@
 //
 // Each instruction has to leave a mark on the order: a label, a count or a flag. A mark is never
 // lost, even as the order crosses, and it can only be made once.
-import ./book { Book, Entry }
+import ./book { Book }
 import ./crossing { takes_over }
+import ./entry { Entry }
 import ./events { Confirmation, Counts, Instruction, Name }
 import ./evidence { Evidence }
 import ./mismatch { matches_record }
@@ -162,10 +163,6 @@ pub proof fn nothing_is_done_twice(first: Entry, issued: [Instruction], last: En
         <= line.canceled + line.returned
     }
   }
-}
-
-pub spec fn matches_all_records(book: Book) -> Bool {
-  every _, entry in book.orders { matches_record(entry) }
 }
 
 // Whatever else a person has done to its record, an order that hasn't crossed repeats nothing that

@@ -8,7 +8,8 @@ import json
 import system
 import ./book { Book }
 import ./events { Name, Notice }
-import ./history { keeps_orders, orders_stay_kept, matches_all_records }
+import ./history { keeps_orders, orders_stay_kept }
+import ./mismatch { matches_all_records }
 import ./report
 
 // The claims on `run` are about the only ways to write a file or to print a report.

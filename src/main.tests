@@ -4,6 +4,7 @@ import server/scenarios {
   CommandResult, check_all_or_nothing, check_concurrent, main_host, read_file, run_command,
   write_file,
 }
+import ./entry { Entry }
 import ./events { Confirmation, Event }
 import ./old_workflow { Record }
 import ./samples {
@@ -648,8 +649,8 @@ test "a book still opens if an earlier version shipped a SKU in the wrong case" 
 }
 
 fn write_orders(records: [(Str, Record)]) {
-  var orders = Map<Text, book.Entry>()
-  for (id, record) in records { orders[id] = book.Entry.new(record) }
+  var orders = Map<Text, Entry>()
+  for (id, record) in records { orders[id] = Entry.new(record) }
   write_file("book", json.object().put("orders", orders).finish())
 }
 
@@ -799,7 +800,7 @@ test "a saved answer that no version would have taken still gets its book refuse
   })
 }
 
-fn saved_entry() -> book.Entry {
+fn saved_entry() -> Entry {
   json.decode_strict<Book>(read_file("book") else panic("the book is gone")).orders["A"]
 }
 

@@ -4,12 +4,13 @@
 // is all that stops either workflow from repeating what the command has ordered. After that, the
 // order's counts are all that stops the command from repeating what the record shows.
 import json
-import ./book { Entry }
+import ./book { Book }
 import ./confirmed { bears_out, find_unfounded }
 import ./crossing {
   confirmed_refund_is_counted, could_have_refunded, has_one_reading, noted_return_is_counted,
   takes_over,
 }
+import ./entry { Entry }
 import ./events { Confirmation, Counts, Event, Instruction, Name }
 import ./evidence { Evidence }
 import ./history { has_all_named, repeats_nothing }
@@ -25,6 +26,10 @@ pub spec fn matches_record(entry: Entry) -> Bool {
   (every instruction in entry.issued { shows(entry.record, instruction) })
     and bears_out(entry.record, entry.confirmed, entry.standing is not :unexamined)
     and every cause in entry.recorded { shows_cause(entry.record, cause) }
+}
+
+pub spec fn matches_all_records(book: Book) -> Bool {
+  every _, entry in book.orders { matches_record(entry) }
 }
 
 pub fn find_record_mismatch(entry: Entry) -> Text? {

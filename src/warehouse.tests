@@ -1,7 +1,8 @@
 // Runs made-up histories through both workflows, beside a model that tracks every single unit.
 // The model is the truth that the old flags only hint at, and calls none of the program's code.
 import json
-import ./book { Book, Entry }
+import ./book { Book }
+import ./entry { Entry }
 import ./events { Counts, Event, Items, PaidBack, Parcel }
 import ./old_workflow { OldWorkflow, Record }
 import ./questions { Question }
