@@ -6,7 +6,7 @@ import ./crossing { could_have_refunded, cross_with_refund, has_no_reading, take
 import ./events { Confirmation, Counts, Name }
 import ./evidence { Contradiction, Evidence }
 import ./new_workflow { Order }
-import ./notes { confirming_loses_no_unit, known_units, refund_names_no_unit }
+import ./notes { confirming_loses_no_unit, units_in_listed_parcels, refund_names_no_unit }
 import ./objections { Objection }
 import ./old_workflow { Record }
 import ./questions { Question, is_in_question, questions_about }
@@ -146,7 +146,7 @@ pub fn judge_refund_answer(
 // No fewer units are known to have gone out once the answer is added.
 spec fn loses_no_unit(record: Record, confirmed: [Confirmation], answer: Confirmation) -> Bool {
   every sku: Name {
-    known_units(record.notes, confirmed, :sent, record.lines, sku)
-      <= known_units(record.notes, confirmed + [answer], :sent, record.lines, sku)
+    units_in_listed_parcels(record.notes, confirmed, :sent, record.lines, sku)
+      <= units_in_listed_parcels(record.notes, confirmed + [answer], :sent, record.lines, sku)
   }
 }

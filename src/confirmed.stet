@@ -1,10 +1,10 @@
 // Checks the confirmations that a book lists for an order that hasn't crossed.
 import ./catalog { Catalog }
-import ./events { Confirmation, Items, Name }
+import ./events { Confirmation, Direction, Items, Name, parcel_of }
 import ./evidence { fits_contents }
 import ./notes {
-  Direction, are_possible, confirmed_items, could_describe, items_in, label_in, note_is_read_alike,
-  notes_inexactly, parcel_of, strictly,
+  are_possible, confirmed_items, could_describe, items_in, label_in, note_is_read_alike,
+  notes_inexactly, strictly,
 }
 import ./old_workflow { Record, read_label }
 

@@ -5,7 +5,7 @@ import ./crossing { takes_over }
 import ./events { Confirmation, Counts, Name, is_name }
 import ./evidence { Contradiction, Evidence, NotedLine }
 import ./new_workflow { Order }
-import ./notes { known_units, label_in, notes_parcel, unlisted_parcels }
+import ./notes { units_in_listed_parcels, label_in, notes_parcel, unlisted_parcels }
 import ./old_workflow { Record, read_label }
 import ./readings { Moved, Reading, allows, fullest_reading, readings_differ }
 
@@ -44,7 +44,7 @@ spec fn covered_units(
   confirmed: [Confirmation],
   sku: Name,
 ) -> Int {
-  known_units(covered_notes(record, covered), confirmed, :back, record.lines, sku)
+  units_in_listed_parcels(covered_notes(record, covered), confirmed, :back, record.lines, sku)
 }
 
 // No unit is owed that a covered return is known to have held, or that was canceled in time.

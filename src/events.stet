@@ -20,6 +20,12 @@ pub type Units = Int where it >= 0
 pub type Counts = Map<Name, Count>
 pub type Items = Counts where it.size > 0, "can't be empty"
 
+// Whether a parcel left the warehouse or came back to it.
+pub table Direction | noun: Str {
+  sent              | "shipment"
+  back              | "return"
+}
+
 pub data Parcel { parcel: Name, items: Items }
 pub data Label { parcel: Name }
 pub data PaidBack { items: Counts }
@@ -56,6 +62,14 @@ pub RefundCause is Json { take_back as "return" }
 // What a person has looked up: a parcel's whole contents, or all the units paid back so far.
 pub type Confirmation = shipment(Parcel) | take_back(Parcel) | refund(Counts)
 pub Confirmation is Json { take_back as "return" }
+
+pub fn parcel_of(confirmation: Confirmation, direction: Direction) -> read Parcel? {
+  match confirmation {
+    :shipment(found) if direction is :sent => found
+    :take_back(found) if direction is :back => found
+    else => none
+  }
+}
 
 pub fn Event.confirmation(self) -> Confirmation? {
   match self {

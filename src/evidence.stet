@@ -1,11 +1,11 @@
 // Gathers what an old record's flags and notes say, and what's confirmed of its parcels, without
 // yet working out any quantity.
 import ./catalog { Catalog }
-import ./events { Confirmation, Count, Counts, Items, Name, Units, is_name }
+import ./events { Confirmation, Count, Counts, Direction, Items, Name, Units, is_name, parcel_of }
 import ./notes {
-  Direction, are_possible, confirmed_items, could_describe, could_hold, earlier_notes_are_possible,
-  fits_order, is_bare, is_counted, is_understood, items_in, known_in, known_units, label_in,
-  notes_bare, notes_inexactly, notes_parcel, parcel_of, units_in, unlisted_parcels, unsure_units,
+  are_possible, confirmed_items, could_describe, could_hold, earlier_notes_are_possible, fits_order,
+  is_bare, is_counted, is_understood, items_in, label_in, notes_bare, notes_inexactly, notes_parcel,
+  units_if_listed, units_in, units_in_listed_parcels, units_in_unlisted_parcels, unlisted_parcels,
 }
 import ./old_workflow { Record }
 
@@ -24,10 +24,10 @@ pub data Parcels {
   inexact: List<Name> = [],  // Those whose exact contents aren't known, in their notes' order.
 
   // What the unlisted ones' readable items add up to. They may have held less.
-  readable: Map<Name, i128> = Map(),
+  unlisted_units: Map<Name, i128> = Map(),
 }
 
-pub fn Parcels.readable_units(self, sku: Name) -> i128 { @readable.get(sku) else 0 }
+pub fn Parcels.units_in_unlisted(self, sku: Name) -> i128 { @unlisted_units.get(sku) else 0 }
 
 pub type Evidence {
   pub readonly paid: Bool,
@@ -222,11 +222,11 @@ fn Tally.add(
 
   claim if succeeds {
     if every item in contents.parts(',') { is_understood(item, ordered, catalog.skus) } {
-      identical(@parcels.readable, old @parcels.readable)
+      identical(@parcels.unlisted_units, old @parcels.unlisted_units)
     } else {
       every sku, _ in ordered {
-        @parcels.readable_units(sku)
-          == (old @parcels).readable_units(sku)
+        @parcels.units_in_unlisted(sku)
+          == (old @parcels).units_in_unlisted(sku)
             + contents.parts(',').sum(item => units_in(item, sku, catalog.skus))
       }
     }
@@ -239,11 +239,11 @@ fn Tally.add(
     @parcels.inexact.push(parcel)
     for at, mention in mentions {
       invariant every sku: Name {
-        @parcels.readable_units(sku)
-          == (old @parcels).readable_units(sku) + mentioned_units(mentions[..at], sku)
+        @parcels.units_in_unlisted(sku)
+          == (old @parcels).units_in_unlisted(sku) + mentioned_units(mentions[..at], sku)
       }
 
-      @parcels.readable.get_or_insert(mention.sku, 0) += mention.count else 1
+      @parcels.unlisted_units.get_or_insert(mention.sku, 0) += mention.count else 1
     }
 
     return
@@ -293,7 +293,7 @@ fn Tally.add_confirmed(
   }
 
   claim @parcels.unlisted == old @parcels.unlisted, @parcels.inexact == old @parcels.inexact
-  claim identical(@parcels.readable, old @parcels.readable)
+  claim identical(@parcels.unlisted_units, old @parcels.unlisted_units)
   claim if succeeds {
     every sku: Name {
       @noted(sku).at_least == (old self).noted(sku).at_least + (items.get(sku) else 0)
@@ -405,7 +405,7 @@ spec fn adds_up(
   ordered: Items,
   sku: Name,
 ) -> Bool {
-  noted.at_least == known_units(notes, confirmed, direction, ordered, sku)
+  noted.at_least == units_in_listed_parcels(notes, confirmed, direction, ordered, sku)
     and noted.is_uncounted == notes_bare(notes, confirmed, direction, ordered, sku)
 }
 
@@ -426,7 +426,7 @@ spec fn Tally.covers(
     }
 }
 
-pub spec fn Parcels.has_readable_items_of(
+pub spec fn Parcels.has_unlisted_units_of(
   self,
   notes: [Text],
   confirmed: [Confirmation],
@@ -434,7 +434,7 @@ pub spec fn Parcels.has_readable_items_of(
   ordered: Items,
 ) -> Bool {
   every sku, _ in ordered {
-    @readable_units(sku) == unsure_units(notes, confirmed, direction, ordered, sku)
+    @units_in_unlisted(sku) == units_in_unlisted_parcels(notes, confirmed, direction, ordered, sku)
   }
 }
 
@@ -500,8 +500,8 @@ pub fn Evidence.of(record: Record, confirmed: [Confirmation] = []) -> Evidence {
   }
 
   claim if succeeds {
-    result.shipments.has_readable_items_of(record.notes, confirmed, :sent, record.lines)
-      and result.returns.has_readable_items_of(record.notes, confirmed, :back, record.lines)
+    result.shipments.has_unlisted_units_of(record.notes, confirmed, :sent, record.lines)
+      and result.returns.has_unlisted_units_of(record.notes, confirmed, :back, record.lines)
   }
 
   catalog = Catalog.of(record.lines)
@@ -517,14 +517,14 @@ pub fn Evidence.of(record: Record, confirmed: [Confirmation] = []) -> Evidence {
     invariant are_possible(record.notes[..at], confirmed, record.lines)
     invariant sent.covers(record.notes[..at], confirmed, :sent, record.lines)
     invariant back.covers(record.notes[..at], confirmed, :back, record.lines)
-    invariant sent.parcels.has_readable_items_of(record.notes[..at], confirmed, :sent, record.lines)
-    invariant back.parcels.has_readable_items_of(record.notes[..at], confirmed, :back, record.lines)
+    invariant sent.parcels.has_unlisted_units_of(record.notes[..at], confirmed, :sent, record.lines)
+    invariant back.parcels.has_unlisted_units_of(record.notes[..at], confirmed, :back, record.lines)
 
     prove every direction: Direction {
       every sku: Name {
-        known_units(record.notes[..at + 1], confirmed, direction, record.lines, sku)
-          == known_units(record.notes[..at], confirmed, direction, record.lines, sku)
-            + known_in(note, confirmed, direction, record.lines, sku)
+        units_in_listed_parcels(record.notes[..at + 1], confirmed, direction, record.lines, sku)
+          == units_in_listed_parcels(record.notes[..at], confirmed, direction, record.lines, sku)
+            + units_if_listed(note, confirmed, direction, record.lines, sku)
       }
     }
 
@@ -533,9 +533,9 @@ pub fn Evidence.of(record: Record, confirmed: [Confirmation] = []) -> Evidence {
     // So a sum that overflows here makes the whole record impossible.
     prove if are_possible(record.notes, confirmed, record.lines) {
       every sku: Name {
-        sent.noted(sku).at_least + known_in(note, confirmed, :sent, record.lines, sku)
+        sent.noted(sku).at_least + units_if_listed(note, confirmed, :sent, record.lines, sku)
             <= Int.max_value()
-          and back.noted(sku).at_least + known_in(note, confirmed, :back, record.lines, sku)
+          and back.noted(sku).at_least + units_if_listed(note, confirmed, :back, record.lines, sku)
             <= Int.max_value()
       }
     }
@@ -585,14 +585,14 @@ pub fn Evidence.of(record: Record, confirmed: [Confirmation] = []) -> Evidence {
 
     prove every sku: Name {
       sent.noted(sku).at_least
-        == known_units(record.notes[..at], confirmed, :sent, record.lines, sku)
-          + known_in(note, confirmed, :sent, record.lines, sku)
+        == units_in_listed_parcels(record.notes[..at], confirmed, :sent, record.lines, sku)
+          + units_if_listed(note, confirmed, :sent, record.lines, sku)
     }
 
     prove every sku: Name {
       back.noted(sku).at_least
-        == known_units(record.notes[..at], confirmed, :back, record.lines, sku)
-          + known_in(note, confirmed, :back, record.lines, sku)
+        == units_in_listed_parcels(record.notes[..at], confirmed, :back, record.lines, sku)
+          + units_if_listed(note, confirmed, :back, record.lines, sku)
     }
   }
 

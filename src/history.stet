@@ -5,12 +5,13 @@
 import ./book { Book }
 import ./crossing { takes_over }
 import ./entry { Entry }
-import ./events { Confirmation, Counts, Instruction, Name }
+import ./events { Confirmation, Counts, Direction, Instruction, Name }
 import ./evidence { Evidence }
 import ./mismatch { matches_record }
 import ./new_workflow { Order, has_units_waiting, owes_refund, refunds, ships }
 import ./notes {
-  Direction, known_units, named_units, named_units_add_up, noted_units, notes_parcel, spelling,
+  listed_and_unlisted_add_up, notes_parcel, spelling, units_in_all_parcels, units_in_clear_notes,
+  units_in_listed_parcels,
 }
 import ./old_workflow { Record, shown_parcel_is_counted }
 import ./readings { has_excess }
@@ -29,7 +30,8 @@ pub spec fn repeats_nothing(
       and order.returns.has(label) == notes_parcel(record.notes, :back, label)
   })
     and (every sku: Name {
-      known_units(record.notes, confirmed, :sent, record.lines, sku) <= units_sent(order, sku)
+      units_in_listed_parcels(record.notes, confirmed, :sent, record.lines, sku)
+          <= units_sent(order, sku)
         and order.lines.get(sku)?.ordered == record.lines.get(sku)
     })
     and (if record.shipped or record.canceled { not has_units_waiting(order) })
@@ -44,8 +46,9 @@ pub spec fn repeats_nothing(
 // The order has shipped and taken back at least the units that its notes and confirmations name.
 pub spec fn has_all_named(order: Order, record: Record, confirmed: [Confirmation]) -> Bool {
   every sku, line in order.lines {
-    named_units(record.notes, confirmed, :sent, record.lines, sku) <= line.shipped + line.returned
-      and named_units(record.notes, confirmed, :back, record.lines, sku) <= line.returned
+    units_in_all_parcels(record.notes, confirmed, :sent, record.lines, sku)
+        <= line.shipped + line.returned
+      and units_in_all_parcels(record.notes, confirmed, :back, record.lines, sku) <= line.returned
   }
 }
 
@@ -60,7 +63,7 @@ pub proof fn crosses_with_all_named(
   require takes_over(order, evidence, paid_back), not has_excess(evidence)
   claim has_all_named(order, record, confirmed)
 
-  named_units_add_up(record.notes, confirmed, record.lines)
+  listed_and_unlisted_add_up(record.notes, confirmed, record.lines)
 }
 
 spec fn units_sent(order: Order, sku: Name) -> Int {
@@ -83,8 +86,9 @@ spec fn units_ordered(entry: Entry, sku: Name) -> Int {
 }
 
 spec fn units_gone(entry: Entry, sku: Name) -> Int {
-  :crossed(order) = entry.standing
-    else return known_units(entry.record.notes, entry.confirmed, :sent, entry.record.lines, sku)
+  :crossed(order) = entry.standing else return units_in_listed_parcels(
+    entry.record.notes, entry.confirmed, :sent, entry.record.lines, sku,
+  )
   units_sent(order, sku)
 }
 
@@ -191,7 +195,8 @@ pub proof fn nothing_issued_is_repeated(first: Entry, issued: [Instruction], las
     if earlier is :ship(_) and not first.record.shipped {
       every sku: Name {
         if spelling(sku, first.record.lines) == sku {
-          ships(earlier, sku) <= noted_units(first.record.notes, :sent, first.record.lines, sku)
+          ships(earlier, sku)
+            <= units_in_clear_notes(first.record.notes, :sent, first.record.lines, sku)
         }
       }
     }

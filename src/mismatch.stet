@@ -11,11 +11,11 @@ import ./crossing {
   takes_over,
 }
 import ./entry { Entry }
-import ./events { Confirmation, Counts, Event, Instruction, Name }
+import ./events { Confirmation, Counts, Direction, Event, Instruction, Name }
 import ./evidence { Evidence }
 import ./history { has_all_named, repeats_nothing }
 import ./new_workflow { Order, accounts_for, has_units_waiting, is_possible, leads_to }
-import ./notes { Direction, is_possible_note, label_in, no_noted_parcel_is_empty }
+import ./notes { is_possible_note, label_in, no_noted_parcel_is_empty }
 import ./old_workflow { Record, records, shows, shows_cause }
 import ./tidy_notes {
   counts_tidy_notes, find_uncounted, named_units_are_enough, tidy_notes_stay_counted,

@@ -1,20 +1,14 @@
 // What the old module's notes say, and what confirmations add to them, as definitions for claims.
-// evidence.stet and catalog.stet do the real reading.
-import ./events { Confirmation, Counts, Items, Name, Parcel }
-
-// Whether a parcel left the warehouse or came back to it.
-pub table Direction | noun: Str {
-  sent              | "shipment"
-  back              | "return"
-}
-
-pub fn parcel_of(confirmation: Confirmation, direction: Direction) -> read Parcel? {
-  match confirmation {
-    :shipment(found) if direction is :sent => found
-    :take_back(found) if direction is :back => found
-    else => none
-  }
-}
+// Nothing here runs: evidence.stet and catalog.stet do the real reading.
+//
+// A note is *clear* if every one of its items can be understood. A parcel is *listed* if it's
+// confirmed or its note is clear, and otherwise it's *unlisted*. A SKU's units add up in four ways:
+//
+//   units_in_clear_notes       leaves out the confirmations.
+//   units_in_listed_parcels    is what the readings rely on.
+//   units_in_unlisted_parcels  counts the items beside unclear ones, which can only hold an order.
+//   units_in_all_parcels       is the last two together.
+import ./events { Confirmation, Counts, Direction, Items, Name, Parcel, parcel_of }
 
 // Returns the label in a note such as "shipped P1: 2 x MUG", if its parcel went that way.
 pub spec fn label_in(note: Str, direction: Direction) -> [u8]? {
@@ -109,7 +103,7 @@ pub spec fn units_in(item: [u8], sku: Name, skus: Counts) -> Int {
 }
 
 // Whether the note is of a parcel that went that way, and all its items can be understood.
-pub spec fn is_listed(note: Str, direction: Direction, ordered: Items) -> Bool {
+pub spec fn is_clear_note(note: Str, direction: Direction, ordered: Items) -> Bool {
   label_in(note, direction) is not none
     and every item in items_in(note) { is_understood(item, ordered, ordered) }
 }
@@ -119,13 +113,18 @@ pub spec fn is_exact(note: Str, ordered: Items) -> Bool {
   every item in items_in(note) { is_counted(item, ordered) }
 }
 
-// The fewest units of a SKU that the listed parcels held.
-pub spec fn noted_units(notes: [Text], direction: Direction, ordered: Items, sku: Name) -> Int {
-  notes.sum(note => listed_units(note, direction, ordered, sku))
+// The fewest units of a SKU that the clear notes stand for.
+pub spec fn units_in_clear_notes(
+  notes: [Text],
+  direction: Direction,
+  ordered: Items,
+  sku: Name,
+) -> Int {
+  notes.sum(note => units_if_clear(note, direction, ordered, sku))
 }
 
-spec fn listed_units(note: Str, direction: Direction, ordered: Items, sku: Name) -> Int {
-  if is_listed(note, direction, ordered) {
+spec fn units_if_clear(note: Str, direction: Direction, ordered: Items, sku: Name) -> Int {
+  if is_clear_note(note, direction, ordered) {
     items_in(note).sum(item => units_in(item, sku, ordered))
   } else {
     0
@@ -147,25 +146,25 @@ pub spec fn answer_to(note: Str, confirmed: [Confirmation], direction: Direction
   confirmed_items(confirmed, direction, try label_in(note, direction))
 }
 
-// The fewest units of a SKU that the parcels held, if their notes and confirmations are all true.
-pub spec fn known_units(
+// The fewest units of a SKU that the listed parcels held, if the notes and confirmations are true.
+pub spec fn units_in_listed_parcels(
   notes: [Text],
   confirmed: [Confirmation],
   direction: Direction,
   ordered: Items,
   sku: Name,
 ) -> Int {
-  notes.sum(note => known_in(note, confirmed, direction, ordered, sku))
+  notes.sum(note => units_if_listed(note, confirmed, direction, ordered, sku))
 }
 
-pub spec fn known_in(
+pub spec fn units_if_listed(
   note: Str,
   confirmed: [Confirmation],
   direction: Direction,
   ordered: Items,
   sku: Name,
 ) -> Int {
-  listed = listed_units(note, direction, ordered, sku)
+  listed = units_if_clear(note, direction, ordered, sku)
   if answer_to(note, confirmed, direction) is some(items) {
     max(listed, items.get(sku) else 0)
   } else {
@@ -175,17 +174,17 @@ pub spec fn known_in(
 
 // The units of a SKU that the notes' readable items name, even beside unclear ones. A confirmed
 // parcel's items replace its note's.
-pub spec fn named_units(
+pub spec fn units_in_all_parcels(
   notes: [Text],
   confirmed: [Confirmation],
   direction: Direction,
   ordered: Items,
   sku: Name,
 ) -> Int {
-  notes.sum(note => named_in(note, confirmed, direction, ordered, sku))
+  notes.sum(note => units_in_parcel(note, confirmed, direction, ordered, sku))
 }
 
-pub spec fn named_in(
+pub spec fn units_in_parcel(
   note: Str,
   confirmed: [Confirmation],
   direction: Direction,
@@ -211,7 +210,7 @@ pub spec fn notes_bare(
 ) -> Bool {
   any note in notes {
     is_unconfirmed(note, confirmed, direction)
-      and is_listed(note, direction, ordered)
+      and is_clear_note(note, direction, ordered)
       and any item in items_in(note) { is_bare(item, sku, ordered) }
   }
 }
@@ -223,29 +222,30 @@ pub spec fn unlisted_parcels(
   ordered: Items,
 ) -> Int {
   notes.count(
-    note => is_unconfirmed(note, confirmed, direction) and not is_listed(note, direction, ordered)
+    note => is_unconfirmed(note, confirmed, direction)
+      and not is_clear_note(note, direction, ordered)
   )
 }
 
 // What the readable items of those unlisted parcels add up to.
-pub spec fn unsure_units(
+pub spec fn units_in_unlisted_parcels(
   notes: [Text],
   confirmed: [Confirmation],
   direction: Direction,
   ordered: Items,
   sku: Name,
 ) -> Int {
-  notes.sum(note => unsure_in(note, confirmed, direction, ordered, sku))
+  notes.sum(note => units_if_unlisted(note, confirmed, direction, ordered, sku))
 }
 
-spec fn unsure_in(
+spec fn units_if_unlisted(
   note: Str,
   confirmed: [Confirmation],
   direction: Direction,
   ordered: Items,
   sku: Name,
 ) -> Int {
-  if is_unconfirmed(note, confirmed, direction) and not is_listed(note, direction, ordered) {
+  if is_unconfirmed(note, confirmed, direction) and not is_clear_note(note, direction, ordered) {
     items_in(note).sum(item => units_in(item, sku, ordered))
   } else {
     0
@@ -321,7 +321,7 @@ pub spec fn are_possible(notes: [Text], confirmed: [Confirmation], ordered: Item
         }
       })
       and every sku: Name {
-        known_units(notes, confirmed, direction, ordered, sku) <= Int.max_value()
+        units_in_listed_parcels(notes, confirmed, direction, ordered, sku) <= Int.max_value()
       }
   }
 }
@@ -411,7 +411,7 @@ pub proof fn note_is_read_alike(note: Str, first: Items, second: Items) {
   require first == second
   claim every direction: Direction {
     every sku: Name {
-      listed_units(note, direction, first, sku) == listed_units(note, direction, second, sku)
+      units_if_clear(note, direction, first, sku) == units_if_clear(note, direction, second, sku)
     }
   }
 
@@ -448,15 +448,15 @@ pub proof fn order_of_lines_is_ignored(
   require first == second
   claim every direction: Direction {
     every sku: Name {
-      known_units(notes, confirmed, direction, first, sku)
-        == known_units(notes, confirmed, direction, second, sku)
+      units_in_listed_parcels(notes, confirmed, direction, first, sku)
+        == units_in_listed_parcels(notes, confirmed, direction, second, sku)
     }
   }
 
   prove every note in notes {
     every direction: Direction {
       every sku: Name {
-        listed_units(note, direction, first, sku) == listed_units(note, direction, second, sku)
+        units_if_clear(note, direction, first, sku) == units_if_clear(note, direction, second, sku)
       }
     }
   } by {
@@ -471,34 +471,34 @@ pub proof fn only_ordered_units_are_noted(
 ) {
   require are_possible(notes, confirmed, ordered)
   claim every sku: Name {
-    ordered.has(sku) or known_units(notes, confirmed, :sent, ordered, sku) == 0
+    ordered.has(sku) or units_in_listed_parcels(notes, confirmed, :sent, ordered, sku) == 0
   }
 
   prove every sku: Name {
     every note in notes {
-      if not ordered.has(sku) and is_listed(note, :sent, ordered) {
+      if not ordered.has(sku) and is_clear_note(note, :sent, ordered) {
         every item in items_in(note) { units_in(item, sku, ordered) == 0 }
       }
     }
   }
 }
 
-pub proof fn named_units_add_up(notes: [Text], confirmed: [Confirmation], ordered: Items) {
+pub proof fn listed_and_unlisted_add_up(notes: [Text], confirmed: [Confirmation], ordered: Items) {
   require are_possible(notes, confirmed, ordered)
   claim every direction: Direction {
     every sku: Name {
-      named_units(notes, confirmed, direction, ordered, sku)
-        == known_units(notes, confirmed, direction, ordered, sku)
-          + unsure_units(notes, confirmed, direction, ordered, sku)
+      units_in_all_parcels(notes, confirmed, direction, ordered, sku)
+        == units_in_listed_parcels(notes, confirmed, direction, ordered, sku)
+          + units_in_unlisted_parcels(notes, confirmed, direction, ordered, sku)
     }
   }
 
   prove every direction: Direction {
     every sku: Name {
       every note in notes {
-        named_in(note, confirmed, direction, ordered, sku)
-          == known_in(note, confirmed, direction, ordered, sku)
-            + unsure_in(note, confirmed, direction, ordered, sku)
+        units_in_parcel(note, confirmed, direction, ordered, sku)
+          == units_if_listed(note, confirmed, direction, ordered, sku)
+            + units_if_unlisted(note, confirmed, direction, ordered, sku)
       }
     }
   }
@@ -512,12 +512,13 @@ pub proof fn no_noted_parcel_is_empty(
 ) {
   require are_possible(notes, confirmed, ordered)
   claim if any note in notes { label_in(note, direction) is not none } {
-    unlisted_parcels(notes, confirmed, direction, ordered) > 0
-      or any sku, _ in ordered { known_units(notes, confirmed, direction, ordered, sku) > 0 }
+    unlisted_parcels(notes, confirmed, direction, ordered) > 0 or any sku, _ in ordered {
+      units_in_listed_parcels(notes, confirmed, direction, ordered, sku) > 0
+    }
   }
 
   prove every note in notes {
-    if is_listed(note, direction, ordered) {
+    if is_clear_note(note, direction, ordered) {
       any sku, _ in ordered { units_in(items_in(note)[0], sku, ordered) > 0 }
     }
   }
@@ -525,14 +526,14 @@ pub proof fn no_noted_parcel_is_empty(
   prove every note in notes {
     if answer_to(note, confirmed, direction) is some(items) {
       ordered.has(items.keys()[0])
-        and known_in(note, confirmed, direction, ordered, items.keys()[0]) > 0
+        and units_if_listed(note, confirmed, direction, ordered, items.keys()[0]) > 0
     }
   }
 
   prove every note in notes {
     every sku: Name {
-      known_in(note, confirmed, direction, ordered, sku)
-        <= known_units(notes, confirmed, direction, ordered, sku)
+      units_if_listed(note, confirmed, direction, ordered, sku)
+        <= units_in_listed_parcels(notes, confirmed, direction, ordered, sku)
     }
   }
 }
@@ -545,9 +546,10 @@ pub proof fn later_notes_add_their_units(
 ) {
   require after.starts_with(before)
   claim every sku: Name {
-    known_units(after, confirmed, :sent, ordered, sku)
-        - known_units(before, confirmed, :sent, ordered, sku)
-      >= noted_units(after, :sent, ordered, sku) - noted_units(before, :sent, ordered, sku)
+    units_in_listed_parcels(after, confirmed, :sent, ordered, sku)
+        - units_in_listed_parcels(before, confirmed, :sent, ordered, sku)
+      >= units_in_clear_notes(after, :sent, ordered, sku)
+        - units_in_clear_notes(before, :sent, ordered, sku)
   }
 }
 
@@ -559,15 +561,15 @@ pub proof fn confirming_loses_no_unit(
 ) {
   require if answer is :shipment(sent) { confirmed_items(confirmed, :sent, sent.parcel) is none }
   claim every sku: Name {
-    before = known_units(notes, confirmed, :sent, ordered, sku)
-    after = known_units(notes, confirmed + [answer], :sent, ordered, sku)
+    before = units_in_listed_parcels(notes, confirmed, :sent, ordered, sku)
+    after = units_in_listed_parcels(notes, confirmed + [answer], :sent, ordered, sku)
     if answer is :shipment(_) { before <= after } else { before == after }
   }
 
   prove every sku: Name {
     every note in notes {
-      before = known_in(note, confirmed, :sent, ordered, sku)
-      after = known_in(note, confirmed + [answer], :sent, ordered, sku)
+      before = units_if_listed(note, confirmed, :sent, ordered, sku)
+      after = units_if_listed(note, confirmed + [answer], :sent, ordered, sku)
       if answer is :shipment(_) { before <= after } else { before == after }
     }
   }
@@ -582,8 +584,8 @@ pub proof fn refund_names_no_unit(
   require answer is :refund(_)
   claim every direction: Direction {
     every sku: Name {
-      named_units(notes, confirmed + [answer], direction, ordered, sku)
-        == named_units(notes, confirmed, direction, ordered, sku)
+      units_in_all_parcels(notes, confirmed + [answer], direction, ordered, sku)
+        == units_in_all_parcels(notes, confirmed, direction, ordered, sku)
     }
   }
 }

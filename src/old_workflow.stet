@@ -2,10 +2,10 @@
 // legacy/fulfillment.py, which says what the flags mean.
 import json { Json }
 import ./catalog { Catalog }
-import ./events { Counts, Event, Instruction, Items, Name, Parcel, RefundCause, Units }
+import ./events { Counts, Direction, Event, Instruction, Items, Name, Parcel, RefundCause, Units }
 import ./notes {
-  Direction, fits_order, is_counted, is_note_of, label_in, lists_just, note_is_read_alike,
-  noted_units, notes_parcel, spelling, tidy_counts_are_kept, items_in, strictly, units_in,
+  fits_order, is_counted, is_note_of, items_in, label_in, lists_just, note_is_read_alike,
+  notes_parcel, spelling, strictly, tidy_counts_are_kept, units_in, units_in_clear_notes,
 }
 
 // All that the old module keeps about an order.
@@ -161,8 +161,8 @@ spec fn notes_gain(
         or (parcel is some(moved) and is_spelled_as_ordered(moved.items, ordered)) {
           every sku: Name {
             added = if parcel is some(moved) { moved.items.get(sku) else 0 } else { 0 }
-            noted_units(after, direction, ordered, sku)
-              == noted_units(before, direction, ordered, sku) + added
+            units_in_clear_notes(after, direction, ordered, sku)
+              == units_in_clear_notes(before, direction, ordered, sku) + added
           }
         }
 }
@@ -197,7 +197,7 @@ pub proof fn shown_parcel_is_counted(record: Record, sent: Parcel) {
   require shows_parcel(record, :sent, sent)
   claim every sku: Name {
     if spelling(sku, record.lines) == sku {
-      (sent.items.get(sku) else 0) <= noted_units(record.notes, :sent, record.lines, sku)
+      (sent.items.get(sku) else 0) <= units_in_clear_notes(record.notes, :sent, record.lines, sku)
     }
   }
 

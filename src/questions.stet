@@ -1,10 +1,11 @@
 // What a person has to look up to settle an order that has two readings.
 import ./crossing { has_no_reading, has_one_reading }
-import ./events { Confirmation, Items, Name }
+import ./events { Confirmation, Direction, Items, Name }
 import ./evidence { Evidence }
 import ./notes {
-  Direction, answer_to, are_possible, is_bare, is_exact, is_listed, is_unconfirmed, is_understood,
-  items_in, known_in, known_units, label_in, notes_bare, notes_inexactly, unlisted_parcels,
+  answer_to, are_possible, is_bare, is_clear_note, is_exact, is_unconfirmed, is_understood,
+  items_in, label_in, notes_bare, notes_inexactly, units_if_listed, units_in_listed_parcels,
+  unlisted_parcels,
 }
 import ./old_workflow { Record }
 import ./readings {
@@ -154,8 +155,8 @@ proof fn answers_add_units(
   }
 
   claim every sku: Name {
-    before = known_units(notes, confirmed, direction, ordered, sku)
-    after = known_units(notes, truth, direction, ordered, sku)
+    before = units_in_listed_parcels(notes, confirmed, direction, ordered, sku)
+    after = units_in_listed_parcels(notes, truth, direction, ordered, sku)
     before <= after
       and (before == after
         or notes_bare(notes, confirmed, direction, ordered, sku)
@@ -164,12 +165,12 @@ proof fn answers_add_units(
 
   prove every sku: Name {
     every note in notes {
-      before = known_in(note, confirmed, direction, ordered, sku)
-      after = known_in(note, truth, direction, ordered, sku)
+      before = units_if_listed(note, confirmed, direction, ordered, sku)
+      after = units_if_listed(note, truth, direction, ordered, sku)
       before <= after
         and (before == after
           or (is_unconfirmed(note, confirmed, direction)
-            and (not is_listed(note, direction, ordered)
+            and (not is_clear_note(note, direction, ordered)
               or any item in items_in(note) { is_bare(item, sku, ordered) })))
     }
   }
@@ -182,7 +183,7 @@ spec fn fewest_units(
   direction: Direction,
   ordered: Items,
 ) -> Int {
-  ordered.keys().sum(sku => known_units(notes, confirmed, direction, ordered, sku))
+  ordered.keys().sum(sku => units_in_listed_parcels(notes, confirmed, direction, ordered, sku))
     + unlisted_parcels(notes, confirmed, direction, ordered)
 }
 
@@ -220,12 +221,12 @@ proof fn answers_fill_parcels(
   last_note_adds_up(notes, truth, direction, ordered)
   sum_le(
     skus,
-    sku => known_in(note, confirmed, direction, ordered, sku),
-    sku => known_in(note, truth, direction, ordered, sku),
+    sku => units_if_listed(note, confirmed, direction, ordered, sku),
+    sku => units_if_listed(note, truth, direction, ordered, sku),
   )
   if answer_to(note, truth, direction) is some(items) {
     first = items.keys()[0]
-    prove skus.has(first) and known_in(note, truth, direction, ordered, first) >= 1
+    prove skus.has(first) and units_if_listed(note, truth, direction, ordered, first) >= 1
   }
 }
 
@@ -239,15 +240,15 @@ proof fn last_note_adds_up(
   claim fewest_units(notes, confirmed, direction, ordered)
     == fewest_units(notes[..notes.size - 1], confirmed, direction, ordered)
       + ordered.keys()
-        .sum(sku => known_in(notes[notes.size - 1], confirmed, direction, ordered, sku))
+        .sum(sku => units_if_listed(notes[notes.size - 1], confirmed, direction, ordered, sku))
       + Int(
         is_unconfirmed(notes[notes.size - 1], confirmed, direction)
-          and not is_listed(notes[notes.size - 1], direction, ordered)
+          and not is_clear_note(notes[notes.size - 1], direction, ordered)
       )
 
   prove every sku: Name {
-    known_units(notes, confirmed, direction, ordered, sku)
-      == known_units(notes[..notes.size - 1], confirmed, direction, ordered, sku)
-        + known_in(notes[notes.size - 1], confirmed, direction, ordered, sku)
+    units_in_listed_parcels(notes, confirmed, direction, ordered, sku)
+      == units_in_listed_parcels(notes[..notes.size - 1], confirmed, direction, ordered, sku)
+        + units_if_listed(notes[notes.size - 1], confirmed, direction, ordered, sku)
   }
 }

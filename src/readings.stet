@@ -3,9 +3,8 @@
 // It never searches. Any reading can be reached from the fullest one, in which as much as possible
 // was sent and returned, by taking away one unit at a time. So the fullest is the only reading
 // exactly when no single unit can be taken away from it.
-import ./events { Items, Units }
+import ./events { Direction, Items, Units }
 import ./evidence { Contradiction, Evidence, Noted, NotedLine, Parcels }
-import ./notes { Direction }
 
 // How many of a line's units have left the warehouse, and how many of those came back.
 pub data Moved { sent: Units, back: Units }
@@ -206,7 +205,7 @@ pub fn fullest_reading(evidence: Evidence) -> Reading {
 pub spec fn names_too_many(evidence: Evidence, direction: Direction) -> Bool {
   any i, line in evidence.lines {
     noted = if direction is :sent { line.sent } else { line.back }
-    named = noted.at_least + evidence.parcels(direction).readable_units(line.sku)
+    named = noted.at_least + evidence.parcels(direction).units_in_unlisted(line.sku)
     every reading: Reading {
       if allows(evidence, reading) { reading.lines[i].units(direction) < named }
     }
@@ -229,13 +228,13 @@ pub fn find_contradiction(evidence: Evidence) -> Contradiction? {
 
   fullest = fullest_reading(evidence) catch no_reading { return no_reading }
   for i, line in evidence.lines {
-    if evidence.shipments.readable_units(line.sku) > fullest.lines[i].sent - line.sent.at_least {
+    if evidence.shipments.units_in_unlisted(line.sku) > fullest.lines[i].sent - line.sent.at_least {
       return :too_many_shipped
     }
   }
 
   for i, line in evidence.lines {
-    if evidence.returns.readable_units(line.sku) > fullest.lines[i].back - line.back.at_least {
+    if evidence.returns.units_in_unlisted(line.sku) > fullest.lines[i].back - line.back.at_least {
       return :too_many_returned
     }
   }

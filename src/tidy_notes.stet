@@ -1,12 +1,12 @@
 // Compares a crossed order's counts with its tidy notes, which every version has read alike. An
 // order may have crossed with less than any other note names.
 import ./catalog { Catalog }
-import ./events { Confirmation, Event, Instruction, Items, Name, Units }
+import ./events { Confirmation, Direction, Event, Instruction, Items, Name, Units }
 import ./history { has_all_named }
 import ./new_workflow { Line, Order, accounts_for, is_possible, leads_to }
 import ./notes {
-  Direction, are_possible, ends_in, is_counted, items_in, label_in, named_in, named_units, strictly,
-  units_in,
+  are_possible, ends_in, is_counted, items_in, label_in, strictly, units_in, units_in_all_parcels,
+  units_in_parcel,
 }
 import ./old_workflow { Record, adds_tidy_note, read_label }
 
@@ -142,7 +142,7 @@ pub proof fn named_units_are_enough(order: Order, record: Record, confirmed: [Co
     every direction: Direction {
       every sku: Name {
         tidy_units_in(note, direction, order, sku)
-          <= named_in(note, confirmed, direction, record.lines, sku)
+          <= units_in_parcel(note, confirmed, direction, record.lines, sku)
       }
     }
   } by {
@@ -152,7 +152,7 @@ pub proof fn named_units_are_enough(order: Order, record: Record, confirmed: [Co
   prove every direction: Direction {
     every sku: Name {
       tidy_units(record.notes, direction, order, sku)
-        <= named_units(record.notes, confirmed, direction, record.lines, sku)
+        <= units_in_all_parcels(record.notes, confirmed, direction, record.lines, sku)
     }
   }
 }
