@@ -1,13 +1,21 @@
 // Reads one item of a note, such as "2x mug", and works out which SKU it names.
 import ./events { Counts, Name }
-import ./notes { is_bare, is_counted, spelling, units_in }
+import ./notes { is_bare, is_counted, meaning, units_in }
 
-// An order's SKUs, arranged so that a word can be looked up whatever its case.
+// A way of reading a note's items.
+pub type Dialect =
+  // Only "2 x MUG" and "MUG" are understood, and each word stands for itself. That's how the
+  // command writes a note, and how earlier versions read one.
+  | strict
+  // So is what packers type, such as "2x mug", if its word means one of the order's SKUs.
+  | lenient(skus: read Counts)
+
+// A dialect, with its SKUs arranged so that a word can be looked up whatever its case.
 pub type Catalog {
-  pub readonly skus: read Counts,
+  pub readonly dialect: Dialect,
   by_lowercase: Map<Text, Str?>,  // It's none if several SKUs have that lowercase form.
 }
-  claim is_index_of(@by_lowercase, @skus.keys())
+  claim if @dialect is :lenient(skus) { is_index_of(@by_lowercase, skus.keys()) }
 
 spec fn is_index_of(by_lowercase: Map<Text, Str?>, skus: [Name]) -> Bool {
   (every sku in skus { by_lowercase.has(sku.lower_ascii()) })
@@ -22,7 +30,9 @@ spec fn is_index_of(by_lowercase: Map<Text, Str?>, skus: [Name]) -> Bool {
     }
 }
 
-pub fn Catalog.of(skus: Counts) -> Catalog { Catalog { skus, by_lowercase: index(skus) } }
+pub fn Catalog.of(dialect: Dialect) -> Catalog {
+  Catalog { dialect, by_lowercase: if dialect is :lenient(skus) { index(skus) } else { Map() } }
+}
 
 fn index(skus: Counts) -> Map<Text, Str?> {
   claim is_index_of(result, skus.keys())
@@ -41,9 +51,10 @@ fn index(skus: Counts) -> Map<Text, Str?> {
 
 // Returns the word itself if it means none of the SKUs.
 fn Catalog.spell(self, word: Str) -> Str {
-  claim result == spelling(word, @skus)
+  claim result == meaning(word, @dialect)
 
-  if @skus.has(word) { return word }
+  :lenient(skus) = @dialect else return word
+  if skus.has(word) { return word }
   if @by_lowercase.get(word.lower_ascii()) is some(some(only)) { only } else { word }
 }
 
@@ -53,18 +64,18 @@ pub type Item =
   | unclear
 
 pub fn Catalog.read(self, item: Str) -> Item {
-  claim (result is :counted(_, _)) == is_counted(item, @skus)
+  claim (result is :counted(_, _)) == is_counted(item, @dialect)
   claim every name: Name {
-    is_bare(item, name, @skus) == (result is :bare(sku) and sku == name) and match result {
-      :bare(sku) => units_in(item, name, @skus) == Int(sku == name)
-      :counted(some(count), sku) => units_in(item, name, @skus)
+    is_bare(item, name, @dialect) == (result is :bare(sku) and sku == name) and match result {
+      :bare(sku) => units_in(item, name, @dialect) == Int(sku == name)
+      :counted(some(count), sku) => units_in(item, name, @dialect)
         == if sku == name { count } else { 0 }
       :counted(none, sku) => if sku == name {
-        units_in(item, name, @skus) > Int.max_value()
+        units_in(item, name, @dialect) > Int.max_value()
       } else {
-        units_in(item, name, @skus) == 0
+        units_in(item, name, @dialect) == 0
       }
-      :unclear => units_in(item, name, @skus) == 0
+      :unclear => units_in(item, name, @dialect) == 0
     }
   }
 
@@ -72,7 +83,8 @@ pub fn Catalog.read(self, item: Str) -> Item {
   if words is [word] { return :bare(@spell(word)) }
   digits = read_count(words) else return :unclear
   sku = @spell(words[words.size - 1])
-  if words is [_, "x", _] or @skus.has(sku) { :counted(digits.to_int(), sku) } else { :unclear }
+  has_count = words is [_, "x", _] or (@dialect is :lenient(skus) and skus.has(sku))
+  if has_count { :counted(digits.to_int(), sku) } else { :unclear }
 }
 
 fn read_count(words: [Str]) -> Str? {

@@ -1,10 +1,9 @@
-import ./notes { strictly }
 import ./samples { items }
 
 test "a count comes first, with or without an x" {
   ordered = items("MUG=3 TEE=1")
   item = " {each("2", "02")}{each(" x ", " X ", "x ", "X ", " ", "\t x  ")}{each("MUG", "mUg")} "
-  expect Catalog.of(ordered).read(item) == :counted(2, "MUG")
+  expect Catalog.of(:lenient(ordered)).read(item) == :counted(2, "MUG")
 }
 
 test "anything else isn't a count" {
@@ -29,12 +28,12 @@ test "anything else isn't a count" {
     "2 big MUG",
     "2 x MUG MUG",
   )
-  expect Catalog.of(ordered).read(item) == :unclear
+  expect Catalog.of(:lenient(ordered)).read(item) == :unclear
 }
 
 test "a word means the SKU that it's exactly, or else the only one that differs just in case" {
   ordered = items("MUG=1 Mug=1 mUg=1 tee=1 CAFÉ=1 K[1]=1")
-  catalog = Catalog.of(ordered)
+  catalog = Catalog.of(:lenient(ordered))
   (word, sku) =
     each(("MUG", "MUG"), ("Mug", "Mug"), ("TEE", "tee"), ("cafÉ", "CAFÉ"), ("k[1]", "K[1]"))
   expect catalog.read(word) == :bare(sku) and catalog.read("1x {word}") == :counted(1, sku)
@@ -42,7 +41,7 @@ test "a word means the SKU that it's exactly, or else the only one that differs 
 
 test "a word that matches no SKU, or several, only has a count in the tidy form" {
   ordered = items("MUG=1 Mug=1 mUg=1 CAFÉ=1 K[1]=1")
-  catalog = Catalog.of(ordered)
+  catalog = Catalog.of(:lenient(ordered))
   word = each("HAT", "mug", "MUGS", "café", `k{1}`, "\u{212A}[1]")
   expect catalog.read(word) == :bare(word) and catalog.read("2 x {word}") == :counted(2, word)
   expect catalog.read("2{each("x", "X", " X", "")} {word}") == :unclear
@@ -59,11 +58,11 @@ test "SKUs may look like counts" {
     ("3 x 2", :counted(3, "2")),
     ("x 2", :unclear),
   )
-  expect Catalog.of(ordered).read(item) == expected
+  expect Catalog.of(:lenient(ordered)).read(item) == expected
 }
 
 test "read strictly, each word stands for itself and only the tidy form has a count" {
-  catalog = Catalog.of(strictly)
+  catalog = Catalog.of(:strict)
   expect catalog.read("mug") == :bare("mug") and catalog.read("2 x mug") == :counted(2, "mug")
   expect catalog.read(each("2x MUG", "2 X MUG", "2 MUG")) == :unclear
 }

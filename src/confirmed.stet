@@ -4,7 +4,7 @@ import ./events { Confirmation, Direction, Items, Name, parcel_of }
 import ./evidence { fits_contents }
 import ./notes {
   are_possible, confirmed_items, could_describe, items_in, label_in, note_is_read_alike,
-  notes_inexactly, strictly,
+  notes_inexactly,
 }
 import ./old_workflow { Record, read_label }
 
@@ -50,8 +50,8 @@ spec fn has_note_for(
 ) -> Bool {
   any note in notes {
     label_in(note, direction) == label
-      and (could_describe(items_in(note), ordered, items, ordered)
-        or (was_saved and could_describe(items_in(note), ordered, items, strictly)))
+      and (could_describe(items_in(note), ordered, items, :lenient(ordered))
+        or (was_saved and could_describe(items_in(note), ordered, items, :strict)))
   }
 }
 
@@ -87,7 +87,7 @@ fn find_unfounded_parcel(
     unmatched[found.parcel] = found.items
   }
 
-  catalog = Catalog.of(record.lines)
+  catalog = Catalog.of(:lenient(record.lines))
   for at, note in record.notes {
     invariant every name: Name {
       items = confirmed_items(confirmed, direction, name)
@@ -104,7 +104,7 @@ fn find_unfounded_parcel(
     contents = note.cut(':').1 else ""
     if fits_contents(catalog, record.lines, label, contents, items)
         or (was_saved
-          and fits_contents(Catalog.of(strictly), record.lines, label, contents, items)) {
+          and fits_contents(Catalog.of(:strict), record.lines, label, contents, items)) {
       _ = unmatched.swap_remove(label)
     }
   }
@@ -122,10 +122,10 @@ pub proof fn stays_borne_out(before: Record, after: Record, confirmed: [Confirma
 
   prove every i, note in before.notes {
     after.notes[i] == note and every items: Items {
-      could_describe(items_in(note), before.lines, items, before.lines)
-          == could_describe(items_in(note), after.lines, items, after.lines)
-        and could_describe(items_in(note), before.lines, items, strictly)
-          == could_describe(items_in(note), after.lines, items, strictly)
+      could_describe(items_in(note), before.lines, items, :lenient(before.lines))
+          == could_describe(items_in(note), after.lines, items, :lenient(after.lines))
+        and could_describe(items_in(note), before.lines, items, :strict)
+          == could_describe(items_in(note), after.lines, items, :strict)
     }
   } by {
     note_is_read_alike(note, before.lines, after.lines)

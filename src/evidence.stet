@@ -1,11 +1,12 @@
 // Gathers what an old record's flags and notes say, and what's confirmed of its parcels, without
 // yet working out any quantity.
-import ./catalog { Catalog }
+import ./catalog { Catalog, Dialect }
 import ./events { Confirmation, Count, Counts, Direction, Items, Name, Units, is_name, parcel_of }
 import ./notes {
   are_possible, confirmed_items, could_describe, could_hold, earlier_notes_are_possible, fits_order,
-  is_bare, is_counted, is_understood, items_in, label_in, notes_bare, notes_inexactly, notes_parcel,
-  units_if_listed, units_in, units_in_listed_parcels, units_in_unlisted_parcels, unlisted_parcels,
+  fits_within, is_bare, is_counted, is_understood, items_in, label_in, notes_bare, notes_inexactly,
+  notes_parcel, units_if_listed, units_in, units_in_listed_parcels, units_in_unlisted_parcels,
+  unlisted_parcels,
 }
 import ./old_workflow { Record }
 
@@ -86,16 +87,16 @@ data Mention { sku: Name, count: Count? }
 
 // Returns none if the item can't be understood.
 fn read_item(catalog: Catalog, ordered: Items, parcel: Name, item: Str) -> Mention? {
-  claim succeeds == fits_order(item, ordered, catalog.skus)
+  claim succeeds == fits_within(item, ordered, catalog.dialect)
   claim if succeeds {
-    (result is not none) == is_understood(item, ordered, catalog.skus)
+    (result is not none) == is_understood(item, ordered, catalog.dialect)
   }
 
   claim if succeeds and result is some(mention) {
     every sku: Name {
-      units_in(item, sku, catalog.skus)
+      units_in(item, sku, catalog.dialect)
           == (if mention.sku == sku { mention.count else 1 } else { 0 })
-        and is_bare(item, sku, catalog.skus) == (mention.sku == sku and mention.count is none)
+        and is_bare(item, sku, catalog.dialect) == (mention.sku == sku and mention.count is none)
     }
   }
 
@@ -115,10 +116,10 @@ spec fn mentions_bare(mentions: [Mention], sku: Name) -> Bool {
   any mention in mentions { mention.sku == sku and mention.count is none }
 }
 
-spec fn says_the_same(mentions: [Mention], items: [List<u8>], skus: Counts) -> Bool {
+spec fn says_the_same(mentions: [Mention], items: [List<u8>], dialect: Dialect) -> Bool {
   every sku: Name {
-    mentioned_units(mentions, sku) == items.sum(item => units_in(item, sku, skus))
-      and mentions_bare(mentions, sku) == any item in items { is_bare(item, sku, skus) }
+    mentioned_units(mentions, sku) == items.sum(item => units_in(item, sku, dialect))
+      and mentions_bare(mentions, sku) == any item in items { is_bare(item, sku, dialect) }
   }
 }
 
@@ -130,32 +131,39 @@ fn read_contents(
   parcel: Name,
   contents: Str,
 ) -> (List<Mention>, Bool) {
-  claim succeeds == every item in contents.parts(',') { fits_order(item, ordered, catalog.skus) }
+  claim succeeds
+    == every item in contents.parts(',') { fits_within(item, ordered, catalog.dialect) }
   claim if succeeds {
-    result.1 == every item in contents.parts(',') { is_understood(item, ordered, catalog.skus) }
+    result.1 == every item in contents.parts(',') { is_understood(item, ordered, catalog.dialect) }
   }
 
-  claim if succeeds and result.1 { says_the_same(result.0, contents.parts(','), catalog.skus) }
+  claim if succeeds and result.1 {
+    says_the_same(result.0, contents.parts(','), catalog.dialect)
+  }
+
   claim if succeeds {
     every sku, _ in ordered {
       mentioned_units(result.0, sku)
-        == contents.parts(',').sum(item => units_in(item, sku, catalog.skus))
+        == contents.parts(',').sum(item => units_in(item, sku, catalog.dialect))
     }
   }
 
   items = contents.split(',').list()
   var mentions = List<Mention>(), is_clear = true
   for at, item in items {
-    invariant every done in contents.parts(',')[..at] { fits_order(done, ordered, catalog.skus) }
+    invariant every done in contents.parts(',')[..at] {
+      fits_within(done, ordered, catalog.dialect)
+    }
+
     invariant is_clear
-      == every done in contents.parts(',')[..at] { is_understood(done, ordered, catalog.skus) }
+      == every done in contents.parts(',')[..at] { is_understood(done, ordered, catalog.dialect) }
     invariant if is_clear {
-      says_the_same(mentions, contents.parts(',')[..at], catalog.skus)
+      says_the_same(mentions, contents.parts(',')[..at], catalog.dialect)
     }
 
     invariant every sku, _ in ordered {
       mentioned_units(mentions, sku)
-        == contents.parts(',')[..at].sum(done => units_in(done, sku, catalog.skus))
+        == contents.parts(',')[..at].sum(done => units_in(done, sku, catalog.dialect))
     }
 
     if read_item(catalog, ordered, parcel, item) is some(mention) {
@@ -181,11 +189,11 @@ fn Tally.add(
 ) {
   claim succeeds
     == (not (old @parcels).labels.has(parcel)
-      and (every item in contents.parts(',') { fits_order(item, ordered, catalog.skus) })
-      and if every item in contents.parts(',') { is_understood(item, ordered, catalog.skus) } {
+      and (every item in contents.parts(',') { fits_within(item, ordered, catalog.dialect) })
+      and if every item in contents.parts(',') { is_understood(item, ordered, catalog.dialect) } {
         every sku: Name {
           (old self).noted(sku).at_least
-              + contents.parts(',').sum(item => units_in(item, sku, catalog.skus))
+              + contents.parts(',').sum(item => units_in(item, sku, catalog.dialect))
             <= Int.max_value()
         }
       })
@@ -197,14 +205,14 @@ fn Tally.add(
   }
 
   claim if succeeds {
-    if every item in contents.parts(',') { is_understood(item, ordered, catalog.skus) } {
+    if every item in contents.parts(',') { is_understood(item, ordered, catalog.dialect) } {
       @parcels.unlisted == old @parcels.unlisted and every sku: Name {
         @noted(sku).at_least
             == (old self).noted(sku).at_least
-              + contents.parts(',').sum(item => units_in(item, sku, catalog.skus))
+              + contents.parts(',').sum(item => units_in(item, sku, catalog.dialect))
           and @noted(sku).is_uncounted
             == ((old self).noted(sku).is_uncounted
-              or any item in contents.parts(',') { is_bare(item, sku, catalog.skus) })
+              or any item in contents.parts(',') { is_bare(item, sku, catalog.dialect) })
       }
     } else {
       @parcels.unlisted == old @parcels.unlisted + 1 and identical(@by_sku, old @by_sku)
@@ -213,7 +221,7 @@ fn Tally.add(
 
   claim if succeeds {
     @parcels.inexact
-      == if every item in contents.parts(',') { is_counted(item, catalog.skus) } {
+      == if every item in contents.parts(',') { is_counted(item, catalog.dialect) } {
         old @parcels.inexact
       } else {
         old @parcels.inexact + [parcel]
@@ -221,13 +229,13 @@ fn Tally.add(
   }
 
   claim if succeeds {
-    if every item in contents.parts(',') { is_understood(item, ordered, catalog.skus) } {
+    if every item in contents.parts(',') { is_understood(item, ordered, catalog.dialect) } {
       identical(@parcels.unlisted_units, old @parcels.unlisted_units)
     } else {
       every sku, _ in ordered {
         @parcels.units_in_unlisted(sku)
           == (old @parcels).units_in_unlisted(sku)
-            + contents.parts(',').sum(item => units_in(item, sku, catalog.skus))
+            + contents.parts(',').sum(item => units_in(item, sku, catalog.dialect))
       }
     }
   }
@@ -254,7 +262,7 @@ fn Tally.add(
   }
 
   prove (any mention in mentions { mention.count is none })
-    == any item in contents.parts(',') { not is_counted(item, catalog.skus) }
+    == any item in contents.parts(',') { not is_counted(item, catalog.dialect) }
   if mentions.any(mention => mention.count is none) { @parcels.inexact.push(parcel) }
   for at, mention in mentions {
     invariant every sku: Name {
@@ -279,10 +287,10 @@ fn Tally.add_confirmed(
   items: Items,
   too_many: Contradiction,
 ) {
-  proved require identical(catalog.skus, ordered)
+  proved require catalog.dialect is :lenient(skus) and identical(skus, ordered)
   claim succeeds
     == (not (old @parcels).labels.has(parcel)
-      and (every item in contents.parts(',') { fits_order(item, ordered, catalog.skus) })
+      and (every item in contents.parts(',') { fits_within(item, ordered, catalog.dialect) })
       and could_hold(contents.parts(','), ordered, items)
       and every sku, count in items { (old self).noted(sku).at_least + count <= Int.max_value() })
 
@@ -330,7 +338,7 @@ fn Tally.add_label(edit self, parcel: Name) {
 fn Tally.noted(self, sku: Name) -> Noted { @by_sku.get(sku) else Noted {} }
 
 fn understands(catalog: Catalog, ordered: Items, item: Str) -> Bool {
-  claim result == is_understood(item, ordered, catalog.skus)
+  claim result == is_understood(item, ordered, catalog.dialect)
 
   match catalog.read(item) {
     :bare(sku) => ordered.has(sku)
@@ -347,7 +355,7 @@ pub fn fits_contents(
   contents: Str,
   items: Items,
 ) -> Bool {
-  claim result == could_describe(contents.parts(','), ordered, items, catalog.skus)
+  claim result == could_describe(contents.parts(','), ordered, items, catalog.dialect)
 
   if not contents.split(',').list().all(item => understands(catalog, ordered, item)) { return true }
 
@@ -504,7 +512,7 @@ pub fn Evidence.of(record: Record, confirmed: [Confirmation] = []) -> Evidence {
       and result.returns.has_unlisted_units_of(record.notes, confirmed, :back, record.lines)
   }
 
-  catalog = Catalog.of(record.lines)
+  catalog = Catalog.of(:lenient(record.lines))
   shipments = answers_by_label(confirmed, :sent)
   returns = answers_by_label(confirmed, :back)
   var sent = Tally {}, back = Tally {}
@@ -546,7 +554,7 @@ pub fn Evidence.of(record: Record, confirmed: [Confirmation] = []) -> Evidence {
         every label: Name {
           if label_in(note, direction) == label {
             not notes_parcel(record.notes[..at], direction, label)
-              and every item in items_in(note) { fits_order(item, record.lines, record.lines) }
+              and every item in items_in(note) { fits_order(item, record.lines) }
           }
         }
       }

@@ -8,6 +8,7 @@
 //   units_in_listed_parcels    is what the readings rely on.
 //   units_in_unlisted_parcels  counts the items beside unclear ones, which can only hold an order.
 //   units_in_all_parcels       is the last two together.
+import ./catalog { Dialect }
 import ./events { Confirmation, Counts, Direction, Items, Name, Parcel, parcel_of }
 
 // Returns the label in a note such as "shipped P1: 2 x MUG", if its parcel went that way.
@@ -27,11 +28,6 @@ pub spec fn notes_parcel(notes: [Text], direction: Direction, label: Name) -> Bo
 
 // The items that a note lists after its colon. A note with no colon has one empty item.
 pub spec fn items_in(note: Str) -> List<List<u8>> { (note.cut(':').1 else "").parts(',') }
-
-// An item is read against `skus`, which are its order's. With these in their place, only "2 x MUG"
-// and "MUG" are understood, and each word stands for itself. That's how the command writes a note,
-// and how earlier versions read one.
-pub const strictly: Counts = Map()
 
 // Whether no other SKU is spelled like the word, leaving aside the case of A to Z.
 spec fn is_only_match(word: [u8], sku: Name, skus: Counts) -> Bool {
@@ -57,9 +53,13 @@ pub spec fn spelling(word: [u8], skus: Counts) -> [u8] {
   }
 }
 
+pub spec fn meaning(word: [u8], dialect: Dialect) -> [u8] {
+  if dialect is :lenient(skus) { spelling(word, skus) } else { word }
+}
+
 // An item such as "MUG" or "mug", which stands for at least one unit.
-pub spec fn is_bare(item: [u8], sku: Name, skus: Counts) -> Bool {
-  item.word_list() is [word] and spelling(word, skus) == sku
+pub spec fn is_bare(item: [u8], sku: Name, dialect: Dialect) -> Bool {
+  item.word_list() is [word] and meaning(word, dialect) == sku
 }
 
 // The digits that begin an item such as "2 x MUG", "2X MUG" or "2 MUG".
@@ -74,28 +74,28 @@ spec fn count_in(item: [u8]) -> [u8]? {
   if digits.size > 0 and every byte in digits { '0' <= byte <= '9' } { digits } else { none }
 }
 
-pub spec fn ends_in(item: [u8], sku: Name, skus: Counts) -> Bool {
-  item.word_list().last() is some(word) and spelling(word, skus) == sku
+pub spec fn ends_in(item: [u8], sku: Name, dialect: Dialect) -> Bool {
+  item.word_list().last() is some(word) and meaning(word, dialect) == sku
 }
 
 // An item with a count. Only the form "2 x HAT" is one even if its word means none of the SKUs.
-pub spec fn is_counted(item: [u8], skus: Counts) -> Bool {
+pub spec fn is_counted(item: [u8], dialect: Dialect) -> Bool {
   opaque
   count_in(item) is not none
     and ((item.word_list() is [_, times, _] and times == "x")
-      or any sku, _ in skus { ends_in(item, sku, skus) })
+      or (dialect is :lenient(skus) and any sku, _ in skus { ends_in(item, sku, dialect) }))
 }
 
-pub spec fn is_understood(item: [u8], ordered: Items, skus: Counts) -> Bool {
-  is_counted(item, skus) or any sku, _ in ordered { is_bare(item, sku, skus) }
+pub spec fn is_understood(item: [u8], ordered: Items, dialect: Dialect) -> Bool {
+  is_counted(item, dialect) or any sku, _ in ordered { is_bare(item, sku, dialect) }
 }
 
 // The fewest units of a SKU that an item stands for.
-pub spec fn units_in(item: [u8], sku: Name, skus: Counts) -> Int {
+pub spec fn units_in(item: [u8], sku: Name, dialect: Dialect) -> Int {
   claim result >= 0
 
-  if is_bare(item, sku, skus) { return 1 }
-  if is_counted(item, skus) and ends_in(item, sku, skus) and count_in(item) is some(digits) {
+  if is_bare(item, sku, dialect) { return 1 }
+  if is_counted(item, dialect) and ends_in(item, sku, dialect) and count_in(item) is some(digits) {
     max(parsed_int(digits) else 0, 0)
   } else {
     0
@@ -105,12 +105,12 @@ pub spec fn units_in(item: [u8], sku: Name, skus: Counts) -> Int {
 // Whether the note is of a parcel that went that way, and all its items can be understood.
 pub spec fn is_clear_note(note: Str, direction: Direction, ordered: Items) -> Bool {
   label_in(note, direction) is not none
-    and every item in items_in(note) { is_understood(item, ordered, ordered) }
+    and every item in items_in(note) { is_understood(item, ordered, :lenient(ordered)) }
 }
 
 // Whether the note gives its parcel's exact contents.
 pub spec fn is_exact(note: Str, ordered: Items) -> Bool {
-  every item in items_in(note) { is_counted(item, ordered) }
+  every item in items_in(note) { is_counted(item, :lenient(ordered)) }
 }
 
 // The fewest units of a SKU that the clear notes stand for.
@@ -125,7 +125,7 @@ pub spec fn units_in_clear_notes(
 
 spec fn units_if_clear(note: Str, direction: Direction, ordered: Items, sku: Name) -> Int {
   if is_clear_note(note, direction, ordered) {
-    items_in(note).sum(item => units_in(item, sku, ordered))
+    items_in(note).sum(item => units_in(item, sku, :lenient(ordered)))
   } else {
     0
   }
@@ -193,7 +193,7 @@ pub spec fn units_in_parcel(
 ) -> Int {
   if label_in(note, direction) is none { return 0 }
   if answer_to(note, confirmed, direction) is some(items) { return items.get(sku) else 0 }
-  items_in(note).sum(item => units_in(item, sku, ordered))
+  items_in(note).sum(item => units_in(item, sku, :lenient(ordered)))
 }
 
 // A note only leaves a doubt until its parcel is confirmed.
@@ -211,7 +211,7 @@ pub spec fn notes_bare(
   any note in notes {
     is_unconfirmed(note, confirmed, direction)
       and is_clear_note(note, direction, ordered)
-      and any item in items_in(note) { is_bare(item, sku, ordered) }
+      and any item in items_in(note) { is_bare(item, sku, :lenient(ordered)) }
   }
 }
 
@@ -246,7 +246,7 @@ spec fn units_if_unlisted(
   sku: Name,
 ) -> Int {
   if is_unconfirmed(note, confirmed, direction) and not is_clear_note(note, direction, ordered) {
-    items_in(note).sum(item => units_in(item, sku, ordered))
+    items_in(note).sum(item => units_in(item, sku, :lenient(ordered)))
   } else {
     0
   }
@@ -266,37 +266,49 @@ pub spec fn notes_inexactly(
 
 // Whether a parcel with these items could be noted this way. Anything fits a note that can't be
 // understood.
-pub spec fn could_describe(listed: [List<u8>], ordered: Items, items: Items, skus: Counts) -> Bool {
-  if any item in listed { not is_understood(item, ordered, skus) } { return true }
-  (every item in listed { fits_order(item, items, skus) }) and every sku: Name {
-    least = listed.sum(item => units_in(item, sku, skus))
+pub spec fn could_describe(
+  listed: [List<u8>],
+  ordered: Items,
+  items: Items,
+  dialect: Dialect,
+) -> Bool {
+  if any item in listed { not is_understood(item, ordered, dialect) } { return true }
+  (every item in listed { fits_within(item, items, dialect) }) and every sku: Name {
+    least = listed.sum(item => units_in(item, sku, dialect))
     units = items.get(sku) else 0
-    units == least or (units > least and any item in listed { is_bare(item, sku, skus) })
+    units == least or (units > least and any item in listed { is_bare(item, sku, dialect) })
   }
 }
 
 // Whether a parcel that's noted this way could have held these items, as part of this order.
 pub spec fn could_hold(listed: [List<u8>], ordered: Items, items: Items) -> Bool {
-  could_describe(listed, ordered, items, ordered) and every sku, _ in items { ordered.has(sku) }
+  could_describe(listed, ordered, items, :lenient(ordered))
+    and every sku, _ in items { ordered.has(sku) }
 }
 
-// A counted item has to be of something that was ordered, and of no more than that.
-pub spec fn fits_order(item: [u8], ordered: Items, skus: Counts) -> Bool {
-  not is_counted(item, skus)
-    or any sku, count in ordered { 1 <= units_in(item, sku, skus) <= count }
+// A counted item has to be of one of these SKUs, and of no more than its count.
+pub spec fn fits_within(item: [u8], counts: Items, dialect: Dialect) -> Bool {
+  not is_counted(item, dialect)
+    or any sku, count in counts { 1 <= units_in(item, sku, dialect) <= count }
+}
+
+pub spec fn fits_order(item: [u8], ordered: Items) -> Bool {
+  fits_within(item, ordered, :lenient(ordered))
 }
 
 // Whether each listed item has a count, and together they come to just these units.
-pub spec fn lists_just(listed: [List<u8>], items: Items, skus: Counts) -> Bool {
-  (every item in listed { is_counted(item, skus) and fits_order(item, items, skus) })
+pub spec fn lists_just(listed: [List<u8>], items: Items, dialect: Dialect) -> Bool {
+  (every item in listed {
+    is_counted(item, dialect) and fits_within(item, items, dialect)
+  })
     and every sku: Name {
-      listed.sum(item => units_in(item, sku, skus)) == (items.get(sku) else 0)
+      listed.sum(item => units_in(item, sku, dialect)) == (items.get(sku) else 0)
     }
 }
 
 // Whether the note has the parcel's label, and lists just what it held.
-pub spec fn is_note_of(note: Str, direction: Direction, moved: Parcel, skus: Counts) -> Bool {
-  label_in(note, direction) == moved.parcel and lists_just(items_in(note), moved.items, skus)
+pub spec fn is_note_of(note: Str, direction: Direction, moved: Parcel, dialect: Dialect) -> Bool {
+  label_in(note, direction) == moved.parcel and lists_just(items_in(note), moved.items, dialect)
 }
 
 // Whether the note is a comment, or is of a parcel that has a label and could have held its items.
@@ -304,7 +316,7 @@ pub spec fn is_possible_note(note: Str, ordered: Items) -> Bool {
   note.cut(':').0 == "comment"
     or ((any label: Name {
       label_in(note, :sent) == label or label_in(note, :back) == label
-    }) and every item in items_in(note) { fits_order(item, ordered, ordered) })
+    }) and every item in items_in(note) { fits_order(item, ordered) })
 }
 
 // Whether each note is possible and fits its confirmation, no parcel is noted twice, and the counts
@@ -341,7 +353,7 @@ pub proof fn earlier_notes_are_possible(
 // Nothing is counted as a SKU on a guess: the item's word is exactly that SKU, or else it's none of
 // them and differs from no other just in case.
 pub proof fn no_sku_is_guessed(item: [u8], sku: Name, ordered: Items) {
-  require ordered.has(sku), units_in(item, sku, ordered) > 0
+  require ordered.has(sku), units_in(item, sku, :lenient(ordered)) > 0
   claim item.word_list().last() is some(word)
     and word.equals_no_case_ascii(sku)
     and (word == sku
@@ -350,24 +362,24 @@ pub proof fn no_sku_is_guessed(item: [u8], sku: Name, ordered: Items) {
 
 // Reading a tidy note against the order takes no unit from a SKU that stands for itself.
 pub proof fn tidy_counts_are_kept(listed: [List<u8>], items: Items, ordered: Items) {
-  require lists_just(listed, items, strictly)
-  claim every item in listed { is_counted(item, ordered) }
+  require lists_just(listed, items, :strict)
+  claim every item in listed { is_counted(item, :lenient(ordered)) }
   claim every sku: Name {
     if spelling(sku, ordered) == sku {
-      listed.sum(item => units_in(item, sku, ordered)) >= (items.get(sku) else 0)
+      listed.sum(item => units_in(item, sku, :lenient(ordered))) >= (items.get(sku) else 0)
     }
   }
 
   claim if every sku, _ in items { spelling(sku, ordered) == sku } {
     every sku: Name {
-      listed.sum(item => units_in(item, sku, ordered)) == (items.get(sku) else 0)
+      listed.sum(item => units_in(item, sku, :lenient(ordered))) == (items.get(sku) else 0)
     }
   }
 
   prove every sku: Name {
     every item in listed {
       if spelling(sku, ordered) == sku {
-        units_in(item, sku, ordered) >= units_in(item, sku, strictly)
+        units_in(item, sku, :lenient(ordered)) >= units_in(item, sku, :strict)
       }
     }
   }
@@ -375,7 +387,7 @@ pub proof fn tidy_counts_are_kept(listed: [List<u8>], items: Items, ordered: Ite
   prove if every sku, _ in items { spelling(sku, ordered) == sku } {
     every sku: Name {
       every item in listed {
-        units_in(item, sku, ordered) == units_in(item, sku, strictly)
+        units_in(item, sku, :lenient(ordered)) == units_in(item, sku, :strict)
       }
     }
   }
@@ -398,11 +410,11 @@ proof fn item_is_read_alike(item: [u8], first: Items, second: Items) {
 }
 
 spec fn is_read_alike(item: [u8], first: Items, second: Items) -> Bool {
-  is_counted(item, first) == is_counted(item, second)
-    and is_understood(item, first, first) == is_understood(item, second, second)
+  is_counted(item, :lenient(first)) == is_counted(item, :lenient(second))
+    and is_understood(item, first, :lenient(first)) == is_understood(item, second, :lenient(second))
     and every sku: Name {
-      is_bare(item, sku, first) == is_bare(item, sku, second)
-        and units_in(item, sku, first) == units_in(item, sku, second)
+      is_bare(item, sku, :lenient(first)) == is_bare(item, sku, :lenient(second))
+        and units_in(item, sku, :lenient(first)) == units_in(item, sku, :lenient(second))
     }
 }
 
@@ -416,11 +428,12 @@ pub proof fn note_is_read_alike(note: Str, first: Items, second: Items) {
   }
 
   claim every items: Items {
-    lists_just(items_in(note), items, first) == lists_just(items_in(note), items, second)
-      and could_describe(items_in(note), first, items, first)
-        == could_describe(items_in(note), second, items, second)
-      and could_describe(items_in(note), first, items, strictly)
-        == could_describe(items_in(note), second, items, strictly)
+    lists_just(items_in(note), items, :lenient(first))
+        == lists_just(items_in(note), items, :lenient(second))
+      and could_describe(items_in(note), first, items, :lenient(first))
+        == could_describe(items_in(note), second, items, :lenient(second))
+      and could_describe(items_in(note), first, items, :strict)
+        == could_describe(items_in(note), second, items, :strict)
   }
 
   prove every item in items_in(note) { is_read_alike(item, first, second) } by {
@@ -428,13 +441,13 @@ pub proof fn note_is_read_alike(note: Str, first: Items, second: Items) {
   }
 
   prove every sku: Name {
-    items_in(note).sum(item => units_in(item, sku, first))
-      == items_in(note).sum(item => units_in(item, sku, second))
+    items_in(note).sum(item => units_in(item, sku, :lenient(first)))
+      == items_in(note).sum(item => units_in(item, sku, :lenient(second)))
   }
 
   prove every items: Items {
     every item in items_in(note) {
-      fits_order(item, items, first) == fits_order(item, items, second)
+      fits_within(item, items, :lenient(first)) == fits_within(item, items, :lenient(second))
     }
   }
 }
@@ -477,7 +490,7 @@ pub proof fn only_ordered_units_are_noted(
   prove every sku: Name {
     every note in notes {
       if not ordered.has(sku) and is_clear_note(note, :sent, ordered) {
-        every item in items_in(note) { units_in(item, sku, ordered) == 0 }
+        every item in items_in(note) { units_in(item, sku, :lenient(ordered)) == 0 }
       }
     }
   }
@@ -519,7 +532,7 @@ pub proof fn no_noted_parcel_is_empty(
 
   prove every note in notes {
     if is_clear_note(note, direction, ordered) {
-      any sku, _ in ordered { units_in(items_in(note)[0], sku, ordered) > 0 }
+      any sku, _ in ordered { units_in(items_in(note)[0], sku, :lenient(ordered)) > 0 }
     }
   }
 

@@ -1,11 +1,11 @@
 // The way to the older Python module. old_workflow.py answers the port, by calling
 // legacy/fulfillment.py, which says what the flags mean.
 import json { Json }
-import ./catalog { Catalog }
-import ./events { Counts, Direction, Event, Instruction, Items, Name, Parcel, RefundCause, Units }
+import ./catalog { Catalog, Dialect }
+import ./events { Direction, Event, Instruction, Items, Name, Parcel, RefundCause, Units }
 import ./notes {
-  fits_order, is_counted, is_note_of, items_in, label_in, lists_just, note_is_read_alike,
-  notes_parcel, spelling, strictly, tidy_counts_are_kept, units_in, units_in_clear_notes,
+  fits_within, is_counted, is_note_of, items_in, label_in, lists_just, note_is_read_alike,
+  notes_parcel, spelling, tidy_counts_are_kept, units_in, units_in_clear_notes,
 }
 
 // All that the old module keeps about an order.
@@ -26,15 +26,16 @@ pub Record is Json
 // The two differ if an event had "mug" for MUG, as a held order's return may.
 spec fn shows_parcel(record: Record, direction: Direction, moved: Parcel) -> Bool {
   any note in record.notes {
-    is_note_of(note, direction, moved, strictly) or is_note_of(note, direction, moved, record.lines)
+    is_note_of(note, direction, moved, :strict)
+      or is_note_of(note, direction, moved, :lenient(record.lines))
   }
 }
 
 fn Record.has_parcel(self, direction: Direction, moved: Parcel) -> Bool {
   claim result == shows_parcel(self, direction, moved)
 
-  @notes.any(note => tells_of(note, direction, moved, strictly))
-    or @notes.any(note => tells_of(note, direction, moved, @lines))
+  @notes.any(note => tells_of(note, direction, moved, :strict))
+    or @notes.any(note => tells_of(note, direction, moved, :lenient(@lines)))
 }
 
 // Whether the record shows that the instruction was carried out. Once the rest is shipped, no unit
@@ -115,9 +116,9 @@ pub spec fn adds_tidy_note(before: [Text], event: Event, after: [Text]) -> Bool 
   opaque
   after.starts_with(before) and match event {
     :ship(sent) =>
-      after.size == before.size + 1 and is_note_of(after[before.size], :sent, sent, strictly)
+      after.size == before.size + 1 and is_note_of(after[before.size], :sent, sent, :strict)
     :take_back(back) =>
-      after.size == before.size + 1 and is_note_of(after[before.size], :back, back, strictly)
+      after.size == before.size + 1 and is_note_of(after[before.size], :back, back, :strict)
     else => after.size == before.size
   }
 }
@@ -184,8 +185,8 @@ proof fn parcels_stay_shown(before: Record, after: Record) {
   if after.lines == before.lines and after.notes.starts_with(before.notes) {
     prove every i, note in before.notes {
       after.notes[i] == note and every items: Items {
-        lists_just(items_in(note), items, before.lines)
-          == lists_just(items_in(note), items, after.lines)
+        lists_just(items_in(note), items, :lenient(before.lines))
+          == lists_just(items_in(note), items, :lenient(after.lines))
       }
     } by {
       note_is_read_alike(note, before.lines, after.lines)
@@ -202,9 +203,10 @@ pub proof fn shown_parcel_is_counted(record: Record, sent: Parcel) {
   }
 
   at = record.notes.find_where(
-    note => is_note_of(note, :sent, sent, strictly) or is_note_of(note, :sent, sent, record.lines)
+    note => is_note_of(note, :sent, sent, :strict)
+      or is_note_of(note, :sent, sent, :lenient(record.lines))
   ) else return
-  if is_note_of(record.notes[at], :sent, sent, strictly) {
+  if is_note_of(record.notes[at], :sent, sent, :strict) {
     tidy_counts_are_kept(items_in(record.notes[at]), sent.items, record.lines)
   }
 }
@@ -248,18 +250,19 @@ fn adds_note(before: [Text], direction: Direction, moved: Parcel, after: [Text])
   claim if result {
     after.starts_with(before)
       and after.size == before.size + 1
-      and is_note_of(after[before.size], direction, moved, strictly)
+      and is_note_of(after[before.size], direction, moved, :strict)
   }
 
   if after.size != before.size + 1 or after[..before.size] != before { return false }
   if before.any(note => has_label(note, direction, moved.parcel)) { return false }
-  if not tells_of(after[before.size], direction, moved, strictly) { return false }
+  if not tells_of(after[before.size], direction, moved, :strict) { return false }
   spec added = after[before.size]
   prove every ordered: Items {
-    (every item in items_in(added) { is_counted(item, ordered) })
+    (every item in items_in(added) { is_counted(item, :lenient(ordered)) })
       and if is_spelled_as_ordered(moved.items, ordered) {
         every sku: Name {
-          items_in(added).sum(item => units_in(item, sku, ordered)) == (moved.items.get(sku) else 0)
+          items_in(added).sum(item => units_in(item, sku, :lenient(ordered)))
+            == (moved.items.get(sku) else 0)
         }
       }
   } by {
@@ -273,11 +276,11 @@ fn adds_note(before: [Text], direction: Direction, moved: Parcel, after: [Text])
   true
 }
 
-fn tells_of(note: Str, direction: Direction, moved: Parcel, skus: Counts) -> Bool {
-  claim result == is_note_of(note, direction, moved, skus)
+fn tells_of(note: Str, direction: Direction, moved: Parcel, dialect: Dialect) -> Bool {
+  claim result == is_note_of(note, direction, moved, dialect)
 
   has_label(note, direction, moved.parcel)
-    and counts_just(Catalog.of(skus), note.cut(':').1 else "", moved.items)
+    and counts_just(Catalog.of(dialect), note.cut(':').1 else "", moved.items)
 }
 
 fn has_label(note: Str, direction: Direction, label: Name) -> Bool {
@@ -298,35 +301,35 @@ pub fn read_label(note: Str, direction: Direction) -> Str? {
 }
 
 fn counts_just(catalog: Catalog, contents: Str, items: Items) -> Bool {
-  claim result == lists_just(contents.parts(','), items, catalog.skus)
+  claim result == lists_just(contents.parts(','), items, catalog.dialect)
 
   listed = contents.split(',').list()
   var seen = Map<Name, Units>()
   for at, item in listed {
     invariant every done in contents.parts(',')[..at] {
-      is_counted(done, catalog.skus) and fits_order(done, items, catalog.skus)
+      is_counted(done, catalog.dialect) and fits_within(done, items, catalog.dialect)
     }
 
     invariant every name: Name {
-      contents.parts(',')[..at].sum(done => units_in(done, name, catalog.skus))
+      contents.parts(',')[..at].sum(done => units_in(done, name, catalog.dialect))
           == (seen.get(name) else 0)
         and (seen.get(name) else 0) <= (items.get(name) else 0)
     }
 
     // The later items only add to the counts, so one that's already too high stays so.
     prove every name: Name {
-      contents.parts(',')[..at].sum(done => units_in(done, name, catalog.skus))
-          + units_in(item, name, catalog.skus)
-        <= contents.parts(',').sum(each => units_in(each, name, catalog.skus))
+      contents.parts(',')[..at].sum(done => units_in(done, name, catalog.dialect))
+          + units_in(item, name, catalog.dialect)
+        <= contents.parts(',').sum(each => units_in(each, name, catalog.dialect))
     }
 
     prove contents.parts(',')[at] == item
     :counted(some(count), sku) = catalog.read(item) else return false
     prove every name: Name {
-      units_in(item, name, catalog.skus) == if name == sku { count } else { 0 }
+      units_in(item, name, catalog.dialect) == if name == sku { count } else { 0 }
     }
 
-    prove if fits_order(item, items, catalog.skus) { items.has(sku) and count >= 1 }
+    prove if fits_within(item, items, catalog.dialect) { items.has(sku) and count >= 1 }
     wanted = items.get(sku) else return false
     so_far = seen.get(sku) else 0
     if not (1 <= count <= wanted - so_far) { return false }
@@ -334,7 +337,8 @@ fn counts_just(catalog: Catalog, contents: Str, items: Items) -> Bool {
   }
 
   prove every name: Name {
-    contents.parts(',').sum(item => units_in(item, name, catalog.skus)) == (seen.get(name) else 0)
+    contents.parts(',').sum(item => units_in(item, name, catalog.dialect))
+      == (seen.get(name) else 0)
   }
 
   items.all((sku, count) => (seen.get(sku) else 0) == count)

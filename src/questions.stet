@@ -68,8 +68,8 @@ pub proof fn every_doubt_has_a_question(
   prove every note in record.notes {
     if is_exact(note, record.lines) {
       every item in items_in(note) {
-        is_understood(item, record.lines, record.lines)
-          and every sku: Name { not is_bare(item, sku, record.lines) }
+        is_understood(item, record.lines, :lenient(record.lines))
+          and every sku: Name { not is_bare(item, sku, :lenient(record.lines)) }
       }
     }
   }
@@ -171,7 +171,7 @@ proof fn answers_add_units(
         and (before == after
           or (is_unconfirmed(note, confirmed, direction)
             and (not is_clear_note(note, direction, ordered)
-              or any item in items_in(note) { is_bare(item, sku, ordered) })))
+              or any item in items_in(note) { is_bare(item, sku, :lenient(ordered)) })))
     }
   }
 }

@@ -5,18 +5,18 @@ import ./events { Confirmation, Direction, Event, Instruction, Items, Name, Unit
 import ./history { has_all_named }
 import ./new_workflow { Line, Order, accounts_for, is_possible, leads_to }
 import ./notes {
-  are_possible, ends_in, is_counted, items_in, label_in, strictly, units_in, units_in_all_parcels,
+  are_possible, ends_in, is_counted, items_in, label_in, units_in, units_in_all_parcels,
   units_in_parcel,
 }
 import ./old_workflow { Record, adds_tidy_note, read_label }
 
 // Whether the item has just the form "2 x MUG", spelled as ordered.
 spec fn is_tidy(item: [u8], order: Order) -> Bool {
-  is_counted(item, strictly) and any sku, _ in order.lines { ends_in(item, sku, strictly) }
+  is_counted(item, :strict) and any sku, _ in order.lines { ends_in(item, sku, :strict) }
 }
 
 spec fn units_among(items: [List<u8>], sku: Name) -> Int {
-  items.sum(item => units_in(item, sku, strictly))
+  items.sum(item => units_in(item, sku, :strict))
 }
 
 spec fn tidy_units_in(note: Str, direction: Direction, order: Order, sku: Name) -> Int {
@@ -51,7 +51,7 @@ pub fn find_uncounted(order: Order, notes: [Text], direction: Direction) -> Text
     tidy_units(notes, direction, order, sku) <= units_moved(line, direction)
   }
 
-  catalog = Catalog.of(strictly)
+  catalog = Catalog.of(:strict)
   var noted = Map<Text, Units>()
   for at, note in notes {
     invariant every sku, line in order.lines {
@@ -75,7 +75,7 @@ pub fn find_uncounted(order: Order, notes: [Text], direction: Direction) -> Text
 }
 
 fn reads_as_tidy(catalog: Catalog, order: Order, item: Str) -> Bool {
-  proved require identical(catalog.skus, strictly)
+  proved require catalog.dialect is :strict
   claim result == is_tidy(item, order)
 
   catalog.read(item) is :counted(_, sku) and order.lines.has(sku)
@@ -89,7 +89,7 @@ fn add_up(
   direction: Direction,
   contents: Str,
 ) -> Text? {
-  proved require identical(catalog.skus, strictly)
+  proved require catalog.dialect is :strict
   proved require every item in contents.parts(',') { is_tidy(item, order) }
   proved require every sku, line in order.lines {
     (noted.get(sku) else 0) <= units_moved(line, direction)
@@ -116,7 +116,7 @@ fn add_up(
     }
 
     prove every name: Name {
-      units_among(contents.parts(',')[..at], name) + units_in(item, name, strictly)
+      units_among(contents.parts(',')[..at], name) + units_in(item, name, :strict)
         <= units_among(contents.parts(','), name)
     }
 
@@ -160,15 +160,16 @@ pub proof fn named_units_are_enough(order: Order, record: Record, confirmed: [Co
 proof fn tidy_note_is_read_alike(note: Str, order: Order, ordered: Items) {
   require every sku, _ in order.lines { ordered.has(sku) }
   claim if every item in items_in(note) { is_tidy(item, order) } {
-    (every item in items_in(note) { is_counted(item, ordered) }) and every sku: Name {
-      units_among(items_in(note), sku) == items_in(note).sum(item => units_in(item, sku, ordered))
+    (every item in items_in(note) { is_counted(item, :lenient(ordered)) }) and every sku: Name {
+      units_among(items_in(note), sku)
+        == items_in(note).sum(item => units_in(item, sku, :lenient(ordered)))
     }
   }
 
   prove every item in items_in(note) {
     if is_tidy(item, order) {
-      is_counted(item, ordered) and every sku: Name {
-        units_in(item, sku, strictly) == units_in(item, sku, ordered)
+      is_counted(item, :lenient(ordered)) and every sku: Name {
+        units_in(item, sku, :strict) == units_in(item, sku, :lenient(ordered))
       }
     }
   }
