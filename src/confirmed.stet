@@ -6,7 +6,8 @@ import ./notes {
   are_possible, confirmed_items, could_describe, items_in, label_in, note_is_read_alike,
   notes_inexactly,
 }
-import ./old_workflow { Record, read_label }
+import ./old_workflow { Record }
+import ./parcel_note { ParcelNote, read_parcel }
 
 // Each is of a parcel that's listed once, and has a note that its items fit. A refund makes its
 // order cross, so there's none. `was_saved` says whether the command has ever saved the order.
@@ -99,9 +100,8 @@ fn find_unfounded_parcel(
       }
     }
 
-    label = read_label(note, direction) else continue
+    ParcelNote { label, contents, .. } = read_parcel(note, direction) else continue
     items = unmatched.get(label) else continue
-    contents = note.cut(':').1 else ""
     if fits_contents(catalog, record.lines, label, contents, items)
         or (was_saved
           and fits_contents(Catalog.of(:strict), record.lines, label, contents, items)) {

@@ -6,7 +6,8 @@ import ./events { Confirmation, Counts, Name, is_name }
 import ./evidence { Contradiction, Evidence, NotedLine }
 import ./new_workflow { Order }
 import ./notes { units_in_listed_parcels, label_in, notes_parcel, unlisted_parcels }
-import ./old_workflow { Record, read_label }
+import ./old_workflow { Record }
+import ./parcel_note { read_parcel }
 import ./readings { Moved, Reading, allows, fullest_reading, readings_differ }
 
 // It names parcels and not units, since their contents may only be looked up later.
@@ -24,7 +25,7 @@ pub fn Covered.of(record: Record) -> Covered {
 
   var returns = Set<Name>()
   for note in record.notes {
-    if read_label(note, :back) is some(label) and is_name(label) { returns.add(label) }
+    if read_parcel(note, :back) is some(back) and is_name(back.label) { returns.add(back.label) }
   }
 
   Covered { returns, canceled: record.canceled }
@@ -79,7 +80,7 @@ fn Covered.evidence(self, record: Record, confirmed: [Confirmation]) -> Evidence
 fn Covered.has_return_in(self, note: Str) -> Bool {
   claim result == is_covered(note, self)
 
-  read_label(note, :back) is some(label) and @returns.has(label)
+  read_parcel(note, :back) is some(back) and @returns.has(back.label)
 }
 
 // Whether the units may include all that the refund covered, once no parcel is in question. By then

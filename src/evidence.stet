@@ -9,6 +9,7 @@ import ./notes {
   unlisted_parcels,
 }
 import ./old_workflow { Record }
+import ./parcel_note { ParcelNote, is_comment, read_any_parcel }
 
 // What the notes say about one line's units in one direction.
 pub data Noted {
@@ -80,6 +81,11 @@ pub fn Contradiction.reason(self) -> Text {
     :too_many_shipped => "its notes need more units shipped than were ordered"
     :too_many_returned => "its notes need more units returned than were shipped"
   }
+}
+
+table too_many_going(direction: Direction) -> Contradiction {
+  :sent => :too_many_shipped
+  :back => :too_many_returned
 }
 
 // One item of a parcel's contents, such as "2 x MUG" or just "MUG".
@@ -560,34 +566,23 @@ pub fn Evidence.of(record: Record, confirmed: [Confirmation] = []) -> Evidence {
       }
     }
 
-    (heading, contents) = note.cut(':')
-    if heading.strip_prefix("shipped ") is some(parcel) and is_name(parcel) {
-      if shipments.get(parcel) is some(items) {
-        sent.add_confirmed(
+    if read_any_parcel(note) is some(parcel) and is_name(parcel.label) {
+      ParcelNote { direction, label, contents } = parcel
+      edit tally = if direction is :sent { sent } else { back }
+      answers = if direction is :sent { shipments } else { returns }
+      if answers.get(label) is some(items) {
+        tally.add_confirmed(
           catalog,
           record.lines,
-          parcel,
-          contents else "",
+          label,
+          contents,
           items,
-          :too_many_shipped,
+          too_many_going(direction),
         )
       } else {
-        sent.add(catalog, record.lines, parcel, contents else "", :too_many_shipped)
+        tally.add(catalog, record.lines, label, contents, too_many_going(direction))
       }
-    } else if heading.strip_prefix("returned ") is some(parcel) and is_name(parcel) {
-      if returns.get(parcel) is some(items) {
-        back.add_confirmed(
-          catalog,
-          record.lines,
-          parcel,
-          contents else "",
-          items,
-          :too_many_returned,
-        )
-      } else {
-        back.add(catalog, record.lines, parcel, contents else "", :too_many_returned)
-      }
-    } else if heading != "comment" {
+    } else if not is_comment(note) {
       fail Contradiction.unknown_note(note)
     }
 

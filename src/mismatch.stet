@@ -17,6 +17,7 @@ import ./history { has_all_named, repeats_nothing }
 import ./new_workflow { Order, accounts_for, has_units_waiting, is_possible, leads_to }
 import ./notes { is_possible_note, label_in, no_noted_parcel_is_empty }
 import ./old_workflow { Record, records, shows, shows_cause }
+import ./parcel_note { read_any_parcel }
 import ./tidy_notes {
   counts_tidy_notes, find_uncounted, named_units_are_enough, tidy_notes_stay_counted,
 }
@@ -111,9 +112,11 @@ fn find_missed_step(order: Order, record: Record) -> Text? {
 fn is_of_new_parcel(note: Str, order: Order) -> Bool {
   claim result == not knows_note(order, note)
 
-  heading = note.cut(':').0
-  if heading.strip_prefix("shipped ") is some(label) { return not order.shipments.has(label) }
-  heading.strip_prefix("returned ") is some(label) and not order.returns.has(label)
+  parcel = read_any_parcel(note) else return false
+  match parcel.direction {
+    :sent => not order.shipments.has(parcel.label)
+    :back => not order.returns.has(parcel.label)
+  }
 }
 
 // So the command never refuses its own work: an order is up to date as it crosses, and stays so.

@@ -7,6 +7,7 @@ import ./notes {
   fits_within, is_counted, is_note_of, items_in, label_in, lists_just, note_is_read_alike,
   notes_parcel, spelling, tidy_counts_are_kept, units_in, units_in_clear_notes,
 }
+import ./parcel_note { read_parcel }
 
 // All that the old module keeps about an order.
 pub data Record {
@@ -279,25 +280,15 @@ fn adds_note(before: [Text], direction: Direction, moved: Parcel, after: [Text])
 fn tells_of(note: Str, direction: Direction, moved: Parcel, dialect: Dialect) -> Bool {
   claim result == is_note_of(note, direction, moved, dialect)
 
-  has_label(note, direction, moved.parcel)
-    and counts_just(Catalog.of(dialect), note.cut(':').1 else "", moved.items)
+  read_parcel(note, direction) is some(noted)
+    and noted.label == moved.parcel
+    and counts_just(Catalog.of(dialect), noted.contents, moved.items)
 }
 
 fn has_label(note: Str, direction: Direction, label: Name) -> Bool {
   claim result == (label_in(note, direction) == label)
 
-  read_label(note, direction) is some(noted) and noted == label
-}
-
-pub fn read_label(note: Str, direction: Direction) -> Str? {
-  claim result?.bytes == label_in(note, direction)
-
-  verb: Str = match direction {
-    :sent => "shipped "
-    :back => "returned "
-  }
-
-  note.cut(':').0.strip_prefix(verb)
+  read_parcel(note, direction) is some(noted) and noted.label == label
 }
 
 fn counts_just(catalog: Catalog, contents: Str, items: Items) -> Bool {

@@ -8,7 +8,8 @@ import ./notes {
   are_possible, ends_in, is_counted, items_in, label_in, units_in, units_in_all_parcels,
   units_in_parcel,
 }
-import ./old_workflow { Record, adds_tidy_note, read_label }
+import ./old_workflow { Record, adds_tidy_note }
+import ./parcel_note { ParcelNote, read_parcel }
 
 // Whether the item has just the form "2 x MUG", spelled as ordered.
 spec fn is_tidy(item: [u8], order: Order) -> Bool {
@@ -65,8 +66,7 @@ pub fn find_uncounted(order: Order, notes: [Text], direction: Direction) -> Text
         <= tidy_units(notes, direction, order, sku)
     }
 
-    if read_label(note, direction) is none { continue }
-    contents = note.cut(':').1 else ""
+    ParcelNote { contents, .. } = read_parcel(note, direction) else continue
     if not contents.split(',').list().all(item => reads_as_tidy(catalog, order, item)) { continue }
     if add_up(edit noted, catalog, order, direction, contents) is some(sku) { return sku }
   }
