@@ -63,21 +63,25 @@ pub type Item =
   | counted(count: Int?, sku: Str)  // The count is none if it's too large for an Int.
   | unclear
 
-pub fn Catalog.read(self, item: Str) -> Item {
-  claim (result is :counted(_, _)) == is_counted(item, @dialect)
-  claim every name: Name {
-    is_bare(item, name, @dialect) == (result is :bare(sku) and sku == name) and match result {
-      :bare(sku) => units_in(item, name, @dialect) == Int(sku == name)
-      :counted(some(count), sku) => units_in(item, name, @dialect)
+// Whether the item says just what the text does.
+pub spec fn is_read_as(text: [u8], dialect: Dialect, item: Item) -> Bool {
+  (item is :counted(_, _)) == is_counted(text, dialect) and every name: Name {
+    is_bare(text, name, dialect) == (item is :bare(sku) and sku == name) and match item {
+      :bare(sku) => units_in(text, name, dialect) == Int(sku == name)
+      :counted(some(count), sku) => units_in(text, name, dialect)
         == if sku == name { count } else { 0 }
       :counted(none, sku) => if sku == name {
-        units_in(item, name, @dialect) > Int.max_value()
+        units_in(text, name, dialect) > Int.max_value()
       } else {
-        units_in(item, name, @dialect) == 0
+        units_in(text, name, dialect) == 0
       }
-      :unclear => units_in(item, name, @dialect) == 0
+      :unclear => units_in(text, name, dialect) == 0
     }
   }
+}
+
+pub fn Catalog.read(self, item: Str) -> Item {
+  claim is_read_as(item, @dialect, result)
 
   words = item.words().list()
   if words is [word] { return :bare(@spell(word)) }

@@ -1,7 +1,8 @@
 // Gathers what an old record's flags and notes say, and what's confirmed of its parcels, without
 // yet working out any quantity.
 import ./catalog { Catalog, Dialect }
-import ./events { Confirmation, Count, Counts, Direction, Items, Name, Units, is_name, parcel_of }
+import ./contents { Noted }
+import ./events { Confirmation, Count, Counts, Direction, Items, Name, is_name, parcel_of }
 import ./notes {
   are_possible, confirmed_items, could_describe, could_hold, earlier_notes_are_possible, fits_order,
   fits_within, is_bare, is_counted, is_understood, items_in, label_in, notes_bare, notes_inexactly,
@@ -10,12 +11,6 @@ import ./notes {
 }
 import ./old_workflow { Record }
 import ./parcel_note { ParcelNote, is_comment, read_any_parcel }
-
-// What the notes say about one line's units in one direction.
-pub data Noted {
-  at_least: Units = 0,
-  is_uncounted: Bool = false,  // A note names the SKU with no count, which adds 1 to `at_least`.
-}
 
 pub data NotedLine { sku: Name, ordered: Count, sent: Noted, back: Noted }
 

@@ -102,6 +102,10 @@ pub spec fn units_in(item: [u8], sku: Name, dialect: Dialect) -> Int {
   }
 }
 
+pub spec fn units_among(listed: [List<u8>], sku: Name, dialect: Dialect) -> Int {
+  listed.sum(item => units_in(item, sku, dialect))
+}
+
 // Whether the note is of a parcel that went that way, and all its items can be understood.
 pub spec fn is_clear_note(note: Str, direction: Direction, ordered: Items) -> Bool {
   label_in(note, direction) is not none
@@ -273,6 +277,11 @@ pub spec fn could_describe(
   dialect: Dialect,
 ) -> Bool {
   if any item in listed { not is_understood(item, ordered, dialect) } { return true }
+  comes_to(listed, items, dialect)
+}
+
+// Whether the listed items have just these units, where a bare SKU may stand for more than one.
+pub spec fn comes_to(listed: [List<u8>], items: Items, dialect: Dialect) -> Bool {
   (every item in listed { fits_within(item, items, dialect) }) and every sku: Name {
     least = listed.sum(item => units_in(item, sku, dialect))
     units = items.get(sku) else 0

@@ -2,10 +2,11 @@
 // legacy/fulfillment.py, which says what the flags mean.
 import json { Json }
 import ./catalog { Catalog, Dialect }
-import ./events { Direction, Event, Instruction, Items, Name, Parcel, RefundCause, Units }
+import ./contents { Contents }
+import ./events { Direction, Event, Instruction, Items, Name, Parcel, RefundCause }
 import ./notes {
-  fits_within, is_counted, is_note_of, items_in, label_in, lists_just, note_is_read_alike,
-  notes_parcel, spelling, tidy_counts_are_kept, units_in, units_in_clear_notes,
+  is_counted, is_note_of, items_in, label_in, lists_just, note_is_read_alike, notes_parcel,
+  spelling, tidy_counts_are_kept, units_in, units_in_clear_notes,
 }
 import ./parcel_note { read_parcel }
 
@@ -282,55 +283,11 @@ fn tells_of(note: Str, direction: Direction, moved: Parcel, dialect: Dialect) ->
 
   read_parcel(note, direction) is some(noted)
     and noted.label == moved.parcel
-    and counts_just(Catalog.of(dialect), noted.contents, moved.items)
+    and Contents.read(Catalog.of(dialect), noted.contents).lists_just(moved.items)
 }
 
 fn has_label(note: Str, direction: Direction, label: Name) -> Bool {
   claim result == (label_in(note, direction) == label)
 
   read_parcel(note, direction) is some(noted) and noted.label == label
-}
-
-fn counts_just(catalog: Catalog, contents: Str, items: Items) -> Bool {
-  claim result == lists_just(contents.parts(','), items, catalog.dialect)
-
-  listed = contents.split(',').list()
-  var seen = Map<Name, Units>()
-  for at, item in listed {
-    invariant every done in contents.parts(',')[..at] {
-      is_counted(done, catalog.dialect) and fits_within(done, items, catalog.dialect)
-    }
-
-    invariant every name: Name {
-      contents.parts(',')[..at].sum(done => units_in(done, name, catalog.dialect))
-          == (seen.get(name) else 0)
-        and (seen.get(name) else 0) <= (items.get(name) else 0)
-    }
-
-    // The later items only add to the counts, so one that's already too high stays so.
-    prove every name: Name {
-      contents.parts(',')[..at].sum(done => units_in(done, name, catalog.dialect))
-          + units_in(item, name, catalog.dialect)
-        <= contents.parts(',').sum(each => units_in(each, name, catalog.dialect))
-    }
-
-    prove contents.parts(',')[at] == item
-    :counted(some(count), sku) = catalog.read(item) else return false
-    prove every name: Name {
-      units_in(item, name, catalog.dialect) == if name == sku { count } else { 0 }
-    }
-
-    prove if fits_within(item, items, catalog.dialect) { items.has(sku) and count >= 1 }
-    wanted = items.get(sku) else return false
-    so_far = seen.get(sku) else 0
-    if not (1 <= count <= wanted - so_far) { return false }
-    seen[sku] = so_far + count
-  }
-
-  prove every name: Name {
-    contents.parts(',').sum(item => units_in(item, name, catalog.dialect))
-      == (seen.get(name) else 0)
-  }
-
-  items.all((sku, count) => (seen.get(sku) else 0) == count)
 }

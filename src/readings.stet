@@ -3,8 +3,9 @@
 // It never searches. Any reading can be reached from the fullest one, in which as much as possible
 // was sent and returned, by taking away one unit at a time. So the fullest is the only reading
 // exactly when no single unit can be taken away from it.
+import ./contents { Noted }
 import ./events { Direction, Items, Units }
-import ./evidence { Contradiction, Evidence, Noted, NotedLine, Parcels }
+import ./evidence { Contradiction, Evidence, NotedLine, Parcels }
 
 // How many of a line's units have left the warehouse, and how many of those came back.
 pub data Moved { sent: Units, back: Units }

@@ -1,31 +1,28 @@
 // Compares a crossed order's counts with its tidy notes, which every version has read alike. An
 // order may have crossed with less than any other note names.
 import ./catalog { Catalog }
+import ./contents { Contents, Totals, total_of }
 import ./events { Confirmation, Direction, Event, Instruction, Items, Name, Units }
 import ./history { has_all_named }
-import ./new_workflow { Line, Order, accounts_for, is_possible, leads_to }
+import ./new_workflow { Order, accounts_for, is_possible, leads_to }
 import ./notes {
-  are_possible, ends_in, is_counted, items_in, label_in, units_in, units_in_all_parcels,
-  units_in_parcel,
+  are_possible, ends_in, is_counted, items_in, label_in, units_among, units_in,
+  units_in_all_parcels, units_in_parcel,
 }
 import ./old_workflow { Record, adds_tidy_note }
-import ./parcel_note { ParcelNote, read_parcel }
+import ./parcel_note { read_parcel }
 
 // Whether the item has just the form "2 x MUG", spelled as ordered.
 spec fn is_tidy(item: [u8], order: Order) -> Bool {
   is_counted(item, :strict) and any sku, _ in order.lines { ends_in(item, sku, :strict) }
 }
 
-spec fn units_among(items: [List<u8>], sku: Name) -> Int {
-  items.sum(item => units_in(item, sku, :strict))
-}
-
 spec fn tidy_units_in(note: Str, direction: Direction, order: Order, sku: Name) -> Int {
   claim result >= 0
 
-  is_all_tidy = every item in items_in(note) { is_tidy(item, order) }
-  if label_in(note, direction) is not none and is_all_tidy {
-    units_among(items_in(note), sku)
+  is_tidy_note = every item in items_in(note) { is_tidy(item, order) }
+  if label_in(note, direction) is not none and is_tidy_note {
+    units_among(items_in(note), sku, :strict)
   } else {
     0
   }
@@ -42,22 +39,24 @@ pub spec fn counts_tidy_notes(order: Order, notes: [Text]) -> Bool {
   }
 }
 
-fn units_moved(line: Line, direction: Direction) -> Units {
+// The units of a SKU that the order counts as having gone that way.
+fn units_moved(order: Order, direction: Direction, sku: Str) -> Units {
+  line = order.lines.get(sku) else return 0
   if direction is :sent { line.shipped + line.returned } else { line.returned }
 }
 
 // Finds a SKU of which the tidy notes have more going that way than the order counts.
 pub fn find_uncounted(order: Order, notes: [Text], direction: Direction) -> Text? {
-  claim (result is none) == every sku, line in order.lines {
-    tidy_units(notes, direction, order, sku) <= units_moved(line, direction)
+  claim (result is none) == every sku, _ in order.lines {
+    tidy_units(notes, direction, order, sku) <= units_moved(order, direction, sku)
   }
 
   catalog = Catalog.of(:strict)
-  var noted = Map<Text, Units>()
+  var totals: Totals = Map()
   for at, note in notes {
-    invariant every sku, line in order.lines {
-      (noted.get(sku) else 0) == tidy_units(notes[..at], direction, order, sku)
-        and (noted.get(sku) else 0) <= units_moved(line, direction)
+    invariant every sku: Name {
+      total_of(totals, sku).at_least == tidy_units(notes[..at], direction, order, sku)
+        and total_of(totals, sku).at_least <= units_moved(order, direction, sku)
     }
 
     // The later notes only add to the counts, so one that's already too high stays so.
@@ -66,69 +65,26 @@ pub fn find_uncounted(order: Order, notes: [Text], direction: Direction) -> Text
         <= tidy_units(notes, direction, order, sku)
     }
 
-    ParcelNote { contents, .. } = read_parcel(note, direction) else continue
-    if not contents.split(',').list().all(item => reads_as_tidy(catalog, order, item)) { continue }
-    if add_up(edit noted, catalog, order, direction, contents) is some(sku) { return sku }
+    parcel = read_parcel(note, direction) else continue
+    contents = Contents.read(catalog, parcel.contents)
+    if not is_all_tidy(contents, order) { continue }
+    uncounted = contents.add_to(edit totals, sku => units_moved(order, direction, sku))
+    if uncounted is not none { return uncounted }
   }
 
   none
 }
 
-fn reads_as_tidy(catalog: Catalog, order: Order, item: Str) -> Bool {
-  proved require catalog.dialect is :strict
-  claim result == is_tidy(item, order)
-
-  catalog.read(item) is :counted(_, sku) and order.lines.has(sku)
-}
-
-// Adds a tidy note's items, and stops at a SKU that comes to more than the order counts.
-fn add_up(
-  edit noted: Map<Text, Units>,
-  catalog: Catalog,
-  order: Order,
-  direction: Direction,
-  contents: Str,
-) -> Text? {
-  proved require catalog.dialect is :strict
-  proved require every item in contents.parts(',') { is_tidy(item, order) }
-  proved require every sku, line in order.lines {
-    (noted.get(sku) else 0) <= units_moved(line, direction)
-  }
-
-  claim (result is none) == every sku, line in order.lines {
-    ((old noted).get(sku) else 0) + units_among(contents.parts(','), sku)
-      <= units_moved(line, direction)
-  }
-
-  claim if result is none {
-    every sku, _ in order.lines {
-      (noted.get(sku) else 0)
-        == ((old noted).get(sku) else 0) + units_among(contents.parts(','), sku)
+fn is_all_tidy(contents: Contents, order: Order) -> Bool {
+  proved require contents.dialect is :strict
+  claim result == every item in contents.typed() { is_tidy(item, order) }
+  claim if result {
+    contents.names_skus() and every sku: Name {
+      order.lines.has(sku) or units_among(contents.typed(), sku, :strict) == 0
     }
   }
 
-  items = contents.split(',').list()
-  for at, item in items {
-    invariant every name, line in order.lines {
-      (noted.get(name) else 0)
-          == ((old noted).get(name) else 0) + units_among(contents.parts(',')[..at], name)
-        and (noted.get(name) else 0) <= units_moved(line, direction)
-    }
-
-    prove every name: Name {
-      units_among(contents.parts(',')[..at], name) + units_in(item, name, :strict)
-        <= units_among(contents.parts(','), name)
-    }
-
-    prove contents.parts(',')[at] == item
-    :counted(count, sku) = catalog.read(item) else panic("a tidy item has a count")
-    units = count else return sku
-    so_far = noted.get(sku) else 0
-    if units > units_moved(order.lines[sku], direction) - so_far { return sku }
-    noted[sku] = so_far + units
-  }
-
-  none
+  contents.items.all(item => item is :counted(_, sku) and order.lines.has(sku))
 }
 
 // So the command never refuses its own work: an order counts its tidy notes as it crosses.
@@ -161,7 +117,7 @@ proof fn tidy_note_is_read_alike(note: Str, order: Order, ordered: Items) {
   require every sku, _ in order.lines { ordered.has(sku) }
   claim if every item in items_in(note) { is_tidy(item, order) } {
     (every item in items_in(note) { is_counted(item, :lenient(ordered)) }) and every sku: Name {
-      units_among(items_in(note), sku)
+      units_among(items_in(note), sku, :strict)
         == items_in(note).sum(item => units_in(item, sku, :lenient(ordered)))
     }
   }
