@@ -1,10 +1,11 @@
 // Judges a person's answer to one of an order's questions. Each function fails with an Objection if
 // the answer is to be refused.
 import ./confirmed { answer_is_borne_out, bears_out }
+import ./contradiction { Contradiction }
 import ./covered { Covered, included_units_are_not_owed, may_include, owes_nothing_covered }
 import ./crossing { could_have_refunded, cross_with_refund, has_no_reading, takes_over }
 import ./events { Confirmation, Counts, Name }
-import ./evidence { Contradiction, Evidence }
+import ./evidence { Evidence }
 import ./new_workflow { Order }
 import ./notes { confirming_loses_no_unit, units_in_listed_parcels, refund_names_no_unit }
 import ./objections { Objection }

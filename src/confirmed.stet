@@ -1,7 +1,7 @@
 // Checks the confirmations that a book lists for an order that hasn't crossed.
 import ./catalog { Catalog }
+import ./contents { Contents }
 import ./events { Confirmation, Direction, Items, Name, parcel_of }
-import ./evidence { fits_contents }
 import ./notes {
   are_possible, confirmed_items, could_describe, items_in, label_in, note_is_read_alike,
   notes_inexactly,
@@ -102,9 +102,9 @@ fn find_unfounded_parcel(
 
     ParcelNote { label, contents, .. } = read_parcel(note, direction) else continue
     items = unmatched.get(label) else continue
-    if fits_contents(catalog, record.lines, label, contents, items)
+    if Contents.read(catalog, contents).could_describe(record.lines, items)
         or (was_saved
-          and fits_contents(Catalog.of(:strict), record.lines, label, contents, items)) {
+          and Contents.read(Catalog.of(:strict), contents).could_describe(record.lines, items)) {
       _ = unmatched.swap_remove(label)
     }
   }

@@ -1,7 +1,10 @@
 // Reads the items that a note lists, as in "2 x MUG, TEE", and adds them up.
 import ./catalog { Catalog, Dialect, Item, is_read_as }
 import ./events { Items, Name, Units, is_name }
-import ./notes { comes_to, is_bare, is_counted, lists_just, units_among, units_in }
+import ./notes {
+  comes_to, could_describe, fits_within, is_bare, is_counted, is_understood, lists_just,
+  units_among, units_in,
+}
 
 // What the notes say about one line's units in one direction.
 pub data Noted {
@@ -39,6 +42,33 @@ pub fn Contents.is_exact(self) -> Bool {
   claim result == every item in @typed() { is_counted(item, @dialect) }
 
   @items.all(item => item is :counted(_, _))
+}
+
+// Whether every item can be understood.
+pub fn Contents.is_clear(self, ordered: Items) -> Bool {
+  claim result == every item in @typed() { is_understood(item, ordered, @dialect) }
+  claim if result {
+    every item in @items { item is not :unclear }
+  }
+
+  @items.all(item => match item {
+    :bare(sku) => ordered.has(sku)
+    :counted(_, _) => true
+    :unclear => false
+  })
+}
+
+// Finds an item whose count is 0, or is more than was ordered.
+pub fn Contents.find_impossible(self, ordered: Items) -> Str? {
+  claim (result is none) == every item in @typed() { fits_within(item, ordered, @dialect) }
+
+  at = try @items.find_where(item => match item {
+    :counted(some(count), sku) => not (1 <= count <= (ordered.get(sku) else 0))
+    :counted(none, _) => true
+    :bare(_) | :unclear => false
+  })
+
+  @text.split(',').list()[at].trim()
 }
 
 // Whether every item is of a SKU, and not of some other word.
@@ -119,4 +149,11 @@ pub fn Contents.lists_just(self, items: Items) -> Bool {
   claim result == lists_just(@typed(), items, @dialect)
 
   @is_exact() and @comes_to(items)
+}
+
+// Whether a parcel with these items could be noted this way, whatever the rest of the record says.
+pub fn Contents.could_describe(self, ordered: Items, items: Items) -> Bool {
+  claim result == could_describe(@typed(), ordered, items, @dialect)
+
+  not @is_clear(ordered) or @comes_to(items)
 }

@@ -1,9 +1,10 @@
 // What the old module's one refund covered, if this command ordered it. The record only gains a
 // flag, which doesn't say what had been canceled or returned by then.
 import json { Json }
+import ./contradiction { Contradiction }
 import ./crossing { takes_over }
 import ./events { Confirmation, Counts, Name, is_name }
-import ./evidence { Contradiction, Evidence, NotedLine }
+import ./evidence { Evidence, NotedLine }
 import ./new_workflow { Order }
 import ./notes { units_in_listed_parcels, label_in, notes_parcel, unlisted_parcels }
 import ./old_workflow { Record }

@@ -1,7 +1,8 @@
 // Turns an old order into a new one, if its records allow exactly one reading, or if a confirmed
 // refund settles all that they differ on.
+import ./contradiction { Contradiction }
 import ./events { Counts, Name, Units }
-import ./evidence { Contradiction, Evidence, NotedLine }
+import ./evidence { Evidence, NotedLine }
 import ./new_workflow { Line, Order }
 import ./readings { Moved, Reading, Refund, allows, fullest_reading, judge, readings_differ }
 

@@ -2,6 +2,7 @@
 import json { Json }
 import ./answers { judge_parcel_answer, judge_refund_answer }
 import ./confirmed { stays_borne_out }
+import ./contradiction { Contradiction }
 import ./covered { Covered }
 import ./event_rules {
   is_judged_again, keeps_what_was_there, leaves_its_marks, lists_what_was_accepted,
@@ -9,7 +10,7 @@ import ./event_rules {
   risks_nothing, takes_just_good_answers,
 }
 import ./events { Confirmation, Event, Instruction, RefundCause }
-import ./evidence { Contradiction, Evidence }
+import ./evidence { Evidence }
 import ./history { is_marked_by }
 import ./mismatch { matches_record, stays_up_to_date }
 import ./new_workflow { Order, Refusal }

@@ -1,6 +1,7 @@
 // Why the command itself refuses an event of an order that's left behind.
+import ./contradiction { Contradiction }
 import ./events { Confirmation, Event }
-import ./evidence { Contradiction, Evidence }
+import ./evidence { Evidence }
 import ./old_workflow { Record, is_spelled_as_ordered }
 import ./readings {
   could_pack, every_reading_has_waiting, is_surely_waiting, may_have_waiting, some_reading_has,

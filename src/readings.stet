@@ -4,8 +4,10 @@
 // was sent and returned, by taking away one unit at a time. So the fullest is the only reading
 // exactly when no single unit can be taken away from it.
 import ./contents { Noted }
+import ./contradiction { Contradiction }
 import ./events { Direction, Items, Units }
-import ./evidence { Contradiction, Evidence, NotedLine, Parcels }
+import ./evidence { Evidence, NotedLine }
+import ./tally { Parcels }
 
 // How many of a line's units have left the warehouse, and how many of those came back.
 pub data Moved { sent: Units, back: Units }

@@ -1,9 +1,10 @@
 // Decides from an order's records which workflow it belongs to.
+import ./contradiction { Contradiction }
 import ./crossing {
   Ambiguous, could_have_refunded, cross, has_no_reading, has_one_reading, takes_over,
 }
 import ./events { Confirmation, Counts }
-import ./evidence { Contradiction, Evidence }
+import ./evidence { Evidence }
 import ./history { crosses_with_all_named, has_all_named, repeats_nothing }
 import ./mismatch { crosses_up_to_date, is_up_to_date }
 import ./new_workflow { Order }
