@@ -1,6 +1,7 @@
 // What the old module's one refund covered, if this command ordered it. The record only gains a
 // flag, which doesn't say what had been canceled or returned by then.
 import json { Json }
+import ./contents { total_of }
 import ./contradiction { Contradiction }
 import ./crossing { takes_over }
 import ./events { Confirmation, Counts, Name, is_name }
@@ -10,6 +11,7 @@ import ./notes { units_in_listed_parcels, label_in, notes_parcel, unlisted_parce
 import ./old_workflow { Record }
 import ./parcel_note { read_parcel }
 import ./readings { Moved, Reading, allows, fullest_reading, readings_differ }
+import ./tally { Tallies, Tally }
 
 // It names parcels and not units, since their contents may only be looked up later.
 pub data Covered { returns: Set<Name>, canceled: Bool }
@@ -63,19 +65,16 @@ pub spec fn owes_nothing_covered(
   }
 }
 
-// What the records would say if the covered returns were the only ones, and all had gone out.
-fn Covered.evidence(self, record: Record, confirmed: [Confirmation]) -> Evidence {
-  claim result.returns.unlisted
-    == unlisted_parcels(covered_notes(record, self), confirmed, :back, record.lines)
-  claim result.lines.size == record.lines.size and every i, line in result.lines {
-    line.back.at_least == covered_units(self, record, confirmed, record.lines.keys()[i])
-  }
+// Adds up just the returns that the refund covered.
+fn Covered.tally_returns(self, record: Record, confirmed: [Confirmation]) -> Tally {
+  claim result.covers(covered_notes(record, self), confirmed, :back, record.lines)
 
   notes = record.notes.filter(note => @has_return_in(note))
-  alone = Record { lines: record.lines, paid: true, shipped: true, returned: notes.size > 0, notes }
-  Evidence.of(alone, confirmed) catch Contradiction(_) {
+  tallies = Tallies.of(notes, confirmed, record.lines) catch Contradiction(_) {
     panic("leaving notes out can't make the others impossible")
   }
+
+  tallies.back
 }
 
 fn Covered.has_return_in(self, note: Str) -> Bool {
@@ -144,8 +143,6 @@ pub fn Covered.may_be_among(
   evidence: Evidence,
 ) -> Bool {
   proved require not readings_differ(evidence, :sent), not readings_differ(evidence, :back)
-  proved require evidence.lines.size == record.lines.size
-    and every i, line in evidence.lines { line.sku == record.lines.keys()[i] }
   claim result == may_include(units, self, record, confirmed, evidence)
 
   reading = fullest_reading(evidence) catch Contradiction(_) { return false }
@@ -153,7 +150,7 @@ pub fn Covered.may_be_among(
     if allows(evidence, other) { other.lines == reading.lines }
   }
 
-  paid_for = @evidence(record, confirmed)
+  paid_for = @tally_returns(record, confirmed)
   var unplaced = 0
   for i, line in evidence.lines {
     invariant every j in 0..i {
@@ -170,12 +167,12 @@ pub fn Covered.may_be_among(
 
     moved = reading.lines[i]
     canceled = if @canceled and evidence.rest_canceled { line.ordered - moved.sent } else { 0 }
-    others = (units.get(line.sku) else 0) - canceled - paid_for.lines[i].back.at_least
+    others = (units.get(line.sku) else 0) - canceled - total_of(paid_for.totals, line.sku).at_least
     if others < 0 { return false }
     unplaced += min(others, moved.back - line.back.at_least)
   }
 
-  unplaced >= paid_for.returns.unlisted
+  unplaced >= paid_for.parcels.unlisted
 }
 
 pub proof fn included_units_are_not_owed(
