@@ -85,24 +85,32 @@ fn decode_book(file: cli.File, contents: [u8]) -> Book {
   book
 }
 
-fn rehearse(file: cli.File, notices: [Notice], lists_questions: Bool) -> Text {
-  var book = decode_book(file, read_input(file))
+data Processed { book: Book, report: Text }
+
+// All that a run does, short of reading and writing, so that a rehearsal can't differ from a save.
+fn process(options: Options, contents: [u8], notices: [Notice]) -> Processed {
+  var book = decode_book(options.book, contents)
   var text = hand_over_and_follow(edit book, notices)
-  if lists_questions { text.add("\n{report.to_look_up(book)}") }
+  if options.questions { text.add("\n{report.to_look_up(book)}") }
+  Processed { book, report: text }
+}
+
+fn rehearse(options: Options, notices: [Notice]) -> Text {
+  text = process(options, read_input(options.book), notices).report
   "{text}\nThis was a rehearsal, so ship and refund nothing. Add --save to make it count.\n"
 }
 
 // The report is only returned once the book is saved, so nobody is told to ship or refund anything
 // that a later run wouldn't know about. Runs on the same book take turns.
-fn save(file: cli.File, notices: [Notice], lists_questions: Bool) -> Text {
+fn save(options: Options, notices: [Notice]) -> Text {
+  file = options.book
   var text = "", old_contents: List<u8>? = none
   io.update(file.path(), contents => {
     found = contents else fail io.error(file.path(), :missing)
     old_contents = copy found
-    var book = decode_book(file, found)
-    text = hand_over_and_follow(edit book, notices)
-    if lists_questions { text.add("\n{report.to_look_up(book)}") }
-    (json.pretty(json.encode(book)) + "\n").into_bytes()
+    processed = process(options, found, notices)
+    text = take processed.report
+    (json.pretty(json.encode(processed.book)) + "\n").into_bytes()
   }) catch io.Error(e) {
     fail failed_save(file, old_contents, e)
   }
@@ -127,12 +135,7 @@ fn run(options: Options) {
   claim if succeeds { io.write_stdout returned _ }
 
   notices = if options.events is some(file) { read_notices(file) } else { [] }
-  text = if options.save {
-    save(options.book, notices, options.questions)
-  } else {
-    rehearse(options.book, notices, options.questions)
-  }
-
+  text = if options.save { save(options, notices) } else { rehearse(options, notices) }
   io.write_stdout(text) catch e { fail Failure.lost_report("the report is incomplete: {e}") }
 }
 
