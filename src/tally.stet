@@ -10,6 +10,13 @@ import ./notes {
 }
 import ./parcel_note { ParcelNote, is_comment, read_any_parcel }
 
+// A sum of counts is only compared with an order's, so it's enough to know that it's beyond them
+// all.
+const beyond_any_order: i128 = 1 << 63
+pub type CappedUnits = i128 where 0 <= it <= beyond_any_order
+
+spec fn capped(units: Int) -> Int { min(units, Int.max_value() + 1) }
+
 // The parcels that the notes record in one direction.
 pub data Parcels {
   labels: Set<Name> = Set(),
@@ -17,10 +24,10 @@ pub data Parcels {
   inexact: List<Name> = [],  // Those whose exact contents aren't known, in their notes' order.
 
   // What the unlisted ones' readable items add up to. They may have held less.
-  unlisted_units: Map<Name, i128> = Map(),
+  unlisted_units: Map<Name, CappedUnits> = Map(),
 }
 
-pub fn Parcels.units_in_unlisted(self, sku: Name) -> i128 { @unlisted_units.get(sku) else 0 }
+pub fn Parcels.units_in_unlisted(self, sku: Name) -> CappedUnits { @unlisted_units.get(sku) else 0 }
 
 pub spec fn adds_up(
   noted: Noted,
@@ -42,7 +49,8 @@ pub spec fn Parcels.has_unlisted_units_of(
   ordered: Items,
 ) -> Bool {
   every sku, _ in ordered {
-    @units_in_unlisted(sku) == units_in_unlisted_parcels(notes, confirmed, direction, ordered, sku)
+    @units_in_unlisted(sku)
+      == capped(units_in_unlisted_parcels(notes, confirmed, direction, ordered, sku))
   }
 }
 
@@ -186,9 +194,10 @@ fn Parcels.add_unlisted(edit self, contents: Contents, ordered: Items) {
   @unlisted += 1
   for at, item in contents.items {
     invariant every sku, _ in ordered {
-      @units_in_unlisted(sku)
-        == (old self).units_in_unlisted(sku)
+      @units_in_unlisted(sku) == capped(
+        (old self).units_in_unlisted(sku)
           + units_among(contents.typed()[..at], sku, contents.dialect)
+      )
     }
 
     (sku, count): (Str, Int) = match item {
@@ -197,7 +206,9 @@ fn Parcels.add_unlisted(edit self, contents: Contents, ordered: Items) {
       else => continue
     }
 
-    if ordered.has(sku) { @unlisted_units.get_or_insert(sku, 0) += count }
+    if not ordered.has(sku) { continue }
+    edit total = @unlisted_units.get_or_insert(sku, 0)
+    total = min(total + count, beyond_any_order)
   }
 }
 
@@ -273,7 +284,8 @@ spec fn gains_unlisted(
   after: Parcels,
 ) -> Bool {
   after.unlisted == before.unlisted + 1 and every sku, _ in ordered {
-    after.units_in_unlisted(sku) == before.units_in_unlisted(sku) + units_among(typed, sku, dialect)
+    after.units_in_unlisted(sku)
+      == capped(before.units_in_unlisted(sku) + units_among(typed, sku, dialect))
   }
 }
 
