@@ -1,6 +1,6 @@
 // Reads one item of a note, such as "2x mug", and works out which SKU it names.
 import ./events { Counts, Name }
-import ./notes { is_bare, is_counted, meaning, units_in }
+import ./notes { ends_in, is_bare, is_counted, meaning, units_in }
 
 // A way of reading a note's items.
 pub type Dialect =
@@ -66,17 +66,19 @@ pub type Item =
 // Whether the item says just what the text does.
 pub spec fn is_read_as(text: [u8], dialect: Dialect, item: Item) -> Bool {
   (item is :counted(_, _)) == is_counted(text, dialect) and every name: Name {
-    is_bare(text, name, dialect) == (item is :bare(sku) and sku == name) and match item {
-      :bare(sku) => units_in(text, name, dialect) == Int(sku == name)
-      :counted(some(count), sku) => units_in(text, name, dialect)
-        == if sku == name { count } else { 0 }
-      :counted(none, sku) => if sku == name {
-        units_in(text, name, dialect) > Int.max_value()
-      } else {
-        units_in(text, name, dialect) == 0
+    is_bare(text, name, dialect) == (item is :bare(sku) and sku == name)
+      and (if item is :counted(_, sku) { ends_in(text, name, dialect) == (sku == name) })
+      and match item {
+        :bare(sku) => units_in(text, name, dialect) == Int(sku == name)
+        :counted(some(count), sku) => units_in(text, name, dialect)
+          == if sku == name { count } else { 0 }
+        :counted(none, sku) => if sku == name {
+          units_in(text, name, dialect) > Int.max_value()
+        } else {
+          units_in(text, name, dialect) == 0
+        }
+        :unclear => units_in(text, name, dialect) == 0
       }
-      :unclear => units_in(text, name, dialect) == 0
-    }
   }
 }
 

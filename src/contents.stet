@@ -47,9 +47,7 @@ pub fn Contents.is_exact(self) -> Bool {
 // Whether every item can be understood.
 pub fn Contents.is_clear(self, ordered: Items) -> Bool {
   claim result == every item in @typed() { is_understood(item, ordered, @dialect) }
-  claim if result {
-    every item in @items { item is not :unclear }
-  }
+  claim if result { @has_no_stray_word() }
 
   @items.all(item => match item {
     :bare(sku) => ordered.has(sku)
@@ -62,13 +60,26 @@ pub fn Contents.is_clear(self, ordered: Items) -> Bool {
 pub fn Contents.find_impossible(self, ordered: Items) -> Str? {
   claim (result is none) == every item in @typed() { fits_within(item, ordered, @dialect) }
 
-  at = try @items.find_where(item => match item {
+  prove every i, item in @items {
+    is_impossible(item, ordered) == not fits_within(@typed()[i], ordered, @dialect)
+  }
+
+  at = try @items.find_where(item => is_impossible(item, ordered))
+  @text.split(',').list()[at].trim()
+}
+
+fn is_impossible(item: Item, ordered: Items) -> Bool {
+  match item {
     :counted(some(count), sku) => not (1 <= count <= (ordered.get(sku) else 0))
     :counted(none, _) => true
     :bare(_) | :unclear => false
-  })
+  }
+}
 
-  @text.split(',').list()[at].trim()
+spec fn Contents.has_no_stray_word(self) -> Bool {
+  every item in @items {
+    item is :counted(_, _) or (item is :bare(word) and is_name(word))
+  }
 }
 
 // Whether every item is of a SKU, and not of some other word.
@@ -125,8 +136,17 @@ pub fn Contents.add_to(self, edit totals: Totals, limit: fn(Str) -> Units) -> Te
 // Whether the list names just these SKUs, with these counts. A bare SKU may stand for more than
 // one.
 fn Contents.comes_to(self, items: Items) -> Bool {
-  proved require every item in @items { item is not :unclear }
-  claim result == (@names_skus() and comes_to(@typed(), items, @dialect))
+  proved require @has_no_stray_word()
+  claim result == comes_to(@typed(), items, @dialect)
+
+  prove every i, item in @items {
+    is_among(item, items) or not comes_to(@typed(), items, @dialect)
+  } by {
+    prove if item is :bare(sku) { units_among(@typed(), sku, @dialect) >= 1 }
+    prove if item is :counted(_, _) and not is_among(item, items) {
+      not fits_within(@typed()[i], items, @dialect)
+    }
+  }
 
   if not @items.all(item => is_among(item, items)) { return false }
   var totals: Totals = Map()

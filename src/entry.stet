@@ -11,7 +11,7 @@ import ./event_rules {
 }
 import ./events { Confirmation, Event, Instruction, RefundCause }
 import ./evidence { Evidence }
-import ./history { is_marked_by }
+import ./history { is_marked_by, marks_add_up }
 import ./mismatch { matches_record, stays_up_to_date }
 import ./new_workflow { Order, Refusal }
 import ./notes { later_notes_add_their_units, order_of_lines_is_ignored }
@@ -140,6 +140,7 @@ fn Entry.decide(edit self, event: Event) -> Outcome {
     if decision is :accepted(instruction) {
       proof stays_up_to_date(before, @record, event, instruction, order, record)
       @record = record
+      prove is_marked_by(old self, if instruction is some(given) { [given] } else { [] }, self)
     }
 
     agree = (decision is :accepted(_)) == (old_decision is :accepted(_))
@@ -156,7 +157,11 @@ fn Entry.decide(edit self, event: Event) -> Outcome {
   proof later_notes_add_their_units(@record.notes, record.notes, @confirmed, @record.lines)
   proof stays_borne_out(@record, record, @confirmed)
   if decision is :accepted(_) { @record = record }
+  spec issued: List<Instruction> = if decision is :accepted(some(given)) { [given] } else { [] }
+  spec unjudged = self
+  prove is_marked_by(old self, issued, unjudged)
   @hand_over()
+  proof marks_add_up(old self, issued, unjudged, [], self)
   Outcome { decided_by: :old, decision, has_just_crossed: @standing is :crossed(_) }
 }
 

@@ -71,6 +71,10 @@ spec fn flags_agree(record: Record) -> Bool {
 }
 
 pub fn Evidence.of(record: Record, confirmed: [Confirmation] = []) -> Evidence {
+  // Many claims call this, and they'd say nothing of a record for which it didn't return.
+  claim never panics
+  claim terminates
+
   claim succeeds == (are_possible(record.notes, confirmed, record.lines) and flags_agree(record))
   claim if succeeds {
     result.paid == record.paid

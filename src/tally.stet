@@ -98,6 +98,7 @@ pub fn Tallies.of(notes: [Text], confirmed: [Confirmation], ordered: Items) -> T
 
     proof earlier_notes_are_possible(notes, confirmed, ordered, at + 1)
     proof note_is_possible_if_taken(sent, back, notes[..at + 1], confirmed, ordered)
+    prove sent.parcels.unlisted <= at and back.parcels.unlisted <= at
     spec sent_before = sent
     spec back_before = back
     if read_any_parcel(note) is some(parcel) and is_name(parcel.label) {
@@ -130,7 +131,7 @@ fn answers_by_label(confirmed: [Confirmation], direction: Direction) -> Map<Name
 
 // A confirmed parcel's items, in `answer`, are counted in place of those that its note lists.
 fn Tally.add(edit self, parcel: ParcelNote, answer: read Items?, catalog: Catalog, ordered: Items) {
-  proved require is_name(parcel.label)
+  proved require is_name(parcel.label), @parcels.unlisted < 1 << 56
   proved require catalog.dialect is :lenient(skus) and identical(skus, ordered)
   claim succeeds == (old self).can_take(parcel.label, parcel.contents.parts(','), answer, ordered)
   claim if succeeds {
@@ -188,6 +189,7 @@ fn add_items(edit totals: Totals, items: Items) -> Bool {
 
 fn Parcels.add_unlisted(edit self, contents: Contents, ordered: Items) {
   proved require every item in contents.items { item is not :counted(none, _) }
+  proved require @unlisted < 1 << 56  // So one more is still a Size.
   claim gains_unlisted(old self, contents.typed(), contents.dialect, ordered, self)
   claim identical(@labels, old @labels), @inexact == old @inexact
 
@@ -302,7 +304,7 @@ spec fn Tally.can_take_note(
   }
 }
 
-// The two lemmas are about the last of the notes.
+// These lemmas are about the last of the notes.
 proof fn note_is_possible_if_taken(
   sent: Tally,
   back: Tally,
@@ -320,6 +322,9 @@ proof fn note_is_possible_if_taken(
 
   earlier = notes[..notes.size - 1]
   note = notes[notes.size - 1]
+  last_note_fits(sent, notes, confirmed, :sent, ordered)
+  last_note_fits(back, notes, confirmed, :back, ordered)
+  prove label_in(note, :sent) is none or label_in(note, :back) is none
   prove every direction: Direction {
     every sku: Name {
       units_in_listed_parcels(notes, confirmed, direction, ordered, sku)
@@ -364,5 +369,30 @@ proof fn taken_note_is_covered(
     total_of(after.totals, sku).at_least
       == total_of(before.totals, sku).at_least
         + units_if_listed(note, confirmed, direction, ordered, sku)
+  }
+}
+
+proof fn last_note_fits(
+  tally: Tally,
+  notes: [Text],
+  confirmed: [Confirmation],
+  direction: Direction,
+  ordered: Items,
+) {
+  require notes.size > 0, tally.covers(notes[..notes.size - 1], confirmed, direction, ordered)
+  claim every label: Name {
+    note = notes[notes.size - 1]
+    answer = confirmed_items(confirmed, direction, label)
+    if label_in(note, direction) == label {
+      tally.can_take(label, items_in(note), answer, ordered)
+        == (not notes_parcel(notes[..notes.size - 1], direction, label)
+          and (every item in items_in(note) { fits_order(item, ordered) })
+          and (if answer is some(items) { could_hold(items_in(note), ordered, items) })
+          and every sku: Name {
+            total_of(tally.totals, sku).at_least
+                + units_if_listed(note, confirmed, direction, ordered, sku)
+              <= Int.max_value()
+          })
+    }
   }
 }

@@ -84,6 +84,10 @@ fn is_all_tidy(contents: Contents, order: Order) -> Bool {
     }
   }
 
+  prove every i, item in contents.items {
+    (item is :counted(_, sku) and order.lines.has(sku)) == is_tidy(contents.typed()[i], order)
+  }
+
   contents.items.all(item => item is :counted(_, sku) and order.lines.has(sku))
 }
 
