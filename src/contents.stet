@@ -1,6 +1,7 @@
 // Reads the items that a note lists, as in "2 x MUG, TEE", and adds them up.
 import ./catalog { Catalog, Dialect, Item, is_read_as }
-import ./events { Items, Name, Units, is_name }
+import ./events { Direction, Items, Name, Units, is_name }
+import ./new_workflow { Order }
 import ./notes {
   comes_to, could_describe, fits_within, is_bare, is_counted, is_understood, lists_just,
   units_among, units_in,
@@ -97,19 +98,31 @@ pub spec fn gains(before: Totals, typed: [List<u8>], dialect: Dialect, after: To
   }
 }
 
+// The most that each SKU may add up to. It's not a closure, since claims about one are only proved
+// for the closures that are passed.
+pub type Limit = largest_int | held_by(read Items) | moved_by(read Order, Direction)
+
+pub fn Limit.on(self, sku: Str) -> Units {
+  match self {
+    :largest_int => Int.max_value()
+    :held_by(items) => items.get(sku) else 0
+    :moved_by(order, direction) => order.units_moved(direction, sku)
+  }
+}
+
 // Adds the items to the totals. It stops at a SKU that would go over its limit, and returns that.
-pub fn Contents.add_to(self, edit totals: Totals, limit: fn(Str) -> Units) -> Text? {
+pub fn Contents.add_to(self, edit totals: Totals, limit: Limit) -> Text? {
   proved require @names_skus()
-  proved require every sku: Name { total_of(totals, sku).at_least <= limit(sku) }
+  proved require every sku: Name { total_of(totals, sku).at_least <= limit.on(sku) }
   claim (result is none) == every sku: Name {
-    total_of(old totals, sku).at_least + units_among(@typed(), sku, @dialect) <= limit(sku)
+    total_of(old totals, sku).at_least + units_among(@typed(), sku, @dialect) <= limit.on(sku)
   }
 
   claim if result is none { gains(old totals, @typed(), @dialect, totals) }
 
   for at, item in @items {
     invariant gains(old totals, @typed()[..at], @dialect, totals)
-    invariant every name: Name { total_of(totals, name).at_least <= limit(name) }
+    invariant every name: Name { total_of(totals, name).at_least <= limit.on(name) }
 
     // The later items only add to the totals, so one that's already too high stays so.
     prove every name: Name {
@@ -125,7 +138,7 @@ pub fn Contents.add_to(self, edit totals: Totals, limit: fn(Str) -> Units) -> Te
 
     edit total = totals.get_or_insert(sku, Noted {})
     units = count else return sku
-    if units > limit(sku) - total.at_least { return sku }
+    if units > limit.on(sku) - total.at_least { return sku }
     total.at_least += units
     if item is :bare(_) { total.is_uncounted = true }
   }
@@ -150,7 +163,7 @@ fn Contents.comes_to(self, items: Items) -> Bool {
 
   if not @items.all(item => is_among(item, items)) { return false }
   var totals: Totals = Map()
-  if @add_to(edit totals, sku => items.get(sku) else 0) is not none { return false }
+  if @add_to(edit totals, :held_by(items)) is not none { return false }
   items.all((sku, count) => {
     total = total_of(totals, sku)
     total.at_least == count or total.is_uncounted

@@ -2,11 +2,14 @@ import ./samples { items }
 
 test "items add up, and stop at the first SKU that goes over its limit" {
   catalog = Catalog.of(:strict)
+  limits = items("MUG=3 TEE=3")
   var totals: Totals = Map()
-  expect Contents.read(catalog, "2 x MUG, TEE, 1 x MUG").add_to(edit totals, _ => 3) is none
+  expect Contents.read(catalog, "2 x MUG, TEE, 1 x MUG").add_to(edit totals, :held_by(limits))
+    is none
   expect total_of(totals, "MUG") == Noted { at_least: 3 }
   expect total_of(totals, "TEE") == Noted { at_least: 1, is_uncounted: true }
-  expect Contents.read(catalog, "0 x MUG, 3 x TEE, MUG").add_to(edit totals, _ => 3) == "TEE"
+  expect Contents.read(catalog, "0 x MUG, 3 x TEE, MUG").add_to(edit totals, :held_by(limits))
+    == "TEE"
 }
 
 test "a list is of just some items if every count is there, and right" {

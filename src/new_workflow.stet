@@ -1,6 +1,6 @@
 // The new workflow, which counts the units of each line in each state.
 import json { Json }
-import ./events { Count, Event, Instruction, Items, Name, Parcel, Units }
+import ./events { Count, Direction, Event, Instruction, Items, Name, Parcel, Units }
 
 pub type Line {
   pub readonly ordered: Count,
@@ -100,6 +100,12 @@ fn items_by(lines: Map<Name, Line>, count: fn(Line) -> Units) -> Items? {
 fn units_of(items: Items, sku: Str) -> Units { items.get(sku) else 0 }
 
 pub fn Order.has_waiting(self) -> Bool { @lines.any((_, line) => line.waiting > 0) }
+
+// The units of a SKU that have ever gone that way.
+pub fn Order.units_moved(self, direction: Direction, sku: Str) -> Units {
+  line = @lines.get(sku) else return 0
+  if direction is :sent { line.shipped + line.returned } else { line.returned }
+}
 
 fn Order.has_ordered(self, items: Items) -> Bool { items.all((sku, _) => @lines.has(sku)) }
 

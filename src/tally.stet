@@ -160,7 +160,7 @@ fn Tally.add(edit self, parcel: ParcelNote, answer: read Items?, catalog: Catalo
   if not contents.is_exact() { @parcels.inexact.push(label) }
   if not contents.is_clear(ordered) {
     @parcels.add_unlisted(contents, ordered)
-  } else if contents.add_to(edit @totals, _ => Int.max_value()) is not none {
+  } else if contents.add_to(edit @totals, :largest_int) is not none {
     fail too_many_going(direction)
   }
 }

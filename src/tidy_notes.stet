@@ -2,7 +2,7 @@
 // order may have crossed with less than any other note names.
 import ./catalog { Catalog }
 import ./contents { Contents, Totals, total_of }
-import ./events { Confirmation, Direction, Event, Instruction, Items, Name, Units }
+import ./events { Confirmation, Direction, Event, Instruction, Items, Name }
 import ./history { has_all_named }
 import ./new_workflow { Order, accounts_for, is_possible, leads_to }
 import ./notes {
@@ -39,16 +39,10 @@ pub spec fn counts_tidy_notes(order: Order, notes: [Text]) -> Bool {
   }
 }
 
-// The units of a SKU that the order counts as having gone that way.
-fn units_moved(order: Order, direction: Direction, sku: Str) -> Units {
-  line = order.lines.get(sku) else return 0
-  if direction is :sent { line.shipped + line.returned } else { line.returned }
-}
-
 // Finds a SKU of which the tidy notes have more going that way than the order counts.
 pub fn find_uncounted(order: Order, notes: [Text], direction: Direction) -> Text? {
   claim (result is none) == every sku, _ in order.lines {
-    tidy_units(notes, direction, order, sku) <= units_moved(order, direction, sku)
+    tidy_units(notes, direction, order, sku) <= order.units_moved(direction, sku)
   }
 
   catalog = Catalog.of(:strict)
@@ -56,7 +50,7 @@ pub fn find_uncounted(order: Order, notes: [Text], direction: Direction) -> Text
   for at, note in notes {
     invariant every sku: Name {
       total_of(totals, sku).at_least == tidy_units(notes[..at], direction, order, sku)
-        and total_of(totals, sku).at_least <= units_moved(order, direction, sku)
+        and total_of(totals, sku).at_least <= order.units_moved(direction, sku)
     }
 
     // The later notes only add to the counts, so one that's already too high stays so.
@@ -68,7 +62,7 @@ pub fn find_uncounted(order: Order, notes: [Text], direction: Direction) -> Text
     parcel = read_parcel(note, direction) else continue
     contents = Contents.read(catalog, parcel.contents)
     if not is_all_tidy(contents, order) { continue }
-    uncounted = contents.add_to(edit totals, sku => units_moved(order, direction, sku))
+    uncounted = contents.add_to(edit totals, :moved_by(order, direction))
     if uncounted is not none { return uncounted }
   }
 
