@@ -13,7 +13,8 @@ pub data Noted {
   is_uncounted: Bool = false,  // A note names the SKU with no count, which adds 1 to `at_least`.
 }
 
-pub type Totals = Map<Name, Noted>
+// By SKU. The keys aren't Names, which would be checked again for every item.
+pub type Totals = Map<Text, Noted>
 
 pub fn total_of(totals: Totals, sku: Str) -> Noted { totals.get(sku) else Noted {} }
 

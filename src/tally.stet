@@ -2,13 +2,13 @@
 import ./catalog { Catalog, Dialect }
 import ./contents { Contents, Noted, Totals, gains, total_of }
 import ./contradiction { Contradiction, too_many_going }
-import ./events { Confirmation, Direction, Items, Name, is_name, parcel_of }
+import ./events { Confirmation, Direction, Items, Name, parcel_of }
 import ./notes {
   are_possible, confirmed_items, could_hold, earlier_notes_are_possible, fits_order, is_counted,
   is_understood, items_in, label_in, notes_bare, notes_inexactly, notes_parcel, units_among,
   units_if_listed, units_in_listed_parcels, units_in_unlisted_parcels, unlisted_parcels,
 }
-import ./parcel_note { ParcelNote, is_comment, read_any_parcel }
+import ./parcel_note { is_comment, read_any_parcel }
 
 // A sum of counts is only compared with an order's, so it's enough to know that it's beyond them
 // all.
@@ -24,7 +24,7 @@ pub data Parcels {
   inexact: List<Name> = [],  // Those whose exact contents aren't known, in their notes' order.
 
   // What the unlisted ones' readable items add up to. They may have held less.
-  unlisted_units: Map<Name, CappedUnits> = Map(),
+  unlisted_units: Map<Text, CappedUnits> = Map(),
 }
 
 pub fn Parcels.units_in_unlisted(self, sku: Name) -> CappedUnits { @unlisted_units.get(sku) else 0 }
@@ -101,11 +101,15 @@ pub fn Tallies.of(notes: [Text], confirmed: [Confirmation], ordered: Items) -> T
     prove sent.parcels.unlisted <= at and back.parcels.unlisted <= at
     spec sent_before = sent
     spec back_before = back
-    if read_any_parcel(note) is some(parcel) and is_name(parcel.label) {
+    if read_any_parcel(note) is some(parcel) and Name.of(parcel.label) is some(label) {
       edit tally = if parcel.direction is :sent { sent } else { back }
       answers = if parcel.direction is :sent { shipments } else { returns }
-      tally.add(parcel, answers.get(parcel.label), catalog, ordered)
+      contents = Contents.read(catalog, parcel.contents)
+      prove are_possible(notes[..at + 1], confirmed, ordered)
+        == tally.can_take(label, contents.typed(), answers.get(label), ordered)
+      tally.add(parcel.direction, label, contents, answers.get(label), ordered)
     } else if not is_comment(note) {
+      prove not are_possible(notes[..at + 1], confirmed, ordered)
       fail Contradiction.unknown_note(note)
     }
 
@@ -130,20 +134,24 @@ fn answers_by_label(confirmed: [Confirmation], direction: Direction) -> Map<Name
 }
 
 // A confirmed parcel's items, in `answer`, are counted in place of those that its note lists.
-fn Tally.add(edit self, parcel: ParcelNote, answer: read Items?, catalog: Catalog, ordered: Items) {
-  proved require is_name(parcel.label), @parcels.unlisted < 1 << 56
-  proved require catalog.dialect is :lenient(skus) and identical(skus, ordered)
-  claim succeeds == (old self).can_take(parcel.label, parcel.contents.parts(','), answer, ordered)
+fn Tally.add(
+  edit self,
+  direction: Direction,
+  label: Name,
+  contents: Contents,
+  answer: read Items?,
+  ordered: Items,
+) {
+  proved require @parcels.unlisted < 1 << 56
+  proved require contents.dialect is :lenient(skus) and identical(skus, ordered)
+  claim succeeds == (old self).can_take(label, contents.typed(), answer, ordered)
   claim if succeeds {
-    takes(old self, parcel.label, parcel.contents.parts(','), answer, ordered, self)
+    takes(old self, label, contents.typed(), answer, ordered, self)
   }
 
-  ParcelNote { direction, label, .. } = parcel
-  if @parcels.labels.has(label) { fail Contradiction.repeated_parcel(label) }
-  @parcels.labels.add(label)
+  if not @parcels.labels.add(label) { fail Contradiction.repeated_parcel(label) }
 
   // A confirmation doesn't excuse an impossible note.
-  contents = Contents.read(catalog, parcel.contents)
   if contents.find_impossible(ordered) is some(item) {
     fail Contradiction.impossible_item(label, item)
   }
@@ -188,7 +196,10 @@ fn add_items(edit totals: Totals, items: Items) -> Bool {
 }
 
 fn Parcels.add_unlisted(edit self, contents: Contents, ordered: Items) {
-  proved require every item in contents.items { item is not :counted(none, _) }
+  proved require every item in contents.items {
+    if item is :counted(count, _) { count is some(units) and units >= 1 }
+  }
+
   proved require @unlisted < 1 << 56  // So one more is still a Size.
   claim gains_unlisted(old self, contents.typed(), contents.dialect, ordered, self)
   claim identical(@labels, old @labels), @inexact == old @inexact
@@ -203,12 +214,11 @@ fn Parcels.add_unlisted(edit self, contents: Contents, ordered: Items) {
     }
 
     (sku, count): (Str, Int) = match item {
-      :bare(sku) => (sku, 1)
+      :bare(sku) if ordered.has(sku) => (sku, 1)
       :counted(some(count), sku) => (sku, count)
       else => continue
     }
 
-    if not ordered.has(sku) { continue }
     edit total = @unlisted_units.get_or_insert(sku, 0)
     total = min(total + count, beyond_any_order)
   }
