@@ -49,13 +49,14 @@ fn index(skus: Counts) -> Map<Text, Str?> {
   by_lowercase
 }
 
-// Returns the word itself if it means none of the SKUs.
-fn Catalog.spell(self, word: Str) -> Str {
-  claim result == meaning(word, @dialect)
+// Finds the one of the order's SKUs that the word means. The strict dialect knows of none.
+fn Catalog.find_sku(self, word: Str) -> Str? {
+  claim (result else word) == meaning(word, @dialect)
+  claim (result is not none) == (@dialect is :lenient(skus) and skus.has(result else word))
 
-  :lenient(skus) = @dialect else return word
+  :lenient(skus) = @dialect else return none
   if skus.has(word) { return word }
-  if @by_lowercase.get(word.lower_ascii()) is some(some(only)) { only } else { word }
+  try @by_lowercase.get(word.lower_ascii())
 }
 
 pub type Item =
@@ -86,11 +87,11 @@ pub fn Catalog.read(self, item: Str) -> Item {
   claim is_read_as(item, @dialect, result)
 
   words = item.words().list()
-  if words is [word] { return :bare(@spell(word)) }
+  word = words.last() else return :unclear
+  if words.size == 1 { return :bare(@find_sku(word) else word) }
   digits = read_count(words) else return :unclear
-  sku = @spell(words[words.size - 1])
-  has_count = words is [_, "x", _] or (@dialect is :lenient(skus) and skus.has(sku))
-  if has_count { :counted(digits.to_int(), sku) } else { :unclear }
+  if @find_sku(word) is some(sku) { return :counted(digits.to_int(), sku) }
+  if words is [_, "x", _] { :counted(digits.to_int(), word) } else { :unclear }
 }
 
 fn read_count(words: [Str]) -> Str? {
