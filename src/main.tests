@@ -1,15 +1,17 @@
 // These tests run the real main, and the real Python module, on a simulated machine.
-import format
 import server/scenarios {
   CommandResult, check_all_or_nothing, check_concurrent, main_host, read_file, run_command,
   write_file,
 }
-import ./entry { Entry }
-import ./events { Confirmation, Event }
+import ./events { Event }
 import ./old_workflow { Record }
 import ./samples {
-  confirm_refund, confirm_return, confirm_shipment, items, old_record, packed, ship, ship_rest,
+  confirm_refund, confirm_return, confirm_shipment, old_record, partly_shipped, ship, ship_rest,
   take_back,
+}
+import ./scenes/helpers {
+  ambiguous, confirmed_as, count_instructions, crossed, expect_refused_book, held, mend,
+  notices_for, order, rehearsal, report_of, saved_entry, write_book, write_events,
 }
 
 const example_book: [u8] = embed "../example/book.json"
@@ -29,18 +31,16 @@ const example_standings = """
 
   """
 
-const rehearsal =
-  "\nThis was a rehearsal, so ship and refund nothing. Add --save to make it count.\n"
+// Only this file can name main, so the other scenes start from here.
+pub fn with_machine(scene: fn()) { scenarios.run(main, autostart: false, scene) }
 
 fn with_example(scene: fn()) {
-  scenarios.run(main, autostart: false, () => {
+  with_machine(() => {
     write_file("book", example_book)
     write_file("events", example_events)
     scene()
   })
 }
-
-fn with_record(record: Str) -> Text { `{"orders": {"A": {"record": ` + record + "}}}" }
 
 test "it lists the orders that cross, and explains the others" with scenarios {
   with_example(() => {
@@ -49,17 +49,16 @@ test "it lists the orders that cross, and explains the others" with scenarios {
 }
 
 test "a book that can't be trusted is refused whole" with scenarios {
-  entry = `{"record": {"lines": {"MUG": 1}}}`
   contents = each(
     "",
-    `{"orders": {"A": ` + entry + `, "A": ` + entry + "}}",
-    with_record(`{"lines": {"MUG": 1, "MUG": 2}}`),
-    with_record(`{"lines": {"MUG": 1}, "refundd": true}`),
-    with_record(`{"lines": {"MUG": 0}}`),
-    with_record(`{"lines": {"BIG MUG": 1}}`),
-    with_record(`{"lines": {}}`),
+    `{"orders": {"A": {"record": {"lines": {"MUG": 1}}}, "A": {"record": {"lines": {"MUG": 1}}}}}`,
+    `{"orders": {"A": {"record": {"lines": {"MUG": 1, "MUG": 2}}}}}`,
+    `{"orders": {"A": {"record": {"lines": {"MUG": 1}, "refundd": true}}}}`,
+    `{"orders": {"A": {"record": {"lines": {"MUG": 0}}}}}`,
+    `{"orders": {"A": {"record": {"lines": {"BIG MUG": 1}}}}}`,
+    `{"orders": {"A": {"record": {"lines": {}}}}}`,
   )
-  with_example(() => {
+  with_machine(() => {
     write_file("book", contents)
     outcome = run_command("book")
     expect outcome.exit_code == 1
@@ -69,8 +68,8 @@ test "a book that can't be trusted is refused whole" with scenarios {
 }
 
 test "a note can't forge a row of the report" with scenarios {
-  with_example(() => {
-    write_file("book", with_record(`{"lines": {"MUG": 1}, "notes": ["x\n  B: paid"]}`))
+  with_machine(() => {
+    write_book([order("A", old_record("MUG=1", "", ["x\n  B: paid"]))])
     expect run_command("book --save").stdout.lines().size == 4
   })
 }
@@ -156,8 +155,6 @@ test "an unknown field is reported on its own line of the file" with scenarios {
   })
 }
 
-fn count_instructions(report: Str) -> Int { report.count("SHIP") + report.count("REFUND") }
-
 test "a rehearsal leaves the book alone" with scenarios {
   with_example(() => {
     expect run_command("book events").stdout.ends_with(rehearsal)
@@ -204,50 +201,16 @@ test "events give the same book, however they're split between runs" with scenar
 }
 
 test "a hold outlasts a run, until a person deletes it" with scenarios {
-  sound = `{"lines": {"MUG": 2}, "paid": true, "partial": true, "notes": ["shipped P1: 1 x MUG"]}`
-  with_example(() => {
-    write_file("book", with_record(sound + `, "standing": {"held": "it was odd"}`))
+  sound = partly_shipped("MUG=2", "1 x MUG")
+  with_machine(() => {
+    write_book([order("A", sound, held("it was odd"))])
     for _ in 0..2 {
       expect run_command("book --save").stdout.contains("  A: held for review: it was odd\n")
     }
 
-    write_file("book", with_record(sound))
+    write_book([order("A", sound)])
     expect run_command("book --save").stdout.contains("  A: paid; MUG 1 waiting, 1 shipped\n")
   })
-}
-
-// Replaces order A's record and deletes its standing, as a person does to release it.
-fn mend(record: Record) {
-  text = read_file("book") else panic("the book is gone")
-  saved = json.parse(text)
-  var entry = json.encode(record)
-  for field in saved.at("orders").at("A").entries() {
-    if field.name is not "record" | "standing" {
-      entry.add(", \"{field.name}\": {field.value.json()}")
-    }
-  }
-
-  write_file("book", with_record(entry))
-}
-
-fn notices_for(order: Str, events: [Event]) -> Text {
-  events
-    .map(event => json.encode(Notice { order, event: format.Flat { value: event } }) + "\n")
-    .join("")
-}
-
-fn write_events(events: [Event]) { write_file("events", notices_for("A", events)) }
-
-// Follows order A through the events and saves, and returns the report.
-fn report_of(events: [Event]) -> Text {
-  write_events(events)
-  outcome = run_command("book events --save")
-  expect outcome.exit_code == 0 and outcome.stderr == ""
-  outcome.stdout
-}
-
-fn write_order(lines: Str, flags: Str, notes: [Str] = []) {
-  write_file("book", with_record(json.encode(old_record(lines, flags, notes))))
 }
 
 test "an order with two readings refuses a parcel that neither allows" with scenarios {
@@ -270,8 +233,8 @@ test "an order with two readings refuses a parcel that neither allows" with scen
     Left behind, after their events (0)
 
     """
-  with_example(() => {
-    write_order("MUG=3", "paid partial", ["shipped P1: MUG"])
+  with_machine(() => {
+    write_book([order("A", old_record("MUG=3", "paid partial", ["shipped P1: MUG"]))])
     shipments = [ship("P1", "MUG=3"), ship("P2", "MUG=3"), ship("P3", "HAT=9")]
     expect report_of(shipments + [take_back("R1", "MUG=4"), take_back("R1", "MUG=3")]) == expected
   })
@@ -295,8 +258,13 @@ test "units that came back had gone out, so they can't be waiting" with scenario
     Left behind, after their events (0)
 
     """
-  with_example(() => {
-    write_order("MUG=3", "paid partial returned", ["shipped P1: MUG", "returned R1: 2 x MUG"])
+  with_machine(() => {
+    write_book([
+      order("A", old_record("MUG=3", "paid partial returned", [
+        "shipped P1: MUG",
+        "returned R1: 2 x MUG",
+      ])),
+    ])
     expect report_of([ship("P2", "MUG=2"), ship("P2", "MUG=1"), ship_rest("P3")]) == expected
   })
 }
@@ -322,8 +290,8 @@ test "a held order records what happens, but ships and refunds nothing" with sce
       A: held for review: it's marked partial, with no note of a shipment
 
     """
-  with_example(() => {
-    write_order("RUG=2", "paid partial")
+  with_machine(() => {
+    write_book([order("A", old_record("RUG=2", "paid partial"))])
     expect report_of([
       ship("P1", "RUG=1"),
       ship_rest("P2"),
@@ -333,7 +301,7 @@ test "a held order records what happens, but ships and refunds nothing" with sce
       :refund,
     ]) == expected
 
-    write_order("RUG=2", "partial")
+    write_book([order("A", old_record("RUG=2", "partial"))])
     expect report_of([:pay]).contains("  A pay [old]: recorded\n")
   })
 }
@@ -349,8 +317,8 @@ test "a mended record can't make the command ship or refund again" with scenario
     (:refund, "paid canceled", []),
   )
   first_flags = if event is :refund { "paid partial canceled" } else { "paid partial" }
-  with_example(() => {
-    write_order("RUG=4 HAT=2", first_flags, ["shipped P1: HAT"])
+  with_machine(() => {
+    write_book([order("A", old_record("RUG=4 HAT=2", first_flags, ["shipped P1: HAT"]))])
     write_events([event])
     expect count_instructions(run_command("book events --save").stdout) == 1
 
@@ -372,8 +340,8 @@ test "a mended record that shows what was issued crosses, and sends just the res
     ("paid partial", "shipped P2: 1x rug, 1 Mat, 1 X RUG", known, "SHIP 1 x RUG"),
     ("paid partial shipped", "comment: P2 had the rest", too_much, "refused, nothing is waiting"),
   )
-  with_example(() => {
-    write_order("RUG=3 MAT=1 HAT=2", "paid partial", ["shipped P1: HAT"])
+  with_machine(() => {
+    write_book([order("A", old_record("RUG=3 MAT=1 HAT=2", "paid partial", ["shipped P1: HAT"]))])
     write_events([ship("P2", "RUG=2 MAT=1")])
     expect count_instructions(run_command("book events --save").stdout) == 1
 
@@ -382,52 +350,6 @@ test "a mended record that shows what was issued crosses, and sends just the res
     expect run_command("book events --save").stdout
       .contains("  A ship P2 [new]: refused, {refusal}\n  A ship_rest P3 [new]: {rest}\n")
   })
-}
-
-// `units` has those of the line's counts that aren't 0.
-fn crossed_line(ordered: Int, units: Str) -> Map<Text, Int> {
-  counts = items(units)
-  var line = Map<Text, Int>()
-  line["ordered"] = ordered
-  for state in ["waiting", "shipped", "canceled", "returned", "refunded"] {
-    line[state] = counts.get(state) else 0
-  }
-
-  line
-}
-
-// Order A has crossed. `units` has the counts of each of the record's lines, between semicolons.
-fn write_crossed(
-  record: Record,
-  units: Str,
-  shipments: Str = "",
-  returns: Str = "",
-  is_paid: Bool = true,
-  confirmed: [Confirmation] = [],
-) {
-  var lines = Map<Text, Map<Text, Int>>()
-  for at, sku in record.lines.keys() {
-    lines[sku] = crossed_line(record.lines[sku], units.split(';').list()[at])
-  }
-
-  order = json.object()
-    .put("paid", is_paid)
-    .put("lines", lines)
-    .put("shipments", shipments.words().map(label => "{label}"))
-    .put("returns", returns.words().map(label => "{label}"))
-    .finish()
-  standing = `, "standing": {"crossed": ` + order + `}, "confirmed": ` + json.encode(confirmed)
-  write_file("book", with_record(json.encode(record) + standing))
-}
-
-// Neither a rehearsal nor a save follows the events, or changes the book.
-fn expect_refused_book(problem: Str) {
-  before = read_file("book")
-  for command in ["book events", "book events --save"] {
-    expect run_command(command)
-      == CommandResult { exit_code: 1, stderr: "handover: book: order A: {problem}\n" }
-    expect read_file("book") == before
-  }
 }
 
 test "a book is refused if the old system has acted on a crossed order" with scenarios {
@@ -450,31 +372,29 @@ test "a book is refused if the old system has acted on a crossed order" with sce
     ("paid canceled refunded", "comment", "canceled=4", "is marked refunded, while no unit is"),
     ("paid shipped refunded", "comment", "returned=4", "is marked refunded, while no unit is"),
   )
-  with_example(() => {
-    write_crossed(old_record("MUG=4", flags, [note]), units, shipments: "P0")
-    write_events([ship_rest("P2"), :refund])
+  with_machine(() => {
+    write_book([order("A", old_record("MUG=4", flags, [note]), crossed("MUG: {units}", "P0"))])
     expect_refused_book("it has crossed, but its record {problem}")
   })
 }
 
 test "a book is refused if the old system took a crossed order's payment" with scenarios {
-  with_example(() => {
-    write_crossed(old_record("MUG=4", "paid"), "waiting=4", is_paid: false)
+  with_machine(() => {
+    write_book([order("A", old_record("MUG=4", "paid"), crossed("MUG: waiting=4", is_paid: false))])
     expect_refused_book("it has crossed, but its record is marked paid, while the order isn't")
   })
 }
 
 test "a book is refused if a crossed order's notes were corrected to more than it counts"
     with scenarios {
-  with_example(() => {
-    write_crossed(partly_shipped("MUG=3", "3 x MUG"), "waiting=2 shipped=1", "P1")
-    write_events([ship_rest("P2")])
+  with_machine(() => {
+    standing = crossed("MUG: waiting=2 shipped=1", "P1")
+    write_book([order("A", partly_shipped("MUG=3", "3 x MUG"), standing)])
     expect_refused_book("it has crossed, but its record notes more MUG in shipments than it counts")
 
     notes = ["returned R1: 2 x MUG", "returned R2: 1 x MUG"]
     record = old_record("MUG=4", "paid shipped returned", notes)
-    write_crossed(record, "shipped=2 returned=2", returns: "R1 R2")
-    write_events([:refund])
+    write_book([order("A", record, crossed("MUG: shipped=2 returned=2", returns: "R1 R2"))])
     expect_refused_book("it has crossed, but its record notes more MUG in returns than it counts")
   })
 }
@@ -484,55 +404,57 @@ test "a crossed order that an earlier version may have saved still opens" with s
   (record, units, answer, row): (Record, Str, Str, Str) = each(
     (
       old_record("MUG=3", flags, ["shipped P1: 2 x MUG", "returned R1: 1 x MUG"]),
-      "waiting=1 shipped=1 returned=1",
+      "MUG: waiting=1 shipped=1 returned=1",
       "",
       "MUG 1 waiting, 1 shipped, 1 returned",
     ),
-    (partly_shipped("MUG=3", "2x MUG"), "waiting=2 shipped=1", "MUG=1", "MUG 2 waiting, 1 shipped"),
+    (
+      partly_shipped("MUG=3", "2x MUG"),
+      "MUG: waiting=2 shipped=1",
+      "MUG=1",
+      "MUG 2 waiting, 1 shipped",
+    ),
     (
       partly_shipped("MUG=3", "3 x MUG, one short"),
-      "waiting=1 shipped=2",
+      "MUG: waiting=1 shipped=2",
       "MUG=2",
       "MUG 1 waiting, 2 shipped",
     ),
     (
       old_record("MUG=1 TEE=1", flags, ["shipped P1: 1 x MUG", "returned R1: 1 x TEE, damaged"]),
-      "returned=1; waiting=1",
+      "MUG: returned=1; TEE: waiting=1",
       "",
       "MUG 1 returned; TEE 1 waiting",
     ),
   )
-  confirmed: List<Confirmation> = if answer == "" { [] } else { [:shipment(packed("P1", answer))] }
+  confirmed = if answer == "" { "[]" } else { confirmed_as(answer) }
+  standing = crossed(units, "P1", if record.returned { "R1" } else { "" })
   expected = "Crossed over (1)\n  A: paid; {row}\n\nLeft behind (0)\n{rehearsal}"
-  with_example(() => {
-    write_crossed(
-      record,
-      units,
-      "P1",
-      if record.returned { "R1" } else { "" },
-      confirmed: confirmed,
-    )
+  with_machine(() => {
+    write_book([order("A", record, standing, confirmed: confirmed)])
     expect run_command("book") == CommandResult { stdout: expected }
   })
 }
 
 test "an order that crossed with a refund of nothing is still followed" with scenarios {
   notes = ["shipped P1: 4 x MUG", "comment: customer rang"]
-  with_example(() => {
-    write_crossed(old_record("MUG=4", "paid partial canceled refunded", notes), "shipped=4", "P1")
+  with_machine(() => {
+    record = old_record("MUG=4", "paid partial canceled refunded", notes)
+    write_book([order("A", record, crossed("MUG: shipped=4", "P1"))])
     expect report_of([:refund]).contains("  A refund [new]: refused, nothing is owed\n")
   })
 }
 
 test "a crossed order that's brought up to date sends and pays just what's still due"
     with scenarios {
-  with_example(() => {
+  with_machine(() => {
     shipped = old_record("MUG=4", "paid partial", ["shipped P1: 3 x MUG"])
-    write_crossed(shipped, "waiting=1 shipped=3", "P1")
+    write_book([order("A", shipped, crossed("MUG: waiting=1 shipped=3", "P1"))])
     report = report_of([ship("P1", "MUG=1"), ship_rest("P2")])
     expect count_instructions(report) == 1 and report.contains("P2 [new]: SHIP 1 x MUG\n")
 
-    write_crossed(old_record("MUG=4", "paid canceled refunded"), "canceled=4 refunded=4")
+    refunded = old_record("MUG=4", "paid canceled refunded")
+    write_book([order("A", refunded, crossed("MUG: canceled=4 refunded=4"))])
     expect count_instructions(report_of([:cancel, :refund])) == 0
   })
 }
@@ -545,8 +467,8 @@ test "a mend that drops a return can't get it refunded again" with scenarios {
     ["returned R1: 1 x MUG", "shipped R2: 1 x MUG"],
   )
   entry = `{"return":{"parcel":"R2","items":{"MUG":1}}}`
-  with_example(() => {
-    write_order("MUG=3", "paid shipped returned", ["returned R1: MUG"])
+  with_machine(() => {
+    write_book([order("A", old_record("MUG=3", "paid shipped returned", ["returned R1: MUG"]))])
     expect count_instructions(report_of([take_back("R2", "MUG=1"), :refund])) == 1
 
     mend(old_record("MUG=3", "paid shipped returned refunded", notes))
@@ -559,8 +481,13 @@ test "a mend that drops a return can't get it refunded again" with scenarios {
 }
 
 test "a mend that drops a cancellation can't get it refunded again" with scenarios {
-  with_example(() => {
-    write_order("MUG=3", "paid partial returned", ["shipped P1: MUG", "returned R1: 1 x MUG"])
+  with_machine(() => {
+    write_book([
+      order("A", old_record("MUG=3", "paid partial returned", [
+        "shipped P1: MUG",
+        "returned R1: 1 x MUG",
+      ])),
+    ])
     expect count_instructions(report_of([:cancel, :refund])) == 1
 
     notes = ["shipped P1: 1 x MUG", "returned R1: 1 x MUG"]
@@ -569,28 +496,27 @@ test "a mend that drops a cancellation can't get it refunded again" with scenari
   })
 }
 
-fn saved_recorded() -> Text { json.encode(saved_entry().recorded) }
-
 test "a save lists the returns and cancellations that were accepted before crossing"
     with scenarios {
   notes: List<Str> = each(["shipped P1: MUG"], [])
-  with_example(() => {
+  with_machine(() => {
     // The order with a note crosses as R1 comes back, and the other is held.
-    write_order("MUG=3", "paid partial", notes)
+    write_book([order("A", old_record("MUG=3", "paid partial", notes))])
     _ = report_of([:cancel, :cancel, take_back("R1", "MUG=3"), take_back("R1", "MUG=1")])
-    expect saved_recorded() == `["cancel",{"return":{"parcel":"R1","items":{"MUG":3}}}]`
+    expect json.encode(saved_entry().recorded)
+      == `["cancel",{"return":{"parcel":"R1","items":{"MUG":3}}}]`
     expect run_command("book").exit_code == 0
 
-    write_order("MUG=3", "paid partial", ["shipped P1: 2 x MUG"])
+    write_book([order("A", old_record("MUG=3", "paid partial", ["shipped P1: 2 x MUG"]))])
     expect report_of([:cancel, take_back("R1", "MUG=1")]).count("[new]: recorded") == 2
-    expect saved_recorded() == "[]"
+    expect json.encode(saved_entry().recorded) == "[]"
   })
 }
 
 test "a record that shows all that's recorded crosses, and is refunded once" with scenarios {
   notes = ["shipped P1: 2 x MUG", each("returned R2: 1 x MUG", "returned R2: 1x mug")]
-  record = json.encode(old_record("MUG=3", "paid partial canceled returned", notes))
-  recorded = `, "recorded": [{"return": {"parcel": "R2", "items": {"MUG": 1}}}, "cancel"]`
+  record = old_record("MUG=3", "paid partial canceled returned", notes)
+  recorded = `[{"return": {"parcel": "R2", "items": {"MUG": 1}}}, "cancel"]`
   rows = """
     Events (2)
       A return R2 [new]: refused, that parcel has already come back
@@ -599,37 +525,37 @@ test "a record that shows all that's recorded crosses, and is refunded once" wit
     Crossed over, after their events (1)
       A: paid; MUG 1 shipped, 1 canceled, 1 returned (2 refunded)
     """
-  with_example(() => {
-    write_file("book", with_record(record + recorded))
+  with_machine(() => {
+    write_book([order("A", record, recorded: recorded)])
     expect report_of([take_back("R2", "MUG=1"), :refund]).contains(rows)
   })
 }
 
 test "a book still opens if an earlier version shipped and refunded a held order" with scenarios {
   notes = ["shipped P2: 9 x HAT", "returned R1: 5 x MUG"]
-  record = json.encode(old_record("MUG=3", "paid partial canceled returned refunded", notes))
-  issued = `"issued": [{"ship": {"parcel": "P2", "items": {"HAT": 9}}}, "refund_by_hand"]`
-  with_example(() => {
-    write_file("book", with_record(record + `, "standing": {"held": "it was odd"}, ` + issued))
+  record = old_record("MUG=3", "paid partial canceled returned refunded", notes)
+  issued = `[{"ship": {"parcel": "P2", "items": {"HAT": 9}}}, "refund_by_hand"]`
+  with_machine(() => {
+    write_book([order("A", record, held("it was odd"), issued: issued)])
     expect report_of([]).contains("  A: held for review: it was odd\n")
-    expect saved_recorded() == "[]"
+    expect json.encode(saved_entry().recorded) == "[]"
   })
 }
 
 test "a note doesn't show a parcel of a SKU that its word may not mean" with scenarios {
   notes = ["shipped P1: 2{each("x", " x")} {each("mug", "Mug")}"]
-  record = json.encode(old_record("MUG=3 Mug=3", "paid partial", notes))
+  record = old_record("MUG=3 Mug=3", "paid partial", notes)
   entry = `{"ship":{"parcel":"P1","items":{"MUG":2}}}`
-  with_example(() => {
-    write_file("book", with_record("{record}, \"issued\": [{entry}]"))
+  with_machine(() => {
+    write_book([order("A", record, issued: "[{entry}]")])
     expect_refused_book("its record doesn't show {entry}, which was issued")
   })
 }
 
 test "a book still opens after a held order's return had a SKU in the wrong case" with scenarios {
   contents = each("mug=1", "mug=1 MUG=1")
-  with_example(() => {
-    write_order("MUG=3", "paid partial")
+  with_machine(() => {
+    write_book([order("A", old_record("MUG=3", "paid partial"))])
     history = [take_back("R1", contents)]
     expect report_of(history).contains("  A return R1 [old]: recorded\n")
     expect report_of(history).contains("refused, that parcel has already come back\n")
@@ -637,21 +563,15 @@ test "a book still opens after a held order's return had a SKU in the wrong case
 }
 
 test "a book still opens if an earlier version shipped a SKU in the wrong case" with scenarios {
-  record = json.encode(old_record("MUG=3", "paid partial", ["shipped P1: 2 x mug"]))
-  issued = `"issued": [{"ship": {"parcel": "P1", "items": {"mug": 2}}}]`
-  with_example(() => {
-    write_file("book", with_record(record + `, "standing": {"held": "it was odd"}, ` + issued))
+  record = old_record("MUG=3", "paid partial", ["shipped P1: 2 x mug"])
+  issued = `[{"ship": {"parcel": "P1", "items": {"mug": 2}}}]`
+  with_machine(() => {
+    write_book([order("A", record, held("it was odd"), issued: issued)])
     expect report_of([]).contains("  A: held for review: it was odd\n")
 
     mend(saved_entry().record)
     expect report_of([ship_rest("P2")]).contains("  A ship_rest P2 [new]: SHIP 1 x MUG\n")
   })
-}
-
-fn write_orders(records: [(Str, Record)]) {
-  var orders = Map<Text, Entry>()
-  for (id, record) in records { orders[id] = Entry.new(record) }
-  write_file("book", json.object().put("orders", orders).finish())
 }
 
 test "it lists what to look up for each order with two readings" with scenarios {
@@ -676,18 +596,15 @@ test "it lists what to look up for each order with two readings" with scenarios 
     """
   refunded = "paid partial canceled returned refunded"
   untidy = ["shipped P2: MUG", "returned R1", "shipped P3: 1 x TEE", "shipped P1: 1 x MUG, fragile"]
-  with_example(() => {
-    write_orders([
-      ("D-1", old_record("MUG=2", "paid")),
-      ("D-2", old_record("MUG=4 TEE=2", refunded, untidy)),
-      (
-        "D-3",
-        old_record("MUG=3", "paid partial shipped returned", [
-          "shipped P1: MUG", "returned R1: MUG",
-        ]),
-      ),
-      ("D-4", old_record("RUG=2", "paid partial")),
-      ("D-5", old_record("MUG=1 TEE=1", refunded, ["shipped P1: MUG", "returned R1"])),
+  with_machine(() => {
+    write_book([
+      order("D-1", old_record("MUG=2", "paid")),
+      order("D-2", old_record("MUG=4 TEE=2", refunded, untidy)),
+      order("D-3", old_record("MUG=3", "paid partial shipped returned", [
+        "shipped P1: MUG", "returned R1: MUG",
+      ])),
+      order("D-4", old_record("RUG=2", "paid partial")),
+      order("D-5", old_record("MUG=1 TEE=1", refunded, ["shipped P1: MUG", "returned R1"])),
     ])
     expect run_command("book --questions") == CommandResult { stdout: expected + rehearsal }
     expect run_command("book --questions --save") == CommandResult { stdout: expected }
@@ -702,24 +619,20 @@ test "the questions are those left after the events, even of an order that had n
   })
 }
 
-// Order A has five mugs, and `confirmed` is what's between that list's brackets.
-fn write_confirmed(note: Str, confirmed: Str) {
-  record = old_record("MUG=5", "paid partial returned", [note, "returned R1: MUG"])
-  write_file("book", with_record("{json.encode(record)}, \"confirmed\": [{confirmed}]"))
+fn five_mugs(shipment_note: Str) -> Record {
+  old_record("MUG=5", "paid partial returned", [shipment_note, "returned R1: MUG"])
 }
 
 const two_mugs_sent = `{"shipment": {"parcel": "P1", "items": {"MUG": 2}}}`
 
 test "a book's confirmations count as its records" with scenarios {
-  with_example(() => {
-    write_confirmed("shipped P1", two_mugs_sent)
+  with_machine(() => {
+    write_book([order("A", five_mugs("shipped P1"), confirmed: "[{two_mugs_sent}]")])
     expect run_command("book --questions").stdout
       .contains("To look up (1)\n  A: what was in return R1?\n")
 
-    write_confirmed(
-      "shipped P1",
-      two_mugs_sent + `, {"return": {"parcel": "R1", "items": {"MUG": 1}}}`,
-    )
+    one_back = `{"return": {"parcel": "R1", "items": {"MUG": 1}}}`
+    write_book([order("A", five_mugs("shipped P1"), confirmed: "[{two_mugs_sent}, {one_back}]")])
     expect run_command("book").stdout.contains("  A: paid; MUG 3 waiting, 1 shipped, 1 returned\n")
   })
 }
@@ -736,8 +649,8 @@ test "a book is refused if a record doesn't bear out what's confirmed" with scen
     ("shipped P1", "{two_mugs_sent}, {two_mugs_sent}", "shipment P1 is confirmed twice"),
     ("shipped P1", `{"refund": {"MUG": 1}}`, "a refund is confirmed, but it hasn't crossed"),
   )
-  with_example(() => {
-    write_confirmed(note, confirmed)
+  with_machine(() => {
+    write_book([order("A", five_mugs(note), confirmed: "[{confirmed}]")])
     expect_refused_book(problem)
   })
 }
@@ -748,21 +661,20 @@ test "an order is held if its confirmations fit their notes, but leave no readin
     ("shipped P1: 6 x MUG", "MUG=6", `parcel P1 can't have held "6 x MUG"`),
     ("shipped P1", "HAT=1", "parcel P1 can't have held what's confirmed of it"),
   )
-  with_example(() => {
-    write_confirmed(note, json.encode(Confirmation.shipment(packed("P1", contents))))
+  with_machine(() => {
+    write_book([order("A", five_mugs(note), confirmed: confirmed_as(contents))])
     for _ in 0..2 {
       expect report_of([]).contains("  A: held for review: {reason}\n")
     }
   })
 }
 
-// Order A is as an earlier version left it, after a `confirm_shipment` of P1 with these items.
-fn write_answered(contents: Str, answer: Str) {
+// Order A as an earlier version left it, after a `confirm_shipment` of P1 with these items.
+fn answered_earlier(contents: Str, answer: Str) -> Text {
   notes = ["shipped P1: {contents}", "returned R1: MUG"]
-  record = json.encode(old_record("MUG=5 TEE=1", "paid partial returned", notes))
-  confirmed = json.encode(Confirmation.shipment(packed("P1", answer)))
-  doubt = `{"ambiguous": {"first": "3 of 3 MUG came back", "second": "2 of 3 MUG came back"}}`
-  write_file("book", with_record("{record}, \"standing\": {doubt}, \"confirmed\": [{confirmed}]"))
+  record = old_record("MUG=5 TEE=1", "paid partial returned", notes)
+  doubt = ambiguous("3 of 3 MUG came back", "2 of 3 MUG came back")
+  order("A", record, doubt, confirmed: confirmed_as(answer))
 }
 
 test "a saved answer that contradicts an untidy note holds its order, and the book opens"
@@ -776,8 +688,8 @@ test "a saved answer that contradicts an untidy note holds its order, and the bo
     ("9x mug", `parcel P1 can't have held "9x mug"`),
     ("9x mug, fragile", `parcel P1 can't have held "9x mug"`),
   )
-  with_example(() => {
-    write_answered(contents, "MUG=3 TEE=1")
+  with_machine(() => {
+    write_book([answered_earlier(contents, "MUG=3 TEE=1")])
     for _ in 0..2 {
       report = report_of([ship_rest("P2"), :refund])
       expect report.contains("  A: held for review: {reason}\n") and count_instructions(report) == 0
@@ -786,22 +698,18 @@ test "a saved answer that contradicts an untidy note holds its order, and the bo
 }
 
 test "a saved answer still counts if it fits its untidy note" with scenarios {
-  with_example(() => {
-    write_answered(each("3x MUG", "mug", "3 x mug", "2 Mug, mug"), "MUG=3")
+  with_machine(() => {
+    write_book([answered_earlier(each("3x MUG", "mug", "3 x mug", "2 Mug, mug"), "MUG=3")])
     expect report_of([confirm_return("R1", "MUG=1")])
       .contains("  A: paid; MUG 2 waiting, 2 shipped, 1 returned; TEE 1 waiting\n")
   })
 }
 
 test "a saved answer that no version would have taken still gets its book refused" with scenarios {
-  with_example(() => {
-    write_answered(each("2 x MUG", "2 x mug", "TEE"), "MUG=3")
+  with_machine(() => {
+    write_book([answered_earlier(each("2 x MUG", "2 x mug", "TEE"), "MUG=3")])
     expect_refused_book("its record has no note that fits what's confirmed of shipment P1")
   })
-}
-
-fn saved_entry() -> Entry {
-  json.decode_strict<Book>(read_file("book") else panic("the book is gone")).orders["A"]
 }
 
 test "each confirmed shipment narrows the readings, over several runs" with scenarios {
@@ -851,8 +759,12 @@ test "each confirmed shipment narrows the readings, over several runs" with scen
     To look up (0)
 
     """
-  with_example(() => {
-    write_order("MUG=5 TEE=2", "paid partial", ["shipped P1: MUG", "shipped P2: 2xMUG"])
+  with_machine(() => {
+    write_book([
+      order("A", old_record("MUG=5 TEE=2", "paid partial", [
+        "shipped P1: MUG", "shipped P2: 2xMUG",
+      ])),
+    ])
     write_events([
       ship("P3", "TEE=1"),
       confirm_shipment("P1", "MUG=1 TEE=1"),
@@ -879,8 +791,8 @@ test "each confirmed shipment narrows the readings, over several runs" with scen
 test "a save lists the accepted confirmations, and leaves the record as it was typed"
     with scenarios {
   notes = ["shipped P1: mugs", "returned R1"]
-  with_example(() => {
-    write_order("MUG=3", "paid partial returned", notes)
+  with_machine(() => {
+    write_book([order("A", old_record("MUG=3", "paid partial returned", notes))])
     _ = report_of([
       confirm_return("R1", "MUG=2"),
       confirm_shipment("P1", "MUG=1"),
@@ -929,11 +841,9 @@ test "a confirmed refund takes its order across, and just the rest is paid" with
     confirm_refund("MUG=2"),
     :refund,
   ]
-  with_example(() => {
-    write_order("MUG=4", "paid shipped returned refunded", [
-      "returned R1: MUG",
-      "returned R2: 1 x MUG",
-    ])
+  with_machine(() => {
+    notes = ["returned R1: MUG", "returned R2: 1 x MUG"]
+    write_book([order("A", old_record("MUG=4", "paid shipped returned refunded", notes))])
     expect report_of(history) == expected
     expect json.encode(saved_entry().confirmed[1]) == `{"refund":{"MUG":2}}`
     expect count_instructions(report_of(history)) == 0
@@ -994,17 +904,14 @@ test "a refund of nothing can be confirmed, and a later run pays what's owed" wi
     `{"order": "G-9", "type": "confirm_return", "parcel": "R1", "items": {"MUG": 1}}`,
   ]
   sent = "shipped P1: 2 x MUG"
-  with_example(() => {
-    write_orders([
-      (
-        "G-1",
-        old_record("MUG=2", "paid partial canceled returned refunded", [
-          sent,
-          "returned R1: 1 x MUG",
-        ]),
-      ),
-      ("G-2", old_record("MUG=2", "paid partial returned", [sent, "returned R1: MUG"])),
-      ("G-3", old_record("RUG=2", "paid partial")),
+  with_machine(() => {
+    write_book([
+      order("G-1", old_record("MUG=2", "paid partial canceled returned refunded", [
+        sent,
+        "returned R1: 1 x MUG",
+      ])),
+      order("G-2", old_record("MUG=2", "paid partial returned", [sent, "returned R1: MUG"])),
+      order("G-3", old_record("RUG=2", "paid partial")),
     ])
     write_file("events", lines.join("\n"))
     expect run_command("book events --save") == CommandResult { stdout: first }
@@ -1065,10 +972,10 @@ test "a second run refuses a confirm_refund that the first run's refund made sta
     """
   canceled = ["shipped P1: MUG", "returned R1: 1 x MUG"]
   returned = ["returned R1: MUG", "returned R2: 1 x MUG"]
-  with_example(() => {
-    write_orders([
-      ("K-1", old_record("MUG=3", "paid partial canceled returned", canceled)),
-      ("K-2", old_record("MUG=3", "paid shipped returned", returned)),
+  with_machine(() => {
+    write_book([
+      order("K-1", old_record("MUG=3", "paid partial canceled returned", canceled)),
+      order("K-2", old_record("MUG=3", "paid shipped returned", returned)),
     ])
     write_file(
       "events",
@@ -1113,24 +1020,19 @@ test "what came after the command's refund stays owed, and an earlier version's 
     Left behind, after their events (0)
 
     """
-  earlier_refund = """
-    "L-3": \{
-      "record": \{
-        "lines": \{"MUG": 3}, "paid": true, "shipped": true, "returned": true, "refunded": true,
-        "notes": ["returned R1: MUG", "returned R2: 1 x MUG"]
-      },
-      "standing": \{"ambiguous": \{"first": "it covered everything", "second": "it didn't"}},
-      "issued": ["refund_by_hand"],
-      "confirmed": [\{"return": \{"parcel": "R1", "items": \{"MUG": 1}}}]
-    }
-    """
-  entries = [
-    ("L-1", old_record("MUG=4", "paid shipped returned", ["returned R1: MUG"])),
-    (
-      "L-2",
-      old_record("MUG=4", "paid partial returned", ["shipped P1: MUG", "returned R1: 1 x MUG"]),
+  sent_and_back = ["shipped P1: MUG", "returned R1: 1 x MUG"]
+  two_returns = ["returned R1: MUG", "returned R2: 1 x MUG"]
+  orders = [
+    order("L-1", old_record("MUG=4", "paid shipped returned", ["returned R1: MUG"])),
+    order("L-2", old_record("MUG=4", "paid partial returned", sent_and_back)),
+    order(
+      "L-3",
+      old_record("MUG=3", "paid shipped returned refunded", two_returns),
+      ambiguous("it covered everything", "it didn't"),
+      issued: `["refund_by_hand"]`,
+      confirmed: `[{"return": {"parcel": "R1", "items": {"MUG": 1}}}]`,
     ),
-  ].map(((id, record)) => "\"{id}\": \{\"record\": {json.encode(record)}}")
+  ]
   later_return = notices_for("L-1", [
     :refund,
     take_back("R2", "MUG=1"),
@@ -1146,8 +1048,8 @@ test "what came after the command's refund stays owed, and an earlier version's 
     confirm_refund("MUG=1"),
     :refund,
   ])
-  with_example(() => {
-    write_file("book", `{"orders": {` + entries.join(", ") + ", {earlier_refund}}}")
+  with_machine(() => {
+    write_book(orders)
     write_file(
       "events",
       later_return + later_cancel + notices_for("L-3", [confirm_refund("MUG=1"), :refund]),
@@ -1160,8 +1062,8 @@ test "what a refund covered is saved, and counts for as long as the refund is un
     with scenarios {
   notes = ["returned R1: MUG", "returned R2: 1 x MUG"]
   answers = [confirm_return("R1", "MUG=1"), confirm_refund("MUG=1")]
-  with_example(() => {
-    write_order("MUG=3", "paid shipped returned", notes)
+  with_machine(() => {
+    write_book([order("A", old_record("MUG=3", "paid shipped returned", notes))])
     _ = report_of([:refund])
     expect json.encode(saved_entry().covered) == `{"returns":["R1","R2"],"canceled":false}`
 
@@ -1182,10 +1084,6 @@ test "the example's answer takes its order across" with scenarios {
   })
 }
 
-fn partly_shipped(lines: Str, contents: Str) -> Record {
-  old_record(lines, "paid partial", ["shipped P1: {contents}"])
-}
-
 test "counts and SKUs are read as packers type them" with scenarios {
   expected = """
     Crossed over (5)
@@ -1200,13 +1098,13 @@ test "counts and SKUs are read as packers type them" with scenarios {
     To look up (0)
 
     """
-  with_example(() => {
-    write_orders([
-      ("F-1", partly_shipped("MUG=3 TEE=2", "2x MUG")),
-      ("F-2", partly_shipped("MUG=3 TEE=2", "2 MUG")),
-      ("F-3", partly_shipped("MUG=3 TEE=2", "2X mug, 1 Tee")),
-      ("F-4", partly_shipped("MUG=3 TEE=2", "1 X tee, 2 x mug")),
-      ("F-5", partly_shipped("MUG=3 TEE=2", "1x MUG, 1 mug")),
+  with_machine(() => {
+    write_book([
+      order("F-1", partly_shipped("MUG=3 TEE=2", "2x MUG")),
+      order("F-2", partly_shipped("MUG=3 TEE=2", "2 MUG")),
+      order("F-3", partly_shipped("MUG=3 TEE=2", "2X mug, 1 Tee")),
+      order("F-4", partly_shipped("MUG=3 TEE=2", "1 X tee, 2 x mug")),
+      order("F-5", partly_shipped("MUG=3 TEE=2", "1x MUG, 1 mug")),
     ])
     expect run_command("book --questions") == CommandResult { stdout: expected + rehearsal }
   })
@@ -1237,17 +1135,17 @@ test "an untidy item that names no SKU leaves a doubt, and one with a wrong coun
       G-6: what was in shipment P1?
 
     """
-  with_example(() => {
-    write_orders([
-      ("G-1", partly_shipped("MUG=3", "2x HAT")),
-      ("G-2", partly_shipped("MUG=3", "2 boxes")),
-      ("G-3", partly_shipped("MUG=3", "2xMUG")),
-      ("G-4", partly_shipped("MUG=3", "MUG x 2")),
-      ("G-5", partly_shipped("MUG=3", "2x MUG, fragile")),
-      ("G-6", partly_shipped("MUG=3", "+2 MUG")),
-      ("G-7", partly_shipped("MUG=3", "2 x HAT")),
-      ("G-8", partly_shipped("MUG=3", "4x mug")),
-      ("G-9", partly_shipped("MUG=3", "0 MUG")),
+  with_machine(() => {
+    write_book([
+      order("G-1", partly_shipped("MUG=3", "2x HAT")),
+      order("G-2", partly_shipped("MUG=3", "2 boxes")),
+      order("G-3", partly_shipped("MUG=3", "2xMUG")),
+      order("G-4", partly_shipped("MUG=3", "MUG x 2")),
+      order("G-5", partly_shipped("MUG=3", "2x MUG, fragile")),
+      order("G-6", partly_shipped("MUG=3", "+2 MUG")),
+      order("G-7", partly_shipped("MUG=3", "2 x HAT")),
+      order("G-8", partly_shipped("MUG=3", "4x mug")),
+      order("G-9", partly_shipped("MUG=3", "0 MUG")),
     ])
     expect run_command("book --questions") == CommandResult { stdout: expected + rehearsal }
   })
@@ -1270,14 +1168,14 @@ test "a word is only counted as the one SKU that it can mean" with scenarios {
       H-5: what was in shipment P1?
 
     """
-  with_example(() => {
-    write_orders([
-      ("H-1", partly_shipped("MUG=2 Mug=2", "1x Mug")),
-      ("H-2", partly_shipped("MUG=2 Mug=2", "1x mug")),
-      ("H-3", partly_shipped("MUG=2 Mug=2", "1 x mug")),
-      ("H-4", partly_shipped("CAFÉ=2", "1 cafÉ")),
-      ("H-5", partly_shipped("CAFÉ=2", "1 café")),
-      ("H-6", partly_shipped("MUG=2 TEE=1", "tee")),
+  with_machine(() => {
+    write_book([
+      order("H-1", partly_shipped("MUG=2 Mug=2", "1x Mug")),
+      order("H-2", partly_shipped("MUG=2 Mug=2", "1x mug")),
+      order("H-3", partly_shipped("MUG=2 Mug=2", "1 x mug")),
+      order("H-4", partly_shipped("CAFÉ=2", "1 cafÉ")),
+      order("H-5", partly_shipped("CAFÉ=2", "1 café")),
+      order("H-6", partly_shipped("MUG=2 TEE=1", "tee")),
     ])
     expect run_command("book --questions") == CommandResult { stdout: expected + rehearsal }
   })
@@ -1304,8 +1202,8 @@ test "an event has to spell a SKU as its order does, and notes are saved as type
 
     """
   notes = ["shipped P1: 3x mug", "returned R1: 2 Mug"]
-  with_example(() => {
-    write_order("MUG=4 TEE=1", "paid partial returned", notes)
+  with_machine(() => {
+    write_book([order("A", old_record("MUG=4 TEE=1", "paid partial returned", notes))])
     history = [ship("P2", "mug=1"), ship("P1", "MUG=1"), :refund, ship_rest("P2"), :refund]
     expect report_of(history) == expected
     expect saved_entry().record.notes == notes.map(note => "{note}")
@@ -1344,8 +1242,12 @@ test "an untidy note is asked about and answered as a tidy one is" with scenario
     To look up (0)
 
     """
-  with_example(() => {
-    write_order("MUG=5 TEE=1", "paid partial", ["shipped P1: mug", "shipped P2: 2 mug"])
+  with_machine(() => {
+    write_book([
+      order("A", old_record("MUG=5 TEE=1", "paid partial", [
+        "shipped P1: mug", "shipped P2: 2 mug",
+      ])),
+    ])
     expect run_command("book --save --questions") == CommandResult { stdout: first }
 
     write_events([
@@ -1384,8 +1286,12 @@ test "an untidy count narrows the readings of an order that stays behind" with s
       A: what was in shipment P1?
 
     """
-  with_example(() => {
-    write_order("MUG=5 TEE=2", "paid partial", ["shipped P1: MUG", "shipped P2: 2x MUG"])
+  with_machine(() => {
+    write_book([
+      order("A", old_record("MUG=5 TEE=2", "paid partial", [
+        "shipped P1: MUG", "shipped P2: 2x MUG",
+      ])),
+    ])
     write_events([
       ship("P3", "TEE=1"),
       confirm_shipment("P1", "MUG=1 TEE=1"),
@@ -1418,27 +1324,26 @@ test "a saved order with two readings is read afresh, but a held one still waits
       L-2: held for review: parcel P1 can't have held "2 x mug"
 
     """
-  doubt = `{"ambiguous": {"first": "3 of 3 MUG went out", "second": "2 of 3 MUG went out"}}`
-  hold = `{"held": "parcel P1 can't have held \"2 x mug\""}`
-  entries = [("L-1", "2x MUG", doubt), ("L-2", "2 x mug", hold)].map(((id, contents, standing)) => {
-    record = json.encode(partly_shipped("MUG=3", contents))
-    "\"{id}\": \{\"record\": {record}, \"standing\": {standing}}"
-  })
-
+  doubt = ambiguous("3 of 3 MUG went out", "2 of 3 MUG went out")
+  hold = held(`parcel P1 can't have held "2 x mug"`)
   lines = [
     `{"order": "L-1", "type": "ship_rest", "parcel": "P2"}`,
     `{"order": "L-2", "type": "ship_rest", "parcel": "P2"}`,
   ]
-  with_example(() => {
-    write_file("book", `{"orders": {` + entries.join(", ") + "}}")
+  with_machine(() => {
+    write_book([
+      order("L-1", partly_shipped("MUG=3", "2x MUG"), doubt),
+      order("L-2", partly_shipped("MUG=3", "2 x mug"), hold),
+    ])
     write_file("events", lines.join("\n"))
     expect run_command("book events --save") == CommandResult { stdout: expected }
   })
 }
 
 test "a crossed order keeps its quantities, whatever its note now says" with scenarios {
-  with_example(() => {
-    write_crossed(partly_shipped("MUG=4", "2x mug"), "waiting=1 shipped=3", "P1")
+  with_machine(() => {
+    standing = crossed("MUG: waiting=1 shipped=3", "P1")
+    write_book([order("A", partly_shipped("MUG=4", "2x mug"), standing)])
     expect report_of([ship_rest("P2")]).contains("  A ship_rest P2 [new]: SHIP 1 x MUG\n")
   })
 }
@@ -1463,18 +1368,33 @@ test "an order is held if the items beside unclear ones come to more than any re
     """
   mugs = old_record("MUG=3", "paid partial")
   pair = old_record("MUG=1 TEE=1", "paid partial returned")
-  with_example(() => {
-    write_orders([
-      ("M-1", Record { ..pair, notes: ["shipped P1: 1 x MUG", "returned R1: 1 x TEE, damaged"] }),
-      ("M-2", Record { ..mugs, notes: ["shipped P1: 2 x MUG, fragile", "shipped P2: 2 x MUG"] }),
-      (
-        "M-3",
-        Record { ..mugs, notes: ["shipped P1: 2x mug, fragile", "shipped P2: gift wrap, 2 MUG"] },
-      ),
-      ("M-4", Record { ..pair, notes: ["shipped P1: 1 x MUG", "returned R1: tee, too small"] }),
-      ("M-5", Record { ..mugs, notes: ["shipped P1: 3 x MUG, one short"] }),
-      ("M-6", Record { ..pair, notes: ["shipped P1: 1 x MUG", "returned R1: 1 x MUG, damaged"] }),
-      ("M-7", Record { ..mugs, notes: ["shipped P1: 1 x MUG, fragile", "shipped P2: 2 x MUG"] }),
+  with_machine(() => {
+    write_book([
+      order("M-1", Record {
+        ..pair,
+        notes: ["shipped P1: 1 x MUG", "returned R1: 1 x TEE, damaged"],
+      }),
+      order("M-2", Record {
+        ..mugs,
+        notes: ["shipped P1: 2 x MUG, fragile", "shipped P2: 2 x MUG"],
+      }),
+      order("M-3", Record {
+        ..mugs,
+        notes: ["shipped P1: 2x mug, fragile", "shipped P2: gift wrap, 2 MUG"],
+      }),
+      order("M-4", Record {
+        ..pair,
+        notes: ["shipped P1: 1 x MUG", "returned R1: tee, too small"],
+      }),
+      order("M-5", Record { ..mugs, notes: ["shipped P1: 3 x MUG, one short"] }),
+      order("M-6", Record {
+        ..pair,
+        notes: ["shipped P1: 1 x MUG", "returned R1: 1 x MUG, damaged"],
+      }),
+      order("M-7", Record {
+        ..mugs,
+        notes: ["shipped P1: 1 x MUG, fragile", "shipped P2: 2 x MUG"],
+      }),
     ])
     expect run_command("book --questions") == CommandResult { stdout: expected + rehearsal }
   })
@@ -1507,11 +1427,11 @@ test "an event or an answer that leaves a note naming too much is accepted, and 
 
     """
   damaged_tee = ["shipped P1", "returned R1: 1 x TEE, damaged"]
-  with_example(() => {
-    write_orders([
-      ("N-1", old_record("MUG=1 TEE=1", "paid partial returned", damaged_tee)),
-      ("N-2", old_record("MUG=3", "paid shipped returned", ["returned R1: 2 x MUG, damaged"])),
-      ("N-3", partly_shipped("MUG=3", "3 x MUG, one short")),
+  with_machine(() => {
+    write_book([
+      order("N-1", old_record("MUG=1 TEE=1", "paid partial returned", damaged_tee)),
+      order("N-2", old_record("MUG=3", "paid shipped returned", ["returned R1: 2 x MUG, damaged"])),
+      order("N-3", partly_shipped("MUG=3", "3 x MUG, one short")),
     ])
     write_file(
       "events",
@@ -1524,16 +1444,15 @@ test "an event or an answer that leaves a note naming too much is accepted, and 
 }
 
 test "each kind of contradiction is explained" with scenarios {
-  (notes, reason) = each(
-    (`"shipped P1", "sent"`, `the old module can't have written the note "sent"`),
-    (`"shipped P1", "shipped P1"`, "parcel P1 is noted twice"),
-    (`"shipped P1: 1 x HAT"`, `parcel P1 can't have held "1 x HAT"`),
-    (`"shipped P1: MUG, MUG"`, "its notes need more units shipped than were ordered"),
-    (`"shipped P1", "returned R1"`, "it's not marked returned, though a return is noted"),
+  (notes, reason): (List<Str>, Str) = each(
+    (["shipped P1", "sent"], `the old module can't have written the note "sent"`),
+    (["shipped P1", "shipped P1"], "parcel P1 is noted twice"),
+    (["shipped P1: 1 x HAT"], `parcel P1 can't have held "1 x HAT"`),
+    (["shipped P1: MUG, MUG"], "its notes need more units shipped than were ordered"),
+    (["shipped P1", "returned R1"], "it's not marked returned, though a return is noted"),
   )
-  start = `{"lines": {"MUG": 1, "TEE": 1}, "paid": true, "partial": true, "notes": [`
-  with_example(() => {
-    write_file("book", with_record(start + notes + "]}"))
+  with_machine(() => {
+    write_book([order("A", old_record("MUG=1 TEE=1", "paid partial", notes))])
     expect run_command("book").stdout.contains("  A: held for review: {reason}\n")
   })
 }

@@ -40,6 +40,10 @@ pub fn old_record(lines: Str, flags: Str, notes: [Str] = []) -> Record {
   }
 }
 
+pub fn partly_shipped(lines: Str, contents: Str) -> Record {
+  old_record(lines, "paid partial", ["shipped P1: {contents}"])
+}
+
 pub fn packed(label: Str, contents: Str) -> Parcel {
   Parcel { parcel: label, items: items(contents) }
 }
