@@ -14,7 +14,7 @@ test "a wrong command line does nothing" with scenarios {
 
 test "a missing book" with scenarios {
   with_example(() => {
-    expect run_command(each("x", "x --save", "book x"))
+    expect run_command(each("x", "x --save", "book x", "book x --save"))
       == CommandResult { exit_code: 2, stderr: "handover: \"x\": no such file or folder\n" }
   })
 }

@@ -1,8 +1,10 @@
 // A crossed order's record is changed by the old system, or by a person.
-import server/scenarios
+import server/scenarios { CommandResult, run_command, write_file }
 import ../main { with_machine }
-import ../samples { old_record, partly_shipped, ship, ship_rest }
-import ./helpers { count_instructions, crossed, expect_refused_book, order, report_of, write_book }
+import ../samples { old_record, partly_shipped, ship, ship_rest, take_back }
+import ./helpers {
+  count_instructions, crossed, expect_refused_book, notices_for, order, report_of, write_book,
+}
 
 test "a book is refused if the old system has acted on a crossed order" with scenarios {
   (flags, note, units, problem) = each(
@@ -79,5 +81,60 @@ test "a crossed order keeps its quantities, whatever its note now says" with sce
     standing = crossed("MUG: waiting=1 shipped=3", "P1")
     write_book([order("A", partly_shipped("MUG=4", "2x mug"), standing)])
     expect report_of([ship_rest("P2")]).contains("  A ship_rest P2 [new]: SHIP 1 x MUG\n")
+  })
+}
+
+test "a crossed order says why it refuses an event" with scenarios {
+  expected = """
+    Crossed over (2)
+      U-1: unpaid; MUG 2 waiting
+      U-2: unpaid; TEE 1 waiting
+
+    Left behind (0)
+
+    Events (11)
+      U-1 ship P1 [new]: refused, it isn't paid
+      U-1 refund [new]: refused, it isn't paid
+      U-1 pay [new]: recorded
+      U-1 pay [new]: refused, it's already paid
+      U-1 return R1 [new]: refused, the parcel has more than the customer does
+      U-1 ship P1 [new]: refused, the parcel has more than is waiting (the old module would have allowed it)
+      U-1 ship P1 [new]: SHIP 2 x MUG
+      U-1 cancel [new]: refused, nothing is waiting (the old module would have allowed it)
+      U-1 return R1 [new]: refused, the parcel has more than the customer does (the old module would have allowed it)
+      U-2 cancel [new]: recorded
+      U-2 pay [new]: refused, nothing is waiting
+
+    Crossed over, after their events (2)
+      U-1: paid; MUG 2 shipped
+      U-2: unpaid; TEE 1 canceled
+
+    Left behind, after their events (0)
+
+    """
+  first = notices_for("U-1", [
+    ship("P1", "MUG=1"),
+    :refund,
+    :pay,
+    :pay,
+    take_back("R1", "MUG=1"),
+    ship("P1", "MUG=3"),
+    ship("P1", "MUG=2"),
+    :cancel,
+    take_back("R1", "MUG=3"),
+  ])
+  second = notices_for("U-2", [:cancel, :pay])
+  with_machine(() => {
+    write_book([order("U-1", old_record("MUG=2", "")), order("U-2", old_record("TEE=1", ""))])
+    write_file("events", "{first}\n{second}".replace("\n", "\r\n"))
+    expect run_command("book events --save") == CommandResult { stdout: expected }
+  })
+}
+
+test "a book is refused if a crossed order's record notes a label with a space" with scenarios {
+  record = old_record("MUG=3", "paid partial", ["shipped UPS 12: MUG"])
+  with_machine(() => {
+    write_book([order("A", record, crossed("MUG: waiting=3"))])
+    expect_refused_book(`it has crossed, but its record notes "shipped UPS 12: MUG", a new parcel`)
   })
 }

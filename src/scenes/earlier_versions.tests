@@ -5,8 +5,8 @@ import ../main { with_machine }
 import ../old_workflow { Record }
 import ../samples { confirm_return, old_record, partly_shipped, ship_rest }
 import ./helpers {
-  ambiguous, confirmed_as, count_instructions, crossed, expect_refused_book, held, mend, order,
-  rehearsal, report_of, saved_entry, write_book,
+  ambiguous, confirmed_as, count_instructions, crossed, expect_refused_book, held, mend,
+  notices_for, order, rehearsal, report_of, saved_entry, write_book,
 }
 
 test "a crossed order that an earlier version may have saved still opens" with scenarios {
@@ -143,6 +143,54 @@ test "a saved answer still counts if it fits its untidy note" with scenarios {
 test "a saved answer that no version would have taken still gets its book refused" with scenarios {
   with_machine(() => {
     write_book([answered_earlier(each("2 x MUG", "2 x mug", "TEE"), "MUG=3")])
+    expect_refused_book("its record has no note that fits what's confirmed of shipment P1")
+  })
+}
+
+test "saved answers and returns are checked in either dialect" with scenarios {
+  expected = """
+    Crossed over (1)
+      V-3: paid; MUG 1 waiting, 1 shipped, 1 returned
+
+    Left behind (2)
+      V-1: held for review: parcel P1 can't have held what's confirmed of it
+      V-2: two readings: 3 of 3 MUG came back, or 2 of 3 MUG came back
+
+    Events (3)
+      V-1 ship_rest P2 [old]: refused, it's held for review
+      V-2 confirm_return R1 [old]: recorded (the order now crosses over)
+      V-3 refund [new]: REFUND 1 x MUG
+
+    Crossed over, after their events (2)
+      V-2: paid; MUG 2 waiting, 2 shipped, 1 returned
+      V-3: paid; MUG 1 waiting, 1 shipped, 1 returned (1 refunded)
+
+    Left behind, after their events (1)
+      V-1: held for review: parcel P1 can't have held what's confirmed of it
+
+    """
+  flags = "paid partial returned"
+  doubt = ambiguous("3 of 3 MUG came back", "2 of 3 MUG came back")
+  three_sent = confirmed_as("MUG=3")
+  counted = old_record("MUG=5", flags, ["shipped P1: 2x MUG", "returned R1: MUG"])
+  bare = old_record("MUG=5", flags, ["shipped P1: mug", "returned R1: MUG"])
+  returned = old_record("MUG=3", flags, ["shipped P1: 2 x MUG", "returned R1: 1 x mug"])
+  with_machine(() => {
+    write_book([
+      order("V-1", counted, doubt, confirmed: three_sent),
+      order("V-2", bare, doubt, confirmed: three_sent),
+      order("V-3", returned, recorded: `[{"return": {"parcel": "R1", "items": {"mug": 1}}}]`),
+    ])
+    write_file(
+      "events",
+      notices_for("V-1", [ship_rest("P2")])
+        + notices_for("V-2", [confirm_return("R1", "MUG=1")])
+        + notices_for("V-3", [:refund]),
+    )
+    expect run_command("book events --save") == CommandResult { stdout: expected }
+
+    // With no standing, it can't have been an earlier version that took the answer.
+    write_book([order("A", counted, confirmed: three_sent)])
     expect_refused_book("its record has no note that fits what's confirmed of shipment P1")
   })
 }

@@ -1,8 +1,8 @@
 // What an order accepts while it has two readings, or is held.
-import server/scenarios { run_command }
+import server/scenarios { CommandResult, run_command }
 import ../main { with_machine }
 import ../samples { old_record, partly_shipped, ship, ship_rest, take_back }
-import ./helpers { held, order, report_of, write_book }
+import ./helpers { held, order, rehearsal, report_of, write_book }
 
 test "an order with two readings refuses a parcel that neither allows" with scenarios {
   expected = """
@@ -121,5 +121,37 @@ test "a hold outlasts a run, until a person deletes it" with scenarios {
 
     write_book([order("A", sound)])
     expect run_command("book --save").stdout.contains("  A: paid; MUG 1 waiting, 1 shipped\n")
+  })
+}
+
+test "each mix of flags that the old module never leaves is explained" with scenarios {
+  expected = """
+    Crossed over (0)
+
+    Left behind (9)
+      S-1: held for review: it's marked both shipped and canceled
+      S-2: held for review: it's marked as sent but not as paid
+      S-3: held for review: it's marked refunded but not paid
+      S-4: held for review: it's marked returned, though nothing was sent
+      S-5: held for review: it's marked refunded, though nothing was canceled or returned
+      S-6: held for review: it's not marked partial, though a shipment is noted
+      S-7: held for review: it's marked returned, with no note of a return
+      S-8: held for review: it's not marked returned, though a return is noted
+      S-9: held for review: it's marked both shipped and canceled
+
+    """
+  with_machine(() => {
+    write_book([
+      order("S-1", old_record("MUG=2", "paid shipped canceled")),
+      order("S-2", old_record("MUG=2", "shipped")),
+      order("S-3", old_record("MUG=2", "canceled refunded")),
+      order("S-4", old_record("MUG=2", "paid returned", ["returned R1: 1 x MUG"])),
+      order("S-5", old_record("MUG=2", "paid refunded")),
+      order("S-6", old_record("MUG=2", "paid", ["shipped P1: 1 x MUG"])),
+      order("S-7", old_record("MUG=2", "paid shipped returned")),
+      order("S-8", old_record("MUG=2", "paid shipped", ["returned R1: 1 x MUG"])),
+      order("S-9", old_record("MUG=2", "shipped canceled refunded")),
+    ])
+    expect run_command("book") == CommandResult { stdout: expected + rehearsal }
   })
 }

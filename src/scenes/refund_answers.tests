@@ -274,3 +274,42 @@ test "what a refund covered is saved, and counts for as long as the refund is un
     expect report_of(answers).contains("  A: paid; MUG 1 shipped, 2 returned (1 refunded)\n")
   })
 }
+
+test "a covered return with unknown contents held a unit that no other note places" with scenarios {
+  expected = """
+    Crossed over (0)
+
+    Left behind (2)
+      Y-1: two readings: the refund covered everything, or the refund came before the last cancellation or return
+      Y-2: two readings: the refund covered everything, or the refund came before the last cancellation or return
+
+    Events (5)
+      Y-1 confirm_refund [old]: refused, no reading of its records allows that
+      Y-1 confirm_refund [old]: recorded (the order now crosses over)
+      Y-1 refund [new]: REFUND 2 x MUG (the old module would have refused: it's already marked refunded)
+      Y-2 confirm_refund [old]: recorded (the order now crosses over)
+      Y-2 refund [new]: REFUND 1 x TEE (the old module would have refused: it's already marked refunded)
+
+    Crossed over, after their events (2)
+      Y-1: paid; MUG 2 returned (2 refunded); TEE 1 returned (1 refunded)
+      Y-2: paid; MUG 2 returned (2 refunded); TEE 1 returned (1 refunded)
+
+    Left behind, after their events (0)
+
+    """
+  notes = ["returned R1", "returned R2: 2 x MUG"]
+  record = old_record("MUG=2 TEE=1", "paid shipped returned refunded", notes)
+  covered = `{"returns": ["R1"], "canceled": false}`
+  with_machine(() => {
+    write_book([
+      order("Y-1", record, issued: `["refund_by_hand"]`, covered: covered),
+      order("Y-2", record, covered: covered),
+    ])
+    write_file(
+      "events",
+      notices_for("Y-1", [confirm_refund("MUG=2"), confirm_refund("TEE=1"), :refund])
+        + notices_for("Y-2", [confirm_refund("MUG=2"), :refund]),
+    )
+    expect run_command("book events --save") == CommandResult { stdout: expected }
+  })
+}

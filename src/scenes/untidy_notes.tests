@@ -224,3 +224,48 @@ test "an untidy count narrows the readings of an order that stays behind" with s
     expect run_command("book events --save --questions") == CommandResult { stdout: expected }
   })
 }
+
+test "a note is cut at its first colon, and a record's first fault is the reason" with scenarios {
+  expected = """
+    Crossed over (2)
+      T-1: paid; MUG 1 waiting, 1 shipped, 1 returned
+      T-2: paid; MUG 1 waiting, 2 shipped
+
+    Left behind (6)
+      T-3: two readings: 3 of 3 MUG went out, or 2 of 3 MUG went out
+      T-4: two readings: 3 of 3 MUG went out, or 2 of 3 MUG went out
+      T-5: held for review: the old module can't have written the note "shipped UPS 12: 1 x MUG"
+      T-6: held for review: parcel P1 is noted twice
+      T-7: held for review: parcel R1 can't have held "1 x HAT"
+      T-8: held for review: the old module can't have written the note "Shipped P1"
+
+    To look up (2)
+      T-3: what was in shipment P1?
+      T-4: what was in shipment P1?
+
+    """
+  with_machine(() => {
+    write_book([
+      order("T-1", old_record("MUG=3", "paid partial returned", [
+        "shipped P1: 2 x MUG",
+        "comment: 3 x MUG",
+        "returned P1: 1 x MUG",
+      ])),
+      order("T-2", old_record("MUG=3", "paid partial", ["shipped P1:02  x MUG"])),
+      order("T-3", old_record("MUG=3", "paid partial", ["shipped P1: 1 x MUG: fragile"])),
+      order("T-4", old_record("MUG=3", "paid partial", ["shipped P1: 1 x MUG,"])),
+      order("T-5", old_record("MUG=3", "paid partial", ["shipped UPS 12: 1 x MUG"])),
+      order("T-6", old_record("MUG=3", "paid partial", [
+        "shipped P1: 1 x MUG",
+        "shipped P1: 1 x HAT",
+      ])),
+      order("T-7", old_record("MUG=3", "paid partial returned", [
+        "returned R1: 1 x HAT",
+        "shipped P1",
+        "shipped P1",
+      ])),
+      order("T-8", old_record("MUG=3", "partial", ["Shipped P1"])),
+    ])
+    expect run_command("book --save --questions") == CommandResult { stdout: expected }
+  })
+}
