@@ -5,18 +5,17 @@ Each step is quoted where it's followed, so this fails if README.md stops saying
 book has to open, and the order has to ship and refund just what's really due.
 """
 
-import json
-import os
 import random
 import re
-import subprocess
 import sys
 from collections import Counter
 from dataclasses import dataclass, field
 from pathlib import Path
 
 sys.dont_write_bytecode = True
-from every_history import DRAIN, fulfillment, hand_over, rows_due, run
+from histories import rows_due
+from old_module import NOUNS, confirmation, fulfillment, heading_of, verb_of
+from program import DRAIN, attempt, follow, hand_over, read_book, to_order, write_book
 
 README = (Path(__file__).resolve().parent.parent / "README.md").read_text()
 ORDERED = Counter(MUG=3, TEE=2)
@@ -84,12 +83,6 @@ def mugs(flags, *parcels):
     return Shop(order, {heading: Counter(MUG=count) for heading, count in parcels})
 
 
-def answer(heading, items):
-    verb, label = heading.split()
-    noun = "shipment" if verb == "shipped" else "return"
-    return {"type": f"confirm_{noun}", "parcel": label, "items": items}
-
-
 def step(*sentences):
     for sentence in sentences:
         assert sentence in README, f"README.md no longer says: {sentence}"
@@ -98,11 +91,11 @@ def step(*sentences):
 def correct(entry, shop):
     """Edits an order's entry as a person would, who can look things up in the shop."""
     step("correct it under the order's `confirmed`")
-    for confirmation in entry["confirmed"]:
-        if "refund" in confirmation:
-            confirmation["refund"] = shop.paid_back
-        for noun, verb in ("shipment", "shipped"), ("return", "returned"):
-            if parcel := confirmation.get(noun):
+    for answer in entry["confirmed"]:
+        if "refund" in answer:
+            answer["refund"] = shop.paid_back
+        for verb, noun in NOUNS.items():
+            if parcel := answer.get(noun):
                 parcel["items"] = shop.parcels[f"{verb} {parcel['parcel']}"]
 
     step("If the order is held, delete its `standing`. If it has crossed, recount it.")
@@ -116,7 +109,7 @@ def recount(record, order, shop):
     step("1. Find what was in each parcel under `shipments` and `returns`.")
     shipments = [shop.parcels[f"shipped {label}"] for label in order["shipments"]]
     returns = [shop.parcels[f"returned {label}"] for label in order["returns"]]
-    headings = [note.partition(":")[0] for note in record["notes"]]
+    headings = [heading_of(note) for note in record["notes"]]
 
     for sku, line in order["lines"].items():
         step(
@@ -154,62 +147,60 @@ def recount(record, order, shop):
         record["refunded"] = False
 
 
-def follow(events):
+def send(events):
     """Sends each order its own list of events, and returns the rows of each."""
-    rows = iter(run([{"order": str(n), **e} for n, own in enumerate(events) for e in own])[1])
+    rows = iter(follow([to_order(n, e) for n, own in enumerate(events) for e in own])[1])
     return [[next(rows).partition(": ")[2] for _ in own] for own in events]
 
 
 def correct_book(shops):
-    book = json.loads(Path("book.json").read_text())
-    for entry, shop in zip(book["orders"].values(), shops):
+    entries = read_book()
+    for entry, shop in zip(entries, shops):
         correct(entry, shop)
-    Path("book.json").write_text(json.dumps(book))
+    write_book(entries)
 
 
 def rows_after_correcting(shop, before, after):
     hand_over([shop.order])
-    for event, row in zip(before, follow([before])[0]):
+    for event, row in zip(before, send([before])[0]):
         assert not row.startswith("refused"), (event, row)
         shop.carry_out(event, row)
     correct_book([shop])
-    return follow([after])[0]
+    return send([after])[0]
 
 
 def check_other_parcels():
     """The wrong answer also settled another parcel, whose true answer comes too late."""
     too_late = "refused, it has already crossed over"
     shop = mugs("partial", ("shipped P1", 1), ("shipped P2", 2))
-    rows = rows_after_correcting(
-        shop, [answer("shipped P1", {"MUG": 2})], [answer("shipped P2", {"MUG": 2}), *DRAIN]
-    )
+    wrong, late = confirmation("shipped P1", {"MUG": 2}), confirmation("shipped P2", {"MUG": 2})
+    rows = rows_after_correcting(shop, [wrong], [late, *DRAIN])
     assert rows == [too_late, "refused, nothing is waiting", "refused, nothing is owed"], rows
 
     shop = mugs("partial returned", ("shipped P1", 3), ("returned R1", 3))
-    rows = rows_after_correcting(
-        shop, [answer("shipped P1", {"MUG": 1})], [answer("returned R1", {"MUG": 3}), *DRAIN]
-    )
+    wrong, late = confirmation("shipped P1", {"MUG": 1}), confirmation("returned R1", {"MUG": 3})
+    rows = rows_after_correcting(shop, [wrong], [late, *DRAIN])
     assert rows == [too_late, "refused, nothing is waiting", "REFUND 3 x MUG"], rows
 
 
 def check_answers_acted_on():
     """The rest was shipped, or a refund was paid, before the wrong answer was corrected."""
     shop = mugs("partial", ("shipped P2", 1))
-    before = [answer("shipped P2", {"MUG": 2}), {"type": "ship_rest", "parcel": "P3"}]
+    before = [confirmation("shipped P2", {"MUG": 2}), {"type": "ship_rest", "parcel": "P3"}]
     rows = rows_after_correcting(shop, before, DRAIN * 2)
     assert rows[::2] == ["SHIP 1 x MUG", "refused, nothing is waiting"], rows
 
     shop = mugs("shipped returned", ("returned R1", 1))
     refund = {"type": "refund"}
     later = [refund, {"type": "return", "parcel": "R2", "items": {"MUG": 1}}, refund]
-    rows = rows_after_correcting(shop, [answer("returned R1", {"MUG": 2}), refund], later)
+    rows = rows_after_correcting(shop, [confirmation("returned R1", {"MUG": 2}), refund], later)
     assert rows == ["refused, nothing is owed", "recorded", "REFUND 1 x MUG"], rows
     step("The book doesn't remember an overpayment, so a later return is refunded in full.")
 
 
-def is_refused(book):
-    Path("book.json").write_text(json.dumps(book))
-    outcome = subprocess.run([os.environ["PROGRAM"], "book.json"], capture_output=True, text=True)
+def is_refused(entry):
+    write_book([entry])
+    outcome = attempt()
     if outcome.returncode != 0:
         assert outcome.returncode == 1 and "order 0: " in outcome.stderr, outcome
     return outcome.returncode != 0
@@ -220,20 +211,20 @@ def check_corrected_note(heading, count, before, due):
     shop = mugs("partial" if "shipped" in heading else "shipped returned", (heading, count))
     shop.order.notes = [f"{heading}: 1 x MUG"]
     hand_over([shop.order])
-    for event, row in zip(before, follow([before])[0]):
+    for event, row in zip(before, send([before])[0]):
         shop.carry_out(event, row)
 
-    book = json.loads(Path("book.json").read_text())
-    record, order = book["orders"]["0"]["record"], book["orders"]["0"]["standing"]["crossed"]
+    [entry] = read_book()
+    record, order = entry["record"], entry["standing"]["crossed"]
     record["notes"][0] = f"{heading}: {count} x MUG"
-    assert is_refused(book)
+    assert is_refused(entry)
 
     step("If it's right, [recount the order]", "Add `, too many` to the corrected note")
     recount(record, order, shop)
-    if is_refused(book):
+    if is_refused(entry):
         record["notes"][0] += ", too many"
-        assert shop.units(heading.split()[0])["MUG"] > 3 and not is_refused(book)
-    assert [row for row in follow([DRAIN])[0] if not row.startswith("refused")] == due
+        assert shop.units(verb_of(heading))["MUG"] > 3 and not is_refused(entry)
+    assert [row for row in send([DRAIN])[0] if not row.startswith("refused")] == due
 
 
 def check_corrected_notes():
@@ -279,10 +270,10 @@ def draw_shop():
 
 
 def true_answers(shop):
-    headings = [note.partition(":")[0] for note in shop.order.notes]
+    headings = [heading_of(note) for note in shop.order.notes]
     headings.sort(key=lambda heading: heading.startswith("returned"))
     refund = {"type": "confirm_refund", "items": shop.paid_back}
-    return [answer(heading, shop.parcels[heading]) for heading in headings] + [refund]
+    return [confirmation(heading, shop.parcels[heading]) for heading in headings] + [refund]
 
 
 def careless_answers(shop):
@@ -308,17 +299,17 @@ def draw_event(shop, label):
 def check_drawn_mistakes():
     shops = [draw_shop() for _ in range(10_000)]
     hand_over([shop.order for shop in shops])
-    follow([careless_answers(shop) for shop in shops])
+    send([careless_answers(shop) for shop in shops])
     for label in "ABC":
         events = [[draw_event(shop, label)] for shop in shops]
-        for shop, [event], [row] in zip(shops, events, follow(events)):
+        for shop, [event], [row] in zip(shops, events, send(events)):
             shop.carry_out(event, row)
 
-    had_crossed = ["crossed" in entry["standing"] for entry in run([])[0].values()]
+    had_crossed = ["crossed" in entry["standing"] for entry in follow([])[0]]
     correct_book(shops)
-    follow([true_answers(shop) for shop in shops])
-    entries = run([])[0].values()
-    drained = follow([DRAIN] * len(shops))
+    send([true_answers(shop) for shop in shops])
+    entries = follow([])[0]
+    drained = send([DRAIN] * len(shops))
     for shop, is_recounted, entry, rows in zip(shops, had_crossed, entries, drained):
         if not is_recounted and shop.units("shipped") - ORDERED:
             assert entry["standing"] == {"held": TOO_MANY}, (entry, shop)

@@ -1,7 +1,7 @@
 #!/usr/bin/env python3
 """Hands $PROGRAM orders whose notes have an unclear item beside readable ones, true or not.
 
-Such an order has the readings that it would have if those notes were blank, which every_history.py
+Such an order has the readings that it would have if those notes were blank, which histories.py
 knows. It has to be held just if its readable items come to more than any of those has.
 """
 
@@ -11,14 +11,16 @@ import sys
 from collections import Counter
 
 sys.dont_write_bytecode = True
-from every_history import ORDERED, START, check_standing, explore, hand_over, parcels, wording
+from histories import check_standing, explore, parcels, small_order, start, units_ever, wording
+from program import hand_over
 
-TEXTS = sorted({text for _, text in parcels(START, "waiting") if text})
+ORDERED = small_order()
+TEXTS = sorted({text for _, text in parcels(start(ORDERED), "waiting") if text})
 UNCLEAR = ["{}, damaged", "gift wrap, {}", "{}, 2 HAT", "{},"]
-TOO_MANY = (
-    ("shipped", ("shipped", "returned"), "its notes need more units shipped than were ordered"),
-    ("returned", ("returned",), "its notes need more units returned than were shipped"),
-)
+TOO_MANY = {
+    "shipped": "its notes need more units shipped than were ordered",
+    "returned": "its notes need more units returned than were shipped",
+}
 draw = random.Random(1).choice
 
 
@@ -33,9 +35,9 @@ def named(order, verb):
 
 
 def reason_to_hold(order, truths):
-    for verb, states, reason in TOO_MANY:
+    for verb, reason in TOO_MANY.items():
         for sku, units in named(order, verb).items():
-            if all(units > sum(truth[sku][state] for state in states) for truth in truths):
+            if all(units > units_ever(truth, verb)[sku] for truth in truths):
                 return reason
     return None
 
@@ -50,7 +52,7 @@ def fillings(order):
         yield dataclasses.replace(order, notes=notes)
 
 
-orders, truths = explore()
+orders, truths = explore(ORDERED)
 blank = [key for key, order in orders.items() if any(":" not in note for note in order.notes)]
 filled = [(order, truths[key]) for key in blank for order in fillings(orders[key])]
 held = 0
