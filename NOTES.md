@@ -4,6 +4,8 @@
 None.
 
 ## Rules that must always hold
+[docs/limits.md](docs/limits.md) says where these stop.
+
 1. Each ordered unit is in exactly one state: waiting, shipped, canceled or returned.
 2. Each order belongs to one workflow, and none is lost. One whose old records allow two readings, or none, stays with the old module, and one that has crossed never goes back.
 3. An order crosses with the quantities that its records and confirmations mean, and never with fewer units shipped or returned than its confirmations and its other notes' readable items name. It's held if no reading has that many. After that it counts at least the units in its tidy notes, or the book is refused.

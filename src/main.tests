@@ -1,5 +1,5 @@
 // These tests run the real main, and the real Python module, on a simulated machine. This file has
-// the example, as README.md shows it. Each file in scenes/ has the tests of one subject.
+// the example. Each file in scenes/ has the tests of one subject.
 import server/scenarios { CommandResult, run_command, write_file }
 import ./scenes/helpers { rehearsal }
 

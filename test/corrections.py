@@ -1,7 +1,7 @@
 #!/usr/bin/env python3
-"""Gives $PROGRAM a wrong answer or note, and corrects it by README.md's steps, to the letter.
+"""Gives $PROGRAM a wrong answer or note, and corrects it by the steps in docs/repairs.md.
 
-Each step is quoted where it's followed, so this fails if README.md stops saying it. Afterwards, the
+Each step is quoted where it's followed, so this fails if the page stops saying it. Afterwards, the
 book has to open, and the order has to ship and refund just what's really due.
 """
 
@@ -17,7 +17,8 @@ from histories import rows_due
 from old_module import NOUNS, confirmation, fulfillment, heading_of, verb_of
 from program import DRAIN, attempt, follow, hand_over, read_book, to_order, write_book
 
-README = (Path(__file__).resolve().parent.parent / "README.md").read_text()
+DOCS = Path(__file__).resolve().parent.parent / "docs"
+PAGES = {name: (DOCS / name).read_text() for name in ("repairs.md", "limits.md")}
 ORDERED = Counter(MUG=3, TEE=2)
 TOO_MANY = "its notes need more units shipped than were ordered"
 draw = random.Random(1)
@@ -83,9 +84,9 @@ def mugs(flags, *parcels):
     return Shop(order, {heading: Counter(MUG=count) for heading, count in parcels})
 
 
-def step(*sentences):
+def step(*sentences, page="repairs.md"):
     for sentence in sentences:
-        assert sentence in README, f"README.md no longer says: {sentence}"
+        assert sentence in PAGES[page], f"{page} no longer says: {sentence}"
 
 
 def correct(entry, shop):
@@ -195,7 +196,8 @@ def check_answers_acted_on():
     later = [refund, {"type": "return", "parcel": "R2", "items": {"MUG": 1}}, refund]
     rows = rows_after_correcting(shop, [confirmation("returned R1", {"MUG": 2}), refund], later)
     assert rows == ["refused, nothing is owed", "recorded", "REFUND 1 x MUG"], rows
-    step("The book doesn't remember an overpayment, so a later return is refunded in full.")
+    warning = "The book doesn't remember an overpayment, so a later return is refunded in full."
+    step(warning, page="limits.md")
 
 
 def is_refused(entry):
