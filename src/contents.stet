@@ -78,13 +78,14 @@ fn is_impossible(item: Item, ordered: Items) -> Bool {
   }
 }
 
+// Whether every item has a count, or is a bare word that could be a SKU.
 spec fn Contents.has_no_stray_word(self) -> Bool {
   every item in @items {
     item is :counted(_, _) or (item is :bare(word) and is_name(word))
   }
 }
 
-// Whether every item is of a SKU, and not of some other word.
+// Whether every item, with a count or without, has a word that could be a SKU.
 pub spec fn Contents.names_skus(self) -> Bool {
   every item in @items { item is :bare(word) | :counted(_, word) and is_name(word) }
 }
@@ -147,8 +148,7 @@ pub fn Contents.add_to(self, edit totals: Totals, limit: Limit) -> Text? {
   none
 }
 
-// Whether the list names just these SKUs, with these counts. A bare SKU may stand for more than
-// one.
+// Whether the list has just these units, where a bare SKU may stand for more than one.
 fn Contents.comes_to(self, items: Items) -> Bool {
   proved require @has_no_stray_word()
   claim result == comes_to(@typed(), items, @dialect)

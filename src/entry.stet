@@ -95,8 +95,7 @@ pub fn Entry.questions(self) -> List<Question> {
   questions_about(evidence)
 }
 
-// Lets the workflow that owns the order decide on the event. event_rules.stet spells out the
-// claims.
+// Lets the workflow that owns the order decide on the event. event_rules.stet defines the claims.
 pub fn Entry.follow(edit self, event: Event) -> Outcome {
   claim reports_owner(old self, result, self)
   claim keeps_what_was_there(old self, result, self)

@@ -1,5 +1,5 @@
 // What the old module's notes say, and what confirmations add to them, as definitions for claims.
-// Nothing here runs: evidence.stet and catalog.stet do the real reading.
+// Nothing here runs: parcel_note.stet, catalog.stet, contents.stet and tally.stet do the reading.
 //
 // A note is *clear* if every one of its items can be understood. A parcel is *listed* if it's
 // confirmed or its note is clear, and otherwise it's *unlisted*. A SKU's units add up in four ways:
