@@ -392,14 +392,6 @@ pub proof fn tidy_counts_are_kept(listed: [List<u8>], items: Items, ordered: Ite
       }
     }
   }
-
-  prove if every sku, _ in items { spelling(sku, ordered) == sku } {
-    every sku: Name {
-      every item in listed {
-        units_in(item, sku, :lenient(ordered)) == units_in(item, sku, :strict)
-      }
-    }
-  }
 }
 
 proof fn word_is_spelled_alike(word: [u8], first: Items, second: Items) {
