@@ -82,6 +82,7 @@ pub fn judge_parcel_answer(
 
   // The answer only has to leave a reading. It's accepted even if the order is then held.
   narrowed = Evidence.of(record, confirmed + [answer]) catch _ { fail Objection.no_reading }
+  prove is_good_parcel_answer(record, confirmed, answer) == not has_no_reading(narrowed)
   _ = fullest_reading(narrowed) catch _ { fail Objection.no_reading }
   standing = judge_evidence(narrowed)
   proof earned_crossing_is_safe(standing, record, confirmed + [answer], narrowed)

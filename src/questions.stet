@@ -74,6 +74,15 @@ pub proof fn every_doubt_has_a_question(
     }
   }
 
+  // Readings can only differ where a parcel is unlisted, or a SKU has no count.
+  prove every direction: Direction {
+    if readings_differ(evidence, direction) {
+      unlisted_parcels(record.notes, confirmed, direction, record.lines) > 0 or any sku: Name {
+        notes_bare(record.notes, confirmed, direction, record.lines, sku)
+      }
+    }
+  }
+
   prove every direction: Direction {
     if readings_differ(evidence, direction) {
       any note in record.notes {
