@@ -167,7 +167,7 @@ fn Tally.add(
 
   if not contents.is_exact() { @parcels.inexact.push(label) }
   if not contents.is_clear(ordered) {
-    @parcels.add_unlisted(contents, ordered)
+    @parcels.add_unlisted(contents)
   } else if contents.add_to(edit @totals, :largest_int) is not none {
     fail too_many_going(direction)
   }
@@ -195,26 +195,27 @@ fn add_items(edit totals: Totals, items: Items) -> Bool {
   true
 }
 
-fn Parcels.add_unlisted(edit self, contents: Contents, ordered: Items) {
+fn Parcels.add_unlisted(edit self, contents: Contents) {
   proved require every item in contents.items {
     if item is :counted(count, _) { count is some(units) and units >= 1 }
   }
 
   proved require @unlisted < 1 << 56  // So one more is still a Size.
-  claim gains_unlisted(old self, contents.typed(), contents.dialect, ordered, self)
+  claim gains_unlisted(old self, contents.typed(), contents.dialect, self)
   claim identical(@labels, old @labels), @inexact == old @inexact
 
   @unlisted += 1
   for at, item in contents.items {
-    invariant every sku, _ in ordered {
+    invariant every sku: Name {
       @units_in_unlisted(sku) == capped(
         (old self).units_in_unlisted(sku)
           + units_among(contents.typed()[..at], sku, contents.dialect)
       )
     }
 
+    // A word that isn't a SKU gets a total too, which is cheaper than looking it up in the order.
     (sku, count): (Str, Int) = match item {
-      :bare(sku) if ordered.has(sku) => (sku, 1)
+      :bare(sku) => (sku, 1)
       :counted(some(count), sku) => (sku, count)
       else => continue
     }
@@ -269,7 +270,7 @@ spec fn takes(
     })
     and if answer is none and not are_understood(typed, ordered) {
       identical(after.totals, before.totals)
-        and gains_unlisted(before.parcels, typed, :lenient(ordered), ordered, after.parcels)
+        and gains_unlisted(before.parcels, typed, :lenient(ordered), after.parcels)
     } else {
       after.parcels.unlisted == before.parcels.unlisted
         and identical(after.parcels.unlisted_units, before.parcels.unlisted_units)
@@ -292,10 +293,9 @@ spec fn gains_unlisted(
   before: Parcels,
   typed: [List<u8>],
   dialect: Dialect,
-  ordered: Items,
   after: Parcels,
 ) -> Bool {
-  after.unlisted == before.unlisted + 1 and every sku, _ in ordered {
+  after.unlisted == before.unlisted + 1 and every sku: Name {
     after.units_in_unlisted(sku)
       == capped(before.units_in_unlisted(sku) + units_among(typed, sku, dialect))
   }
